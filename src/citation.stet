@@ -1,0 +1,17 @@
+// How provisions are named. In "12A(b)(3)", the labels are 12A, b and 3.
+
+const max_label_size = 24
+
+pub const label_bytes = ascii_set_where(c => c.is_letter() or c.is_digit() or c is '-' | '.')
+
+// A section's number, or what a subsection has between its parentheses.
+pub type Label = Text where is_label(it), "must be 1 to 24 letters or digits, with - or . between"
+
+pub fn is_label(text: Str) -> Bool {
+  1 <= text.size <= max_label_size
+    and text.bytes.all(byte => label_bytes.has(byte))
+    and text.trim_chars(ascii_set("-.")).size == text.size
+}
+
+expect is_label(each("a", "12A", "300gg-11", "4.02"))
+expect not is_label(each("", "(a)", "4.", "-", "a b", "é"))

@@ -1,0 +1,30 @@
+// bill-changes --listen HOST:PORT
+//
+// Shows what bills would do to a code of laws. README.md describes the protocol.
+
+import cli
+import net
+import tasks
+import server/listener
+import ./library { Shared }
+import ./talk
+
+data Options is cli.Cli {
+  listen: net.Address,  // where clients connect
+}
+
+// The exit code is 2 for a bad option, and 1 for any other failure.
+fn main() {
+  address = cli.read<Options>("bill-changes").listen
+  with Shared = library.new() {
+    has_listened = listener.serve(
+      address.host,
+      address.port,
+      talk.options,
+      port => Console.line("listening on {address.line_with_port(port)}"),
+      connection => talk.handle_connection(edit connection),
+      talk.send_goodbye,
+    )
+    if not has_listened { tasks.quit(1) }
+  }
+}

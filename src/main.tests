@@ -1,0 +1,62 @@
+// These tests run the real main on a simulated network and clock.
+import server/scenarios { checkpoint, send_sigterm, write_bytes }
+
+fn with_server(scenario: fn()) {
+  scenarios.run(main, settings: ["--listen", "127.0.0.1:8090"], scenario)
+}
+
+// Sends requests on the named connection, which stays open, and returns the lines that come back.
+fn send(connection: Str, requests: [Str]) -> List<Text> {
+  lines = requests.map(request => request.replace("\n", "") + "\n").join("")
+  write_bytes(connection, lines, 1s).bytes().utf8_lossy().lines().map(line => copy line)
+}
+
+const put_harbor: Str = `
+  {"id":1,"call":"put_code","name":"harbor","sections":[
+  {"label":"1","heading":"Fees","subsections":[
+    {"label":"a","text":"The fee is $5. It is due in May."},
+    {"label":"b","text":"Ferries are exempt."}]},
+  {"label":"2","text":"A ferry under section 1(b) flies a flag."}]}
+  `
+
+test "a code is accepted" with scenarios {
+  with_server(() => {
+    expect send("a", [put_harbor]) == [`{"event":"done","id":1}`]
+  })
+}
+
+test "a bad request says what is wrong, and the connection carries on" with scenarios {
+  (request, problem) = each(
+    (`{"id":7,"call":"sing"}`, "call"),
+    (`{"id":7,"call":"put_code","name":"c","sections":[{"label":"(1)"}]}`, "sections[0].label"),
+    (`{"id":7,"call":"put_code","name":"c","sections":[{"label":"1","txet":""}]}`, "txet"),
+    (`{"id":7,"call":"put_code","name":"c","sections":[{"label":"1"},{"label":"1"}]}`, "twice"),
+  )
+
+  with_server(() => {
+    replies = send("a", [request, put_harbor])
+    expect replies[0].starts_with(`{"event":"error","id":7,"error":"bad_request"`)
+    expect replies[0].contains(problem)
+    expect replies[1..] == [`{"event":"done","id":1}`]
+  })
+}
+
+test "a line that isn't a request closes the connection" with scenarios {
+  line = each("hello", "[1]", `{"call":"put_code"}`, `{"id":"one"}`)
+  with_server(() => {
+    reply = write_bytes("a", "{line}\n\{\"id\":2}\n", 1s)
+    expect reply.bytes().starts_with(`{"event":"error","error":"bad_request"`)
+    expect reply.bytes().count(byte => byte == '\n') == 1
+    expect reply.is_closed()
+  })
+}
+
+test "a shutdown doesn't wait for an idle client" with scenarios {
+  with_server(() => {
+    _ = send("a", [put_harbor])
+    since = checkpoint()
+    send_sigterm()
+    expect since.exit_codes() == [0]
+    expect checkpoint().at - since.at < 1000
+  })
+}

@@ -1,0 +1,46 @@
+// The messages on the wire. Each is one line of JSON, and a reply carries its request's id.
+import format
+import json { Json }
+import ./code { Outline }
+
+pub const max_request_size = 16 << 20
+
+pub type Name = Text where 1 <= it.size <= 200
+
+pub data PutCode { name: Name, sections: List<Outline> }
+
+pub type Call = put_code(PutCode)
+pub Call is Json { tag = :member("call") }
+
+data Request is Json { id: Int, call: format.Flat<Call> }
+
+pub type ErrorKind = bad_request | too_long | busy
+
+// Why a call as a whole failed.
+pub data CallError { error: ErrorKind, message: Text }
+
+pub type Event = done | error(CallError)
+pub Event is Json { tag = :member("event") }
+
+data Reply is Json { id: Int?, event: format.Flat<Event> }
+
+// Returns none unless the line is a JSON object with a whole number for its id.
+pub fn read_id(line: [u8]) -> Int? { (try json.parse_object(line)).at("id").as_int() }
+
+// Unknown fields are refused, since a misspelled one could change what an instruction targets.
+pub fn read_call(line: [u8]) -> Call {
+  request = json.decode_strict<Request>(line) catch e {
+    fail CallError { error: :bad_request, message: e.public_message() }
+  }
+
+  request.call.value
+}
+
+// An error that belongs to no call has no id.
+pub fn reply_line(id: Int?, take event: Event) -> Text {
+  json.encode(Reply { id, event: format.Flat(event) }) + "\n"
+}
+
+pub fn error_line(id: Int?, error: ErrorKind, message: Str) -> Text {
+  reply_line(id, :error(CallError { error, message }))
+}

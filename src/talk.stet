@@ -1,0 +1,53 @@
+// Handles one connection: it reads each request, and sends the reply.
+import net
+import shared_state
+import server/listener
+import ./code { Code }
+import ./library { Shared }
+import ./protocol { CallError, Event, max_request_size }
+
+pub const options: listener.Options = listener.Options {
+  files_per_connection: 0,
+  shutdown_timeout: 4s,
+}
+
+pub fn handle_connection(edit connection: listener.Connection) {
+  loop {
+    connection.mark_idle()
+    line = connection.read_line(max_request_size)
+
+    // This closes the connection, since the client may be speaking some other protocol.
+    id = protocol.read_id(line) else {
+      message = "a request is a JSON object with a whole number for its id"
+      return connection.send(protocol.error_line(none, :bad_request, message))
+    }
+
+    event = run_call(line) catch e { Event.error(e) }
+    connection.send(protocol.reply_line(id, event))
+  }
+}
+
+fn run_call(line: [u8]) -> Event {
+  match protocol.read_call(line) {
+    :put_code(put) => {
+      code = Frozen.of(Code(put.sections)) catch e {
+        fail CallError { error: :bad_request, message: "section {e.number} appears twice" }
+      }
+
+      shared_state.change(Shared, (library, _) => library.put_code(put.name, code))
+    }
+  }
+
+  :done
+}
+
+// The listener calls this whenever a connection ends, unless handle_connection returned normally.
+pub fn send_goodbye(socket: net.Conn, reason: listener.EndReason) {
+  line = match reason {
+    :full => protocol.error_line(none, :busy, "the server is full")
+    :too_long => protocol.error_line(none, :too_long, "a request may have {max_request_size} bytes")
+    :draining | :idle | :stopped(_) | :closed | :aborted => return
+  }
+
+  _ = Net.write(socket, line)
+}
