@@ -1,0 +1,100 @@
+// Text that remembers what was struck from it and inserted in it, and by which instruction.
+import json { Json }
+
+// An instruction of a bill. The first is number 1.
+pub data Source is Json { bill: Text, instruction: Int }
+
+// Text that one instruction inserted and a later one struck has both marks.
+pub data Run is Json { text: Text, inserted_by: Source? = none, struck_by: Source? = none }
+
+// Byte offsets in the text as it now reads. An empty span is a place to insert at.
+pub data Span { from: Size, to: Size } where from <= to
+
+pub type Markup { pub readonly runs: List<Run> }
+
+// What a reader gets by leaving out the insertions.
+pub spec fn as_supplied(runs: [Run]) -> [u8] {
+  runs.flat_map(run => if run.inserted_by is none { run.text.bytes } else { [] })
+}
+
+// What a reader gets by leaving out what's struck.
+pub spec fn as_amended(runs: [Run]) -> [u8] {
+  runs.flat_map(run => if run.struck_by is none { run.text.bytes } else { [] })
+}
+
+pub fn Markup.new(text: Str, inserted_by: Source? = none) -> Markup {
+  claim as_amended(result.runs) == text.bytes
+  claim as_supplied(result.runs) == if inserted_by is none { text.bytes } else { [] }
+
+  Markup { runs: if text.is_empty() { [] } else { [Run { text, inserted_by }] } }
+}
+
+// The text as it now reads.
+pub fn Markup.text(self) -> Text {
+  claim result.bytes == as_amended(@runs)
+
+  var text = ""
+  for at, run in @runs {
+    invariant text.bytes == as_amended(@runs[..at])
+
+    if run.struck_by is none { text.add(run.text) }
+  }
+
+  text
+}
+
+// Strikes the span, and inserts `insertion` after it.
+pub fn Markup.replace(edit self, span: Span, insertion: Str, by: Source) {
+  claim span.to <= as_amended(old @runs).size
+  claim as_amended(@runs)
+    == as_amended(old @runs)[..span.from] + insertion.bytes + as_amended(old @runs)[span.to..]
+  claim as_supplied(@runs) == as_supplied(old @runs)
+
+  after = split_off(edit @runs, span.to)
+  var target = Markup { runs: split_off(edit @runs, span.from) }
+  target.strike_all(by)
+  @runs.append(target.runs)
+  @runs.append(Markup(insertion, by).runs)
+  @runs.append(after)
+}
+
+pub fn Markup.strike_all(edit self, by: Source) {
+  claim as_amended(@runs) == []
+  claim as_supplied(@runs) == as_supplied(old @runs)
+
+  for edit run in @runs {
+    if run.struck_by is none { run.struck_by = by }
+  }
+}
+
+// Removes and returns the runs from `offset` on, cutting one in two if need be. Struck text that
+// lies just at `offset` stays behind, so that an insertion is shown after what it replaces.
+fn split_off(edit runs: List<Run>, offset: Size) -> List<Run> {
+  claim as_amended(runs).size == offset
+  claim as_amended(runs) + as_amended(result) == as_amended(old runs)
+  claim as_supplied(runs) + as_supplied(result) == as_supplied(old runs)
+
+  var start = 0
+  for at in 0..runs.size {
+    invariant start == as_amended(runs[..at]).size and start <= offset
+
+    if runs[at].struck_by is not none { continue }
+    size = runs[at].text.size
+    if offset < start + size { return split_run(edit runs, at, offset - start) }
+    start += size
+  }
+
+  if offset != start { panic("a span is inside its text") }
+  []
+}
+
+// Removes and returns the runs from `at` on, but leaves that one's first `size` bytes behind.
+fn split_run(edit runs: List<Run>, at: Size, size: Size) -> List<Run> {
+  var rest = runs.split_off(at)
+  if size > 0 {
+    runs.push(Run { ..rest[0], text: rest[0].text[..size] })
+    rest[0].text = copy rest[0].text[size..]
+  }
+
+  rest
+}
