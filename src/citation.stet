@@ -1,6 +1,7 @@
 // How provisions are named. In "12A(b)(3)", the labels are 12A, b and 3.
 
 const max_label_size = 24
+pub const max_levels = 16
 
 pub const label_bytes = ascii_set_where(c => c.is_letter() or c.is_digit() or c is '-' | '.')
 
@@ -12,6 +13,17 @@ pub fn is_label(text: Str) -> Bool {
     and text.bytes.all(byte => label_bytes.has(byte))
     and text.trim_chars(ascii_set("-.")).size == text.size
 }
+
+// The section's number, and then a label for each level of subsection.
+pub data Citation { labels: List<Text> } where labels.size >= 1
+
+pub fn Citation.section(self) -> Str { @labels[0] }
+
+pub Citation is Shown {
+  fn text(self) -> Text { @section() + @labels[1..].map(label => "({label})").join("") }
+}
+
+expect "{Citation { labels: ["12A", "b", "3"] }}" == "12A(b)(3)"
 
 expect is_label(each("a", "12A", "300gg-11", "4.02"))
 expect not is_label(each("", "(a)", "4.", "-", "a b", "é"))

@@ -1,24 +1,15 @@
-// A code of laws, as a client supplies it.
-import json { Json }
-import ./citation { Label }
+// A code of laws, as a client supplied it.
+import ./section { Outline, Section }
 
-// A section or a subsection at any level, with the subsections that follow its own text.
-pub data Outline is Json {
-  label: Label,
-  heading: Text = "",
-  text: Text = "",
-  subsections: List<Outline> = [],
-}
-
-pub type Code { pub readonly sections: Map<Text, Outline> }
+pub type Code { pub readonly sections: Map<Text, Section> }
 
 pub data RepeatedSection { number: Text }
 
 pub fn Code.new(outlines: [Outline]) -> Code {
-  var sections = Map<Text, Outline>()
+  var sections = Map<Text, Section>()
   for outline in outlines {
     if sections.has(outline.label) { fail RepeatedSection { number: outline.label } }
-    sections[outline.label] = outline
+    sections[outline.label] = Section(outline)
   }
 
   Code { sections }

@@ -12,3 +12,5 @@ fn Library.visit_tables(edit self, edit visitor: Visitor) { @codes.visit(edit vi
 pub fn new() -> SharedState<Library> { shared_state.new(Library {}, Library.visit_tables) }
 
 pub fn Library.put_code(edit self, name: Str, take code: Frozen<Code>) { @codes.put(name, code) }
+
+pub fn Library.code(self, name: Str) -> Frozen<Code>? { @codes.get(name) }

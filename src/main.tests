@@ -25,6 +25,30 @@ test "a code is accepted" with scenarios {
   })
 }
 
+test "another client previews a section of the code" with scenarios {
+  with_server(() => {
+    _ = send("a", [put_harbor])
+    expect send("b", [`{"id":2,"call":"preview_section","code":"harbor","section":"2"}`]) == [
+      `{"event":"section","id":2,"section":"2","provisions":[{"cite":"2","heading":[],`
+        + `"text":[{"text":"A ferry under section 1(b) flies a flag."}]}]}`,
+      `{"event":"done","id":2}`,
+    ]
+  })
+}
+
+test "a preview of something unknown is an error" with scenarios {
+  request = each(
+    `{"id":2,"call":"preview_section","code":"harbor","section":"3"}`,
+    `{"id":2,"call":"preview_section","code":"roads","section":"1"}`,
+  )
+
+  with_server(() => {
+    replies = send("a", [put_harbor, request])
+    expect replies.size == 2
+    expect replies[1].starts_with(`{"event":"error","id":2,"error":"not_found"`)
+  })
+}
+
 test "a bad request says what is wrong, and the connection carries on" with scenarios {
   (request, problem) = each(
     (`{"id":7,"call":"sing"}`, "call"),

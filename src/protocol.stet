@@ -1,25 +1,28 @@
 // The messages on the wire. Each is one line of JSON, and a reply carries its request's id.
 import format
 import json { Json }
-import ./code { Outline }
+import ./citation { Label }
+import ./section { Outline }
+import ./view { SectionView }
 
 pub const max_request_size = 16 << 20
 
 pub type Name = Text where 1 <= it.size <= 200
 
 pub data PutCode { name: Name, sections: List<Outline> }
+pub data PreviewSection { code: Name, section: Label }
 
-pub type Call = put_code(PutCode)
+pub type Call = put_code(PutCode) | preview_section(PreviewSection)
 pub Call is Json { tag = :member("call") }
 
 data Request is Json { id: Int, call: format.Flat<Call> }
 
-pub type ErrorKind = bad_request | too_long | busy
+pub type ErrorKind = bad_request | not_found | too_long | busy
 
 // Why a call as a whole failed.
 pub data CallError { error: ErrorKind, message: Text }
 
-pub type Event = done | error(CallError)
+pub type Event = section(SectionView) | done | error(CallError)
 pub Event is Json { tag = :member("event") }
 
 data Reply is Json { id: Int?, event: format.Flat<Event> }

@@ -5,6 +5,7 @@ import server/listener
 import ./code { Code }
 import ./library { Shared }
 import ./protocol { CallError, Event, max_request_size }
+import ./view
 
 pub const options: listener.Options = listener.Options {
   files_per_connection: 0,
@@ -22,12 +23,12 @@ pub fn handle_connection(edit connection: listener.Connection) {
       return connection.send(protocol.error_line(none, :bad_request, message))
     }
 
-    event = run_call(line) catch e { Event.error(e) }
-    connection.send(protocol.reply_line(id, event))
+    events = run_call(line) catch e { [Event.error(e)] }
+    for event in take events { connection.send(protocol.reply_line(id, event)) }
   }
 }
 
-fn run_call(line: [u8]) -> Event {
+fn run_call(line: [u8]) -> List<Event> {
   match protocol.read_call(line) {
     :put_code(put) => {
       code = Frozen.of(Code(put.sections)) catch e {
@@ -35,10 +36,16 @@ fn run_call(line: [u8]) -> Event {
       }
 
       shared_state.change(Shared, (library, _) => library.put_code(put.name, code))
+      [:done]
+    }
+    :preview_section(call) => {
+      code = shared_state.read(Shared, library => library.code(call.code))
+        else fail CallError { error: :not_found, message: "there's no code named {call.code}" }
+      section = code.sections.get(call.section)
+        else fail CallError { error: :not_found, message: "there's no section {call.section}" }
+      [:section(view.of_section(call.section, section)), :done]
     }
   }
-
-  :done
 }
 
 // The listener calls this whenever a connection ends, unless handle_connection returned normally.
