@@ -10,6 +10,8 @@ pub data Run is Json { text: Text, inserted_by: Source? = none, struck_by: Sourc
 // Byte offsets in the text as it now reads. An empty span is a place to insert at.
 pub data Span { from: Size, to: Size } where from <= to
 
+pub fn Span.of(self, text: Str) -> Str { text[@from..@to] }
+
 pub type Markup { pub readonly runs: List<Run> }
 
 // What a reader gets by leaving out the insertions.
