@@ -23,7 +23,21 @@ pub Citation is Shown {
   fn text(self) -> Text { @section() + @labels[1..].map(label => "({label})").join("") }
 }
 
+pub Citation is FromText {
+  misfit = "must be a citation such as 12(b)(3), of at most 16 levels"
+
+  fn read(text: Str) -> Citation? {
+    parts = text.split('(').list()
+    var labels: List<Text> = [parts[0]]
+    for part in parts[1..] { labels.push(try part.strip_suffix(")")) }
+    if labels.size > max_levels or not labels.all(label => is_label(label)) { return none }
+    Citation { labels }
+  }
+}
+
 expect "{Citation { labels: ["12A", "b", "3"] }}" == "12A(b)(3)"
+expect Citation.read("12A(b)(3)") == Citation { labels: ["12A", "b", "3"] }
+expect Citation.read(each("", "(a)", "1(a", "1()", "1(a)b", "1 (a)", "1((a))")) is none
 
 expect is_label(each("a", "12A", "300gg-11", "4.02"))
 expect not is_label(each("", "(a)", "4.", "-", "a b", "é"))

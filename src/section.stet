@@ -31,6 +31,12 @@ pub data Provision {
   subsections: List<Id> = [],
 }
 
+pub type Field = heading | text
+
+pub fn Provision.markup(self, field: Field) -> edit Markup {
+  if field is :heading { @heading } else { @text }
+}
+
 pub type Section { pub readonly provisions: List<Provision> }
 
 // Stands for a section that the code doesn't have.
@@ -83,4 +89,26 @@ pub fn Section.lineage(self, id: Id) -> List<Id> {
 
 pub fn Section.citation(self, id: Id) -> Citation {
   Citation { labels: @lineage(id).reversed().map(each => @provisions[each].label) }
+}
+
+// ## Finding a provision
+
+pub type Lookup = found(Id) | missing | ambiguous
+
+// Follows the labels down from the provision `from`. Each has to name exactly one subsection.
+pub fn Section.find(self, from: Id, labels: [Text]) -> Lookup {
+  var id = from
+  for label in labels {
+    match @subsections_named(id, label) {
+      [] => return :missing
+      [only] => id = only
+      else => return :ambiguous
+    }
+  }
+
+  :found(id)
+}
+
+pub fn Section.subsections_named(self, id: Id, label: Str) -> List<Id> {
+  @provisions[id].subsections.filter(inner => @provisions[inner].label == label)
 }

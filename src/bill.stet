@@ -1,0 +1,53 @@
+// A bill's instructions, as a client writes them.
+import json { Json }
+import ./citation { Citation }
+
+// Which sentence of a provision, counting from 1.
+pub type Ordinal = nth(Count) | last
+
+// Which of the places where some words appear.
+pub type Occurrence = nth(Count) | each
+
+pub type Count = Int where it >= 1
+pub type Phrase = Text where it.size > 0, "can't be empty"
+
+// Some text in a provision. Each optional field narrows it further.
+pub data Passage is Json {
+  cite: Citation,
+  heading: Bool = false,
+  sentence: Ordinal? = none,
+  words: Phrase? = none,
+  occurrence: Occurrence? = none,
+} where occurrence is none or words is not none, "an occurrence needs words"
+
+pub Ordinal is Shown {
+  fn text(self) -> Text {
+    if self is :nth(n) { "{n}" } else { "last" }
+  }
+}
+
+pub Ordinal is FromText {
+  is_number = true
+  misfit = "must be a number from 1, or last"
+
+  fn read(text: Str) -> Ordinal? {
+    if text == "last" { :last } else { :nth(try read_count(text)) }
+  }
+}
+
+pub Occurrence is Shown {
+  fn text(self) -> Text {
+    if self is :nth(n) { "{n}" } else { "each" }
+  }
+}
+
+pub Occurrence is FromText {
+  is_number = true
+  misfit = "must be a number from 1, or each"
+
+  fn read(text: Str) -> Occurrence? {
+    if text == "each" { :each } else { :nth(try read_count(text)) }
+  }
+}
+
+fn read_count(text: Str) -> Count? { Count.of(try text.to_int()) }

@@ -1,0 +1,104 @@
+// Finds what an instruction targets, or says why it can't. Nothing here picks a likely one.
+import json { Json }
+import ./bill { Occurrence, Ordinal, Passage }
+import ./citation { Citation }
+import ./markup { Span }
+import ./section { Field, Id, Section, top }
+import ./sentences
+import ./words
+
+pub type Problem = missing | ambiguous
+
+// Why an instruction can't be applied.
+pub data Refusal is Json { problem: Problem, message: Text }
+
+pub data Place { id: Id, field: Field, span: Span }
+
+pub fn provision(section: Section, cite: Citation) -> Id {
+  match section.find(top, cite.labels) {
+    :found(id) => id
+    :missing => fail Refusal { problem: :missing, message: "there's no {cite}" }
+    :ambiguous => fail Refusal {
+      problem: :ambiguous,
+      message: "{cite} could mean more than one provision",
+    }
+  }
+}
+
+// The places that a passage names, in reading order. They don't overlap.
+pub fn places(section: Section, passage: Passage) -> List<Place> {
+  id = provision(section, passage.cite)
+  field: Field = if passage.heading { :heading } else { :text }
+  text = section.provisions[id].markup(field).text()
+  inside = if passage.heading { [] } else { section.descendants(id) }
+  span = match passage.sentence {
+    some(which) => sentence(text, which, has_subsections: not inside.is_empty())
+    none => Span { from: 0, to: text.size }
+  }
+
+  phrase = passage.words else return [Place { id, field, span }]
+  var matches = words.find_all(span.of(text), phrase).map(found => Place {
+    id,
+    field,
+    span: Span { from: span.from + found.from, to: span.from + found.to },
+  })
+
+  // Words in a subsection are also in the provision that holds it.
+  if passage.sentence is none {
+    for inner in inside {
+      for found in words.find_all(section.provisions[inner].text.text(), phrase) {
+        matches.push(Place { id: inner, field, span: found })
+      }
+    }
+  }
+
+  choose(matches, passage.occurrence)
+}
+
+fn choose(matches: [Place], occurrence: Occurrence?) -> List<Place> {
+  appear = "the words appear {matches.size.with_noun("time", "times")}"
+  if matches.is_empty() {
+    fail Refusal { problem: :missing, message: "the words aren't there" }
+  }
+
+  match occurrence {
+    none => if matches.size > 1 { fail Refusal { problem: :ambiguous, message: appear } }
+    some(:nth(n)) => {
+      return [matches.get(n - 1) else fail Refusal { problem: :missing, message: appear }]
+    }
+    some(:each) => if has_overlap(matches) {
+      fail Refusal { problem: :ambiguous, message: "the places where the words appear overlap" }
+    }
+  }
+
+  copy matches
+}
+
+fn has_overlap(matches: [Place]) -> Bool {
+  any i in 1..matches.size {
+    matches[i - 1].id == matches[i].id and matches[i - 1].span.to > matches[i].span.from
+  }
+}
+
+// Only a provision's own text is counted, so its subsections may hold the end of a sentence that
+// begins there, or the last sentence.
+fn sentence(text: Str, which: Ordinal, has_subsections: Bool) -> Span {
+  all = sentences.split(text)
+  number = if which is :nth(n) { Int(n) } else { all.size }
+  found = all.get(number - 1) else fail Refusal {
+    problem: :missing,
+    message: "the provision's own text has {all.size.with_noun("sentence", "sentences")} at most",
+  }
+
+  counted = if which is :last { all.last_items(2) } else { all[..number] }
+  if counted.first_where(each => each.ending is :unclear) is some(unclear) {
+    ending = unclear.span.of(text).last_bytes(30)
+    fail Refusal { problem: :ambiguous, message: "a sentence may or may not end at “{ending}”" }
+  }
+
+  if has_subsections and (which is :last or found.ending is :no) {
+    fail Refusal { problem: :ambiguous, message: "that sentence may be in the subsections" }
+  }
+
+  found.span
+}

@@ -1,0 +1,82 @@
+import ./helpers { mooring, section_of }
+
+// Returns each place's citation, offset and text.
+fn found(passage: Str, outline: Str = mooring) -> List<Text> {
+  section = section_of(outline)
+  places(section, json.decode_strict<Passage>(passage)).map(place => {
+    text = section.provisions[place.id].markup(place.field).text()
+    "{section.citation(place.id)} {place.span.from} {place.span.of(text)}"
+  })
+}
+
+test "a passage is a provision's own text, its heading, a sentence or some words" {
+  expect found(`{"cite":"7(b)"}`) == ["7(b) 0 Some boats are exempt. They are—"]
+  expect found(`{"cite":"7","heading":true,"words":"fees"}`) == ["7 8 fees"]
+  expect found(`{"cite":"7(a)","sentence":2}`) == ["7(a) 15 The fee is due in May."]
+  expect found(`{"cite":"7(a)","sentence":"last"}`) == ["7(a) 38 Late boats pay double."]
+  expect found(`{"cite":"7(b)","sentence":1,"words":"boats"}`) == ["7(b) 5 boats"]
+  expect found(`{"cite":"7(a)","sentence":2,"words":"fee"}`) == ["7(a) 19 fee"]
+}
+
+test "words are found in subsections too" {
+  expect found(`{"cite":"7","words":"ferries"}`) == ["7(b)(1) 0 ferries"]
+  expect found(`{"cite":"7","words":"boats","occurrence":2}`) == ["7(b) 5 boats"]
+  expect found(`{"cite":"7","words":"boats","occurrence":"each"}`)
+    == ["7(a) 43 boats", "7(b) 5 boats", "7(b)(2) 7 boats"]
+}
+
+test "a missing target is refused" {
+  passage = each(
+    `{"cite":"8"}`,
+    `{"cite":"7(d)"}`,
+    `{"cite":"7(1)"}`,
+    `{"cite":"7(a)","sentence":4}`,
+    `{"cite":"7(a)","words":"ferries"}`,
+    `{"cite":"7(a)","words":"the fee"}`,
+    `{"cite":"7(a)","sentence":1,"words":"May"}`,
+    `{"cite":"7(a)","words":"fee","occurrence":3}`,
+    `{"cite":"7(a)","words":"toll","occurrence":"each"}`,
+    `{"cite":"7","words":"Mooring"}`,
+  )
+
+  expect found(passage) fails Refusal { problem: :missing, .. }
+}
+
+test "an ambiguous target is refused" {
+  passage = each(
+    `{"cite":"7(a)","words":"fee"}`,
+    `{"cite":"7(b)","words":"boats"}`,
+    `{"cite":"7(b)","sentence":2}`,
+    `{"cite":"7(b)","sentence":"last"}`,
+    `{"cite":"7(c)","sentence":1}`,
+    `{"cite":"7(c)","sentence":3}`,
+    `{"cite":"7(c)","words":"had had"}`,
+    `{"cite":"7(c)","words":"had had","occurrence":"each"}`,
+  )
+
+  expect found(passage) fails Refusal { problem: :ambiguous, .. }
+}
+
+test "the last sentence needs only its own start to be clear" {
+  expect found(`{"cite":"7(c)","sentence":"last"}`) == ["7(c) 44 No refunds."]
+  expect found(
+    `{"cite":"1","sentence":"last"}`,
+    `{"label":"1","text":"Ask the U.S. Army."}`,
+  ) fails Refusal { problem: :ambiguous, .. }
+}
+
+test "a label that two subsections share is ambiguous" {
+  twins = `{"label":"1","subsections":[{"label":"a","text":"x"},{"label":"a","text":"y"}]}`
+  expect found(`{"cite":"1(a)","words":"x"}`, twins) fails Refusal { problem: :ambiguous, .. }
+}
+
+test "a passage that makes no sense isn't read" {
+  passage = each(
+    `{"cite":"7("}`,
+    `{"cite":"7","sentence":0}`,
+    `{"cite":"7","words":""}`,
+    `{"cite":"7","occurrence":1}`,
+  )
+
+  expect found(passage) fails json.Error { .. }
+}
