@@ -20,6 +20,14 @@ pub data Passage is Json {
   occurrence: Occurrence? = none,
 } where occurrence is none or words is not none, "an occurrence needs words"
 
+pub type Side = before | after
+
+pub data Strike { target: Passage, insert: Text = "" }
+pub data Insert { target: Passage, side: Side, text: Phrase }
+
+pub type Instruction = strike(Strike) | insert(Insert)
+pub Instruction is Json { tag = :member("op") }
+
 pub Ordinal is Shown {
   fn text(self) -> Text {
     if self is :nth(n) { "{n}" } else { "last" }

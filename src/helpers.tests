@@ -1,5 +1,6 @@
 // A sample section that several modules' tests share.
 import json
+import ./markup { Run }
 import ./section { Outline, Section }
 
 pub const mooring: Str = `
@@ -12,3 +13,13 @@ pub const mooring: Str = `
   `
 
 pub fn section_of(outline: Str) -> Section { Section(json.decode_strict<Outline>(outline)) }
+
+// Writes struck text as [-this-], and inserted text as [+this+].
+pub fn marked(runs: [Run]) -> Text {
+  runs
+    .map(run => {
+      inner = if run.inserted_by is none { copy run.text } else { "[+{run.text}+]" }
+      if run.struck_by is none { inner } else { "[-{inner}-]" }
+    })
+    .join("")
+}

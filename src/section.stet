@@ -1,7 +1,7 @@
 // One section of the code, with its subsections at every level. Each of those is a provision.
 import json { Json }
 import ./citation { Citation, Label, max_levels }
-import ./markup { Markup }
+import ./markup { Markup, Source, Span }
 
 // A provision as a client writes it. Its subsections follow its own text. Two of them may have the
 // same label, as happens in real codes.
@@ -111,4 +111,19 @@ pub fn Section.find(self, from: Id, labels: [Text]) -> Lookup {
 
 pub fn Section.subsections_named(self, id: Id, label: Str) -> List<Id> {
   @provisions[id].subsections.filter(inner => @provisions[inner].label == label)
+}
+
+// ## Changing a provision
+
+pub type Action = replace(field: Field, span: Span, insertion: Text)
+
+// Every change to a section is made of these, and each affects just the one provision.
+pub data Edit { id: Id, action: Action }
+
+pub fn Section.apply(edit self, change: Edit, by: Source) {
+  match change.action {
+    :replace(field, span, insertion) => {
+      @provisions[change.id].markup(field).replace(span, insertion, by)
+    }
+  }
 }

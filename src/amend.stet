@@ -1,0 +1,61 @@
+// Carries out one instruction. All of its edits are planned before any is made, so one that's
+// refused leaves no trace.
+import ./bill { Insert, Instruction, Strike }
+import ./locate { Place, Refusal }
+import ./markup { Source, Span }
+import ./section { Edit, Section }
+import ./sentences
+
+pub fn carry_out(edit section: Section, instruction: Instruction, by: Source) {
+  for change in plan(section, instruction) { section.apply(change, by) }
+}
+
+fn plan(section: Section, instruction: Instruction) -> List<Edit> {
+  match instruction {
+    :strike(strike) => plan_strike(section, strike)
+    :insert(insert) => plan_insert(section, insert)
+  }
+}
+
+fn plan_strike(section: Section, strike: Strike) -> List<Edit> {
+  var places = locate.places(section, strike.target)
+  if places.any(place => place.span.from == place.span.to) {
+    fail Refusal { problem: :missing, message: "there's no text to strike" }
+  }
+
+  if strike.target.sentence is not none and strike.target.words is none and strike.insert == "" {
+    for edit place in places {
+      place.span = with_gap(section.provisions[place.id].markup(place.field).text(), place.span)
+    }
+  }
+
+  replacements(places, strike.insert)
+}
+
+// A sentence that's struck takes the space on one side with it. That's the space after it, unless
+// it ends a line or the text.
+fn with_gap(text: Str, sentence: Span) -> Span {
+  spans = sentences.split(text).map(each => each.span)
+  from = spans.last_where(span => span.to <= sentence.from)?.to else sentence.from
+  to = spans.first_where(span => span.from >= sentence.to)?.from else sentence.to
+  if to == sentence.to or (from < sentence.from and text[sentence.to..to].has('\n')) {
+    Span { from, to: sentence.to }
+  } else {
+    Span { from: sentence.from, to }
+  }
+}
+
+fn plan_insert(section: Section, insert: Insert) -> List<Edit> {
+  points = locate.places(section, insert.target).map(place => {
+    at = if insert.side is :before { place.span.from } else { place.span.to }
+    Place { ..place, span: Span { from: at, to: at } }
+  })
+
+  replacements(points, insert.text)
+}
+
+// The last place comes first, so that no edit shifts the offsets of one that's still to be made.
+fn replacements(places: [Place], insertion: Str) -> List<Edit> {
+  places.reversed()
+    .map(place => Edit { id: place.id, action: :replace(place.field, place.span, insertion) })
+}
