@@ -28,6 +28,29 @@ pub data Insert { target: Passage, side: Side, text: Phrase }
 pub type Instruction = strike(Strike) | insert(Insert)
 pub Instruction is Json { tag = :member("op") }
 
+// The number of the one section that this instruction can change.
+pub fn Instruction.section(self) -> Str {
+  match self {
+    :strike(strike) => strike.target.cite.section()
+    :insert(insert) => insert.target.cite.section()
+  }
+}
+
+pub type Bill {
+  pub readonly name: Text,
+  pub readonly instructions: List<Instruction>,
+  pub readonly by_section: Map<Text, List<Size>>,  // the instructions' positions, in order
+}
+
+pub fn Bill.new(name: Str, take instructions: List<Instruction>) -> Bill {
+  var by_section = Map<Text, List<Size>>()
+  for at, instruction in instructions {
+    by_section.get_or_insert(instruction.section(), []).push(at)
+  }
+
+  Bill { name, instructions, by_section }
+}
+
 pub Ordinal is Shown {
   fn text(self) -> Text {
     if self is :nth(n) { "{n}" } else { "last" }

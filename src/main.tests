@@ -30,9 +30,36 @@ test "another client previews a section of the code" with scenarios {
     _ = send("a", [put_harbor])
     expect send("b", [`{"id":2,"call":"preview_section","code":"harbor","section":"2"}`]) == [
       `{"event":"section","id":2,"section":"2","provisions":[{"cite":"2","heading":[],`
-        + `"text":[{"text":"A ferry under section 1(b) flies a flag."}]}]}`,
+        + `"text":[{"text":"A ferry under section 1(b) flies a flag."}]}],"unapplied":[]}`,
       `{"event":"done","id":2}`,
     ]
+  })
+}
+
+const put_fees: Str = `
+  {"id":2,"call":"put_bill","name":"HB1","instructions":[
+    {"op":"strike","target":{"cite":"2","words":"barge"}},
+    {"op":"strike","target":{"cite":"1(a)","words":"$5"},"insert":"$8"},
+    {"op":"strike","target":{"cite":"2","words":"flag"},"insert":"pennant"}]}
+  `
+
+test "a section comes back marked up, with the instructions that failed" with scenarios {
+  with_server(() => {
+    plain = `{"id":4,"call":"preview_section","code":"harbor","section":"2"}`
+    before = send("a", [put_harbor, put_fees, plain])[2..]
+    expect send("a", [
+      `{"id":3,"call":"preview_section","code":"harbor","section":"2","bill":"HB1"}`,
+    ])
+      == [
+        `{"event":"section","id":3,"section":"2","provisions":[{"cite":"2","heading":[],"text":[`
+          + `{"text":"A ferry under section 1(b) flies a "},`
+          + `{"text":"flag","struck_by":{"bill":"HB1","instruction":3}},`
+          + `{"text":"pennant","inserted_by":{"bill":"HB1","instruction":3}},{"text":"."}]}],`
+          + `"unapplied":[{"bill":"HB1","instruction":1,"problem":"missing",`
+          + `"message":"the words aren't there"}]}`,
+        `{"event":"done","id":3}`,
+      ]
+    expect send("a", [plain]) == before
   })
 }
 
@@ -40,6 +67,7 @@ test "a preview of something unknown is an error" with scenarios {
   request = each(
     `{"id":2,"call":"preview_section","code":"harbor","section":"3"}`,
     `{"id":2,"call":"preview_section","code":"roads","section":"1"}`,
+    `{"id":2,"call":"preview_section","code":"harbor","section":"1","bill":"HB9"}`,
   )
 
   with_server(() => {

@@ -1,6 +1,7 @@
 // The messages on the wire. Each is one line of JSON, and a reply carries its request's id.
 import format
 import json { Json }
+import ./bill { Instruction }
 import ./citation { Label }
 import ./section { Outline }
 import ./view { SectionView }
@@ -10,9 +11,10 @@ pub const max_request_size = 16 << 20
 pub type Name = Text where 1 <= it.size <= 200
 
 pub data PutCode { name: Name, sections: List<Outline> }
-pub data PreviewSection { code: Name, section: Label }
+pub data PutBill { name: Name, instructions: List<Instruction> }
+pub data PreviewSection { code: Name, section: Label, bill: Name? = none }
 
-pub type Call = put_code(PutCode) | preview_section(PreviewSection)
+pub type Call = put_code(PutCode) | put_bill(PutBill) | preview_section(PreviewSection)
 pub Call is Json { tag = :member("call") }
 
 data Request is Json { id: Int, call: format.Flat<Call> }

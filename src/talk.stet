@@ -2,9 +2,11 @@
 import net
 import shared_state
 import server/listener
+import ./bill { Bill }
 import ./code { Code }
+import ./draft { Draft }
 import ./library { Shared }
-import ./protocol { CallError, Event, max_request_size }
+import ./protocol { CallError, Event, Name, max_request_size }
 import ./view
 
 pub const options: listener.Options = listener.Options {
@@ -38,12 +40,20 @@ fn run_call(line: [u8]) -> List<Event> {
       shared_state.change(Shared, (library, _) => library.put_code(put.name, code))
       [:done]
     }
+    :put_bill(put) => {
+      bill = Frozen.of(Bill(put.name, put.instructions))
+      shared_state.change(Shared, (library, _) => library.put_bill(bill))
+      [:done]
+    }
     :preview_section(call) => {
-      code = shared_state.read(Shared, library => library.code(call.code))
-        else fail CallError { error: :not_found, message: "there's no code named {call.code}" }
-      section = code.sections.get(call.section)
-        else fail CallError { error: :not_found, message: "there's no section {call.section}" }
-      [:section(view.of_section(call.section, section)), :done]
+      bills: List<Name> = if call.bill is some(name) { [name] } else { [] }
+      papers = shared_state.read(Shared, library => library.fetch(call.code, bills))
+      draft = Draft(papers.code, papers.bills, call.section)
+      if not papers.code.sections.has(call.section) and draft.attempts.is_empty() {
+        fail CallError { error: :not_found, message: "there's no section {call.section}" }
+      }
+
+      [:section(view.of_draft(draft)), :done]
     }
   }
 }

@@ -1,16 +1,36 @@
 // A section as a client is shown it.
 import json { Json }
+import ./draft { Attempt, Draft }
+import ./locate { Problem }
 import ./markup { Run }
 import ./section { Id, Section, top }
 
 pub data ProvisionView is Json { cite: Text, heading: List<Run>, text: List<Run> }
 
-pub data SectionView is Json { section: Text, provisions: List<ProvisionView> }
+// An instruction that couldn't be applied.
+pub data Unapplied is Json { bill: Text, instruction: Int, problem: Problem, message: Text }
 
-pub fn of_section(number: Str, section: Section) -> SectionView {
+pub data SectionView is Json {
+  section: Text,
+  provisions: List<ProvisionView>,
+  unapplied: List<Unapplied>,
+}
+
+pub fn of_draft(draft: Draft) -> SectionView {
   SectionView {
-    section: number,
-    provisions: section.descendants(top).map(id => of_provision(section, id)),
+    section: draft.number,
+    provisions: draft.section.descendants(top).map(id => of_provision(draft.section, id)),
+    unapplied: draft.attempts.filter_map(unapplied),
+  }
+}
+
+fn unapplied(attempt: Attempt) -> Unapplied? {
+  :refused(refusal) = attempt.outcome else return none
+  Unapplied {
+    bill: attempt.source.bill,
+    instruction: attempt.source.instruction,
+    problem: refusal.problem,
+    message: refusal.message,
   }
 }
 

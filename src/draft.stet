@@ -1,0 +1,33 @@
+// A section as some bills would leave it. The supplied code itself is never changed.
+import ./amend
+import ./bill { Bill }
+import ./code { Code }
+import ./locate { Refusal }
+import ./markup { Source }
+import ./section { Section }
+
+pub type Outcome = applied | refused(Refusal)
+pub data Attempt { source: Source, outcome: Outcome }
+
+pub data Draft { number: Text, section: Section, attempts: List<Attempt> = [] }
+
+// Applies the bills in the order given.
+pub fn Draft.new(code: Code, bills: [Frozen<Bill>], number: Str) -> Draft {
+  var draft = Draft { number, section: code.sections.get(number) else Section.absent() }
+  for bill in bills {
+    for at in bill.by_section.get(number) else continue {
+      draft.attempt(bill.instructions[at], Source { bill: bill.name, instruction: at + 1 })
+    }
+  }
+
+  draft
+}
+
+// An instruction that's refused doesn't stop the ones after it.
+fn Draft.attempt(edit self, instruction: bill.Instruction, source: Source) {
+  amend.carry_out(edit @section, instruction, source) catch refusal {
+    return @attempts.push(Attempt { source, outcome: :refused(refusal) })
+  }
+
+  @attempts.push(Attempt { source, outcome: :applied })
+}
