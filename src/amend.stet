@@ -1,9 +1,9 @@
 // Carries out one instruction. All of its edits are planned before any is made, so one that's
 // refused leaves no trace.
-import ./bill { Insert, Instruction, Strike }
+import ./bill { Add, Insert, Instruction, Strike }
 import ./locate { Place, Refusal }
 import ./markup { Source, Span }
-import ./section { Edit, Section }
+import ./section { Edit, Id, Outline, Section, top }
 import ./sentences
 
 pub fn carry_out(edit section: Section, instruction: Instruction, by: Source) {
@@ -14,6 +14,14 @@ fn plan(section: Section, instruction: Instruction) -> List<Edit> {
   match instruction {
     :strike(strike) => plan_strike(section, strike)
     :insert(insert) => plan_insert(section, insert)
+    :repeal(repeal) => {
+      id = locate.provision(section, repeal.target)
+      repeals([id] + section.descendants_in_force(id))
+    }
+    :add(add) => [plan_add(section, add)]
+    :add_section(add) => [
+      addition(section, top, section.provisions[top].subsections.size, add.section),
+    ]
   }
 }
 
@@ -58,4 +66,29 @@ fn plan_insert(section: Section, insert: Insert) -> List<Edit> {
 fn replacements(places: [Place], insertion: Str) -> List<Edit> {
   places.reversed()
     .map(place => Edit { id: place.id, action: :replace(place.field, place.span, insertion) })
+}
+
+fn repeals(ids: [Id]) -> List<Edit> { ids.map(id => Edit { id, action: :repeal }) }
+
+fn plan_add(section: Section, add: Add) -> Edit {
+  id = locate.provision(section, add.target)
+  if add.position is :at_end {
+    return addition(section, id, section.provisions[id].subsections.size, add.subsection)
+  }
+
+  parent = section.provisions[id].parent
+  at = section.provisions[parent].subsections.find(id) else panic("a provision is in its parent")
+  addition(section, parent, if add.position is :after { at + 1 } else { at }, add.subsection)
+}
+
+fn addition(section: Section, parent: Id, position: Size, outline: Outline) -> Edit {
+  if not section.subsections_named(parent, outline.label, :current).is_empty() {
+    fail label_taken(outline.label)
+  }
+
+  Edit { id: parent, action: :add_subsection(position, outline) }
+}
+
+fn label_taken(label: Str) -> Refusal {
+  Refusal { problem: :label_taken, message: "the label {label} is already in use there" }
 }

@@ -12,22 +12,19 @@ fn amended(outline: Str, instructions: [Str]) -> Section {
   section
 }
 
-// Returns the provisions that differ from the supplied ones.
-fn changes(instructions: [Str], outline: Str = mooring) -> List<Text> {
-  supplied = section_of(outline)
-  section = amended(outline, instructions)
-  section.descendants(top)
-    .filter(id => supplied.provisions.get(id) != section.provisions[id])
-    .map(id => {
-      provision = section.provisions[id]
-      heading = if provision.heading.runs.is_empty() {
-        ""
-      } else {
-        "{marked(provision.heading.runs)}: "
-      }
+fn marked_lines(section: Section) -> List<Text> {
+  section.descendants(top).map(id => {
+    provision = section.provisions[id]
+    heading = marked(provision.heading.runs)
+    "{section.citation(id)} {heading}{if heading == "" { "" } else { ": " }}"
+      + marked(provision.text.runs)
+  })
+}
 
-      "{section.citation(id)} {heading}{marked(provision.text.runs)}"
-    })
+// Returns the provisions that aren't shown as they were supplied.
+fn changes(instructions: [Str], outline: Str = mooring) -> List<Text> {
+  supplied = marked_lines(section_of(outline))
+  marked_lines(amended(outline, instructions)).filter(line => not supplied.has(line))
 }
 
 test "strike the second sentence and insert the following" {
@@ -82,3 +79,73 @@ test "an instruction reads the text as earlier ones left it" {
 }
 
 expect changes([`{"op":"strike","target":{"cite":"7"}}`]) fails Refusal { problem: :missing, .. }
+
+fn in_force(instructions: [Str], outline: Str = mooring) -> Text {
+  section = amended(outline, instructions)
+  section.descendants_in_force(top).map(id => "{section.citation(id)}").join(" ")
+}
+
+const repeal_b: Str = `{"op":"repeal","target":{"cite":"7(b)"}}`
+
+const add_b: Str = `
+  {"op":"add","position":"after","target":{"cite":"7(a)"},
+    "subsection":{"label":"b","text":"Tugs are exempt."}}
+  `
+
+test "a repeal strikes a provision with all that's inside it" {
+  expect in_force([repeal_b]) == "7 7(a) 7(c)"
+  expect changes([repeal_b]) == [
+    "7(b) [-Exemptions-]: [-Some boats are exempt. They are—-]",
+    "7(b)(1) [-ferries; and-]",
+    "7(b)(2) [-rescue boats.-]",
+  ]
+}
+
+test "what has been repealed is missing" {
+  later = each(
+    copy repeal_b,
+    `{"op":"insert","side":"after","target":{"cite":"7(b)(1)"},"text":"x"}`,
+    `{"op":"strike","target":{"cite":"7","words":"ferries"}}`,
+    `{"op":"add","position":"at_end","target":{"cite":"7(b)"},"subsection":{"label":"3"}}`,
+  )
+
+  expect changes([repeal_b, later]) fails Refusal { problem: :missing, .. }
+}
+
+test "a subsection is added before, after or at the end of its target" {
+  expect in_force([
+    `{"op":"add","position":"before","target":{"cite":"7(b)(1)"},"subsection":{"label":"0"}}`,
+    `{"op":"add","position":"after","target":{"cite":"7(b)"},"subsection":{"label":"b-1"}}`,
+    `
+      {"op":"add","position":"at_end","target":{"cite":"7"},
+        "subsection":{"label":"d","subsections":[{"label":"1"}]}}
+      `,
+  ]) == "7 7(a) 7(b) 7(b)(0) 7(b)(1) 7(b)(2) 7(b-1) 7(c) 7(d) 7(d)(1)"
+}
+
+test "a label is free only once its provision is repealed" {
+  add_7 = `{"op":"add_section","section":{"label":"7"}}`
+  expect in_force([each(copy add_b, add_7)]) fails Refusal { problem: :label_taken, .. }
+  expect in_force([repeal_b, add_b]) == "7 7(a) 7(b) 7(c)"
+  expect in_force([`{"op":"repeal","target":{"cite":"7"}}`, add_7]) == "7"
+}
+
+test "a label that was used again is ambiguous, unless the instruction gives its numbering" {
+  strike = `{"op":"strike","target":{"cite":"7(b)","words":"exempt"HOW}}`
+  expect changes([repeal_b, add_b, strike.replace("HOW", "")]) fails Refusal {
+    problem: :ambiguous,
+    ..,
+  }
+
+  expect changes([
+    repeal_b,
+    add_b,
+    strike.replace("HOW", `,"numbering":"original"`),
+  ]) fails Refusal { problem: :missing, .. }
+  expect changes([repeal_b, add_b, strike.replace("HOW", `,"numbering":"current"`)])[0]
+    == "7(b) [+Tugs are +][-[+exempt+]-][+.+]"
+}
+
+expect changes([
+  `{"op":"add","position":"after","target":{"cite":"7"},"subsection":{"label":"8"}}`,
+]) fails json.Error { .. }

@@ -1,6 +1,7 @@
 // A bill's instructions, as a client writes them.
 import json { Json }
 import ./citation { Citation }
+import ./section { Outline }
 
 // Which sentence of a provision, counting from 1.
 pub type Ordinal = nth(Count) | last
@@ -11,21 +12,43 @@ pub type Occurrence = nth(Count) | each
 pub type Count = Int where it >= 1
 pub type Phrase = Text where it.size > 0, "can't be empty"
 
+// A drafter may say that a citation goes by the supplied code's labels, or by those in force when
+// the instruction's turn comes.
+pub type Reading = original | current
+
+// A whole provision.
+pub data Target is Json { cite: Citation, numbering: Reading? = none }
+
 // Some text in a provision. Each optional field narrows it further.
 pub data Passage is Json {
   cite: Citation,
+  numbering: Reading? = none,
   heading: Bool = false,
   sentence: Ordinal? = none,
   words: Phrase? = none,
   occurrence: Occurrence? = none,
 } where occurrence is none or words is not none, "an occurrence needs words"
 
+pub fn Passage.target(self) -> Target { Target { cite: @cite, numbering: @numbering } }
+
 pub type Side = before | after
+pub type Position = before | after | at_end
 
 pub data Strike { target: Passage, insert: Text = "" }
 pub data Insert { target: Passage, side: Side, text: Phrase }
+pub data Repeal { target: Target }
+pub data AddSection { section: Outline }
 
-pub type Instruction = strike(Strike) | insert(Insert)
+pub data Add { target: Target, position: Position, subsection: Outline }
+  where position is :at_end or target.cite.labels.size > 1, "can't go before or after a section"
+
+pub type Instruction =
+  | strike(Strike)
+  | insert(Insert)
+  | repeal(Repeal)
+  | add(Add)
+  | add_section(AddSection)
+
 pub Instruction is Json { tag = :member("op") }
 
 // The number of the one section that this instruction can change.
@@ -33,6 +56,9 @@ pub fn Instruction.section(self) -> Str {
   match self {
     :strike(strike) => strike.target.cite.section()
     :insert(insert) => insert.target.cite.section()
+    :repeal(repeal) => repeal.target.cite.section()
+    :add(add) => add.target.cite.section()
+    :add_section(add) => add.section.label
   }
 }
 

@@ -1,36 +1,48 @@
 // Finds what an instruction targets, or says why it can't. Nothing here picks a likely one.
 import json { Json }
-import ./bill { Occurrence, Ordinal, Passage }
-import ./citation { Citation }
+import ./bill { Occurrence, Ordinal, Passage, Target }
 import ./markup { Span }
-import ./section { Field, Id, Section, top }
+import ./section { Field, Id, Numbering, Section, top }
 import ./sentences
 import ./words
 
-pub type Problem = missing | ambiguous
+pub type Problem = missing | ambiguous | label_taken
 
 // Why an instruction can't be applied.
 pub data Refusal is Json { problem: Problem, message: Text }
 
 pub data Place { id: Id, field: Field, span: Span }
 
-pub fn provision(section: Section, cite: Citation) -> Id {
-  match section.find(top, cite.labels) {
+// Returns a provision that's in force.
+pub fn provision(section: Section, target: Target) -> Id {
+  numbering: Numbering = match target.numbering {
+    some(:original) => :original
+    some(:current) => :current
+    none => :any_ever
+  }
+
+  id = match section.find(top, target.cite.labels, numbering) {
     :found(id) => id
-    :missing => fail Refusal { problem: :missing, message: "there's no {cite}" }
+    :missing => fail Refusal { problem: :missing, message: "there's no {target.cite}" }
     :ambiguous => fail Refusal {
       problem: :ambiguous,
-      message: "{cite} could mean more than one provision",
+      message: "more than one provision is or was {target.cite}",
     }
   }
+
+  if not section.provisions[id].is_in_force() {
+    fail Refusal { problem: :missing, message: "{target.cite} has been repealed" }
+  }
+
+  id
 }
 
 // The places that a passage names, in reading order. They don't overlap.
 pub fn places(section: Section, passage: Passage) -> List<Place> {
-  id = provision(section, passage.cite)
+  id = provision(section, passage.target())
   field: Field = if passage.heading { :heading } else { :text }
   text = section.provisions[id].markup(field).text()
-  inside = if passage.heading { [] } else { section.descendants(id) }
+  inside = if passage.heading { [] } else { section.descendants_in_force(id) }
   span = match passage.sentence {
     some(which) => sentence(text, which, has_subsections: not inside.is_empty())
     none => Span { from: 0, to: text.size }

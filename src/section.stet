@@ -28,8 +28,12 @@ pub data Provision {
   label: Text,
   heading: Markup,
   text: Markup,
-  subsections: List<Id> = [],
+  subsections: List<Id> = [],  // includes the repealed ones
+  added_by: Source? = none,
+  repealed_by: Source? = none,
 }
+
+pub fn Provision.is_in_force(self) -> Bool { @repealed_by is none }
 
 pub type Field = heading | text
 
@@ -48,23 +52,24 @@ pub fn Section.absent() -> Section {
 
 pub fn Section.new(outline: Outline) -> Section {
   var section = Section.absent()
-  id = section.grow(top, outline)
+  id = section.grow(top, outline, none)
   section.provisions[top].subsections.push(id)
   section
 }
 
 // Stores the outline's provisions. The caller gives the first of them its place in `parent`.
-fn Section.grow(edit self, parent: Id, outline: Outline) -> Id {
+fn Section.grow(edit self, parent: Id, outline: Outline, added_by: Source?) -> Id {
   id = @provisions.size
   @provisions.push(Provision {
     parent,
     label: outline.label,
-    heading: Markup(outline.heading),
-    text: Markup(outline.text),
+    heading: Markup(outline.heading, added_by),
+    text: Markup(outline.text, added_by),
+    added_by,
   })
 
   for inner in outline.subsections {
-    inner_id = @grow(id, inner)
+    inner_id = @grow(id, inner, added_by)
     @provisions[id].subsections.push(inner_id)
   }
 
@@ -74,6 +79,10 @@ fn Section.grow(edit self, parent: Id, outline: Outline) -> Id {
 // All the provisions inside this one, in reading order.
 pub fn Section.descendants(self, id: Id) -> List<Id> {
   @provisions[id].subsections.flat_map(inner => [inner] + @descendants(inner))
+}
+
+pub fn Section.descendants_in_force(self, id: Id) -> List<Id> {
+  @descendants(id).filter(inner => @provisions[inner].is_in_force())
 }
 
 // This provision, and then each that it's inside, ending with the section.
@@ -93,13 +102,25 @@ pub fn Section.citation(self, id: Id) -> Citation {
 
 // ## Finding a provision
 
+// Which labels a citation goes by: those in the supplied code, those in force now, or any that a
+// provision has ever had.
+pub type Numbering = original | current | any_ever
+
+fn Provision.answers_to(self, label: Str, numbering: Numbering) -> Bool {
+  match numbering {
+    :original => @added_by is none and @label == label
+    :current => @is_in_force() and @label == label
+    :any_ever => @label == label
+  }
+}
+
 pub type Lookup = found(Id) | missing | ambiguous
 
 // Follows the labels down from the provision `from`. Each has to name exactly one subsection.
-pub fn Section.find(self, from: Id, labels: [Text]) -> Lookup {
+pub fn Section.find(self, from: Id, labels: [Text], numbering: Numbering) -> Lookup {
   var id = from
   for label in labels {
-    match @subsections_named(id, label) {
+    match @subsections_named(id, label, numbering) {
       [] => return :missing
       [only] => id = only
       else => return :ambiguous
@@ -109,13 +130,16 @@ pub fn Section.find(self, from: Id, labels: [Text]) -> Lookup {
   :found(id)
 }
 
-pub fn Section.subsections_named(self, id: Id, label: Str) -> List<Id> {
-  @provisions[id].subsections.filter(inner => @provisions[inner].label == label)
+pub fn Section.subsections_named(self, id: Id, label: Str, numbering: Numbering) -> List<Id> {
+  @provisions[id].subsections.filter(inner => @provisions[inner].answers_to(label, numbering))
 }
 
 // ## Changing a provision
 
-pub type Action = replace(field: Field, span: Span, insertion: Text)
+pub type Action =
+  | replace(field: Field, span: Span, insertion: Text)
+  | repeal
+  | add_subsection(position: Size, outline: Outline)
 
 // Every change to a section is made of these, and each affects just the one provision.
 pub data Edit { id: Id, action: Action }
@@ -124,6 +148,16 @@ pub fn Section.apply(edit self, change: Edit, by: Source) {
   match change.action {
     :replace(field, span, insertion) => {
       @provisions[change.id].markup(field).replace(span, insertion, by)
+    }
+    :repeal => {
+      edit provision = @provisions[change.id]
+      provision.heading.strike_all(by)
+      provision.text.strike_all(by)
+      provision.repealed_by = by
+    }
+    :add_subsection(position, outline) => {
+      id = @grow(change.id, outline, by)
+      @provisions[change.id].subsections.insert(position, id)
     }
   }
 }

@@ -2,10 +2,16 @@
 import json { Json }
 import ./draft { Attempt, Draft }
 import ./locate { Problem }
-import ./markup { Run }
+import ./markup { Run, Source }
 import ./section { Id, Section, top }
 
-pub data ProvisionView is Json { cite: Text, heading: List<Run>, text: List<Run> }
+pub data ProvisionView is Json {
+  cite: Text,
+  added_by: Source?,
+  repealed_by: Source?,
+  heading: List<Run>,
+  text: List<Run>,
+}
 
 // An instruction that couldn't be applied.
 pub data Unapplied is Json { bill: Text, instruction: Int, problem: Problem, message: Text }
@@ -38,6 +44,8 @@ fn of_provision(section: Section, id: Id) -> ProvisionView {
   provision = section.provisions[id]
   ProvisionView {
     cite: "{section.citation(id)}",
+    added_by: provision.added_by,
+    repealed_by: provision.repealed_by,
     heading: provision.heading.runs,
     text: provision.text.runs,
   }
