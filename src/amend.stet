@@ -1,9 +1,10 @@
 // Carries out one instruction. All of its edits are planned before any is made, so one that's
 // refused leaves no trace.
-import ./bill { Add, Insert, Instruction, Strike }
+import ./bill { Add, Insert, Instruction, Renumber, Rewrite, Strike, Target }
+import ./citation { Citation }
 import ./locate { Place, Refusal }
 import ./markup { Source, Span }
-import ./section { Edit, Id, Outline, Section, top }
+import ./section { Edit, Field, Id, Outline, Section, top }
 import ./sentences
 
 pub fn carry_out(edit section: Section, instruction: Instruction, by: Source) {
@@ -18,6 +19,8 @@ fn plan(section: Section, instruction: Instruction) -> List<Edit> {
       id = locate.provision(section, repeal.target)
       repeals([id] + section.descendants_in_force(id))
     }
+    :rewrite(rewrite) => plan_rewrite(section, rewrite)
+    :renumber(renumber) => plan_renumber(section, renumber)
     :add(add) => [plan_add(section, add)]
     :add_section(add) => [
       addition(section, top, section.provisions[top].subsections.size, add.section),
@@ -69,6 +72,50 @@ fn replacements(places: [Place], insertion: Str) -> List<Edit> {
 }
 
 fn repeals(ids: [Id]) -> List<Edit> { ids.map(id => Edit { id, action: :repeal }) }
+
+fn plan_rewrite(section: Section, rewrite: Rewrite) -> List<Edit> {
+  id = locate.provision(section, rewrite.target)
+  var edits = repeals(section.descendants_in_force(id))
+  if rewrite.heading is some(heading) { edits.push(rewording(section, id, :heading, heading)) }
+  edits.push(rewording(section, id, :text, rewrite.text))
+  for at, outline in rewrite.subsections {
+    position = section.provisions[id].subsections.size + at
+    edits.push(Edit { id, action: :add_subsection(position, outline) })
+  }
+
+  edits
+}
+
+fn rewording(section: Section, id: Id, field: Field, text: Str) -> Edit {
+  whole = Span { from: 0, to: section.provisions[id].markup(field).text().size }
+  Edit { id, action: :replace(field, whole, text) }
+}
+
+fn plan_renumber(section: Section, renumber: Renumber) -> List<Edit> {
+  var new_labels = Map<Id, Text>()
+  for each in renumber.labels {
+    cite = Citation { labels: (copy renumber.target.cite.labels) + [each.from] }
+    id = locate.provision(section, Target { ..renumber.target, cite })
+    if new_labels.has(id) {
+      fail Refusal { problem: :ambiguous, message: "{cite} is given two new labels" }
+    }
+
+    new_labels[id] = each.to
+  }
+
+  // Subsections that already shared a label are no obstacle, so only the new labels are tested.
+  var taken = Set<Text>()
+  for id in section.provisions[locate.provision(section, renumber.target)].subsections {
+    sibling = section.provisions[id]
+    if sibling.is_in_force() and not new_labels.has(id) { taken.add(sibling.label()) }
+  }
+
+  for _, label in new_labels {
+    if not taken.add(label) { fail label_taken(label) }
+  }
+
+  new_labels.map((id, label) => Edit { id, action: :renumber(label) })
+}
 
 fn plan_add(section: Section, add: Add) -> Edit {
   id = locate.provision(section, add.target)

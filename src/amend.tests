@@ -149,3 +149,51 @@ test "a label that was used again is ambiguous, unless the instruction gives its
 expect changes([
   `{"op":"add","position":"after","target":{"cite":"7"},"subsection":{"label":"8"}}`,
 ]) fails json.Error { .. }
+
+test "a rewrite replaces a provision's text and subsections" {
+  rewrite = `
+    {"op":"rewrite","target":{"cite":"7(b)"},"text":"These are exempt—",
+      "subsections":[{"label":"1","text":"tugs."}]}
+    `
+  expect changes([rewrite]) == [
+    "7(b) Exemptions: [-Some boats are exempt. They are—-][+These are exempt—+]",
+    "7(b)(1) [-ferries; and-]",
+    "7(b)(2) [-rescue boats.-]",
+    "7(b)(1) [+tugs.+]",
+  ]
+  expect changes([`{"op":"rewrite","target":{"cite":"7(b)(2)"},"heading":"Tugs","text":""}`])
+    == ["7(b)(2) [+Tugs+]: [-rescue boats.-]"]
+}
+
+// Renumbers section 7's subsections. "b>c c>d" makes (b) into (c), and (c) into (d).
+fn renumber(moves: Str) -> Text {
+  labels = moves.words().map(move => "\{\"from\":\"{move[..1]}\",\"to\":\"{move[2..]}\"}")
+  `{"op":"renumber","target":{"cite":"7"},"labels":[` + labels.join(",") + "]}"
+}
+
+test "subsections shift or swap together" {
+  expect in_force([renumber("b>c c>d"), add_b]) == "7 7(a) 7(b) 7(c) 7(c)(1) 7(c)(2) 7(d)"
+  expect in_force([renumber("a>c c>a")]) == "7 7(c) 7(b) 7(b)(1) 7(b)(2) 7(a)"
+  expect in_force([repeal_b, renumber("c>b")]) == "7 7(a) 7(b)"
+}
+
+test "a renumbering that doesn't fit is refused" {
+  expect in_force([renumber(each("b>c", "a>x b>x"))]) fails Refusal { problem: :label_taken, .. }
+  expect in_force([renumber("a>x z>y")]) fails Refusal { problem: :missing, .. }
+  expect in_force([renumber("a>x a>y")]) fails Refusal { problem: :ambiguous, .. }
+}
+
+test "a renumbered subsection is followed under any label that it alone has had" {
+  strike = `{"op":"strike","target":{"cite":"7(L)(1)","words":"; and"}}`
+  expect changes([renumber("b>x"), renumber("x>y"), strike.replace("L", each("b", "x", "y"))])
+    .has("7(y)(1) ferries[-; and-]")
+}
+
+test "a label that has named two subsections needs a numbering" {
+  repeal = `{"op":"repeal","target":{"cite":"7(c)"HOW}}`
+  shift = renumber("b>c c>d")
+  expect in_force([shift, repeal.replace("HOW", "")]) fails Refusal { problem: :ambiguous, .. }
+  expect in_force([shift, repeal.replace("HOW", `,"numbering":"original"`)])
+    == "7 7(a) 7(c) 7(c)(1) 7(c)(2)"
+  expect in_force([shift, repeal.replace("HOW", `,"numbering":"current"`)]) == "7 7(a) 7(d)"
+}

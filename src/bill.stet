@@ -1,6 +1,6 @@
 // A bill's instructions, as a client writes them.
 import json { Json }
-import ./citation { Citation }
+import ./citation { Citation, Label }
 import ./section { Outline }
 
 // Which sentence of a provision, counting from 1.
@@ -37,6 +37,21 @@ pub type Position = before | after | at_end
 pub data Strike { target: Passage, insert: Text = "" }
 pub data Insert { target: Passage, side: Side, text: Phrase }
 pub data Repeal { target: Target }
+
+// Amends a provision "to read as follows". It keeps its label, and its subsections are replaced.
+pub data Rewrite {
+  target: Target,
+  heading: Text? = none,  // none leaves the heading alone
+  text: Text,
+  subsections: List<Outline> = [],
+}
+
+// Gives some of the target's subsections new labels, all at once, so they may shift or swap.
+pub data Renumber { target: Target, labels: List<Relabeling> }
+  where not labels.is_empty(), "needs at least one label"
+
+pub data Relabeling { from: Label, to: Label }
+
 pub data AddSection { section: Outline }
 
 pub data Add { target: Target, position: Position, subsection: Outline }
@@ -46,6 +61,8 @@ pub type Instruction =
   | strike(Strike)
   | insert(Insert)
   | repeal(Repeal)
+  | rewrite(Rewrite)
+  | renumber(Renumber)
   | add(Add)
   | add_section(AddSection)
 
@@ -57,6 +74,8 @@ pub fn Instruction.section(self) -> Str {
     :strike(strike) => strike.target.cite.section()
     :insert(insert) => insert.target.cite.section()
     :repeal(repeal) => repeal.target.cite.section()
+    :rewrite(rewrite) => rewrite.target.cite.section()
+    :renumber(renumber) => renumber.target.cite.section()
     :add(add) => add.target.cite.section()
     :add_section(add) => add.section.label
   }

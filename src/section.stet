@@ -23,15 +23,20 @@ pub type Id = Size
 // same way as any other label.
 pub const top: Id = 0
 
+pub data Renumbering { label: Text, by: Source }
+
 pub data Provision {
   parent: Id,
-  label: Text,
+  first_label: Text,
+  renumberings: List<Renumbering> = [],
   heading: Markup,
   text: Markup,
   subsections: List<Id> = [],  // includes the repealed ones
   added_by: Source? = none,
   repealed_by: Source? = none,
 }
+
+pub fn Provision.label(self) -> Str { @renumberings.last()?.label else @first_label }
 
 pub fn Provision.is_in_force(self) -> Bool { @repealed_by is none }
 
@@ -46,7 +51,7 @@ pub type Section { pub readonly provisions: List<Provision> }
 // Stands for a section that the code doesn't have.
 pub fn Section.absent() -> Section {
   Section {
-    provisions: [Provision { parent: top, label: "", heading: Markup(""), text: Markup("") }],
+    provisions: [Provision { parent: top, first_label: "", heading: Markup(""), text: Markup("") }],
   }
 }
 
@@ -62,7 +67,7 @@ fn Section.grow(edit self, parent: Id, outline: Outline, added_by: Source?) -> I
   id = @provisions.size
   @provisions.push(Provision {
     parent,
-    label: outline.label,
+    first_label: outline.label,
     heading: Markup(outline.heading, added_by),
     text: Markup(outline.text, added_by),
     added_by,
@@ -97,7 +102,13 @@ pub fn Section.lineage(self, id: Id) -> List<Id> {
 }
 
 pub fn Section.citation(self, id: Id) -> Citation {
-  Citation { labels: @lineage(id).reversed().map(each => @provisions[each].label) }
+  Citation { labels: @lineage(id).reversed().map(each => copy @provisions[each].label()) }
+}
+
+// How the supplied code cites a provision. Returns none for one that a bill added.
+pub fn Section.original_citation(self, id: Id) -> Citation? {
+  if @provisions[id].added_by is not none { return none }
+  Citation { labels: @lineage(id).reversed().map(each => @provisions[each].first_label) }
 }
 
 // ## Finding a provision
@@ -108,9 +119,9 @@ pub type Numbering = original | current | any_ever
 
 fn Provision.answers_to(self, label: Str, numbering: Numbering) -> Bool {
   match numbering {
-    :original => @added_by is none and @label == label
-    :current => @is_in_force() and @label == label
-    :any_ever => @label == label
+    :original => @added_by is none and @first_label == label
+    :current => @is_in_force() and @label() == label
+    :any_ever => @first_label == label or @renumberings.any(each => each.label == label)
   }
 }
 
@@ -139,6 +150,7 @@ pub fn Section.subsections_named(self, id: Id, label: Str, numbering: Numbering)
 pub type Action =
   | replace(field: Field, span: Span, insertion: Text)
   | repeal
+  | renumber(label: Text)
   | add_subsection(position: Size, outline: Outline)
 
 // Every change to a section is made of these, and each affects just the one provision.
@@ -155,6 +167,7 @@ pub fn Section.apply(edit self, change: Edit, by: Source) {
       provision.text.strike_all(by)
       provision.repealed_by = by
     }
+    :renumber(label) => @provisions[change.id].renumberings.push(Renumbering { label, by })
     :add_subsection(position, outline) => {
       id = @grow(change.id, outline, by)
       @provisions[change.id].subsections.insert(position, id)

@@ -7,6 +7,8 @@ import ./section { Id, Section, top }
 
 pub data ProvisionView is Json {
   cite: Text,
+  was: Text?,  // its citation in the supplied code, if that was different
+  renumbered_by: Source?,
   added_by: Source?,
   repealed_by: Source?,
   heading: List<Run>,
@@ -42,8 +44,11 @@ fn unapplied(attempt: Attempt) -> Unapplied? {
 
 fn of_provision(section: Section, id: Id) -> ProvisionView {
   provision = section.provisions[id]
+  cite = section.citation(id)
   ProvisionView {
-    cite: "{section.citation(id)}",
+    cite: "{cite}",
+    was: if section.original_citation(id) is some(was) and was != cite { "{was}" } else { none },
+    renumbered_by: provision.renumberings.last()?.by,
     added_by: provision.added_by,
     repealed_by: provision.repealed_by,
     heading: provision.heading.runs,
