@@ -1,0 +1,197 @@
+// Reads the cross-references in a law's prose, such as "paragraphs (1) and (3) of section 12(b)".
+// Each `eat_` function that finds nothing leaves its input where it was.
+import scan { Scanner }
+import unicode
+import ./citation { is_label, label_bytes, max_levels }
+import ./markup { Span }
+
+pub type Level = section | subsection | paragraph | subparagraph | clause | subclause
+
+// A list gives one of these for each item, so the example above gives 12(b)(1) and 12(b)(3).
+pub data Reference {
+  level: Level,  // that of the first label
+  labels: List<Text>,
+  spans: List<Span>,  // the text that the labels come from
+} where labels.size >= 1
+
+pub Reference is Shown {
+  fn text(self) -> Text {
+    var parts = @labels.map(label => "({label})")
+    if @level is :section { parts[0] = copy @labels[0] }
+    "{@level.name} {parts.join("")}"
+  }
+}
+
+const letters = ascii_set_where(c => c.is_letter())
+
+// References to other laws, such as "section 5 of the Rivers Act", are left out.
+pub fn find_all(text: Str) -> List<Reference> {
+  var references = List<Reference>(), input = scan.new(text)
+  while not input.is_at_end() {
+    if eat_list(edit input) is some(items) {
+      qualified = eat_qualifiers(edit input, items)
+      if not names_another_law(input) { references.append(qualified) }
+    } else if input.eat_while(letters).is_empty() {
+      _ = input.next()
+    }
+  }
+
+  references
+}
+
+type Separator = comma | and_word | or_word | through
+
+fn eat_list(edit input: Scanner) -> List<Reference>? {
+  var ahead = input
+  (level, is_plural) = try eat_level(edit ahead)
+  var items: List<Reference> = [try eat_item(edit ahead, level)]
+  input = ahead
+
+  var kept = 1, may_be_complete = false
+  while eat_separator(edit ahead) is some(separator) {
+    if may_be_complete and separator is :comma { break }
+    may_be_complete = separator is :and_word | :or_word
+
+    // In "section 5, 30 days later" the 30 isn't a section, but in "section 5, 30, or 31" it is.
+    var is_certain = true
+    if level is :section and eat_item(edit ahead, level) is some(item) {
+      items.push(item)
+      is_certain = is_plural or separator is :or_word
+    } else {
+      items.push(eat_sibling(edit ahead, items[items.size - 1]) else break)
+    }
+
+    if is_certain {
+      kept = items.size
+      input = ahead
+    }
+  }
+
+  items.truncate(kept)
+  items
+}
+
+// Also returns whether the word is plural.
+fn eat_level(edit input: Scanner) -> (Level, Bool)? {
+  if input.eat("§") { return (:section, input.eat("§")) }
+
+  var ahead = input
+  word = ahead.eat_while(letters).lower_ascii()
+  level = try Level.from_name(word.trim_suffix("s"))
+  input = ahead
+  (level, word.ends_with("s"))
+}
+
+fn eat_separator(edit input: Scanner) -> Separator? {
+  has_comma = input.eat(",")
+  if eat_word(edit input, "and") { return :and_word }
+  if eat_word(edit input, "or") { return :or_word }
+  if eat_word(edit input, "through") { return :through }
+  if has_comma { :comma } else { none }
+}
+
+// Reads "12(b)" for a section, and "(b)(1)" for anything else.
+fn eat_item(edit input: Scanner, level: Level) -> Reference? {
+  var ahead = input, labels = List<Text>()
+  skip_space(edit ahead)
+  from = ahead.offset()
+  if level is :section { labels.push(try eat_section_number(edit ahead)) }
+  while labels.size < max_levels and eat_label(edit ahead) is some(label) { labels.push(label) }
+  if labels.is_empty() { return none }
+  input = ahead
+  Reference { level, labels, spans: [Span { from, to: ahead.offset() }] }
+}
+
+// A number has a digit in it, which tells it from the next word of "this section applies".
+fn eat_section_number(edit input: Scanner) -> Text? {
+  var ahead = copy input
+  number = ahead.eat_while(label_bytes).trim_end_chars(ascii_set("-."))
+  if not is_label(number) or not number.bytes.any(byte => byte.is_digit()) { return none }
+  _ = input.eat(number)
+  number
+}
+
+fn eat_label(edit input: Scanner) -> Text? {
+  var ahead = input
+  if not ahead.eat("(") { return none }
+  label = ahead.eat_while(label_bytes)
+  if not is_label(label) or not ahead.eat(")") { return none }
+  input = ahead
+  label
+}
+
+// After "(a)(1) and", a "(2)" means (a)(2) and a "(b)" means (b). It takes the place of the last
+// label that's written in the same style.
+fn eat_sibling(edit input: Scanner, previous: Reference) -> Reference? {
+  var ahead = input
+  item = try eat_item(edit ahead, :subsection)
+  style = style_of(item.labels[0])
+  at = try (previous.labels.find_last_where(label => style_of(label) == style)
+    else previous.labels.find_last_where(label => style_of(label).case == style.case))
+  if at == 0 and previous.level is :section { return none }
+  input = ahead
+  Reference {
+    level: previous.level,
+    labels: previous.labels[..at] + item.labels,
+    spans: item.spans,
+  }
+}
+
+type Case = digit | lower | upper
+data Style { case: Case, may_be_roman: Bool }
+
+fn style_of(label: Str) -> Style {
+  Style {
+    case: match label[0] {
+      'a'..='z' => :lower
+      'A'..='Z' => :upper
+      else => :digit
+    },
+    may_be_roman: label.trim_chars(ascii_set("ivxIVX")).is_empty(),
+  }
+}
+
+// Reads each "of subsection (b)" that follows a list, and puts its labels in front of the items'.
+fn eat_qualifiers(edit input: Scanner, take items: List<Reference>) -> List<Reference> {
+  while items[0].level is not :section and eat_qualifier(edit input) is some(outer) {
+    if Int(outer.level) >= Int(items[0].level) { return [] }  // This makes no sense as a citation.
+    for edit item in items {
+      item.level = outer.level
+      item.labels = outer.labels + item.labels
+      item.spans.extend(outer.spans)
+    }
+  }
+
+  items
+}
+
+fn eat_qualifier(edit input: Scanner) -> Reference? {
+  var ahead = input
+  if not eat_word(edit ahead, "of") { return none }
+  skip_space(edit ahead)
+  (level, _) = try eat_level(edit ahead)
+  outer = try eat_item(edit ahead, level)
+  input = ahead
+  outer
+}
+
+// True before "of the Rivers Act", "of title 5", "of that section" or "thereof".
+fn names_another_law(input: Scanner) -> Bool {
+  var ahead = input
+  if eat_word(edit ahead, "thereof") { return true }
+  if not eat_word(edit ahead, "of") { return false }
+  if ["title", "that", "such", "said"].any(word => eat_word(edit ahead, word)) { return true }
+  _ = eat_word(edit ahead, "the")
+  skip_space(edit ahead)
+  ahead.peek() is some(first) and unicode.is_upper(first)
+}
+
+fn eat_word(edit input: Scanner, word: Str) -> Bool {
+  var ahead = input
+  skip_space(edit ahead)
+  if ahead.eat_while(letters) != word { return false }
+  input = ahead
+  true
+}
+
+fn skip_space(edit input: Scanner) { _ = input.eat_chars_while(char => char.is_space()) }

@@ -1,0 +1,56 @@
+fn read(text: Str) -> Text { find_all(text).map(reference => "{reference}").join("; ") }
+
+test "a reference names a section or a part of one" {
+  expect read("See section 12A(b)(3). Section 4.02, too.") == "section 12A(b)(3); section 4.02"
+  expect read("Under subsection\u{a0}(b)(1) or clause (ii)") == "subsection (b)(1); clause (ii)"
+  expect read("§7 and §§ 8, 9") == "section 7; section 8; section 9"
+}
+
+test "a list gives each of its items" {
+  expect read("sections 4, 5(a), and 6") == "section 4; section 5(a); section 6"
+  expect read("section 4, 5, or 6") == "section 4; section 5; section 6"
+  expect read("subsections (g) through (i)") == "subsection (g); subsection (i)"
+  expect read("section 5(a)(1), (2) and (b)") == "section 5(a)(1); section 5(a)(2); section 5(b)"
+  expect read("subsection (a)(1)(A)(i), (ii) or (b)")
+    == "subsection (a)(1)(A)(i); subsection (a)(1)(A)(ii); subsection (b)"
+}
+
+test "what follows a reference isn't taken for more of it" {
+  expect read("section 5, 30 days later") == "section 5"
+  expect read("section 5 and 10 others") == "section 5"
+  expect read("sections 4 and 5, 30 days later") == "section 4; section 5"
+  expect read("(1) obey subsection (a), and (2) pay") == "subsection (a)"
+  expect read("(1) obey section 5, and (2) pay") == "section 5"
+}
+
+test "a reference may say what it's a part of" {
+  expect read("paragraphs (1) and (3) of section 12(b)") == "section 12(b)(1); section 12(b)(3)"
+  expect read("clause (i) of subparagraph (A) of paragraph (2)") == "paragraph (2)(A)(i)"
+  expect read("subsection (a) of this section") == "subsection (a)"
+  expect read("waiver under section 5 of the fee") == "section 5"
+}
+
+test "other laws and other words are passed over" {
+  expect read(
+    each(
+      "section 5 of the Rivers Act",
+      "paragraph (1) of section 552 of title 5",
+      "subsection (a) of that section",
+      "subsection (a) thereof",
+      "this section applies at intersection 5",
+      "subsection (a b)",
+      "§",
+    )
+  ) == ""
+}
+
+const scraps: List<Text> = [
+  "section ", "paragraphs ", "§", "5", "(a)", "(1)", "(", ".", ", ", " or ", " of ", "é",
+]
+
+test "every label comes from the text" (picks: List<u8>) {
+  text = picks.map(pick => scraps[Int(pick) % scraps.size]).join("")
+  for reference in find_all(text) {
+    expect reference.spans[0].of(text).contains(reference.labels[reference.labels.size - 1])
+  }
+}
