@@ -1,5 +1,5 @@
 import json
-import ./helpers { marked, mooring, section_of }
+import ./helpers { add_b, marked, mooring, renumber, repeal_b, section_of }
 import ./section { top }
 
 fn amended(outline: Str, instructions: [Str]) -> Section {
@@ -85,13 +85,6 @@ fn in_force(instructions: [Str], outline: Str = mooring) -> Text {
   section.descendants_in_force(top).map(id => "{section.citation(id)}").join(" ")
 }
 
-const repeal_b: Str = `{"op":"repeal","target":{"cite":"7(b)"}}`
-
-const add_b: Str = `
-  {"op":"add","position":"after","target":{"cite":"7(a)"},
-    "subsection":{"label":"b","text":"Tugs are exempt."}}
-  `
-
 test "a repeal strikes a provision with all that's inside it" {
   expect in_force([repeal_b]) == "7 7(a) 7(c)"
   expect changes([repeal_b]) == [
@@ -163,12 +156,6 @@ test "a rewrite replaces a provision's text and subsections" {
   ]
   expect changes([`{"op":"rewrite","target":{"cite":"7(b)(2)"},"heading":"Tugs","text":""}`])
     == ["7(b)(2) [+Tugs+]: [-rescue boats.-]"]
-}
-
-// Renumbers section 7's subsections. "b>c c>d" makes (b) into (c), and (c) into (d).
-fn renumber(moves: Str) -> Text {
-  labels = moves.words().map(move => "\{\"from\":\"{move[..1]}\",\"to\":\"{move[2..]}\"}")
-  `{"op":"renumber","target":{"cite":"7"},"labels":[` + labels.join(",") + "]}"
 }
 
 test "subsections shift or swap together" {

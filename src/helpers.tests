@@ -1,5 +1,7 @@
-// A sample section that several modules' tests share.
+// Samples and helpers that several modules' tests share.
 import json
+import ./bill { Bill, Instruction }
+import ./code { Code }
 import ./markup { Run }
 import ./section { Outline, Section }
 
@@ -22,4 +24,25 @@ pub fn marked(runs: [Run]) -> Text {
       if run.struck_by is none { inner } else { "[-{inner}-]" }
     })
     .join("")
+}
+
+pub fn code_of(outlines: [Str]) -> Frozen<Code> {
+  Frozen.of(Code(outlines.map(outline => json.decode_strict<Outline>(outline))))
+}
+
+pub fn bill_of(name: Str, instructions: [Str]) -> Frozen<Bill> {
+  Frozen.of(Bill(name, instructions.map(each => json.decode_strict<Instruction>(each))))
+}
+
+pub const repeal_b: Str = `{"op":"repeal","target":{"cite":"7(b)"}}`
+
+pub const add_b: Str = `
+  {"op":"add","position":"after","target":{"cite":"7(a)"},
+    "subsection":{"label":"b","text":"Tugs are exempt."}}
+  `
+
+// Renumbers section 7's subsections. "b>c c>d" makes (b) into (c), and (c) into (d).
+pub fn renumber(moves: Str) -> Text {
+  labels = moves.words().map(move => "\{\"from\":\"{move[..1]}\",\"to\":\"{move[2..]}\"}")
+  `{"op":"renumber","target":{"cite":"7"},"labels":[` + labels.join(",") + "]}"
 }

@@ -30,7 +30,8 @@ test "another client previews a section of the code" with scenarios {
     _ = send("a", [put_harbor])
     expect send("b", [`{"id":2,"call":"preview_section","code":"harbor","section":"2"}`]) == [
       `{"event":"section","id":2,"section":"2","provisions":[{"cite":"2","heading":[],`
-        + `"text":[{"text":"A ferry under section 1(b) flies a flag."}]}],"unapplied":[]}`,
+        + `"text":[{"text":"A ferry under section 1(b) flies a flag."}]}],"unapplied":[],`
+        + `"broken_references":[]}`,
       `{"event":"done","id":2}`,
     ]
   })
@@ -56,7 +57,7 @@ test "a section comes back marked up, with the instructions that failed" with sc
           + `{"text":"flag","struck_by":{"bill":"HB1","instruction":3}},`
           + `{"text":"pennant","inserted_by":{"bill":"HB1","instruction":3}},{"text":"."}]}],`
           + `"unapplied":[{"bill":"HB1","instruction":1,"problem":"missing",`
-          + `"message":"the words aren't there"}]}`,
+          + `"message":"the words aren't there"}],"broken_references":[]}`,
         `{"event":"done","id":3}`,
       ]
     expect send("a", [plain]) == before

@@ -45,6 +45,19 @@ pub fn Markup.text(self) -> Text {
   text
 }
 
+// Returns an instruction that inserted any of this span, if there is one.
+pub fn Markup.inserter(self, span: Span) -> Source? {
+  var from = 0
+  for run in @runs {
+    if run.struck_by is not none { continue }
+    to = from + run.text.size
+    if from < span.to and span.from < to and run.inserted_by is some(source) { return source }
+    from = to
+  }
+
+  none
+}
+
 // Strikes the span, and inserts `insertion` after it.
 pub fn Markup.replace(edit self, span: Span, insertion: Str, by: Source) {
   claim span.to <= as_amended(old @runs).size

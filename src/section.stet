@@ -2,6 +2,7 @@
 import json { Json }
 import ./citation { Citation, Label, max_levels }
 import ./markup { Markup, Source, Span }
+import ./references { Reference }
 
 // A provision as a client writes it. Its subsections follow its own text. Two of them may have the
 // same label, as happens in real codes.
@@ -90,6 +91,28 @@ pub fn Section.descendants_in_force(self, id: Id) -> List<Id> {
   @descendants(id).filter(inner => @provisions[inner].is_in_force())
 }
 
+pub data Mention { id: Id, field: Field, reference: Reference }
+
+// The cross-references in the section as it now reads.
+pub fn Section.mentions(self) -> List<Mention> {
+  var mentions = List<Mention>()
+  for id in @descendants_in_force(top) {
+    for field in Field.all {
+      for reference in take references.find_all(@provisions[id].markup(field).text()) {
+        mentions.push(Mention { id, field, reference })
+      }
+    }
+  }
+
+  mentions
+}
+
+// The numbers of the sections that this one refers to.
+pub fn Section.cited_sections(self) -> Set<Text> {
+  cited = @mentions().filter(mention => mention.reference.level is :section)
+  Set.of(cited.map(mention => mention.reference.labels[0]))
+}
+
 // This provision, and then each that it's inside, ending with the section.
 pub fn Section.lineage(self, id: Id) -> List<Id> {
   var ids = List<Id>(), next = id
@@ -113,16 +136,23 @@ pub fn Section.original_citation(self, id: Id) -> Citation? {
 
 // ## Finding a provision
 
-// Which labels a citation goes by: those in the supplied code, those in force now, or any that a
-// provision has ever had.
-pub type Numbering = original | current | any_ever
+// Which labels a citation goes by: those in the supplied code, those in force now, any that a
+// provision has ever had, or those that one bill would leave if there were no other.
+pub type Numbering = original | current | any_ever | after_only(bill: Text)
 
 fn Provision.answers_to(self, label: Str, numbering: Numbering) -> Bool {
   match numbering {
     :original => @added_by is none and @first_label == label
     :current => @is_in_force() and @label() == label
     :any_ever => @first_label == label or @renumberings.any(each => each.label == label)
+    :after_only(bill) => @label_after_only(bill) == label
   }
+}
+
+fn Provision.label_after_only(self, bill: Str) -> Str? {
+  if @added_by is some(by) and by.bill != bill { return none }
+  if @repealed_by is some(by) and by.bill == bill { return none }
+  @renumberings.last_where(each => each.by.bill == bill)?.label else @first_label
 }
 
 pub type Lookup = found(Id) | missing | ambiguous

@@ -4,7 +4,7 @@ import shared_state
 import server/listener
 import ./bill { Bill }
 import ./code { Code }
-import ./draft { Draft }
+import ./enactment { Enactment }
 import ./library { Shared }
 import ./protocol { CallError, Event, Name, max_request_size }
 import ./view
@@ -48,12 +48,10 @@ fn run_call(line: [u8]) -> List<Event> {
     :preview_section(call) => {
       bills: List<Name> = if call.bill is some(name) { [name] } else { [] }
       papers = shared_state.read(Shared, library => library.fetch(call.code, bills))
-      draft = Draft(papers.code, papers.bills, call.section)
-      if not papers.code.sections.has(call.section) and draft.attempts.is_empty() {
-        fail CallError { error: :not_found, message: "there's no section {call.section}" }
-      }
-
-      [:section(view.of_draft(draft)), :done]
+      enactment = Enactment.around(papers.code, papers.bills, call.section)
+      shown = view.of_section(enactment, call.section)
+        else fail CallError { error: :not_found, message: "there's no section {call.section}" }
+      [:section(shown), :done]
     }
   }
 }

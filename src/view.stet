@@ -1,6 +1,8 @@
 // A section as a client is shown it.
 import json { Json }
-import ./draft { Attempt, Draft }
+import ./breakage { BrokenReference }
+import ./draft { Attempt }
+import ./enactment { Enactment }
 import ./locate { Problem }
 import ./markup { Run, Source }
 import ./section { Id, Section, top }
@@ -22,13 +24,20 @@ pub data SectionView is Json {
   section: Text,
   provisions: List<ProvisionView>,
   unapplied: List<Unapplied>,
+  broken_references: List<BrokenReference>,
 }
 
-pub fn of_draft(draft: Draft) -> SectionView {
+// Returns none for a section that's in neither the code nor the bills.
+pub fn of_section(enactment: Enactment, number: Str) -> SectionView? {
+  section = try enactment.section(number)
+  provisions = section.descendants(top).map(id => of_provision(section, id))
+  attempts = enactment.attempts(number)
+  if provisions.is_empty() and attempts.is_empty() { return none }
   SectionView {
-    section: draft.number,
-    provisions: draft.section.descendants(top).map(id => of_provision(draft.section, id)),
-    unapplied: draft.attempts.filter_map(unapplied),
+    section: number,
+    provisions,
+    unapplied: attempts.filter_map(unapplied),
+    broken_references: breakage.in_section(enactment, section),
   }
 }
 
