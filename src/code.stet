@@ -1,7 +1,10 @@
 // A code of laws, as a client supplied it.
 import ./section { Outline, Section }
 
-pub type Code { pub readonly sections: Map<Text, Section> }
+pub type Code {
+  pub readonly sections: Map<Text, Section>,
+  citers: Map<Text, List<Text>>,  // for each section's number, the sections that refer to it
+}
 
 pub data RepeatedSection { number: Text }
 
@@ -12,5 +15,14 @@ pub fn Code.new(outlines: [Outline]) -> Code {
     sections[outline.label] = Section(outline)
   }
 
-  Code { sections }
+  var citers = Map<Text, List<Text>>()
+  for number, section in sections {
+    for cited in section.cited_sections() { citers.get_or_insert(cited, []).push(number) }
+  }
+
+  Code { sections, citers }
+}
+
+pub fn Code.citers_of(self, number: Str) -> [Text] {
+  if @citers.get(number) is some(numbers) { numbers } else { [] }
 }

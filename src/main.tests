@@ -64,11 +64,30 @@ test "a section comes back marked up, with the instructions that failed" with sc
   })
 }
 
+test "a bill's preview has each section that it affects" with scenarios {
+  with_server(() => {
+    _ = send("a", [
+      put_harbor,
+      `{"id":2,"call":"put_bill","name":"HB2","instructions":[{"op":"repeal","target":{"cite":"1(b)"}}]}`,
+    ])
+
+    replies = send("a", [`{"id":3,"call":"preview_bill","code":"harbor","bill":"HB2"}`])
+    expect replies.size == 3
+    expect replies[0].starts_with(`{"event":"section","id":3,"section":"1"`)
+    expect replies[1].ends_with(
+      `"broken_references":[{"cite":"2","reference":"section 1(b)","problem":"repealed",`
+        + `"already_broken":false}]}`
+    )
+    expect replies[2] == `{"event":"done","id":3}`
+  })
+}
+
 test "a preview of something unknown is an error" with scenarios {
   request = each(
     `{"id":2,"call":"preview_section","code":"harbor","section":"3"}`,
     `{"id":2,"call":"preview_section","code":"roads","section":"1"}`,
     `{"id":2,"call":"preview_section","code":"harbor","section":"1","bill":"HB9"}`,
+    `{"id":2,"call":"preview_bill","code":"harbor","bill":"HB9"}`,
   )
 
   with_server(() => {

@@ -13,8 +13,14 @@ pub type Name = Text where 1 <= it.size <= 200
 pub data PutCode { name: Name, sections: List<Outline> }
 pub data PutBill { name: Name, instructions: List<Instruction> }
 pub data PreviewSection { code: Name, section: Label, bill: Name? = none }
+pub data PreviewBill { code: Name, bill: Name }
 
-pub type Call = put_code(PutCode) | put_bill(PutBill) | preview_section(PreviewSection)
+pub type Call =
+  | put_code(PutCode)
+  | put_bill(PutBill)
+  | preview_section(PreviewSection)
+  | preview_bill(PreviewBill)
+
 pub Call is Json { tag = :member("call") }
 
 data Request is Json { id: Int, call: format.Flat<Call> }

@@ -53,6 +53,13 @@ fn run_call(line: [u8]) -> List<Event> {
         else fail CallError { error: :not_found, message: "there's no section {call.section}" }
       [:section(shown), :done]
     }
+    :preview_bill(call) => {
+      papers = shared_state.read(Shared, library => library.fetch(call.code, [call.bill]))
+      enactment = Enactment(papers.code, papers.bills)
+      shown =
+        enactment.sections_in_reach().filter_map(number => view.if_affected(enactment, number))
+      shown.map(section => Event.section(section)) + [:done]
+    }
   }
 }
 

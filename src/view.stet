@@ -41,6 +41,17 @@ pub fn of_section(enactment: Enactment, number: Str) -> SectionView? {
   }
 }
 
+// Returns none unless a bill has an instruction for this section, or breaks one of its references.
+pub fn if_affected(enactment: Enactment, number: Str) -> SectionView? {
+  shown = try of_section(enactment, number)
+  is_named = not enactment.attempts(number).is_empty()
+  if is_named or shown.broken_references.any(broken => not broken.already_broken) {
+    shown
+  } else {
+    none
+  }
+}
+
 fn unapplied(attempt: Attempt) -> Unapplied? {
   :refused(refusal) = attempt.outcome else return none
   Unapplied {
