@@ -1,7 +1,7 @@
 // Finds the cross-references that don't reach what their writers meant.
 import json { Json }
 import ./enactment { Enactment }
-import ./section { Lookup, Mention, Numbering, Section, top }
+import ./section { Id, Lookup, Mention, Numbering, Section, top }
 
 pub type Fault =
   | missing     // Nothing has that citation.
@@ -19,13 +19,25 @@ pub data BrokenReference is Json {
   already_broken: Bool,
 }
 
-pub fn in_section(enactment: Enactment, section: Section) -> List<BrokenReference> {
-  section.mentions().filter_map(mention => check(enactment, section, mention))
+pub fn in_section(enactment: Enactment, number: Str) -> List<BrokenReference> {
+  home = enactment.section(number) else return []
+  supplied = enactment.code.sections.get(number)?.mentions() else []
+  known = Set.of(supplied.map(identity))
+  home.mentions()
+    .filter_map(mention => check(enactment, home, mention, known.has(identity(mention))))
 }
+
+// What stays the same about a reference when the text around it changes.
+fn identity(mention: Mention) -> (Id, Text) { (mention.id, "{mention.reference}") }
 
 // A reference means what it named for its writer: in the supplied code, or if a bill inserted any
 // of its labels, in the code as that bill alone would leave it.
-fn check(enactment: Enactment, home: Section, mention: Mention) -> BrokenReference? {
+fn check(
+  enactment: Enactment,
+  home: Section,
+  mention: Mention,
+  was_supplied: Bool,
+) -> BrokenReference? {
   reference = mention.reference
   markup = home.provisions[mention.id].markup(mention.field)
   written_by = reference.spans.filter_map(span => markup.inserter(span)).first()?.bill
@@ -38,23 +50,29 @@ fn check(enactment: Enactment, home: Section, mention: Mention) -> BrokenReferen
   }
 
   meant = look_up(cited, mention, numbering)
-  (problem, now_at) = try fault(cited, meant, look_up(cited, mention, :current))
+  (problem, now_at) = try fault(cited, reference.labels, meant, look_up(cited, mention, :current))
   BrokenReference {
     cite: "{home.citation(mention.id)}",
     reference: "{reference}",
     problem,
     now_at,
     written_by,
-    already_broken: written_by is none and meant is not :found(_),
+    already_broken: was_supplied and written_by is none and meant is not :found(_),
   }
 }
 
 // Also returns a renumbered provision's new citation.
-fn fault(cited: read Section?, meant: Lookup, now: Lookup) -> (Fault, Text?)? {
+fn fault(cited: read Section?, labels: [Text], meant: Lookup, now: Lookup) -> (Fault, Text?)? {
   if meant is :found(id) and cited is some(section) {
     if now == meant { return none }
-    if section.provisions[id].is_in_force() { return (:renumbered, "{section.citation(id)}") }
-    return (if now is :missing { :repealed } else { :replaced }, none)
+    if not section.provisions[id].is_in_force() {
+      return (if now is :missing { :repealed } else { :replaced }, none)
+    }
+
+    // If it still has those labels, then a nearer provision has them too.
+    cite = section.citation(id)
+    if cite.labels.last_items(labels.size) == labels { return (:ambiguous, none) }
+    return (:renumbered, "{cite}")
   }
 
   match now {

@@ -3,7 +3,7 @@ import ./helpers { add_b, bill_of, code_of, mooring, renumber, repeal_b }
 // The broken references in section 8, which has this outline and sits beside section 7.
 fn broken_in(outline: Str, instructions: [Str]) -> List<Text> {
   enactment = Enactment.around(code_of([mooring, outline]), [bill_of("HB1", instructions)], "8")
-  in_section(enactment, enactment.section("8") else panic("it was supplied")).map(broken => {
+  in_section(enactment, "8").map(broken => {
     moved = if broken.now_at is some(cite) { " to {cite}" } else { "" }
     age = if broken.already_broken { " already" } else { "" }
     "{broken.cite}: {broken.reference} {broken.problem}{moved}{age}"
@@ -66,4 +66,17 @@ test "a reference within a section is looked up from where it stands" {
   ]) == ["8(b)(1): subsection (a)(1) renumbered to 8(z)(1)", stray]
   expect broken_in(outline, [`{"op":"repeal","target":{"cite":"8(a)(1)"}}`])
     == ["8(a)(2): paragraph (1) repealed", "8(b)(1): subsection (a)(1) repealed", stray]
+}
+
+test "a reference that a strike leaves behind wasn't already broken" {
+  strike = `{"op":"strike","target":{"cite":"8","words":"W"}}`
+  expect broken("See section 7(b)(1).", [strike.replace("W", "(b)")]) == ["8: section 7(1) missing"]
+  expect broken("See section 5 of the Rivers Act.", [strike.replace("W", " of the Rivers Act")])
+    == ["8: section 5 missing"]
+}
+
+test "a reference is ambiguous once a nearer provision has its label too" {
+  outline = `{"label":"8","subsections":[{"label":"1"},{"label":"2","text":"See paragraph (1)."}]}`
+  add = `{"op":"add","position":"at_end","target":{"cite":"8(2)"},"subsection":{"label":"1"}}`
+  expect broken_in(outline, [add]) == ["8(2): paragraph (1) ambiguous"]
 }

@@ -37,7 +37,7 @@ pub fn of_section(enactment: Enactment, number: Str) -> SectionView? {
     section: number,
     provisions,
     unapplied: attempts.filter_map(unapplied),
-    broken_references: breakage.in_section(enactment, section),
+    broken_references: breakage.in_section(enactment, number),
   }
 }
 
