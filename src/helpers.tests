@@ -46,3 +46,10 @@ pub fn renumber(moves: Str) -> Text {
   labels = moves.words().map(move => "\{\"from\":\"{move[..1]}\",\"to\":\"{move[2..]}\"}")
   `{"op":"renumber","target":{"cite":"7"},"labels":[` + labels.join(",") + "]}"
 }
+
+pub fn replace_words(cite: Str, words: Str, insert: Str) -> Text {
+  `{"op":"strike","target":{"cite":"<cite>","words":"<words>"},"insert":"<insert>"}`
+    .replace("<cite>", cite)
+    .replace("<words>", words)
+    .replace("<insert>", insert)
+}

@@ -82,6 +82,23 @@ test "a bill's preview has each section that it affects" with scenarios {
   })
 }
 
+test "a pair's preview has both results, and ends with a verdict" with scenarios {
+  with_server(() => {
+    _ = send("a", [put_harbor, put_fees, put_fees.replace("HB1", "SB2").replace("$8", "$9")])
+    replies = send("a", [`{"id":3,"call":"preview_pair","code":"harbor","bills":["HB1","SB2"]}`])
+    expect replies[0].starts_with(
+      `{"event":"comparison","id":3,"section":"1","order_matters":true,`
+    )
+    expect replies[0].contains(`{"order":["HB1","SB2"],"section":"1","provisions":`)
+    expect replies[0].contains(`{"order":["SB2","HB1"],"section":"1","provisions":`)
+    expect replies[1].starts_with(
+      `{"event":"comparison","id":3,"section":"2","order_matters":false,`
+    )
+    expect replies[2..]
+      == [`{"event":"verdict","id":3,"order_matters":true}`, `{"event":"done","id":3}`]
+  })
+}
+
 test "a preview of something unknown is an error" with scenarios {
   request = each(
     `{"id":2,"call":"preview_section","code":"harbor","section":"3"}`,
@@ -100,6 +117,7 @@ test "a preview of something unknown is an error" with scenarios {
 test "a bad request says what is wrong, and the connection carries on" with scenarios {
   (request, problem) = each(
     (`{"id":7,"call":"sing"}`, "call"),
+    (`{"id":7,"call":"preview_pair","code":"c","bills":["HB1","HB1"]}`, "two different"),
     (`{"id":7,"call":"put_code","name":"c","sections":[{"label":"(1)"}]}`, "sections[0].label"),
     (`{"id":7,"call":"put_code","name":"c","sections":[{"label":"1","txet":""}]}`, "txet"),
     (`{"id":7,"call":"put_code","name":"c","sections":[{"label":"1"},{"label":"1"}]}`, "twice"),

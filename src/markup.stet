@@ -32,12 +32,14 @@ pub fn Markup.new(text: Str, inserted_by: Source? = none) -> Markup {
 }
 
 // The text as it now reads.
-pub fn Markup.text(self) -> Text {
-  claim result.bytes == as_amended(@runs)
+pub fn Markup.text(self) -> Text { text_of(@runs) }
+
+pub fn text_of(runs: [Run]) -> Text {
+  claim result.bytes == as_amended(runs)
 
   var text = ""
-  for at, run in @runs {
-    invariant text.bytes == as_amended(@runs[..at])
+  for at, run in runs {
+    invariant text.bytes == as_amended(runs[..at])
 
     if run.struck_by is none { text.add(run.text) }
   }

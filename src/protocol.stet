@@ -3,6 +3,7 @@ import format
 import json { Json }
 import ./bill { Instruction }
 import ./citation { Label }
+import ./pair { Comparison, Verdict }
 import ./section { Outline }
 import ./view { SectionView }
 
@@ -15,11 +16,15 @@ pub data PutBill { name: Name, instructions: List<Instruction> }
 pub data PreviewSection { code: Name, section: Label, bill: Name? = none }
 pub data PreviewBill { code: Name, bill: Name }
 
+pub data PreviewPair { code: Name, bills: List<Name> }
+  where bills.size == 2 and bills[0] != bills[1], "needs two different bills"
+
 pub type Call =
   | put_code(PutCode)
   | put_bill(PutBill)
   | preview_section(PreviewSection)
   | preview_bill(PreviewBill)
+  | preview_pair(PreviewPair)
 
 pub Call is Json { tag = :member("call") }
 
@@ -30,7 +35,13 @@ pub type ErrorKind = bad_request | not_found | too_long | busy
 // Why a call as a whole failed.
 pub data CallError { error: ErrorKind, message: Text }
 
-pub type Event = section(SectionView) | done | error(CallError)
+pub type Event =
+  | section(SectionView)
+  | comparison(Comparison)
+  | verdict(Verdict)
+  | done
+  | error(CallError)
+
 pub Event is Json { tag = :member("event") }
 
 data Reply is Json { id: Int?, event: format.Flat<Event> }

@@ -6,6 +6,7 @@ import ./bill { Bill }
 import ./code { Code }
 import ./enactment { Enactment }
 import ./library { Shared }
+import ./pair { Pair, Verdict }
 import ./protocol { CallError, Event, Name, max_request_size }
 import ./view
 
@@ -59,6 +60,14 @@ fn run_call(line: [u8]) -> List<Event> {
       shown =
         enactment.sections_in_reach().filter_map(number => view.if_affected(enactment, number))
       shown.map(section => Event.section(section)) + [:done]
+    }
+    :preview_pair(call) => {
+      papers = shared_state.read(Shared, library => library.fetch(call.code, call.bills))
+      pair = Pair(papers.code, papers.bills)
+      comparisons = pair.sections_in_reach().filter_map(number => pair.compare(number))
+      var verdict = Verdict {}
+      for comparison in comparisons { verdict.add(comparison) }
+      comparisons.map(comparison => Event.comparison(comparison)) + [:verdict(verdict), :done]
     }
   }
 }

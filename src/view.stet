@@ -23,7 +23,7 @@ pub data Unapplied is Json { bill: Text, instruction: Int, problem: Problem, mes
 pub data SectionView is Json {
   section: Text,
   provisions: List<ProvisionView>,
-  unapplied: List<Unapplied>,
+  unapplied: List<Unapplied>,  // by the bills' names, so that their order makes no difference
   broken_references: List<BrokenReference>,
 }
 
@@ -36,20 +36,32 @@ pub fn of_section(enactment: Enactment, number: Str) -> SectionView? {
   SectionView {
     section: number,
     provisions,
-    unapplied: attempts.filter_map(unapplied),
+    unapplied: attempts.filter_map(unapplied).sorted_by(each => each.bill[..]),
     broken_references: breakage.in_section(enactment, number),
   }
 }
 
-// Returns none unless a bill has an instruction for this section, or breaks one of its references.
+// True if a bill has an instruction for this section, or breaks one of its references.
+pub fn SectionView.is_affected_by(self, enactment: Enactment) -> Bool {
+  not enactment.attempts(@section).is_empty()
+    or @broken_references.any(broken => not broken.already_broken)
+}
+
 pub fn if_affected(enactment: Enactment, number: Str) -> SectionView? {
   shown = try of_section(enactment, number)
-  is_named = not enactment.attempts(number).is_empty()
-  if is_named or shown.broken_references.any(broken => not broken.already_broken) {
-    shown
-  } else {
-    none
-  }
+  if shown.is_affected_by(enactment) { shown } else { none }
+}
+
+// A provision as it would be printed in the code.
+pub data Printed { cite: Text, heading: Text, text: Text }
+
+// The section without its markup.
+pub fn SectionView.law(self) -> List<Printed> {
+  @provisions.filter(provision => provision.repealed_by is none).map(provision => Printed {
+    cite: provision.cite,
+    heading: markup.text_of(provision.heading),
+    text: markup.text_of(provision.text),
+  })
 }
 
 fn unapplied(attempt: Attempt) -> Unapplied? {
