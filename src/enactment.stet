@@ -4,7 +4,7 @@ import ./code { Code }
 import ./draft { Attempt, Draft }
 import ./section { Section }
 
-pub type Enactment { pub readonly code: Frozen<Code>, drafts: Map<Text, Draft> }
+pub type Enactment { pub readonly code: Frozen<Code>, pub readonly drafts: Map<Text, Draft> }
 
 pub fn Enactment.new(take code: Frozen<Code>, bills: [Frozen<Bill>]) -> Enactment {
   var drafts = Map<Text, Draft>()

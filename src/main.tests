@@ -94,8 +94,10 @@ test "a pair's preview has both results, and ends with a verdict" with scenarios
     expect replies[1].starts_with(
       `{"event":"comparison","id":3,"section":"2","order_matters":false,`
     )
-    expect replies[2..]
-      == [`{"event":"verdict","id":3,"order_matters":true}`, `{"event":"done","id":3}`]
+    expect replies[2..] == [
+      `{"event":"verdict","id":3,"order_matters":true,"interfere":true}`,
+      `{"event":"done","id":3}`,
+    ]
   })
 }
 

@@ -3,26 +3,34 @@ import format
 import json { Json }
 import ./bill { Bill }
 import ./code { Code }
+import ./draft { Draft }
 import ./enactment { Enactment }
+import ./interference { Interference }
 import ./view { SectionView }
 
-pub type Pair { names: List<Text>, forward: Enactment, backward: Enactment }
+pub type Pair { bills: List<Frozen<Bill>>, forward: Enactment, backward: Enactment }
 
 // It has no order if both orders give it.
 pub data Result is Json { order: List<Text>?, shown: format.Flat<SectionView> }
 
-pub data Comparison is Json { section: Text, order_matters: Bool, results: List<Result> }
+pub data Comparison is Json {
+  section: Text,
+  order_matters: Bool,
+  interference: List<Interference>,
+  results: List<Result>,
+}
 
 // What a pair's comparisons add up to.
-pub data Verdict is Json { order_matters: Bool = false }
+pub data Verdict is Json { order_matters: Bool = false, interfere: Bool = false }
 
 pub fn Verdict.add(edit self, comparison: Comparison) {
   if comparison.order_matters { @order_matters = true }
+  if not comparison.interference.is_empty() { @interfere = true }
 }
 
 pub fn Pair.new(take code: Frozen<Code>, bills: [Frozen<Bill>]) -> Pair {
   Pair {
-    names: bills.map(bill => bill.name),
+    bills: copy bills,
     forward: Enactment(code, bills),
     backward: Enactment(code, bills.reversed()),
   }
@@ -35,11 +43,32 @@ pub fn Pair.compare(self, number: Str) -> Comparison? {
   forward = try view.of_section(@forward, number)
   backward = view.of_section(@backward, number) else panic("both orders have the same sections")
   if forward == backward and not forward.is_affected_by(@forward) { return none }
+
+  order_matters = forward.law() != backward.law()
+  var found = @changed_instructions(number)
+  found.append(
+    Set.of(interference.with_references(forward) + interference.with_references(backward)).keys()
+  )
+  if order_matters {
+    found.insert(0, Interference { kind: :order, message: "the law depends on the bills' order" })
+  } else if found.is_empty() and forward.insertions() != backward.insertions() {
+    found.push(Interference { kind: :overlap, message: "both bills insert at the same place" })
+  }
+
   Comparison {
     section: number,
-    order_matters: forward.law() != backward.law(),
-    results: results(@names, forward, backward),
+    order_matters,
+    interference: found,
+    results: results(@bills.map(bill => bill.name), forward, backward),
   }
+}
+
+fn Pair.changed_instructions(self, number: Str) -> List<Interference> {
+  if not @bills.all(bill => bill.by_section.has(number)) { return [] }
+  first = Draft(@forward.code, @bills[..1], number)
+  second = Draft(@forward.code, @bills[1..], number)
+  interference.with_instructions(first, @backward.drafts[number], @bills[1].name)
+    + interference.with_instructions(second, @forward.drafts[number], @bills[0].name)
 }
 
 fn results(names: [Text], take forward: SectionView, take backward: SectionView) -> List<Result> {

@@ -1,4 +1,4 @@
-import ./helpers { add_b, bill_of, code_of, marked, mooring, repeal_b, replace_words }
+import ./helpers { add_b, bill_of, code_of, marked, mooring, renumber, repeal_b, replace_words }
 
 fn compared(first: [Str], second: [Str]) -> List<Comparison> {
   code = code_of([mooring, `{"label":"8","text":"See section 7(b)."}`])
@@ -49,4 +49,50 @@ test "a section that neither bill names has both results if its references fare 
   expect all.map(each => (each.section, each.order_matters)) == [("7", true), ("8", false)]
   expect all[1].results.map(each => each.shown.value.broken_references[0].problem)
     == [:replaced, :repealed]
+}
+
+fn interference_of(first: [Str], second: [Str]) -> List<Text> {
+  compared(first, second).flat_map(comparison => comparison.interference.map(each => {
+    "{comparison.section} {each.kind} {each.bill else "-"}: {each.message}"
+  }))
+}
+
+fn strike_sentence(which: Str) -> Text {
+  `{"op":"strike","target":{"cite":"7(a)","sentence":N}}`.replace("N", which)
+}
+
+test "bills that keep apart don't interfere, even if one renumbers what the other amends" {
+  expect interference_of([replace_words("7(b)", "exempt", "free")], [renumber("b>x")]) == []
+  expect interference_of([strike_sentence("2")], [strike_sentence(`"last"`)]) == []
+  expect interference_of([replace_words("7(a)", "barge", "")], [replace_words("7(a)", "barge", "")])
+    == []
+}
+
+test "an instruction that fails or works only after the other bill is named" {
+  expect interference_of([replace_words("7(b)", "exempt", "free")], [repeal_b]) == [
+    "7 instruction HB1: it can't be applied after SB2",
+    "7 instruction SB2: it strikes different text after HB1",
+  ]
+  expect interference_of([repeal_b], [add_b]) == [
+    "7 order -: the law depends on the bills' order",
+    "7 instruction SB2: it can only be applied after HB1",
+  ]
+}
+
+test "two bills that each strike the second sentence interfere, though either order gives one law" {
+  expect interference_of([strike_sentence("2")], [strike_sentence("2")]) == [
+    "7 instruction HB1: it strikes different text after SB2",
+    "7 instruction SB2: it strikes different text after HB1",
+  ]
+}
+
+test "two bills that insert the same words in the same place interfere" {
+  insert = `{"op":"insert","side":"after","target":{"cite":"7(a)","words":"May"},"text":" or June"}`
+  expect interference_of([insert], [insert]) == ["7 overlap -: both bills insert at the same place"]
+}
+
+test "a bill interferes with another's new reference, from a different section" {
+  expect interference_of([replace_words("8", "7(b)", "7(c)")], [renumber("c>d")])
+    == ["8 reference HB1: its reference to section 7(c) in 8 is broken by the other bill"]
+  expect interference_of([replace_words("8", "7(b)", "7(z)")], [renumber("c>d")]) == []
 }

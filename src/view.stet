@@ -64,6 +64,11 @@ pub fn SectionView.law(self) -> List<Printed> {
   })
 }
 
+// The instruction behind each piece of inserted text, in reading order.
+pub fn SectionView.insertions(self) -> List<Source> {
+  @provisions.flat_map(each => (each.heading + each.text).filter_map(run => run.inserted_by))
+}
+
 fn unapplied(attempt: Attempt) -> Unapplied? {
   :refused(refusal) = attempt.outcome else return none
   Unapplied {
