@@ -1,4 +1,5 @@
 // These tests run the real main on a simulated network and clock.
+import tasks
 import server/scenarios { checkpoint, send_sigterm, write_bytes }
 
 fn with_server(scenario: fn()) {
@@ -140,6 +141,86 @@ test "a line that isn't a request closes the connection" with scenarios {
     expect reply.bytes().starts_with(`{"event":"error","error":"bad_request"`)
     expect reply.bytes().count(byte => byte == '\n') == 1
     expect reply.is_closed()
+  })
+}
+
+// ## Calls at the same time
+
+// A code whose every section has the same text, and a bill that repeals them all.
+fn put_long_code(sections: Int, text: Str) -> Text {
+  outlines = List.filled_by(sections, n => "\{\"label\":\"{n}\",\"text\":\"{text}\"}")
+  `{"id":1,"call":"put_code","name":"long","sections":[` + outlines.join(",") + "]}"
+}
+
+fn put_long_bill(sections: Int) -> Text {
+  repeals =
+    List.filled_by(sections, n => `{"op":"repeal","target":{"cite":"N"}}`.replace("N", "{n}"))
+  `{"id":2,"call":"put_bill","name":"HB1","instructions":[` + repeals.join(",") + "]}"
+}
+
+const preview_long: Str = `{"id":3,"call":"preview_bill","code":"long","bill":"HB1"}`
+
+fn preview_first(id: Int) -> Text {
+  `{"id":N,"call":"preview_section","code":"long","section":"0"}`.replace("N", "{id}")
+}
+
+fn done(id: Int) -> Text { "\{\"event\":\"done\",\"id\":{id}}" }
+
+test "a short preview overtakes a long one on the same connection" with scenarios {
+  with_server(() => {
+    _ = send("a", [put_long_code(300, "old ".repeat(100)), put_long_bill(300)])
+    replies = send("a", [preview_long, preview_first(4)])
+    expect replies.size == 303
+    expect replies.filter(line => line.contains("done")) == [done(4), done(3)]
+  })
+}
+
+test "calls beyond those that may be open wait their turn" with scenarios {
+  with_server(() => {
+    _ = send("a", [put_long_code(1, "old")])
+    requests = List.filled_by(50, preview_first)
+    replies = send("a", requests.map(request => request[..]))
+    expect replies.size == 100
+    for id in 0..50 { expect replies.has(done(id)) }
+  })
+}
+
+test "a preview sees the uploads before it on its connection, and none after it" with scenarios {
+  with_server(() => {
+    replies = send("a", [
+      put_long_code(100, "old"),
+      put_long_bill(100),
+      preview_long,
+      put_long_code(100, "new"),
+    ])
+    expect replies.count(line => line.contains("old")) == 100
+    expect replies.count(line => line.contains("new")) == 0
+  })
+}
+
+test "each preview sees one version, while other clients replace the code" with scenarios {
+  with_server(() => {
+    _ = send("a", [put_long_code(70, "v0"), put_long_bill(70)])
+    simulate(only: [], () => {
+      _ = tasks.map_index(4, client => {
+        if client < 2 {
+          expect send("writer {client}", [put_long_code(70, "v{client + 1}")]) == [done(1)]
+        } else {
+          replies = send("reader {client}", [preview_long])
+          expect replies.size == 71 and replies[70] == done(3)
+          expect ["v0", "v1", "v2"].any(text => replies[..70].all(line => line.contains(text)))
+        }
+      })
+    })
+  })
+}
+
+test "a preview that's open is finished before a bad line closes the connection" with scenarios {
+  with_server(() => {
+    _ = send("a", [put_long_code(100, "old"), put_long_bill(100)])
+    replies = send("a", [preview_long, "hello"])
+    expect replies.size == 102 and replies[100] == done(3)
+    expect replies[101].contains("bad_request")
   })
 }
 

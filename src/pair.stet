@@ -23,9 +23,11 @@ pub data Comparison is Json {
 // What a pair's comparisons add up to.
 pub data Verdict is Json { order_matters: Bool = false, interfere: Bool = false }
 
-pub fn Verdict.add(edit self, comparison: Comparison) {
-  if comparison.order_matters { @order_matters = true }
-  if not comparison.interference.is_empty() { @interfere = true }
+pub fn Verdict.after(self, comparisons: [Comparison]) -> Verdict {
+  Verdict {
+    order_matters: @order_matters or comparisons.any(each => each.order_matters),
+    interfere: @interfere or comparisons.any(each => not each.interference.is_empty()),
+  }
 }
 
 pub fn Pair.new(take code: Frozen<Code>, bills: [Frozen<Bill>]) -> Pair {

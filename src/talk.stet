@@ -1,75 +1,104 @@
-// Handles one connection: it reads each request, and sends the reply.
+// Handles one connection. Requests are taken in order, so a preview sees the uploads before it and
+// none after it. Previews then run at the same time, and their lines are interleaved.
 import net
 import shared_state
-import server/listener
+import tasks
+import server/listener { Connection, EndReason }
 import ./bill { Bill }
+import ./calls { Calls, max_open }
 import ./code { Code }
-import ./enactment { Enactment }
 import ./library { Shared }
-import ./pair { Pair, Verdict }
-import ./protocol { CallError, Event, Name, max_request_size }
-import ./view
+import ./preview { Preview, Scope }
+import ./protocol { CallError, Name, max_request_size, reply_line }
+import ./work
 
 pub const options: listener.Options = listener.Options {
   files_per_connection: 0,
   shutdown_timeout: 4s,
 }
 
-pub fn handle_connection(edit connection: listener.Connection) {
-  loop {
-    connection.mark_idle()
-    line = connection.read_line(max_request_size)
-
-    // This closes the connection, since the client may be speaking some other protocol.
-    id = protocol.read_id(line) else {
-      message = "a request is a JSON object with a whole number for its id"
-      return connection.send(protocol.error_line(none, :bad_request, message))
-    }
-
-    events = run_call(line) catch e { [Event.error(e)] }
-    for event in take events { connection.send(protocol.reply_line(id, event)) }
+pub fn handle_connection(edit connection: Connection) {
+  with Calls = calls.new() {
+    tasks.cancel_when(() => converse(edit connection), calls.run_all)
   }
 }
 
-fn run_call(line: [u8]) -> List<Event> {
-  match protocol.read_call(line) {
+// A client that has stopped sending, or has sent nonsense, still gets what it had asked for.
+fn converse(edit connection: Connection) {
+  take_requests(edit connection) catch reason {
+    if reason is :closed | :too_long { send_until_at_most(edit connection, 0) }
+    fail reason
+  }
+
+  send_until_at_most(edit connection, 0)
+  message = "a request is a JSON object with a whole number for its id"
+  send(edit connection, protocol.error_line(none, :bad_request, message))
+}
+
+// Returns at a line that has no id, since the client may be speaking some other protocol.
+fn take_requests(edit connection: Connection) {
+  loop {
+    send_until_at_most(edit connection, max_open - 1)
+    line = next_line(edit connection) else continue
+    id = (work.compute(() => protocol.read_id(line)) catch _ { fail EndReason.aborted }) else return
+    begin_call(id, line) catch e { Calls.add_output(reply_line(id, :error(e))) }
+  }
+}
+
+// Sends what's ready, and goes on until no more than `open` previews are open.
+fn send_until_at_most(edit connection: Connection, open: Int) {
+  while Calls.has_output() or Calls.count() > open {
+    if not Calls.changes().wait_until(() => Calls.has_output()) { fail EndReason.aborted }
+    send(edit connection, Calls.take_output())
+    if 0 < Calls.count() <= open { break }  // A long preview mustn't keep requests waiting.
+  }
+}
+
+// A client may be in the middle of an upload, and read nothing until that's sent.
+fn send(edit connection: Connection, lines: Str) {
+  connection.send_while_reading(lines, max_request_size)
+}
+
+// Returns none if there's something to send first. A client that awaits a preview isn't idle.
+fn next_line(edit connection: Connection) -> List<u8>? {
+  if Calls.count() == 0 {
+    connection.idle_timeout = options.idle_timeout
+    connection.mark_idle()
+    return connection.read_line(max_request_size)
+  }
+
+  connection.idle_timeout = forever
+  connection.read_line_or(max_request_size, Calls.changes(), () => Calls.has_output())
+}
+
+fn begin_call(id: Int, line: [u8]) {
+  call = work.compute(() => Frozen.of(protocol.read_call(line)))
+  match call {
     :put_code(put) => {
-      code = Frozen.of(Code(put.sections)) catch e {
+      code = work.compute(() => Frozen.of(Code(put.sections)) catch e {
         fail CallError { error: :bad_request, message: "section {e.number} appears twice" }
-      }
+      })
 
       shared_state.change(Shared, (library, _) => library.put_code(put.name, code))
-      [:done]
+      Calls.add_output(reply_line(id, :done))
     }
     :put_bill(put) => {
-      bill = Frozen.of(Bill(put.name, put.instructions))
+      bill = work.compute(() => Frozen.of(Bill(put.name, put.instructions)))
       shared_state.change(Shared, (library, _) => library.put_bill(bill))
-      [:done]
+      Calls.add_output(reply_line(id, :done))
     }
-    :preview_section(call) => {
-      bills: List<Name> = if call.bill is some(name) { [name] } else { [] }
-      papers = shared_state.read(Shared, library => library.fetch(call.code, bills))
-      enactment = Enactment.around(papers.code, papers.bills, call.section)
-      shown = view.of_section(enactment, call.section)
-        else fail CallError { error: :not_found, message: "there's no section {call.section}" }
-      [:section(shown), :done]
+    :preview_section(asked) => {
+      bills: List<Name> = if asked.bill is some(name) { [name] } else { [] }
+      start_preview(id, asked.code, bills, :section(asked.section))
     }
-    :preview_bill(call) => {
-      papers = shared_state.read(Shared, library => library.fetch(call.code, [call.bill]))
-      enactment = Enactment(papers.code, papers.bills)
-      shown =
-        enactment.sections_in_reach().filter_map(number => view.if_affected(enactment, number))
-      shown.map(section => Event.section(section)) + [:done]
-    }
-    :preview_pair(call) => {
-      papers = shared_state.read(Shared, library => library.fetch(call.code, call.bills))
-      pair = Pair(papers.code, papers.bills)
-      comparisons = pair.sections_in_reach().filter_map(number => pair.compare(number))
-      var verdict = Verdict {}
-      for comparison in comparisons { verdict.add(comparison) }
-      comparisons.map(comparison => Event.comparison(comparison)) + [:verdict(verdict), :done]
-    }
+    :preview_bill(asked) => start_preview(id, asked.code, [asked.bill], :bill)
+    :preview_pair(asked) => start_preview(id, asked.code, asked.bills, :pair)
   }
+}
+
+fn start_preview(id: Int, code: Str, bills: [Name], take scope: Scope) {
+  papers = shared_state.read(Shared, library => library.fetch(code, bills))
+  Calls.start(Preview { id, papers, scope })
 }
 
 // The listener calls this whenever a connection ends, unless handle_connection returned normally.
