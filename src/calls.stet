@@ -71,7 +71,7 @@ pub fn run_all() {
 }
 
 fn run(preview: Preview) {
-  preview.stream(send) catch e {
+  work.within_limits(() => preview.stream(send)) catch e {
     return Calls.finish(protocol.reply_line(preview.id, :error(e)))
   }
 

@@ -30,7 +30,7 @@ pub Call is Json { tag = :member("call") }
 
 data Request is Json { id: Int, call: format.Flat<Call> }
 
-pub type ErrorKind = bad_request | not_found | too_long | busy
+pub type ErrorKind = bad_request | not_found | too_long | too_costly | busy | internal
 
 // Why a call as a whole failed.
 pub data CallError { error: ErrorKind, message: Text }

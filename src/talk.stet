@@ -26,13 +26,18 @@ pub fn handle_connection(edit connection: Connection) {
 // A client that has stopped sending, or has sent nonsense, still gets what it had asked for.
 fn converse(edit connection: Connection) {
   take_requests(edit connection) catch reason {
-    if reason is :closed | :too_long { send_until_at_most(edit connection, 0) }
+    if reason is :closed | :too_long { finish_open_calls(edit connection) }
     fail reason
   }
 
-  send_until_at_most(edit connection, 0)
+  finish_open_calls(edit connection)
   message = "a request is a JSON object with a whole number for its id"
   send(edit connection, protocol.error_line(none, :bad_request, message))
+}
+
+fn finish_open_calls(edit connection: Connection) {
+  send_until_at_most(edit connection, 0)
+  connection.mark_idle()  // Otherwise the listener resets the connection, which can lose replies.
 }
 
 // Returns at a line that has no id, since the client may be speaking some other protocol.
@@ -41,7 +46,9 @@ fn take_requests(edit connection: Connection) {
     send_until_at_most(edit connection, max_open - 1)
     line = next_line(edit connection) else continue
     id = (work.compute(() => protocol.read_id(line)) catch _ { fail EndReason.aborted }) else return
-    begin_call(id, line) catch e { Calls.add_output(reply_line(id, :error(e))) }
+    work.within_limits(() => begin_call(id, line)) catch e {
+      Calls.add_output(reply_line(id, :error(e)))
+    }
   }
 }
 

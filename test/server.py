@@ -1,0 +1,149 @@
+#!/usr/bin/env python3
+"""Runs the built server over real sockets, with the largest requests and many clients."""
+import json
+import os
+import socket
+import subprocess
+import time
+from concurrent.futures import ThreadPoolExecutor
+
+ADDRESS = ("127.0.0.1", int(os.environ["PORT"]))
+MAX_REQUEST_SIZE = 16 << 20
+SECTIONS = 20_000
+
+
+def encode(request):
+    return json.dumps(request, separators=(",", ":")).encode()
+
+
+class Client:
+    def __init__(self):
+        self.socket = socket.create_connection(ADDRESS, timeout=100)
+        self.lines = self.socket.makefile("rb")
+
+    def send(self, call, id=1, **fields):
+        self.socket.sendall(encode({"id": id, "call": call, **fields}) + b"\n")
+
+    def send_largest(self, call, **fields):
+        line = encode({"id": 1, "call": call, **fields})
+        assert 0.9 * MAX_REQUEST_SIZE < len(line) <= MAX_REQUEST_SIZE, len(line)
+        self.socket.sendall(line.ljust(MAX_REQUEST_SIZE) + b"\n")
+
+    def reply(self):
+        """Reads up to the end of a call."""
+        events = []
+        while not events or events[-1]["event"] not in ("done", "error"):
+            events.append(json.loads(self.lines.readline()))
+        return events
+
+    def result(self):
+        *events, last = self.reply()
+        assert last["event"] == "done", last
+        return events
+
+    def call(self, call, **fields):
+        self.send(call, **fields)
+        return self.result()
+
+
+def section(n, fee="$5"):
+    return {"label": str(n), "heading": "Fees", "subsections": [
+        {"label": "a", "text": f"The fee is {fee}. It is due in May. " + "Late boats pay more. " * 29},
+        {"label": "b", "text": f"Ferries under section {(n + 1) % SECTIONS}(b) are exempt."},
+        {"label": "c", "text": "Subsection (a) applies to tugs."},
+    ]}
+
+
+def replace(cite, words, insert, **more):
+    return {"op": "strike", "target": {"cite": cite, "words": words, **more}, "insert": insert}
+
+
+def amended(runs):
+    return "".join(run["text"] for run in runs if "struck_by" not in run)
+
+
+def upload_the_largest():
+    client = Client()
+    client.send_largest("put_code", name="harbor", sections=[section(n) for n in range(SECTIONS)])
+    client.result()
+    client.send_largest("put_bill", name="HB1", instructions=[
+        instruction for n in range(SECTIONS) for instruction in [
+            replace(f"{n}(a)", "$5", "$8"),
+            {"op": "renumber", "target": {"cite": str(n)}, "labels": [{"from": "b", "to": "d"}]},
+            replace(f"{n}(b)", "exempt", "very " * 118 + "exempt"),
+        ]])
+    client.result()
+    client.call("put_bill", name="SB2",
+                instructions=[replace(f"{n}(a)", "$5", "$9") for n in range(0, SECTIONS, 2)])
+
+
+def preview_the_largest():
+    client = Client()
+    shown = client.call("preview_bill", code="harbor", bill="HB1")
+    assert [each["section"] for each in shown] == [str(n) for n in range(SECTIONS)]
+    for each in shown:
+        assert amended(each["provisions"][1]["text"]).startswith("The fee is $8. It is")
+        assert each["unapplied"] == []
+        assert [broken["problem"] for broken in each["broken_references"]] == ["renumbered"]
+
+    *compared, verdict = client.call("preview_pair", code="harbor", bills=["HB1", "SB2"])
+    assert [len(each["results"]) for each in compared] == [2, 1] * (SECTIONS // 2)
+    assert verdict["order_matters"] and verdict["interfere"]
+
+
+def many_clients_pass_one_that_stalls():
+    stalled = Client()
+    stalled.call("put_code", name="old", sections=[section(n) for n in range(SECTIONS)])
+    stalled.send("preview_bill", code="old", bill="SB2")
+    stalled.lines.readline()
+    Client().call("put_code", name="old", sections=[section(n, "$6") for n in range(SECTIONS)])
+
+    def preview(first):
+        client = Client()
+        for n in range(first, first + 50):
+            client.send("preview_section", id=n, code="harbor", section=str(n), bill="HB1")
+        events = [event for _ in range(50) for event in client.result()]
+        assert sorted((each["id"], int(each["section"])) for each in events) == [
+            (n, n) for n in range(first, first + 50)]
+
+    with ThreadPoolExecutor(100) as pool:
+        list(pool.map(preview, range(0, 5000, 50)))
+
+    # It carries on with the code that it began with.
+    assert [each["unapplied"] for each in stalled.result()] == [[]] * (SECTIONS // 2 - 1)
+
+
+def a_client_that_stops_sending_is_answered():
+    client = Client()
+    client.send("preview_bill", code="harbor", bill="SB2")
+    client.socket.shutdown(socket.SHUT_WR)
+    assert len(client.result()) == SECTIONS // 2
+    assert client.lines.readline() == b""
+
+
+def too_much_is_refused():
+    client = Client()
+    client.call("put_bill", name="flood", instructions=[
+        replace("0(a)", "pay", "pay " * 1000, occurrence="each"),
+        replace("0(a)", "pay", "x" * 1_000_000, occurrence="each")])
+    client.send("preview_bill", code="harbor", bill="flood")
+    assert [event.get("error") for event in client.reply()] == ["too_costly"]
+    assert len(client.call("preview_section", code="harbor", section="0")) == 1
+
+    client.socket.sendall(b" " * (MAX_REQUEST_SIZE + 1) + b"\n")
+    assert [event.get("error") for event in client.reply()] == ["too_long"]
+
+
+server = subprocess.Popen([os.environ["PROGRAM"], "--listen", "%s:%d" % ADDRESS],
+                          stdout=subprocess.PIPE)
+try:
+    assert server.stdout.readline().startswith(b"listening on")
+    for check in [upload_the_largest, preview_the_largest, many_clients_pass_one_that_stalls,
+                  a_client_that_stops_sending_is_answered, too_much_is_refused]:
+        start = time.monotonic()
+        check()
+        print(f"{check.__name__}: {time.monotonic() - start:.1f} s")
+    server.terminate()
+    assert server.wait(10) == 0
+finally:
+    server.kill()
