@@ -117,6 +117,20 @@ test "a preview of something unknown is an error" with scenarios {
   })
 }
 
+test "what has been removed can't be previewed" with scenarios {
+  remove = each(
+    `{"id":3,"call":"remove_code","name":"harbor"}`,
+    `{"id":3,"call":"remove_bill","name":"HB1"}`,
+  )
+
+  with_server(() => {
+    preview = `{"id":4,"call":"preview_bill","code":"harbor","bill":"HB1"}`
+    replies = send("a", [put_harbor, put_fees, remove, preview])
+    expect replies[2] == done(3)
+    expect replies[3].starts_with(`{"event":"error","id":4,"error":"not_found"`)
+  })
+}
+
 test "a bad request says what is wrong, and the connection carries on" with scenarios {
   (request, problem) = each(
     (`{"id":7,"call":"sing"}`, "call"),

@@ -13,6 +13,7 @@ pub type Name = Text where 1 <= it.size <= 200
 
 pub data PutCode { name: Name, sections: List<Outline> }
 pub data PutBill { name: Name, instructions: List<Instruction> }
+pub data Remove { name: Name }
 pub data PreviewSection { code: Name, section: Label, bill: Name? = none }
 pub data PreviewBill { code: Name, bill: Name }
 
@@ -22,6 +23,8 @@ pub data PreviewPair { code: Name, bills: List<Name> }
 pub type Call =
   | put_code(PutCode)
   | put_bill(PutBill)
+  | remove_code(Remove)
+  | remove_bill(Remove)
   | preview_section(PreviewSection)
   | preview_bill(PreviewBill)
   | preview_pair(PreviewPair)
@@ -30,7 +33,7 @@ pub Call is Json { tag = :member("call") }
 
 data Request is Json { id: Int, call: format.Flat<Call> }
 
-pub type ErrorKind = bad_request | not_found | too_long | too_costly | busy | internal
+pub type ErrorKind = bad_request | not_found | too_long | too_costly | full | busy | internal
 
 // Why a call as a whole failed.
 pub data CallError { error: ErrorKind, message: Text }

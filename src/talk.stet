@@ -3,17 +3,19 @@
 import net
 import shared_state
 import tasks
+import server/config
 import server/listener { Connection, EndReason }
 import ./bill { Bill }
 import ./calls { Calls, max_open }
 import ./code { Code }
-import ./library { Shared }
+import ./library { Library, Shared }
 import ./preview { Preview, Scope }
 import ./protocol { CallError, Name, max_request_size, reply_line }
 import ./work
 
 pub const options: listener.Options = listener.Options {
   files_per_connection: 0,
+  memory_per_connection: 1 << 20,  // for ordinary calls, since the largest are rare
   shutdown_timeout: 4s,
 }
 
@@ -82,18 +84,18 @@ fn begin_call(id: Int, line: [u8]) {
   call = work.compute(() => Frozen.of(protocol.read_call(line)))
   match call {
     :put_code(put) => {
-      code = work.compute(() => Frozen.of(Code(put.sections)) catch e {
+      code = build(() => Code(put.sections) catch e {
         fail CallError { error: :bad_request, message: "section {e.number} appears twice" }
       })
 
-      shared_state.change(Shared, (library, _) => library.put_code(put.name, code))
-      Calls.add_output(reply_line(id, :done))
+      change(id, library => library.put_code(put.name, code, line.size))
     }
     :put_bill(put) => {
-      bill = work.compute(() => Frozen.of(Bill(put.name, put.instructions)))
-      shared_state.change(Shared, (library, _) => library.put_bill(bill))
-      Calls.add_output(reply_line(id, :done))
+      bill = build(() => Bill(put.name, put.instructions))
+      change(id, library => library.put_bill(bill, line.size))
     }
+    :remove_code(remove) => change(id, library => library.remove_code(remove.name))
+    :remove_bill(remove) => change(id, library => library.remove_bill(remove.name))
     :preview_section(asked) => {
       bills: List<Name> = if asked.bill is some(name) { [name] } else { [] }
       start_preview(id, asked.code, bills, :section(asked.section))
@@ -101,6 +103,16 @@ fn begin_call(id: Int, line: [u8]) {
     :preview_bill(asked) => start_preview(id, asked.code, [asked.bill], :bill)
     :preview_pair(asked) => start_preview(id, asked.code, asked.bills, :pair)
   }
+}
+
+fn build<T: Copy + Owned>(f: pure fn() -> T fails CallError) -> Frozen<T> {
+  if not config.has_memory_for_growth() { fail library.full() }
+  work.compute(() => Frozen.of(f()))
+}
+
+fn change(id: Int, f: pure fn(edit Library) fails CallError) {
+  shared_state.change(Shared, (library, _) => f(edit library))
+  Calls.add_output(reply_line(id, :done))
 }
 
 fn start_preview(id: Int, code: Str, bills: [Name], take scope: Scope) {
