@@ -8,6 +8,8 @@ import ./section { Edit, Field, Id, Outline, Section, top }
 import ./sentences
 
 pub fn carry_out(edit section: Section, instruction: Instruction, by: Source) {
+  claim if fails { identical(section, old section) }
+
   for change in plan(section, instruction) { section.apply(change, by) }
 }
 

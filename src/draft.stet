@@ -25,6 +25,14 @@ pub fn Draft.new(code: Code, bills: [Frozen<Bill>], number: Str) -> Draft {
 
 // An instruction that's refused doesn't stop the ones after it.
 fn Draft.attempt(edit self, instruction: bill.Instruction, source: Source) {
+  // Every instruction is accounted for, and one that's reported has changed nothing.
+  claim @attempts.size == (old @attempts).size + 1
+  claim @attempts[..@attempts.size - 1] == old @attempts
+  claim @attempts[@attempts.size - 1].source == source
+  claim if @attempts[@attempts.size - 1].outcome is :refused(_) {
+    identical(@section, old @section)
+  }
+
   amend.carry_out(edit @section, instruction, source) catch refusal {
     return @attempts.push(Attempt { source, outcome: :refused(refusal) })
   }

@@ -15,13 +15,13 @@ pub data Place { id: Id, field: Field, span: Span }
 
 // Returns a provision that's in force.
 pub fn provision(section: Section, target: Target) -> Id {
-  numbering: Numbering = match target.numbering {
-    some(:original) => :original
-    some(:current) => :current
-    none => :any_ever
+  claim if succeeds {
+    section.could_mean(top, target.cite.labels, numbering_of(target)) == [result]
   }
 
-  id = match section.find(top, target.cite.labels, numbering) {
+  claim if succeeds { section.provisions[result].repealed_by is none }
+
+  id = match section.find(top, target.cite.labels, numbering_of(target)) {
     :found(id) => id
     :missing => fail Refusal { problem: :missing, message: "there's no {target.cite}" }
     :ambiguous => fail Refusal {
@@ -35,6 +35,14 @@ pub fn provision(section: Section, target: Target) -> Id {
   }
 
   id
+}
+
+fn numbering_of(target: Target) -> Numbering {
+  match target.numbering {
+    some(:original) => :original
+    some(:current) => :current
+    none => :any_ever
+  }
 }
 
 // The places that a passage names, in reading order. They don't overlap.
@@ -68,6 +76,12 @@ pub fn places(section: Section, passage: Passage) -> List<Place> {
 }
 
 fn choose(matches: [Place], occurrence: Occurrence?) -> List<Place> {
+  claim match occurrence {
+    none => succeeds == (matches.size == 1) and if succeeds { result == matches }
+    some(:nth(n)) => succeeds == (n <= matches.size) and if succeeds { result == [matches[n - 1]] }
+    some(:each) => if succeeds { result == matches and matches.size > 0 }
+  }
+
   appear = "the words appear {matches.size.with_noun("time", "times")}"
   if matches.is_empty() {
     fail Refusal { problem: :missing, message: "the words aren't there" }

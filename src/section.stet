@@ -84,6 +84,7 @@ fn Section.grow(edit self, parent: Id, outline: Outline, added_by: Source?) -> I
 
 // All the provisions inside this one, in reading order.
 pub fn Section.descendants(self, id: Id) -> List<Id> {
+  // allow(may-not-terminate): a section is a tree, and 16 levels can be added below at most 16.
   @provisions[id].subsections.flat_map(inner => [inner] + @descendants(inner))
 }
 
@@ -157,10 +158,26 @@ fn Provision.label_after_only(self, bill: Str) -> Str? {
 
 pub type Lookup = found(Id) | missing | ambiguous
 
+// Every provision that the labels could mean, by any path down from the provision `from`.
+pub spec fn Section.could_mean(self, from: Id, labels: [Text], numbering: Numbering) -> [Id] {
+  last = labels.last() else return [from]
+  @could_mean(from, labels[..labels.size - 1], numbering)
+    .flat_map(id => if id < @provisions.size { @provisions[id].subsections } else { [] })
+    .filter(id => id < @provisions.size and @provisions[id].answers_to(last, numbering))
+}
+
 // Follows the labels down from the provision `from`. Each has to name exactly one subsection.
 pub fn Section.find(self, from: Id, labels: [Text], numbering: Numbering) -> Lookup {
+  claim match result {
+    :found(id) => @could_mean(from, labels, numbering) == [id]
+    :missing => any n in 1..=labels.size { @could_mean(from, labels[..n], numbering) == [] }
+    :ambiguous => any n in 1..=labels.size { @could_mean(from, labels[..n], numbering).size > 1 }
+  }
+
   var id = from
-  for label in labels {
+  for at, label in labels {
+    invariant @could_mean(from, labels[..at], numbering) == [id]
+
     match @subsections_named(id, label, numbering) {
       [] => return :missing
       [only] => id = only
