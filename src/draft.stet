@@ -13,6 +13,8 @@ pub data Draft { number: Text, section: Section, attempts: List<Attempt> = [] }
 
 // Applies the bills in the order given.
 pub fn Draft.new(code: Code, bills: [Frozen<Bill>], number: Str) -> Draft {
+  claim if code.sections.get(number) is some(supplied) { result.section.hides_nothing_of(supplied) }
+
   var draft = Draft { number, section: code.sections.get(number) else Section.absent() }
   for bill in bills {
     for at in bill.by_section.get(number) else continue {

@@ -1,7 +1,7 @@
 // One section of the code, with its subsections at every level. Each of those is a provision.
 import json { Json }
 import ./citation { Citation, Label, max_levels }
-import ./markup { Markup, Source, Span }
+import ./markup { Markup, Source, Span, as_amended, as_supplied }
 import ./references { Reference }
 
 // A provision as a client writes it. Its subsections follow its own text. Two of them may have the
@@ -65,6 +65,12 @@ pub fn Section.new(outline: Outline) -> Section {
 
 // Stores the outline's provisions. The caller gives the first of them its place in `parent`.
 fn Section.grow(edit self, parent: Id, outline: Outline, added_by: Source?) -> Id {
+  claim result == (old @provisions).size and result < @provisions.size
+  claim every earlier in 0..result { identical(@provisions[earlier], (old @provisions)[earlier]) }
+  claim if added_by is not none {
+    every later in result..@provisions.size { @provisions[later].is_all_new() }
+  }
+
   id = @provisions.size
   @provisions.push(Provision {
     parent,
@@ -75,6 +81,12 @@ fn Section.grow(edit self, parent: Id, outline: Outline, added_by: Source?) -> I
   })
 
   for inner in outline.subsections {
+    invariant id < @provisions.size
+    invariant every earlier in 0..id { identical(@provisions[earlier], (old @provisions)[earlier]) }
+    invariant if added_by is not none {
+      every later in id..@provisions.size { @provisions[later].is_all_new() }
+    }
+
     inner_id = @grow(id, inner, added_by)
     @provisions[id].subsections.push(inner_id)
   }
@@ -203,7 +215,50 @@ pub type Action =
 // Every change to a section is made of these, and each affects just the one provision.
 pub data Edit { id: Id, action: Action }
 
+// Without what's marked as inserted or added, this section has the same words as `earlier`.
+pub spec fn Section.hides_nothing_of(self, earlier: Section) -> Bool {
+  earlier.provisions.size <= @provisions.size and every id in 0..@provisions.size {
+    if id < earlier.provisions.size {
+      @provisions[id].is_supplied_as(earlier.provisions[id])
+    } else {
+      @provisions[id].is_all_new()
+    }
+  }
+}
+
+spec fn Provision.is_supplied_as(self, earlier: Provision) -> Bool {
+  @first_label == earlier.first_label
+    and @added_by == earlier.added_by
+    and as_supplied(@heading.runs) == as_supplied(earlier.heading.runs)
+    and as_supplied(@text.runs) == as_supplied(earlier.text.runs)
+}
+
+spec fn Provision.is_all_new(self) -> Bool {
+  @added_by is not none and as_supplied(@heading.runs) == [] and as_supplied(@text.runs) == []
+}
+
 pub fn Section.apply(edit self, change: Edit, by: Source) {
+  require change.id < @provisions.size
+  claim @hides_nothing_of(old self)
+  claim every other in 0..(old @provisions).size {
+    if other != change.id { identical(@provisions[other], (old @provisions)[other]) }
+  }
+
+  // Within the provision, only the span changes.
+  spec was = (old @provisions)[change.id]
+  claim if change.action is :replace(field, span, insertion) {
+    before = as_amended(was.markup(field).runs)
+    as_amended(@provisions[change.id].markup(field).runs)
+      == before[..span.from] + insertion.bytes + before[span.to..]
+  }
+
+  claim every field: Field {
+    if change.action is not :repeal
+        and not (change.action is :replace(changed, _, _) and changed == field) {
+      identical(@provisions[change.id].markup(field), was.markup(field))
+    }
+  }
+
   match change.action {
     :replace(field, span, insertion) => {
       @provisions[change.id].markup(field).replace(span, insertion, by)
