@@ -42,6 +42,21 @@ pub fn Pair.sections_in_reach(self) -> List<Text> { @forward.sections_in_reach()
 
 // Returns none for a section that the bills don't affect.
 pub fn Pair.compare(self, number: Str) -> Comparison? {
+  claim if view.of_section(@forward, number) is some(one)
+      and view.of_section(@backward, number) is some(other) {
+    if one != other {
+      result is some(both) and both.results.map(each => each.shown.value) == [one, other]
+    }
+  }
+
+  // Nobody is told that two bills are compatible when their order changes the law.
+  claim if view.of_section(@forward, number) is some(one)
+      and view.of_section(@backward, number) is some(other) {
+    if one.law() != other.law() {
+      result is some(both) and both.order_matters and not both.interference.is_empty()
+    }
+  }
+
   forward = try view.of_section(@forward, number)
   backward = view.of_section(@backward, number) else panic("both orders have the same sections")
   if forward == backward and not forward.is_affected_by(@forward) { return none }
