@@ -1,0 +1,216 @@
+// Generated bills, compared with a plain model of one section. The model keeps each subsection as
+// sentences of words, so it needs no offsets, no markup and no parsing.
+import ./bill { Bill, Reading }
+import ./helpers { bill_of, code_of }
+import ./locate { Problem }
+import ./pair { Pair }
+import ./view { SectionView }
+
+type Letter = a | b | c | d
+type Word = cats | catsup | dogs
+type Nth = Int where 1 <= it <= 3
+type Which = only | each | nth(Nth)
+
+data Cite { letter: Letter, numbering: Reading? }
+
+type Step =
+  | replace(within: Cite?, word: Word, which: Which, by: Word)  // none cites the whole section
+  | strike_sentence(Cite, Nth)
+  | repeal(Cite)
+  | renumber(Cite, to: Letter)
+  | add_after(Cite, Letter)
+
+type Steps = List<Step> where it.size <= 8
+
+data Subsection {
+  letters: List<Letter>,  // all that it has had, in order
+  sentences: List<List<Word>>,
+  is_added: Bool = false,
+  is_repealed: Bool = false,
+}
+
+data Model { subsections: List<Subsection> }
+
+const supplied = Model {
+  subsections: [
+    Subsection { letters: [:a], sentences: [[:cats], [:catsup, :dogs], [:dogs]] },
+    Subsection { letters: [:b], sentences: [[:cats, :cats], [:catsup]] },
+    Subsection { letters: [:c], sentences: [[:dogs]] },
+  ],
+}
+
+fn Subsection.text(self) -> Text {
+  @sentences.map(words => "The {words.map(word => word.name).join(" ")} stay.").join(" ")
+}
+
+fn Subsection.has_now(self, letter: Letter) -> Bool {
+  not @is_repealed and @letters.last() == letter
+}
+
+fn Model.find(self, cite: Cite) -> Size {
+  meant = List.filled_by(@subsections.size, at => at).filter(at => {
+    subsection = @subsections[at]
+    match cite.numbering {
+      none => subsection.letters.has(cite.letter)
+      some(:original) => not subsection.is_added and subsection.letters[0] == cite.letter
+      some(:current) => subsection.has_now(cite.letter)
+    }
+  })
+
+  if meant.size > 1 { fail Problem.ambiguous }
+  if meant.is_empty() or @subsections[meant[0]].is_repealed { fail Problem.missing }
+  meant[0]
+}
+
+fn Model.replace(edit self, within: Cite?, word: Word, which: Which, by: Word) {
+  only_in = within.map(cite => @find(cite))
+  var places = List<(Size, Size, Size)>()
+  for i, subsection in @subsections {
+    if subsection.is_repealed or (only_in is some(at) and at != i) { continue }
+    for j, sentence in subsection.sentences {
+      for k, found in sentence {
+        if found == word { places.push((i, j, k)) }
+      }
+    }
+  }
+
+  if places.is_empty() { fail Problem.missing }
+  if which is :only and places.size > 1 { fail Problem.ambiguous }
+  if which is :nth(n) { places = [places.get(n - 1) else fail Problem.missing] }
+  for (i, j, k) in places { @subsections[i].sentences[j][k] = by }
+}
+
+fn Model.follow(edit self, step: Step) {
+  match step {
+    :replace(within, word, which, by) => @replace(within, word, which, by)
+    :strike_sentence(cite, n) => {
+      at = @find(cite)
+      if n > @subsections[at].sentences.size { fail Problem.missing }
+      _ = @subsections[at].sentences.remove(n - 1)
+    }
+    :repeal(cite) => {
+      at = @find(cite)
+      @subsections[at].is_repealed = true
+    }
+    :renumber(cite, to) => {
+      at = @find(cite)
+      if @subsections.find_where(other => other.has_now(to)) is some(holder) and holder != at {
+        fail Problem.label_taken
+      }
+
+      @subsections[at].letters.push(to)
+    }
+    :add_after(cite, letter) => {
+      at = @find(cite)
+      if @subsections.any(other => other.has_now(letter)) { fail Problem.label_taken }
+      @subsections.insert(at + 1, Subsection {
+        letters: [letter],
+        sentences: [[:cats]],
+        is_added: true,
+      })
+    }
+  }
+}
+
+// The law's lines, and the instructions that were refused.
+data Outcome { law: List<Text>, refused: Set<(Text, Int, Problem)> }
+
+fn expected(bills: [(Str, [Step])]) -> Outcome {
+  var model = copy supplied, refused = Set<(Text, Int, Problem)>()
+  for (name, steps) in bills {
+    for at, step in steps {
+      model.follow(step) catch problem { _ = refused.add((name, at + 1, problem)) }
+    }
+  }
+
+  law = model.subsections
+    .filter(each => not each.is_repealed)
+    .map(each => "1({each.letters[each.letters.size - 1]}) {each.text()}")
+  Outcome { law, refused }
+}
+
+// ## The same steps, for the real code
+
+fn quoted(text: Str) -> Text { text.replace("'", "\"").replace("<", "\{").replace(">", "}") }
+
+fn target(cite: Cite?) -> Text {
+  given = cite else return "'cite':'1'"
+  "'cite':'1({given.letter})'{numbering(given)}"
+}
+
+fn numbering(cite: Cite) -> Text {
+  if cite.numbering is some(reading) { ",'numbering':'{reading}'" } else { "" }
+}
+
+fn instruction(step: Step) -> Text {
+  quoted(match step {
+    :replace(within, word, which, by) => {
+      occurrence = match which {
+        :only => ""
+        :each => ",'occurrence':'each'"
+        :nth(n) => ",'occurrence':{n}"
+      }
+
+      "<'op':'strike','target':<{target(within)},'words':'{word}'{occurrence}>,'insert':'{by}'>"
+    }
+    :strike_sentence(cite, n) => "<'op':'strike','target':<{target(cite)},'sentence':{n}>>"
+    :repeal(cite) => "<'op':'repeal','target':<{target(cite)}>>"
+    :renumber(cite, to) => "<'op':'renumber','target':<'cite':'1'{numbering(cite)}>,"
+      + "'labels':[<'from':'{cite.letter}','to':'{to}'>]>"
+    :add_after(cite, letter) => "<'op':'add','position':'after','target':<{target(cite)}>,"
+      + "'subsection':<'label':'{letter}','text':'The cats stay.'>>"
+  })
+}
+
+fn real_bill(name: Str, steps: [Step]) -> Frozen<Bill> {
+  instructions = steps.map(instruction)
+  bill_of(name, instructions.map(each => each[..]))
+}
+
+fn real_pair(first: [Step], second: [Step]) -> Pair {
+  outlines =
+    supplied.subsections.map(each => "<'label':'{each.letters[0]}','text':'{each.text()}'>")
+  code = code_of([quoted("<'label':'1','subsections':[{outlines.join(",")}]>")])
+  Pair(code, [real_bill("HB1", first), real_bill("SB2", second)])
+}
+
+fn outcome_of(shown: SectionView) -> Outcome {
+  Outcome {
+    law: shown.law()[1..].map(each => "{each.cite} {each.text}"),
+    refused: Set.of(shown.unapplied.map(each => (each.bill, each.instruction, each.problem))),
+  }
+}
+
+// What a reader gets by leaving out all that's marked as added or inserted.
+fn without_additions(shown: SectionView) -> List<Text> {
+  shown.provisions[1..].filter(each => each.added_by is none).map(each => {
+    text = each.text.filter(run => run.inserted_by is none).map(run => run.text).join("")
+    "{each.was else each.cite} {text}"
+  })
+}
+
+test "each order of two bills agrees with the model" (first: Steps, second: Steps) {
+  comparison = real_pair(first, second).compare("1") else {
+    expect first.is_empty() and second.is_empty()
+    return
+  }
+
+  forward = expected([("HB1", first), ("SB2", second)])
+  backward = expected([("SB2", second), ("HB1", first)])
+  shown = comparison.results.map(each => each.shown.value)
+  expect outcome_of(shown[0]) == forward
+  expect outcome_of(shown[shown.size - 1]) == backward
+  expect comparison.order_matters == (forward.law != backward.law)
+  for each in shown { expect without_additions(each) == expected([]).law }
+
+  // An instruction that one bill costs the other is never passed over.
+  alone = expected([("HB1", first)]).refused.union(expected([("SB2", second)]).refused)
+  if forward.refused.size != alone.size or backward.refused.size != alone.size {
+    expect not comparison.interference.is_empty()
+  }
+}
+
+test "no bill interferes with an empty one" (steps: Steps) {
+  comparison = real_pair(steps, []).compare("1") else return
+  expect comparison.interference == [] and comparison.results.size == 1
+}
