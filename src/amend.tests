@@ -184,3 +184,22 @@ test "a label that has named two subsections needs a numbering" {
     == "7 7(a) 7(c) 7(c)(1) 7(c)(2)"
   expect in_force([shift, repeal.replace("HOW", `,"numbering":"current"`)]) == "7 7(a) 7(d)"
 }
+
+test "in any text, a strike takes just the words that it quotes" (text: Text, from: u8, size: u8) {
+  rest = text[text.first_bytes(from % 32).size..]
+  words = bill.Phrase.of(rest.first_bytes(size % 8)) else return
+  target = bill.Passage { cite: Citation { labels: ["1"] }, words, occurrence: :each }
+  var section = Section(Outline { label: "1", text })
+  carry_out(edit section, :strike(Strike { target }), Source {
+    bill: "HB1",
+    instruction: 1,
+  }) catch _ {
+    expect section.provisions[1].text.text() == text
+    return
+  }
+
+  runs = section.provisions[1].text.runs
+  expect runs.map(run => run.text).join("") == text
+  expect runs.any(run => run.struck_by is not none)
+  expect runs.all(run => run.struck_by is none or run.text == words)
+}

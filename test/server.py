@@ -121,6 +121,20 @@ def a_client_that_stops_sending_is_answered():
     assert client.lines.readline() == b""
 
 
+def begin_long_preview():
+    client = Client()
+    client.send("preview_pair", code="harbor", bills=["HB1", "SB2"])
+    client.lines.readline()
+    return client
+
+
+def a_client_may_leave_during_a_preview():
+    client = begin_long_preview()
+    client.lines.close()
+    client.socket.close()
+    assert len(Client().call("preview_section", code="harbor", section="0")) == 1
+
+
 def too_much_is_refused():
     client = Client()
     client.call("put_bill", name="flood", instructions=[
@@ -139,10 +153,13 @@ server = subprocess.Popen([os.environ["PROGRAM"], "--listen", "%s:%d" % ADDRESS]
 try:
     assert server.stdout.readline().startswith(b"listening on")
     for check in [upload_the_largest, preview_the_largest, many_clients_pass_one_that_stalls,
-                  a_client_that_stops_sending_is_answered, too_much_is_refused]:
+                  a_client_that_stops_sending_is_answered, a_client_may_leave_during_a_preview,
+                  too_much_is_refused]:
         start = time.monotonic()
         check()
         print(f"{check.__name__}: {time.monotonic() - start:.1f} s")
+
+    unread = begin_long_preview()  # This mustn't hold up the shutdown.
     server.terminate()
     assert server.wait(10) == 0
 finally:
