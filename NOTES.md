@@ -22,3 +22,31 @@
 5. When two bills give different results depending on their order, I'm shown both.
 6. A preview changes nothing, and sees one version of the code and the bills, whatever other calls
    do meanwhile.
+
+## Other rules
+- A bill's instructions apply in order, each to the text as the earlier ones left it. One that's
+  refused doesn't stop the rest.
+- Quoted words match exactly, with their case and spacing, and only as whole words. "5" isn't in
+  "5,000". They're looked for in the provision's subsections too, but in a heading only if asked.
+- Inserted text is taken as it is, with no spaces added. A sentence that's struck with nothing in
+  its place takes the space on one side with it.
+- Sentences are counted in a provision's own text. A count that passes a doubtful period, as in
+  "Acme Inc. The Board", is ambiguous. So is a sentence that may lie in the subsections. Doubt is
+  judged by capitals and a list of English abbreviations, so an unlisted one before a capital is
+  taken to end a sentence.
+- A strike or an insert with only a citation covers that provision's own text, not its subsections.
+- A rewrite repeals the old subsections and adds new ones, even where the labels are the same.
+- A label has 1 to 24 letters or digits, with - or . between. An outline or a citation has at most
+  16 levels, and a name at most 200 bytes. A request with an unknown field is refused.
+- Section numbers are unique, and can't be renumbered. Subsections may be supplied with the same
+  label, and a citation of it is then ambiguous.
+- Sections stream in the code's order, followed by those that the code lacks. One that a bill names
+  but nobody supplied comes with no provisions.
+- Cross-references are read from the prose: "section 7(b)" or "§ 7(b)", "subsection", "paragraph",
+  "subparagraph", "clause" and "subclause", in lists and joined by "of". A section's number needs a
+  digit. Only a range's ends are checked, and references to other laws are skipped.
+- A "paragraph (1)" or lower that names no section or subsection means the nearest one around it.
+- A supplied reference goes by the supplied labels. One that a bill inserts goes by the labels as
+  that bill alone would leave them.
+- A preview that has begun keeps its code and bills, even if they're replaced or removed. One that
+  ends in an error may already have sent some sections.

@@ -1,6 +1,114 @@
 # What the Bill Changes
 
-A TCP server that applies bills' amending instructions to a supplied code of laws.
+A TCP server that applies bills' amending instructions to a supplied code of laws. It streams back
+marked-up sections, with their broken cross-references and the instructions that couldn't be
+applied, and says when two bills interfere.
 
     stet build
     tmp/main --listen 127.0.0.1:7700
+
+Then, in bash:
+
+```bash
+exec 3<>/dev/tcp/127.0.0.1/7700
+cat >&3 <<'END'
+{"id":1,"call":"put_code","name":"harbor","sections":[{"label":"7","text":"The fee is $5. It is due in May."}]}
+{"id":2,"call":"put_bill","name":"HB1","instructions":[{"op":"strike","target":{"cite":"7","sentence":2},"insert":"Pay in June."}]}
+{"id":3,"call":"preview_bill","code":"harbor","bill":"HB1"}
+END
+head -n 4 <&3
+```
+```json
+{"event":"done","id":1}
+{"event":"done","id":2}
+{"event":"section","id":3,"section":"7","provisions":[{"cite":"7","heading":[],"text":[{"text":"The fee is $5. "},{"text":"It is due in May.","struck_by":{"bill":"HB1","instruction":1}},{"text":"Pay in June.","inserted_by":{"bill":"HB1","instruction":1}}]}],"unapplied":[],"broken_references":[]}
+{"event":"done","id":3}
+```
+
+## Calls
+Each message is one line of JSON. A request has a whole number `id` and a `call`. Each reply has
+that `id` and an `event`, and a call's last reply is `done` or `error`. Send requests without
+waiting, and keep reading: up to 16 previews run at once on a connection, and their replies are
+interleaved. A preview sees the uploads that came before it on its connection, and none after it.
+Below, `?` marks a field that may be left out.
+
+| `call` | Fields | Replies before `done` |
+|-|-|-|
+| `put_code` | `name`, `sections` | |
+| `put_bill` | `name`, `instructions` | |
+| `remove_code`, `remove_bill` | `name` | |
+| `preview_section` | `code`, `section`, `bill?` | One `section` |
+| `preview_bill` | `code`, `bill` | A `section` for each that the bill names or breaks a reference in |
+| `preview_pair` | `code`, `bills` (two names) | A `comparison` for each such section, then a `verdict` |
+
+A section or a subsection is `{label, heading?, text?, subsections?}`, and either is a *provision*.
+Putting a name again replaces what it named. Nothing is saved, and there are no accounts, so listen
+only where every client is trusted.
+
+An `error` event has a `message`, and one of these as its `error`: `bad_request`, `not_found`,
+`too_long` (a line over 16 MiB), `too_costly` (a call over 30 s of processor time or 1 GiB), `full`
+(over 256 MiB of stored uploads, or short of memory), `busy` or `internal`. A line that's too long
+or has no `id` also closes the connection, as does a minute's silence with no call open.
+
+## Instructions
+| `op` | Fields | What it does |
+|-|-|-|
+| `strike` | `target`, `insert?` | Strikes a passage, and may insert text in its place |
+| `insert` | `target`, `side`, `text` | Inserts text `before` or `after` a passage |
+| `repeal` | `target` | Repeals a provision and all that's in it |
+| `rewrite` | `target`, `heading?`, `text`, `subsections?` | Amends a provision "to read as follows" |
+| `renumber` | `target`, `labels` | Relabels the target's subsections, all at once, by a list of `{from, to}` |
+| `add` | `target`, `position`, `subsection` | Adds a subsection `before`, `after` or `at_end` of the target |
+| `add_section` | `section` | Adds a section |
+
+A target is `{cite, numbering?}`, where `cite` is like `"7(b)(1)"`. A renumbered subsection is
+followed under any label that it alone has had. If a label has named two, set `numbering` to
+`"original"` or `"current"`. For `strike` and `insert`, a target may narrow the provision's text by
+`heading` (true), `sentence` (a number or `"last"`), `words`, and their `occurrence` (a number or
+`"each"`).
+
+## Replies
+A `section` has its number, and these lists:
+- `provisions`, in reading order: `{cite, was?, renumbered_by?, added_by?, repealed_by?, heading, text}`.
+  The last two are lists of `{text, inserted_by?, struck_by?}`. Each `_by` is `{bill, instruction}`,
+  counting from 1.
+- `unapplied`: `{bill, instruction, problem, message}`. The problem is `missing`, `ambiguous` or
+  `label_taken`.
+- `broken_references`: `{cite, reference, problem, now_at?, written_by?, already_broken}`. The
+  problem is `missing`, `ambiguous`, `repealed`, `replaced` or `renumbered`.
+
+A `comparison` has `section`, `order_matters`, `interference` and `results`. There's one result if
+both orders look the same, and otherwise two, each a section with its `order`. `order_matters` says
+that the law itself differs, and not just its markup. Each interference is
+`{kind, bill?, instruction?, message}`:
+
+| `kind` | Meaning |
+|-|-|
+| `order` | The law depends on which bill comes first |
+| `instruction` | After the other bill, an instruction fails, starts to apply, or strikes different text |
+| `reference` | One bill repeals or renumbers what a reference that the other inserts points to |
+| `overlap` | None of those, but both insert at the same place |
+
+The `verdict` is `{order_matters, interfere}`, for the pair as a whole.
+
+## What's proved, and what's tested
+Proved, of calls that return:
+- A citation is accepted only if exactly one provision could be meant, and that one isn't repealed.
+  Of the places found for some words, several are never narrowed to one unless the instruction says
+  which. Which labels a provision answers to, and finding words and sentences, are only tested.
+- An instruction that's refused leaves its section identical. Reporting it is only tested.
+- An edit leaves every other provision identical, and a replacement changes only its span of the
+  text. That an instruction becomes the right edits is only tested.
+- After any bills, leaving out the insertions gives back each supplied provision's words, and each
+  provision that's new in its section is marked as added. Turning that into a reply is only tested.
+- If a section's two results differ, its comparison has both. If its law differs, the comparison
+  says that the order matters and that the bills interfere. Choosing the sections to compare, and
+  adding them up to a verdict, are only tested.
+
+Also only tested: following renumbered subsections, reading and checking cross-references, the other
+kinds of interference, and the protocol, including that a preview sees one version while other
+clients upload. Generated pairs of bills are compared with a plain model, and test/server.py runs
+the built server with 16 MiB requests and 100 clients.
+
+Checked at run time: the shape of each request, indexes and arithmetic. A failed check or an
+exceeded limit ends its call or connection, and not the server.
