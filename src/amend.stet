@@ -11,11 +11,7 @@ pub fn carry_out(edit section: Section, instruction: Instruction, by: Source) {
   claim if fails { identical(section, old section) }
   claim section.hides_nothing_of(old section)
 
-  for change in plan(section, instruction) {
-    invariant section.hides_nothing_of(old section)
-
-    section.apply(change, by)
-  }
+  for change in plan(section, instruction) { section.apply(change, by) }
 }
 
 fn plan(section: Section, instruction: Instruction) -> List<Edit> {

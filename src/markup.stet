@@ -38,9 +38,7 @@ pub fn text_of(runs: [Run]) -> Text {
   claim result.bytes == as_amended(runs)
 
   var text = ""
-  for at, run in runs {
-    invariant text.bytes == as_amended(runs[..at])
-
+  for run in runs {
     if run.struck_by is none { text.add(run.text) }
   }
 

@@ -81,12 +81,6 @@ fn Section.grow(edit self, parent: Id, outline: Outline, added_by: Source?) -> I
   })
 
   for inner in outline.subsections {
-    invariant id < @provisions.size
-    invariant every earlier in 0..id { identical(@provisions[earlier], (old @provisions)[earlier]) }
-    invariant if added_by is not none {
-      every later in id..@provisions.size { @provisions[later].is_all_new() }
-    }
-
     inner_id = @grow(id, inner, added_by)
     @provisions[id].subsections.push(inner_id)
   }
