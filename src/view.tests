@@ -1,4 +1,4 @@
-import ./helpers { bill_of, code_of, mooring, repeal_b }
+import ./helpers { bill_of, code_of, mooring, repeal_b, replace_words }
 
 const harbor: List<Text> = [
   `{"label":"9","text":"See section 7(b)."}`,
@@ -7,9 +7,13 @@ const harbor: List<Text> = [
   `{"label":"6","text":"See section 8."}`,
 ]
 
-fn affected(instructions: [Str]) -> List<SectionView> {
-  enactment = Enactment(code_of(harbor.map(outline => outline[..])), [bill_of("HB1", instructions)])
+fn previewed(outlines: [Str], instructions: [Str]) -> List<SectionView> {
+  enactment = Enactment(code_of(outlines), [bill_of("HB1", instructions)])
   enactment.sections_in_reach().filter_map(number => if_affected(enactment, number))
+}
+
+fn affected(instructions: [Str]) -> List<SectionView> {
+  previewed(harbor.map(outline => outline[..]), instructions)
 }
 
 fn numbers(instructions: [Str]) -> Text {
@@ -40,4 +44,39 @@ test "a section looks the same by itself as in its bill's preview" {
     enactment = Enactment.around(code, [bill_of("HB1", instructions)], shown.section)
     expect of_section(enactment, shown.section) == shown
   }
+}
+
+test "replacing a section's number leaves a hyphenated one alone" {
+  shown = previewed(
+    [
+      `{"label":"1","text":"See section 5 and section 5-101."}`,
+      `{"label":"5"}`,
+      `{"label":"6"}`,
+      `{"label":"5-101"}`,
+    ],
+    [
+      `
+        {"op":"strike","target":{"cite":"1","words":"section 5","occurrence":"each"},
+          "insert":"section 6"}
+        `,
+    ],
+  )
+
+  expect shown.map(each => each.law()[0].text) == ["See section 6 and section 5-101."]
+  expect shown[0].unapplied == [] and shown[0].broken_references == []
+}
+
+test "a hyphen joins two words, and a dash or an apostrophe doesn't" {
+  shown = previewed(
+    [`{"label":"1","text":"A non-resident pays the owner's fee--now."}`],
+    [
+      replace_words("1", "resident", "citizen"),
+      replace_words("1", "owner", "holder"),
+      replace_words("1", "fee", "toll"),
+      replace_words("1", "non-resident", "visitor"),
+    ],
+  )
+
+  expect shown[0].law()[0].text == "A visitor pays the holder's toll--now."
+  expect shown[0].unapplied.map(each => (each.instruction, each.problem)) == [(1, :missing)]
 }
