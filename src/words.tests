@@ -16,3 +16,51 @@ test "part of a word or a number isn't a match" {
 }
 
 test "overlapping matches all count" { expect starts("had had had", "had had") == [0, 4] }
+
+const parts: List<Text> = ["a", "fee", "5", "5,000", "é", "e\u{301}", "法"]
+const hyphens: List<Text> = ["-", "\u{2010}", "\u{2011}"]
+
+const gaps: List<Text> = [
+  " ",
+  ", ",
+  "'",
+  "’",
+  "–",
+  "—",
+  "--",
+  "\u{2010}\u{2011}",
+  "- ",
+  " \u{2011}",
+  ")-",
+  "-$",
+]
+
+fn pick(choices: [Text], n: u8) -> Str { choices[Int(n) % choices.size] }
+
+type Link = hyphen(u8) | gap(u8)
+type Continuation = List<(Link, u8)> where it.size <= 5
+
+test "any quotation matches just where it cuts no word" (first: u8, rest: Continuation) {
+  var text = copy pick(parts, first)
+  var words: List<Span> = [Span { from: 0, to: text.size }]
+  for (link, part) in rest {
+    match link {
+      :hyphen(n) => text.add(pick(hyphens, n))
+      :gap(n) => {
+        text.add(pick(gaps, n))
+        words.push(Span { from: text.size, to: text.size })
+      }
+    }
+
+    text.add(pick(parts, part))
+    words[words.size - 1].to = text.size
+  }
+
+  cuts = Set.of(List.filled_by(text.size + 1, at => text.first_bytes(at).size)).keys()
+  for at, from in cuts {
+    for to in cuts[at + 1..] {
+      cuts_a_word = words.any(word => word.from < from < word.to or word.from < to < word.to)
+      expect find_all(text, text[from..to]).has(Span { from, to }) == not cuts_a_word
+    }
+  }
+}
