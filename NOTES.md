@@ -22,12 +22,15 @@
 5. When two bills give different results depending on their order, I'm shown both.
 6. A preview changes nothing, and sees one version of the code and the bills, whatever other calls
    do meanwhile.
+7. Quoted words never match part of a word.
 
 ## Other rules
 - A bill's instructions apply in order, each to the text as the earlier ones left it. One that's
   refused doesn't stop the rest.
-- Quoted words match exactly, with their case and spacing, and only as whole words. "5" isn't in
-  "5,000". They're looked for in the provision's subsections too, but in a heading only if asked.
+- Quoted words match exactly, with their case and spacing. They're looked for in the provision's
+  subsections too, but in a heading only if asked.
+- "5,000" and "2.5" are each one word. A hyphen (-, U+2010 or U+2011) with a letter or digit on each
+  side joins them into one word. Dashes, "--" and apostrophes don't.
 - Inserted text is taken as it is, with no spaces added. A sentence that's struck with nothing in
   its place takes the space on one side with it.
 - Sentences are counted in a provision's own text. A count that passes a doubtful period, as in

@@ -17,7 +17,7 @@ pub fn find_all(text: Str, phrase: Str) -> List<Span> {
   spans
 }
 
-// A number such as 5,000 or 2.5 is one word.
+// A number such as 5,000 or 2.5 is one word, and so are non-resident and 5-101.
 pub fn splits_word(text: Str, at: Size) -> Bool {
   var before = text[..at], after = text[at..]
   left = before.next_back() else return false
@@ -25,6 +25,8 @@ pub fn splits_word(text: Str, at: Size) -> Bool {
   (is_word_char(left) and is_word_char(right))
     or is_number_separator(text, at - 1)
     or is_number_separator(text, at)
+    or is_joining_hyphen(text, before.size)
+    or is_joining_hyphen(text, at)
 }
 
 // An accent may be a character of its own, which Unicode calls a mark.
@@ -36,4 +38,12 @@ fn is_number_separator(text: Str, at: Int) -> Bool {
   text.get(at) is some('.' | ',')
     and text.get(at - 1) is some('0'..='9')
     and text.get(at + 1) is some('0'..='9')
+}
+
+fn is_joining_hyphen(text: Str, at: Size) -> Bool {
+  var before = text[..at], after = text[at..]
+  if after.next_char() is not some('-' | '\u{2010}' | '\u{2011}') { return false }
+  left = before.next_back() else return false
+  right = after.next_char() else return false
+  is_word_char(left) and is_word_char(right)
 }
