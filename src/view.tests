@@ -80,3 +80,18 @@ test "a hyphen joins two words, and a dash or an apostrophe doesn't" {
   expect shown[0].law()[0].text == "A visitor pays the holder's toll--now."
   expect shown[0].unapplied.map(each => (each.instruction, each.problem)) == [(1, :missing)]
 }
+
+test "a reference to a federal law isn't reported as broken" {
+  shown = previewed(
+    [
+      mooring,
+      `{"label":"8","text":"See 15 U.S.C. § 7(b), 40 CFR §§ 60.1 and 60.2, and section 7(b)."}`,
+      `{"label":"9","text":"See 15 U.S.C. section 7(b)."}`,
+    ],
+    [repeal_b],
+  )
+
+  expect shown.map(each => each.section) == ["7", "8"]
+  expect shown[1].broken_references.map(each => (each.reference, each.problem))
+    == [("section 7(b)", :repealed)]
+}
