@@ -53,3 +53,5 @@ pub fn replace_words(cite: Str, words: Str, insert: Str) -> Text {
     .replace("<words>", words)
     .replace("<insert>", insert)
 }
+
+pub fn pick(choices: [Text], n: u8) -> Str { choices[Int(n) % choices.size] }

@@ -1,3 +1,5 @@
+import ./helpers { pick }
+
 fn read(text: Str) -> Text { find_all(text).map(reference => "{reference}").join("; ") }
 
 test "a reference names a section or a part of one" {
@@ -49,8 +51,44 @@ const scraps: List<Text> = [
 ]
 
 test "every label comes from the text" (picks: List<u8>) {
-  text = picks.map(pick => scraps[Int(pick) % scraps.size]).join("")
+  text = picks.map(n => pick(scraps, n)).join("")
   for reference in find_all(text) {
     expect reference.spans[0].of(text).contains(reference.labels[reference.labels.size - 1])
   }
 }
+
+const other_laws: List<Text> = ["15 U.S.C.", "15 U.S.C.A.", "40 C.F.R.", "15 USC", "(USCA", "CFR"]
+
+// None of these puts another law's name directly before what follows.
+const lookalikes: List<Text> = [
+  "", "under", "MUSC", "ÉCFR", "non-USC", "USCIS", "usc", "U.S.", "U.S.C", "the CFR.", "15 U.S.C.,",
+  "15 U.S.C. and",
+]
+
+const spaces: List<Text> = [" ", "\u{a0}", " \n "]
+const signs: List<Text> = ["§", "§ ", "§§ ", "section ", "sections ", "Section "]
+const joints: List<Text> = [", ", " and ", ", or ", "; "]
+
+table Items | written: Str         | cited: Str {
+  one       | "7(b)"               | "7(b)"
+  numbers   | "60.1, 60.2, or 5-1" | "60.1 60.2 5-1"
+  siblings  | "8(a) and (b)"       | "8(a) 8(b)"
+}
+
+data Phrase { is_other_law: Bool, lead: u8, space: u8, sign: u8, items: Items, joint: u8 }
+
+test "in any mix of laws, just this code's references are read" (phrases: List<Phrase>) {
+  var text = "", expected = List<Text>()
+  for phrase in phrases {
+    text.add(pick(if phrase.is_other_law { other_laws } else { lookalikes }, phrase.lead))
+    text.add(pick(spaces, phrase.space) + pick(signs, phrase.sign) + phrase.items.written)
+    text.add(pick(joints, phrase.joint))
+    if not phrase.is_other_law {
+      expected.append(phrase.items.cited.words().map(cite => "section {cite}"))
+    }
+  }
+
+  expect read(text) == expected.join("; ")
+}
+
+expect read("15 U.S.C.§7 and §8") == "section 8"

@@ -1,3 +1,5 @@
+import ./helpers { pick }
+
 fn starts(text: Str, phrase: Str) -> List<Int> {
   find_all(text, phrase).map(span => Int(span.from))
 }
@@ -35,8 +37,6 @@ const gaps: List<Text> = [
   ")-",
   "-$",
 ]
-
-fn pick(choices: [Text], n: u8) -> Str { choices[Int(n) % choices.size] }
 
 type Link = hyphen(u8) | gap(u8)
 type Continuation = List<(Link, u8)> where it.size <= 5
