@@ -47,7 +47,7 @@
   but nobody supplied comes with no provisions.
 - Cross-references are read from the prose: "section 7(b)" or "§ 7(b)", "subsection", "paragraph",
   "subparagraph", "clause" and "subclause", in lists and joined by "of". A section's number needs a
-  digit. Only a range's ends are checked, and references to other laws are skipped.
+  digit. Only a range's ends are checked.
 - A "paragraph (1)" or lower that names no section or subsection means the nearest one around it.
 - A supplied reference goes by the supplied labels. One that a bill inserts goes by the labels as
   that bill alone would leave them.

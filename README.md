@@ -91,6 +91,18 @@ that the law itself differs, and not just its markup. Each interference is
 
 The `verdict` is `{order_matters, interfere}`, for the pair as a whole.
 
+## References to other laws
+These forms are taken for references to other laws, and aren't checked. No others are.
+- "§", "§§", "section" or "sections" directly after the word U.S.C., U.S.C.A., C.F.R., USC, USCA or
+  CFR, as in "40 CFR §§ 60.1 and 60.2". That word is in capitals, and only space may come between.
+  The title's number, here 40, isn't taken for an item of an earlier list.
+- A reference followed by "of" or "of the" and then a capital letter, as in "section 5 of the Rivers
+  Act".
+- A reference followed by "thereof", "of title", "of that", "of such" or "of said".
+
+The reference's whole list is skipped, but a repeated "section" or "§" begins a new reference. So in
+"15 U.S.C. § 7 and § 8", section 8 is this code's.
+
 ## What's proved, and what's tested
 Proved, of calls that return:
 - A citation is accepted only if exactly one provision could be meant, and that one isn't repealed.

@@ -4,6 +4,7 @@ import scan { Scanner }
 import unicode
 import ./citation { is_label, label_bytes, max_levels }
 import ./markup { Span }
+import ./words
 
 pub type Level = section | subsection | paragraph | subparagraph | clause | subclause
 
@@ -24,11 +25,15 @@ pub Reference is Shown {
 
 const letters = ascii_set_where(c => c.is_letter())
 
-// References to other laws, such as "section 5 of the Rivers Act", are left out.
+const federal_codes: List<Text> = ["U.S.C.", "U.S.C.A.", "C.F.R.", "USC", "USCA", "CFR"]
+
+// References to other laws, such as "section 5 of the Rivers Act" or "15 U.S.C. § 7", are left out.
 pub fn find_all(text: Str) -> List<Reference> {
   var references = List<Reference>(), input = scan.new(text)
   while not input.is_at_end() {
+    start = input.offset()
     if eat_list(edit input) is some(items) {
+      if items[0].level is :section and follows_federal_code(text, start) { continue }
       qualified = eat_qualifiers(edit input, items)
       if not names_another_law(input) { references.append(qualified) }
     } else if input.eat_while(letters).is_empty() {
@@ -55,7 +60,7 @@ fn eat_list(edit input: Scanner) -> List<Reference>? {
     // In "section 5, 30 days later" the 30 isn't a section, but in "section 5, 30, or 31" it is.
     var is_certain = true
     if level is :section and eat_item(edit ahead, level) is some(item) {
-      items.push(item)
+      if not is_federal_title(item, ahead) { items.push(item) }
       is_certain = is_plural or separator is :or_word
     } else {
       items.push(eat_sibling(edit ahead, items[items.size - 1]) else break)
@@ -184,6 +189,26 @@ fn names_another_law(input: Scanner) -> Bool {
   _ = eat_word(edit ahead, "the")
   skip_space(edit ahead)
   ahead.peek() is some(first) and unicode.is_upper(first)
+}
+
+// True if the last word before `at` is one of `federal_codes`, with at most space between them.
+fn follows_federal_code(text: Str, at: Size) -> Bool {
+  var before = text[..at], end = at
+  while before.next_back() is some(char) and char.is_space() { end = before.size }
+  federal_codes.any(
+    name => text[..end].ends_with(name) and not words.splits_word(text, end - name.size)
+  )
+}
+
+// In "section 5 or 15 U.S.C. § 7", the 15 belongs to the other law's citation, and not to the list.
+fn is_federal_title(item: Reference, after: Scanner) -> Bool {
+  item.labels.size == 1 and federal_codes.any(name => {
+    var ahead = after
+    skip_space(edit ahead)
+    if not ahead.eat(name) { return false }
+    skip_space(edit ahead)
+    eat_level(edit ahead) is some((:section, _))
+  })
 }
 
 fn eat_word(edit input: Scanner, word: Str) -> Bool {

@@ -61,8 +61,8 @@ const other_laws: List<Text> = ["15 U.S.C.", "15 U.S.C.A.", "40 C.F.R.", "15 USC
 
 // None of these puts another law's name directly before what follows.
 const lookalikes: List<Text> = [
-  "", "under", "MUSC", "ÉCFR", "non-USC", "USCIS", "usc", "U.S.", "U.S.C", "the CFR.", "15 U.S.C.,",
-  "15 U.S.C. and",
+  "", "under", "MUSC", "ÉCFR", "non-USC", "USCIS", "usc", "U.S.", "U.S.C", "the CFR.",
+  "in 15 U.S.C.,", "in 15 U.S.C. and",
 ]
 
 const spaces: List<Text> = [" ", "\u{a0}", " \n "]
@@ -92,3 +92,13 @@ test "in any mix of laws, just this code's references are read" (phrases: List<P
 }
 
 expect read("15 U.S.C.§7 and §8") == "section 8"
+
+test "another law's title isn't taken for the end of a list" {
+  expect read("section 7(b), or 15 U.S.C. § 60.1") == "section 7(b)"
+  expect read("section 4, 5, or 15 U.S.C.A. § 7") == "section 4; section 5"
+  expect read("sections 4 and 5 and 40 CFR section 60.1") == "section 4; section 5"
+  expect read("under sections 4 and 5 USC students pay") == "section 4; section 5"
+}
+
+// A form that isn't taken for another law is read like any other prose.
+expect read("§§ 7(b), 15 U.S.C., § 60.1") == "section 7(b); section 15; section 60.1"
