@@ -96,3 +96,121 @@ test "a bill interferes with another's new reference, from a different section" 
     == ["8 reference HB1: its reference to section 7(c) in 8 is broken by the other bill"]
   expect interference_of([replace_words("8", "7(b)", "7(z)")], [renumber("c>d")]) == []
 }
+
+// ## What each bill meant when it was alone
+
+const fees: Str = `
+  {"label":"7","subsections":[
+    {"label":"a","text":"Fee is $5."},
+    {"label":"b","text":"Due in May."},
+    {"label":"c","text":"Fine is $9."}]}
+  `
+
+fn on_fees(first: [Str], second: [Str]) -> Comparison {
+  Pair(code_of([fees]), [bill_of("A", first), bill_of("B", second)]).compare("7")
+    else panic("the bills name section 7")
+}
+
+// The subsections in force, the unapplied instructions and the broken references, in that order.
+fn Result.lines(self) -> List<Text> {
+  shown = @shown.value
+  shown.law()[1..].map(each => "{each.cite} {each.text}")
+    + shown.unapplied.map(each => "{each.bill}{each.instruction} {each.problem}")
+    + shown.broken_references.map(each => {
+      moved = if each.now_at is some(cite) { " to {cite}" } else { "" }
+      "{each.written_by else "-"}'s {each.reference} in {each.cite} {each.problem}{moved}"
+    })
+}
+
+fn add(position: Str, cite: Str, label: Str, text: Str) -> Text {
+  `{"op":"add","position":"<at>","target":{"cite":"<cite>"},"subsection":{"label":"<label>","text":"<text>"}}`
+    .replace("<at>", position)
+    .replace("<cite>", cite)
+    .replace("<label>", label)
+    .replace("<text>", text)
+}
+
+fn append(cite: Str, text: Str) -> Text {
+  `{"op":"insert","side":"after","target":{"cite":"<cite>"},"text":"<text>"}`
+    .replace("<cite>", cite)
+    .replace("<text>", text)
+}
+
+fn by_current(instruction: Str) -> Text {
+  instruction.replace(`{"cite"`, `{"numbering":"current","cite"`)
+}
+
+const add_dogs = add("at_end", "7", "d", "Dogs pay $1.")
+const add_cats = add("at_end", "7", "d", "Cats pay $1.")
+const raise_d = replace_words("7(d)", "$1", "$2")
+const shift_down = renumber("b>c c>d")
+const add_apply = add("after", "7(a)", "b", "Apply in May.")
+const delay_b = replace_words("7(b)", "May", "June")
+
+test "a bill whose addition is refused doesn't amend the other bill's in its place" {
+  comparison = on_fees([add_dogs], [add_cats, raise_d])
+  expect comparison.results[0].lines()[3..] == ["7(d) Dogs pay $1.", "B1 label_taken", "B2 missing"]
+  expect comparison.results[1].lines()[3..] == ["7(d) Cats pay $2.", "A1 label_taken"]
+}
+
+test "a subsection is followed when the other bill moves it and uses its label again" {
+  comparison = on_fees([shift_down, add_apply], [delay_b])
+  expect comparison.results.size == 1
+  expect comparison.results[0].lines()
+    == ["7(a) Fee is $5.", "7(b) Apply in May.", "7(c) Due in June.", "7(d) Fine is $9."]
+  expect Verdict {}.after([comparison]) == Verdict { order_matters: false, interfere: false }
+}
+
+test "an explicit numbering is obeyed, whatever the other bill has done" {
+  comparison = on_fees([shift_down, add_apply], [by_current(delay_b)])
+  expect comparison.results[0].lines()[1..3] == ["7(b) Apply in June.", "7(c) Due in May."]
+  expect comparison.results[1].lines()[1..3] == ["7(b) Apply in May.", "7(c) Due in June."]
+  expect comparison.order_matters
+}
+
+test "a label that a bill gives two meanings is ambiguous, whether alone or only in this order" {
+  expect on_fees([], [shift_down, add_apply, delay_b]).results[0].lines()[4..] == ["B3 ambiguous"]
+  expect on_fees([add_dogs], [shift_down, add_apply, delay_b]).results[0].lines()[4..]
+    == ["B1 label_taken", "B2 label_taken", "B3 ambiguous"]
+
+  frees_b = each(copy repeal_b, renumber("b>x"))
+  expect on_fees([frees_b], [add_apply, delay_b]).results[0].lines().last() == "B2 ambiguous"
+}
+
+test "a subsection that the other bill repeals is missing, whatever now has its label" {
+  comparison = on_fees([repeal_b, renumber("c>b")], [append("7(b)", " No delay.")])
+  expect comparison.results[0].lines()[1..] == ["7(b) Fine is $9.", "B1 missing"]
+  expect comparison.results[1].lines()[1..] == ["7(b) Fine is $9."]
+  expect Verdict {}.after([comparison]) == Verdict { order_matters: false, interfere: true }
+}
+
+test "a subsection that the other bill rewrites away is missing" {
+  rewrite = `
+    {"op":"rewrite","target":{"cite":"7"},"text":"","subsections":[{"label":"b","text":"In May."}]}
+    `
+  expect on_fees([rewrite], [delay_b]).results[0].lines() == ["7(b) In May.", "B1 missing"]
+}
+
+test "a bill can amend what only the other adds" {
+  comparison = on_fees([add_dogs], [raise_d])
+  expect comparison.results[0].lines()[3..] == ["7(d) Dogs pay $2."]
+  expect comparison.results[1].lines()[3..] == ["7(d) Dogs pay $1.", "B1 missing"]
+}
+
+test "a subsection is followed when its own bill's renumbering is refused" {
+  comparison = on_fees([add_dogs], [renumber("c>d"), append("7(d)", " Or jail.")])
+  expect comparison.results[0].lines()[2..]
+    == ["7(c) Fine is $9. Or jail.", "7(d) Dogs pay $1.", "B1 label_taken"]
+}
+
+test "a renumbering follows the subsection that it relabels" {
+  expect on_fees([shift_down, add_apply], [renumber("b>x")]).results[0].lines()[1..]
+    == ["7(b) Apply in May.", "7(x) Due in May.", "7(d) Fine is $9."]
+}
+
+test "a renumbering relabels nothing outside its target" {
+  within_d = renumber("1>2").replace(`"7"`, `"7(d)"`)
+  comparison =
+    on_fees([add_dogs, add("at_end", "7(d)", "1", "Pups too.")], [renumber("c>d"), within_d])
+  expect comparison.results[0].lines()[4..] == ["7(d)(1) Pups too.", "B1 label_taken", "B2 missing"]
+}
