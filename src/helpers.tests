@@ -55,3 +55,6 @@ pub fn replace_words(cite: Str, words: Str, insert: Str) -> Text {
 }
 
 pub fn pick(choices: [Text], n: u8) -> Str { choices[Int(n) % choices.size] }
+
+// Lets JSON be written as <'cite':'1'>, in a string with interpolations.
+pub fn quoted(text: Str) -> Text { text.replace("'", "\"").replace("<", "\{").replace(">", "}") }

@@ -1,8 +1,9 @@
 // Generated bills, compared with a plain model of one section. The model keeps each subsection as
 // sentences of words, so it needs no offsets, no markup and no parsing.
 import ./bill { Bill, Reading }
-import ./helpers { bill_of, code_of }
+import ./helpers { bill_of, code_of, quoted }
 import ./locate { Problem }
+import ./markup { Source }
 import ./pair { Pair }
 import ./view { SectionView }
 
@@ -22,20 +23,27 @@ type Step =
 
 type Steps = List<Step> where it.size <= 8
 
+data Naming { letter: Letter, by: Source? = none }
+
 data Subsection {
-  letters: List<Letter>,  // all that it has had, in order
+  namings: List<Naming>,  // All that it has had, in order. No two subsections have the same first.
   sentences: List<List<Word>>,
-  is_added: Bool = false,
   is_repealed: Bool = false,
 }
 
 data Model { subsections: List<Subsection> }
 
+// An instruction, and the section as it would find it if its bill were alone.
+data Turn { by: Source, alone: Model }
+
 const supplied = Model {
   subsections: [
-    Subsection { letters: [:a], sentences: [[:cats], [:catsup, :dogs], [:dogs]] },
-    Subsection { letters: [:b], sentences: [[:cats, :cats], [:catsup]] },
-    Subsection { letters: [:c], sentences: [[:dogs]] },
+    Subsection {
+      namings: [Naming { letter: :a }],
+      sentences: [[:cats], [:catsup, :dogs], [:dogs]],
+    },
+    Subsection { namings: [Naming { letter: :b }], sentences: [[:cats, :cats], [:catsup]] },
+    Subsection { namings: [Naming { letter: :c }], sentences: [[:dogs]] },
   ],
 }
 
@@ -43,27 +51,40 @@ fn Subsection.text(self) -> Text {
   @sentences.map(words => "The {words.map(word => word.name).join(" ")} stay.").join(" ")
 }
 
-fn Subsection.has_now(self, letter: Letter) -> Bool {
-  not @is_repealed and @letters.last() == letter
+fn Subsection.letter(self) -> Letter { @namings[@namings.size - 1].letter }
+
+fn Subsection.has_now(self, letter: Letter) -> Bool { not @is_repealed and @letter() == letter }
+
+fn Subsection.has_had(self, letter: Letter) -> Bool { @namings.any(each => each.letter == letter) }
+
+fn Subsection.had_from_code_or(self, bill: Str, letter: Letter) -> Bool {
+  @namings.any(each => each.letter == letter and (each.by is none or each.by?.bill == bill))
 }
 
-fn Model.find(self, cite: Cite) -> Size {
-  meant = List.filled_by(@subsections.size, at => at).filter(at => {
-    subsection = @subsections[at]
-    match cite.numbering {
-      none => subsection.letters.has(cite.letter)
-      some(:original) => not subsection.is_added and subsection.letters[0] == cite.letter
-      some(:current) => subsection.has_now(cite.letter)
+fn Model.only(self, fits: fn(Subsection) -> Bool) -> Size? {
+  if @subsections.count(fits) > 1 { fail Problem.ambiguous }
+  @subsections.find_where(fits)
+}
+
+fn Model.find(self, cite: Cite, turn: Turn) -> Size {
+  found = match cite.numbering {
+    some(:original) => @only(each => each.namings[0] == Naming { letter: cite.letter })
+    some(:current) => @only(each => each.has_now(cite.letter))
+    none => {
+      _ = @only(each => each.had_from_code_or(turn.by.bill, cite.letter))
+      match turn.alone.only(each => each.has_had(cite.letter)) {
+        some(meant) => @only(each => each.namings[0] == turn.alone.subsections[meant].namings[0])
+        none => @only(each => each.has_had(cite.letter))
+      }
     }
-  })
+  }
 
-  if meant.size > 1 { fail Problem.ambiguous }
-  if meant.is_empty() or @subsections[meant[0]].is_repealed { fail Problem.missing }
-  meant[0]
+  at = found else fail Problem.missing
+  if @subsections[at].is_repealed { fail Problem.missing }
+  at
 }
 
-fn Model.replace(edit self, within: Cite?, word: Word, which: Which, by: Word) {
-  only_in = within.map(cite => @find(cite))
+fn Model.replace(edit self, only_in: Size?, word: Word, which: Which, by: Word) {
   var places = List<(Size, Size, Size)>()
   for i, subsection in @subsections {
     if subsection.is_repealed or (only_in is some(at) and at != i) { continue }
@@ -80,33 +101,35 @@ fn Model.replace(edit self, within: Cite?, word: Word, which: Which, by: Word) {
   for (i, j, k) in places { @subsections[i].sentences[j][k] = by }
 }
 
-fn Model.follow(edit self, step: Step) {
+fn Model.follow(edit self, step: Step, turn: Turn) {
   match step {
-    :replace(within, word, which, by) => @replace(within, word, which, by)
+    :replace(within, word, which, by) => {
+      only_in = within.map(cite => @find(cite, turn))
+      @replace(only_in, word, which, by)
+    }
     :strike_sentence(cite, n) => {
-      at = @find(cite)
+      at = @find(cite, turn)
       if n > @subsections[at].sentences.size { fail Problem.missing }
       _ = @subsections[at].sentences.remove(n - 1)
     }
     :repeal(cite) => {
-      at = @find(cite)
+      at = @find(cite, turn)
       @subsections[at].is_repealed = true
     }
     :renumber(cite, to) => {
-      at = @find(cite)
+      at = @find(cite, turn)
       if @subsections.find_where(other => other.has_now(to)) is some(holder) and holder != at {
         fail Problem.label_taken
       }
 
-      @subsections[at].letters.push(to)
+      @subsections[at].namings.push(Naming { letter: to, by: turn.by })
     }
     :add_after(cite, letter) => {
-      at = @find(cite)
+      at = @find(cite, turn)
       if @subsections.any(other => other.has_now(letter)) { fail Problem.label_taken }
       @subsections.insert(at + 1, Subsection {
-        letters: [letter],
+        namings: [Naming { letter, by: turn.by }],
         sentences: [[:cats]],
-        is_added: true,
       })
     }
   }
@@ -118,20 +141,21 @@ data Outcome { law: List<Text>, refused: Set<(Text, Int, Problem)> }
 fn expected(bills: [(Str, [Step])]) -> Outcome {
   var model = copy supplied, refused = Set<(Text, Int, Problem)>()
   for (name, steps) in bills {
+    var alone = copy supplied
     for at, step in steps {
-      model.follow(step) catch problem { _ = refused.add((name, at + 1, problem)) }
+      turn = Turn { by: Source { bill: name, instruction: at + 1 }, alone }
+      model.follow(step, turn) catch problem { _ = refused.add((name, at + 1, problem)) }
+      alone.follow(step, turn) catch _ {}
     }
   }
 
   law = model.subsections
     .filter(each => not each.is_repealed)
-    .map(each => "1({each.letters[each.letters.size - 1]}) {each.text()}")
+    .map(each => "1({each.letter()}) {each.text()}")
   Outcome { law, refused }
 }
 
 // ## The same steps, for the real code
-
-fn quoted(text: Str) -> Text { text.replace("'", "\"").replace("<", "\{").replace(">", "}") }
 
 fn target(cite: Cite?) -> Text {
   given = cite else return "'cite':'1'"
@@ -168,8 +192,7 @@ fn real_bill(name: Str, steps: [Step]) -> Frozen<Bill> {
 }
 
 fn real_pair(first: [Step], second: [Step]) -> Pair {
-  outlines =
-    supplied.subsections.map(each => "<'label':'{each.letters[0]}','text':'{each.text()}'>")
+  outlines = supplied.subsections.map(each => "<'label':'{each.letter()}','text':'{each.text()}'>")
   code = code_of([quoted("<'label':'1','subsections':[{outlines.join(",")}]>")])
   Pair(code, [real_bill("HB1", first), real_bill("SB2", second)])
 }
