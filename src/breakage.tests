@@ -2,7 +2,7 @@ import ./helpers { add_b, bill_of, code_of, mooring, renumber, repeal_b }
 
 // The broken references in section 8, which has this outline and sits beside section 7.
 fn broken_in(outline: Str, instructions: [Str]) -> List<Text> {
-  enactment = Enactment.around(code_of([mooring, outline]), [bill_of("HB1", instructions)], "8")
+  enactment = Enactment.around(code_of([mooring, outline]), bill_of("HB1", instructions), "8")
   in_section(enactment, "8").map(broken => {
     moved = if broken.now_at is some(cite) { " to {cite}" } else { "" }
     age = if broken.already_broken { " already" } else { "" }

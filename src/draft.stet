@@ -11,18 +11,24 @@ pub data Attempt { source: Source, outcome: Outcome }
 
 pub data Draft { number: Text, section: Section, attempts: List<Attempt> = [] }
 
-// Applies the bills in the order given.
-pub fn Draft.new(code: Code, bills: [Frozen<Bill>], number: Str) -> Draft {
+// Applies one bill, alone.
+pub fn Draft.new(code: Code, bill: Bill, number: Str) -> Draft {
   claim if code.sections.get(number) is some(supplied) { result.section.hides_nothing_of(supplied) }
 
-  var draft = Draft { number, section: code.sections.get(number) else Section.absent() }
-  for bill in bills {
-    for at in bill.by_section.get(number) else continue {
-      draft.attempt(bill.instructions[at], Source { bill: bill.name, instruction: at + 1 })
-    }
+  Draft { number, section: code.sections.get(number) else Section.absent() }.then(bill)
+}
+
+// Applies a bill after any that the draft already has.
+pub fn Draft.then(take self, bill: Bill) -> Draft {
+  claim every supplied: Section {
+    if (old @section).hides_nothing_of(supplied) { result.section.hides_nothing_of(supplied) }
   }
 
-  draft
+  for at in bill.by_section.get(@number) else return self {
+    @attempt(bill.instructions[at], Source { bill: bill.name, instruction: at + 1 })
+  }
+
+  self
 }
 
 // An instruction that's refused doesn't stop the ones after it.

@@ -4,26 +4,59 @@ import ./code { Code }
 import ./draft { Attempt, Draft }
 import ./section { Section }
 
-pub type Enactment { pub readonly code: Frozen<Code>, pub readonly drafts: Map<Text, Draft> }
+// The sections that some bills name, by their numbers.
+type Drafts = Map<Text, Frozen<Draft>>
 
-pub fn Enactment.new(take code: Frozen<Code>, bills: [Frozen<Bill>]) -> Enactment {
-  var drafts = Map<Text, Draft>()
-  for bill in bills {
-    for number, _ in bill.by_section {
-      if not drafts.has(number) { drafts[number] = Draft(code, bills, number) }
-    }
-  }
+pub type Enactment {
+  pub readonly code: Frozen<Code>,
+  pub readonly drafts: Drafts,
+  pub readonly alone: Map<Text, Frozen<Drafts>> = Map(),  // for each bill of a pair, by its name
+}
 
+pub fn Enactment.new(take code: Frozen<Code>, bill: Bill) -> Enactment {
+  drafts = drafts_of(code, bill)
   Enactment { code, drafts }
 }
 
+fn drafts_of(code: Code, bill: Bill) -> Drafts {
+  var drafts = Drafts()
+  for number, _ in bill.by_section { drafts[number] = Frozen.of(Draft(code, bill, number)) }
+  drafts
+}
+
+// Returns the order given, and then the other.
+pub fn in_both_orders(code: Frozen<Code>, first: Bill, second: Bill) -> (Enactment, Enactment) {
+  var alone = Map<Text, Frozen<Drafts>>()
+  alone[first.name] = Frozen.of(drafts_of(code, first))
+  alone[second.name] = Frozen.of(drafts_of(code, second))
+  (in_order(code, alone, first, second), in_order(code, alone, second, first))
+}
+
+fn in_order(
+  take code: Frozen<Code>,
+  take alone: Map<Text, Frozen<Drafts>>,
+  first: Bill,
+  second: Bill,
+) -> Enactment {
+  var drafts: Drafts = copy alone[first.name]
+  for number, own in alone[second.name] {
+    drafts[number] = match alone[first.name].get(number) {
+      some(earlier) => Frozen.of(earlier.then(second))
+      none => own
+    }
+  }
+
+  Enactment { code, drafts, alone }
+}
+
 // Only amends one section and those that it refers to, which is all that its preview reads.
-pub fn Enactment.around(take code: Frozen<Code>, bills: [Frozen<Bill>], number: Str) -> Enactment {
-  var drafts = Map<Text, Draft>()
-  drafts[number] = Draft(code, bills, number)
+pub fn Enactment.around(take code: Frozen<Code>, bill: Frozen<Bill>?, number: Str) -> Enactment {
+  var drafts = Drafts()
+  passed = bill else return Enactment { code, drafts }
+  drafts[number] = Frozen.of(Draft(code, passed, number))
   for cited in drafts[number].section.cited_sections() {
-    if not drafts.has(cited) and bills.any(bill => bill.by_section.has(cited)) {
-      drafts[cited] = Draft(code, bills, cited)
+    if not drafts.has(cited) and passed.by_section.has(cited) {
+      drafts[cited] = Frozen.of(Draft(code, passed, cited))
     }
   }
 

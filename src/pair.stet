@@ -3,7 +3,6 @@ import format
 import json { Json }
 import ./bill { Bill }
 import ./code { Code }
-import ./draft { Draft }
 import ./enactment { Enactment }
 import ./interference { Interference }
 import ./view { SectionView }
@@ -30,12 +29,9 @@ pub fn Verdict.after(self, comparisons: [Comparison]) -> Verdict {
   }
 }
 
-pub fn Pair.new(take code: Frozen<Code>, bills: [Frozen<Bill>]) -> Pair {
-  Pair {
-    bills: copy bills,
-    forward: Enactment(code, bills),
-    backward: Enactment(code, bills.reversed()),
-  }
+pub fn Pair.new(code: Frozen<Code>, bills: [Frozen<Bill>]) -> Pair {
+  (forward, backward) = enactment.in_both_orders(code, bills[0], bills[1])
+  Pair { bills: copy bills, forward, backward }
 }
 
 pub fn Pair.sections_in_reach(self) -> List<Text> { @forward.sections_in_reach() }
@@ -82,8 +78,8 @@ pub fn Pair.compare(self, number: Str) -> Comparison? {
 
 fn Pair.changed_instructions(self, number: Str) -> List<Interference> {
   if not @bills.all(bill => bill.by_section.has(number)) { return [] }
-  first = Draft(@forward.code, @bills[..1], number)
-  second = Draft(@forward.code, @bills[1..], number)
+  first = @forward.alone[@bills[0].name][number]
+  second = @forward.alone[@bills[1].name][number]
   interference.with_instructions(first, @backward.drafts[number], @bills[1].name)
     + interference.with_instructions(second, @forward.drafts[number], @bills[0].name)
 }

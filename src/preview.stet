@@ -21,14 +21,14 @@ pub fn Preview.stream(self, send: fn(Str) fails CallError) {
 }
 
 fn Preview.section_line(self, number: Str) -> Text {
-  enactment = Enactment.around(@papers.code, @papers.bills, number)
+  enactment = Enactment.around(@papers.code, @papers.bills.first(), number)
   shown = view.of_section(enactment, number)
     else fail CallError { error: :not_found, message: "there's no section {number}" }
   reply_line(@id, :section(shown))
 }
 
 fn Preview.stream_bill(self, send: fn(Str) fails CallError) {
-  enactment = work.compute(() => Frozen.of(Enactment(@papers.code, @papers.bills)))
+  enactment = work.compute(() => Frozen.of(Enactment(@papers.code, @papers.bills[0])))
   numbers = work.compute(() => enactment.sections_in_reach())
   for batch in numbers.chunks(batch_size) {
     send(work.compute(() => {

@@ -8,7 +8,7 @@ const harbor: List<Text> = [
 ]
 
 fn previewed(outlines: [Str], instructions: [Str]) -> List<SectionView> {
-  enactment = Enactment(code_of(outlines), [bill_of("HB1", instructions)])
+  enactment = Enactment(code_of(outlines), bill_of("HB1", instructions))
   enactment.sections_in_reach().filter_map(number => if_affected(enactment, number))
 }
 
@@ -41,7 +41,7 @@ test "a section looks the same by itself as in its bill's preview" {
   instructions = [repeal_b, `{"op":"strike","target":{"cite":"8","words":"7(a)"},"insert":"7(b)"}`]
   code = code_of(harbor.map(outline => outline[..]))
   for shown in affected(instructions) {
-    enactment = Enactment.around(code, [bill_of("HB1", instructions)], shown.section)
+    enactment = Enactment.around(code, bill_of("HB1", instructions), shown.section)
     expect of_section(enactment, shown.section) == shown
   }
 }
