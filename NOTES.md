@@ -1,10 +1,6 @@
 # Notes
 
 ## Open questions
-- **Which subsection does "(b)" mean once there has been a renumbering?** The spec says both to
-  follow renumbered subsections and never to guess. A label is followed if only one provision has
-  had it. If it used to name one and now names another, the instruction is ambiguous, unless it
-  says which numbering it uses.
 - **Should a cross-reference to a renumbered subsection be rewritten?** It isn't, since text outside
   the targets stays identical. It's reported as broken, with the subsection's new citation.
 - **Do bills interfere only when their order changes the text?** Taken more widely: they also
@@ -23,6 +19,8 @@
 6. A preview changes nothing, and sees one version of the code and the bills, whatever other calls
    do meanwhile.
 7. Quoted words never match part of a word.
+8. Unless it gives a `numbering`, an instruction that applies to one provision when its bill is
+   alone is never applied to a different one because of another bill.
 
 ## Other rules
 - A bill's instructions apply in order, each to the text as the earlier ones left it. One that's
@@ -38,6 +36,8 @@
   judged by capitals and a list of English abbreviations, so an unlisted one before a capital is
   taken to end a sentence.
 - A strike or an insert with only a citation covers that provision's own text, not its subsections.
+- A renumbering relabels only its target's own subsections. A `from` that's found anywhere else is
+  missing.
 - A rewrite repeals the old subsections and adds new ones, even where the labels are the same.
 - A label has 1 to 24 letters or digits, with - or . between. An outline or a citation has at most
   16 levels, and a name at most 200 bytes. A request with an unknown field is refused.

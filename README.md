@@ -67,6 +67,17 @@ followed under any label that it alone has had. If a label has named two, set `n
 `heading` (true), `sentence` (a number or `"last"`), `words`, and their `occurrence` (a number or
 `"each"`).
 
+In a pair, a citation with no `numbering` means the provision that it names at that step when its
+bill is applied alone. So does a renumbering's `from`. The first of these that fits decides:
+- It's `ambiguous` if the supplied code and the bill's own instructions, alone or in this order,
+  have given its label two meanings.
+- If it names nothing at all when its bill is alone, it goes by the labels that either bill has
+  given too. So a bill can amend what the other adds.
+- It's `missing` if the provision has been repealed or rewritten away, or its addition was refused
+  in this order, whatever now has the label.
+- Otherwise the provision is followed to wherever it stands. Words and sentences are found in its
+  text as it then reads.
+
 ## Replies
 A `section` has its number, and these lists:
 - `provisions`, in reading order: `{cite, was?, renumbered_by?, added_by?, repealed_by?, heading, text}`.

@@ -2,37 +2,37 @@
 // refused leaves no trace.
 import ./bill { Add, Insert, Instruction, Renumber, Rewrite, Strike, Target }
 import ./citation { Citation }
-import ./locate { Place, Refusal }
+import ./locate { Alone, Place, Refusal }
 import ./markup { Source, Span }
 import ./section { Edit, Field, Id, Outline, Section, top }
 import ./sentences
 
-pub fn carry_out(edit section: Section, instruction: Instruction, by: Source) {
+pub fn carry_out(edit section: Section, instruction: Instruction, by: Source, alone: Alone?) {
   claim if fails { identical(section, old section) }
   claim section.hides_nothing_of(old section)
 
-  for change in plan(section, instruction) { section.apply(change, by) }
+  for change in plan(section, instruction, alone) { section.apply(change, by) }
 }
 
-fn plan(section: Section, instruction: Instruction) -> List<Edit> {
+fn plan(section: Section, instruction: Instruction, alone: Alone?) -> List<Edit> {
   match instruction {
-    :strike(strike) => plan_strike(section, strike)
-    :insert(insert) => plan_insert(section, insert)
+    :strike(strike) => plan_strike(section, strike, alone)
+    :insert(insert) => plan_insert(section, insert, alone)
     :repeal(repeal) => {
-      id = locate.provision(section, repeal.target)
+      id = locate.provision(section, repeal.target, alone)
       repeals([id] + section.descendants_in_force(id))
     }
-    :rewrite(rewrite) => plan_rewrite(section, rewrite)
-    :renumber(renumber) => plan_renumber(section, renumber)
-    :add(add) => [plan_add(section, add)]
+    :rewrite(rewrite) => plan_rewrite(section, rewrite, alone)
+    :renumber(renumber) => plan_renumber(section, renumber, alone)
+    :add(add) => [plan_add(section, add, alone)]
     :add_section(add) => [
       addition(section, top, section.provisions[top].subsections.size, add.section),
     ]
   }
 }
 
-fn plan_strike(section: Section, strike: Strike) -> List<Edit> {
-  var places = locate.places(section, strike.target)
+fn plan_strike(section: Section, strike: Strike, alone: Alone?) -> List<Edit> {
+  var places = locate.places(section, strike.target, alone)
   if places.any(place => place.span.from == place.span.to) {
     fail Refusal { problem: :missing, message: "there's no text to strike" }
   }
@@ -59,8 +59,8 @@ fn with_gap(text: Str, sentence: Span) -> Span {
   }
 }
 
-fn plan_insert(section: Section, insert: Insert) -> List<Edit> {
-  points = locate.places(section, insert.target).map(place => {
+fn plan_insert(section: Section, insert: Insert, alone: Alone?) -> List<Edit> {
+  points = locate.places(section, insert.target, alone).map(place => {
     at = if insert.side is :before { place.span.from } else { place.span.to }
     Place { ..place, span: Span { from: at, to: at } }
   })
@@ -76,8 +76,8 @@ fn replacements(places: [Place], insertion: Str) -> List<Edit> {
 
 fn repeals(ids: [Id]) -> List<Edit> { ids.map(id => Edit { id, action: :repeal }) }
 
-fn plan_rewrite(section: Section, rewrite: Rewrite) -> List<Edit> {
-  id = locate.provision(section, rewrite.target)
+fn plan_rewrite(section: Section, rewrite: Rewrite, alone: Alone?) -> List<Edit> {
+  id = locate.provision(section, rewrite.target, alone)
   var edits = repeals(section.descendants_in_force(id))
   if rewrite.heading is some(heading) { edits.push(rewording(section, id, :heading, heading)) }
   edits.push(rewording(section, id, :text, rewrite.text))
@@ -94,11 +94,11 @@ fn rewording(section: Section, id: Id, field: Field, text: Str) -> Edit {
   Edit { id, action: :replace(field, whole, text) }
 }
 
-fn plan_renumber(section: Section, renumber: Renumber) -> List<Edit> {
+fn plan_renumber(section: Section, renumber: Renumber, alone: Alone?) -> List<Edit> {
   var new_labels = Map<Id, Text>()
   for each in renumber.labels {
     cite = Citation { labels: (copy renumber.target.cite.labels) + [each.from] }
-    id = locate.provision(section, Target { ..renumber.target, cite })
+    id = locate.provision(section, Target { ..renumber.target, cite }, alone)
     if new_labels.has(id) {
       fail Refusal { problem: :ambiguous, message: "{cite} is given two new labels" }
     }
@@ -106,9 +106,19 @@ fn plan_renumber(section: Section, renumber: Renumber) -> List<Edit> {
     new_labels[id] = each.to
   }
 
+  // A `from` that names nothing with its bill alone may have been found in another bill's
+  // provision.
+  parent = locate.provision(section, renumber.target, alone)
+  if new_labels.any((id, _) => section.provisions[id].parent != parent) {
+    fail Refusal {
+      problem: :missing,
+      message: "this bill's {renumber.target.cite} has no such subsection",
+    }
+  }
+
   // Subsections that already shared a label are no obstacle, so only the new labels are tested.
   var taken = Set<Text>()
-  for id in section.provisions[locate.provision(section, renumber.target)].subsections {
+  for id in section.provisions[parent].subsections {
     sibling = section.provisions[id]
     if sibling.is_in_force() and not new_labels.has(id) { taken.add(sibling.label()) }
   }
@@ -120,8 +130,8 @@ fn plan_renumber(section: Section, renumber: Renumber) -> List<Edit> {
   new_labels.map((id, label) => Edit { id, action: :renumber(label) })
 }
 
-fn plan_add(section: Section, add: Add) -> Edit {
-  id = locate.provision(section, add.target)
+fn plan_add(section: Section, add: Add, alone: Alone?) -> Edit {
+  id = locate.provision(section, add.target, alone)
   if add.position is :at_end {
     return addition(section, id, section.provisions[id].subsections.size, add.subsection)
   }

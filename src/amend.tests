@@ -6,7 +6,7 @@ fn amended(outline: Str, instructions: [Str]) -> Section {
   var section = section_of(outline)
   for at, instruction in instructions {
     by = Source { bill: "HB1", instruction: at + 1 }
-    carry_out(edit section, json.decode_strict<Instruction>(instruction), by)
+    carry_out(edit section, json.decode_strict<Instruction>(instruction), by, alone: none)
   }
 
   section
@@ -190,10 +190,8 @@ test "in any text, a strike takes just the words that it quotes" (text: Text, fr
   words = bill.Phrase.of(rest.first_bytes(size % 8)) else return
   target = bill.Passage { cite: Citation { labels: ["1"] }, words, occurrence: :each }
   var section = Section(Outline { label: "1", text })
-  carry_out(edit section, :strike(Strike { target }), Source {
-    bill: "HB1",
-    instruction: 1,
-  }) catch _ {
+  by = Source { bill: "HB1", instruction: 1 }
+  carry_out(edit section, :strike(Strike { target }), by, alone: none) catch _ {
     expect section.provisions[1].text.text() == text
     return
   }

@@ -2,7 +2,7 @@
 import ./amend
 import ./bill { Bill }
 import ./code { Code }
-import ./locate { Refusal }
+import ./locate { Alone, Refusal }
 import ./markup { Source }
 import ./section { Section }
 
@@ -15,24 +15,26 @@ pub data Draft { number: Text, section: Section, attempts: List<Attempt> = [] }
 pub fn Draft.new(code: Code, bill: Bill, number: Str) -> Draft {
   claim if code.sections.get(number) is some(supplied) { result.section.hides_nothing_of(supplied) }
 
-  Draft { number, section: code.sections.get(number) else Section.absent() }.then(bill)
+  Draft { number, section: code.sections.get(number) else Section.absent() }.then(bill, alone: none)
 }
 
-// Applies a bill after any that the draft already has.
-pub fn Draft.then(take self, bill: Bill) -> Draft {
+// Applies a bill. If the draft already has another, `alone` is the section after just this one.
+pub fn Draft.then(take self, bill: Bill, alone: read Section?) -> Draft {
   claim every supplied: Section {
     if (old @section).hides_nothing_of(supplied) { result.section.hides_nothing_of(supplied) }
   }
 
   for at in bill.by_section.get(@number) else return self {
-    @attempt(bill.instructions[at], Source { bill: bill.name, instruction: at + 1 })
+    by = Source { bill: bill.name, instruction: at + 1 }
+    own: Alone? = if alone is some(section) { Alone { by, section } } else { none }
+    @attempt(bill.instructions[at], by, own)
   }
 
   self
 }
 
 // An instruction that's refused doesn't stop the ones after it.
-fn Draft.attempt(edit self, instruction: bill.Instruction, source: Source) {
+fn Draft.attempt(edit self, instruction: bill.Instruction, source: Source, alone: Alone?) {
   // Every instruction is accounted for, and one that's reported has changed nothing.
   claim @attempts.size == (old @attempts).size + 1
   claim @attempts[..@attempts.size - 1] == old @attempts
@@ -41,7 +43,7 @@ fn Draft.attempt(edit self, instruction: bill.Instruction, source: Source) {
     identical(@section, old @section)
   }
 
-  amend.carry_out(edit @section, instruction, source) catch refusal {
+  amend.carry_out(edit @section, instruction, source, alone) catch refusal {
     return @attempts.push(Attempt { source, outcome: :refused(refusal) })
   }
 

@@ -41,7 +41,7 @@ fn in_order(
   var drafts: Drafts = copy alone[first.name]
   for number, own in alone[second.name] {
     drafts[number] = match alone[first.name].get(number) {
-      some(earlier) => Frozen.of(earlier.then(second))
+      some(earlier) => Frozen.of(earlier.then(second, own.section))
       none => own
     }
   }

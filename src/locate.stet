@@ -1,8 +1,9 @@
 // Finds what an instruction targets, or says why it can't. Nothing here picks a likely one.
 import json { Json }
 import ./bill { Occurrence, Ordinal, Passage, Target }
-import ./markup { Span }
-import ./section { Field, Id, Numbering, Section, top }
+import ./citation { Citation }
+import ./markup { Source, Span }
+import ./section { Field, Id, Lookup, Numbering, Section, top }
 import ./sentences
 import ./words
 
@@ -13,15 +14,27 @@ pub data Refusal is Json { problem: Problem, message: Text }
 
 pub data Place { id: Id, field: Field, span: Span }
 
+// For an instruction that comes after another bill: which one it is, and the section as its own
+// bill would leave it.
+pub data Alone { by: read Source, section: read Section }
+
+// What a citation names at this instruction's turn.
+fn Alone.find(self, cite: Citation) -> Lookup { @section.find(top, cite.labels, :known_to(@by)) }
+
 // Returns a provision that's in force.
-pub fn provision(section: Section, target: Target) -> Id {
+pub fn provision(section: Section, target: Target, alone: Alone?) -> Id {
   claim if succeeds {
-    section.could_mean(top, target.cite.labels, numbering_of(target)) == [result]
+    if target.numbering is none and alone is some(own) and own.find(target.cite) is not :missing {
+      own.section.could_mean(top, target.cite.labels, :known_to(own.by)) is [meant]
+        and section.counterpart(own.section, meant) == result
+    } else {
+      section.could_mean(top, target.cite.labels, numbering_of(target)) == [result]
+    }
   }
 
   claim if succeeds { section.provisions[result].repealed_by is none }
 
-  id = match section.find(top, target.cite.labels, numbering_of(target)) {
+  id = match look_up(section, target, alone) {
     :found(id) => id
     :missing => fail Refusal { problem: :missing, message: "there's no {target.cite}" }
     :ambiguous => fail Refusal {
@@ -37,6 +50,29 @@ pub fn provision(section: Section, target: Target) -> Id {
   id
 }
 
+// A bill is drafted without knowing of the other, so a citation with no numbering keeps the meaning
+// that it has with its bill alone, if it has one.
+fn look_up(section: Section, target: Target, alone: Alone?) -> Lookup {
+  if target.numbering is none and alone is some(own) {
+    match own.find(target.cite) {
+      :found(meant) => return follow(section, target.cite, own, meant)
+      :ambiguous => return :ambiguous
+      :missing => {}
+    }
+  }
+
+  section.find(top, target.cite.labels, numbering_of(target))
+}
+
+fn follow(section: Section, cite: Citation, alone: Alone, meant: Id) -> Lookup {
+  // An instruction that's refused alone may have applied here, and used the label again.
+  if section.find(top, cite.labels, :known_to(alone.by)) is :ambiguous { return :ambiguous }
+
+  id = section.counterpart(alone.section, meant)
+    else fail Refusal { problem: :missing, message: "this bill's {cite} couldn't be added" }
+  :found(id)
+}
+
 fn numbering_of(target: Target) -> Numbering {
   match target.numbering {
     some(:original) => :original
@@ -46,8 +82,8 @@ fn numbering_of(target: Target) -> Numbering {
 }
 
 // The places that a passage names, in reading order. They don't overlap.
-pub fn places(section: Section, passage: Passage) -> List<Place> {
-  id = provision(section, passage.target())
+pub fn places(section: Section, passage: Passage, alone: Alone?) -> List<Place> {
+  id = provision(section, passage.target(), alone)
   field: Field = if passage.heading { :heading } else { :text }
   text = section.provisions[id].markup(field).text()
   inside = if passage.heading { [] } else { section.descendants_in_force(id) }

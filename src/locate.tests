@@ -3,7 +3,7 @@ import ./helpers { mooring, section_of }
 // Returns each place's citation, offset and text.
 fn found(passage: Str, outline: Str = mooring) -> List<Text> {
   section = section_of(outline)
-  places(section, json.decode_strict<Passage>(passage)).map(place => {
+  places(section, json.decode_strict<Passage>(passage), alone: none).map(place => {
     text = section.provisions[place.id].markup(place.field).text()
     "{section.citation(place.id)} {place.span.from} {place.span.of(text)}"
   })

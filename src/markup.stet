@@ -4,6 +4,11 @@ import json { Json }
 // An instruction of a bill. The first is number 1.
 pub data Source is Json { bill: Text, instruction: Int }
 
+// True if this is an earlier instruction of the same bill.
+pub fn Source.precedes(self, other: Source) -> Bool {
+  @bill == other.bill and @instruction < other.instruction
+}
+
 // Text that one instruction inserted and a later one struck has both marks.
 pub data Run is Json { text: Text, inserted_by: Source? = none, struck_by: Source? = none }
 

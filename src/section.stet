@@ -47,7 +47,10 @@ pub fn Provision.markup(self, field: Field) -> edit Markup {
   if field is :heading { @heading } else { @text }
 }
 
-pub type Section { pub readonly provisions: List<Provision> }
+pub type Section {
+  pub readonly provisions: List<Provision>,
+  first_added: Map<Source, Id> = Map(),  // The rest of an instruction's additions follow its first.
+}
 
 // Stands for a section that the code doesn't have.
 pub fn Section.absent() -> Section {
@@ -144,14 +147,18 @@ pub fn Section.original_citation(self, id: Id) -> Citation? {
 // ## Finding a provision
 
 // Which labels a citation goes by: those in the supplied code, those in force now, any that a
-// provision has ever had, or those that one bill would leave if there were no other.
-pub type Numbering = original | current | any_ever | after_only(bill: Text)
+// provision has ever had, any that it had from the code or from an instruction's own bill before
+// that instruction, or those that one bill would leave if there were no other.
+pub type Numbering = original | current | any_ever | known_to(Source) | after_only(bill: Text)
 
 fn Provision.answers_to(self, label: Str, numbering: Numbering) -> Bool {
   match numbering {
     :original => @added_by is none and @first_label == label
     :current => @is_in_force() and @label() == label
     :any_ever => @first_label == label or @renumberings.any(each => each.label == label)
+    :known_to(reader) => (@first_label == label
+        and (@added_by.map(by => by.precedes(reader)) else true))
+      or @renumberings.any(each => each.label == label and each.by.precedes(reader))
     :after_only(bill) => @label_after_only(bill) == label
   }
 }
@@ -196,6 +203,13 @@ pub fn Section.find(self, from: Id, labels: [Text], numbering: Numbering) -> Loo
 
 pub fn Section.subsections_named(self, id: Id, label: Str, numbering: Numbering) -> List<Id> {
   @provisions[id].subsections.filter(inner => @provisions[inner].answers_to(label, numbering))
+}
+
+// Finds here the provision that has this id in `other`, a draft of the same supplied section.
+// Returns none if the instruction that added it there wasn't applied here.
+pub fn Section.counterpart(self, other: Section, id: Id) -> Id? {
+  by = other.provisions[id].added_by else return id
+  (try @first_added.get(by)) + (id - other.first_added[by])
 }
 
 // ## Changing a provision
@@ -267,6 +281,7 @@ pub fn Section.apply(edit self, change: Edit, by: Source) {
     :add_subsection(position, outline) => {
       id = @grow(change.id, outline, by)
       @provisions[change.id].subsections.insert(position, id)
+      if not @first_added.has(by) { @first_added[by] = id }
     }
   }
 }
