@@ -214,3 +214,67 @@ test "a renumbering relabels nothing outside its target" {
     on_fees([add_dogs, add("at_end", "7(d)", "1", "Pups too.")], [renumber("c>d"), within_d])
   expect comparison.results[0].lines()[4..] == ["7(d)(1) Pups too.", "B1 label_taken", "B2 missing"]
 }
+
+// ## What each bill's references meant
+
+fn Comparison.blamed(self) -> List<Text> {
+  @interference.map(each => {
+    number = if each.instruction is some(n) { "{n}" } else { "" }
+    copy "{each.kind} {each.bill else ""}{number}".trim()
+  })
+}
+
+const see_d = append("7(a)", " See subsection (d).")
+
+test "a reference to an addition that was refused isn't satisfied by the other bill's" {
+  comparison = on_fees([add_dogs], [add_cats, raise_d, see_d])
+  expect comparison.results[0].lines()[3..]
+    == ["7(d) Dogs pay $1.", "B1 label_taken", "B2 missing", "B's subsection (d) in 7(a) replaced"]
+  expect not comparison.results[0].shown.value.broken_references[0].already_broken
+  expect comparison.results[1].lines()[3..] == ["7(d) Cats pay $2.", "A1 label_taken"]
+  expect comparison.blamed()
+    == ["order", "instruction A1", "instruction B1", "instruction B2", "reference B"]
+}
+
+test "a reference to an addition that the other bill prevents is missing, and the bills interfere" {
+  comparison = on_fees([repeal_b], [add("after", "7(b)", "d", "Cats pay $1."), see_d])
+  expect comparison.results[0].lines()[2..] == ["B1 missing", "B's subsection (d) in 7(a) missing"]
+  expect comparison.blamed() == ["order", "instruction B1", "reference B"]
+}
+
+test "a reference says where its provision stands when the other bill prevents a renumbering" {
+  expect on_fees([add_dogs], [renumber("c>d"), see_d]).results[0].lines()[4..]
+    == ["B1 label_taken", "B's subsection (d) in 7(a) renumbered to 7(c)"]
+}
+
+test "a reference to a section that both bills add means its own bill's" {
+  add_9 = `{"op":"add_section","section":{"label":"9"}}`
+  all = compared([add_9], [add_9, append("8", " See section 9.")])
+  expect all[0].section == "8" and all[0].blamed() == ["reference SB2"]
+  expect all[0].results.map(each => each.lines()) == [["SB2's section 9 in 8 replaced"], []]
+}
+
+test "a bill interferes with a reference by putting a nearer provision in its way" {
+  comparison = on_fees(
+    [add("at_end", "7(a)", "1", "Dogs pay $1.")],
+    [add("at_end", "7", "1", "Cats pay $1."), append("7(a)", " See paragraph (1).")],
+  )
+
+  expect comparison.results[0].lines().last() == "B's paragraph (1) in 7(a) ambiguous"
+  expect comparison.blamed() == ["reference B"]
+}
+
+test "a reference keeps its meaning when the other bill changes where it's inserted" {
+  comparison = compared(
+    [renumber("b>x"), add_b, by_current(add("at_end", "7(b)", "1", "Barges too."))],
+    [by_current(append("7(b)", " See paragraph (1)."))],
+  )[0]
+
+  expect comparison.results[0].lines().last() == "SB2's paragraph (1) in 7(b) renumbered to 7(x)(1)"
+}
+
+test "a bill can refer to what only the other adds" {
+  comparison = on_fees([add_dogs], [see_d])
+  expect comparison.results.map(each => each.shown.value.broken_references.size) == [0]
+  expect comparison.blamed() == []
+}
