@@ -2,10 +2,11 @@
 // what its drafter meant. Every provision has a heading of its own, which no step changes. So the
 // replies alone show which is which, and these tests need no rule for looking up a citation.
 import ./bill { Bill, Reading }
+import ./breakage { Fault }
 import ./helpers { bill_of, code_of, quoted }
 import ./markup { Source }
 import ./pair { Pair }
-import ./view { SectionView }
+import ./view { ProvisionView, SectionView }
 
 type Letter = a | b | c
 
@@ -24,6 +25,7 @@ type Parent = Spot where it is :whole | :a
 
 type Op =
   | insert(Spot)
+  | refer(Spot)  // inserts all of `references`
   | repeal(Spot)
   | rewrite(Spot)
   | renumber(Parent, from: Letter, to: Letter)
@@ -34,6 +36,10 @@ type Op =
 data Step { op: Op, numbering: Reading? }
 type Steps = List<Step> where it.size <= 6
 
+const references: List<Text> = Spot.all.map(spot => "section {spot.cite}")
+  + Spot.all[1..].map(spot => "subsection {spot.cite[1..]}")
+  + Letter.all.map(letter => "paragraph ({letter})")
+
 // A provision with one subsection, (a).
 fn outline(label: Str, heading: Str) -> Text {
   "<'label':'{label}','heading':'{heading}','subsections':[<'label':'a','heading':'in {heading}'>]>"
@@ -43,6 +49,7 @@ fn instruction(step: Step, name: Str) -> Text {
   numbering = if step.numbering is some(reading) { ",'numbering':'{reading}'" } else { "" }
   (spot, rest): (Spot, Text) = match step.op {
     :insert(spot) => (spot, "'op':'insert','side':'after','text':'More.'")
+    :refer(spot) => (spot, "'op':'insert','side':'after','text':' See {references.join("; ")}.'")
     :repeal(spot) => (spot, "'op':'repeal'")
     :rewrite(spot) => (spot, "'op':'rewrite','text':'New.','subsections':[{outline("a", name)}]")
     :renumber(spot, from, to) => (spot, "'op':'renumber','labels':[<'from':'{from}','to':'{to}'>]")
@@ -104,5 +111,63 @@ test "another bill never moves an instruction to a different provision" (first: 
     alone = targets(after([], second[..at + 1]), by)
     paired = targets(after(first, second[..at + 1]), by)
     if not alone.is_empty() and not paired.is_empty() { expect paired.sorted() == alone.sorted() }
+  }
+}
+
+// The citations that a reference in `holder` could stand for, with the nearest first.
+fn readings(reference: Str, holder: ProvisionView) -> List<Text> {
+  if reference.strip_prefix("section ") is some(cite) { return [cite] }
+  if reference.strip_prefix("subsection ") is some(labels) { return ["1{labels}"] }
+  label = reference.trim_prefix("paragraph ")
+  List.filled_by(holder.cite.count("(") + 1, up => holder.cite[..holder.cite.size - 3 * up] + label)
+}
+
+// Where a reader of the law would turn.
+fn reached(shown: SectionView, cites: [Text]) -> ProvisionView? {
+  in_force = shown.provisions.filter(each => each.repealed_by is none)
+  cites.flat_map(cite => in_force.filter(each => each.cite == cite)).first()
+}
+
+fn holder_of_references(shown: SectionView) -> ProvisionView? {
+  shown.provisions.first_where(each => markup.text_of(each.text).contains("See"))
+}
+
+fn report(paired: SectionView, cites: [Text], meant: Str) -> List<(Fault, Text?)> {
+  now = reached(paired, cites)
+  stands = paired.provisions.first_where(each => each.heading[0].text == meant)
+    else return [(if now is none { :missing } else { :replaced }, none)]
+  if now == stands { return [] }
+  if stands.repealed_by is not none {
+    return [(if now is none { :repealed } else { :replaced }, none)]
+  }
+
+  if cites.has(stands.cite) { [(:ambiguous, none)] } else { [(:renumbered, stands.cite)] }
+}
+
+test "a reference is reported just when the other bill keeps it from what it meant" (
+  first: Steps,
+  own: Steps,
+  numbering: Reading?,
+  turn: u8,
+) {
+  others = first.filter(step => step.op is not :refer(_))
+  for spot in Spot.all {
+    var second = own.filter(step => step.op is not :refer(_))
+    second.insert(Int(turn) % (second.size + 1), Step { op: :refer(spot), numbering })
+    alone = after([], second)
+    comparison = compared(others, second)
+    paired = comparison.results[0].shown.value
+    holder_alone = holder_of_references(alone) else continue
+    holder = holder_of_references(paired) else continue
+    for reference in references {
+      meant = reached(alone, readings(reference, holder_alone)) else continue
+      broken = paired.broken_references.filter(each => each.reference == reference)
+      expect broken.map(each => (each.problem, each.now_at))
+        == report(paired, readings(reference, holder), meant.heading[0].text)
+      expect broken.is_empty()
+        or comparison.interference.any(
+          each => each.bill == "B" and each.message.contains("to {reference} in")
+        )
+    }
   }
 }
