@@ -21,6 +21,8 @@
 7. Quoted words never match part of a word.
 8. Unless it gives a `numbering`, an instruction that applies to one provision when its bill is
    alone is never applied to a different one because of another bill.
+9. A reference that a bill inserts is reported whenever the other bill keeps it from reaching what
+   it meant.
 
 ## Other rules
 - A bill's instructions apply in order, each to the text as the earlier ones left it. One that's
@@ -49,7 +51,7 @@
   "subparagraph", "clause" and "subclause", in lists and joined by "of". A section's number needs a
   digit. Only a range's ends are checked.
 - A "paragraph (1)" or lower that names no section or subsection means the nearest one around it.
-- A supplied reference goes by the supplied labels. One that a bill inserts goes by the labels as
-  that bill alone would leave them.
+- A supplied reference goes by the supplied labels. A reference that named no one provision for its
+  writer is broken only if it still doesn't, so a bill can refer to what the other adds.
 - A preview that has begun keeps its code and bills, even if they're replaced or removed. One that
   ends in an error may already have sent some sections.

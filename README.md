@@ -88,6 +88,11 @@ A `section` has its number, and these lists:
 - `broken_references`: `{cite, reference, problem, now_at?, written_by?, already_broken}`. The
   problem is `missing`, `ambiguous`, `repealed`, `replaced` or `renumbered`.
 
+A reference that a bill inserts means what it would with that bill alone, even where the other bill
+makes an addition or a renumbering fail. If its provision was never added, it's `replaced` if
+another has the citation, and `missing` if none has. If its provision stands elsewhere, it's
+`renumbered`.
+
 A `comparison` has `section`, `order_matters`, `interference` and `results`. There's one result if
 both orders look the same, and otherwise two, each a section with its `order`. `order_matters` says
 that the law itself differs, and not just its markup. Each interference is
@@ -97,7 +102,7 @@ that the law itself differs, and not just its markup. Each interference is
 |-|-|
 | `order` | The law depends on which bill comes first |
 | `instruction` | After the other bill, an instruction fails, starts to apply, or strikes different text |
-| `reference` | One bill repeals or renumbers what a reference that the other inserts points to |
+| `reference` | One bill keeps a reference that the other inserts from reaching what it meant |
 | `overlap` | None of those, but both insert at the same place |
 
 The `verdict` is `{order_matters, interfere}`, for the pair as a whole.

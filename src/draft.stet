@@ -4,12 +4,20 @@ import ./bill { Bill }
 import ./code { Code }
 import ./locate { Alone, Refusal }
 import ./markup { Source }
-import ./section { Section }
+import ./section { Field, Id, Section }
 
 pub type Outcome = applied | refused(Refusal)
 pub data Attempt { source: Source, outcome: Outcome }
 
-pub data Draft { number: Text, section: Section, attempts: List<Attempt> = [] }
+pub data Draft {
+  number: Text,
+  section: Section,
+  attempts: List<Attempt> = [],
+
+  // For an instruction that inserts in one provision here and in another with its bill alone, that
+  // other's id there.
+  displaced: Map<Source, Id> = Map(),
+}
 
 // Applies one bill, alone.
 pub fn Draft.new(code: Code, bill: Bill, number: Str) -> Draft {
@@ -30,6 +38,7 @@ pub fn Draft.then(take self, bill: Bill, alone: read Section?) -> Draft {
     @attempt(bill.instructions[at], by, own)
   }
 
+  if alone is some(section) { @displaced = find_displaced(@section, section) }
   self
 }
 
@@ -48,4 +57,38 @@ fn Draft.attempt(edit self, instruction: bill.Instruction, source: Source, alone
   }
 
   @attempts.push(Attempt { source, outcome: :applied })
+}
+
+fn find_displaced(section: Section, alone: Section) -> Map<Source, Id> {
+  var displaced = Map<Source, Id>()
+  here = inserted_in(section)
+  for by, ids in inserted_in(alone) {
+    if ids is [meant] and here.get(by) is some([id]) and alone.counterpart(section, id) != meant {
+      displaced[by] = meant
+    }
+  }
+
+  displaced
+}
+
+// The provisions that each instruction has inserted text in.
+fn inserted_in(section: Section) -> Map<Source, List<Id>> {
+  var found = Map<Source, List<Id>>()
+  for id, provision in section.provisions {
+    for field in Field.all {
+      for run in provision.markup(field).runs {
+        edit ids = found.get_or_insert(run.inserted_by else continue, [])
+        if ids.last() != id { ids.push(id) }
+      }
+    }
+  }
+
+  found
+}
+
+// Where the text that `by` inserted in the provision `id` stands when its bill is alone. For text
+// in what only the other bill adds, that's the nearest provision around it that this bill knows.
+pub fn Draft.place_alone(self, alone: Section, id: Id, by: Source) -> Id? {
+  @displaced.get(by)
+    else @section.lineage(id).filter_map(each => alone.counterpart(@section, each)).first()
 }

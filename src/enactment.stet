@@ -67,6 +67,12 @@ pub fn Enactment.section(self, number: Str) -> read Section? {
   if @drafts.get(number) is some(draft) { draft.section } else { @code.sections.get(number) }
 }
 
+// A section as one of the bills would leave it if there were no other.
+pub fn Enactment.section_alone(self, bill: Str, number: Str) -> read Section? {
+  drafts = @alone.get(bill) else return @section(number)
+  if drafts.get(number) is some(draft) { draft.section } else { @code.sections.get(number) }
+}
+
 // What became of each instruction for this section.
 pub fn Enactment.attempts(self, number: Str) -> [Attempt] {
   if @drafts.get(number) is some(found) { found.attempts } else { [] }

@@ -145,18 +145,20 @@ fn report(paired: SectionView, cites: [Text], meant: Str) -> List<(Fault, Text?)
 }
 
 test "a reference is reported just when the other bill keeps it from what it meant" (
-  first: Steps,
+  other: Steps,
   own: Steps,
   numbering: Reading?,
   turn: u8,
+  comes_first: Bool,
 ) {
-  others = first.filter(step => step.op is not :refer(_))
+  first = other.filter(step => step.op is not :refer(_))
   for spot in Spot.all {
     var second = own.filter(step => step.op is not :refer(_))
     second.insert(Int(turn) % (second.size + 1), Step { op: :refer(spot), numbering })
     alone = after([], second)
-    comparison = compared(others, second)
-    paired = comparison.results[0].shown.value
+    comparison = compared(first, second)
+    paired =
+      comparison.results[if comes_first { comparison.results.size - 1 } else { 0 }].shown.value
     holder_alone = holder_of_references(alone) else continue
     holder = holder_of_references(paired) else continue
     for reference in references {

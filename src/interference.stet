@@ -64,11 +64,11 @@ fn struck_text(section: Section) -> Map<Source, Text> {
   struck
 }
 
-// A reference that a bill inserts goes by the code as that bill leaves it. So if what it meant has
-// moved or gone, the other bill did that.
+// A reference that a bill inserts goes by the code as that bill leaves it. So if it's sound there
+// and broken here, the other bill did that.
 pub fn with_references(shown: SectionView) -> List<Interference> {
   shown.broken_references.filter_map(broken => {
-    if broken.problem is :missing | :ambiguous { return none }
+    if not broken.was_sound { return none }
     Interference {
       kind: :reference,
       bill: try broken.written_by,

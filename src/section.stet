@@ -147,9 +147,9 @@ pub fn Section.original_citation(self, id: Id) -> Citation? {
 // ## Finding a provision
 
 // Which labels a citation goes by: those in the supplied code, those in force now, any that a
-// provision has ever had, any that it had from the code or from an instruction's own bill before
-// that instruction, or those that one bill would leave if there were no other.
-pub type Numbering = original | current | any_ever | known_to(Source) | after_only(bill: Text)
+// provision has ever had, or any that it had from the code or from an instruction's own bill before
+// that instruction.
+pub type Numbering = original | current | any_ever | known_to(Source)
 
 fn Provision.answers_to(self, label: Str, numbering: Numbering) -> Bool {
   match numbering {
@@ -159,14 +159,7 @@ fn Provision.answers_to(self, label: Str, numbering: Numbering) -> Bool {
     :known_to(reader) => (@first_label == label
         and (@added_by.map(by => by.precedes(reader)) else true))
       or @renumberings.any(each => each.label == label and each.by.precedes(reader))
-    :after_only(bill) => @label_after_only(bill) == label
   }
-}
-
-fn Provision.label_after_only(self, bill: Str) -> Str? {
-  if @added_by is some(by) and by.bill != bill { return none }
-  if @repealed_by is some(by) and by.bill == bill { return none }
-  @renumberings.last_where(each => each.by.bill == bill)?.label else @first_label
 }
 
 pub type Lookup = found(Id) | missing | ambiguous
