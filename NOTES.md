@@ -1,12 +1,12 @@
 # Notes
 
 ## Open questions
-- **Should a cross-reference to a renumbered subsection be rewritten?** It isn't, since text outside
-  the targets stays identical. It's reported as broken, with the subsection's new citation.
-- **Do bills interfere only when their order changes the text?** Taken more widely: they also
-  interfere if one changes what an instruction or a new cross-reference of the other does.
-- **Who may see or replace a code or a bill, and for how long is it kept?** The spec has no accounts
-  and no saving. All clients share one set of names, which lasts until the server stops.
+- **Whose is a reference that was written in parts?** If both bills wrote some of its labels, it's
+  the bill's that wrote the first of them. A later item in a list, such as the "(b)" of "section
+  7(a) and (b)", is a bill's only if the bill wrote that item, and not just the 7. Rule 9 protects
+  only the bill whose reference it is.
+- **Is the 15 in "section 5 or 15 U.S.C. 78" a section of this code?** It's read as one, since with
+  no "§" or "section" that isn't among the forms that are taken for other laws.
 
 ## Rules that must always hold
 1. An instruction whose target is missing or ambiguous is reported, and changes nothing.
@@ -51,6 +51,7 @@
   "subparagraph", "clause" and "subclause", in lists and joined by "of". A section's number needs a
   digit. Only a range's ends are checked.
 - A "paragraph (1)" or lower that names no section or subsection means the nearest one around it.
+  One that a bill inserts is read from where it would stand with that bill alone.
 - A supplied reference goes by the supplied labels. A reference that named no one provision for its
   writer is broken only if it still doesn't, so a bill can refer to what the other adds.
 - A preview that has begun keeps its code and bills, even if they're replaced or removed. One that

@@ -86,7 +86,8 @@ A `section` has its number, and these lists:
 - `unapplied`: `{bill, instruction, problem, message}`. The problem is `missing`, `ambiguous` or
   `label_taken`.
 - `broken_references`: `{cite, reference, problem, now_at?, written_by?, already_broken}`. The
-  problem is `missing`, `ambiguous`, `repealed`, `replaced` or `renumbered`.
+  problem is `missing`, `ambiguous`, `repealed`, `replaced` or `renumbered`. References are only
+  reported, and never rewritten.
 
 A reference that a bill inserts means what it would with that bill alone, even where the other bill
 makes an addition or a renumbering fail. If its provision was never added, it's `replaced` if
@@ -122,8 +123,11 @@ The reference's whole list is skipped, but a repeated "section" or "§" begins a
 ## What's proved, and what's tested
 Proved, of calls that return:
 - A citation is accepted only if exactly one provision could be meant, and that one isn't repealed.
-  Of the places found for some words, several are never narrowed to one unless the instruction says
-  which. Which labels a provision answers to, and finding words and sentences, are only tested.
+  In a pair, one with no `numbering` is judged by its bill alone, unless it names nothing there.
+  Which labels a provision answers to, supplying the bill's own draft, and finding its provision
+  again after the other bill, are only tested.
+- Of the places found for some words, several are never narrowed to one unless the instruction says
+  which. Finding words and sentences is only tested.
 - An instruction that's refused leaves its section identical. Reporting it is only tested.
 - An edit leaves every other provision identical, and a replacement changes only its span of the
   text. That an instruction becomes the right edits is only tested.
@@ -135,8 +139,10 @@ Proved, of calls that return:
 
 Also only tested: following renumbered subsections, reading and checking cross-references, the other
 kinds of interference, and the protocol, including that a preview sees one version while other
-clients upload. Generated pairs of bills are compared with a plain model, and test/server.py runs
-the built server with 16 MiB requests and 100 clients.
+clients upload. Generated pairs of bills are compared with a plain model, and with what each
+instruction and inserted reference reaches when its bill is alone. Whole words and references to
+other laws are tested on generated prose. test/server.py runs the built server with 16 MiB requests
+and 100 clients.
 
 Checked at run time: the shape of each request, indexes and arithmetic. A failed check or an
 exceeded limit ends its call or connection, and not the server.
