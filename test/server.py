@@ -1,49 +1,12 @@
 #!/usr/bin/env python3
 """Runs the built server over real sockets, with the largest requests and many clients."""
-import json
-import os
 import socket
-import subprocess
 import time
 from concurrent.futures import ThreadPoolExecutor
 
-ADDRESS = ("127.0.0.1", int(os.environ["PORT"]))
-MAX_REQUEST_SIZE = 16 << 20
+from client import MAX_REQUEST_SIZE, Client, running_server
+
 SECTIONS = 20_000
-
-
-def encode(request):
-    return json.dumps(request, separators=(",", ":")).encode()
-
-
-class Client:
-    def __init__(self):
-        self.socket = socket.create_connection(ADDRESS, timeout=100)
-        self.lines = self.socket.makefile("rb")
-
-    def send(self, call, id=1, **fields):
-        self.socket.sendall(encode({"id": id, "call": call, **fields}) + b"\n")
-
-    def send_largest(self, call, **fields):
-        line = encode({"id": 1, "call": call, **fields})
-        assert 0.9 * MAX_REQUEST_SIZE < len(line) <= MAX_REQUEST_SIZE, len(line)
-        self.socket.sendall(line.ljust(MAX_REQUEST_SIZE) + b"\n")
-
-    def reply(self):
-        """Reads up to the end of a call."""
-        events = []
-        while not events or events[-1]["event"] not in ("done", "error"):
-            events.append(json.loads(self.lines.readline()))
-        return events
-
-    def result(self):
-        *events, last = self.reply()
-        assert last["event"] == "done", last
-        return events
-
-    def call(self, call, **fields):
-        self.send(call, **fields)
-        return self.result()
 
 
 def section(n, fee="$5"):
@@ -148,10 +111,7 @@ def too_much_is_refused():
     assert [event.get("error") for event in client.reply()] == ["too_long"]
 
 
-server = subprocess.Popen([os.environ["PROGRAM"], "--listen", "%s:%d" % ADDRESS],
-                          stdout=subprocess.PIPE)
-try:
-    assert server.stdout.readline().startswith(b"listening on")
+with running_server() as server:
     for check in [upload_the_largest, preview_the_largest, many_clients_pass_one_that_stalls,
                   a_client_that_stops_sending_is_answered, a_client_may_leave_during_a_preview,
                   too_much_is_refused]:
@@ -162,5 +122,3 @@ try:
     unread = begin_long_preview()  # This mustn't hold up the shutdown.
     server.terminate()
     assert server.wait(10) == 0
-finally:
-    server.kill()
