@@ -56,3 +56,5 @@
   writer is broken only if it still doesn't, so a bill can refer to what the other adds.
 - A preview that has begun keeps its code and bills, even if they're replaced or removed. One that
   ends in an error may already have sent some sections.
+- An upload is refused as `full` if keeping it would leave no room to read a 16 MiB request. Several
+  large requests at once may still not fit, and a connection whose line doesn't is reset.

@@ -46,9 +46,10 @@ Putting a name again replaces what it named. Nothing is saved, and there are no 
 only where every client is trusted.
 
 An `error` event has a `message`, and one of these as its `error`: `bad_request`, `not_found`,
-`too_long` (a line over 16 MiB), `too_costly` (a call over 30 s of processor time or 1 GiB), `full`
-(over 256 MiB of stored uploads, or short of memory), `busy` or `internal`. A line that's too long
-or has no `id` also closes the connection, as does a minute's silence with no call open.
+`too_long` (a line over 16 MiB), `too_costly` (a call over 30 s of processor time, or over 1 GiB or
+what a small server can give one call), `full` (over 256 MiB of stored uploads, or short of memory),
+`busy` or `internal`. A line that's too long, has no `id`, or can't be parsed for lack of memory gets
+an error with no `id`. That closes the connection, as does a minute's silence with no call open.
 
 ## Instructions
 | `op` | Fields | What it does |

@@ -49,8 +49,12 @@ pub Event is Json { tag = :member("event") }
 
 data Reply is Json { id: Int?, event: format.Flat<Event> }
 
-// Returns none unless the line is a JSON object with a whole number for its id.
-pub fn read_id(line: [u8]) -> Int? { (try json.parse_object(line)).at("id").as_int() }
+pub fn read_id(line: [u8]) -> Int {
+  json.parse_object(line)?.at("id").as_int() else fail CallError {
+    error: :bad_request,
+    message: "a request is a JSON object with a whole number for its id",
+  }
+}
 
 // Unknown fields are refused, since a misspelled one could change what an instruction targets.
 pub fn read_call(line: [u8]) -> Call {

@@ -27,14 +27,13 @@ pub fn handle_connection(edit connection: Connection) {
 
 // A client that has stopped sending, or has sent nonsense, still gets what it had asked for.
 fn converse(edit connection: Connection) {
-  take_requests(edit connection) catch reason {
+  error = take_requests(edit connection) catch reason {
     if reason is :closed | :too_long { finish_open_calls(edit connection) }
     fail reason
   }
 
   finish_open_calls(edit connection)
-  message = "a request is a JSON object with a whole number for its id"
-  send(edit connection, protocol.error_line(none, :bad_request, message))
+  send(edit connection, reply_line(none, :error(error)))
 }
 
 fn finish_open_calls(edit connection: Connection) {
@@ -42,12 +41,13 @@ fn finish_open_calls(edit connection: Connection) {
   connection.mark_idle()  // Otherwise the listener resets the connection, which can lose replies.
 }
 
-// Returns at a line that has no id, since the client may be speaking some other protocol.
-fn take_requests(edit connection: Connection) {
+// Returns at a line whose id can't be read, since the client may be speaking some other protocol,
+// and otherwise couldn't tell which call had failed.
+fn take_requests(edit connection: Connection) -> CallError {
   loop {
     send_until_at_most(edit connection, max_open - 1)
     line = next_line(edit connection) else continue
-    id = (work.compute(() => protocol.read_id(line)) catch _ { fail EndReason.aborted }) else return
+    id = work.within_limits(() => work.compute(() => protocol.read_id(line))) catch e { return e }
     work.within_limits(() => begin_call(id, line)) catch e {
       Calls.add_output(reply_line(id, :error(e)))
     }
@@ -106,8 +106,11 @@ fn begin_call(id: Int, line: [u8]) {
 }
 
 fn build<T: Copy + Owned>(f: pure fn() -> T fails CallError) -> Frozen<T> {
-  if not config.has_memory_for_growth() { fail library.full() }
-  work.compute(() => Frozen.of(f()))
+  built = work.compute(() => Frozen.of(f()))
+
+  // What's kept has to leave room to read the next request, or its connection would be reset.
+  if not config.has_memory_for_growth(2 * max_request_size) { fail library.full() }
+  built
 }
 
 fn change(id: Int, f: pure fn(edit Library) fails CallError) {

@@ -1,6 +1,7 @@
 // Keeps one call's work from holding up or crowding out the others.
 import cores
 import tasks
+import ./library
 import ./protocol { CallError }
 
 // A few instructions can ask for any amount of work, as each may multiply the text.
@@ -12,13 +13,14 @@ pub fn compute<R: Copy + Owned>(f: pure fn() -> R fails CallError) -> R {
 }
 
 // Runs one call. If it goes over the limits or panics, that call alone fails.
-pub fn within_limits(call: concurrent fn() fails CallError) {
-  tasks.isolated(limits, f: call) catch tasks.StopReport(report) { fail error_for(report.reason) }
+pub fn within_limits<R: Copy + Owned>(call: concurrent fn() -> R fails CallError) -> R {
+  tasks.isolated(limits, f: call) catch tasks.StopReport(report) { fail error_for(report) }
 }
 
-fn error_for(reason: tasks.StopReason) -> CallError {
-  match reason {
+fn error_for(report: tasks.StopReport) -> CallError {
+  match report.reason {
     :cpu => CallError { error: :too_costly, message: "the call took too much processor time" }
+    :memory if report.out_of_shared_memory => library.full()
     :memory => CallError { error: :too_costly, message: "the call took too much memory" }
     :panic => CallError { error: :internal, message: "the call hit a bug in the server" }
     :canceled | :shutdown => canceled()
