@@ -1,9 +1,10 @@
 // Generated pairs of bills on a nested section, to see that neither bill turns the other against
 // what its drafter meant. Every provision has a heading of its own, which no step changes. So the
 // replies alone show which is which, and these tests need no rule for looking up a citation.
-import ./bill { Bill, Reading }
+import ./bill { Reading }
 import ./breakage { Fault }
-import ./helpers { bill_of, code_of, quoted }
+import ./enactment { Enactment }
+import ./helpers { bill_of, code_of, pick, quoted }
 import ./markup { Source }
 import ./pair { Pair }
 import ./view { ProvisionView, SectionView }
@@ -67,16 +68,20 @@ fn with_probes(steps: [Step]) -> List<Step> {
   steps + Spot.all.map(spot => Step { op: :insert(spot), numbering: none })
 }
 
-fn real_bill(name: Str, steps: [Step]) -> Frozen<Bill> {
-  instructions = List.filled_by(steps.size, at => instruction(steps[at], "{name}{at + 1}"))
-  bill_of(name, instructions.map(each => each[..]))
+fn instructions(name: Str, steps: [Step]) -> List<Text> {
+  List.filled_by(steps.size, at => instruction(steps[at], "{name}{at + 1}"))
+}
+
+const subsections = "{outline("a", "old a")},{outline("b", "old b")}"
+const section_1 = quoted("<'label':'1','heading':'old 1','subsections':[{subsections}]>")
+
+fn compared_on(section: Str, first: [Text], second: [Text]) -> pair.Comparison {
+  bills = [bill_of("A", first.map(each => each[..])), bill_of("B", second.map(each => each[..]))]
+  Pair(code_of([section]), bills).compare("1") else panic("the bills name section 1")
 }
 
 fn compared(first: [Step], second: [Step]) -> pair.Comparison {
-  subsections = "{outline("a", "old a")},{outline("b", "old b")}"
-  code = code_of([quoted("<'label':'1','heading':'old 1','subsections':[{subsections}]>")])
-  Pair(code, [real_bill("A", first), real_bill("B", second)]).compare("1")
-    else panic("the bills name section 1")
+  compared_on(section_1, instructions("A", first), instructions("B", second))
 }
 
 // The section after A and then B.
@@ -170,6 +175,113 @@ test "a reference is reported just when the other bill keeps it from what it mea
         or comparison.interference.any(
           each => each.bill == "B" and each.message.contains("to {reference} in")
         )
+    }
+  }
+}
+
+// ## Conforming amendments
+
+// Ways to write references, and what they're read as. A bill changes the label at `_`.
+const forms: List<(Text, List<Text>)> = [
+  ("section 1(_)", ["section 1(_)"]),
+  ("section 1(_)(a)", ["section 1(_)(a)"]),
+  ("section 1(a)(_)", ["section 1(a)(_)"]),
+  ("subsection (_)", ["subsection (_)"]),
+  ("paragraph (_)", ["paragraph (_)"]),
+  ("paragraph (_) of subsection (a)", ["subsection (a)(_)"]),
+  ("paragraph (a) of subsection (_)", ["subsection (_)(a)"]),
+  ("paragraph (a) of subsection (_) of section 1", ["section 1(_)(a)"]),
+  ("section 1(_) and (b)", ["section 1(_)", "section 1(b)"]),
+  ("section 1(a) and (_)", ["section 1(a)", "section 1(_)"]),
+  ("paragraphs (a) and (b) of subsection (_)", ["subsection (_)(a)", "subsection (_)(b)"]),
+]
+
+const holders: List<Text> = ["old 1", "old a", "in old a", "old b", "in old b"]
+
+// How the bill's instruction gets the new label into the text.
+type Way = with_parentheses | letter_only | in_two_steps
+
+data Conforming { holder: u8, was: Letter, now: Letter, way: Way }
+
+fn Conforming.section(self, form: Str) -> Text {
+  heading = quoted("'heading':'{pick(holders, @holder)}'")
+  text = "See {form.replace("_", @was.name)}. Compare {references.join("; ")}."
+  section_1.replace(heading, heading + quoted(",'text':'{text}'"))
+}
+
+fn Conforming.instructions(self, form: Str) -> List<Text> {
+  occurrence = form.cut('_').0.count("({@was})") + 1
+  label = "<'cite':'1','words':'({@was})','occurrence':{occurrence}>"
+  letter = "<'cite':'1','words':'{@was}','occurrence':{occurrence}>"
+  written: List<Text> = match @way {
+    :with_parentheses => ["<'op':'strike','target':{label},'insert':'({@now})'>"]
+    :letter_only => ["<'op':'strike','target':{letter},'insert':'{@now}'>"]
+    :in_two_steps => [
+      "<'op':'insert','side':'after','target':{label},'text':'({@now})'>",
+      "<'op':'strike','target':{label}>",
+    ]
+  }
+
+  written.map(each => quoted(each))
+}
+
+fn previewed(section: Str, bill: [Text]) -> SectionView {
+  view.of_section(Enactment(code_of([section]), bill_of("B", bill.map(each => each[..]))), "1")
+    else panic("the code has section 1")
+}
+
+// What should be said of a reference in `shown`, if its writer had `known` before them.
+fn report_for(reference: Str, known: SectionView, shown: SectionView) -> List<(Fault, Text?)> {
+  cites = readings(reference, holder_of_references(shown) else panic("the text is in force"))
+  holder = holder_of_references(known) else panic("the writer had the text")
+  meant = reached(known, readings(reference, holder))
+    else return if reached(shown, cites) is none { [(:missing, none)] } else { [] }
+  report(shown, cites, meant.heading[0].text)
+}
+
+test "a bill makes a reference its own by changing a label, and no other beside it" (
+  other: Steps,
+  own: Steps,
+  change: Conforming,
+  comes_first: Bool,
+) {
+  first = instructions("A", other.filter(step => step.op is not :refer(_)))
+  rest = instructions("B", own.filter(step => step.op is not :refer(_)))
+  for (form, items) in forms {
+    section = change.section(form)
+    second = change.instructions(form) + rest
+    supplied = previewed(section, [])
+    alone = previewed(section, second)
+    comparison = compared_on(section, first, second)
+    paired =
+      comparison.results[if comes_first { comparison.results.size - 1 } else { 0 }].shown.value
+
+    for shown in [alone, paired] {
+      if holder_of_references(shown) is none or holder_of_references(alone) is none { continue }
+      var expected = List<(Text, Text?, Fault, Text?)>()
+      for item in items + references {
+        reference = item.replace("_", change.now.name)
+        is_changed = item.has('_')
+        writer: Text? = if is_changed { "B" } else { none }
+        known = if is_changed { alone } else { supplied }
+        for (problem, now_at) in report_for(reference, known, shown) {
+          expected.push((reference, writer, problem, now_at))
+        }
+      }
+
+      expect shown.broken_references.map(
+        each => (each.reference, each.written_by, each.problem, each.now_at)
+      ) == expected
+    }
+
+    // The bills are said to interfere if A costs B a reference that B has alone.
+    if holder_of_references(alone) is none { continue }
+    for broken in paired.broken_references {
+      if broken.written_by == "B" and report_for(broken.reference, alone, alone).is_empty() {
+        expect comparison.interference.any(
+          each => each.bill == "B" and each.message.contains("to {broken.reference} in")
+        )
+      }
     }
   }
 }

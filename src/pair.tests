@@ -278,3 +278,24 @@ test "a bill can refer to what only the other adds" {
   expect comparison.results.map(each => each.shown.value.broken_references.size) == [0]
   expect comparison.blamed() == []
 }
+
+test "a conforming amendment's reference is reported when the other bill moves its provision" {
+  conformed = [renumber("b>x"), replace_words("8", "(b)", "(x)")]
+  expect interference_of([conformed[0], conformed[1]], []) == []
+  all = compared([conformed[0], conformed[1]], [renumber("b>y")])
+  expect all[1].results.map(each => each.lines())
+    == [["HB1's section 7(x) in 8 renumbered to 7(y)"], []]
+  expect all[1].blamed() == ["reference HB1"]
+}
+
+test "a reference that both bills wrote part of is the bill's that wrote its first label" {
+  all = compared([replace_words("8", "(b)", "(z)")], [replace_words("8", "7", "8")])
+  for each in all[0].results { expect each.lines() == ["SB2's section 8(z) in 8 missing"] }
+}
+
+test "changing a list's section makes only its first item the bill's" {
+  code = code_of([fees, `{"label":"8","text":"See section 9(a) and (b)."}`])
+  bills = [bill_of("A", [replace_words("8", "9", "7")]), bill_of("B", [renumber("a>x b>y")])]
+  expect Pair(code, bills).compare("8")?.results[0].lines()
+    == ["A's section 7(a) in 8 renumbered to 7(x)", "-'s section 7(b) in 8 renumbered to 7(y)"]
+}
