@@ -51,6 +51,17 @@ pub type Section {
   pub readonly provisions: List<Provision>,
   first_added: Map<Source, Id> = Map(),  // The rest of an instruction's additions follow its first.
 }
+  // The provisions make a tree. Each is listed once, by the one that it calls its parent.
+  claim @provisions.size > 0
+  claim every id in 1..@provisions.size {
+    parent = @provisions[id].parent
+    parent < id and @provisions[parent].subsections.count_of(id) == 1
+  }
+  claim every id, provision in @provisions {
+    every inner in provision.subsections {
+      id < inner < @provisions.size and @provisions[inner].parent == id
+    }
+  }
 
 // Stands for a section that the code doesn't have.
 pub fn Section.absent() -> Section {
@@ -61,17 +72,21 @@ pub fn Section.absent() -> Section {
 
 pub fn Section.new(outline: Outline) -> Section {
   var section = Section.absent()
-  id = section.grow(top, outline, none)
-  section.provisions[top].subsections.push(id)
+  section.grow(top, 0, outline, none)
   section
 }
 
-// Stores the outline's provisions. The caller gives the first of them its place in `parent`.
-fn Section.grow(edit self, parent: Id, outline: Outline, added_by: Source?) -> Id {
-  claim result == (old @provisions).size and result < @provisions.size
-  claim every earlier in 0..result { identical(@provisions[earlier], (old @provisions)[earlier]) }
+// Stores the outline's provisions, with the first of them at `position` in `parent`.
+fn Section.grow(edit self, parent: Id, position: Size, outline: Outline, added_by: Source?) {
+  require parent < @provisions.size
+  spec was = old @provisions
+  claim was.size < @provisions.size
+  claim every earlier in 0..was.size { earlier == parent or @provisions[earlier] == was[earlier] }
+  claim @provisions[parent]
+    == Provision { ..was[parent], subsections: @provisions[parent].subsections }
+
   claim if added_by is not none {
-    every later in result..@provisions.size { @provisions[later].is_all_new() }
+    every later in was.size..@provisions.size { @provisions[later].is_all_new() }
   }
 
   id = @provisions.size
@@ -83,21 +98,71 @@ fn Section.grow(edit self, parent: Id, outline: Outline, added_by: Source?) -> I
     added_by,
   })
 
-  for inner in outline.subsections {
-    inner_id = @grow(id, inner, added_by)
-    @provisions[id].subsections.push(inner_id)
+  @provisions[parent].subsections.insert(position, id)
+  for at, inner in outline.subsections { @grow(id, at, inner, added_by) }
+}
+
+// The subsection of `outer` that is `id`, or has it somewhere inside.
+pub spec fn Section.branch_to(self, id: Int, outer: Int) -> Id? {
+  decreases id
+  claim if result is some(branch) {
+    0 <= outer < branch <= id < @provisions.size and @provisions[branch].parent == outer
   }
 
-  id
+  if not 0 < id < @provisions.size { return none }
+  parent = @provisions[id].parent
+  if parent == outer { Id(id) } else { @branch_to(parent, outer) }
+}
+
+pub spec fn Section.is_inside(self, id: Int, outer: Int) -> Bool {
+  @branch_to(id, outer) is not none
+}
+
+proof fn Section.branches_nest(self, id: Int, inner: Id) {
+  require 0 < inner < @provisions.size
+  decreases id
+  claim (@branch_to(id, @provisions[inner].parent) == inner)
+    == (id == inner or @is_inside(id, inner))
+
+  if 0 < id < @provisions.size { @branches_nest(@provisions[id].parent, inner) }
 }
 
 // All the provisions inside this one, in reading order.
 pub fn Section.descendants(self, id: Id) -> List<Id> {
-  // allow(may-not-terminate): a section is a tree, and 16 levels can be added below at most 16.
-  @provisions[id].subsections.flat_map(inner => [inner] + @descendants(inner))
+  decreases @provisions.size - id
+  claim terminates
+  claim every other: Id { result.count_of(other) == Int(@is_inside(other, id)) }
+
+  var found = List<Id>()
+  subsections = @provisions[id].subsections
+  for at, inner in subsections {
+    invariant every other: Id {
+      found.count_of(other)
+        == if @branch_to(other, id) is some(branch) {
+          subsections[..at].count_of(branch)
+        } else {
+          0
+        }
+    }
+
+    prove every other: Id {
+      (@branch_to(other, id) == inner) == (other == inner or @is_inside(other, inner))
+    } by {
+      @branches_nest(other, inner)
+    }
+
+    found.push(inner)
+    found.append(@descendants(inner))
+  }
+
+  found
 }
 
 pub fn Section.descendants_in_force(self, id: Id) -> List<Id> {
+  claim every other: Id {
+    result.count_of(other) == Int(@is_inside(other, id) and @provisions[other].repealed_by is none)
+  }
+
   @descendants(id).filter(inner => @provisions[inner].is_in_force())
 }
 
@@ -272,9 +337,8 @@ pub fn Section.apply(edit self, change: Edit, by: Source) {
     }
     :renumber(label) => @provisions[change.id].renumberings.push(Renumbering { label, by })
     :add_subsection(position, outline) => {
-      id = @grow(change.id, outline, by)
-      @provisions[change.id].subsections.insert(position, id)
-      if not @first_added.has(by) { @first_added[by] = id }
+      if not @first_added.has(by) { @first_added[by] = @provisions.size }
+      @grow(change.id, position, outline, by)
     }
   }
 }
