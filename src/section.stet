@@ -49,7 +49,7 @@ pub fn Provision.markup(self, field: Field) -> edit Markup {
 
 pub type Section {
   pub readonly provisions: List<Provision>,
-  first_added: Map<Source, Id> = Map(),  // The rest of an instruction's additions follow its first.
+  additions: Map<Source, List<Id>> = Map(),  // what each instruction added, in order
 }
   // The provisions make a tree. Each is listed once, by the one that it calls its parent.
   claim @provisions.size > 0
@@ -62,6 +62,26 @@ pub type Section {
       id < inner < @provisions.size and @provisions[inner].parent == id
     }
   }
+  claim every by: Source {
+    (@additions.get(by) else []) == additions_of(@provisions, by)
+  }
+
+// The provisions that an instruction added, in the order of its outlines.
+pub spec fn additions_of(provisions: [Provision], by: Source) -> [Int] {
+  positions_of(provisions.map(provision => provision.added_by), by)
+}
+
+spec fn positions_of(adders: [Source?], by: Source) -> [Int] {
+  claim every at in result { 0 <= at < adders.size and adders[at] == by }
+  claim every at, adder in adders { adder != by or result.has(at) }
+  claim every j in 0..result.size {
+    every i in 0..j { result[i] < result[j] }
+  }
+
+  last = adders.size - 1
+  if last < 0 { return [] }
+  positions_of(adders[..last], by) + if adders[last] == by { [last] } else { [] }
+}
 
 // Stands for a section that the code doesn't have.
 pub fn Section.absent() -> Section {
@@ -99,6 +119,7 @@ fn Section.grow(edit self, parent: Id, position: Size, outline: Outline, added_b
   })
 
   @provisions[parent].subsections.insert(position, id)
+  if added_by is some(by) { @additions.get_or_insert(by, []).push(id) }
   for at, inner in outline.subsections { @grow(id, at, inner, added_by) }
 }
 
@@ -152,6 +173,8 @@ pub fn Section.descendants(self, id: Id) -> List<Id> {
     }
 
     found.push(inner)
+
+    // allow(deep-input): 16 levels can be added below at most 16.
     found.append(@descendants(inner))
   }
 
@@ -266,8 +289,21 @@ pub fn Section.subsections_named(self, id: Id, label: Str, numbering: Numbering)
 // Finds here the provision that has this id in `other`, a draft of the same supplied section.
 // Returns none if the instruction that added it there wasn't applied here.
 pub fn Section.counterpart(self, other: Section, id: Id) -> Id? {
+  require id < other.provisions.size
+  claim match other.provisions[id].added_by {
+    none => result == id
+    some(by) => additions_of(other.provisions, by).find(id) is some(nth)
+      and result == additions_of(@provisions, by).get(nth)
+  }
+
+  // It's never what another instruction added, whatever its label.
+  claim if other.provisions[id].added_by is some(by) and result is some(found) {
+    found < @provisions.size and @provisions[found].added_by == by
+  }
+
   by = other.provisions[id].added_by else return id
-  (try @first_added.get(by)) + (id - other.first_added[by])
+  nth = other.additions[by].partition_point(each => each < id)
+  try (try @additions.get(by)).get(nth)
 }
 
 // ## Changing a provision
@@ -336,9 +372,6 @@ pub fn Section.apply(edit self, change: Edit, by: Source) {
       provision.repealed_by = by
     }
     :renumber(label) => @provisions[change.id].renumberings.push(Renumbering { label, by })
-    :add_subsection(position, outline) => {
-      if not @first_added.has(by) { @first_added[by] = @provisions.size }
-      @grow(change.id, position, outline, by)
-    }
+    :add_subsection(position, outline) => @grow(change.id, position, outline, by)
   }
 }
