@@ -21,8 +21,34 @@ pub data Alone { by: read Source, section: read Section }
 // What a citation names at this instruction's turn.
 fn Alone.find(self, cite: Citation) -> Lookup { @section.find(top, cite.labels, :known_to(@by)) }
 
+// What a target means, by README.md's rules and in their order. It may have been repealed.
+pub spec fn meaning(section: Section, target: Target, alone: Alone?) -> Lookup {
+  labels = target.cite.labels
+  if target.numbering is some(:original) { return section.meaning(top, labels, :original) }
+  if target.numbering is some(:current) { return section.meaning(top, labels, :current) }
+  own = alone else return section.meaning(top, labels, :any_ever)
+  if section.meaning(top, labels, :known_to(own.by)) is :ambiguous { return :ambiguous }
+  match own.section.meaning(top, labels, :known_to(own.by)) {
+    :ambiguous => :ambiguous
+    :missing => section.meaning(top, labels, :any_ever)
+    :found(meant) => if section.same_as(own.section, meant) is some(id) {
+      :found(id)
+    } else {
+      :missing
+    }
+  }
+}
+
 // Returns a provision that's in force.
 pub fn provision(section: Section, target: Target, alone: Alone?) -> Id {
+  // Nothing is refused without cause, and the problem that's given is the real one.
+  claim match meaning(section, target, alone) {
+    :found(id) if section.provisions.get(id) is some(found) and found.repealed_by is none =>
+      succeeds and result == id
+    :ambiguous => fails Refusal { problem: :ambiguous, .. }
+    else => fails Refusal { problem: :missing, .. }
+  }
+
   claim if succeeds {
     if target.numbering is none and alone is some(own) and own.find(target.cite) is not :missing {
       own.section.could_mean(top, target.cite.labels, :known_to(own.by)) is [meant]
@@ -33,6 +59,11 @@ pub fn provision(section: Section, target: Target, alone: Alone?) -> Id {
   }
 
   claim if succeeds { section.provisions[result].repealed_by is none }
+
+  proof if alone is some(own)
+      and section.meaning(top, target.cite.labels, :any_ever) is not :ambiguous {
+    section.stays_ambiguous(target.cite.labels, :known_to(own.by))
+  }
 
   id = match look_up(section, target, alone) {
     :found(id) => id
@@ -111,11 +142,23 @@ pub fn places(section: Section, passage: Passage, alone: Alone?) -> List<Place> 
   choose(matches, passage.occurrence)
 }
 
+spec fn any_overlap(places: [Place]) -> Bool {
+  any i in 1..places.size {
+    places[i - 1].id == places[i].id and places[i - 1].span.to > places[i].span.from
+  }
+}
+
 fn choose(matches: [Place], occurrence: Occurrence?) -> List<Place> {
   claim match occurrence {
     none => succeeds == (matches.size == 1) and if succeeds { result == matches }
     some(:nth(n)) => succeeds == (n <= matches.size) and if succeeds { result == [matches[n - 1]] }
-    some(:each) => if succeeds { result == matches and matches.size > 0 }
+    some(:each) => succeeds == (matches.size > 0 and not any_overlap(matches))
+      and if succeeds { result == matches }
+  }
+
+  claim if fails Refusal(refusal) {
+    is_missing = matches.size == 0 or occurrence is some(:nth(_))
+    refusal.problem == if is_missing { :missing } else { :ambiguous }
   }
 
   appear = "the words appear {matches.size.with_noun("time", "times")}"

@@ -239,7 +239,28 @@ pub fn Section.original_citation(self, id: Id) -> Citation? {
 // that instruction.
 pub type Numbering = original | current | any_ever | known_to(Source)
 
+// A label that a provision has had, and the instruction that gave it, unless the code did.
+spec data Naming { label: Text, by: Source? }
+
+spec fn Provision.goes_by(self, label: Str, numbering: Numbering) -> Bool {
+  namings = [Naming { label: @first_label, by: @added_by }]
+    + @renumberings.map(each => Naming { label: each.label, by: each.by })
+  any at, naming in namings {
+    naming.label == label and match numbering {
+      :original => naming.by is none
+      :current => at == namings.size - 1 and @repealed_by is none
+      :any_ever => true
+      :known_to(reader) => naming.by is none
+        or (naming.by is some(by)
+          and by.bill == reader.bill
+          and by.instruction < reader.instruction)
+    }
+  }
+}
+
 fn Provision.answers_to(self, label: Str, numbering: Numbering) -> Bool {
+  claim result == @goes_by(label, numbering)
+
   match numbering {
     :original => @added_by is none and @first_label == label
     :current => @is_in_force() and @label() == label
@@ -257,11 +278,49 @@ pub spec fn Section.could_mean(self, from: Id, labels: [Text], numbering: Number
   last = labels.last() else return [from]
   @could_mean(from, labels[..labels.size - 1], numbering)
     .flat_map(id => if id < @provisions.size { @provisions[id].subsections } else { [] })
-    .filter(id => id < @provisions.size and @provisions[id].answers_to(last, numbering))
+    .filter(id => id < @provisions.size and @provisions[id].goes_by(last, numbering))
+}
+
+// A citation is ambiguous if any of its levels is, even where the later ones would settle it.
+pub spec fn Section.meaning(self, from: Id, labels: [Text], numbering: Numbering) -> Lookup {
+  if any n in 1..=labels.size { @could_mean(from, labels[..n], numbering).size > 1 } {
+    return :ambiguous
+  }
+
+  if @could_mean(from, labels, numbering) is [id] { :found(id) } else { :missing }
+}
+
+proof fn Section.stays_missing(self, from: Id, labels: [Text], numbering: Numbering, levels: Int) {
+  require 0 <= levels <= labels.size and @could_mean(from, labels[..levels], numbering) == []
+  decreases labels.size - levels
+  claim every n in levels..=labels.size { @could_mean(from, labels[..n], numbering) == [] }
+
+  if levels < labels.size { @stays_missing(from, labels, numbering, levels + 1) }
+}
+
+// What's ambiguous by some of the labels that have been given is ambiguous by all of them.
+pub proof fn Section.stays_ambiguous(self, labels: [Text], numbering: Numbering) {
+  require @meaning(top, labels, :any_ever) is not :ambiguous
+  claim @meaning(top, labels, numbering) is not :ambiguous
+
+  prove every n in 0..=labels.size { @could_mean(top, labels[..n], numbering).size <= 1 } by {
+    @means_no_more(labels, numbering, n)
+  }
+}
+
+proof fn Section.means_no_more(self, labels: [Text], numbering: Numbering, levels: Int) {
+  require 0 <= levels <= labels.size
+  require every n in 1..=labels.size { @could_mean(top, labels[..n], :any_ever).size <= 1 }
+
+  spec some_labels = @could_mean(top, labels[..levels], numbering)
+  claim some_labels == [] or some_labels == @could_mean(top, labels[..levels], :any_ever)
+
+  if levels > 0 { @means_no_more(labels, numbering, levels - 1) }
 }
 
 // Follows the labels down from the provision `from`. Each has to name exactly one subsection.
 pub fn Section.find(self, from: Id, labels: [Text], numbering: Numbering) -> Lookup {
+  claim result == @meaning(from, labels, numbering)
   claim match result {
     :found(id) => @could_mean(from, labels, numbering) == [id]
     :missing => any n in 1..=labels.size { @could_mean(from, labels[..n], numbering) == [] }
@@ -271,9 +330,13 @@ pub fn Section.find(self, from: Id, labels: [Text], numbering: Numbering) -> Loo
   var id = from
   for at, label in labels {
     invariant @could_mean(from, labels[..at], numbering) == [id]
+    invariant every n in 1..=at { @could_mean(from, labels[..n], numbering).size == 1 }
 
     match @subsections_named(id, label, numbering) {
-      [] => return :missing
+      [] => {
+        proof @stays_missing(from, labels, numbering, at + 1)
+        return :missing
+      }
       [only] => id = only
       else => return :ambiguous
     }
@@ -286,15 +349,19 @@ pub fn Section.subsections_named(self, id: Id, label: Str, numbering: Numbering)
   @provisions[id].subsections.filter(inner => @provisions[inner].answers_to(label, numbering))
 }
 
+// A supplied provision has the same id in every draft. An added one is known by the instruction
+// that added it, and by how many that instruction added before it.
+pub spec fn Section.same_as(self, other: Section, id: Id) -> Id? {
+  by = (try other.provisions.get(id)).added_by else return id
+  nth = try additions_of(other.provisions, by).find(id)
+  Id.of(try additions_of(@provisions, by).get(nth))
+}
+
 // Finds here the provision that has this id in `other`, a draft of the same supplied section.
 // Returns none if the instruction that added it there wasn't applied here.
 pub fn Section.counterpart(self, other: Section, id: Id) -> Id? {
   require id < other.provisions.size
-  claim match other.provisions[id].added_by {
-    none => result == id
-    some(by) => additions_of(other.provisions, by).find(id) is some(nth)
-      and result == additions_of(@provisions, by).get(nth)
-  }
+  claim result == @same_as(other, id)
 
   // It's never what another instruction added, whatever its label.
   claim if other.provisions[id].added_by is some(by) and result is some(found) {
