@@ -2,19 +2,57 @@
 import unicode
 import ./markup { Span }
 
+pub spec fn holds(text: [u8], span: Span, phrase: [u8]) -> Bool {
+  span.to <= text.size and text[span.from..span.to] == phrase
+}
+
+// True between two of ASCII's letters and digits, which are one word by any rule.
+spec fn joins_ascii(text: [u8], at: Int) -> Bool {
+  0 < at < text.size and every i in at - 1..=at { text[i] is 'a'..='z' | 'A'..='Z' | '0'..='9' }
+}
+
 // Every place where the phrase stands as whole words, in order. Places may overlap.
 pub fn find_all(text: Str, phrase: Str) -> List<Span> {
   require phrase.size > 0
+  claim every span in result { holds(text.bytes, span, phrase.bytes) }
+  claim every span in result {
+    not joins_ascii(text.bytes, span.from) and not joins_ascii(text.bytes, span.to)
+  }
+
+  claim every j in 0..result.size {
+    every i in 0..j { result[i].from < result[j].from }
+  }
+
+  // To miss a place would be to guess at words that are ambiguous.
+  claim every from in 0..=text.size - phrase.size {
+    if appears_at(text.bytes, phrase.bytes, from)
+        and is_whole(text, Span { from, to: from + phrase.size }) returns whole {
+      result.any(span => span.from == from) == whole
+    }
+  }
 
   var spans = List<Span>(), start = 0
   while text.bytes[start..].find_bytes(phrase.bytes) is some(skipped) {
+    invariant every earlier in 0..start {
+      if appears_at(text.bytes, phrase.bytes, earlier)
+          and is_whole(text, Span { from: earlier, to: earlier + phrase.size }) returns whole {
+        spans.any(each => each.from == earlier) == whole
+      }
+    }
+
     from = start + skipped
-    to = from + phrase.size
-    if not splits_word(text, from) and not splits_word(text, to) { spans.push(Span { from, to }) }
+    span = Span { from, to: from + phrase.size }
+    if is_whole(text, span) { spans.push(span) }
     start = from + 1
   }
 
   spans
+}
+
+fn is_whole(text: Str, span: Span) -> Bool {
+  claim if joins_ascii(text.bytes, span.from) or joins_ascii(text.bytes, span.to) { not result }
+
+  not splits_word(text, span.from) and not splits_word(text, span.to)
 }
 
 // A number such as 5,000 or 2.5 is one word, and so are non-resident and 5-101.
