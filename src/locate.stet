@@ -1,8 +1,8 @@
 // Finds what an instruction targets, or says why it can't. Nothing here picks a likely one.
 import json { Json }
-import ./bill { Occurrence, Ordinal, Passage, Target }
+import ./bill { Occurrence, Ordinal, Passage, Phrase, Reading, Target }
 import ./citation { Citation }
-import ./markup { Source, Span }
+import ./markup { Source, Span, as_amended }
 import ./section { Field, Id, Lookup, Numbering, Section, top }
 import ./sentences
 import ./words
@@ -22,10 +22,9 @@ pub data Alone { by: read Source, section: read Section }
 fn Alone.find(self, cite: Citation) -> Lookup { @section.find(top, cite.labels, :known_to(@by)) }
 
 // What a target means, by README.md's rules and in their order. It may have been repealed.
-pub spec fn meaning(section: Section, target: Target, alone: Alone?) -> Lookup {
-  labels = target.cite.labels
-  if target.numbering is some(:original) { return section.meaning(top, labels, :original) }
-  if target.numbering is some(:current) { return section.meaning(top, labels, :current) }
+pub spec fn meaning(section: Section, labels: [Text], reading: Reading?, alone: Alone?) -> Lookup {
+  if reading is some(:original) { return section.meaning(top, labels, :original) }
+  if reading is some(:current) { return section.meaning(top, labels, :current) }
   own = alone else return section.meaning(top, labels, :any_ever)
   if section.meaning(top, labels, :known_to(own.by)) is :ambiguous { return :ambiguous }
   match own.section.meaning(top, labels, :known_to(own.by)) {
@@ -42,7 +41,7 @@ pub spec fn meaning(section: Section, target: Target, alone: Alone?) -> Lookup {
 // Returns a provision that's in force.
 pub fn provision(section: Section, target: Target, alone: Alone?) -> Id {
   // Nothing is refused without cause, and the problem that's given is the real one.
-  claim match meaning(section, target, alone) {
+  claim match meaning(section, target.cite.labels, target.numbering, alone) {
     :found(id) if section.provisions.get(id) is some(found) and found.repealed_by is none =>
       succeeds and result == id
     :ambiguous => fails Refusal { problem: :ambiguous, .. }
@@ -112,8 +111,118 @@ fn numbering_of(target: Target) -> Numbering {
   }
 }
 
-// The places that a passage names, in reading order. They don't overlap.
+// True if a passage that cites the provision `cited` may lie in the provision `id`.
+pub spec fn is_in_scope(section: Section, passage: Passage, cited: Id, id: Id) -> Bool {
+  id < section.provisions.size
+    and section.provisions[id].repealed_by is none
+    and (id == cited
+      or (passage.words is not none
+        and passage.sentence is none
+        and not passage.heading
+        and section.is_inside(id, cited)))
+}
+
+// True if the place is in the passage's scope, and holds what the passage says that it does.
+pub spec fn fits(section: Section, passage: Passage, cited: Id, place: Place) -> Bool {
+  if not is_in_scope(section, passage, cited, place.id) { return false }
+  if (place.field is :heading) != passage.heading { return false }
+  text = section.provisions[place.id].reads(place.field)
+  if passage.words is some(phrase) { return words.holds(text, place.span, phrase.bytes) }
+  passage.sentence is not none or (place.span.from == 0 and place.span.to == text.size)
+}
+
+// Of two places in one provision, the earlier ends before the later begins.
+pub spec fn are_apart(places: [Place]) -> Bool {
+  every j in 0..places.size {
+    every i in 0..j {
+      places[i].id != places[j].id or places[i].span.to <= places[j].span.from
+    }
+  }
+}
+
+// Each provision's places come together, from first to last.
+spec fn are_in_order(places: [Place]) -> Bool {
+  every j in 0..places.size {
+    every i in 0..j {
+      if places[i].id == places[j].id {
+        places[i + 1].id == places[i].id and places[i].span.from < places[j].span.from
+      }
+    }
+  }
+}
+
+spec fn includes_all(
+  places: [Place],
+  section: Section,
+  id: Id,
+  field: Field,
+  phrase: Phrase,
+) -> Bool {
+  if id < section.provisions.size
+      and words.find_all(section.provisions[id].markup(field).text(), phrase) returns spans {
+    every span in spans { places.has(Place { id, field, span }) }
+  }
+}
+
+// The places that a passage names, in reading order.
 pub fn places(section: Section, passage: Passage, alone: Alone?) -> List<Place> {
+  spec cited = meaning(section, passage.cite.labels, passage.numbering, alone)
+  claim if succeeds {
+    cited is :found(id) and every place in result { fits(section, passage, id, place) }
+  }
+
+  claim if succeeds { result.size > 0 and are_apart(result) }
+  claim if succeeds and passage.occurrence is not some(:each) { result.size == 1 }
+
+  // Unless the passage picks an occurrence or a sentence, no place with its words is passed over.
+  claim if succeeds
+      and cited is :found(id)
+      and passage.words is some(phrase)
+      and passage.sentence is none
+      and passage.occurrence is not some(:nth(_)) {
+    every other in 0..section.provisions.size {
+      if is_in_scope(section, passage, id, other) {
+        field: Field = if passage.heading { :heading } else { :text }
+        includes_all(result, section, other, field, phrase)
+      }
+    }
+  }
+
+  // A sentence's places lie within it, and nobody counts past an ending that's in doubt.
+  claim if succeeds and cited is :found(id) and passage.sentence is some(which) {
+    markup = section.provisions[id].markup(if passage.heading { :heading } else { :text })
+    if sentences.split(markup.text()) returns all {
+      number = if which is :nth(n) { n } else { all.size }
+      1 <= number <= all.size
+        and (which is :last or every counted in all[..number] { counted.ending is not :unclear })
+        and every place in result { all[number - 1].span.covers(place.span) }
+    }
+  }
+
+  // Words are only refused if they aren't there, or are there twice. Sentences and occurrences
+  // have other reasons too.
+  claim if fails Refusal(refusal)
+      and cited is :found(id)
+      and is_in_scope(section, passage, id, id)
+      and passage.sentence is none
+      and passage.occurrence is none {
+    field: Field = if passage.heading { :heading } else { :text }
+    passage.words is some(phrase)
+      and if refusal.problem is :missing {
+        every other in 0..section.provisions.size {
+          if is_in_scope(section, passage, id, other) {
+            includes_all([], section, other, field, phrase)
+          }
+        }
+      } else {
+        any one: Place {
+          any other: Place {
+            one != other and fits(section, passage, id, one) and fits(section, passage, id, other)
+          }
+        }
+      }
+  }
+
   id = provision(section, passage.target(), alone)
   field: Field = if passage.heading { :heading } else { :text }
   text = section.provisions[id].markup(field).text()
@@ -132,27 +241,34 @@ pub fn places(section: Section, passage: Passage, alone: Alone?) -> List<Place> 
 
   // Words in a subsection are also in the provision that holds it.
   if passage.sentence is none {
-    for inner in inside {
-      for found in words.find_all(section.provisions[inner].text.text(), phrase) {
-        matches.push(Place { id: inner, field, span: found })
-      }
+    prove span.of(text) == text
+    for at, inner in inside {
+      invariant includes_all(matches, section, id, field, phrase)
+      invariant every done in inside[..at] { includes_all(matches, section, done, field, phrase) }
+      invariant are_in_order(matches)
+      invariant every place in matches { place.id == id or inside[..at].has(place.id) }
+      invariant every place in matches { fits(section, passage, id, place) }
+
+      spans = words.find_all(section.provisions[inner].text.text(), phrase)
+      matches.append(spans.map(found => Place { id: inner, field, span: found }))
     }
+  }
+
+  prove if matches.size > 1 {
+    matches[0] != matches[1]
+      and fits(section, passage, id, matches[0])
+      and fits(section, passage, id, matches[1])
   }
 
   choose(matches, passage.occurrence)
 }
 
-spec fn any_overlap(places: [Place]) -> Bool {
-  any i in 1..places.size {
-    places[i - 1].id == places[i].id and places[i - 1].span.to > places[i].span.from
-  }
-}
-
 fn choose(matches: [Place], occurrence: Occurrence?) -> List<Place> {
+  proved require are_in_order(matches)
   claim match occurrence {
     none => succeeds == (matches.size == 1) and if succeeds { result == matches }
     some(:nth(n)) => succeeds == (n <= matches.size) and if succeeds { result == [matches[n - 1]] }
-    some(:each) => succeeds == (matches.size > 0 and not any_overlap(matches))
+    some(:each) => succeeds == (matches.size > 0 and are_apart(matches))
       and if succeeds { result == matches }
   }
 

@@ -17,6 +17,8 @@ pub data Span { from: Size, to: Size } where from <= to
 
 pub fn Span.of(self, text: Str) -> Str { text[@from..@to] }
 
+pub spec fn Span.covers(self, inner: Span) -> Bool { @from <= inner.from and inner.to <= @to }
+
 pub type Markup { pub readonly runs: List<Run> }
 
 // What a reader gets by leaving out the insertions.

@@ -47,6 +47,11 @@ pub fn Provision.markup(self, field: Field) -> edit Markup {
   if field is :heading { @heading } else { @text }
 }
 
+// The provision's own heading or text, as amended.
+pub spec fn Provision.reads(self, field: Field) -> [u8] {
+  as_amended(if field is :heading { @heading.runs } else { @text.runs })
+}
+
 pub type Section {
   pub readonly provisions: List<Provision>,
   additions: Map<Source, List<Id>> = Map(),  // what each instruction added, in order
