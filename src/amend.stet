@@ -2,16 +2,109 @@
 // refused leaves no trace.
 import ./bill { Add, Insert, Instruction, Renumber, Rewrite, Strike, Target }
 import ./citation { Citation }
+import ./effects
 import ./locate { Alone, Place, Refusal }
 import ./markup { Source, Span }
-import ./section { Edit, Field, Id, Outline, Section, top }
+import ./section { Edit, Field, Id, Outline, Renumbering, Section, top }
 import ./sentences
 
 pub fn carry_out(edit section: Section, instruction: Instruction, by: Source, alone: Alone?) {
   claim if fails { identical(section, old section) }
   claim section.hides_nothing_of(old section)
 
-  for change in plan(section, instruction, alone) { section.apply(change, by) }
+  claim if instruction is :insert(insert) {
+    if locate.places(old section, insert.target, alone) returns places {
+      succeeds
+        and effects.is_reworded(
+          section,
+          old section,
+          effects.beside(places, insert.side),
+          insert.text.bytes,
+        )
+    } else {
+      fails
+    }
+  }
+
+  claim if instruction is :strike(strike) {
+    if locate.places(old section, strike.target, alone) returns places {
+      succeeds == places.all(place => place.span.from < place.span.to)
+        and if succeeds and not effects.takes_gap(strike) {
+          effects.is_reworded(section, old section, places, strike.insert.bytes)
+        }
+    } else {
+      fails
+    }
+  }
+
+  spec was = section
+  edits = plan(section, instruction, alone)
+  apply_all(edit section, edits, by)
+  proof if instruction is :insert(insert)
+      and locate.places(was, insert.target, alone) returns places {
+    replacing_rewords(section, was, edits, by, effects.beside(places, insert.side), insert.text)
+  }
+
+  proof if instruction is :strike(strike)
+      and not effects.takes_gap(strike)
+      and locate.places(was, strike.target, alone) returns places {
+    replacing_rewords(section, was, edits, by, places, strike.insert)
+  }
+}
+
+// What some edits make of the heading or text of the provision `id`.
+spec fn edited(text: [u8], edits: [Edit], id: Id, field: Field) -> [u8] {
+  last = edits.last() else return text
+  before = edited(text, edits[..edits.size - 1], id, field)
+  if last.id != id { return before }
+  match last.action {
+    :replace(changed, span, insertion) if changed == field => effects.between(before, 0, span.from)
+      + insertion.bytes
+      + effects.between(before, span.to, before.size)
+    :repeal => []
+    else => before
+  }
+}
+
+fn apply_all(edit section: Section, edits: [Edit], by: Source) {
+  claim section.hides_nothing_of(old section)
+  claim are_applied(section, old section, edits, by)
+
+  for at, change in edits {
+    invariant section.hides_nothing_of(old section)
+    invariant are_applied(section, old section, edits[..at], by)
+
+    section.apply(change, by)
+  }
+}
+
+spec fn are_applied(now: Section, was: Section, edits: [Edit], by: Source) -> Bool {
+  was.provisions.size <= now.provisions.size
+    and (now.provisions.size == was.provisions.size
+      or edits.any(each => each.action is :add_subsection(_, _)))
+    and every id, before in was.provisions {
+      after = now.provisions[id]
+      (after == before or edits.any(each => each.id == id))
+        and after.parent == before.parent
+        and after.first_label == before.first_label
+        and after.added_by == before.added_by
+        and (after.subsections == before.subsections
+          or edits.any(each => each.id == id and each.action is :add_subsection(_, _)))
+        and after.renumberings == before.renumberings + renumberings(edits, id, by)
+        and after.repealed_by
+          == (if edits.has(Edit { id, action: :repeal }) { some(by) } else { before.repealed_by })
+        and every field: Field {
+          after.reads(field) == edited(before.reads(field), edits, id, field)
+        }
+    }
+}
+
+spec fn renumberings(edits: [Edit], id: Id, by: Source) -> [Renumbering] {
+  edits.flat_map(each => if each.id == id and each.action is :renumber(label) {
+    [Renumbering { label, by }]
+  } else {
+    []
+  })
 }
 
 fn plan(section: Section, instruction: Instruction, alone: Alone?) -> List<Edit> {
@@ -70,8 +163,76 @@ fn plan_insert(section: Section, insert: Insert, alone: Alone?) -> List<Edit> {
 
 // The last place comes first, so that no edit shifts the offsets of one that's still to be made.
 fn replacements(places: [Place], insertion: Str) -> List<Edit> {
+  claim are_replacements(result, places, insertion)
+
   places.reversed()
     .map(place => Edit { id: place.id, action: :replace(place.field, place.span, insertion) })
+}
+
+spec fn are_replacements(edits: [Edit], places: [Place], insertion: Str) -> Bool {
+  edits.size == places.size and every at, each in edits {
+    place = places[places.size - 1 - at]
+    each == Edit { id: place.id, action: :replace(place.field, place.span, insertion) }
+  }
+}
+
+proof fn replacing_splices(
+  text: [u8],
+  from: Int,
+  edits: [Edit],
+  places: [Place],
+  insertion: Str,
+  id: Id,
+  field: Field,
+) {
+  require are_replacements(edits, places, insertion) and locate.are_apart(places)
+  require 0 <= from <= text.size
+  require every place in places {
+    if place.id == id and place.field == field {
+      from <= place.span.from and place.span.to <= text.size
+    }
+  }
+
+  decreases places.size
+  claim edited(text, edits, id, field)
+    == text[..from]
+      + effects.spliced(text, from, effects.within(places, id, field), insertion.bytes)
+
+  if places.first() is some(first) {
+    next = if first.id == id and first.field == field { first.span.to } else { from }
+    replacing_splices(text, next, edits[..edits.size - 1], places[1..], insertion, id, field)
+  }
+}
+
+proof fn replacing_rewords(
+  now: Section,
+  was: Section,
+  edits: [Edit],
+  by: Source,
+  places: [Place],
+  insertion: Str,
+) {
+  require are_applied(now, was, edits, by) and are_replacements(edits, places, insertion)
+  require locate.are_apart(places)
+  require every place in places {
+    place.id < was.provisions.size
+      and place.span.to <= was.provisions[place.id].reads(place.field).size
+  }
+
+  claim effects.is_reworded(now, was, places, insertion.bytes)
+
+  prove every id, before in was.provisions {
+    every field: Field {
+      edited(before.reads(field), edits, id, field) == effects.spliced(
+        before.reads(field),
+        0,
+        effects.within(places, id, field),
+        insertion.bytes,
+      )
+    }
+  } by {
+    replacing_splices(before.reads(field), 0, edits, places, insertion, id, field)
+  }
 }
 
 fn repeals(ids: [Id]) -> List<Edit> { ids.map(id => Edit { id, action: :repeal }) }

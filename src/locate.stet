@@ -128,7 +128,8 @@ pub spec fn fits(section: Section, passage: Passage, cited: Id, place: Place) ->
   if (place.field is :heading) != passage.heading { return false }
   text = section.provisions[place.id].reads(place.field)
   if passage.words is some(phrase) { return words.holds(text, place.span, phrase.bytes) }
-  passage.sentence is not none or (place.span.from == 0 and place.span.to == text.size)
+  if passage.sentence is not none { return place.span.to <= text.size }
+  place.span.from == 0 and place.span.to == text.size
 }
 
 // Of two places in one provision, the earlier ends before the later begins.

@@ -41,6 +41,8 @@ table ending_of(stem: Stem, next: Start) -> Ending {
 }
 
 pub fn split(text: Str) -> List<Sentence> {
+  claim every sentence in result { sentence.span.to <= text.size }
+
   words = word_spans(text)
   var sentences = List<Sentence>(), first = 0
   for at, span in words {
@@ -61,8 +63,12 @@ pub fn split(text: Str) -> List<Sentence> {
 }
 
 fn word_spans(text: Str) -> List<Span> {
+  claim every span in result { span.to <= text.size }
+
   var spans = List<Span>(), from = 0, at = 0
   for char in text.chars {
+    invariant at + _rest.size == text.size
+
     if char.is_space() {
       if from < at { spans.push(Span { from, to: at }) }
       from = at + char.utf8_size()
