@@ -37,6 +37,18 @@ pub fn carry_out(edit section: Section, instruction: Instruction, by: Source, al
     }
   }
 
+  claim if succeeds and instruction is :strike(strike) and effects.takes_gap(strike) {
+    if locate.places(old section, strike.target, alone) returns places {
+      places is [place] and any span: Span {
+        effects.adds_only_a_gap(
+          (old section).provisions[place.id].reads(place.field),
+          span,
+          place.span,
+        ) and effects.is_reworded(section, old section, [Place { ..place, span }], [])
+      }
+    }
+  }
+
   spec was = section
   edits = plan(section, instruction, alone)
   apply_all(edit section, edits, by)
@@ -49,6 +61,13 @@ pub fn carry_out(edit section: Section, instruction: Instruction, by: Source, al
       and not effects.takes_gap(strike)
       and locate.places(was, strike.target, alone) returns places {
     replacing_rewords(section, was, edits, by, places, strike.insert)
+  }
+
+  proof if instruction is :strike(strike)
+      and effects.takes_gap(strike)
+      and edits is [only]
+      and only.action is :replace(field, span, _) {
+    replacing_rewords(section, was, edits, by, [Place { id: only.id, field, span }], "")
   }
 }
 
@@ -125,15 +144,35 @@ fn plan(section: Section, instruction: Instruction, alone: Alone?) -> List<Edit>
 }
 
 fn plan_strike(section: Section, strike: Strike, alone: Alone?) -> List<Edit> {
+  claim if locate.places(section, strike.target, alone) returns places {
+    succeeds == places.all(place => place.span.from < place.span.to)
+      and if succeeds and not effects.takes_gap(strike) {
+        are_replacements(result, places, strike.insert)
+      }
+  } else {
+    fails
+  }
+
+  claim if succeeds
+      and effects.takes_gap(strike)
+      and locate.places(section, strike.target, alone) returns places {
+    places is [place]
+      and result is [only]
+      and only.id == place.id
+      and only.action is :replace(field, span, insertion)
+      and field == place.field
+      and insertion == ""
+      and effects.adds_only_a_gap(section.provisions[place.id].reads(field), span, place.span)
+  }
+
   var places = locate.places(section, strike.target, alone)
   if places.any(place => place.span.from == place.span.to) {
     fail Refusal { problem: :missing, message: "there's no text to strike" }
   }
 
   if strike.target.sentence is not none and strike.target.words is none and strike.insert == "" {
-    for edit place in places {
-      place.span = with_gap(section.provisions[place.id].markup(place.field).text(), place.span)
-    }
+    edit place = places[0]
+    place.span = with_gap(section.provisions[place.id].markup(place.field).text(), place.span)
   }
 
   replacements(places, strike.insert)
@@ -142,6 +181,10 @@ fn plan_strike(section: Section, strike: Strike, alone: Alone?) -> List<Edit> {
 // A sentence that's struck takes the space on one side with it. That's the space after it, unless
 // it ends a line or the text.
 fn with_gap(text: Str, sentence: Span) -> Span {
+  claim if sentences.split(text) returns all and all.any(each => each.span == sentence) {
+    effects.adds_only_a_gap(text.bytes, result, sentence)
+  }
+
   spans = sentences.split(text).map(each => each.span)
   from = spans.last_where(span => span.to <= sentence.from)?.to else sentence.from
   to = spans.first_where(span => span.from >= sentence.to)?.from else sentence.to

@@ -1,5 +1,5 @@
 import json
-import ./helpers { add_b, marked, mooring, renumber, repeal_b, section_of }
+import ./helpers { add_b, marked, mooring, pick, renumber, repeal_b, section_of }
 import ./section { top }
 
 fn amended(outline: Str, instructions: [Str]) -> Section {
@@ -200,4 +200,28 @@ test "in any text, a strike takes just the words that it quotes" (text: Text, fr
   expect runs.map(run => run.text).join("") == text
   expect runs.any(run => run.struck_by is not none)
   expect runs.all(run => run.struck_by is none or run.text == words)
+}
+
+const whole_sentences: List<Text> = ["A is.", "Él paga $2.50.", "“Ωs stay.”", "Ask Mr. 法 é?"]
+const gaps: List<Text> = [" ", "  ", "\n", " \n\t", "\u{a0}", "\u{2003} "]
+
+type Prose = List<(u8, u8)> where 1 <= it.size <= 5
+
+test "a struck sentence takes one whole gap between sentences, and no more" (prose: Prose, n: u8) {
+  // The text's sentences, with a gap before, between and after them.
+  var pieces: List<Text> = [" "]
+  for (sentence, gap) in prose {
+    pieces.push(pick(whole_sentences, sentence))
+    pieces.push(pick(gaps, gap))
+  }
+
+  number = Int(n) % prose.size + 1
+  at = 2 * number - 1
+  takes_before = number > 1 and (number == prose.size or pieces[at + 1].has('\n'))
+  from = if takes_before { at - 1 } else { at }
+  to = if takes_before or prose.size == 1 { at + 1 } else { at + 2 }
+  expect changes(
+    [`{"op":"strike","target":{"cite":"1","sentence":N}}`.replace("N", "{number}")],
+    json.encode_deep(Outline { label: "1", text: pieces.join("") }),
+  ) == ["1 {pieces[..from].join("")}[-{pieces[from..to].join("")}-]{pieces[to..].join("")}"]
 }

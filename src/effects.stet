@@ -4,6 +4,7 @@ import ./bill { Side, Strike }
 import ./locate { Place }
 import ./markup { Span }
 import ./section { Field, Id, Provision, Section }
+import ./sentences
 
 // The text from `from` on, with the insertion in place of each of the places that are in it.
 pub spec fn spliced(text: [u8], from: Int, places: [Place], insertion: [u8]) -> [u8] {
@@ -46,4 +47,14 @@ pub spec fn beside(places: [Place], side: Side) -> [Place] {
 
 pub spec fn takes_gap(strike: Strike) -> Bool {
   strike.target.sentence is not none and strike.target.words is none and strike.insert == ""
+}
+
+// True if `wider` is the sentence, with at most some space on one side.
+pub spec fn adds_only_a_gap(text: [u8], wider: Span, sentence: Span) -> Bool {
+  wider.covers(sentence)
+    and wider.to <= text.size
+    and (wider.from == sentence.from or wider.to == sentence.to)
+    and every at in wider.from..wider.to {
+      sentence.from <= at < sentence.to or not sentences.is_printed(text, at)
+    }
 }

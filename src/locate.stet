@@ -196,7 +196,10 @@ pub fn places(section: Section, passage: Passage, alone: Alone?) -> List<Place> 
       number = if which is :nth(n) { n } else { all.size }
       1 <= number <= all.size
         and (which is :last or every counted in all[..number] { counted.ending is not :unclear })
-        and every place in result { all[number - 1].span.covers(place.span) }
+        and every place in result {
+          whole = all[number - 1].span
+          if passage.words is none { place.span == whole } else { whole.covers(place.span) }
+        }
     }
   }
 

@@ -40,12 +40,33 @@ table ending_of(stem: Stem, next: Start) -> Ending {
   _             | _        => :no
 }
 
+// Letters, digits and punctuation of ASCII. What's true of other characters is only tested.
+pub spec fn is_printed(text: [u8], at: Int) -> Bool { text.get(at) is some('!'..='~') }
+
+// The spans are in order and apart, and leave out nothing that's printed before `end`.
+pub spec fn divide(spans: [Span], text: [u8], end: Int) -> Bool {
+  (every span in spans { span.from < span.to <= end })
+    and (every j in 0..spans.size {
+      every i in 0..j { spans[i].to <= spans[j].from }
+    })
+    and every at in 0..end {
+      if is_printed(text, at) { spans.any(span => span.from <= at < span.to) }
+    }
+}
+
 pub fn split(text: Str) -> List<Sentence> {
-  claim every sentence in result { sentence.span.to <= text.size }
+  claim divide(result.map(sentence => sentence.span), text.bytes, text.size)
 
   words = word_spans(text)
   var sentences = List<Sentence>(), first = 0
   for at, span in words {
+    invariant first <= at and (at < words.size or first == at)
+    invariant divide(
+      sentences.map(each => each.span),
+      text.bytes,
+      if first < words.size { words[first].from } else { text.size },
+    )
+
     stem = before_stop(span.of(text))
     ending: Ending = match (stem, words.get(at + 1)) {
       (none, _) => :no
@@ -63,11 +84,12 @@ pub fn split(text: Str) -> List<Sentence> {
 }
 
 fn word_spans(text: Str) -> List<Span> {
-  claim every span in result { span.to <= text.size }
+  claim divide(result, text.bytes, text.size)
 
   var spans = List<Span>(), from = 0, at = 0
   for char in text.chars {
-    invariant at + _rest.size == text.size
+    invariant from <= at <= text.size and _rest.bytes == text.bytes[at..]
+    invariant divide(spans, text.bytes, from)
 
     if char.is_space() {
       if from < at { spans.push(Span { from, to: at }) }
