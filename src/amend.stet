@@ -1,11 +1,11 @@
 // Carries out one instruction. All of its edits are planned before any is made, so one that's
 // refused leaves no trace.
-import ./bill { Add, Insert, Instruction, Renumber, Rewrite, Strike, Target }
+import ./bill { Add, Insert, Instruction, Renumber, Repeal, Rewrite, Strike, Target }
 import ./citation { Citation }
 import ./effects
 import ./locate { Alone, Place, Refusal }
 import ./markup { Source, Span }
-import ./section { Edit, Field, Id, Outline, Renumbering, Section, top }
+import ./section { Edit, Field, Id, Outline, Renumbering, Section, spell_out, top }
 import ./sentences
 
 pub fn carry_out(edit section: Section, instruction: Instruction, by: Source, alone: Alone?) {
@@ -49,6 +49,51 @@ pub fn carry_out(edit section: Section, instruction: Instruction, by: Source, al
     }
   }
 
+  claim if instruction is :repeal(repeal) {
+    match locate.in_force(old section, repeal.target.cite.labels, repeal.target.numbering, alone) {
+      some(id) => succeeds and effects.is_repealed(section, old section, id, by)
+      none => fails
+    }
+  }
+
+  claim if instruction is :rewrite(rewrite) {
+    match locate.in_force(
+      old section,
+      rewrite.target.cite.labels,
+      rewrite.target.numbering,
+      alone,
+    ) {
+      some(id) => succeeds and effects.is_rewritten(section, old section, id, rewrite, by)
+      none => fails
+    }
+  }
+
+  claim if instruction is :add(add) {
+    match effects.opening(old section, add, alone) {
+      some(opening) if effects.is_free(old section, opening.parent, add.subsection.label) =>
+        succeeds and effects.is_added(section, old section, opening, add.subsection)
+      else => fails
+    }
+  }
+
+  claim if instruction is :add_section(add) {
+    succeeds == effects.is_free(old section, top, add.section.label)
+      and if succeeds {
+        effects.is_added(section, old section, effects.end_of(old section, top), add.section)
+      }
+  }
+
+  claim if instruction is :renumber(renumber) {
+    succeeds == effects.can_renumber(old section, renumber, alone)
+      and if succeeds {
+        effects.is_renumbered(section, old section, renumber, alone, by)
+      }
+  }
+
+  claim if succeeds and instruction is :renumber(_) {
+    effects.keeps_labels_apart(section, old section)
+  }
+
   spec was = section
   edits = plan(section, instruction, alone)
   apply_all(edit section, edits, by)
@@ -87,11 +132,19 @@ spec fn edited(text: [u8], edits: [Edit], id: Id, field: Field) -> [u8] {
 
 fn apply_all(edit section: Section, edits: [Edit], by: Source) {
   claim section.hides_nothing_of(old section)
-  claim are_applied(section, old section, edits, by)
+  claim if edits.all(each => each.id < (old section).provisions.size) {
+    are_applied(section, old section, edits, by)
+  }
+
+  claim if edits is [only] and only.action is :add_subsection(position, _) {
+    effects.lists_next(section, old section, only.id, position)
+  }
 
   for at, change in edits {
     invariant section.hides_nothing_of(old section)
-    invariant are_applied(section, old section, edits[..at], by)
+    invariant if edits.all(each => each.id < (old section).provisions.size) {
+      are_applied(section, old section, edits[..at], by)
+    }
 
     section.apply(change, by)
   }
@@ -99,11 +152,12 @@ fn apply_all(edit section: Section, edits: [Edit], by: Source) {
 
 spec fn are_applied(now: Section, was: Section, edits: [Edit], by: Source) -> Bool {
   was.provisions.size <= now.provisions.size
-    and (now.provisions.size == was.provisions.size
-      or edits.any(each => each.action is :add_subsection(_, _)))
+    and spell_out(now.provisions[was.provisions.size..], edits.flat_map(each => added(each)))
     and every id, before in was.provisions {
       after = now.provisions[id]
       (after == before or edits.any(each => each.id == id))
+        and ((after.heading == before.heading and after.text == before.text)
+          or edits.any(each => each.id == id and each.action is :replace(_, _, _) | :repeal))
         and after.parent == before.parent
         and after.first_label == before.first_label
         and after.added_by == before.added_by
@@ -118,6 +172,10 @@ spec fn are_applied(now: Section, was: Section, edits: [Edit], by: Source) -> Bo
     }
 }
 
+spec fn added(change: Edit) -> [Outline] {
+  if change.action is :add_subsection(_, outline) { outline.flattened() } else { [] }
+}
+
 spec fn renumberings(edits: [Edit], id: Id, by: Source) -> [Renumbering] {
   edits.flat_map(each => if each.id == id and each.action is :renumber(label) {
     [Renumbering { label, by }]
@@ -130,10 +188,7 @@ fn plan(section: Section, instruction: Instruction, alone: Alone?) -> List<Edit>
   match instruction {
     :strike(strike) => plan_strike(section, strike, alone)
     :insert(insert) => plan_insert(section, insert, alone)
-    :repeal(repeal) => {
-      id = locate.provision(section, repeal.target, alone)
-      repeals([id] + section.descendants_in_force(id))
-    }
+    :repeal(repeal) => plan_repeal(section, repeal, alone)
     :rewrite(rewrite) => plan_rewrite(section, rewrite, alone)
     :renumber(renumber) => plan_renumber(section, renumber, alone)
     :add(add) => [plan_add(section, add, alone)]
@@ -278,14 +333,70 @@ proof fn replacing_rewords(
   }
 }
 
-fn repeals(ids: [Id]) -> List<Edit> { ids.map(id => Edit { id, action: :repeal }) }
+fn plan_repeal(section: Section, repeal: Repeal, alone: Alone?) -> List<Edit> {
+  claim match locate.in_force(section, repeal.target.cite.labels, repeal.target.numbering, alone) {
+    some(id) => succeeds
+      and empties(result, section, id)
+      and result.has(Edit { id, action: :repeal })
+      and result.all(each => each.action is :repeal)
+    none => fails
+  }
+
+  id = locate.provision(section, repeal.target, alone)
+  repeals([id] + section.descendants_in_force(id))
+}
+
+// The edits repeal all that's in force inside `outer`, and touch nothing else but `outer` itself.
+spec fn empties(edits: [Edit], section: Section, outer: Id) -> Bool {
+  (every each in edits {
+    each.id == outer
+      or (each.action is :repeal
+        and section.is_inside(each.id, outer)
+        and section.provisions[each.id].repealed_by is none)
+  })
+    and every id, provision in section.provisions {
+      if section.is_inside(id, outer) and provision.repealed_by is none {
+        edits.has(Edit { id, action: :repeal })
+      }
+    }
+}
+
+fn repeals(ids: [Id]) -> List<Edit> {
+  claim are_repeals(result, ids)
+
+  ids.map(id => Edit { id, action: :repeal })
+}
+
+spec fn are_repeals(edits: [Edit], ids: [Id]) -> Bool {
+  edits.size == ids.size and every at, id in ids { edits[at] == Edit { id, action: :repeal } }
+}
+
+proof fn repealing_strikes(text: [u8], edits: [Edit], id: Id, field: Field) {
+  about edited(text, edits, id, field)
+  claim if edits.all(each => each.id != id or each.action is :repeal) {
+    edited(text, edits, id, field) == if edits.any(each => each.id == id) { [] } else { text }
+  }
+}
 
 fn plan_rewrite(section: Section, rewrite: Rewrite, alone: Alone?) -> List<Edit> {
+  claim match locate.in_force(
+    section, rewrite.target.cite.labels, rewrite.target.numbering, alone,
+  ) {
+    some(id) => succeeds and empties(result, section, id) and rewrites(result, section, id, rewrite)
+    none => fails
+  }
+
   id = locate.provision(section, rewrite.target, alone)
   var edits = repeals(section.descendants_in_force(id))
   if rewrite.heading is some(heading) { edits.push(rewording(section, id, :heading, heading)) }
   edits.push(rewording(section, id, :text, rewrite.text))
   for at, outline in rewrite.subsections {
+    invariant empties(edits, section, id)
+    invariant rewrites(edits, section, id, Rewrite {
+      ..rewrite,
+      subsections: rewrite.subsections[..at],
+    })
+
     position = section.provisions[id].subsections.size + at
     edits.push(Edit { id, action: :add_subsection(position, outline) })
   }
@@ -293,14 +404,69 @@ fn plan_rewrite(section: Section, rewrite: Rewrite, alone: Alone?) -> List<Edit>
   edits
 }
 
+spec fn rewrites(edits: [Edit], section: Section, id: Id, rewrite: Rewrite) -> Bool {
+  before = section.provisions.get(id) else return false
+  edits.all(each => each.id != id or each.action is :replace(_, _, _) | :add_subsection(_, _))
+    and edited(before.reads(:heading), edits, id, :heading)
+      == (if rewrite.heading is some(given) { given.bytes } else { before.reads(:heading) })
+    and edited(before.reads(:text), edits, id, :text) == rewrite.text.bytes
+    and edits.flat_map(each => added(each))
+      == rewrite.subsections.flat_map(each => each.flattened())
+}
+
 fn rewording(section: Section, id: Id, field: Field, text: Str) -> Edit {
   whole = Span { from: 0, to: section.provisions[id].markup(field).text().size }
   Edit { id, action: :replace(field, whole, text) }
 }
 
+spec fn relabels(edits: [Edit], section: Section, renumber: Renumber, alone: Alone?) -> Bool {
+  parent = locate.in_force(section, renumber.target.cite.labels, renumber.target.numbering, alone)
+    else return false
+  edits.size == renumber.labels.size and every at, each in edits {
+    effects.renumbered(section, renumber, renumber.labels[at].from, alone) == each.id
+      and section.provisions[each.id].parent == parent
+      and each.action == :renumber(renumber.labels[at].to)
+      and every earlier in edits[..at] { earlier.id != each.id }
+  }
+}
+
+spec fn gives_free_labels(edits: [Edit], section: Section) -> Bool {
+  every at, each in edits {
+    each.action is :renumber(label)
+      and section.provisions.get(each.id) is some(provision)
+      and (every earlier in edits[..at] { earlier.action != each.action })
+      and every id in section.provisions[provision.parent].subsections {
+        edits.any(other => other.id == id) or not section.provisions[id].goes_by(label, :current)
+      }
+  }
+}
+
+proof fn renumbering_once(edits: [Edit], id: Id, by: Source) {
+  about renumberings(edits, id, by)
+  claim if every j in 0..edits.size {
+    every i in 0..j { edits[i].id != edits[j].id }
+  } {
+    (edits.any(each => each.id == id) or renumberings(edits, id, by) == [])
+      and every each in edits {
+        if each.id == id and each.action is :renumber(label) {
+          renumberings(edits, id, by) == [Renumbering { label, by }]
+        }
+      }
+  }
+}
+
 fn plan_renumber(section: Section, renumber: Renumber, alone: Alone?) -> List<Edit> {
+  claim succeeds == effects.can_renumber(section, renumber, alone)
+  claim if succeeds { relabels(result, section, renumber, alone) }
+  claim if succeeds { gives_free_labels(result, section) }
+
   var new_labels = Map<Id, Text>()
-  for each in renumber.labels {
+  for at, each in renumber.labels {
+    invariant new_labels.size == at and every done, entry in new_labels.entry_list() {
+      effects.renumbered(section, renumber, renumber.labels[done].from, alone) == entry.key
+        and entry.value == renumber.labels[done].to
+    }
+
     cite = Citation { labels: (copy renumber.target.cite.labels) + [each.from] }
     id = locate.provision(section, Target { ..renumber.target, cite }, alone)
     if new_labels.has(id) {
@@ -322,19 +488,45 @@ fn plan_renumber(section: Section, renumber: Renumber, alone: Alone?) -> List<Ed
 
   // Subsections that already shared a label are no obstacle, so only the new labels are tested.
   var taken = Set<Text>()
-  for id in section.provisions[parent].subsections {
+  siblings = section.provisions[parent].subsections
+  for at, id in siblings {
+    invariant every label: Text {
+      taken.has(label) == any each in siblings[..at] {
+        not new_labels.has(each) and section.provisions[each].goes_by(label, :current)
+      }
+    }
+
     sibling = section.provisions[id]
     if sibling.is_in_force() and not new_labels.has(id) { taken.add(sibling.label()) }
   }
 
-  for _, label in new_labels {
-    if not taken.add(label) { fail label_taken(label) }
+  spec kept = taken
+  for at, each in renumber.labels {
+    invariant every label: Text {
+      taken.has(label) == (kept.has(label) or renumber.labels[..at].any(done => done.to == label))
+    }
+
+    invariant every j in 0..at {
+      not kept.has(renumber.labels[j].to)
+        and every i in 0..j { renumber.labels[i].to != renumber.labels[j].to }
+    }
+
+    if not taken.add(each.to) { fail label_taken(each.to) }
   }
 
   new_labels.map((id, label) => Edit { id, action: :renumber(label) })
 }
 
 fn plan_add(section: Section, add: Add, alone: Alone?) -> Edit {
+  claim match effects.opening(section, add, alone) {
+    some(opening) if effects.is_free(section, opening.parent, add.subsection.label) => succeeds
+      and result.id == opening.parent
+      and result.action is :add_subsection(position, outline)
+      and position == opening.position
+      and outline == add.subsection
+    else => fails
+  }
+
   id = locate.provision(section, add.target, alone)
   if add.position is :at_end {
     return addition(section, id, section.provisions[id].subsections.size, add.subsection)
@@ -346,6 +538,8 @@ fn plan_add(section: Section, add: Add, alone: Alone?) -> Edit {
 }
 
 fn addition(section: Section, parent: Id, position: Size, outline: Outline) -> Edit {
+  claim succeeds == effects.is_free(section, parent, outline.label)
+
   if not section.subsections_named(parent, outline.label, :current).is_empty() {
     fail label_taken(outline.label)
   }

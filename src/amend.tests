@@ -202,7 +202,13 @@ test "in any text, a strike takes just the words that it quotes" (text: Text, fr
   expect runs.all(run => run.struck_by is none or run.text == words)
 }
 
-const whole_sentences: List<Text> = ["A is.", "Él paga $2.50.", "“Ωs stay.”", "Ask Mr. 法 é?"]
+const whole_sentences: List<Text> = [
+  "A is.",
+  "Él paga $2.50.",
+  "“Ωs stay.”",
+  "Is Mr. 法 at the café?",
+]
+
 const gaps: List<Text> = [" ", "  ", "\n", " \n\t", "\u{a0}", "\u{2003} "]
 
 type Prose = List<(u8, u8)> where 1 <= it.size <= 5

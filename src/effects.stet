@@ -1,9 +1,9 @@
 // What each kind of instruction is meant to do to a section, for the claims in amend.stet. None of
 // this runs, and it knows nothing of edits.
-import ./bill { Side, Strike }
-import ./locate { Place }
-import ./markup { Span }
-import ./section { Field, Id, Provision, Section }
+import ./bill { Add, Renumber, Rewrite, Side, Strike }
+import ./locate { Alone, Place }
+import ./markup { Source, Span }
+import ./section { Field, Id, Outline, Provision, Renumbering, Section, spell_out }
 import ./sentences
 
 // The text from `from` on, with the insertion in place of each of the places that are in it.
@@ -57,4 +57,164 @@ pub spec fn adds_only_a_gap(text: [u8], wider: Span, sentence: Span) -> Bool {
     and every at in wider.from..wider.to {
       sentence.from <= at < sentence.to or not sentences.is_printed(text, at)
     }
+}
+
+// ## Repealing and rewriting
+
+spec fn is_struck(after: Provision, before: Provision, by: Source) -> Bool {
+  after == Provision { ..before, heading: after.heading, text: after.text, repealed_by: by }
+    and after.reads(:heading) == []
+    and after.reads(:text) == []
+}
+
+// All that was in force inside `outer` is struck, and all else but `outer` itself is identical.
+spec fn is_emptied(now: Section, was: Section, outer: Id, by: Source) -> Bool {
+  was.provisions.size <= now.provisions.size and every id, before in was.provisions {
+    if was.is_inside(id, outer) and before.repealed_by is none {
+      is_struck(now.provisions[id], before, by)
+    } else {
+      id == outer or now.provisions[id] == before
+    }
+  }
+}
+
+pub spec fn is_repealed(now: Section, was: Section, id: Id, by: Source) -> Bool {
+  id < was.provisions.size
+    and now.provisions.size == was.provisions.size
+    and is_emptied(now, was, id, by)
+    and is_struck(now.provisions[id], was.provisions[id], by)
+}
+
+pub spec fn is_rewritten(now: Section, was: Section, id: Id, rewrite: Rewrite, by: Source) -> Bool {
+  if id >= was.provisions.size or not is_emptied(now, was, id, by) { return false }
+  before = was.provisions[id]
+  after = now.provisions[id]
+  after == Provision {
+    ..before,
+    heading: after.heading,
+    text: after.text,
+    subsections: after.subsections,
+  }
+    and after.reads(:heading)
+      == (if rewrite.heading is some(given) { given.bytes } else { before.reads(:heading) })
+    and after.reads(:text) == rewrite.text.bytes
+    and spell_out(
+      now.provisions[was.provisions.size..],
+      rewrite.subsections.flat_map(each => each.flattened()),
+    )
+}
+
+// ## Adding
+
+// A position among a provision's subsections.
+pub spec data Opening { parent: Id, position: Int }
+
+pub spec fn end_of(section: Section, parent: Id) -> Opening {
+  Opening { parent, position: section.provisions.get(parent)?.subsections.size else 0 }
+}
+
+pub spec fn opening(section: Section, add: Add, alone: Alone?) -> Opening? {
+  id = try locate.in_force(section, add.target.cite.labels, add.target.numbering, alone)
+  if add.position is :at_end { return end_of(section, id) }
+  parent = section.provisions[id].parent
+  at = try (try section.provisions.get(parent)).subsections.find(id)
+  Opening { parent, position: if add.position is :before { at } else { at + 1 } }
+}
+
+pub spec fn is_free(section: Section, parent: Id, label: Str) -> Bool {
+  parent < section.provisions.size and every id in section.provisions[parent].subsections {
+    not section.provisions[id].goes_by(label, :current)
+  }
+}
+
+// The first new provision is at this position in `parent`, whose others keep their order.
+pub spec fn lists_next(now: Section, was: Section, parent: Id, position: Int) -> Bool {
+  if not parent < was.provisions.size <= now.provisions.size { return false }
+  listed = was.provisions[parent].subsections
+  0 <= position <= listed.size
+    and now.provisions[parent].subsections
+      == listed[..position] + [was.provisions.size] + listed[position..]
+}
+
+pub spec fn is_added(now: Section, was: Section, at: Opening, outline: Outline) -> Bool {
+  lists_next(now, was, at.parent, at.position)
+    and spell_out(now.provisions[was.provisions.size..], outline.flattened())
+    and every id, before in was.provisions {
+      after = now.provisions[id]
+      after
+        == if id == at.parent {
+          Provision { ..before, subsections: after.subsections }
+        } else {
+          before
+        }
+    }
+}
+
+// ## Renumbering
+
+// The subsection that a renumbering calls `from`.
+pub spec fn renumbered(was: Section, renumber: Renumber, from: Text, alone: Alone?) -> Id? {
+  locate.in_force(was, renumber.target.cite.labels + [from], renumber.target.numbering, alone)
+}
+
+// Each `from` is a different subsection of the target, and each `to` is a different label, which
+// none of the rest has.
+pub spec fn can_renumber(was: Section, renumber: Renumber, alone: Alone?) -> Bool {
+  parent = locate.in_force(was, renumber.target.cite.labels, renumber.target.numbering, alone)
+    else return false
+  every at, each in renumber.labels {
+    renumbered(was, renumber, each.from, alone) is some(id)
+      and was.provisions[id].parent == parent
+      and (every earlier in renumber.labels[..at] {
+        earlier.to != each.to and renumbered(was, renumber, earlier.from, alone) != id
+      })
+      and every other in was.provisions[parent].subsections {
+        not was.provisions[other].goes_by(each.to, :current) or moves(was, renumber, other, alone)
+      }
+  }
+}
+
+spec fn moves(was: Section, renumber: Renumber, id: Int, alone: Alone?) -> Bool {
+  any each in renumber.labels { renumbered(was, renumber, each.from, alone) == id }
+}
+
+spec fn is_relabeled(after: Provision, before: Provision, given: Renumbering) -> Bool {
+  after == Provision { ..before, renumberings: after.renumberings }
+    and after.renumberings == before.renumberings + [given]
+}
+
+// Each `from` is one of the target's own subsections, and has its new label. Nothing else differs.
+pub spec fn is_renumbered(
+  now: Section,
+  was: Section,
+  renumber: Renumber,
+  alone: Alone?,
+  by: Source,
+) -> Bool {
+  parent = locate.in_force(was, renumber.target.cite.labels, renumber.target.numbering, alone)
+    else return false
+  now.provisions.size == was.provisions.size
+    and (every each in renumber.labels {
+      renumbered(was, renumber, each.from, alone) is some(id)
+        and was.provisions[id].parent == parent
+        and is_relabeled(now.provisions[id], was.provisions[id], Renumbering { label: each.to, by })
+    })
+    and every id, before in was.provisions {
+      now.provisions[id] == before or moves(was, renumber, id, alone)
+    }
+}
+
+// No label that's been given is another subsection's too.
+pub spec fn keeps_labels_apart(now: Section, was: Section) -> Bool {
+  now.provisions.size == was.provisions.size and every id, after in now.provisions {
+    if after.renumberings.size > was.provisions[id].renumberings.size {
+      every other in now.provisions[after.parent].subsections {
+        other == id
+          or not now.provisions[other].goes_by(
+            after.renumberings[after.renumberings.size - 1].label,
+            :current,
+          )
+      }
+    }
+  }
 }

@@ -38,6 +38,11 @@ pub spec fn meaning(section: Section, labels: [Text], reading: Reading?, alone: 
   }
 }
 
+pub spec fn in_force(section: Section, labels: [Text], reading: Reading?, alone: Alone?) -> Id? {
+  :found(id) = meaning(section, labels, reading, alone) else return none
+  if (try section.provisions.get(id)).repealed_by is none { id } else { none }
+}
+
 // Returns a provision that's in force.
 pub fn provision(section: Section, target: Target, alone: Alone?) -> Id {
   // Nothing is refused without cause, and the problem that's given is the real one.

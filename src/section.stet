@@ -17,6 +17,11 @@ fn Outline.fits_in(self, levels: Int) -> Bool {
   levels >= 1 and @subsections.all(inner => inner.fits_in(levels - 1))
 }
 
+// This outline and all that are inside it, in reading order.
+pub spec fn Outline.flattened(self) -> [Outline] {
+  [self] + @subsections.flat_map(inner => inner.flattened())
+}
+
 // A position in `Section.provisions`. Nothing is removed from that list, so it never changes.
 pub type Id = Size
 
@@ -50,6 +55,17 @@ pub fn Provision.markup(self, field: Field) -> edit Markup {
 // The provision's own heading or text, as amended.
 pub spec fn Provision.reads(self, field: Field) -> [u8] {
   as_amended(if field is :heading { @heading.runs } else { @text.runs })
+}
+
+// True if the provisions are in force, and have just the outlines' labels and words.
+pub spec fn spell_out(provisions: [Provision], outlines: [Outline]) -> Bool {
+  provisions.size == outlines.size and every at, provision in provisions {
+    provision.first_label == outlines[at].label
+      and provision.reads(:heading) == outlines[at].heading.bytes
+      and provision.reads(:text) == outlines[at].text.bytes
+      and provision.renumberings.size == 0
+      and provision.repealed_by is none
+  }
 }
 
 pub type Section {
@@ -96,6 +112,8 @@ pub fn Section.absent() -> Section {
 }
 
 pub fn Section.new(outline: Outline) -> Section {
+  claim spell_out(result.provisions[1..], outline.flattened())
+
   var section = Section.absent()
   section.grow(top, 0, outline, none)
   section
@@ -110,6 +128,10 @@ fn Section.grow(edit self, parent: Id, position: Size, outline: Outline, added_b
   claim @provisions[parent]
     == Provision { ..was[parent], subsections: @provisions[parent].subsections }
 
+  claim position <= was[parent].subsections.size
+  claim @provisions[parent].subsections
+    == was[parent].subsections[..position] + [was.size] + was[parent].subsections[position..]
+  claim spell_out(@provisions[was.size..], outline.flattened())
   claim if added_by is not none {
     every later in was.size..@provisions.size { @provisions[later].is_all_new() }
   }
@@ -125,7 +147,15 @@ fn Section.grow(edit self, parent: Id, position: Size, outline: Outline, added_b
 
   @provisions[parent].subsections.insert(position, id)
   if added_by is some(by) { @additions.get_or_insert(by, []).push(id) }
-  for at, inner in outline.subsections { @grow(id, at, inner, added_by) }
+  for at, inner in outline.subsections {
+    invariant id < @provisions.size
+    invariant spell_out(
+      @provisions[id..],
+      [outline] + outline.subsections[..at].flat_map(each => each.flattened()),
+    )
+
+    @grow(id, at, inner, added_by)
+  }
 }
 
 // The subsection of `outer` that is `id`, or has it somewhere inside.
@@ -247,7 +277,7 @@ pub type Numbering = original | current | any_ever | known_to(Source)
 // A label that a provision has had, and the instruction that gave it, unless the code did.
 spec data Naming { label: Text, by: Source? }
 
-spec fn Provision.goes_by(self, label: Str, numbering: Numbering) -> Bool {
+pub spec fn Provision.goes_by(self, label: Str, numbering: Numbering) -> Bool {
   namings = [Naming { label: @first_label, by: @added_by }]
     + @renumberings.map(each => Naming { label: each.label, by: each.by })
   any at, naming in namings {
