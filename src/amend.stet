@@ -1,5 +1,7 @@
 // Carries out one instruction. All of its edits are planned before any is made, so one that's
 // refused leaves no trace.
+part proofs/amend
+
 import ./bill { Add, Insert, Instruction, Renumber, Repeal, Rewrite, Strike, Target }
 import ./citation { Citation }
 import ./effects
@@ -11,123 +13,15 @@ import ./sentences
 pub fn carry_out(edit section: Section, instruction: Instruction, by: Source, alone: Alone?) {
   claim if fails { identical(section, old section) }
   claim section.hides_nothing_of(old section)
-
-  claim if instruction is :insert(insert) {
-    if locate.places(old section, insert.target, alone) returns places {
-      succeeds
-        and effects.is_reworded(
-          section,
-          old section,
-          effects.beside(places, insert.side),
-          insert.text.bytes,
-        )
-    } else {
-      fails
-    }
-  }
-
-  claim if instruction is :strike(strike) {
-    if locate.places(old section, strike.target, alone) returns places {
-      succeeds == places.all(place => place.span.from < place.span.to)
-        and if succeeds and not effects.takes_gap(strike) {
-          effects.is_reworded(section, old section, places, strike.insert.bytes)
-        }
-    } else {
-      fails
-    }
-  }
-
-  claim if succeeds and instruction is :strike(strike) and effects.takes_gap(strike) {
-    if locate.places(old section, strike.target, alone) returns places {
-      places is [place] and any span: Span {
-        effects.adds_only_a_gap(
-          (old section).provisions[place.id].reads(place.field),
-          span,
-          place.span,
-        ) and effects.is_reworded(section, old section, [Place { ..place, span }], [])
-      }
-    }
-  }
-
-  claim if instruction is :repeal(repeal) {
-    match locate.in_force(old section, repeal.target.cite.labels, repeal.target.numbering, alone) {
-      some(id) => succeeds and effects.is_repealed(section, old section, id, by)
-      none => fails
-    }
-  }
-
-  claim if instruction is :rewrite(rewrite) {
-    match locate.in_force(
-      old section,
-      rewrite.target.cite.labels,
-      rewrite.target.numbering,
-      alone,
-    ) {
-      some(id) => succeeds and effects.is_rewritten(section, old section, id, rewrite, by)
-      none => fails
-    }
-  }
-
-  claim if instruction is :add(add) {
-    match effects.opening(old section, add, alone) {
-      some(opening) if effects.is_free(old section, opening.parent, add.subsection.label) =>
-        succeeds and effects.is_added(section, old section, opening, add.subsection)
-      else => fails
-    }
-  }
-
-  claim if instruction is :add_section(add) {
-    succeeds == effects.is_free(old section, top, add.section.label)
-      and if succeeds {
-        effects.is_added(section, old section, effects.end_of(old section, top), add.section)
-      }
-  }
-
-  claim if instruction is :renumber(renumber) {
-    succeeds == effects.can_renumber(old section, renumber, alone)
-      and if succeeds {
-        effects.is_renumbered(section, old section, renumber, alone, by)
-      }
-  }
-
-  claim if succeeds and instruction is :renumber(_) {
-    effects.keeps_labels_apart(section, old section)
+  claim succeeds == effects.can_apply(old section, instruction, alone)
+  claim if succeeds {
+    effects.is_carried_out(section, old section, instruction, by, alone)
   }
 
   spec was = section
   edits = plan(section, instruction, alone)
   apply_all(edit section, edits, by)
-  proof if instruction is :insert(insert)
-      and locate.places(was, insert.target, alone) returns places {
-    replacing_rewords(section, was, edits, by, effects.beside(places, insert.side), insert.text)
-  }
-
-  proof if instruction is :strike(strike)
-      and not effects.takes_gap(strike)
-      and locate.places(was, strike.target, alone) returns places {
-    replacing_rewords(section, was, edits, by, places, strike.insert)
-  }
-
-  proof if instruction is :strike(strike)
-      and effects.takes_gap(strike)
-      and edits is [only]
-      and only.action is :replace(field, span, _) {
-    replacing_rewords(section, was, edits, by, [Place { id: only.id, field, span }], "")
-  }
-}
-
-// What some edits make of the heading or text of the provision `id`.
-spec fn edited(text: [u8], edits: [Edit], id: Id, field: Field) -> [u8] {
-  last = edits.last() else return text
-  before = edited(text, edits[..edits.size - 1], id, field)
-  if last.id != id { return before }
-  match last.action {
-    :replace(changed, span, insertion) if changed == field => effects.between(before, 0, span.from)
-      + insertion.bytes
-      + effects.between(before, span.to, before.size)
-    :repeal => []
-    else => before
-  }
+  proof planned_edits_do_it(section, was, instruction, edits, by, alone)
 }
 
 fn apply_all(edit section: Section, edits: [Edit], by: Source) {
@@ -150,41 +44,10 @@ fn apply_all(edit section: Section, edits: [Edit], by: Source) {
   }
 }
 
-spec fn are_applied(now: Section, was: Section, edits: [Edit], by: Source) -> Bool {
-  was.provisions.size <= now.provisions.size
-    and spell_out(now.provisions[was.provisions.size..], edits.flat_map(each => added(each)))
-    and every id, before in was.provisions {
-      after = now.provisions[id]
-      (after == before or edits.any(each => each.id == id))
-        and ((after.heading == before.heading and after.text == before.text)
-          or edits.any(each => each.id == id and each.action is :replace(_, _, _) | :repeal))
-        and after.parent == before.parent
-        and after.first_label == before.first_label
-        and after.added_by == before.added_by
-        and (after.subsections == before.subsections
-          or edits.any(each => each.id == id and each.action is :add_subsection(_, _)))
-        and after.renumberings == before.renumberings + renumberings(edits, id, by)
-        and after.repealed_by
-          == (if edits.has(Edit { id, action: :repeal }) { some(by) } else { before.repealed_by })
-        and every field: Field {
-          after.reads(field) == edited(before.reads(field), edits, id, field)
-        }
-    }
-}
-
-spec fn added(change: Edit) -> [Outline] {
-  if change.action is :add_subsection(_, outline) { outline.flattened() } else { [] }
-}
-
-spec fn renumberings(edits: [Edit], id: Id, by: Source) -> [Renumbering] {
-  edits.flat_map(each => if each.id == id and each.action is :renumber(label) {
-    [Renumbering { label, by }]
-  } else {
-    []
-  })
-}
-
 fn plan(section: Section, instruction: Instruction, alone: Alone?) -> List<Edit> {
+  claim succeeds == effects.can_apply(section, instruction, alone)
+  claim if succeeds { is_plan(result, section, instruction, alone) }
+
   match instruction {
     :strike(strike) => plan_strike(section, strike, alone)
     :insert(insert) => plan_insert(section, insert, alone)
@@ -199,26 +62,8 @@ fn plan(section: Section, instruction: Instruction, alone: Alone?) -> List<Edit>
 }
 
 fn plan_strike(section: Section, strike: Strike, alone: Alone?) -> List<Edit> {
-  claim if locate.places(section, strike.target, alone) returns places {
-    succeeds == places.all(place => place.span.from < place.span.to)
-      and if succeeds and not effects.takes_gap(strike) {
-        are_replacements(result, places, strike.insert)
-      }
-  } else {
-    fails
-  }
-
-  claim if succeeds
-      and effects.takes_gap(strike)
-      and locate.places(section, strike.target, alone) returns places {
-    places is [place]
-      and result is [only]
-      and only.id == place.id
-      and only.action is :replace(field, span, insertion)
-      and field == place.field
-      and insertion == ""
-      and effects.adds_only_a_gap(section.provisions[place.id].reads(field), span, place.span)
-  }
+  claim succeeds == effects.can_apply(section, :strike(strike), alone)
+  claim if succeeds { is_plan(result, section, :strike(strike), alone) }
 
   var places = locate.places(section, strike.target, alone)
   if places.any(place => place.span.from == place.span.to) {
@@ -267,98 +112,12 @@ fn replacements(places: [Place], insertion: Str) -> List<Edit> {
     .map(place => Edit { id: place.id, action: :replace(place.field, place.span, insertion) })
 }
 
-spec fn are_replacements(edits: [Edit], places: [Place], insertion: Str) -> Bool {
-  edits.size == places.size and every at, each in edits {
-    place = places[places.size - 1 - at]
-    each == Edit { id: place.id, action: :replace(place.field, place.span, insertion) }
-  }
-}
-
-proof fn replacing_splices(
-  text: [u8],
-  from: Int,
-  edits: [Edit],
-  places: [Place],
-  insertion: Str,
-  id: Id,
-  field: Field,
-) {
-  require are_replacements(edits, places, insertion) and locate.are_apart(places)
-  require 0 <= from <= text.size
-  require every place in places {
-    if place.id == id and place.field == field {
-      from <= place.span.from and place.span.to <= text.size
-    }
-  }
-
-  decreases places.size
-  claim edited(text, edits, id, field)
-    == text[..from]
-      + effects.spliced(text, from, effects.within(places, id, field), insertion.bytes)
-
-  if places.first() is some(first) {
-    next = if first.id == id and first.field == field { first.span.to } else { from }
-    replacing_splices(text, next, edits[..edits.size - 1], places[1..], insertion, id, field)
-  }
-}
-
-proof fn replacing_rewords(
-  now: Section,
-  was: Section,
-  edits: [Edit],
-  by: Source,
-  places: [Place],
-  insertion: Str,
-) {
-  require are_applied(now, was, edits, by) and are_replacements(edits, places, insertion)
-  require locate.are_apart(places)
-  require every place in places {
-    place.id < was.provisions.size
-      and place.span.to <= was.provisions[place.id].reads(place.field).size
-  }
-
-  claim effects.is_reworded(now, was, places, insertion.bytes)
-
-  prove every id, before in was.provisions {
-    every field: Field {
-      edited(before.reads(field), edits, id, field) == effects.spliced(
-        before.reads(field),
-        0,
-        effects.within(places, id, field),
-        insertion.bytes,
-      )
-    }
-  } by {
-    replacing_splices(before.reads(field), 0, edits, places, insertion, id, field)
-  }
-}
-
 fn plan_repeal(section: Section, repeal: Repeal, alone: Alone?) -> List<Edit> {
-  claim match locate.in_force(section, repeal.target.cite.labels, repeal.target.numbering, alone) {
-    some(id) => succeeds
-      and empties(result, section, id)
-      and result.has(Edit { id, action: :repeal })
-      and result.all(each => each.action is :repeal)
-    none => fails
-  }
+  claim succeeds == effects.can_apply(section, :repeal(repeal), alone)
+  claim if succeeds { is_plan(result, section, :repeal(repeal), alone) }
 
   id = locate.provision(section, repeal.target, alone)
   repeals([id] + section.descendants_in_force(id))
-}
-
-// The edits repeal all that's in force inside `outer`, and touch nothing else but `outer` itself.
-spec fn empties(edits: [Edit], section: Section, outer: Id) -> Bool {
-  (every each in edits {
-    each.id == outer
-      or (each.action is :repeal
-        and section.is_inside(each.id, outer)
-        and section.provisions[each.id].repealed_by is none)
-  })
-    and every id, provision in section.provisions {
-      if section.is_inside(id, outer) and provision.repealed_by is none {
-        edits.has(Edit { id, action: :repeal })
-      }
-    }
 }
 
 fn repeals(ids: [Id]) -> List<Edit> {
@@ -367,24 +126,9 @@ fn repeals(ids: [Id]) -> List<Edit> {
   ids.map(id => Edit { id, action: :repeal })
 }
 
-spec fn are_repeals(edits: [Edit], ids: [Id]) -> Bool {
-  edits.size == ids.size and every at, id in ids { edits[at] == Edit { id, action: :repeal } }
-}
-
-proof fn repealing_strikes(text: [u8], edits: [Edit], id: Id, field: Field) {
-  about edited(text, edits, id, field)
-  claim if edits.all(each => each.id != id or each.action is :repeal) {
-    edited(text, edits, id, field) == if edits.any(each => each.id == id) { [] } else { text }
-  }
-}
-
 fn plan_rewrite(section: Section, rewrite: Rewrite, alone: Alone?) -> List<Edit> {
-  claim match locate.in_force(
-    section, rewrite.target.cite.labels, rewrite.target.numbering, alone,
-  ) {
-    some(id) => succeeds and empties(result, section, id) and rewrites(result, section, id, rewrite)
-    none => fails
-  }
+  claim succeeds == effects.can_apply(section, :rewrite(rewrite), alone)
+  claim if succeeds { is_plan(result, section, :rewrite(rewrite), alone) }
 
   id = locate.provision(section, rewrite.target, alone)
   var edits = repeals(section.descendants_in_force(id))
@@ -404,55 +148,9 @@ fn plan_rewrite(section: Section, rewrite: Rewrite, alone: Alone?) -> List<Edit>
   edits
 }
 
-spec fn rewrites(edits: [Edit], section: Section, id: Id, rewrite: Rewrite) -> Bool {
-  before = section.provisions.get(id) else return false
-  edits.all(each => each.id != id or each.action is :replace(_, _, _) | :add_subsection(_, _))
-    and edited(before.reads(:heading), edits, id, :heading)
-      == (if rewrite.heading is some(given) { given.bytes } else { before.reads(:heading) })
-    and edited(before.reads(:text), edits, id, :text) == rewrite.text.bytes
-    and edits.flat_map(each => added(each))
-      == rewrite.subsections.flat_map(each => each.flattened())
-}
-
 fn rewording(section: Section, id: Id, field: Field, text: Str) -> Edit {
   whole = Span { from: 0, to: section.provisions[id].markup(field).text().size }
   Edit { id, action: :replace(field, whole, text) }
-}
-
-spec fn relabels(edits: [Edit], section: Section, renumber: Renumber, alone: Alone?) -> Bool {
-  parent = locate.in_force(section, renumber.target.cite.labels, renumber.target.numbering, alone)
-    else return false
-  edits.size == renumber.labels.size and every at, each in edits {
-    effects.renumbered(section, renumber, renumber.labels[at].from, alone) == each.id
-      and section.provisions[each.id].parent == parent
-      and each.action == :renumber(renumber.labels[at].to)
-      and every earlier in edits[..at] { earlier.id != each.id }
-  }
-}
-
-spec fn gives_free_labels(edits: [Edit], section: Section) -> Bool {
-  every at, each in edits {
-    each.action is :renumber(label)
-      and section.provisions.get(each.id) is some(provision)
-      and (every earlier in edits[..at] { earlier.action != each.action })
-      and every id in section.provisions[provision.parent].subsections {
-        edits.any(other => other.id == id) or not section.provisions[id].goes_by(label, :current)
-      }
-  }
-}
-
-proof fn renumbering_once(edits: [Edit], id: Id, by: Source) {
-  about renumberings(edits, id, by)
-  claim if every j in 0..edits.size {
-    every i in 0..j { edits[i].id != edits[j].id }
-  } {
-    (edits.any(each => each.id == id) or renumberings(edits, id, by) == [])
-      and every each in edits {
-        if each.id == id and each.action is :renumber(label) {
-          renumberings(edits, id, by) == [Renumbering { label, by }]
-        }
-      }
-  }
 }
 
 fn plan_renumber(section: Section, renumber: Renumber, alone: Alone?) -> List<Edit> {
@@ -518,14 +216,8 @@ fn plan_renumber(section: Section, renumber: Renumber, alone: Alone?) -> List<Ed
 }
 
 fn plan_add(section: Section, add: Add, alone: Alone?) -> Edit {
-  claim match effects.opening(section, add, alone) {
-    some(opening) if effects.is_free(section, opening.parent, add.subsection.label) => succeeds
-      and result.id == opening.parent
-      and result.action is :add_subsection(position, outline)
-      and position == opening.position
-      and outline == add.subsection
-    else => fails
-  }
+  claim succeeds == effects.can_apply(section, :add(add), alone)
+  claim if succeeds { is_plan([result], section, :add(add), alone) }
 
   id = locate.provision(section, add.target, alone)
   if add.position is :at_end {

@@ -1,10 +1,63 @@
 // What each kind of instruction is meant to do to a section, for the claims in amend.stet. None of
 // this runs, and it knows nothing of edits.
-import ./bill { Add, Renumber, Rewrite, Side, Strike }
+import ./bill { Add, Instruction, Passage, Renumber, Rewrite, Side, Strike, Target }
 import ./locate { Alone, Place }
 import ./markup { Source, Span }
-import ./section { Field, Id, Outline, Provision, Renumbering, Section, spell_out }
+import ./section { Field, Id, Outline, Provision, Renumbering, Section, spell_out, top }
 import ./sentences
+
+pub spec fn can_apply(was: Section, instruction: Instruction, alone: Alone?) -> Bool {
+  match instruction {
+    :strike(strike) => named(was, strike.target, alone) is some(places)
+      and places.all(place => place.span.from < place.span.to)
+    :insert(insert) => named(was, insert.target, alone) is not none
+    :repeal(repeal) => cited(was, repeal.target, alone) is not none
+    :rewrite(rewrite) => cited(was, rewrite.target, alone) is not none
+    :renumber(renumber) => can_renumber(was, renumber, alone)
+    :add(add) =>
+      opening(was, add, alone) is some(at) and is_free(was, at.parent, add.subsection.label)
+    :add_section(add) => is_free(was, top, add.section.label)
+  }
+}
+
+pub spec fn is_carried_out(
+  now: Section,
+  was: Section,
+  instruction: Instruction,
+  by: Source,
+  alone: Alone?,
+) -> Bool {
+  match instruction {
+    :strike(strike) => named(was, strike.target, alone) is some(places)
+      and if takes_gap(strike) {
+        places is [sentence] and is_struck_with_gap(now, was, sentence)
+      } else {
+        is_reworded(now, was, places, strike.insert.bytes)
+      }
+    :insert(insert) => named(was, insert.target, alone) is some(places)
+      and is_reworded(now, was, beside(places, insert.side), insert.text.bytes)
+    :repeal(repeal) =>
+      cited(was, repeal.target, alone) is some(id) and is_repealed(now, was, id, by)
+    :rewrite(rewrite) =>
+      cited(was, rewrite.target, alone) is some(id) and is_rewritten(now, was, id, rewrite, by)
+    :renumber(renumber) =>
+      is_renumbered(now, was, renumber, alone, by) and keeps_labels_apart(now, was)
+    :add(add) => opening(was, add, alone) is some(at) and is_added(now, was, at, add.subsection)
+    :add_section(add) => is_added(now, was, end_of(was, top), add.section)
+  }
+}
+
+// The provision in force that a target means.
+pub spec fn cited(section: Section, target: Target, alone: Alone?) -> Id? {
+  locate.in_force(section, target.cite.labels, target.numbering, alone)
+}
+
+// The places that a passage names. The claims on `locate.places` say which those are.
+pub spec fn named(section: Section, passage: Passage, alone: Alone?) -> [Place]? {
+  if locate.places(section, passage, alone) returns places { places } else { none }
+}
+
+// ## Striking and inserting
 
 // The text from `from` on, with the insertion in place of each of the places that are in it.
 pub spec fn spliced(text: [u8], from: Int, places: [Place], insertion: [u8]) -> [u8] {
@@ -22,6 +75,8 @@ pub spec fn between(text: [u8], from: Int, to: Int) -> [u8] {
 
 // Each place now has the insertion, and all that's before, between and after them is as it was.
 pub spec fn is_reworded(now: Section, was: Section, places: [Place], insertion: [u8]) -> Bool {
+  opaque
+
   now.provisions.size == was.provisions.size and every id, before in was.provisions {
     after = now.provisions[id]
     after == Provision { ..before, heading: after.heading, text: after.text }
@@ -49,6 +104,13 @@ pub spec fn takes_gap(strike: Strike) -> Bool {
   strike.target.sentence is not none and strike.target.words is none and strike.insert == ""
 }
 
+pub spec fn is_struck_with_gap(now: Section, was: Section, sentence: Place) -> Bool {
+  was.provisions.get(sentence.id) is some(before) and any span: Span {
+    adds_only_a_gap(before.reads(sentence.field), span, sentence.span)
+      and is_reworded(now, was, [Place { ..sentence, span }], [])
+  }
+}
+
 // True if `wider` is the sentence, with at most some space on one side.
 pub spec fn adds_only_a_gap(text: [u8], wider: Span, sentence: Span) -> Bool {
   wider.covers(sentence)
@@ -68,7 +130,7 @@ spec fn is_struck(after: Provision, before: Provision, by: Source) -> Bool {
 }
 
 // All that was in force inside `outer` is struck, and all else but `outer` itself is identical.
-spec fn is_emptied(now: Section, was: Section, outer: Id, by: Source) -> Bool {
+pub spec fn is_emptied(now: Section, was: Section, outer: Id, by: Source) -> Bool {
   was.provisions.size <= now.provisions.size and every id, before in was.provisions {
     if was.is_inside(id, outer) and before.repealed_by is none {
       is_struck(now.provisions[id], before, by)
@@ -114,7 +176,7 @@ pub spec fn end_of(section: Section, parent: Id) -> Opening {
 }
 
 pub spec fn opening(section: Section, add: Add, alone: Alone?) -> Opening? {
-  id = try locate.in_force(section, add.target.cite.labels, add.target.numbering, alone)
+  id = try cited(section, add.target, alone)
   if add.position is :at_end { return end_of(section, id) }
   parent = section.provisions[id].parent
   at = try (try section.provisions.get(parent)).subsections.find(id)
@@ -136,7 +198,7 @@ pub spec fn lists_next(now: Section, was: Section, parent: Id, position: Int) ->
       == listed[..position] + [was.provisions.size] + listed[position..]
 }
 
-pub spec fn is_added(now: Section, was: Section, at: Opening, outline: Outline) -> Bool {
+spec fn is_added(now: Section, was: Section, at: Opening, outline: Outline) -> Bool {
   lists_next(now, was, at.parent, at.position)
     and spell_out(now.provisions[was.provisions.size..], outline.flattened())
     and every id, before in was.provisions {
@@ -160,8 +222,7 @@ pub spec fn renumbered(was: Section, renumber: Renumber, from: Text, alone: Alon
 // Each `from` is a different subsection of the target, and each `to` is a different label, which
 // none of the rest has.
 pub spec fn can_renumber(was: Section, renumber: Renumber, alone: Alone?) -> Bool {
-  parent = locate.in_force(was, renumber.target.cite.labels, renumber.target.numbering, alone)
-    else return false
+  parent = cited(was, renumber.target, alone) else return false
   every at, each in renumber.labels {
     renumbered(was, renumber, each.from, alone) is some(id)
       and was.provisions[id].parent == parent
@@ -191,8 +252,7 @@ pub spec fn is_renumbered(
   alone: Alone?,
   by: Source,
 ) -> Bool {
-  parent = locate.in_force(was, renumber.target.cite.labels, renumber.target.numbering, alone)
-    else return false
+  parent = cited(was, renumber.target, alone) else return false
   now.provisions.size == was.provisions.size
     and (every each in renumber.labels {
       renumbered(was, renumber, each.from, alone) is some(id)
