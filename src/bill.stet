@@ -86,8 +86,20 @@ pub type Bill {
   pub readonly instructions: List<Instruction>,
   pub readonly by_section: Map<Text, List<Size>>,  // the instructions' positions, in order
 }
+  claim every at, instruction in @instructions {
+    @by_section.get(instruction.section()) is some(positions) and positions.has(at)
+  }
+  claim every number, positions in @by_section {
+    every nth, at in positions {
+      at < @instructions.size
+        and @instructions[at].section() == number
+        and (nth == 0 or positions[nth - 1] < at)
+    }
+  }
 
 pub fn Bill.new(name: Str, take instructions: List<Instruction>) -> Bill {
+  claim result.name == name and result.instructions == old instructions
+
   var by_section = Map<Text, List<Size>>()
   for at, instruction in instructions {
     by_section.get_or_insert(instruction.section(), []).push(at)

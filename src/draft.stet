@@ -2,6 +2,7 @@
 import ./amend
 import ./bill { Bill }
 import ./code { Code }
+import ./effects
 import ./locate { Alone, Refusal }
 import ./markup { Source }
 import ./section { Field, Id, Section }
@@ -19,9 +20,19 @@ pub data Draft {
   displaced: Map<Source, Id> = Map(),
 }
 
+// There's an attempt for each of the bill's instructions for this section.
+pub spec fn account_for(attempts: [Attempt], bill: Bill, number: Str) -> Bool {
+  every at, instruction in bill.instructions {
+    if instruction.section() == number {
+      attempts.any(each => each.source.bill == bill.name and each.source.instruction == at + 1)
+    }
+  }
+}
+
 // Applies one bill, alone.
 pub fn Draft.new(code: Code, bill: Bill, number: Str) -> Draft {
   claim if code.sections.get(number) is some(supplied) { result.section.hides_nothing_of(supplied) }
+  claim result.number == number and account_for(result.attempts, bill, number)
 
   Draft { number, section: code.sections.get(number) else Section.absent() }.then(bill, alone: none)
 }
@@ -30,6 +41,26 @@ pub fn Draft.new(code: Code, bill: Bill, number: Str) -> Draft {
 pub fn Draft.then(take self, bill: Bill, alone: read Section?) -> Draft {
   claim every supplied: Section {
     if (old @section).hides_nothing_of(supplied) { result.section.hides_nothing_of(supplied) }
+  }
+
+  // The bill's instructions are each tried once, in order, and earlier outcomes stand.
+  spec positions = bill.by_section.get(old @number) else []
+  spec earlier = old @attempts
+  claim result.number == old @number and account_for(result.attempts, bill, old @number)
+  claim result.attempts.size == earlier.size + positions.size
+    and earlier.is_prefix_of(result.attempts)
+  claim every nth, at in positions {
+    source = result.attempts[earlier.size + nth].source
+    source.bill == bill.name and source.instruction == at + 1
+  }
+
+  // Each is tried under its own number, and judged by the draft that was given for its bill.
+  claim before Draft.attempt(_, instruction, source, own) {
+    bill.instructions.get(source.instruction - 1) == instruction and match alone {
+      some(section) =>
+        own is some(given) and given.by == source and identical(given.section, section)
+      none => own is none
+    }
   }
 
   for at in bill.by_section.get(@number) else return self {
@@ -50,6 +81,14 @@ fn Draft.attempt(edit self, instruction: bill.Instruction, source: Source, alone
   claim @attempts[@attempts.size - 1].source == source
   claim if @attempts[@attempts.size - 1].outcome is :refused(_) {
     identical(@section, old @section)
+  }
+
+  // One that isn't reported has been carried out.
+  claim if effects.can_apply(old @section, instruction, alone) {
+    @attempts[@attempts.size - 1].outcome is :applied
+      and effects.is_carried_out(@section, old @section, instruction, source, alone)
+  } else {
+    @attempts[@attempts.size - 1].outcome is :refused(_)
   }
 
   amend.carry_out(edit @section, instruction, source, alone) catch refusal {

@@ -3,7 +3,7 @@ import json { Json }
 import ./breakage { BrokenReference }
 import ./draft { Attempt }
 import ./enactment { Enactment }
-import ./locate { Problem }
+import ./locate { Problem, Refusal }
 import ./markup { Run, Source }
 import ./section { Id, Section, top }
 
@@ -27,8 +27,23 @@ pub data SectionView is Json {
   broken_references: List<BrokenReference>,
 }
 
+// The instructions that are shown as unapplied are just those that were refused, with the reasons.
+pub spec fn reports(shown: SectionView, attempts: [Attempt]) -> Bool {
+  every entry: Unapplied {
+    shown.unapplied.has(entry) == attempts.has(Attempt {
+      source: Source { bill: entry.bill, instruction: entry.instruction },
+      outcome: :refused(Refusal { problem: entry.problem, message: entry.message }),
+    })
+  }
+}
+
 // Returns none for a section that's in neither the code nor the bills.
 pub fn of_section(enactment: Enactment, number: Str) -> SectionView? {
+  claim if result is some(shown) { shown.section == number }
+  claim if enactment.drafts.get(number) is some(draft) and draft.attempts.size > 0 {
+    result is some(shown) and reports(shown, draft.attempts)
+  }
+
   section = try enactment.section(number)
   provisions = section.descendants(top).map(id => of_provision(section, id))
   attempts = enactment.attempts(number)
@@ -48,6 +63,10 @@ pub fn SectionView.is_affected_by(self, enactment: Enactment) -> Bool {
 }
 
 pub fn if_affected(enactment: Enactment, number: Str) -> SectionView? {
+  claim if enactment.drafts.get(number) is some(draft) and draft.attempts.size > 0 {
+    result is some(shown) and reports(shown, draft.attempts)
+  }
+
   shown = try of_section(enactment, number)
   if shown.is_affected_by(enactment) { shown } else { none }
 }
