@@ -30,11 +30,20 @@ pub fn Verdict.after(self, comparisons: [Comparison]) -> Verdict {
 }
 
 pub fn Pair.new(code: Frozen<Code>, bills: [Frozen<Bill>]) -> Pair {
+  claim result.bills == bills
+  claim if bills is [first, second] and first.name != second.name {
+    result.forward.is_of(code, first, second) and result.backward.is_of(code, second, first)
+  }
+
   (forward, backward) = enactment.in_both_orders(code, bills[0], bills[1])
   Pair { bills: copy bills, forward, backward }
 }
 
-pub fn Pair.sections_in_reach(self) -> List<Text> { @forward.sections_in_reach() }
+pub fn Pair.sections_in_reach(self) -> List<Text> {
+  claim every number, _ in @forward.drafts { result.has(number) }
+
+  @forward.sections_in_reach()
+}
 
 // Returns none for a section that the bills don't affect.
 pub fn Pair.compare(self, number: Str) -> Comparison? {
@@ -48,9 +57,27 @@ pub fn Pair.compare(self, number: Str) -> Comparison? {
   // Nobody is told that two bills are compatible when their order changes the law.
   claim if view.of_section(@forward, number) is some(one)
       and view.of_section(@backward, number) is some(other) {
-    if one.law() != other.law() {
+    if view.have_same_law(one, other) {
+      result is none or (result is some(both) and not both.order_matters)
+    } else {
       result is some(both) and both.order_matters and not both.interference.is_empty()
     }
+  }
+
+  // Each of two results says which order gives it.
+  claim if result is some(both) and both.results is [one, other] and @bills is [first, second] {
+    one.order == some([first.name, second.name]) and other.order == some([second.name, first.name])
+  }
+
+  // A section that a bill names is always compared, with what was refused in each order.
+  claim if @forward.drafts.get(number) is some(one)
+      and @backward.drafts.get(number) is some(other)
+      and one.attempts.size > 0
+      and other.attempts.size > 0 {
+    result is some(both)
+      and both.results.size > 0
+      and view.reports(both.results[0].shown.value, one.attempts)
+      and view.reports(both.results[both.results.size - 1].shown.value, other.attempts)
   }
 
   forward = try view.of_section(@forward, number)

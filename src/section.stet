@@ -183,6 +183,14 @@ proof fn Section.branches_nest(self, id: Int, inner: Id) {
   if 0 < id < @provisions.size { @branches_nest(@provisions[id].parent, inner) }
 }
 
+pub proof fn Section.is_all_inside(self, id: Int) {
+  require 0 < id < @provisions.size
+  decreases id
+  claim @is_inside(id, top)
+
+  if @provisions[id].parent != top { @is_all_inside(@provisions[id].parent) }
+}
+
 // All the provisions inside this one, in reading order.
 pub fn Section.descendants(self, id: Id) -> List<Id> {
   decreases @provisions.size - id

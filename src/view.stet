@@ -4,8 +4,8 @@ import ./breakage { BrokenReference }
 import ./draft { Attempt }
 import ./enactment { Enactment }
 import ./locate { Problem, Refusal }
-import ./markup { Run, Source }
-import ./section { Id, Section, top }
+import ./markup { Run, Source, as_amended }
+import ./section { Id, Provision, Section, top }
 
 pub data ProvisionView is Json {
   cite: Text,
@@ -37,6 +37,13 @@ pub spec fn reports(shown: SectionView, attempts: [Attempt]) -> Bool {
   }
 }
 
+spec fn shows(shown: ProvisionView, provision: Provision) -> Bool {
+  shown.heading == provision.heading.runs
+    and shown.text == provision.text.runs
+    and shown.added_by == provision.added_by
+    and shown.repealed_by == provision.repealed_by
+}
+
 // Returns none for a section that's in neither the code nor the bills.
 pub fn of_section(enactment: Enactment, number: Str) -> SectionView? {
   claim if result is some(shown) { shown.section == number }
@@ -44,8 +51,25 @@ pub fn of_section(enactment: Enactment, number: Str) -> SectionView? {
     result is some(shown) and reports(shown, draft.attempts)
   }
 
+  // Every provision is shown, once, with all of its markup.
+  claim if result is some(shown) {
+    enactment.section(number) is some(section)
+      and (every id in 1..section.provisions.size {
+        shown.provisions.any(each => shows(each, section.provisions[id]))
+      })
+      and if section.descendants(top) returns ids {
+        shown.provisions.size == ids.size and every at, id in ids {
+          id < section.provisions.size and shows(shown.provisions[at], section.provisions[id])
+        }
+      }
+  }
+
   section = try enactment.section(number)
   provisions = section.descendants(top).map(id => of_provision(section, id))
+  prove every id in 1..section.provisions.size { section.is_inside(id, top) } by {
+    section.is_all_inside(id)
+  }
+
   attempts = enactment.attempts(number)
   if provisions.is_empty() and attempts.is_empty() { return none }
   SectionView {
@@ -74,8 +98,26 @@ pub fn if_affected(enactment: Enactment, number: Str) -> SectionView? {
 // A provision as it would be printed in the code.
 pub data Printed { cite: Text, heading: Text, text: Text }
 
+// Someone who skips all that's struck or repealed reads the same in both, under the same citations.
+pub spec fn have_same_law(one: SectionView, other: SectionView) -> Bool {
+  ones = one.provisions.filter(each => each.repealed_by is none)
+  others = other.provisions.filter(each => each.repealed_by is none)
+  ones.size == others.size and every at, each in ones {
+    each.cite == others[at].cite
+      and as_amended(each.heading) == as_amended(others[at].heading)
+      and as_amended(each.text) == as_amended(others[at].text)
+  }
+}
+
 // The section without its markup.
 pub fn SectionView.law(self) -> List<Printed> {
+  spec in_force = @provisions.filter(each => each.repealed_by is none)
+  claim result.size == in_force.size and every at, each in in_force {
+    result[at].cite == each.cite
+      and result[at].heading.bytes == as_amended(each.heading)
+      and result[at].text.bytes == as_amended(each.text)
+  }
+
   @provisions.filter(provision => provision.repealed_by is none).map(provision => Printed {
     cite: provision.cite,
     heading: markup.text_of(provision.heading),
