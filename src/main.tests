@@ -1,6 +1,7 @@
 // These tests run the real main on a simulated network and clock.
 import tasks
 import server/scenarios { checkpoint, send_sigterm, write_bytes }
+import ./helpers { replace_words }
 
 fn with_server(scenario: fn()) {
   scenarios.run(main, settings: ["--listen", "127.0.0.1:8090"], scenario)
@@ -245,5 +246,56 @@ test "a shutdown doesn't wait for an idle client" with scenarios {
     send_sigterm()
     expect since.exit_codes() == [0]
     expect checkpoint().at - since.at < 1000
+  })
+}
+
+// ## Previews of several batches
+
+// A bill for `put_long_code`, which replaces its own name in each section, but `odd` in one.
+fn put_strikes(name: Str, sections: Int, at: Int, odd: Str) -> Text {
+  strikes =
+    List.filled_by(sections, n => replace_words("{n}", if n == at { odd } else { name }, "x"))
+  `{"id":2,"call":"put_bill","name":"<name>","instructions":[`.replace("<name>", name)
+    + strikes.join(",")
+    + "]}"
+}
+
+test "each section is sent once, in order, and a refusal is sent in any batch" with scenarios {
+  (sections, at) = each((1, 0), (32, 31), (33, 32), (65, 0), (65, 40), (65, 64))
+  with_server(() => {
+    _ = send("a", [put_long_code(sections, "HB1"), put_strikes("HB1", sections, at, "absent")])
+    replies = send("a", [preview_long])
+    expect replies.size == sections + 1 and replies[sections] == done(3)
+    for n, line in replies[..sections] {
+      expect line.contains(`"section":"N"`.replace("N", "{n}"))
+      refusal = `"unapplied":[{"bill":"HB1","instruction":N,"problem":"missing"`
+      expect line.contains(if n == at { refusal.replace("N", "{n + 1}") } else { `"unapplied":[]` })
+    }
+  })
+}
+
+test "one section in any batch decides a pair's verdict" with scenarios {
+  at = each(0, 31, 32, 63, 64)
+  (odd, verdict) = each(
+    ("SB2", `"order_matters":false,"interfere":false`),
+    ("HB1", `"order_matters":false,"interfere":true`),
+    ("HB1 SB2", `"order_matters":true,"interfere":true`),
+  )
+
+  with_server(() => {
+    _ = send("a", [
+      put_long_code(65, "HB1 SB2"),
+      put_strikes("HB1", 65, at, "HB1"),
+      put_strikes("SB2", 65, at, odd),
+    ])
+
+    replies = send("a", [`{"id":3,"call":"preview_pair","code":"long","bills":["HB1","SB2"]}`])
+    expect replies.size == 67
+    for n, line in replies[..65] {
+      expect line.starts_with(`{"event":"comparison","id":3,"section":"N"`.replace("N", "{n}"))
+      expect line.contains(`"interference":[]`) == (n != at or odd == "SB2")
+    }
+
+    expect replies[65..] == [`{"event":"verdict","id":3,` + verdict + "}", done(3)]
   })
 }

@@ -22,6 +22,13 @@ pub data Comparison is Json {
 // What a pair's comparisons add up to.
 pub data Verdict is Json { order_matters: Bool = false, interfere: Bool = false }
 
+// The verdict says just what these sections' comparisons do.
+pub spec fn Verdict.sums_up(self, pair: Pair, numbers: [Text]) -> Bool {
+  comparisons = numbers.filter_map(number => pair.compare(number))
+  @order_matters == (any each in comparisons { each.order_matters })
+    and @interfere == any each in comparisons { each.interference.size > 0 }
+}
+
 pub fn Verdict.after(self, comparisons: [Comparison]) -> Verdict {
   Verdict {
     order_matters: @order_matters or comparisons.any(each => each.order_matters),

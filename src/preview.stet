@@ -13,6 +13,9 @@ pub type Scope = section(number: Text) | bill | pair
 pub data Preview { id: Int, papers: Papers, scope: Scope }
 
 pub fn Preview.stream(self, send: fn(Str) fails CallError) {
+  // It can't change the library, or see a later version of it.
+  claim never uses library.Shared
+
   match @scope {
     :section(number) => send(work.compute(() => @section_line(number)))
     :bill => @stream_bill(send)
@@ -39,10 +42,31 @@ fn Preview.stream_bill(self, send: fn(Str) fails CallError) {
 }
 
 fn Preview.stream_pair(self, send: fn(Str) fails CallError) {
+  claim before Preview.stream_comparisons(_, pair, numbers, _) {
+    numbers == pair.sections_in_reach()
+  }
+
   pair = work.compute(() => Frozen.of(Pair(@papers.code, @papers.bills)))
-  numbers = work.compute(() => pair.sections_in_reach())
+  @stream_comparisons(pair, work.compute(() => pair.sections_in_reach()), send)
+}
+
+fn Preview.stream_comparisons(
+  self,
+  pair: Frozen<Pair>,
+  numbers: [Text],
+  send: fn(Str) fails CallError,
+) {
+  claim before reply_line(_, event) {
+    if event is :verdict(verdict) { verdict.sums_up(pair, numbers) }
+  }
+
   var verdict = Verdict {}
+  spec var done = 0
   for batch in numbers.chunks(batch_size) {
+    invariant 0 <= done <= numbers.size
+      and _rest.remaining().flat_map(each => each) == numbers[done..]
+    invariant verdict.sums_up(pair, numbers[..done])
+
     (lines, so_far) = work.compute(() => {
       comparisons = batch.filter_map(number => pair.compare(number))
       (
@@ -52,6 +76,7 @@ fn Preview.stream_pair(self, send: fn(Str) fails CallError) {
     })
 
     verdict = so_far
+    spec done += batch.size
     send(lines)
   }
 
