@@ -51,7 +51,8 @@
   "subparagraph", "clause" and "subclause", in lists and joined by "of". A section's number needs a
   digit. Only a range's ends are checked.
 - A "paragraph (1)" or lower that names no section or subsection means the nearest one around it.
-  One that a bill inserts is read from where it would stand with that bill alone.
+  One that a bill inserts is read from where it would stand with that bill alone. If the other
+  bill moves all of an instruction's insertions to other provisions, those are paired off in order.
 - A supplied reference goes by the supplied labels. A reference that named no one provision for its
   writer is broken only if it still doesn't, so a bill can refer to what the other adds.
 - A preview that has begun keeps its code and bills, even if they're replaced or removed. One that

@@ -15,9 +15,9 @@ pub data Draft {
   section: Section,
   attempts: List<Attempt> = [],
 
-  // For an instruction that inserts in one provision here and in another with its bill alone, that
-  // other's id there.
-  displaced: Map<Source, Id> = Map(),
+  // For an instruction that inserts in none of the provisions that it does with its bill alone,
+  // the one there that each of them here stands for.
+  displaced: Map<(Source, Id), Id> = Map(),
 }
 
 // There's an attempt for each of the bill's instructions for this section.
@@ -98,24 +98,27 @@ fn Draft.attempt(edit self, instruction: bill.Instruction, source: Source, alone
   @attempts.push(Attempt { source, outcome: :applied })
 }
 
-fn find_displaced(section: Section, alone: Section) -> Map<Source, Id> {
-  var displaced = Map<Source, Id>()
+// The provisions are paired off in order, and any extra ones here stand for the last.
+fn find_displaced(section: Section, alone: Section) -> Map<(Source, Id), Id> {
+  var displaced = Map<(Source, Id), Id>()
   here = inserted_in(section)
-  for by, ids in inserted_in(alone) {
-    if ids is [meant] and here.get(by) is some([id]) and alone.counterpart(section, id) != meant {
-      displaced[by] = meant
-    }
+  for by, meant in inserted_in(alone) {
+    ids = here.get(by) else continue
+    known = Set.of(meant)
+    if ids.any(id => alone.counterpart(section, id) is some(same) and known.has(same)) { continue }
+    for at, id in ids { displaced[(by, id)] = meant[min(at, meant.size - 1)] }
   }
 
   displaced
 }
 
-// The provisions that each instruction has inserted text in.
+// The provisions that each instruction has inserted text in, apart from those that it added.
 fn inserted_in(section: Section) -> Map<Source, List<Id>> {
   var found = Map<Source, List<Id>>()
   for id, provision in section.provisions {
     for field in Field.all {
       for run in provision.markup(field).runs {
+        if run.inserted_by == provision.added_by { continue }
         edit ids = found.get_or_insert(run.inserted_by else continue, [])
         if ids.last() != id { ids.push(id) }
       }
@@ -128,6 +131,6 @@ fn inserted_in(section: Section) -> Map<Source, List<Id>> {
 // Where the text that `by` inserted in the provision `id` stands when its bill is alone. For text
 // in what only the other bill adds, that's the nearest provision around it that this bill knows.
 pub fn Draft.place_alone(self, alone: Section, id: Id, by: Source) -> Id? {
-  @displaced.get(by)
+  @displaced.get((by, id))
     else @section.lineage(id).filter_map(each => alone.counterpart(@section, each)).first()
 }

@@ -273,6 +273,36 @@ test "a reference keeps its meaning when the other bill changes where it's inser
   expect comparison.results[0].lines().last() == "SB2's paragraph (1) in 7(b) renumbered to 7(x)(1)"
 }
 
+test "a reference that's inserted in several places keeps its meaning when they change" {
+  inner = `"Tugs are boats, as are barges.","subsections":[{"label":"1","text":"Old boats."},{"label":"2"}]`
+  (words, second_holder) = each(("boats", "7(b)(1)"), ("are", "7(b)"))
+  insert = `
+    {"op":"insert","side":"after","text":" under paragraph (2)",
+      "target":{"cite":"7(b)","numbering":"current","words":"W","occurrence":"each"}}
+    `
+  comparison = compared(
+    [renumber("b>x"), add_b.replace(`"Tugs are exempt."`, inner)],
+    [insert.replace("W", words)],
+  )[0]
+
+  expect comparison.results[0].lines().filter(line => line.starts_with("SB2")) == [
+    "SB2's paragraph (2) in 7(b) renumbered to 7(x)(2)",
+    "SB2's paragraph (2) in {second_holder} renumbered to 7(x)(2)",
+  ]
+  expect comparison.blamed().has("reference SB2")
+}
+
+test "a reference in a rewrite with subsections keeps its meaning when the target changes" {
+  rewrite = `
+    {"op":"rewrite","target":{"cite":"7(b)","numbering":"current"},"text":"See paragraph (3).",
+      "subsections":[{"label":"4","text":"See paragraph (4)."}]}
+    `
+  comparison = compared([renumber("b>x"), add_b], [rewrite, add("at_end", "7(b)", "3", "Tugs.")])[0]
+  expect comparison.results[0].lines().filter(line => line.starts_with("SB2"))
+    == ["SB2's paragraph (3) in 7(b) renumbered to 7(x)(3)"]
+  expect comparison.blamed().has("reference SB2")
+}
+
 test "a bill can refer to what only the other adds" {
   comparison = on_fees([add_dogs], [see_d])
   expect comparison.results.map(each => each.shown.value.broken_references.size) == [0]
