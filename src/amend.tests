@@ -158,6 +158,23 @@ test "a rewrite replaces a provision's text and subsections" {
     == ["7(b)(2) [+Tugs+]: [-rescue boats.-]"]
 }
 
+test "a rewrite's subsections keep their order" {
+  expect in_force([
+    `
+      {"op":"rewrite","target":{"cite":"7(b)"},"text":"",
+        "subsections":[{"label":"3","subsections":[{"label":"A"},{"label":"B"}]},{"label":"4"}]}
+      `,
+  ]) == "7 7(a) 7(b) 7(b)(3) 7(b)(3)(A) 7(b)(3)(B) 7(b)(4) 7(c)"
+}
+
+test "subsections that are repealed can't hold the last sentence" {
+  expect changes([
+    `{"op":"repeal","target":{"cite":"7(b)(1)"}}`,
+    `{"op":"repeal","target":{"cite":"7(b)(2)"}}`,
+    `{"op":"strike","target":{"cite":"7(b)","sentence":"last"}}`,
+  ])[0] == "7(b) Exemptions: Some boats are exempt.[- They are—-]"
+}
+
 test "subsections shift or swap together" {
   expect in_force([renumber("b>c c>d"), add_b]) == "7 7(a) 7(b) 7(c) 7(c)(1) 7(c)(2) 7(d)"
   expect in_force([renumber("a>c c>a")]) == "7 7(c) 7(b) 7(b)(1) 7(b)(2) 7(a)"

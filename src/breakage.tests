@@ -1,4 +1,4 @@
-import ./helpers { add_b, bill_of, code_of, mooring, renumber, repeal_b }
+import ./helpers { add_b, bill_of, code_of, mooring, renumber, repeal_b, replace_words }
 
 // The broken references in section 8, which has this outline and sits beside section 7.
 fn broken_in(outline: Str, instructions: [Str]) -> List<Text> {
@@ -79,4 +79,27 @@ test "a reference is ambiguous once a nearer provision has its label too" {
   outline = `{"label":"8","subsections":[{"label":"1"},{"label":"2","text":"See paragraph (1)."}]}`
   add = `{"op":"add","position":"at_end","target":{"cite":"8(2)"},"subsection":{"label":"1"}}`
   expect broken_in(outline, [add]) == ["8(2): paragraph (1) ambiguous"]
+}
+
+test "text that's inserted beside a reference doesn't make it the bill's" {
+  insert = each(
+    `{"op":"insert","side":"after","target":{"cite":"8","words":"7(b)"},"text":" as amended"}`,
+    `{"op":"insert","side":"before","target":{"cite":"8","words":"7(b)"},"text":" "}`,
+  )
+
+  expect broken("See section 7(b).", [renumber("b>c c>b"), insert])
+    == ["8: section 7(b) renumbered to 7(c)"]
+}
+
+test "a reference is already broken only where it was supplied, and only if no bill wrote it" {
+  expect broken("See section 9.", [replace_words("8", "9", "9")]) == ["8: section 9 missing"]
+  expect broken_in(
+    `{"label":"8","text":"See section 9.","subsections":[{"label":"a","text":"See section 9 of title 5."}]}`,
+    [replace_words("8(a)", " of title 5", "")],
+  ) == ["8: section 9 missing already", "8(a): section 9 missing"]
+}
+
+test "a reference in a heading is checked" {
+  expect broken_in(`{"label":"8","heading":"Fees under section 7(b)"}`, [repeal_b])
+    == ["8: section 7(b) repealed"]
 }

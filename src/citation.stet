@@ -38,6 +38,9 @@ pub Citation is FromText {
 expect "{Citation { labels: ["12A", "b", "3"] }}" == "12A(b)(3)"
 expect Citation.read("12A(b)(3)") == Citation { labels: ["12A", "b", "3"] }
 expect Citation.read(each("", "(a)", "1(a", "1()", "1(a)b", "1 (a)", "1((a))")) is none
+expect Citation.read("1" + "(a)".repeat(15)) is not none
+expect Citation.read("1" + "(a)".repeat(16)) is none
 
 expect is_label(each("a", "12A", "300gg-11", "4.02"))
 expect not is_label(each("", "(a)", "4.", "-", "a b", "é"))
+expect is_label("a".repeat(24)) and not is_label("a".repeat(25))

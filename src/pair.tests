@@ -329,3 +329,11 @@ test "changing a list's section makes only its first item the bill's" {
   expect Pair(code, bills).compare("8")?.results[0].lines()
     == ["A's section 7(a) in 8 renumbered to 7(x)", "-'s section 7(b) in 8 renumbered to 7(y)"]
 }
+
+test "bills interfere in a heading as they do in text" {
+  insert = `{"op":"insert","side":"after","target":{"cite":"7(b)","heading":true},"text":" too"}`
+  expect interference_of([insert], [insert]) == ["7 overlap -: both bills insert at the same place"]
+  strike = `{"op":"strike","target":{"cite":"7(b)","heading":true}}`
+  expect interference_of([insert], [strike])
+    .has("7 instruction SB2: it strikes different text after HB1")
+}

@@ -38,6 +38,9 @@ test "other laws and other words are passed over" {
       "section 5 of the Rivers Act",
       "paragraph (1) of section 552 of title 5",
       "subsection (a) of that section",
+      "section 5 of such title",
+      "section 5 of said chapter",
+      "subsection (a) of paragraph (1)",
       "subsection (a) thereof",
       "this section applies at intersection 5",
       "subsection (a b)",

@@ -36,6 +36,7 @@ test "a period that may or may not end a sentence is unclear" {
   expect marked("Ask the U.S. Army.") == "Ask the U.S.¿Army.|"
   expect marked("See Schedule A. It is long.") == "See Schedule A.¿It is long.|"
   expect marked("It is due. 30 days may pass.") == "It is due.¿30 days may pass.|"
+  expect marked("Pay Acme Inc. 30 days may pass.") == "Pay Acme Inc.¿30 days may pass.|"
   expect marked("It is misc. cargo.") == "It is misc.¿cargo.|"
   expect marked("1. Boats pay.") == "1.¿Boats pay.|"
 }

@@ -1,4 +1,4 @@
-import ./helpers { bill_of, code_of, mooring, repeal_b, replace_words }
+import ./helpers { add_b, bill_of, code_of, mooring, renumber, repeal_b, replace_words }
 
 const harbor: List<Text> = [
   `{"label":"9","text":"See section 7(b)."}`,
@@ -94,4 +94,26 @@ test "a reference to a federal law isn't reported as broken" {
   expect shown.map(each => each.section) == ["7", "8"]
   expect shown[1].broken_references.map(each => (each.reference, each.problem))
     == [("section 7(b)", :repealed)]
+}
+
+test "a provision says how the code cited it, and which instruction last renumbered it" {
+  shown = previewed(
+    [mooring],
+    [
+      renumber("b>x"),
+      renumber("x>y"),
+      add_b,
+      renumber("b>z").replace(`"7"`, `"7","numbering":"current"`),
+    ],
+  )
+  expect shown[0].provisions.map(each => (each.cite, each.was, each.renumbered_by?.instruction))
+    == [
+      ("7", none, none),
+      ("7(a)", none, none),
+      ("7(z)", none, 4),
+      ("7(y)", "7(b)", 2),
+      ("7(y)(1)", "7(b)(1)", none),
+      ("7(y)(2)", "7(b)(2)", none),
+      ("7(c)", none, none),
+    ]
 }

@@ -6,6 +6,7 @@ fn starts(text: Str, phrase: Str) -> List<Int> {
 
 expect find_all("a fee, a fee", "fee") == [Span { from: 2, to: 5 }, Span { from: 9, to: 12 }]
 expect starts("a 30-day term", "30-day") == [2]
+expect starts("the fee-", "fee") == [4]
 expect starts("boats; and", "; and") == [5]
 expect starts("pay $5, or $5.", "$5") == [4, 11]
 
