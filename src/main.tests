@@ -149,6 +149,23 @@ test "a bad request says what is wrong, and the connection carries on" with scen
   })
 }
 
+test "a name has 1 to 200 bytes" with scenarios {
+  size = each(0, 1, 200, 201)
+  with_server(() => {
+    replies = send("a", [put_harbor.replace("harbor", "n".repeat(size))])
+    expect replies.size == 1
+    expect replies[0].contains(if 1 <= size <= 200 { "done" } else { "bad_request" })
+  })
+}
+
+test "a minute's silence closes a connection, even after a preview" with scenarios {
+  with_server(() => {
+    _ = send("a", [put_long_code(100, "old"), put_long_bill(100), preview_long])
+    expect not write_bytes("a", "", 55s).is_closed()
+    expect write_bytes("a", "", 10s).is_closed()
+  })
+}
+
 test "a line that isn't a request closes the connection" with scenarios {
   line = each("hello", "[1]", `{"call":"put_code"}`, `{"id":"one"}`)
   with_server(() => {
@@ -197,6 +214,19 @@ test "calls beyond those that may be open wait their turn" with scenarios {
     replies = send("a", requests.map(request => request[..]))
     expect replies.size == 100
     for id in 0..50 { expect replies.has(done(id)) }
+  })
+}
+
+test "16 previews run at once, and a request after them waits for one to end" with scenarios {
+  with_server(() => {
+    // A request is read between batches, so each preview needs more than 17 of those.
+    _ = send("a", [put_long_code(640, "old"), put_long_bill(640)])
+    previews = List.filled_by(16, n => preview_long.replace("3", "{100 + n}"))
+    replies = send("a", (previews + [put_harbor]).map(request => request[..]))
+    expect replies.size == 16 * 641 + 1
+    early = replies[..replies.find_where(line => line.contains("done")) else panic("none ended")]
+    for n in 0..16 { expect early.any(line => line.contains("\"id\":{100 + n},")) }
+    expect replies[early.size] != done(1) and replies.has(done(1))
   })
 }
 

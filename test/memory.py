@@ -1,6 +1,6 @@
 #!/usr/bin/env python3
-"""Fills the built server's memory, long before its quota of uploads is used."""
-from client import Client, running_server
+"""Fills the built server: first its quota of uploads, and then its memory."""
+from client import MAX_REQUEST_SIZE, Client, encode, running_server
 
 SMALL = [{"label": str(n)} for n in range(1000)]  # This takes far more memory than its JSON does.
 
@@ -11,6 +11,19 @@ def long_sections(count):
 
 def errors(client):
     return [(event.get("id"), event.get("error")) for event in client.reply()]
+
+
+def the_quota_holds_16_of_the_largest(client):
+    """The requests are padded with spaces, so what's stored takes hardly any memory."""
+    kinds = [("code", "sections"), ("bill", "instructions")] * 8
+    for n, (kind, field) in enumerate(kinds):
+        line = encode({"id": 1, "call": f"put_{kind}", "name": str(n), field: []})
+        client.socket.sendall(line.ljust(MAX_REQUEST_SIZE) + b"\n")
+        client.result()
+    client.send("put_code", name="more", sections=[])
+    assert errors(client) == [(1, "full")]
+    for n, (kind, _) in enumerate(kinds):
+        client.call(f"remove_{kind}", name=str(n))
 
 
 def fill(client):
@@ -55,6 +68,7 @@ def removals_make_room(client, count):
 
 with running_server(STET_MEMORY="512M"):
     client = Client()
+    the_quota_holds_16_of_the_largest(client)
     count = fill(client)
     uploads_are_refused(client)
     a_request_whose_id_there_is_no_room_to_read_is_answered()

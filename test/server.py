@@ -107,7 +107,10 @@ def too_much_is_refused():
     assert [event.get("error") for event in client.reply()] == ["too_costly"]
     assert len(client.call("preview_section", code="harbor", section="0")) == 1
 
+    # A preview that's open is finished first.
+    client.send("preview_pair", code="harbor", bills=["HB1", "SB2"])
     client.socket.sendall(b" " * (MAX_REQUEST_SIZE + 1) + b"\n")
+    assert len(client.result()) == SECTIONS + 1
     assert [event.get("error") for event in client.reply()] == ["too_long"]
 
 
