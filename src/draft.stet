@@ -69,6 +69,10 @@ pub fn Draft.then(take self, bill: Bill, alone: read Section?) -> Draft {
     @attempt(bill.instructions[at], by, own)
   }
 
+  prove every at in positions {
+    @attempts.any(each => each.source.bill == bill.name and each.source.instruction == at + 1)
+  }
+
   if alone is some(section) { @displaced = find_displaced(@section, section) }
   self
 }

@@ -22,7 +22,7 @@ pub spec fn Enactment.accounts_for(self, bill: Bill) -> Bool {
 }
 
 pub fn Enactment.new(take code: Frozen<Code>, bill: Bill) -> Enactment {
-  claim result.accounts_for(bill)
+  claim result.accounts_for(bill) and are_drafts_of(result.drafts, old code, bill)
 
   drafts = drafts_of(code, bill)
   Enactment { code, drafts }

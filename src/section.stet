@@ -83,6 +83,8 @@ pub type Section {
       id < inner < @provisions.size and @provisions[inner].parent == id
     }
   }
+
+  // The lists of additions agree with the provisions' own marks.
   claim every by: Source {
     (@additions.get(by) else []) == additions_of(@provisions, by)
   }

@@ -53,7 +53,8 @@ pub fn of_section(enactment: Enactment, number: Str) -> SectionView? {
 
   // Every provision is shown, once, with all of its markup.
   claim if result is some(shown) {
-    enactment.section(number) is some(section)
+    latest = enactment.drafts.get(number)?.section else enactment.code.sections.get(number)
+    latest is some(section)
       and (every id in 1..section.provisions.size {
         shown.provisions.any(each => shows(each, section.provisions[id]))
       })
