@@ -122,28 +122,36 @@ The reference's whole list is skipped, but a repeated "section" or "§" begins a
 "15 U.S.C. § 7 and § 8", section 8 is this code's.
 
 ## What's proved, and what's tested
-Proved, of calls that return:
-- A citation is accepted only if exactly one provision could be meant, and that one isn't repealed.
-  In a pair, one with no `numbering` is judged by its bill alone, unless it names nothing there.
-  Which labels a provision answers to, supplying the bill's own draft, and finding its provision
-  again after the other bill, are only tested.
-- Of the places found for some words, several are never narrowed to one unless the instruction says
-  which. Finding words and sentences is only tested.
-- An instruction that's refused leaves its section identical. Reporting it is only tested.
-- An edit leaves every other provision identical, and a replacement changes only its span of the
-  text. That an instruction becomes the right edits is only tested.
-- After any bills, leaving out the insertions gives back each supplied provision's words, and each
-  provision that's new in its section is marked as added. Turning that into a reply is only tested.
-- If a section's two results differ, its comparison has both. If its law differs, the comparison
-  says that the order matters and that the bills interfere. Choosing the sections to compare, and
-  adding them up to a verdict, are only tested.
+The proofs are about calls that return. They begin once a request has been parsed, and end before a
+reply is written as JSON. src/effects.stet says exactly what each kind of instruction does.
 
-Also only tested: following renumbered subsections, reading and checking cross-references, the other
-kinds of interference, and the protocol, including that a preview sees one version while other
-clients upload. Generated pairs of bills are compared with a plain model, and with what each
-instruction and inserted reference reaches when its bill is alone. Whole words and references to
-other laws are tested on generated prose. test/server.py runs the built server with 16 MiB requests
-and 100 clients.
+| Proved | Where the proof stops, and tests take over |
+|-|-|
+| A citation is accepted just when the rules under Instructions give it one provision that's in force. Otherwise it's `ambiguous` or `missing`, as they say. | That the nth provision which an instruction adds is the same one in both orders. |
+| In a pair, each order is that order, and the second bill's citations are judged by that bill alone. | Fetching the code and the bills that the request names. |
+| A passage lies in the cited provision, or for words in a subsection of it, and holds the quoted words. Unless it picks a sentence or an occurrence by number, no place with those words is passed over. With no sentence or occurrence, words are refused only if they're absent or repeated. | The order in which occurrences are counted, and when a passage with a sentence or an occurrence is refused. |
+| Quoted words never begin or end between two ASCII letters or digits. | The other rules for whole words. |
+| A passage with a sentence lies in that sentence, and counting to a numbered one never passes an ending that's in doubt. | Where sentences end, which endings are in doubt, and when the last sentence is. |
+| A strike or an insert changes only its places. A struck sentence may take a gap on one side, with no ASCII letter, digit or punctuation in it. | Which gap it takes, and that nothing but space is in it. |
+| A repeal, a rewrite, a renumbering or an addition is applied just when its target is in force and its labels fit. It makes the change that it asks for, and leaves every other provision identical. A renumbering or an addition never takes the label of a sibling that's in force. | How new subsections are nested and ordered among themselves, and the problem that's given for a label that doesn't fit. |
+| Each of a bill's instructions is tried once in each order, in the bill's own sequence, and is carried out or refused. A refusal leaves its section identical. The section is among those that are previewed, and its `unapplied` has just the refusals. | Reading the section's number from an instruction, that each begins from what the last one left, and sending every section. |
+| After any bills, leaving out the insertions gives back each supplied provision's words, and each provision that's new in a supplied section is marked as added. A section is shown with every provision, once, and all of its markup. | The provisions' order, their `cite`, `was` and `renumbered_by`, and which instruction a piece of text is credited to. |
+| If a section's two results differ, its comparison has both, each with its order. It says that the order matters just when the citations or the words in force differ, and then that the bills interfere. | The other kinds of interference. |
+| Every section that either bill names is compared, and the verdict says just what the comparisons do. | Finding the sections that only have a reference broken, and sending the comparisons and the verdict. |
+
+The compiler checks that a preview, once begun, can't reach what clients have stored.
+
+Nothing is proved about reading and checking cross-references, or about the protocol. These tests
+cover those, and the right-hand column:
+- Generated pairs of bills are compared with a plain model, and with what each instruction and
+  reference reaches when its bill is alone. That includes a reference with one label changed, as by
+  a conforming amendment, and the supplied references beside it.
+- The sections that are previewed are compared with working out every section.
+- Whole words, sentences' gaps and references to other laws are tested on generated prose.
+- src/main.tests runs the server on a simulated network, with clients that upload while others
+  preview.
+- test/ runs the built server with 16 MiB requests and 100 clients, and until it reaches its quota
+  and its limits on memory and processor time.
 
 Checked at run time: the shape of each request, indexes and arithmetic. A failed check or an
 exceeded limit ends its call or connection, and not the server.
