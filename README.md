@@ -154,4 +154,6 @@ cover those, and the right-hand column:
   and its limits on memory and processor time.
 
 Checked at run time: the shape of each request, indexes and arithmetic. A failed check or an
-exceeded limit ends its call or connection, and not the server.
+exceeded limit ends its call or connection, and not the server. The exceptions are the few that run
+inside a change to shared state, such as on a connection's count of open calls, which only a bug
+could fail. `stet review --guards` lists them.
