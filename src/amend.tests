@@ -248,3 +248,19 @@ test "a struck sentence takes one whole gap between sentences, and no more" (pro
     json.encode_deep(Outline { label: "1", text: pieces.join("") }),
   ) == ["1 {pieces[..from].join("")}[-{pieces[from..to].join("")}-]{pieces[to..].join("")}"]
 }
+
+test "a sentence isn't counted past a stop that may end one" {
+  text = each(
+    "Reply within 50 ms. The fee is due.",
+    "Pay Acme Inc. $5 is the fee.",
+    "See Schedule A. § 7 applies.",
+    "The fee is due.[1] It is $5.",
+    "It says «Stop.» Boats stop.",
+    "The fee is $5.Pay in June.",
+  )
+
+  expect changes(
+    [`{"op":"strike","target":{"cite":"1","sentence":1}}`],
+    `{"label":"1","text":"TEXT"}`.replace("TEXT", text),
+  ) fails Refusal { problem: :ambiguous, .. }
+}
