@@ -1,4 +1,4 @@
-import ./helpers { mooring, section_of }
+import ./helpers { mooring, pick, section_of }
 
 // Returns each place's citation, offset and text.
 fn found(passage: Str, outline: Str = mooring) -> List<Text> {
@@ -79,4 +79,51 @@ test "a passage that makes no sense isn't read" {
   )
 
   expect found(passage) fails json.Error { .. }
+}
+
+const openings: List<Text> = ["The fee", "“Él”", "30 days", "$5", "§ 7", "€9", "法", "(1) Tugs"]
+
+const middles: List<Text> = [
+  "is",
+  "is $2.50 for",
+  "binds Mr. Lee and",
+  "in 5 U.S.C. § 7 is",
+  "of Acme Inc. is",
+  "of the U.S. Army is",
+  "of a non-U.S. Navy is",
+  "of a Ph.D. Fellow is",
+]
+
+const last_words: List<Text> = ["due", "$5", "50 ms", "Jackson, MS", "Acme Inc", "Schedule A"]
+const stops: List<Text> = [".", "?", ".”", ".)", ".»", ".[1]", ".¹", ".*"]
+const gaps: List<Text> = [" ", "\n", "\u{a0}", "—", "--"]
+
+data Wording { opening: u8, middle: u8, last_word: u8, stop: u8, gap: u8? }
+type Prose = List<Wording> where 1 <= it.size <= 3
+
+fn Wording.text(self) -> Text {
+  "{pick(openings, @opening)} {pick(middles, @middle)} {pick(last_words, @last_word)}"
+    + pick(stops, @stop)
+}
+
+test "a sentence that isn't refused is just the one that its writer wrote" (prose: Prose) {
+  var text = "", written = List<Span>()
+  for wording in prose {
+    // With no gap, "$5." and "30 days" would be a number to any reader.
+    gap = if wording.gap is some(n) { pick(gaps, n) } else { "" }
+    if not text.is_empty() {
+      text.add(if gap == "" and wording.text()[0].is_digit() { " " } else { gap })
+    }
+
+    written.push(Span { from: text.size, to: text.size + wording.text().size })
+    text.add(wording.text())
+  }
+
+  for at, span in written {
+    found = sentence(text, :nth(at + 1), has_subsections: false) catch _ { continue }
+    expect found == span
+  }
+
+  last = sentence(text, :last, has_subsections: false) catch _ { return }
+  expect last == written.last()
 }
