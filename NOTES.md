@@ -34,9 +34,9 @@
 - Inserted text is taken as it is, with no spaces added. A sentence that's struck with nothing in
   its place takes the space on one side with it.
 - Sentences are counted in a provision's own text. A count that passes a doubtful period, as in
-  "Acme Inc. The Board", is ambiguous. So is a sentence that may lie in the subsections. Doubt is
-  judged by capitals and a list of English abbreviations, so an unlisted one before a capital is
-  taken to end a sentence.
+  "Acme Inc. The Board", "due.[1] The" or "due.The", is ambiguous. So is a sentence that may end in
+  the subsections, and one that's past the provision's own text is missing. Doubt is judged by
+  capitals and a list of English abbreviations.
 - A strike or an insert with only a citation covers that provision's own text, not its subsections.
 - A renumbering relabels only its target's own subsections. A `from` that's found anywhere else is
   missing.

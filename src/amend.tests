@@ -257,6 +257,7 @@ test "a sentence isn't counted past a stop that may end one" {
     "The fee is due.[1] It is $5.",
     "It says «Stop.» Boats stop.",
     "The fee is $5.Pay in June.",
+    "See “Schedule A.”--The fee is due.",
   )
 
   expect changes(

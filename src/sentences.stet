@@ -13,8 +13,8 @@ pub data Sentence { span: Span, ending: Ending }
 // followed by a number.
 type Stem = word | title | prefix | abbreviation
 
-// How the next word begins.
-type Start = capital | digit | other
+// How the next word begins. No sentence begins with a continuation, such as a small letter.
+type Start = capital | number | continuation | other
 
 const titles = word_set("hon messrs mr mrs ms prof")
 
@@ -32,12 +32,12 @@ const abbreviations = word_set("""
 fn word_set(words: Str) -> Set<Text> { Set.of(words.words().map(word => copy word)) }
 
 table ending_of(stem: Stem, next: Start) -> Ending {
-  :word         | :capital => :yes
-  :word         | _        => :unclear
-  :title        | _        => :no
-  _             | :capital => :unclear
-  :abbreviation | :digit   => :unclear
-  _             | _        => :no
+  :word   | :capital      => :yes
+  :word   | _             => :unclear
+  :title  | _             => :no
+  :prefix | :number       => :no
+  _       | :continuation => :no
+  _       | _             => :unclear
 }
 
 // Letters, digits and punctuation of ASCII. What's true of other characters is only tested.
@@ -69,6 +69,7 @@ pub fn split(text: Str) -> List<Sentence> {
 
     stem = before_stop(span.of(text))
     ending: Ending = match (stem, words.get(at + 1)) {
+      (_, next) if may_hide_ending(span.of(text), is_last: next is none) => :unclear
       (none, _) => :no
       (some(_), none) => :yes
       (some(word), some(next)) => ending_of(stem_of(word, at == first), start_of(next.of(text)))
@@ -107,12 +108,39 @@ fn word_spans(text: Str) -> List<Span> {
 fn before_stop(word: Str) -> Str? {
   var rest = word
   loop {
-    match try rest.next_back() {
-      '.' | '?' | '!' => return rest
-      ')' | ']' | '"' | '\'' | '”' | '’' => {}
-      else => return none
-    }
+    char = try rest.next_back()
+    if char is '.' | '?' | '!' { return rest }
+    if not is_closing_mark(char) { return none }
   }
+}
+
+fn is_closing_mark(char: Char) -> Bool { char is ')' | ']' | '"' | '\'' | '”' | '’' }
+
+// True if a stop inside the word may end a sentence, as in "due.The" or "due.[1]".
+fn may_hide_ending(word: Str, is_last: Bool) -> Bool {
+  parts = word.split_in(ascii_set(".?!"))
+  any at in 1..parts.size {
+    may_end_between(after_opening_marks(parts[at - 1]), parts[at])
+      and (not is_last or parts[at].chars.any(char => unicode.is_letter(char)))
+  }
+}
+
+fn may_end_between(before: Str, after: Str) -> Bool {
+  var rest = unicode.trim_where(after, is_closing_mark)
+  if start_of(rest) is :continuation { return false }
+  if rest.starts_with("--") { return true }
+  first = rest.next_char() else return false
+
+  // In "due.1" the digit may mark a footnote, but not in "$2.50" or "Sec.5".
+  if after[0].is_digit() {
+    return before.chars.all(char => unicode.is_letter(char)) and stem_of(before, false) is :word
+  }
+
+  // Initials go on in "U.S" and "U.S.-based", but perhaps not in "A.The".
+  has_more_letters = rest.next_char() is some(second) and unicode.is_letter(second)
+  goes_on = first is '-' | '\u{2010}' | '\u{2011}' | '–' | '/'
+    or (unicode.is_upper(first) and not has_more_letters)
+  not (is_initials(before) and goes_on)
 }
 
 fn after_opening_marks(word: Str) -> Str {
@@ -125,7 +153,9 @@ fn after_opening_marks(word: Str) -> Str {
 }
 
 fn stem_of(word: Str, is_first: Bool) -> Stem {
-  stem = after_opening_marks(word).lower_ascii()
+  written = after_opening_marks(word)
+  if written is "ms" | "MS" { return :abbreviation }  // milliseconds, or Mississippi
+  stem = written.lower_ascii()
   if titles.has(stem) { return :title }
   if prefixes.has(stem) { return :prefix }
 
@@ -141,5 +171,11 @@ fn is_initials(stem: Str) -> Bool {
 fn start_of(word: Str) -> Start {
   var rest = after_opening_marks(word)
   first = rest.next_char() else return :other
-  if unicode.is_upper(first) { :capital } else if first.is_digit() { :digit } else { :other }
+  if unicode.is_upper(first) { return :capital }
+  if first.is_digit() or first is '§' | '¶' | '#' { return :number }
+  if unicode.is_lower(first) or first is '.' | ',' | ';' | ':' | '&' {
+    :continuation
+  } else {
+    :other
+  }
 }

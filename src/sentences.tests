@@ -26,6 +26,8 @@ test "a period that plainly doesn't end a sentence is passed over" {
     "Ask Mr. Lee first.",
     "See Sec. 5 and 5 U.S.C. 552 by Jan. 1.",
     "Acme Inc. shall pay at 9 a.m. daily.",
+    "Ms. Lee of Acme Inc., a U.S.-based firm, pays $.50 under 5 U.S.C. § 7 or Sec.5.",
+    "Acme Inc.'s agent . . . files at harbor.gov from 9 a.m.–5 p.m. daily.",
   )
 
   expect marked(text) == "{text}|"
@@ -40,6 +42,10 @@ test "a period that may or may not end a sentence is unclear" {
   expect marked("It is misc. cargo.") == "It is misc.¿cargo.|"
   expect marked("1. Boats pay.") == "1.¿Boats pay.|"
 }
+
+// No sentence can follow a mark that ends the text.
+expect marked("It is due. Pay now.[1]") == "It is due.|Pay now.[1]"
+expect marked("It is due.Repealed.") == "It is due.Repealed.¿"
 
 test "sentences are in order, with only space around them" (text: Text) {
   var done = 0
