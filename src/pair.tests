@@ -337,3 +337,22 @@ test "bills interfere in a heading as they do in text" {
   expect interference_of([insert], [strike])
     .has("7 instruction SB2: it strikes different text after HB1")
 }
+
+// ## What each instruction strikes
+
+fn blamed_on(text: Str, first: Str, second: Str) -> List<Text> {
+  code = code_of([fees.replace("Fee is $5.", text)])
+  Pair(code, [bill_of("A", [first]), bill_of("B", [second])]).compare("7")?.blamed()
+    else panic("the bills name section 7")
+}
+
+test "two bills that each strike a word's first occurrence interfere, since they strike two" {
+  strike = `{"op":"strike","target":{"cite":"7(a)","words":"not ","occurrence":1}}`
+  expect blamed_on("Tugs may not moor. Boats may not fish.", strike, strike)
+    == ["instruction A1", "instruction B1"]
+}
+
+test "bills that strike different sentences don't interfere, whatever space is between them" {
+  text = "A is. B is. C is.".replace(" ", each(" ", "\u{a0}", "\u{2003}"))
+  expect blamed_on(text, strike_sentence("2"), strike_sentence(`"last"`)) == []
+}
