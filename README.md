@@ -103,7 +103,7 @@ that the law itself differs, and not just its markup. Each interference is
 | `kind` | Meaning |
 |-|-|
 | `order` | The law depends on which bill comes first |
-| `instruction` | After the other bill, an instruction fails, starts to apply, or strikes different text |
+| `instruction` | After the other bill, an instruction fails, starts to apply, or strikes different text, even if it's spelled the same |
 | `reference` | One bill keeps a reference that the other inserts from reaching what it meant |
 | `overlap` | None of those, but both insert at the same place |
 

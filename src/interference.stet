@@ -1,8 +1,9 @@
 // The ways in which two bills get in each other's way, within one section.
 import json { Json }
+import unicode
 import ./draft { Attempt, Draft }
 import ./markup { Source }
-import ./section { Section }
+import ./section { Field, Id, Section }
 import ./view { SectionView }
 
 pub type Kind =
@@ -18,12 +19,21 @@ pub data Interference is Json {
   message: Text,
 }
 
-type Effect = refused | applied(struck: Text)
+type Effect = refused | applied(struck: List<Piece>)
+
+// Some words, which are told from others that are spelled the same by where they came from.
+data Piece {
+  provision: Id?,  // as it's known when the striking bill is alone
+  field: Field,
+  inserted_by: Source?,
+  offset: Int,  // in the text that the code or that instruction put there
+  text: Text,
+}
 
 // Compares a bill's instructions for a section, alone and after the bill `other`.
 pub fn with_instructions(alone: Draft, after: Draft, other: Str) -> List<Interference> {
-  later = effects(after)
-  effects(alone).filter_map((source, effect) => {
+  later = effects(after, alone.section)
+  effects(alone, alone.section).filter_map((source, effect) => {
     change = try describe(effect, later[source])
     Interference {
       kind: :instruction,
@@ -40,24 +50,38 @@ fn describe(alone: Effect, later: Effect) -> Str? {
   if alone is :refused { "can only be applied" } else { "strikes different text" }
 }
 
-fn effects(draft: Draft) -> Map<Source, Effect> {
-  struck = struck_text(draft.section)
+fn effects(draft: Draft, alone: Section) -> Map<Source, Effect> {
+  struck = struck_pieces(draft.section, alone)
   Map.of(draft.attempts, attempt => (attempt.source, effect_of(attempt, struck)))
 }
 
-fn effect_of(attempt: Attempt, struck: Map<Source, Text>) -> Effect {
+fn effect_of(attempt: Attempt, struck: Map<Source, List<Piece>>) -> Effect {
   if attempt.outcome is :refused(_) { return :refused }
-
-  // Which gap a struck sentence takes depends on its neighbors, and doesn't matter here.
-  :applied(if struck.get(attempt.source) is some(text) { text.trim() } else { "" })
+  :applied(struck.get(attempt.source) else [])
 }
 
 // All that each instruction struck.
-fn struck_text(section: Section) -> Map<Source, Text> {
-  var struck = Map<Source, Text>()
-  for provision in section.provisions {
-    for run in provision.heading.runs + provision.text.runs {
-      if run.struck_by is some(source) { struck.get_or_insert(source, "").add(run.text) }
+fn struck_pieces(section: Section, alone: Section) -> Map<Source, List<Piece>> {
+  var struck = Map<Source, List<Piece>>()
+  for id, provision in section.provisions {
+    for field in Field.all {
+      var offsets = Map<Source?, Int>()
+      for run in provision.markup(field).runs {
+        start = offsets.get(run.inserted_by) else 0
+        offsets[run.inserted_by] = start + run.text.size
+        by = run.struck_by else continue
+
+        // Which gap a struck sentence takes depends on its neighbors, and doesn't matter here.
+        (gap, rest) = unicode.split_prefix_where(run.text, char => char.is_space())
+        if rest.is_empty() { continue }
+        struck.get_or_insert(by, []).push(Piece {
+          provision: alone.counterpart(section, id),
+          field,
+          inserted_by: run.inserted_by,
+          offset: start + gap.size,
+          text: unicode.trim(rest),
+        })
+      }
     }
   }
 
