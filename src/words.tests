@@ -15,6 +15,8 @@ test "part of a word or a number isn't a match" {
   expect starts("$50 $5,000 $5.50", "$5") == []
   expect starts("2.5 percent", "5 percent") == []
   expect starts("a 30-day term", each("30", "30-", "-", "-day", "day")) == []
+  expect starts("non\u{ad}resident", "resident") == []
+  expect starts("2½ percent", "2") == []
   expect starts("café", "caf") == []
   expect starts("cafe\u{301}", "cafe") == []
 }
