@@ -23,8 +23,8 @@ test "part of a word or a number isn't a match" {
 
 test "overlapping matches all count" { expect starts("had had had", "had had") == [0, 4] }
 
-const parts: List<Text> = ["a", "fee", "5", "5,000", "é", "e\u{301}", "法"]
-const hyphens: List<Text> = ["-", "\u{2010}", "\u{2011}"]
+const parts: List<Text> = ["a", "fee", "5", "5,000", "é", "e\u{301}", "法", "2½", "1⅞"]
+const hyphens: List<Text> = ["-", "\u{2010}", "\u{2011}", "\u{ad}"]
 
 const gaps: List<Text> = [
   " ",
