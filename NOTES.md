@@ -29,8 +29,8 @@
   refused doesn't stop the rest.
 - Quoted words match exactly, with their case and spacing. They're looked for in the provision's
   subsections too, but in a heading only if asked.
-- "5,000" and "2.5" are each one word. A hyphen (-, U+2010 or U+2011) with a letter or digit on each
-  side joins them into one word. Dashes, "--" and apostrophes don't.
+- "5,000", "2.5" and "2½" are each one word. A hyphen (-, U+2010, U+2011 or a soft one) with a letter
+  or digit on each side joins them into one word. Dashes, "--" and apostrophes don't.
 - Inserted text is taken as it is, with no spaces added. A sentence that's struck with nothing in
   its place takes the space on one side with it.
 - Sentences are counted in a provision's own text. A count that passes a doubtful period, as in

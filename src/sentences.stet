@@ -2,6 +2,7 @@
 // "Acme Inc. The Board", that's recorded so that nobody counts past it.
 import unicode
 import ./markup { Span }
+import ./words { is_hyphen }
 
 // Whether a sentence ends after a word.
 pub type Ending = yes | no | unclear
@@ -138,8 +139,8 @@ fn may_end_between(before: Str, after: Str) -> Bool {
 
   // Initials go on in "U.S" and "U.S.-based", but perhaps not in "A.The".
   has_more_letters = rest.next_char() is some(second) and unicode.is_letter(second)
-  goes_on = first is '-' | '\u{2010}' | '\u{2011}' | '–' | '/'
-    or (unicode.is_upper(first) and not has_more_letters)
+  goes_on =
+    is_hyphen(first) or first is '–' | '/' or (unicode.is_upper(first) and not has_more_letters)
   not (is_initials(before) and goes_on)
 }
 

@@ -55,7 +55,7 @@ fn is_whole(text: Str, span: Span) -> Bool {
   not splits_word(text, span.from) and not splits_word(text, span.to)
 }
 
-// A number such as 5,000 or 2.5 is one word, and so are non-resident and 5-101.
+// A number such as 5,000, 2.5 or 2½ is one word, and so are non-resident and 5-101.
 pub fn splits_word(text: Str, at: Size) -> Bool {
   var before = text[..at], after = text[at..]
   left = before.next_back() else return false
@@ -69,6 +69,7 @@ pub fn splits_word(text: Str, at: Size) -> Bool {
 
 // An accent may be a character of its own, which Unicode calls a mark.
 fn is_word_char(char: Char) -> Bool {
+  if char is '¼'..='¾' | '⅐'..='⅞' { return true }
   unicode.is_letter(char) or unicode.is_digit(char) or unicode.category(char).label.starts_with("M")
 }
 
@@ -78,9 +79,15 @@ fn is_number_separator(text: Str, at: Int) -> Bool {
     and text.get(at + 1) is some('0'..='9')
 }
 
+pub fn is_hyphen(char: Char) -> Bool { char is '-' | '\u{2010}' | '\u{2011}' }
+
+// This is invisible, and only says where a word may be broken at the end of a line.
+const soft_hyphen: Char = '\u{ad}'
+
 fn is_joining_hyphen(text: Str, at: Size) -> Bool {
   var before = text[..at], after = text[at..]
-  if after.next_char() is not some('-' | '\u{2010}' | '\u{2011}') { return false }
+  middle = after.next_char() else return false
+  if not is_hyphen(middle) and middle != soft_hyphen { return false }
   left = before.next_back() else return false
   right = after.next_char() else return false
   is_word_char(left) and is_word_char(right)
