@@ -117,3 +117,14 @@ test "a provision says how the code cited it, and which instruction last renumbe
       ("7(c)", none, none),
     ]
 }
+
+test "a repeal breaks a reference whatever hyphen is in its number, or dash after it" {
+  text = each("See section 5\u{2011}101.", "Under section 5-101--as amended--boats pay.")
+  citer = `{"label":"1","text":"TEXT"}`.replace("TEXT", text)
+  for (repealed, expected) in [("5-101", "1 5-101"), ("5", "5")] {
+    shown =
+      previewed([citer, `{"label":"5"}`, `{"label":"5-101"}`], [repeal_b.replace("7(b)", repealed)])
+
+    expect shown.map(each => each.section).join(" ") == expected
+  }
+}
