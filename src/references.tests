@@ -105,3 +105,20 @@ test "another law's title isn't taken for the end of a list" {
 
 // A form that isn't taken for another law is read like any other prose.
 expect read("§§ 7(b), 15 U.S.C., § 60.1") == "section 7(b); section 15; section 60.1"
+
+const number_parts: List<Text> = ["5", "101", "12A", "300gg"]
+const links: List<Text> = [".", "-", "\u{2010}", "\u{2011}"]
+const breaks: List<Text> = [" ", ". ", "--", "—", "...", ".--", "- ", "'", "\u{2011}\u{2011}"]
+
+type Continuation = List<(u8, u8)> where it.size <= 3
+
+test "a section's number is read whole, and without the next word" (
+  first: u8,
+  rest: Continuation,
+  after: u8,
+) {
+  number = pick(number_parts, first)
+    + rest.map(((link, part)) => pick(links, link) + pick(number_parts, part)).join("")
+  expect read("section {number}{pick(breaks, after)}s")
+    == "section " + number.replace("\u{2010}", "-").replace("\u{2011}", "-")
+}
