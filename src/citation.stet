@@ -1,6 +1,6 @@
 // How provisions are named. In "12A(b)(3)", the labels are 12A, b and 3.
 
-const max_label_size = 24
+pub const max_label_size = 24
 pub const max_levels = 16
 
 pub const label_bytes = ascii_set_where(c => c.is_letter() or c.is_digit() or c is '-' | '.')

@@ -2,7 +2,7 @@
 // Each `eat_` function that finds nothing leaves its input where it was.
 import scan { Scanner }
 import unicode
-import ./citation { is_label, label_bytes, max_levels }
+import ./citation { is_label, label_bytes, max_label_size, max_levels }
 import ./markup { Span }
 import ./words
 
@@ -107,12 +107,24 @@ fn eat_item(edit input: Scanner, level: Level) -> Reference? {
   Reference { level, labels, spans: [Span { from, to: ahead.offset() }] }
 }
 
-// A number has a digit in it, which tells it from the next word of "this section applies".
+// A number has a digit in it, which tells it from the next word of "this section applies". One
+// period or hyphen joins its parts, but "--" or "..." ends it.
 fn eat_section_number(edit input: Scanner) -> Text? {
-  var ahead = copy input
-  number = ahead.eat_while(label_bytes).trim_end_chars(ascii_set("-."))
+  var ahead = input, end = input, number = "", joint = ""
+  while number.size <= max_label_size and ahead.next() is some(char) {
+    if char is 'a'..='z' | 'A'..='Z' | '0'..='9' {
+      number.add("{joint}{char}")
+      joint = ""
+      end = ahead
+    } else if joint == "" and (char == '.' or words.is_hyphen(char)) {
+      joint = if char == '.' { "." } else { "-" }
+    } else {
+      break
+    }
+  }
+
   if not is_label(number) or not number.bytes.any(byte => byte.is_digit()) { return none }
-  _ = input.eat(number)
+  input = end
   number
 }
 

@@ -122,3 +122,6 @@ test "a section's number is read whole, and without the next word" (
   expect read("section {number}{pick(breaks, after)}s")
     == "section " + number.replace("\u{2010}", "-").replace("\u{2011}", "-")
 }
+
+expect read("§" + "1".repeat(24)) == "section " + "1".repeat(24)
+expect read("§" + "1".repeat(25)) == ""
