@@ -103,3 +103,21 @@ test "a reference in a heading is checked" {
   expect broken_in(`{"label":"8","heading":"Fees under section 7(b)"}`, [repeal_b])
     == ["8: section 7(b) repealed"]
 }
+
+test "a repeal breaks a reference wherever it comes in a list" {
+  text = each(
+    "See section 7(a), 7(b)(2), and 7(c).",
+    "See sections 7(a) and (c), 8, and 7(b)(2).",
+    "See paragraphs (1) to (2) of section 7(b).",
+    "See paragraphs (1)–(2) of section 7(b).",
+    "PARAGRAPHS (1) AND (2) OF SECTION 7(b)",
+  )
+
+  expect broken(text, [repeal_b.replace("(b)", "(b)(2)")]) == ["8: section 7(b)(2) repealed"]
+}
+
+test "a list may follow \"of\"" {
+  expect broken("See paragraph (1) of subsection (b) or (c) of section 7.", [repeal_b])
+    == ["8: section 7(b)(1) repealed", "8: section 7(c)(1) missing already"]
+  expect broken("See subsection (b) of sections 7 and 9 of the Rivers Act.", [repeal_b]) == []
+}
