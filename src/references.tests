@@ -125,3 +125,54 @@ test "a section's number is read whole, and without the next word" (
 
 expect read("§" + "1".repeat(24)) == "section " + "1".repeat(24)
 expect read("§" + "1".repeat(25)) == ""
+
+// ## Lists, written out from the provisions that they mean
+
+type Length = Int where 1 <= it <= 3
+data Series { length: Length, joint: u8, is_singular: Bool }
+
+const last_joints: List<Text> = [" and ", ", and ", " or ", ", or ", " through ", " to ", "–"]
+
+fn Series.join(self, items: [Text]) -> Text {
+  if @length == 1 { return items[0] }
+  items[..@length - 1].join(", ") + pick(last_joints, @joint) + items[@length - 1]
+}
+
+fn Series.written(self, level: Level, items: [Text]) -> Text {
+  // Bare numbers after a singular "section" may be quantities.
+  is_singular = @length == 1 or (@is_singular and items[0].has('('))
+  "{level.name}{if is_singular { "" } else { "s" }} {@join(items)}"
+}
+
+const tiers: List<(Level, List<Text>)> = [
+  (:section, ["7", "8", "9"]),
+  (:subsection, ["(a)", "(b)", "(c)"]),
+  (:paragraph, ["(1)", "(2)", "(3)"]),
+]
+
+type Nest = List<Series> where 1 <= it.size <= 3
+
+test "lists that are joined by \"of\" give every combination" (nest: Nest) {
+  var phrases = List<Text>()
+  var expected: List<Text> = ["section "]
+  for at, series in nest {
+    (level, items) = tiers[at]
+    phrases.insert(0, series.written(level, items))
+    expected = expected.flat_map(outer => items[..series.length].map(item => outer + item))
+  }
+
+  text = phrases.join(" of ")
+  expect read("Under {text}, boats pay.") == expected.join("; ")
+  expect read(text.upper_ascii()).lower_ascii() == expected.join("; ")
+  expect read("Under {text} of the Rivers Act, boats pay.") == ""
+}
+
+test "each item of a list may have a list of its own" (outer: Series, inner: [Series; 3]) {
+  labels = tiers[1].1
+  items = List.filled_by(3, at => "{at + 1}{inner[at].join(labels)}")
+  expected = List.filled_by(outer.length, at => {
+    labels[..inner[at].length].map(label => "section {at + 1}{label}").join("; ")
+  })
+
+  expect read("Under {outer.written(:section, items)}, boats pay.") == expected.join("; ")
+}
