@@ -49,7 +49,11 @@
   but nobody supplied comes with no provisions.
 - Cross-references are read from the prose: "section 7(b)" or "§ 7(b)", "subsection", "paragraph",
   "subparagraph", "clause" and "subclause", in lists and joined by "of". A section's number needs a
-  digit. Only a range's ends are checked.
+  digit. Only the ends of a range ("through", "to" or a dash) are checked, and "4-6" is one number.
+  Lists that are joined by "of" give every combination, but only as far as 100.
+- After a singular "section" or "§", a list's later bare numbers count only as far as its last "or",
+  or its last item with a label. So "section 5 and 10 others" has one reference, and so does
+  "section 4 and 5".
 - A "paragraph (1)" or lower that names no section or subsection means the nearest one around it.
   One that a bill inserts is read from where it would stand with that bill alone. If the other
   bill moves all of an instruction's insertions to other provisions, those are paired off in order.

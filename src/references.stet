@@ -46,24 +46,38 @@ pub fn find_all(text: Str) -> List<Reference> {
 
 type Separator = comma | and_word | or_word | through
 
+// What an "and" or an "or" may have ended. In "sections 4(a) and (b), 5, and 6", the first ends
+// only an inner list.
+type Ended = nothing | inner_list | whole_list
+
 fn eat_list(edit input: Scanner) -> List<Reference>? {
   var ahead = input
   (level, is_plural) = try eat_level(edit ahead)
   var items: List<Reference> = [try eat_item(edit ahead, level)]
   input = ahead
 
-  var kept = 1, may_be_complete = false
+  var kept = 1
+  var ended: Ended = :nothing
   while eat_separator(edit ahead) is some(separator) {
-    if may_be_complete and separator is :comma { break }
-    may_be_complete = separator is :and_word | :or_word
+    var is_certain = ended is :nothing or separator is not :comma, is_inner = false
 
-    // In "section 5, 30 days later" the 30 isn't a section, but in "section 5, 30, or 31" it is.
-    var is_certain = true
+    // In "section 5, 30 days later" the 30 isn't a section, but in "section 5, 30, or 31" it is,
+    // and in "section 5, 30(b)".
     if level is :section and eat_item(edit ahead, level) is some(item) {
+      if ended is :whole_list and separator is :comma { break }
+      is_certain = (is_certain and is_plural) or separator is :or_word or item.labels.size > 1
       if not is_federal_title(item, ahead) { items.push(item) }
-      is_certain = is_plural or separator is :or_word
     } else {
-      items.push(eat_sibling(edit ahead, items[items.size - 1]) else break)
+      previous = items[items.size - 1]
+      sibling = eat_sibling(edit ahead, previous) else break
+      is_inner = sibling.labels[0] == previous.labels[0]
+      items.push(sibling)
+    }
+
+    match separator {
+      :and_word | :or_word => ended = if is_inner { :inner_list } else { :whole_list }
+      :through => ended = :nothing
+      :comma => {}
     }
 
     if is_certain {
@@ -88,10 +102,12 @@ fn eat_level(edit input: Scanner) -> (Level, Bool)? {
 }
 
 fn eat_separator(edit input: Scanner) -> Separator? {
+  if input.eat("–") or input.eat("-") { return :through }
   has_comma = input.eat(",")
-  if eat_word(edit input, "and") { return :and_word }
-  if eat_word(edit input, "or") { return :or_word }
-  if eat_word(edit input, "through") { return :through }
+  if eat_in_any_case(edit input, "and") { return :and_word }
+  if eat_in_any_case(edit input, "or") { return :or_word }
+  if eat_in_any_case(edit input, "through") { return :through }
+  if not has_comma and eat_in_any_case(edit input, "to") { return :through }
   if has_comma { :comma } else { none }
 }
 
@@ -168,28 +184,32 @@ fn style_of(label: Str) -> Style {
   }
 }
 
+// Lists that are joined by "of" multiply, so a short text could otherwise give billions.
+const max_combinations = 100
+
 // Reads each "of subsection (b)" that follows a list, and puts its labels in front of the items'.
 fn eat_qualifiers(edit input: Scanner, take items: List<Reference>) -> List<Reference> {
-  while items[0].level is not :section and eat_qualifier(edit input) is some(outer) {
-    if Int(outer.level) >= Int(items[0].level) { return [] }  // This makes no sense as a citation.
-    for edit item in items {
-      item.level = outer.level
-      item.labels = outer.labels + item.labels
-      item.spans.extend(outer.spans)
-    }
+  while items[0].level is not :section and eat_qualifier(edit input) is some(outers) {
+    // This makes no sense as a citation.
+    if Int(outers[0].level) >= Int(items[0].level) { return [] }
+    items = outers.first_items(max(1, max_combinations / items.size))
+      .flat_map(outer => items.map(item => item.within(outer)))
   }
 
   items
 }
 
-fn eat_qualifier(edit input: Scanner) -> Reference? {
+fn Reference.within(self, outer: Reference) -> Reference {
+  Reference { level: outer.level, labels: outer.labels + @labels, spans: @spans + outer.spans }
+}
+
+fn eat_qualifier(edit input: Scanner) -> List<Reference>? {
   var ahead = input
-  if not eat_word(edit ahead, "of") { return none }
+  if not eat_in_any_case(edit ahead, "of") { return none }
   skip_space(edit ahead)
-  (level, _) = try eat_level(edit ahead)
-  outer = try eat_item(edit ahead, level)
+  outers = try eat_list(edit ahead)
   input = ahead
-  outer
+  outers
 }
 
 // True before "of the Rivers Act", "of title 5", "of that section" or "thereof".
@@ -224,9 +244,17 @@ fn is_federal_title(item: Reference, after: Scanner) -> Bool {
 }
 
 fn eat_word(edit input: Scanner, word: Str) -> Bool {
+  eat_word_if(edit input, next => next == word)
+}
+
+fn eat_in_any_case(edit input: Scanner, word: Str) -> Bool {
+  eat_word_if(edit input, next => next.equals_no_case_ascii(word))
+}
+
+fn eat_word_if(edit input: Scanner, is_wanted: fn(Str) -> Bool) -> Bool {
   var ahead = input
   skip_space(edit ahead)
-  if ahead.eat_while(letters) != word { return false }
+  if not is_wanted(ahead.eat_while(letters)) { return false }
   input = ahead
   true
 }

@@ -10,6 +10,8 @@ test "a reference names a section or a part of one" {
 
 test "a list gives each of its items" {
   expect read("sections 4, 5(a), and 6") == "section 4; section 5(a); section 6"
+  expect read("sections 4 and 5(a), (b), and (c)")
+    == "section 4; section 5(a); section 5(b); section 5(c)"
   expect read("section 4, 5, or 6") == "section 4; section 5; section 6"
   expect read("subsections (g) through (i)") == "subsection (g); subsection (i)"
   expect read("section 5(a)(1), (2) and (b)") == "section 5(a)(1); section 5(a)(2); section 5(b)"
@@ -21,6 +23,9 @@ test "what follows a reference isn't taken for more of it" {
   expect read("section 5, 30 days later") == "section 5"
   expect read("section 5 and 10 others") == "section 5"
   expect read("sections 4 and 5, 30 days later") == "section 4; section 5"
+  expect read("sections 4(a) and (b), 30 days later") == "section 4(a); section 4(b)"
+  expect read("apply section 5 to 30 boats") == "section 5"
+  expect read("under subsection (a)--(i) pay") == "subsection (a)"
   expect read("(1) obey subsection (a), and (2) pay") == "subsection (a)"
   expect read("(1) obey section 5, and (2) pay") == "section 5"
 }
@@ -175,4 +180,10 @@ test "each item of a list may have a list of its own" (outer: Series, inner: [Se
   })
 
   expect read("Under {outer.written(:section, items)}, boats pay.") == expected.join("; ")
+}
+
+test "lists multiply to at most 100 references, but the first is always read whole" {
+  (inner, outer, count) = each((10, 10, 100), (10, 11, 100), (150, 2, 150))
+  text = "paragraphs (1){", (1)".repeat(inner - 1)} of sections 7{", 7".repeat(outer - 1)}"
+  expect find_all(text).size == count
 }
