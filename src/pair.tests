@@ -356,3 +356,40 @@ test "bills that strike different sentences don't interfere, whatever space is b
   text = "A is. B is. C is.".replace(" ", each(" ", "\u{a0}", "\u{2003}"))
   expect blamed_on(text, strike_sentence("2"), strike_sentence(`"last"`)) == []
 }
+
+// ## References that are written in parts
+
+fn on_citer(text: Str, first: [Str], second: [Str]) -> Comparison {
+  inner = `"subsections":[{"label":"1"},{"label":"2"}]`
+  cited = fees.replace(`"text"`, inner + `,"text"`)
+  code = code_of([cited, cited.replace("7", "9"), `{"label":"8","text":"T"}`.replace("T", text)])
+  Pair(code, [bill_of("A", first), bill_of("B", second)]).compare("8")
+    else panic("the bills name section 8")
+}
+
+fn insert_after(words: Str, text: Str) -> Text {
+  append("8", text).replace(`"8"`, `"8","words":"W"`.replace("W", words))
+}
+
+test "a reference is reported when the other bill changes the rest of it" {
+  second = each(insert_after("(b)", " or (c)"), replace_words("8", "(b)", "(c)"))
+  comparison = on_citer("See section 7(b).", [replace_words("8", "7", "9")], [second])
+  expect comparison.interference.map(each => each.kind) == [:reference]
+  for each in comparison.results {
+    expect each.shown.value.broken_references.map(broken => broken.reference) == ["section 9(c)"]
+  }
+}
+
+test "a conforming amendment mends every item that shares its label" {
+  conformed = [shift_down[..], replace_words("8", "(b)", "(c)")[..]]
+  expect on_citer("See section 7(b)(1) and (2).", conformed, []).results[0].lines() == []
+
+  comparison = on_citer("See section 7(b)(1).", conformed, [insert_after("(1)", " or (2)")])
+  expect comparison.results[0].lines() == [] and comparison.blamed() == []
+}
+
+test "retyping a shared label doesn't mend the items after it" {
+  first = [renumber("a>z b>c c>b"), replace_words("8", "7(a)", "7(z)")]
+  expect on_citer("See section 7(a) and (b).", [first[0], first[1]], []).results[0].lines()
+    == ["-'s section 7(b) in 8 renumbered to 7(c)"]
+}
