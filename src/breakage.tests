@@ -1,4 +1,5 @@
-import ./helpers { add_b, bill_of, code_of, mooring, renumber, repeal_b, replace_words }
+import ./bill { Bill }
+import ./helpers { add_b, bill_of, code_of, mooring, quoted, renumber, repeal_b, replace_words }
 
 // The broken references in section 8, which has this outline and sits beside section 7.
 fn broken_in(outline: Str, instructions: [Str]) -> List<Text> {
@@ -120,4 +121,71 @@ test "a list may follow \"of\"" {
   expect broken("See paragraph (1) of subsection (b) or (c) of section 7.", [repeal_b])
     == ["8: section 7(b)(1) repealed", "8: section 7(c)(1) missing already"]
   expect broken("See subsection (b) of sections 7 and 9 of the Rivers Act.", [repeal_b]) == []
+}
+
+// ## Two bills that change different parts of one list
+
+// Sections 7 and 9 have subsections (b) and (c), and each of those has paragraphs (1) to (5).
+table Part   | words: Str | becomes: Str {
+  section    | "7"        | "9"
+  subsection | "(b)"      | "(c)"
+  first      | "(1)"      | "(3)"
+  second     | "(2)"      | "(4)"
+  extra      | " and"     | ", (5) and"
+  prose      | "See"      | "Read"
+}
+
+// Some changes to the list, and the sections whose (b) and (c) trade places.
+data Changes { parts: List<Part> = [], swapped: List<Text> = [] }
+
+fn Changes.label(self, which: Part) -> Str {
+  if @parts.has(which) { which.becomes } else { which.words }
+}
+
+fn Changes.paragraph(self, item: Part) -> Str {
+  if item is :extra { "(5)" } else { @label(item) }
+}
+
+// The supplied citation of the provision that an item of the list leads to.
+fn Changes.reaches(self, item: Part) -> Text {
+  was_c = @parts.has(:subsection) != @swapped.has(@label(:section))
+  "{@label(:section)}{if was_c { "(c)" } else { "(b)" }}{@paragraph(item)}"
+}
+
+fn Changes.writes(self, item: Part) -> Bool {
+  @parts.any(each => each == item or (item is not :extra and each is :section | :subsection))
+}
+
+fn Changes.bill(self, name: Str) -> Frozen<Bill> {
+  instructions = @parts.map(each => replace_words("8", each.words, each.becomes))
+    + @swapped.map(number => renumber("b>c c>b").replace("7", number))
+  bill_of(name, instructions.map(each => each[..]))
+}
+
+test "an item is reported just when it misses what one of its writers meant" {
+  (one, other) = (each(Part.all), each(Part.all))
+  if one == other { return }
+  a = Changes { parts: [one], swapped: if each(true, false) { ["7"] } else { [] } }
+  b = Changes { parts: [other], swapped: if each(true, false) { ["9"] } else { [] } }
+  both = Changes { parts: [one, other], swapped: a.swapped + b.swapped }
+  text = each(
+    "See section 7(b)(1) and (2).",
+    "See paragraphs (1) and (2) of subsection (b) of section 7.",
+  )
+
+  inner = "'subsections':[{List.filled_by(5, n => "<'label':'{n + 1}'>").join(",")}]"
+  cited = quoted("<'label':'7','subsections':[<'label':'b',{inner}>,<'label':'c',{inner}>]>")
+  code = code_of([cited, cited.replace("7", "9"), quoted("<'label':'8','text':'{text}'>")])
+  reported = in_section(enactment.in_both_orders(code, a.bill("A"), b.bill("B")).0, "8")
+  for item in [Part.first, Part.second, Part.extra] {
+    if item is :extra and not both.parts.has(item) { continue }
+    writers: List<(Text?, Changes)> = [("A", a), ("B", b)]
+    var meanings = writers.filter(each => each.1.writes(item))
+    if meanings.is_empty() { meanings.push((none, Changes {})) }
+    missed = meanings.filter(each => each.1.reaches(item) != both.reaches(item)).map(each => each.0)
+    match reported.first_where(each => each.reference.ends_with(both.paragraph(item))) {
+      some(found) => expect found.was_sound and missed.has(found.written_by)
+      none => expect missed == []
+    }
+  }
 }
