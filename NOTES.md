@@ -1,10 +1,6 @@
 # Notes
 
 ## Open questions
-- **Whose is a reference that was written in parts?** If both bills wrote some of its labels, it's
-  the bill's that wrote the first of them. A later item in a list, such as the "(b)" of "section
-  7(a) and (b)", is a bill's only if the bill wrote that item, and not just the 7. Rule 9 protects
-  only the bill whose reference it is.
 - **Is the 15 in "section 5 or 15 U.S.C. 78" a section of this code?** It's read as one, since with
   no "§" or "section" that isn't among the forms that are taken for other laws.
 
@@ -57,6 +53,10 @@
 - A "paragraph (1)" or lower that names no section or subsection means the nearest one around it.
   One that a bill inserts is read from where it would stand with that bill alone. If the other
   bill moves all of an instruction's insertions to other provisions, those are paired off in order.
+- A reference is a bill's if the bill wrote any of its labels. That includes a label that it takes
+  from an earlier item, as the "(b)" of "section 7(a) and (b)" takes the 7, unless it still reads as
+  supplied. For each of its writers, it means what it does as it reads with that bill alone. It's
+  reported once, for the first writer that it fails.
 - A supplied reference goes by the supplied labels. A reference that named no one provision for its
   writer is broken only if it still doesn't, so a bill can refer to what the other adds.
 - A preview that has begun keeps its code and bills, even if they're replaced or removed. One that

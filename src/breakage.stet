@@ -1,7 +1,7 @@
 // Finds the cross-references that don't reach what their writers meant.
 import json { Json }
+import ./authorship { Authored, Wording }
 import ./enactment { Enactment }
-import ./markup { Source }
 import ./references { Reference }
 import ./section { Id, Lookup, Mention, Numbering, Section, top }
 
@@ -24,81 +24,92 @@ pub data BrokenReference {
 
 pub BrokenReference is Json { skip was_sound }
 
-// What a reference named for its writer, as a provision of the section that's shown.
-type Meaning = provision(Id) | never_added | nothing
-
-pub fn in_section(enactment: Enactment, number: Str) -> List<BrokenReference> {
-  home = enactment.section(number) else return []
-  supplied = enactment.code.sections.get(number)?.mentions() else []
-  known = Set.of(supplied.map(identity))
-  home.mentions()
-    .filter_map(mention => check(enactment, number, home, mention, known.has(identity(mention))))
-}
-
-// What stays the same about a reference when the text around it changes.
-fn identity(mention: Mention) -> (Id, Text) { (mention.id, "{mention.reference}") }
+// What a reference named for its writer, as a provision of a section that's shown.
+type Meaning = provision(number: Text, id: Id) | never_added | nothing
 
 // A reference means what it named for its writer: in the supplied code, or if a bill inserted any
-// of its labels, in the code as that bill alone would leave it.
+// of its labels, in the code as that bill alone would leave it. It has to satisfy each writer.
+pub fn in_section(enactment: Enactment, number: Str) -> List<BrokenReference> {
+  home = enactment.section(number) else return []
+  authorship.in_section(enactment, number, home).filter_map(authored => {
+    if authored.wordings.is_empty() { return check(enactment, number, home, authored, none) }
+    broken = authored.wordings.filter_map(each => check(enactment, number, home, authored, each))
+    broken.first_where(each => each.was_sound) else broken.first()
+  })
+}
+
 fn check(
   enactment: Enactment,
   number: Str,
   home: Section,
-  mention: Mention,
-  was_supplied: Bool,
+  authored: Authored,
+  wording: read Wording?,
 ) -> BrokenReference? {
-  reference = mention.reference
-  markup = home.provisions[mention.id].markup(mention.field)
-  writer = reference.spans.filter_map(span => markup.inserter(span)).first()
-  cited_number: Str = if reference.level is :section { reference.labels[0] } else { number }
-  cited = enactment.section(cited_number)
-  meant: Meaning = match writer {
-    some(by) => meaning_alone(enactment, cited_number, mention, by)
-    none if look_up(cited, mention.id, reference, :original) is :found(id) => :provision(id)
-    none => :nothing
+  mention = authored.mention
+  meant = match wording {
+    some(written) => meaning_alone(enactment, number, mention.id, written)
+    none => meaning_supplied(enactment, number, mention)
   }
 
-  now = look_up(cited, mention.id, reference, :current)
-  (problem, now_at) = try fault(cited, mention, meant, now)
+  (problem, now_at) = try fault(enactment, cited_number(mention.reference, number), mention, meant)
   BrokenReference {
     cite: "{home.citation(mention.id)}",
-    reference: "{reference}",
+    reference: "{mention.reference}",
     problem,
     now_at,
-    written_by: writer?.bill,
-    already_broken: was_supplied and writer is none and meant is :nothing,
+    written_by: wording?.by.bill,
+    already_broken: authored.is_as_supplied and meant is :nothing,
     was_sound: meant is not :nothing,
   }
 }
 
-// `number` is that of the section that the reference points into.
-fn meaning_alone(enactment: Enactment, number: Str, mention: Mention, by: Source) -> Meaning {
-  alone = enactment.section_alone(by.bill, number) else return :nothing
-  holder = if mention.reference.level is :section {
-    top
-  } else {
-    enactment.drafts[number].place_alone(alone, mention.id, by) else return :nothing
-  }
-
-  :found(meant) = look_up(alone, holder, mention.reference, :current) else return :nothing
-  shown = enactment.section(number) else panic("a pair has each section that its bills have")
-  if shown.counterpart(alone, meant) is some(id) { :provision(id) } else { :never_added }
+// The section that a reference points into, if it stands in the section `home`.
+fn cited_number(reference: Reference, home: Str) -> Str {
+  if reference.level is :section { reference.labels[0] } else { home }
 }
 
-// Also returns a renumbered provision's new citation.
-fn fault(cited: read Section?, mention: Mention, meant: Meaning, now: Lookup) -> (Fault, Text?)? {
+fn meaning_supplied(enactment: Enactment, home: Str, mention: Mention) -> Meaning {
+  number = cited_number(mention.reference, home)
+  found = look_up(enactment.section(number), mention.id, mention.reference, :original)
+  if found is :found(id) { :provision(number, id) } else { :nothing }
+}
+
+// `id` is the provision that has the reference.
+fn meaning_alone(enactment: Enactment, home: Str, id: Id, wording: Wording) -> Meaning {
+  number = cited_number(wording.reference, home)
+  alone = enactment.section_alone(wording.by.bill, number) else return :nothing
+  holder = if wording.reference.level is :section {
+    top
+  } else {
+    enactment.drafts[number].place_alone(alone, id, wording.by) else return :nothing
+  }
+
+  :found(meant) = look_up(alone, holder, wording.reference, :current) else return :nothing
+  shown = enactment.section(number) else panic("a pair has each section that its bills have")
+  if shown.counterpart(alone, meant) is some(same) {
+    :provision(number, same)
+  } else {
+    :never_added
+  }
+}
+
+// `cited` is the section that the reference now points into. Also returns a renumbered provision's
+// new citation.
+fn fault(enactment: Enactment, cited: Str, mention: Mention, meant: Meaning) -> (Fault, Text?)? {
+  now = look_up(enactment.section(cited), mention.id, mention.reference, :current)
   if meant is :never_added {
     return (if now is :missing { :missing } else { :replaced }, none)
   }
 
-  if meant is :provision(id) and cited is some(section) {
-    if now == :found(id) { return none }
+  if meant is :provision(number, id) {
+    if number == cited and now == :found(id) { return none }
+    section = enactment.section(number) else panic("the provision was found there")
     if not section.provisions[id].is_in_force() {
       return (if now is :missing { :repealed } else { :replaced }, none)
     }
 
     // If the reference still fits it, then a nearer provision has those labels too.
-    if still_fits(section, mention, id) { return (:ambiguous, none) }
+    if number == cited and still_fits(section, mention, id) { return (:ambiguous, none) }
     return (:renumbered, "{section.citation(id)}")
   }
 

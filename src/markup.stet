@@ -52,17 +52,33 @@ pub fn text_of(runs: [Run]) -> Text {
   text
 }
 
-// Returns an instruction that inserted any of this span, if there is one.
-pub fn Markup.inserter(self, span: Span) -> Source? {
-  var from = 0
+// The instructions that inserted any of this span.
+pub fn Markup.inserters(self, span: Span) -> List<Source> {
+  var sources = List<Source>(), end = 0
   for run in @runs {
+    if end >= span.to { break }
     if run.struck_by is not none { continue }
-    to = from + run.text.size
-    if from < span.to and span.from < to and run.inserted_by is some(source) { return source }
-    from = to
+    end += run.text.size
+    if span.from < end and run.inserted_by is some(source) { sources.push(source) }
   }
 
-  none
+  sources
+}
+
+// How many supplied bytes, struck or not, come before the byte that's now at `offset`.
+pub fn Markup.supplied_before(self, offset: Size) -> Int {
+  var supplied = 0, left = Int(offset)
+  for run in @runs {
+    is_here = run.struck_by is none and left < run.text.size
+    if run.inserted_by is none {
+      supplied += if is_here { left } else { run.text.size }
+    }
+
+    if is_here { break }
+    if run.struck_by is none { left -= run.text.size }
+  }
+
+  supplied
 }
 
 // Strikes the span, and inserts `insertion` after it.

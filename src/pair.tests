@@ -318,16 +318,16 @@ test "a conforming amendment's reference is reported when the other bill moves i
   expect all[1].blamed() == ["reference HB1"]
 }
 
-test "a reference that both bills wrote part of is the bill's that wrote its first label" {
+test "a reference that fails both of its writers is reported for the one that wrote its first label" {
   all = compared([replace_words("8", "(b)", "(z)")], [replace_words("8", "7", "8")])
   for each in all[0].results { expect each.lines() == ["SB2's section 8(z) in 8 missing"] }
 }
 
-test "changing a list's section makes only its first item the bill's" {
+test "changing a list's section makes all of its items the bill's" {
   code = code_of([fees, `{"label":"8","text":"See section 9(a) and (b)."}`])
   bills = [bill_of("A", [replace_words("8", "9", "7")]), bill_of("B", [renumber("a>x b>y")])]
   expect Pair(code, bills).compare("8")?.results[0].lines()
-    == ["A's section 7(a) in 8 renumbered to 7(x)", "-'s section 7(b) in 8 renumbered to 7(y)"]
+    == ["A's section 7(a) in 8 renumbered to 7(x)", "A's section 7(b) in 8 renumbered to 7(y)"]
 }
 
 test "bills interfere in a heading as they do in text" {
@@ -392,4 +392,28 @@ test "retyping a shared label doesn't mend the items after it" {
   first = [renumber("a>z b>c c>b"), replace_words("8", "7(a)", "7(z)")]
   expect on_citer("See section 7(a) and (b).", [first[0], first[1]], []).results[0].lines()
     == ["-'s section 7(b) in 8 renumbered to 7(c)"]
+}
+
+test "a conformed item isn't taken for a supplied one that used to read the same" {
+  first = [copy shift_down, replace_words("8", "(c)", "(d)"), replace_words("8", "(b)", "(c)")]
+  text = "See section 7(b)(1) and (2), and section 7(c)(1) and (2)."
+  expect on_citer(text, first.map(each => each[..]), []).results[0].lines() == []
+}
+
+test "a reference is reported when the other bill strikes what it's a part of" {
+  comparison = on_citer(
+    "See subsection (a) of section 7.",
+    [
+      replace_words("8", " of section 7", ""),
+      add("at_end", "8", "a", ""),
+      add("at_end", "8", "b", ""),
+    ],
+    [insert_after("(a)", " or (b)")],
+  )
+
+  for each in comparison.results {
+    expect each.lines()[2..] == ["B's subsection (b) in 8 renumbered to 7(b)"]
+  }
+
+  expect comparison.blamed() == ["reference B"]
 }

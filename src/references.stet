@@ -12,7 +12,8 @@ pub type Level = section | subsection | paragraph | subparagraph | clause | subc
 pub data Reference {
   level: Level,  // that of the first label
   labels: List<Text>,
-  spans: List<Span>,  // the text that the labels come from
+  spans: List<Span>,        // the text of each of its own labels, and then of those after "of"
+  shared: List<Span> = [],  // the text of each label that it takes from an earlier item in a list
 } where labels.size >= 1
 
 pub Reference is Shown {
@@ -113,14 +114,19 @@ fn eat_separator(edit input: Scanner) -> Separator? {
 
 // Reads "12(b)" for a section, and "(b)(1)" for anything else.
 fn eat_item(edit input: Scanner, level: Level) -> Reference? {
-  var ahead = input, labels = List<Text>()
+  var ahead = input, labels = List<Text>(), spans = List<Span>()
   skip_space(edit ahead)
-  from = ahead.offset()
-  if level is :section { labels.push(try eat_section_number(edit ahead)) }
-  while labels.size < max_levels and eat_label(edit ahead) is some(label) { labels.push(label) }
+  while labels.size < max_levels {
+    from = ahead.offset()
+    is_number = level is :section and labels.is_empty()
+    label = if is_number { eat_section_number(edit ahead) } else { eat_label(edit ahead) }
+    labels.push(label else break)
+    spans.push(Span { from, to: ahead.offset() })
+  }
+
   if labels.is_empty() { return none }
   input = ahead
-  Reference { level, labels, spans: [Span { from, to: ahead.offset() }] }
+  Reference { level, labels, spans }
 }
 
 // A number has a digit in it, which tells it from the next word of "this section applies". One
@@ -167,6 +173,7 @@ fn eat_sibling(edit input: Scanner, previous: Reference) -> Reference? {
     level: previous.level,
     labels: previous.labels[..at] + item.labels,
     spans: item.spans,
+    shared: copy (previous.shared + previous.spans)[..at],
   }
 }
 
@@ -200,7 +207,12 @@ fn eat_qualifiers(edit input: Scanner, take items: List<Reference>) -> List<Refe
 }
 
 fn Reference.within(self, outer: Reference) -> Reference {
-  Reference { level: outer.level, labels: outer.labels + @labels, spans: @spans + outer.spans }
+  Reference {
+    level: outer.level,
+    labels: outer.labels + @labels,
+    spans: @spans + outer.spans,
+    shared: @shared + outer.shared,
+  }
 }
 
 fn eat_qualifier(edit input: Scanner) -> List<Reference>? {

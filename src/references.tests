@@ -61,7 +61,10 @@ const scraps: List<Text> = [
 test "every label comes from the text" (picks: List<u8>) {
   text = picks.map(n => pick(scraps, n)).join("")
   for reference in find_all(text) {
-    expect reference.spans[0].of(text).contains(reference.labels[reference.labels.size - 1])
+    sources = (reference.spans + reference.shared).map(
+      span => copy span.of(text).trim_chars(ascii_set("()"))
+    )
+    expect sources.sorted() == reference.labels.sorted()
   }
 }
 
