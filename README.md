@@ -130,7 +130,7 @@ reply is written as JSON. src/effects.stet says exactly what each kind of instru
 | A citation is accepted just when the rules under Instructions give it one provision that's in force. Otherwise it's `ambiguous` or `missing`, as they say. | That the nth provision which an instruction adds is the same one in both orders. |
 | In a pair, each order is that order, and the second bill's citations are judged by that bill alone. | Fetching the code and the bills that the request names. |
 | A passage lies in the cited provision, or for words in a subsection of it, and holds the quoted words. Unless it picks a sentence or an occurrence by number, no place with those words is passed over. With no sentence or occurrence, words are refused only if they're absent or repeated. | The order in which occurrences are counted, and when a passage with a sentence or an occurrence is refused. |
-| Quoted words never begin or end between two ASCII letters or digits. | The other rules for whole words. |
+| Quoted words never begin or end between two ASCII letters or digits. They're always found where they have a space or an end of the text on each side. | The other rules for whole words, which also decide what the row above counts as a place. |
 | A passage with a sentence lies in that sentence, and counting to a numbered one never passes an ending that's in doubt. | Where sentences end, which endings are in doubt, and when the last sentence is. |
 | A strike or an insert changes only its places. A struck sentence may take a gap on one side, with no ASCII letter, digit or punctuation in it. | Which gap it takes, and that nothing but space is in it. |
 | A repeal, a rewrite, a renumbering or an addition is applied just when its target is in force and its labels fit. It makes the change that it asks for, and leaves every other provision identical. A renumbering or an addition never takes the label of a sibling that's in force. | How new subsections are nested and ordered among themselves, and the problem that's given for a label that doesn't fit. |

@@ -138,6 +138,11 @@ pub fn Enactment.around(take code: Frozen<Code>, bill: Frozen<Bill>?, number: St
     result.drafts.get(number) is some(draft) and account_for(draft.attempts, given, number)
   }
 
+  claim identical(result.code, old code)
+  claim every each, draft in result.drafts {
+    bill is some(given) and is_alone(draft, old code, given, each)
+  }
+
   var drafts = Drafts()
   passed = bill else return Enactment { code, drafts }
   drafts[number] = Frozen.of(Draft(code, passed, number))

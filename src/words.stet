@@ -11,6 +11,11 @@ spec fn joins_ascii(text: [u8], at: Int) -> Bool {
   0 < at < text.size and every i in at - 1..=at { text[i] is 'a'..='z' | 'A'..='Z' | '0'..='9' }
 }
 
+// True beside a space or at an end of the text, where a word ends by any rule.
+spec fn is_plain_break(text: [u8], at: Int) -> Bool {
+  at == 0 or at == text.size or text.get(at - 1) is some(' ') or text.get(at) is some(' ')
+}
+
 // Every place where the phrase stands as whole words, in order. Places may overlap.
 pub fn find_all(text: Str, phrase: Str) -> List<Span> {
   require phrase.size > 0
@@ -51,6 +56,7 @@ pub fn find_all(text: Str, phrase: Str) -> List<Span> {
 
 fn is_whole(text: Str, span: Span) -> Bool {
   claim if joins_ascii(text.bytes, span.from) or joins_ascii(text.bytes, span.to) { not result }
+  claim if is_plain_break(text.bytes, span.from) and is_plain_break(text.bytes, span.to) { result }
 
   not splits_word(text, span.from) and not splits_word(text, span.to)
 }
