@@ -2,7 +2,22 @@
 
 ## Open questions
 - **Is the 15 in "section 5 or 15 U.S.C. 78" a section of this code?** It's read as one, since with
-  no "§" or "section" that isn't among the forms that are taken for other laws.
+  no "§" or "section" that isn't among the forms that are taken for other laws. So is the 30 in
+  "section 5 or 30 days", and the (i) in "under subsection (a) to (i) pay".
+- **Should more forms of reference be read?** "subsection 7(b)" isn't read at all, and "section 7
+  (b)" is read as section 7, so a repeal of 7(b) is reported for neither. In "section 7, subsection
+  (b)", the (b) is looked for in the section that holds it. A list loses its "of ..." if anything
+  comes between, such as ", inclusive,", "et seq." or "and/or (b)".
+- **Should more periods be in doubt?** An unlisted abbreviation before a capital ends a sentence
+  ("Cal. Harbor Code"), and a listed prefix before a number doesn't ("at par. 5 percent is kept").
+  Either makes a count strike the wrong text. To doubt them would also refuse counts past "in May.
+  The" and "par. 5". A code could instead supply its own abbreviations.
+- **What if one bill turns the other's reference into another law's,** as by adding "of the Rivers
+  Act"? It's skipped, as other laws are, though rule 9 would report it.
+- **Do two bills interfere if each swaps (a) and (b) by `current` numbering?** They cancel out in
+  either order, and no kind of interference covers that, so the verdict is no.
+- **Should one client be kept from holding up the rest?** Its 16 previews may each use 30 s of
+  processor time. Small calls still pass, but another client's large one waits for them.
 
 ## Rules that must always hold
 1. An instruction whose target is missing or ambiguous is reported, and changes nothing.
@@ -38,7 +53,8 @@
   missing.
 - A rewrite repeals the old subsections and adds new ones, even where the labels are the same.
 - A label has 1 to 24 letters or digits, with - or . between. An outline or a citation has at most
-  16 levels, and a name at most 200 bytes. A request with an unknown field is refused.
+  16 levels, and a name at most 200 bytes. A request with an unknown field is refused. One that
+  repeats a field, or is nested far too deeply, counts as having no `id`.
 - Section numbers are unique, and can't be renumbered. Subsections may be supplied with the same
   label, and a citation of it is then ambiguous.
 - Sections stream in the code's order, followed by those that the code lacks. One that a bill names

@@ -145,9 +145,11 @@ Nothing is proved about reading and checking cross-references, or about the prot
 cover those, and the right-hand column:
 - Generated pairs of bills are compared with a plain model, and with what each instruction and
   reference reaches when its bill is alone. That includes a reference with one label changed, as by
-  a conforming amendment, and the supplied references beside it.
+  a conforming amendment, and the supplied references beside it. Others have both bills change one
+  list of references, or strike from text that repeats itself.
 - The sections that are previewed are compared with working out every section.
-- Whole words, sentences' gaps and references to other laws are tested on generated prose.
+- Whole words, sentences' endings and gaps, sections' numbers, lists and references to other laws
+  are tested on generated prose.
 - src/main.tests runs the server on a simulated network, with clients that upload while others
   preview.
 - test/ runs the built server with 16 MiB requests and 100 clients, and until it reaches its quota
