@@ -44,6 +44,45 @@ test "a struck sentence takes one gap with it" {
   expect changes([strike], `{"label":"1","text":"A is. B is.\nC is. D is."}`) == [expected]
 }
 
+fn without_sentence(text: Str, which: Str) -> (Text, locate.Problem?) {
+  var section = section_of(`{"label":"1","text":"T"}`.replace("T", text))
+  strike = json.decode_strict<Instruction>(
+    `{"op":"strike","target":{"cite":"1","sentence":N}}`.replace("N", which)
+  )
+
+  carry_out(edit section, strike, Source { bill: "HB1", instruction: 1 }, alone: none) catch e {
+    return (section.provisions[1].text.text(), e.problem)
+  }
+
+  (section.provisions[1].text.text(), none)
+}
+
+test "a count past a short word with a capital is refused, and changes nothing" {
+  text = each(
+    "Under Cal. Harbor Code, pay. Go home.",
+    "The Asst. Director acts. Go home.",
+    "Pay at the Dock. Go home.",
+  )
+
+  expect without_sentence(text, "2") == (copy text, some(:ambiguous))
+}
+
+expect without_sentence("Under Cal. Harbor Code, pay. Go home.", `"last"`)
+  == ("Under Cal. Harbor Code, pay.", none)
+
+test "a count goes on past a common word, a long one or a title" {
+  first = each(
+    "It is due in May.",
+    "Pay the Fund.",
+    "Pay the Board.",
+    "Pay the fee.",
+    "Ask Mr. Smith.",
+    "See Sec. 7 now.",
+  )
+
+  expect without_sentence("{first} Go home.", "2") == (copy first, none)
+}
+
 test "words are replaced each place that they appear, and not in what replaces them" {
   expect changes([
     `{"op":"strike","target":{"cite":"7(a)","words":"fee","occurrence":"each"},"insert":"fee fee"}`,
