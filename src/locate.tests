@@ -127,3 +127,62 @@ test "a sentence that isn't refused is just the one that its writer wrote" (pros
   last = sentence(text, :last, has_subsections: false) catch _ { return }
   expect last == written.last()
 }
+
+// ## Words that may be abbreviations
+
+table Letter | capital: Str | small: Str {
+  plain      | "K"          | "k"
+  accented   | "É"          | "é"
+  with_mark  | "O\u{308}"   | "o\u{308}"
+}
+
+// No list of abbreviations has any of these words.
+type Spelling = List<Letter> where 2 <= it.size <= 6
+
+const leads: List<Text> = [" ", "\u{a0}", " (", " “", "—", "--", "/"]
+const followers: List<Text> = [" Harbor", "\nÉl", " “Harbor”", ") Harbor", "” Harbor"]
+
+fn first_sentence(text: Str) -> Text? {
+  span = sentence(text, :nth(1), has_subsections: false) catch refusal {
+    expect refusal.problem == :ambiguous
+    return none
+  }
+
+  span.of(text)
+}
+
+test "a count is refused just when the word before a period is short and has one capital" (
+  letters: Spelling,
+  lead: u8,
+  follower: u8,
+) {
+  for capitals in 0..=2 {
+    word = letters[..capitals].map(each => each.capital).join("")
+      + letters[capitals..].map(each => each.small).join("")
+    for stop in [".", "?", "!"] {
+      text = "Pay under{pick(leads, lead)}{word}{stop}{pick(followers, follower)} rules."
+      expect (first_sentence(text) is none) == (stop == "." and capitals == 1 and letters.size <= 4)
+    }
+  }
+}
+
+test "an excepted word ends a sentence, as does a longer one that only ends like a short one" {
+  word = each(
+    "Act",
+    "City",
+    "Code",
+    "Fund",
+    "Law",
+    "May",
+    "June",
+    "July",
+    "McCoy",
+    "Wal-Mart",
+    "4Way",
+    "Ab1",
+    "(the Dock)",
+  )
+
+  first = "Pay under{each(leads)}{word}."
+  expect first_sentence("{first} Go home.") == first
+}
