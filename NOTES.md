@@ -8,10 +8,6 @@
   (b)" is read as section 7, so a repeal of 7(b) is reported for neither. In "section 7, subsection
   (b)", the (b) is looked for in the section that holds it. A list loses its "of ..." if anything
   comes between, such as ", inclusive,", "et seq." or "and/or (b)".
-- **Should more periods be in doubt?** An unlisted abbreviation before a capital ends a sentence
-  ("Cal. Harbor Code"), and a listed prefix before a number doesn't ("at par. 5 percent is kept").
-  Either makes a count strike the wrong text. To doubt them would also refuse counts past "in May.
-  The" and "par. 5". A code could instead supply its own abbreviations.
 - **What if one bill turns the other's reference into another law's,** as by adding "of the Rivers
   Act"? It's skipped, as other laws are, though rule 9 would report it.
 - **Do two bills interfere if each swaps (a) and (b) by `current` numbering?** They cancel out in
@@ -34,6 +30,7 @@
    alone is never applied to a different one because of another bill.
 9. A reference that a bill inserts is reported whenever the other bill keeps it from reaching what
    it meant.
+10. A count that passes a period in doubt is refused, and changes nothing.
 
 ## Other rules
 - A bill's instructions apply in order, each to the text as the earlier ones left it. One that's
@@ -48,6 +45,8 @@
   "Acme Inc. The Board", "due.[1] The" or "due.The", is ambiguous. So is a sentence that may end in
   the subsections, and one that's past the provision's own text is missing. Doubt is judged by
   capitals and a list of English abbreviations.
+- A short word that puts a period in doubt is a whole word, as quoted words are, and stands directly
+  before the period. So "law—Cal. Harbor" is in doubt, but not "Wal-Mart. Go" or "(the Dock). Go".
 - A strike or an insert with only a citation covers that provision's own text, not its subsections.
 - A renumbering relabels only its target's own subsections. A `from` that's found anywhere else is
   missing.

@@ -79,6 +79,16 @@ bill is applied alone. So does a renumbering's `from`. The first of these that f
 - Otherwise the provision is followed to wherever it stands. Words and sentences are found in its
   text as it then reads.
 
+### Counting sentences
+A count that passes a period in doubt is `ambiguous`, and changes nothing. Besides those after
+initials and known abbreviations, as in "Acme Inc. The", a period is in doubt if a capital begins the
+next word, and the word before it has two to four letters, a capital and then small ones. That covers
+"Cal. Harbor Code", and "at the Dock. Go" too. Act, City, Code, Fund, Law, May, June and July are
+excepted, and titles such as "Mr." are passed over.
+
+The rule has a limit: "Calif. Harbor Code" and "at par. 5 percent" are still miscounted. Quoting the
+`words` is the sure way.
+
 ## Replies
 A `section` has its number, and these lists:
 - `provisions`, in reading order: `{cite, was?, renumbered_by?, added_by?, repealed_by?, heading, text}`.

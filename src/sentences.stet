@@ -2,7 +2,7 @@
 // "Acme Inc. The Board", that's recorded so that nobody counts past it.
 import unicode
 import ./markup { Span }
-import ./words { is_hyphen }
+import ./words { is_hyphen, last_word }
 
 // Whether a sentence ends after a word.
 pub type Ending = yes | no | unclear
@@ -29,6 +29,9 @@ const abbreviations = word_set("""
   corp crim ct dept dist div dr ed esq est etc ex exec fed ft gen gov govt hwy inc jr lb lbs lt ltd
   mt natl oz proc pub rd reg regs rep res rev sen seq sess sgt sq sr st supp viz vs
   """)
+
+// These are written as an abbreviation might be, but they often end a sentence.
+const short_words = word_set("Act City Code Fund Law May June July")
 
 fn word_set(words: Str) -> Set<Text> { Set.of(words.words().map(word => copy word)) }
 
@@ -73,7 +76,11 @@ pub fn split(text: Str) -> List<Sentence> {
       (_, next) if may_hide_ending(span.of(text), is_last: next is none) => :unclear
       (none, _) => :no
       (some(_), none) => :yes
-      (some(word), some(next)) => ending_of(stem_of(word, at == first), start_of(next.of(text)))
+      (some(word), some(next)) => {
+        usual = ending_of(stem_of(word, at == first), start_of(next.of(text)))
+        is_period = span.of(text)[word.size] == '.'
+        if usual is :yes and is_period and may_be_abbreviation(word) { :unclear } else { usual }
+      }
     }
 
     if ending is not :no or at == words.size - 1 {
@@ -162,6 +169,16 @@ fn stem_of(word: Str, is_first: Bool) -> Stem {
 
   // A sentence of one word is more likely the number of an item in a list.
   if abbreviations.has(stem) or is_initials(stem) or is_first { :abbreviation } else { :word }
+}
+
+// No list has every abbreviation. This is true of "Cal" and "Asst", and so of "Dock" too.
+fn may_be_abbreviation(before_period: Str) -> Bool {
+  word = last_word(before_period)
+  letters = unicode.nfc(word).char_list()
+  2 <= letters.size <= 4
+    and unicode.is_upper(letters[0])
+    and letters[1..].all(letter => unicode.is_lower(letter))
+    and not short_words.has(word)
 }
 
 // True of "J" and "U.S", and of what's left of an ellipsis.

@@ -15,8 +15,8 @@ expect marked("") == "" and marked("  ") == ""
 expect marked(" One is due.  Two is not!\nIs three? ") == "One is due.|Two is not!|Is three?|"
 expect marked("It is due. The Board shall—") == "It is due.|The Board shall—"
 
-expect marked("It says “Stop.” (See the sign.) Él paga.")
-  == "It says “Stop.”|(See the sign.)|Él paga.|"
+expect marked("It says “Yield.” (See the sign.) Él paga.")
+  == "It says “Yield.”|(See the sign.)|Él paga.|"
 
 expect marked("See section 4.02. See subsection (a). Pay $2.50.")
   == "See section 4.02.|See subsection (a).|Pay $2.50.|"
@@ -40,6 +40,7 @@ test "a period that may or may not end a sentence is unclear" {
   expect marked("It is due. 30 days may pass.") == "It is due.¿30 days may pass.|"
   expect marked("Pay Acme Inc. 30 days may pass.") == "Pay Acme Inc.¿30 days may pass.|"
   expect marked("It is misc. cargo.") == "It is misc.¿cargo.|"
+  expect marked("It says “Stop.” (See the sign.)") == "It says “Stop.”¿(See the sign.)|"
   expect marked("1. Boats pay.") == "1.¿Boats pay.|"
 }
 

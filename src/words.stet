@@ -73,6 +73,13 @@ pub fn splits_word(text: Str, at: Size) -> Bool {
     or is_joining_hyphen(text, at)
 }
 
+// If the text doesn't end with a word, this is its last character.
+pub fn last_word(text: Str) -> Str {
+  var before = text
+  while before.next_back() is not none and splits_word(text, before.size) {}
+  text[before.size..]
+}
+
 // An accent may be a character of its own, which Unicode calls a mark.
 fn is_word_char(char: Char) -> Bool {
   if char is '¼'..='¾' | '⅐'..='⅞' { return true }
