@@ -1,5 +1,7 @@
 import ./bill { Bill }
-import ./helpers { add_b, bill_of, code_of, mooring, quoted, renumber, repeal_b, replace_words }
+import ./helpers {
+  add_b, bill_of, code_citing, code_of, mooring, quoted, renumber, repeal_b, replace_words,
+}
 
 // The broken references in section 8, which has this outline and sits beside section 7.
 fn broken_in(outline: Str, instructions: [Str]) -> List<Text> {
@@ -121,6 +123,39 @@ test "a list may follow \"of\"" {
   expect broken("See paragraph (1) of subsection (b) or (c) of section 7.", [repeal_b])
     == ["8: section 7(b)(1) repealed", "8: section 7(c)(1) missing already"]
   expect broken("See subsection (b) of sections 7 and 9 of the Rivers Act.", [repeal_b]) == []
+}
+
+// ## Forms of reference
+
+fn after_repeal(text: Str) -> List<(Text, Fault, Bool)> {
+  enactment = Enactment.around(code_citing(text), bill_of("HB1", [repeal_b]), "8")
+  in_section(enactment, "8").map(each => (each.reference, each.problem, each.already_broken))
+}
+
+test "a repeal breaks a reference, whatever it calls the provision" {
+  text = each(
+    "See subsection 7(b).",
+    "See Sec. 7(b).",
+    "See subdivision (b) of Section 7.",
+    "See section 7, subsection (b).",
+  )
+
+  expect after_repeal(text) == [("section 7(b)", :repealed, false)]
+}
+
+expect after_repeal("See paragraph 7(b)(1).") == [("section 7(b)(1)", :repealed, false)]
+
+test "a repeal doesn't break a reference to another law or another section" {
+  text = each(
+    "See subsection 7(b) of the Rivers Act.",
+    "See section 7, subsection (b) of the Rivers Act.",
+    "See 15 U.S.C. sec. 7(b).",
+    "See section 7 or 15 U.S.C. 78.",
+    "See section 7, subsection (b) of this section.",
+    "See section 7, subsection (b) of section 6.",
+  )
+
+  expect after_repeal(text) == []
 }
 
 // ## Two bills that change different parts of one list

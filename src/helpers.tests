@@ -30,6 +30,17 @@ pub fn code_of(outlines: [Str]) -> Frozen<Code> {
   Frozen.of(Code(outlines.map(outline => json.decode_strict<Outline>(outline))))
 }
 
+// Sections 6 and 7 are alike. Section 8 has this text, and a (b) of its own.
+pub fn code_citing(text: Str) -> Frozen<Code> {
+  cited = `
+    {"label":"7","subsections":[
+      {"label":"a","text":"Fee is $5."},
+      {"label":"b","text":"Due in May.","subsections":[{"label":"1","text":"Pay by post."}]}]}
+    `
+  citing = quoted("<'label':'8','text':'{text}','subsections':[<'label':'b'>]>")
+  code_of([cited.replace("7", "6"), cited, citing])
+}
+
 pub fn bill_of(name: Str, instructions: [Str]) -> Frozen<Bill> {
   Frozen.of(Bill(name, instructions.map(each => json.decode_strict<Instruction>(each))))
 }
