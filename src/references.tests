@@ -77,7 +77,7 @@ const lookalikes: List<Text> = [
 ]
 
 const spaces: List<Text> = [" ", "\u{a0}", " \n "]
-const signs: List<Text> = ["§", "§ ", "§§ ", "section ", "sections ", "Section "]
+const signs: List<Text> = ["§", "§ ", "§§ ", "section ", "sections ", "Section ", "sec. ", "SECS. "]
 const joints: List<Text> = [", ", " and ", ", or ", "; "]
 
 table Items | written: Str         | cited: Str {
@@ -190,3 +190,95 @@ test "lists multiply to at most 100 references, but the first is always read who
   text = "paragraphs (1){", (1)".repeat(inner - 1)} of sections 7{", 7".repeat(outer - 1)}"
   expect find_all(text).size == count
 }
+
+// ## Each way to name the same provisions
+
+// The words are in {braces}, and may be in any case. Each _ is a list of labels.
+const namings: List<Text> = [
+  `{section} 7_`,
+  `§ 7_`,
+  `{sec.} 7_`,
+  `{secs.}7_`,
+  `{subsection} 7_`,
+  `{subdivisions} 7_`,
+  `{paragraph} 7_`,
+  `{subparagraphs} 7_`,
+  `{clause} 7_`,
+  `{subclause} 7_`,
+  `{subsection} _ {of section} 7`,
+  `{subdivision} _ {of sec.} 7`,
+  `{subdivisions} _ {of} § 7`,
+  `{section} 7, {subsection} _`,
+  `{sec.} 7, {subdivisions} _`,
+  `§7,{subsections}_`,
+]
+
+type Casing = small | capitals | first_capital
+data Print { casing: Casing, space: u8 }
+
+fn Print.of(self, pattern: Str) -> Text {
+  var text = ""
+  for at, piece in pattern.split_in(ascii_set("\{}")) {
+    capitals = match @casing {
+      :capitals if at % 2 == 1 => piece.size
+      :first_capital if at % 2 == 1 => 1
+      else => 0
+    }
+
+    text.add(piece[..capitals].upper_ascii() + piece[capitals..])
+  }
+
+  text.replace(" ", pick(spaces, @space))
+}
+
+test "each way to name some provisions reads as just those" (series: Series, print: Print) {
+  labels = tiers[1].1
+  expected = labels[..series.length].map(label => "section 7{label}").join("; ")
+  for naming in namings {
+    text = print.of(naming.replace("_", series.join(labels)))
+    expect read("Under {text}, boats pay.") == expected
+    expect read("Under section 6, {text} applies.") == "section 6; {expected}"
+    expect read("Under clause (i) of {text}, boats pay.") == expected.replace(")", ")(i)")
+    expect read("Under {text} of the Rivers Act, boats pay.") == ""
+  }
+}
+
+test "a subsection that says which section it's in stays apart from the one before it" (
+  series: Series,
+  print: Print,
+) {
+  for owner in [`{this section}`, `{section} 6`, `{secs.} 5 and 6`, "§ 6"] {
+    text = print.of(`{subsections} ` + series.join(tiers[1].1) + ` {of} ` + owner)
+    expect read("section 7, {text}") == "section 7; {read(text)}"
+  }
+}
+
+test "a subsection joins any bare number of a list, and nothing else" {
+  expect read("sections 6 and 7, subsection (b)(1)") == "section 6; section 7(b)(1)"
+  expect read("sections 6, subsection (a), and 7") == "section 6(a); section 7"
+  expect read("section 7(a), subsection (b)") == "section 7(a); subsection (b)"
+  expect read("section 7 and subsection (b)") == "section 7; subsection (b)"
+  expect read("section 7, paragraph (1)") == "section 7; paragraph (1)"
+  expect read("paragraph 7, subsection (b)") == "subsection (b)"
+}
+
+test "forms that aren't known are read only as far as they are" {
+  expect read("section 7 (b)") == "section 7"
+  expect read("section 5 or 30 days") == "section 5; section 30"
+  expect read(each("subsection 7", "paragraph 7 (b)", "sec 7", "subsec. 7(b)", "parsec. 7")) == ""
+}
+
+test "a number before a federal code's name is never a section" (series: Series, space: u8) {
+  numbers = tiers[0].1
+  text = "sections {series.join(numbers)}{pick(spaces, space)}"
+  all = numbers[..series.length].map(number => "section {number}")
+  for name in ["U.S.C.", "U.S.C.A.", "C.F.R.", "USC", "USCA", "CFR"] {
+    for rest in ["", " 78", ", part 60", " § 78"] {
+      expect read(text + name + rest) == all[..all.size - 1].join("; ")
+    }
+  }
+
+  for word in ["USCIS", "CFRs", "USC-run", "usc"] { expect read(text + word) == all.join("; ") }
+}
+
+expect read("subsection (b) of section 15 U.S.C. 78") == ""
