@@ -1,13 +1,10 @@
 # Notes
 
 ## Open questions
-- **Is the 15 in "section 5 or 15 U.S.C. 78" a section of this code?** It's read as one, since with
-  no "§" or "section" that isn't among the forms that are taken for other laws. So is the 30 in
-  "section 5 or 30 days", and the (i) in "under subsection (a) to (i) pay".
-- **Should more forms of reference be read?** "subsection 7(b)" isn't read at all, and "section 7
-  (b)" is read as section 7, so a repeal of 7(b) is reported for neither. In "section 7, subsection
-  (b)", the (b) is looked for in the section that holds it. A list loses its "of ..." if anything
-  comes between, such as ", inclusive,", "et seq." or "and/or (b)".
+- **Is "section 7, subsection (b) thereof" this code's 7(b)?** The two are one reference, and
+  "thereof" makes a reference another law's, so neither 7 nor 7(b) is checked.
+- **Can a subdivision be part of a subsection?** "subdivision" is always "subsection", so
+  "subdivision (1) of subsection (b)" makes no sense as a citation, and neither label is checked.
 - **What if one bill turns the other's reference into another law's,** as by adding "of the Rivers
   Act"? It's skipped, as other laws are, though rule 9 would report it.
 - **Do two bills interfere if each swaps (a) and (b) by `current` numbering?** They cancel out in
@@ -58,10 +55,10 @@
   label, and a citation of it is then ambiguous.
 - Sections stream in the code's order, followed by those that the code lacks. One that a bill names
   but nobody supplied comes with no provisions.
-- Cross-references are read from the prose: "section 7(b)" or "§ 7(b)", "subsection", "paragraph",
-  "subparagraph", "clause" and "subclause", in lists and joined by "of". A section's number needs a
-  digit. Only the ends of a range ("through", "to" or a dash) are checked, and "4-6" is one number.
+- A section's number needs a digit. Only the ends of a range are checked, and "4-6" is one number.
   Lists that are joined by "of" give every combination, but only as far as 100.
+- "7, subsection (b)" is read as "7(b)" wherever it comes in a list of sections, and so is each item
+  of "7, subsections (a) and (b)".
 - After a singular "section" or "§", a list's later bare numbers count only as far as its last "or",
   or its last item with a label. So "section 5 and 10 others" has one reference, and so does
   "section 4 and 5".

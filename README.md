@@ -119,17 +119,33 @@ that the law itself differs, and not just its markup. Each interference is
 
 The `verdict` is `{order_matters, interfere}`, for the pair as a whole.
 
-## References to other laws
+## References
+These forms are read from headings and text, with their words in any case of letters:
+- "section 7(b)", "sec. 7(b)" or "§ 7(b)", and "subsection (b)", "paragraph (1)", "subparagraph (A)",
+  "clause (i)" or "subclause (I)". A "subdivision" is a subsection, and is reported as one. Each may
+  be plural.
+- "subsection" or a lower word, before a section's number with at least one label. So "paragraph
+  7(b)(1)" is section 7(b)(1).
+- "section 7, subsection (b)", which is section 7(b). They stay two references if "of section" or "of
+  this section" follows.
+- Lists, with commas, "and" or "or", and ranges, with "through", "to" or a dash.
+- Any of those joined by "of", as in "paragraphs (1) and (3) of section 7(b)".
+
+Other forms aren't understood. "section 7 (b)" is section 7, and "subsection 7" isn't read. The 30 in
+"section 5 or 30 days" is taken for a section, and "subsection (a) to (i) pay" for a range.
+
+### References to other laws
 These forms are taken for references to other laws, and aren't checked. No others are.
-- "§", "§§", "section" or "sections" directly after the word U.S.C., U.S.C.A., C.F.R., USC, USCA or
+- A section, in any of those forms, directly after the word U.S.C., U.S.C.A., C.F.R., USC, USCA or
   CFR, as in "40 CFR §§ 60.1 and 60.2". That word is in capitals, and only space may come between.
-  The title's number, here 40, isn't taken for an item of an earlier list.
+- A number directly before one of those words, as the 15 is in "section 7 or 15 U.S.C. 78". The rest
+  of its list is still checked.
 - A reference followed by "of" or "of the" and then a capital letter, as in "section 5 of the Rivers
   Act".
 - A reference followed by "thereof", "of title", "of that", "of such" or "of said".
 
-The reference's whole list is skipped, but a repeated "section" or "§" begins a new reference. So in
-"15 U.S.C. § 7 and § 8", section 8 is this code's.
+Otherwise the reference's whole list is skipped, but a repeated "section" or "§" begins a new
+reference. So in "15 U.S.C. § 7 and § 8", section 8 is this code's.
 
 ## What's proved, and what's tested
 The proofs are about calls that return. They begin once a request has been parsed, and end before a

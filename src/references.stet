@@ -14,6 +14,7 @@ pub data Reference {
   labels: List<Text>,
   spans: List<Span>,        // the text of each of its own labels, and then of those after "of"
   shared: List<Span> = [],  // the text of each label that it takes from an earlier item in a list
+  is_other_law: Bool = false,
 } where labels.size >= 1
 
 pub Reference is Shown {
@@ -42,6 +43,7 @@ pub fn find_all(text: Str) -> List<Reference> {
     }
   }
 
+  references.retain(reference => not reference.is_other_law)
   references
 }
 
@@ -60,6 +62,7 @@ fn eat_list(edit input: Scanner) -> List<Reference>? {
   var kept = 1
   var ended: Ended = :nothing
   while eat_separator(edit ahead) is some(separator) {
+    if next_level(ahead) is not none { break }  // "sec.7" would otherwise pass for a number.
     var is_certain = ended is :nothing or separator is not :comma, is_inner = false
 
     // In "section 5, 30 days later" the 30 isn't a section, but in "section 5, 30, or 31" it is,
@@ -67,7 +70,7 @@ fn eat_list(edit input: Scanner) -> List<Reference>? {
     if level is :section and eat_item(edit ahead, level) is some(item) {
       if ended is :whole_list and separator is :comma { break }
       is_certain = (is_certain and is_plural) or separator is :or_word or item.labels.size > 1
-      if not is_federal_title(item, ahead) { items.push(item) }
+      items.push(item)
     } else {
       previous = items[items.size - 1]
       sibling = eat_sibling(edit ahead, previous) else break
@@ -97,9 +100,31 @@ fn eat_level(edit input: Scanner) -> (Level, Bool)? {
 
   var ahead = input
   word = ahead.eat_while(letters).lower_ascii()
-  level = try Level.from_name(word.trim_suffix("s"))
+  name = word.trim_suffix("s")
+  level: Level = match name {
+    "sec" => if ahead.eat(".") { :section } else { return none }
+    "subdivision" => :subsection
+    else => try Level.from_name(name)
+  }
+
   input = ahead
-  (level, word.ends_with("s"))
+
+  // "paragraph 7(b)(1)" begins with a section's number, whatever it calls the provision.
+  is_section = level is :section or is_at_citation(ahead)
+  (if is_section { :section } else { level }, word.ends_with("s"))
+}
+
+fn next_level(input: Scanner) -> Level? {
+  var ahead = input
+  skip_space(edit ahead)
+  (try eat_level(edit ahead)).0
+}
+
+// True before a section's number with at least one label.
+fn is_at_citation(input: Scanner) -> Bool {
+  var ahead = input
+  skip_space(edit ahead)
+  eat_section_number(edit ahead) is not none and eat_label(edit ahead) is not none
 }
 
 fn eat_separator(edit input: Scanner) -> Separator? {
@@ -112,7 +137,7 @@ fn eat_separator(edit input: Scanner) -> Separator? {
   if has_comma { :comma } else { none }
 }
 
-// Reads "12(b)" for a section, and "(b)(1)" for anything else.
+// Reads "12(b)" or "12, subsection (b)" for a section, and "(b)(1)" for anything else.
 fn eat_item(edit input: Scanner, level: Level) -> Reference? {
   var ahead = input, labels = List<Text>(), spans = List<Span>()
   skip_space(edit ahead)
@@ -122,11 +147,36 @@ fn eat_item(edit input: Scanner, level: Level) -> Reference? {
     label = if is_number { eat_section_number(edit ahead) } else { eat_label(edit ahead) }
     labels.push(label else break)
     spans.push(Span { from, to: ahead.offset() })
+    if is_number { skip_to_own_subsection(edit ahead) }
   }
 
   if labels.is_empty() { return none }
   input = ahead
-  Reference { level, labels, spans }
+
+  // In "section 5 or 15 U.S.C. 78", the 15 belongs to the other law's citation.
+  is_other_law = level is :section and labels.size == 1 and is_at_federal_code(ahead)
+  Reference { level, labels, spans, is_other_law }
+}
+
+// Passes the ", subsection " of "section 7, subsection (b)", unless the (b) has a section after it.
+fn skip_to_own_subsection(edit input: Scanner) {
+  var ahead = input
+  if not ahead.eat(",") { return }
+  skip_space(edit ahead)
+
+  var after_list = copy ahead
+  if eat_level(edit ahead) is not some((:subsection, _)) { return }
+  if eat_list(edit after_list) is none or names_a_section(after_list) { return }
+  skip_space(edit ahead)
+  input = ahead
+}
+
+// True before "of section" or "of this section".
+fn names_a_section(input: Scanner) -> Bool {
+  var ahead = input
+  if not eat_in_any_case(edit ahead, "of") { return false }
+  _ = eat_in_any_case(edit ahead, "this")
+  next_level(ahead) is some(:section)
 }
 
 // A number has a digit in it, which tells it from the next word of "this section applies". One
@@ -212,6 +262,7 @@ fn Reference.within(self, outer: Reference) -> Reference {
     labels: outer.labels + @labels,
     spans: @spans + outer.spans,
     shared: @shared + outer.shared,
+    is_other_law: outer.is_other_law,
   }
 }
 
@@ -244,15 +295,13 @@ fn follows_federal_code(text: Str, at: Size) -> Bool {
   )
 }
 
-// In "section 5 or 15 U.S.C. § 7", the 15 belongs to the other law's citation, and not to the list.
-fn is_federal_title(item: Reference, after: Scanner) -> Bool {
-  item.labels.size == 1 and federal_codes.any(name => {
-    var ahead = after
-    skip_space(edit ahead)
-    if not ahead.eat(name) { return false }
-    skip_space(edit ahead)
-    eat_level(edit ahead) is some((:section, _))
-  })
+// True if the next word is one of `federal_codes`, with at most space before it.
+fn is_at_federal_code(input: Scanner) -> Bool {
+  var ahead = input
+  skip_space(edit ahead)
+  federal_codes.any(
+    name => ahead.rest.starts_with(name) and not words.splits_word(ahead.rest, name.size)
+  )
 }
 
 fn eat_word(edit input: Scanner, word: Str) -> Bool {

@@ -108,11 +108,11 @@ test "another law's title isn't taken for the end of a list" {
   expect read("section 7(b), or 15 U.S.C. § 60.1") == "section 7(b)"
   expect read("section 4, 5, or 15 U.S.C.A. § 7") == "section 4; section 5"
   expect read("sections 4 and 5 and 40 CFR section 60.1") == "section 4; section 5"
-  expect read("under sections 4 and 5 USC students pay") == "section 4; section 5"
+  expect read("under sections 4 and 5 USC students pay") == "section 4"
 }
 
 // A form that isn't taken for another law is read like any other prose.
-expect read("§§ 7(b), 15 U.S.C., § 60.1") == "section 7(b); section 15; section 60.1"
+expect read("§§ 7(b), 15 U.S.C., § 60.1") == "section 7(b); section 60.1"
 
 const number_parts: List<Text> = ["5", "101", "12A", "300gg"]
 const links: List<Text> = [".", "-", "\u{2010}", "\u{2011}"]
@@ -242,6 +242,8 @@ test "each way to name some provisions reads as just those" (series: Series, pri
     expect read("Under {text} of the Rivers Act, boats pay.") == ""
   }
 }
+
+expect read("sections 6, sec.7(a)") == "section 6; section 7(a)"
 
 test "a subsection that says which section it's in stays apart from the one before it" (
   series: Series,
