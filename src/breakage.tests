@@ -145,8 +145,21 @@ test "a repeal breaks a reference, whatever it calls the provision" {
 
 expect after_repeal("See paragraph 7(b)(1).") == [("section 7(b)(1)", :repealed, false)]
 
+test "a repeal breaks a reference after \"and/or\" or an aside" {
+  text = each(
+    "See section 7(a) and/or (b).",
+    "See subsections (a) through (b), inclusive, of section 7.",
+    "See sections 7(a) (relating to fees) and 7(b) (relating to dates).",
+    "See section 7(a) (relating to fees under section 7(b)).",
+  )
+
+  expect after_repeal(text) == [("section 7(b)", :repealed, false)]
+}
+
 test "a repeal doesn't break a reference to another law or another section" {
   text = each(
+    "See section 7(b) et seq. of the Rivers Act.",
+    "See sections 7(a) to 7(b), inclusive, of the Rivers Act.",
     "See subsection 7(b) of the Rivers Act.",
     "See section 7, subsection (b) of the Rivers Act.",
     "See 15 U.S.C. sec. 7(b).",
