@@ -139,7 +139,9 @@ expect read("§" + "1".repeat(25)) == ""
 type Length = Int where 1 <= it <= 3
 data Series { length: Length, joint: u8, is_singular: Bool }
 
-const last_joints: List<Text> = [" and ", ", and ", " or ", ", or ", " through ", " to ", "–"]
+const last_joints: List<Text> = [
+  " and ", ", and ", " or ", ", or ", " and/or ", ", and/or ", " through ", " to ", "–",
+]
 
 fn Series.join(self, items: [Text]) -> Text {
   if @length == 1 { return items[0] }
@@ -284,3 +286,55 @@ test "a number before a federal code's name is never a section" (series: Series,
 }
 
 expect read("subsection (b) of section 15 U.S.C. 78") == ""
+
+// ## Asides after an item
+
+expect read("section 5 and/or 6") == "section 5; section 6"
+
+// Each with the references that are inside it.
+const asides: List<(Text, List<Text>)> = [
+  (` {inclusive}`, []),
+  (`, {inclusive}`, []),
+  (`, {inclusive},`, []),
+  (` {et seq.}`, []),
+  (` {et seq.},`, []),
+  (`, {et seq.},`, []),
+  (` ({relating to} fees)`, []),
+  (`({relating to} tugs (and 2 more) of the Board)`, []),
+  (` ({relating to} section 1(a) and (b))`, ["section 1(a)", "section 1(b)"]),
+  (` ({relating to} section 2 ({relating to} section 3) of title 5)`, ["section 3"]),
+]
+
+type Asides = List<u8> where it.size <= 2
+
+test "asides add their own references to a list, and change nothing else" (
+  series: Series,
+  picks: [Asides; 3],
+  print: Print,
+) {
+  chosen = List.filled_by(3, at => picks[at].map(n => asides[Int(n) % asides.size]))
+  inside = chosen[..series.length].flat_map(all => all.flat_map(aside => aside.1))
+  for (level, labels) in tiers {
+    items = List.filled_by(3, at => labels[at] + chosen[at].map(aside => aside.0).join(""))
+    text = print.of(series.written(level, items).replace(",,", ","))
+    for ending in [" now", " of section 6", " of the Rivers Act", " thereof"] {
+      plain = find_all(series.written(level, labels) + ending).map(each => "{each}")
+      expect read("{text}{ending}; section 4") == (plain + inside + ["section 4"]).join("; ")
+    }
+  }
+}
+
+test "an aside may come before or after a section's own subsection" {
+  expect read("section 7 (relating to fees), subsection (b)") == "section 7(b)"
+  expect read("section 7, subsection (b) et seq. of this section") == "section 7; subsection (b)"
+}
+
+test "a list ends at any other bracket or word, or at a bracket that isn't closed" {
+  between = each("(on fees)", "(relating tolls)", "(relating to fees", "inclusively", "et al.")
+  expect read("section 7(a) {between} or (b), section 8") == "section 7(a); section 8"
+}
+
+test "brackets may be nested to any depth" {
+  text = "§ 7 (relating to ".repeat(20_000) + ")".repeat(each(0, 20_000))
+  expect find_all(text).size == 20_000
+}
