@@ -59,6 +59,8 @@
   Lists that are joined by "of" give every combination, but only as far as 100.
 - "7, subsection (b)" is read as "7(b)" wherever it comes in a list of sections, and so is each item
   of "7, subsections (a) and (b)".
+- A "(relating to" bracket runs to its matching ")", and ends its list if it has none. The references
+  inside it come after the list's, and don't share the list's "of".
 - After a singular "section" or "§", a list's later bare numbers count only as far as its last "or",
   or its last item with a label. So "section 5 and 10 others" has one reference, and so does
   "section 4 and 5".

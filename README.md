@@ -128,11 +128,14 @@ These forms are read from headings and text, with their words in any case of let
   7(b)(1)" is section 7(b)(1).
 - "section 7, subsection (b)", which is section 7(b). They stay two references if "of section" or "of
   this section" follows.
-- Lists, with commas, "and" or "or", and ranges, with "through", "to" or a dash.
+- Lists, with commas, "and", "or" or "and/or", and ranges, with "through", "to" or a dash.
+- After an item, "inclusive" and "et seq.", with any commas around them, and a bracket that begins
+  "(relating to". These are passed over, and the list goes on. References inside the bracket are read.
 - Any of those joined by "of", as in "paragraphs (1) and (3) of section 7(b)".
 
 Other forms aren't understood. "section 7 (b)" is section 7, and "subsection 7" isn't read. The 30 in
-"section 5 or 30 days" is taken for a section, and "subsection (a) to (i) pay" for a range.
+"section 5 or 30 days" is taken for a section, and "subsection (a) to (i) pay" for a range. Any
+other words, or a comma alone, part a list from its "of".
 
 ### References to other laws
 These forms are taken for references to other laws, and aren't checked. No others are.

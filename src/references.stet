@@ -4,6 +4,7 @@ import scan { Scanner }
 import unicode
 import ./citation { is_label, label_bytes, max_label_size, max_levels }
 import ./markup { Span }
+import ./strands { Strand }
 import ./words
 
 pub type Level = section | subsection | paragraph | subparagraph | clause | subclause
@@ -31,20 +32,43 @@ const federal_codes: List<Text> = ["U.S.C.", "U.S.C.A.", "C.F.R.", "USC", "USCA"
 
 // References to other laws, such as "section 5 of the Rivers Act" or "15 U.S.C. § 7", are left out.
 pub fn find_all(text: Str) -> List<Reference> {
-  var references = List<Reference>(), input = scan.new(text)
+  var lists = strands.split(text).flat_map(lists_in)
+  lists.sort_by(list => list.0)
+
+  var references = List<Reference>()
+  for (_, items) in take lists { references.append(items) }
+  references.retain(reference => not reference.is_other_law)
+  references
+}
+
+// Each list's references, with where it begins in the whole text.
+fn lists_in(strand: Strand) -> List<(Size, List<Reference>)> {
+  var lists = List<(Size, List<Reference>)>(), input = scan.new(strand.text)
   while not input.is_at_end() {
     start = input.offset()
     if eat_list(edit input) is some(items) {
-      if items[0].level is :section and follows_federal_code(text, start) { continue }
-      qualified = eat_qualifiers(edit input, items)
-      if not names_another_law(input) { references.append(qualified) }
+      if items[0].level is :section and follows_federal_code(strand.text, start) { continue }
+      var qualified = eat_qualifiers(edit input, items)
+      if names_another_law(input) { continue }
+      for edit reference in qualified {
+        place_in_whole(edit reference.spans, strand)
+        place_in_whole(edit reference.shared, strand)
+      }
+
+      lists.push((strand.offset_in_whole(start), qualified))
     } else if input.eat_while(letters).is_empty() {
       _ = input.next()
     }
   }
 
-  references.retain(reference => not reference.is_other_law)
-  references
+  lists
+}
+
+fn place_in_whole(edit labels: [Span], strand: Strand) {
+  for edit span in labels {
+    from = strand.offset_in_whole(span.from)
+    span = Span { from, to: from + span.to - span.from }
+  }
 }
 
 type Separator = comma | and_word | or_word | through
@@ -130,6 +154,7 @@ fn is_at_citation(input: Scanner) -> Bool {
 fn eat_separator(edit input: Scanner) -> Separator? {
   if input.eat("–") or input.eat("-") { return :through }
   has_comma = input.eat(",")
+  if eat_all(edit input, ["and", "/", "or"]) { return :or_word }
   if eat_in_any_case(edit input, "and") { return :and_word }
   if eat_in_any_case(edit input, "or") { return :or_word }
   if eat_in_any_case(edit input, "through") { return :through }
@@ -155,17 +180,54 @@ fn eat_item(edit input: Scanner, level: Level) -> Reference? {
 
   // In "section 5 or 15 U.S.C. 78", the 15 belongs to the other law's citation.
   is_other_law = level is :section and labels.size == 1 and is_at_federal_code(ahead)
+  skip_asides(edit input)
   Reference { level, labels, spans, is_other_law }
+}
+
+// Passes each "inclusive", "et seq." or "(relating to)" that follows an item.
+fn skip_asides(edit input: Scanner) {
+  loop {
+    if eat_bracket(edit input) { continue }
+    var ahead = input
+    _ = ahead.eat(",")
+    if not eat_in_any_case(edit ahead, "inclusive")
+        and not eat_all(edit ahead, ["et", "seq", "."]) {
+      return
+    }
+
+    input = ahead
+
+    // Before anything else, the next comma is left to separate the list's items.
+    if not ahead.eat(",") { continue }
+    var next = copy ahead
+    if eat_bracket(edit next)
+        or eat_separator(edit next) is not none
+        or ["of", "thereof"].any(word => eat_in_any_case(edit next, word)) {
+      input = ahead
+    }
+  }
+}
+
+// Its contents are in another strand.
+fn eat_bracket(edit input: Scanner) -> Bool {
+  var ahead = input
+  skip_space(edit ahead)
+  if not strands.eat_opening(edit ahead) or not ahead.eat(")") { return false }
+  input = ahead
+  true
 }
 
 // Passes the ", subsection " of "section 7, subsection (b)", unless the (b) has a section after it.
 fn skip_to_own_subsection(edit input: Scanner) {
   var ahead = input
+  skip_asides(edit ahead)
   if not ahead.eat(",") { return }
   skip_space(edit ahead)
 
   var after_list = copy ahead
   if eat_level(edit ahead) is not some((:subsection, _)) { return }
+
+  // allow(may-not-terminate): a list of subsections has no section's number, so it doesn't recur.
   if eat_list(edit after_list) is none or names_a_section(after_list) { return }
   skip_space(edit ahead)
   input = ahead
@@ -310,6 +372,18 @@ fn eat_word(edit input: Scanner, word: Str) -> Bool {
 
 fn eat_in_any_case(edit input: Scanner, word: Str) -> Bool {
   eat_word_if(edit input, next => next.equals_no_case_ascii(word))
+}
+
+// Reads a series of words and marks. A word may be in any case, and have space before it.
+fn eat_all(edit input: Scanner, parts: [Str]) -> Bool {
+  var ahead = input
+  for part in parts {
+    is_there = if part[0].is_letter() { eat_in_any_case(edit ahead, part) } else { ahead.eat(part) }
+    if not is_there { return false }
+  }
+
+  input = ahead
+  true
 }
 
 fn eat_word_if(edit input: Scanner, is_wanted: fn(Str) -> Bool) -> Bool {

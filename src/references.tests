@@ -56,6 +56,7 @@ test "other laws and other words are passed over" {
 
 const scraps: List<Text> = [
   "section ", "paragraphs ", "§", "5", "(a)", "(1)", "(", ".", ", ", " or ", " of ", "é",
+  "section 5", "(relating to ", ")", " et seq.", ", subsection (b)",
 ]
 
 test "every label comes from the text" (picks: List<u8>) {
@@ -301,7 +302,7 @@ const asides: List<(Text, List<Text>)> = [
   (`, {et seq.},`, []),
   (` ({relating to} fees)`, []),
   (`({relating to} tugs (and 2 more) of the Board)`, []),
-  (` ({relating to} section 1(a) and (b))`, ["section 1(a)", "section 1(b)"]),
+  (` ({relating to} section 1(x)(4) and (5))`, ["section 1(x)(4)", "section 1(x)(5)"]),
   (` ({relating to} section 2 ({relating to} section 3) of title 5)`, ["section 3"]),
 ]
 
@@ -315,14 +316,24 @@ test "asides add their own references to a list, and change nothing else" (
   chosen = List.filled_by(3, at => picks[at].map(n => asides[Int(n) % asides.size]))
   inside = chosen[..series.length].flat_map(all => all.flat_map(aside => aside.1))
   for (level, labels) in tiers {
-    items = List.filled_by(3, at => labels[at] + chosen[at].map(aside => aside.0).join(""))
-    text = print.of(series.written(level, items).replace(",,", ","))
+    var text = series.written(level, labels)
+    for at, label in labels {
+      text = text.replace(label, label + chosen[at].map(aside => aside.0).join(""))
+    }
+
+    text = print.of(text.replace(",,", ","))
     for ending in [" now", " of section 6", " of the Rivers Act", " thereof"] {
       plain = find_all(series.written(level, labels) + ending).map(each => "{each}")
-      expect read("{text}{ending}; section 4") == (plain + inside + ["section 4"]).join("; ")
+
+      // After a list of sections, "section 6" is a reference of its own.
+      list = plain.first_items(series.length)
+      expect read("{text}{ending}; section 4")
+        == (list + inside + plain[list.size..] + ["section 4"]).join("; ")
     }
   }
 }
+
+expect read("sections 7, 8, inclusive,–9") == "section 7; section 8; section 9"
 
 test "an aside may come before or after a section's own subsection" {
   expect read("section 7 (relating to fees), subsection (b)") == "section 7(b)"
