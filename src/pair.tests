@@ -1,4 +1,6 @@
-import ./helpers { add_b, bill_of, code_of, marked, mooring, renumber, repeal_b, replace_words }
+import ./helpers {
+  add_b, bill_of, code_citing, code_of, marked, mooring, renumber, repeal_b, replace_words,
+}
 
 fn compared(first: [Str], second: [Str]) -> List<Comparison> {
   code = code_of([mooring, `{"label":"8","text":"See section 7(b)."}`])
@@ -416,4 +418,34 @@ test "a reference is reported when the other bill strikes what it's a part of" {
   }
 
   expect comparison.blamed() == ["reference B"]
+}
+
+// ## References that become another law's
+
+const cite_7 = replace_words("8", "6", "7")
+const cite_rivers: Str = `
+  {"op":"insert","side":"before","target":{"cite":"8","words":"now"},"text":"of the Rivers Act "}
+  `
+
+fn on_text(text: Str, first: [Str], second: [Str]) -> Comparison {
+  Pair(code_citing(text), [bill_of("A", first), bill_of("B", second)]).compare("8")
+    else panic("the bills name section 8")
+}
+
+test "a reference is replaced when the other bill makes it another law's" {
+  comparison = on_text("See section 6(b) now.", [cite_7], [cite_rivers])
+  expect comparison.results.size == 1
+  shown = comparison.results[0].shown.value
+  expect shown.law()[0].text == "See section 7(b) of the Rivers Act now."
+  expect comparison.results[0].lines()[1..] == ["A's section 7(b) in 8 replaced"]
+  expect not shown.broken_references[0].already_broken
+  expect comparison.blamed() == ["reference A"]
+  expect Verdict {}.after([comparison]) == Verdict { order_matters: false, interfere: true }
+}
+
+test "one bill may make its own reference or a supplied one another law's" {
+  for bill in [bill_of("B", [cite_rivers]), bill_of("B", [cite_7, cite_rivers])] {
+    enactment = Enactment(code_citing("See section 6(b) now."), bill)
+    expect view.of_section(enactment, "8")?.broken_references == some([])
+  }
 }
