@@ -1,0 +1,132 @@
+// Generated pairs in which A writes some references, and B strikes them, changes them or makes them
+// another law's. Many read the same, so only its place in the text tells one from another.
+import ./breakage { Fault }
+import ./helpers { bill_of, code_citing, quoted }
+import ./pair { Pair }
+
+// Section 7 has no (z).
+table Label | written: Str | changed: Str {
+  a         | "(a)"        | "(b)"
+  b         | "(b)"        | "(a)"
+  z         | "(z)"        | "(z)"
+}
+
+// Each way to cite another law, as an insertion before some words.
+table Law | words: Str | inserted: Str {
+  named   | "now"      | "of the Rivers Act "
+  titled  | "now"      | "et seq. of title 5 "
+  thereof | "now"      | "thereof "
+  federal | "section"  | "15 U.S.C. "
+}
+
+// One sentence, and what B does to it.
+data Slot { label: Label, law: Law, was_other_law: Bool, fate: Fate, is_relabeled: Bool }
+type Fate = kept | struck | sent_away
+type Slots = List<Slot> where 1 <= it.size <= 5
+
+fn Slot.text(self, number: Str) -> Text {
+  plain = "See section {number}{@label.written} now."
+  if @was_other_law { plain.replace(@law.words, @law.inserted + @law.words) } else { plain }
+}
+
+fn Slot.instructions(self, sentence: Int) -> List<Text> {
+  target = "'cite':'8','sentence':{sentence}"
+  if @fate is :struck { return ["<'op':'strike','target':<{target}>>"] }
+
+  var all = List<Text>()
+  if @is_relabeled {
+    words = "{target},'words':'{@label.written}'"
+    all.push("<'op':'strike','target':<{words}>,'insert':'{@label.changed}'>")
+  }
+
+  if @fate is :sent_away and not @was_other_law {
+    words = "{target},'words':'{@law.words}'"
+    all.push("<'op':'insert','side':'before','target':<{words}>,'text':'{@law.inserted}'>")
+  }
+
+  all
+}
+
+fn Slot.report(self) -> (Text, Fault, Text?)? {
+  if @was_other_law or @fate is :struck { return none }
+  reference = "section 7{if @is_relabeled { @label.changed } else { @label.written }}"
+  match (@fate, @label) {
+    (:sent_away, :z) => none
+    (:sent_away, _) => (reference, :replaced, none)
+    (_, :z) => (reference, :missing, none)
+    else => if @is_relabeled { (reference, :renumbered, "7{@label.written}") } else { none }
+  }
+}
+
+fn compared(text: Str, first: Str, second: [Text]) -> pair.Comparison {
+  instructions = second.map(each => quoted(each))
+  bills = [bill_of("A", [quoted(first)]), bill_of("B", instructions.map(each => each[..]))]
+  Pair(code_citing(text), bills).compare("8") else panic("the bills name section 8")
+}
+
+fn reports(result: pair.Result) -> List<(Text, Fault, Text?)> {
+  broken = result.shown.value.broken_references
+  expect broken.all(each => each.written_by == "A" and not each.already_broken)
+  broken.map(each => (each.reference, each.problem, each.now_at))
+}
+
+const each_6_to_7: Str =
+  "<'op':'strike','target':<'cite':'8','words':'6','occurrence':'each'>,'insert':'7'>"
+
+test "a reference is replaced just when it reached a provision, and the other bill sent it away" (
+  slots: Slots,
+  writes_all: Bool,
+) {
+  var second = List<Text>()
+  for at, slot in reverse slots { second.append(slot.instructions(at + 1)) }
+
+  text = slots.map(slot => slot.text(if writes_all { "7" } else { "6" })).join(" ")
+  comparison = if writes_all {
+    compared("", "<'op':'insert','side':'after','target':<'cite':'8'>,'text':'{text}'>", second)
+  } else {
+    compared(text, each_6_to_7, second)
+  }
+
+  // If A writes all of the text, B can only amend it by coming second.
+  expected = slots.filter_map(slot => slot.report())
+  for result in comparison.results.first_items(if writes_all { 1 } else { 2 }) {
+    expect reports(result) == expected
+  }
+
+  expect comparison.interference.any(each => each.kind is :reference)
+    == expected.any(each => each.1 is not :missing)
+}
+
+test "a reference is followed into another law, whatever else the other bill writes around it" {
+  (text, words, insert, reference) = each(
+    ("See section 6 now.", "now", "U.S.C. 78", "section 7"),
+    ("See section 6(b) now.", "section", "15 U.S.C. §", "section 7(b)"),
+    ("See section 6(b) now.", "now", "or (a) of title 5", "section 7(b)"),
+    ("See section 6(z) and (b) now.", "(z) and (b) now", "(b) of title 5", "section 7(b)"),
+    ("See subsection (b) of section 6 now.", "now", "of title 5", "section 7(b)"),
+  )
+
+  strike = "<'op':'strike','target':<'cite':'8','words':'{words}'>,'insert':'{insert}'>"
+  for result in compared(text, each_6_to_7, [strike]).results {
+    expect reports(result) == [(copy reference, :replaced, none)]
+  }
+}
+
+test "a reference is replaced when the other bill moves its insertion into another law's citation" {
+  first = "<'op':'strike','target':<'cite':'8','words':'6','occurrence':1>,'insert':'7'>"
+  second: List<Text> = [
+    "<'op':'strike','target':<'cite':'8'>>",
+    "<'op':'insert','side':'after','target':<'cite':'{each("8", "8(b)")}'>,'text':'15 USC § 6(b)'>",
+  ]
+
+  expect reports(compared("See section 6(b) now.", first, second).results[1])
+    == [("section 7(b)", :replaced, none)]
+}
+
+test "a reference isn't replaced by another law's that only reads the same" {
+  side = each("before", "after")
+  second = "<'op':'insert','side':'{side}','target':<'cite':'8'>,'text':' See 15 USC § 6(b). '>"
+  for result in compared("See section 6(b) now.", each_6_to_7, [second]).results {
+    expect reports(result) == []
+  }
+}
