@@ -5,8 +5,6 @@
   "thereof" makes a reference another law's, so neither 7 nor 7(b) is checked.
 - **Can a subdivision be part of a subsection?** "subdivision" is always "subsection", so
   "subdivision (1) of subsection (b)" makes no sense as a citation, and neither label is checked.
-- **What if one bill turns the other's reference into another law's,** as by adding "of the Rivers
-  Act"? It's skipped, as other laws are, though rule 9 would report it.
 - **Do two bills interfere if each swaps (a) and (b) by `current` numbering?** They cancel out in
   either order, and no kind of interference covers that, so the verdict is no.
 - **Should one client be kept from holding up the rest?** Its 16 previews may each use 30 s of
@@ -71,6 +69,8 @@
   from an earlier item, as the "(b)" of "section 7(a) and (b)" takes the 7, unless it still reads as
   supplied. For each of its writers, it means what it does as it reads with that bill alone. It's
   reported once, for the first writer that it fails.
+- A bill's reference to another law is checked as this code's if the other bill makes it so, as by
+  striking "of the Rivers Act".
 - A supplied reference goes by the supplied labels. A reference that named no one provision for its
   writer is broken only if it still doesn't, so a bill can refer to what the other adds.
 - A preview that has begun keeps its code and bills, even if they're replaced or removed. One that

@@ -103,7 +103,8 @@ A `section` has its number, and these lists:
 A reference that a bill inserts means what it would with that bill alone, even where the other bill
 makes an addition or a renumbering fail. If its provision was never added, it's `replaced` if
 another has the citation, and `missing` if none has. If its provision stands elsewhere, it's
-`renumbered`.
+`renumbered`. If it reaches a provision with its bill alone, and the other bill makes it another
+law's, it's `replaced`. Any other reference to another law is skipped.
 
 A `comparison` has `section`, `order_matters`, `interference` and `results`. There's one result if
 both orders look the same, and otherwise two, each a section with its `order`. `order_matters` says

@@ -1,7 +1,7 @@
 // Who wrote each of a section's cross-references, and how it read to them. Two bills may each write
 // part of one, and then neither saw it as it now reads.
 import ./enactment { Enactment }
-import ./markup { Source }
+import ./markup { Origin, Origins, Source }
 import ./references { Reference }
 import ./section { Field, Id, Mention, Section }
 
@@ -16,18 +16,27 @@ pub data Authored {
 
 pub fn in_section(enactment: Enactment, number: Str, home: Section) -> List<Authored> {
   supplied = enactment.code.sections.get(number).map(identities) else Set<Identity>()
-  var all = credited(home, supplied)
-  if all.all(each => each.wordings.is_empty()) { return all }
 
+  // Unless two bills amend the section, each writer saw it as it stands, and meant any reference
+  // to another law to be one.
+  is_shared = enactment.alone.count((_, drafts) => drafts.has(number)) > 1
+  var all = credited(home, supplied, with_other_laws: is_shared)
+  if not is_shared or all.all(each => each.wordings.is_empty()) { return all }
+
+  groups = grouped(home, all)
   var known = Map<(Size, Source), Reference>()
   for _, drafts in enactment.alone {
-    alone = drafts.get(number) else continue
-    originals = credited(alone.section, supplied)
-    groups = grouped(originals)
-    for (by, id, field), group in grouped(all) {
-      same = alone.section.counterpart(home, id) else continue
-      written = groups.get((by, same, field)) else continue
-      for (at, reference) in pair_off(group, written) { known[(at, by)] = reference }
+    alone = drafts[number].section
+    originals = grouped(alone, credited(alone, supplied, with_other_laws: true))
+    for (by, id, field), group in groups {
+      displaced = enactment.drafts[number].displaced.get((by, id))
+      same = displaced else alone.counterpart(home, id) else continue
+      written = originals.get((by, same, field)) else continue
+      for (at, reference) in pair_by_origins(group, written) {
+        // One that has become this code's is taken as it stands.
+        if reference.is_other_law and not all[at].mention.reference.is_other_law { continue }
+        known[(at, by)] = reference
+      }
     }
   }
 
@@ -57,8 +66,8 @@ fn identities(section: Section) -> Set<Identity> {
 }
 
 // The section's references, with each one's writers, as if they had all seen it as it stands.
-fn credited(section: Section, supplied: Set<Identity>) -> List<Authored> {
-  section.mentions().map(mention => {
+fn credited(section: Section, supplied: Set<Identity>, with_other_laws: Bool) -> List<Authored> {
+  section.mentions(with_other_laws).map(mention => {
     reference = mention.reference
     markup = section.provisions[mention.id].markup(mention.field)
     var writers = Set.of(reference.spans.flat_map(span => markup.inserters(span)))
@@ -73,38 +82,80 @@ fn credited(section: Section, supplied: Set<Identity>) -> List<Authored> {
   })
 }
 
-// The references that one instruction helped to write in one heading or text, with their positions
-// among the section's.
-type Group = List<(Size, Reference)>
+// A reference, with its position among the section's and where each of its labels came from.
+data Placed { at: Size, reference: Reference, origins: List<Origin> }
 
-fn grouped(all: [Authored]) -> Map<(Source, Id, Field), Group> {
-  var groups = Map<(Source, Id, Field), Group>()
+// The references that one instruction helped to write in one heading or text.
+type Group = List<Placed>
+
+fn grouped(section: Section, all: [Authored]) -> Map<(Source, Id, Field), Group> {
+  var groups = Map<(Source, Id, Field), Group>(), texts = Map<(Id, Field), Origins>()
   for at, each in all {
+    Mention { id, field, reference } = each.mention
     for wording in each.wordings {
-      key = (wording.by, each.mention.id, each.mention.field)
-      groups.get_or_insert(key, []).push((at, wording.reference))
+      edit text =
+        texts.get_or_insert_by((id, field), () => section.provisions[id].markup(field).origins())
+      origins = reference.shared.map(span => text.at(span.from))
+        + reference.spans.map(span => text.at(span.from))
+      groups.get_or_insert((wording.by, id, field), []).push(Placed { at, reference, origins })
     }
   }
 
   groups
 }
 
-// Gives each position in `group` the reference that it was in `written`, going in order. If the
-// other bill has added or removed some, those that read the same are matched first.
-fn pair_off(group: Group, written: Group) -> Group {
-  unchanged = if group.size == written.size {
-    Set<Text>()
-  } else {
-    Set.of(group.map(each => "{each.1}")).intersection(Set.of(written.map(each => "{each.1}")))
+// Gives each position in `group` the reference that it was in `written`. Many may read the same, so
+// each is known by those of its labels that the other bill has left. Those that have none left, as
+// when the instruction inserted them somewhere else, are paired off among themselves.
+fn pair_by_origins(group: Group, written: Group) -> List<(Size, Reference)> {
+  parts = by_labels_in(written, group)
+  sources = by_labels_in(group, written)
+  var paired = pair_off(unmatched(parts, sources), unmatched(sources, parts))
+  for labels, placed in parts {
+    paired.append(pair_off(placed, sources.get(labels) else continue))
   }
 
-  var changed = written.filter(each => not unchanged.has("{each.1}")).reversed()
-  var paired = Group()
-  for (at, reference) in group {
-    if unchanged.has("{reference}") {
-      paired.push((at, reference))
-    } else if changed.pop() is some((_, original)) {
-      paired.push((at, original))
+  paired
+}
+
+type Parts = Map<List<Origin>, Group>
+
+// Divides the group by the labels that each of its references has in common with `other`.
+fn by_labels_in(other: Group, group: Group) -> Parts {
+  labels = Set.of(other.flat_map(each => each.origins))
+  group.group_by(each => each.origins.filter(origin => labels.has(origin)))
+}
+
+// The references whose labels the other bill has put together in a new way.
+fn unmatched(parts: Parts, others: Parts) -> Group {
+  var group = Group()
+  for labels, placed in parts {
+    if not labels.is_empty() and not others.has(labels) { group.extend(placed) }
+  }
+
+  group.sorted_by(each => each.at)
+}
+
+// Goes in order. If the other bill has added or removed some, those that read the same are matched
+// first.
+fn pair_off(group: Group, written: Group) -> List<(Size, Reference)> {
+  var unchanged = Map<Text, Reference>()
+  if group.size != written.size {
+    readings = Set.of(group.map(each => "{each.reference}"))
+
+    // Of two that read the same, this code's is kept, so that a doubt can't hide a broken one.
+    for each in written.sorted_by(each => not each.reference.is_other_law) {
+      if readings.has("{each.reference}") { unchanged["{each.reference}"] = each.reference }
+    }
+  }
+
+  var changed = written.filter(each => not unchanged.has("{each.reference}")).reversed()
+  var paired = List<(Size, Reference)>()
+  for each in group {
+    if unchanged.get("{each.reference}") is some(original) {
+      paired.push((each.at, original))
+    } else if changed.pop() is some(original) {
+      paired.push((each.at, original.reference))
     }
   }
 

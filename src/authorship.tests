@@ -103,11 +103,34 @@ test "a reference is followed into another law, whatever else the other bill wri
     ("See section 6(b) now.", "section", "15 U.S.C. §", "section 7(b)"),
     ("See section 6(b) now.", "now", "or (a) of title 5", "section 7(b)"),
     ("See section 6(z) and (b) now.", "(z) and (b) now", "(b) of title 5", "section 7(b)"),
+    ("See section 6(b) now.", "(b) now", "(a) of title 5", "section 7(a)"),
     ("See subsection (b) of section 6 now.", "now", "of title 5", "section 7(b)"),
   )
 
   strike = "<'op':'strike','target':<'cite':'8','words':'{words}'>,'insert':'{insert}'>"
   for result in compared(text, each_6_to_7, [strike]).results {
+    expect reports(result) == [(copy reference, :replaced, none)]
+  }
+}
+
+test "a reference is told from a struck one, even if the other bill strikes right beside it" {
+  text = "See section 6(b) thereof. See section 6(b) now."
+  (first, words, insert, reference) = each(
+    (each_6_to_7, "(b) now", "(a) of title 5", "section 7(a)"),
+    (
+      "<'op':'insert','side':'after','target':<'cite':'8','words':'(b)','occurrence':'each'>,'text':' or § 7'>",
+      " now",
+      " of title 5",
+      "section 7",
+    ),
+  )
+
+  second: List<Text> = [
+    "<'op':'strike','target':<'cite':'8','sentence':1>>",
+    "<'op':'strike','target':<'cite':'8','words':'{words}'>,'insert':'{insert}'>",
+  ]
+
+  for result in compared(text, first, second).results {
     expect reports(result) == [(copy reference, :replaced, none)]
   }
 }
@@ -128,5 +151,39 @@ test "a reference isn't replaced by another law's that only reads the same" {
   second = "<'op':'insert','side':'{side}','target':<'cite':'8'>,'text':' See 15 USC § 6(b). '>"
   for result in compared("See section 6(b) now.", each_6_to_7, [second]).results {
     expect reports(result) == []
+  }
+}
+
+test "a reference that the other bill changes isn't taken for one that it strikes" {
+  first = "<'op':'insert','side':'after','target':<'cite':'8'>,'text':'See § 7(z). See § 7(b).'>"
+  second: List<Text> = [
+    "<'op':'strike','target':<'cite':'8','sentence':1>>",
+    "<'op':'strike','target':<'cite':'8','words':'(b)'>,'insert':'(a)'>",
+  ]
+
+  expect reports(compared("", first, second).results[0]) == [("section 7(a)", :renumbered, "7(b)")]
+}
+
+test "an item that's added to another law's list isn't taken for a reference that's struck" {
+  second: List<Text> = [
+    "<'op':'strike','target':<'cite':'8','sentence':1>>",
+    "<'op':'insert','side':'after','target':<'cite':'8','words':'(a)'>,'text':' or (b)'>",
+  ]
+
+  for result in compared("See § 6(b). See § 6(a) of title 5.", each_6_to_7, second).results {
+    expect reports(result) == []
+  }
+}
+
+test "a reference is followed when the other bill cuts it in two" {
+  first = "<'op':'insert','side':'after','target':<'cite':'8'>,'text':'subsection (b) of § 7'>"
+  second = "<'op':'strike','target':<'cite':'8','words':'of'>,'insert':'of title 5, and'>"
+  expect reports(compared("", first, [second]).results[0]) == [("subsection (b)", :replaced, none)]
+}
+
+test "another law's reference is checked once the other bill makes it this code's" {
+  second = "<'op':'strike','target':<'cite':'8','words':' of title 5'>>"
+  for result in compared("See section 6(b) or (z) of title 5.", each_6_to_7, [second]).results {
+    expect reports(result) == [("section 7(z)", :missing, none)]
   }
 }

@@ -9,7 +9,7 @@ pub type Fault =
   | missing     // Nothing has that citation.
   | ambiguous   // Several provisions have it.
   | repealed    // What it meant is gone.
-  | replaced    // What it meant is gone or was never added, and another provision has its citation.
+  | replaced    // Another provision, or another law, now stands in for what it meant.
   | renumbered  // What it meant has another citation.
 
 pub data BrokenReference {
@@ -69,6 +69,7 @@ fn cited_number(reference: Reference, home: Str) -> Str {
 }
 
 fn meaning_supplied(enactment: Enactment, home: Str, mention: Mention) -> Meaning {
+  if mention.reference.is_other_law { return :nothing }
   number = cited_number(mention.reference, home)
   found = look_up(enactment.section(number), mention.id, mention.reference, :original)
   if found is :found(id) { :provision(number, id) } else { :nothing }
@@ -76,6 +77,7 @@ fn meaning_supplied(enactment: Enactment, home: Str, mention: Mention) -> Meanin
 
 // `id` is the provision that has the reference.
 fn meaning_alone(enactment: Enactment, home: Str, id: Id, wording: Wording) -> Meaning {
+  if wording.reference.is_other_law { return :nothing }
   number = cited_number(wording.reference, home)
   alone = enactment.section_alone(wording.by.bill, number) else return :nothing
   holder = if wording.reference.level is :section {
@@ -96,6 +98,10 @@ fn meaning_alone(enactment: Enactment, home: Str, id: Id, wording: Wording) -> M
 // `cited` is the section that the reference now points into. Also returns a renumbered provision's
 // new citation.
 fn fault(enactment: Enactment, cited: Str, mention: Mention, meant: Meaning) -> (Fault, Text?)? {
+  if mention.reference.is_other_law {
+    return if meant is :nothing { none } else { (:replaced, none) }
+  }
+
   now = look_up(enactment.section(cited), mention.id, mention.reference, :current)
   if meant is :never_added {
     return (if now is :missing { :missing } else { :replaced }, none)

@@ -81,6 +81,58 @@ pub fn Markup.supplied_before(self, offset: Size) -> Int {
   supplied
 }
 
+// Tells a byte from the others in its text, even after more amendments. Struck bytes count too.
+pub data Origin {
+  supplied_before: Int,
+  inserted_by: Source? = none,
+  inserted_before: Int = 0,  // by that instruction, since the last supplied byte
+}
+
+// For each run that isn't struck, its offset as the text now reads and its first byte's origin.
+pub type Origins { starts: List<(Int, Origin)> }
+
+pub fn Markup.origins(self) -> Origins {
+  var starts = List<(Int, Origin)>(), offset = 0, supplied = 0
+  var inserted = Map<(Source, Int), Int>()
+
+  // A replacement counts from what it replaced, though it may be shown after more struck text.
+  var replaced = Map<(Source, Int), Int>()
+  for run in @runs {
+    var origin = Origin { supplied_before: supplied }
+    if run.inserted_by is some(by) {
+      edit size = inserted.get_or_insert((by, supplied), 0)
+      origin = Origin {
+        supplied_before: replaced.get((by, offset)) else supplied,
+        inserted_by: by,
+        inserted_before: size,
+      }
+
+      size += run.text.size
+    } else {
+      supplied += run.text.size
+    }
+
+    if run.struck_by is some(by) {
+      replaced[(by, offset)] = supplied
+    } else {
+      starts.push((offset, origin))
+      offset += run.text.size
+    }
+  }
+
+  Origins { starts }
+}
+
+// Where the byte that's now at `offset` came from.
+pub fn Origins.at(self, offset: Size) -> Origin {
+  (start, first) = @starts[@starts.partition_point(each => each.0 <= offset) - 1]
+  if first.inserted_by is none {
+    Origin { ..first, supplied_before: first.supplied_before + offset - start }
+  } else {
+    Origin { ..first, inserted_before: first.inserted_before + offset - start }
+  }
+}
+
 // Strikes the span, and inserts `insertion` after it.
 pub fn Markup.replace(edit self, span: Span, insertion: Str, by: Source) {
   claim span.to <= as_amended(old @runs).size

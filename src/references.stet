@@ -30,32 +30,34 @@ const letters = ascii_set_where(c => c.is_letter())
 
 const federal_codes: List<Text> = ["U.S.C.", "U.S.C.A.", "C.F.R.", "USC", "USCA", "CFR"]
 
-// References to other laws, such as "section 5 of the Rivers Act" or "15 U.S.C. § 7", are left out.
-pub fn find_all(text: Str) -> List<Reference> {
-  var lists = strands.split(text).flat_map(lists_in)
+// References to other laws, such as "section 5 of the Rivers Act" or "15 U.S.C. § 7", are left out
+// unless they're asked for.
+pub fn find_all(text: Str, with_other_laws: Bool = false) -> List<Reference> {
+  var lists = strands.split(text).flat_map(strand => lists_in(strand, with_other_laws))
   lists.sort_by(list => list.0)
 
   var references = List<Reference>()
   for (_, items) in take lists { references.append(items) }
-  references.retain(reference => not reference.is_other_law)
   references
 }
 
 // Each list's references, with where it begins in the whole text.
-fn lists_in(strand: Strand) -> List<(Size, List<Reference>)> {
+fn lists_in(strand: Strand, with_other_laws: Bool) -> List<(Size, List<Reference>)> {
   var lists = List<(Size, List<Reference>)>(), input = scan.new(strand.text)
   while not input.is_at_end() {
     start = input.offset()
     if eat_list(edit input) is some(items) {
-      if items[0].level is :section and follows_federal_code(strand.text, start) { continue }
+      is_federal = items[0].level is :section and follows_federal_code(strand.text, start)
       var qualified = eat_qualifiers(edit input, items)
-      if names_another_law(input) { continue }
+      is_other_law = is_federal or names_another_law(input)
       for edit reference in qualified {
+        if is_other_law { reference.is_other_law = true }
         place_in_whole(edit reference.spans, strand)
         place_in_whole(edit reference.shared, strand)
       }
 
-      lists.push((strand.offset_in_whole(start), qualified))
+      qualified.retain(reference => with_other_laws or not reference.is_other_law)
+      if not qualified.is_empty() { lists.push((strand.offset_in_whole(start), qualified)) }
     } else if input.eat_while(letters).is_empty() {
       _ = input.next()
     }

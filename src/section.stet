@@ -237,11 +237,12 @@ pub fn Section.descendants_in_force(self, id: Id) -> List<Id> {
 pub data Mention { id: Id, field: Field, reference: Reference }
 
 // The cross-references in the section as it now reads.
-pub fn Section.mentions(self) -> List<Mention> {
+pub fn Section.mentions(self, with_other_laws: Bool = false) -> List<Mention> {
   var mentions = List<Mention>()
   for id in @descendants_in_force(top) {
     for field in Field.all {
-      for reference in take references.find_all(@provisions[id].markup(field).text()) {
+      text = @provisions[id].markup(field).text()
+      for reference in take references.find_all(text, with_other_laws) {
         mentions.push(Mention { id, field, reference })
       }
     }
