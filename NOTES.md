@@ -26,6 +26,7 @@
 9. A reference that a bill inserts is reported whenever the other bill keeps it from reaching what
    it meant.
 10. A count that passes a period in doubt is refused, and changes nothing.
+11. A client that awaits a preview is never closed as idle.
 
 ## Other rules
 - A bill's instructions apply in order, each to the text as the earlier ones left it. One that's

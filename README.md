@@ -181,7 +181,7 @@ cover those, and the right-hand column:
 - Whole words, sentences' endings and gaps, sections' numbers, lists and references to other laws
   are tested on generated prose.
 - src/main.tests runs the server on a simulated network, with clients that upload while others
-  preview.
+  preview. src/talk.tests holds previews back for minutes, to see that their client stays connected.
 - test/ runs the built server with 16 MiB requests and 100 clients, and until it reaches its quota
   and its limits on memory and processor time.
 
