@@ -1,7 +1,7 @@
 // Who wrote each of a section's cross-references, and how it read to them. Two bills may each write
 // part of one, and then neither saw it as it now reads.
 import ./enactment { Enactment }
-import ./markup { Origin, Origins, Source }
+import ./markup { Markup, Origin, Source }
 import ./references { Reference }
 import ./section { Field, Id, Mention, Section }
 
@@ -23,16 +23,26 @@ pub fn in_section(enactment: Enactment, number: Str, home: Section) -> List<Auth
   var all = credited(home, supplied, with_other_laws: is_shared)
   if not is_shared or all.all(each => each.wordings.is_empty()) { return all }
 
-  groups = grouped(home, all)
+  groups = grouped(all)
   var known = Map<(Size, Source), Reference>()
   for _, drafts in enactment.alone {
     alone = drafts[number].section
-    originals = grouped(alone, credited(alone, supplied, with_other_laws: true))
+    originals = credited(alone, supplied, with_other_laws: true)
+    groups_alone = grouped(originals)
     for (by, id, field), group in groups {
       displaced = enactment.drafts[number].displaced.get((by, id))
       same = displaced else alone.counterpart(home, id) else continue
-      written = originals.get((by, same, field)) else continue
-      for (at, reference) in pair_by_origins(group, written) {
+      written = groups_alone.get((by, same, field)) else continue
+      paired = if read_the_same(group, written) {
+        pair_off(group, written)
+      } else {
+        pair_by_origins(
+          traced(group, home.provisions[id].markup(field)),
+          traced(written, alone.provisions[same].markup(field)),
+        )
+      }
+
+      for (at, reference) in take paired {
         // One that has become this code's is taken as it stands.
         if reference.is_other_law and not all[at].mention.reference.is_other_law { continue }
         known[(at, by)] = reference
@@ -82,32 +92,46 @@ fn credited(section: Section, supplied: Set<Identity>, with_other_laws: Bool) ->
   })
 }
 
-// A reference, with its position among the section's and where each of its labels came from.
-data Placed { at: Size, reference: Reference, origins: List<Origin> }
+// A reference, with its position among the section's.
+data Placed { at: Size, reference: read Reference }
 
 // The references that one instruction helped to write in one heading or text.
 type Group = List<Placed>
 
-fn grouped(section: Section, all: [Authored]) -> Map<(Source, Id, Field), Group> {
-  var groups = Map<(Source, Id, Field), Group>(), texts = Map<(Id, Field), Origins>()
+fn grouped(all: [Authored]) -> Map<(Source, Id, Field), Group> {
+  var groups = Map<(Source, Id, Field), Group>()
   for at, each in all {
-    Mention { id, field, reference } = each.mention
     for wording in each.wordings {
-      edit text =
-        texts.get_or_insert_by((id, field), () => section.provisions[id].markup(field).origins())
-      origins = reference.shared.map(span => text.at(span.from))
-        + reference.spans.map(span => text.at(span.from))
-      groups.get_or_insert((wording.by, id, field), []).push(Placed { at, reference, origins })
+      key = (wording.by, each.mention.id, each.mention.field)
+      groups.get_or_insert(key, []).push(Placed { at, reference: each.mention.reference })
     }
   }
 
   groups
 }
 
+fn read_the_same(group: Group, written: Group) -> Bool {
+  group.size == written.size and every nth, each in group {
+    other = written[nth].reference
+    "{each.reference}" == "{other}" and each.reference.is_other_law == other.is_other_law
+  }
+}
+
+// A reference, with where each of its labels came from.
+data Traced { placed: Placed, origins: List<Origin> }
+
+fn traced(group: Group, markup: Markup) -> List<Traced> {
+  origins = markup.origins()
+  group.map(placed => {
+    labels = placed.reference.shared + placed.reference.spans
+    Traced { placed, origins: labels.map(span => origins.at(span.from)) }
+  })
+}
+
 // Gives each position in `group` the reference that it was in `written`. Many may read the same, so
 // each is known by those of its labels that the other bill has left. Those that have none left, as
 // when the instruction inserted them somewhere else, are paired off among themselves.
-fn pair_by_origins(group: Group, written: Group) -> List<(Size, Reference)> {
+fn pair_by_origins(group: [Traced], written: [Traced]) -> List<(Size, Reference)> {
   parts = by_labels_in(written, group)
   sources = by_labels_in(group, written)
   var paired = pair_off(unmatched(parts, sources), unmatched(sources, parts))
@@ -121,9 +145,14 @@ fn pair_by_origins(group: Group, written: Group) -> List<(Size, Reference)> {
 type Parts = Map<List<Origin>, Group>
 
 // Divides the group by the labels that each of its references has in common with `other`.
-fn by_labels_in(other: Group, group: Group) -> Parts {
+fn by_labels_in(other: [Traced], group: [Traced]) -> Parts {
   labels = Set.of(other.flat_map(each => each.origins))
-  group.group_by(each => each.origins.filter(origin => labels.has(origin)))
+  var parts = Parts()
+  for each in group {
+    parts.get_or_insert(each.origins.filter(origin => labels.has(origin)), []).push(each.placed)
+  }
+
+  parts
 }
 
 // The references whose labels the other bill has put together in a new way.

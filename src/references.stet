@@ -33,7 +33,8 @@ const federal_codes: List<Text> = ["U.S.C.", "U.S.C.A.", "C.F.R.", "USC", "USCA"
 // References to other laws, such as "section 5 of the Rivers Act" or "15 U.S.C. § 7", are left out
 // unless they're asked for.
 pub fn find_all(text: Str, with_other_laws: Bool = false) -> List<Reference> {
-  var lists = strands.split(text).flat_map(strand => lists_in(strand, with_other_laws))
+  var lists = List<(Size, List<Reference>)>()
+  for strand in strands.split(text) { lists.append(lists_in(strand, with_other_laws)) }
   lists.sort_by(list => list.0)
 
   var references = List<Reference>()

@@ -174,9 +174,9 @@ fn stem_of(word: Str, is_first: Bool) -> Stem {
 // No list has every abbreviation. This is true of "Cal" and "Asst", and so of "Dock" too.
 fn may_be_abbreviation(before_period: Str) -> Bool {
   word = last_word(before_period)
+  if start_of(word) is not :capital { return false }
   letters = unicode.nfc(word).char_list()
   2 <= letters.size <= 4
-    and unicode.is_upper(letters[0])
     and letters[1..].all(letter => unicode.is_lower(letter))
     and not short_words.has(word)
 }
