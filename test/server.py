@@ -54,6 +54,17 @@ def preview_the_largest():
     assert verdict["order_matters"] and verdict["interfere"]
 
 
+def the_deepest_brackets_are_read():
+    depth = 690_000
+    text = "section 7 (relating to " * depth + "section 9" + ")" * depth + " or 8"
+    client = Client()
+    client.send_largest("put_code", name="nested", sections=[{"label": "7", "text": text}])
+    client.result()
+    [shown] = client.call("preview_section", code="nested", section="7")
+    assert [each["reference"] for each in shown["broken_references"]] == ["section 8", "section 9"]
+    client.call("remove_code", name="nested")
+
+
 def many_clients_pass_one_that_stalls():
     stalled = Client()
     stalled.call("put_code", name="old", sections=[section(n) for n in range(SECTIONS)])
@@ -115,9 +126,9 @@ def too_much_is_refused():
 
 
 with running_server() as server:
-    for check in [upload_the_largest, preview_the_largest, many_clients_pass_one_that_stalls,
-                  a_client_that_stops_sending_is_answered, a_client_may_leave_during_a_preview,
-                  too_much_is_refused]:
+    for check in [upload_the_largest, preview_the_largest, the_deepest_brackets_are_read,
+                  many_clients_pass_one_that_stalls, a_client_that_stops_sending_is_answered,
+                  a_client_may_leave_during_a_preview, too_much_is_refused]:
         start = time.monotonic()
         check()
         print(f"{check.__name__}: {time.monotonic() - start:.1f} s")
