@@ -5,10 +5,8 @@
   "thereof" makes a reference another law's, so neither 7 nor 7(b) is checked.
 - **Can a subdivision be part of a subsection?** "subdivision" is always "subsection", so
   "subdivision (1) of subsection (b)" makes no sense as a citation, and neither label is checked.
-- **Do two bills interfere if each swaps (a) and (b) by `current` numbering?** They cancel out in
-  either order, and no kind of interference covers that, so the verdict is no.
-- **Should one client be kept from holding up the rest?** Its 16 previews may each use 30 s of
-  processor time. Small calls still pass, but another client's large one waits for them.
+- **Is a bill's reference to another law still skipped if the other bill makes it this code's,** as
+  by striking "of the Rivers Act"? It's checked as this code's, so it's reported only if it's broken.
 
 ## Rules that must always hold
 1. An instruction whose target is missing or ambiguous is reported, and changes nothing.
@@ -70,11 +68,8 @@
   from an earlier item, as the "(b)" of "section 7(a) and (b)" takes the 7, unless it still reads as
   supplied. For each of its writers, it means what it does as it reads with that bill alone. It's
   reported once, for the first writer that it fails.
-- A bill's reference to another law is checked as this code's if the other bill makes it so, as by
-  striking "of the Rivers Act".
 - A supplied reference goes by the supplied labels. A reference that named no one provision for its
   writer is broken only if it still doesn't, so a bill can refer to what the other adds.
 - A preview that has begun keeps its code and bills, even if they're replaced or removed. One that
   ends in an error may already have sent some sections.
-- An upload is refused as `full` if keeping it would leave no room to read a 16 MiB request. Several
-  large requests at once may still not fit, and a connection whose line doesn't is reset.
+- An upload is refused as `full` if keeping it would leave no room to read a 16 MiB request.

@@ -43,13 +43,15 @@ Below, `?` marks a field that may be left out.
 
 A section or a subsection is `{label, heading?, text?, subsections?}`, and either is a *provision*.
 Putting a name again replaces what it named. Nothing is saved, and there are no accounts, so listen
-only where every client is trusted.
+only where every client is trusted. One client's large calls may keep another's waiting, and a request
+that doesn't fit in memory may have its connection reset.
 
 An `error` event has a `message`, and one of these as its `error`: `bad_request`, `not_found`,
 `too_long` (a line over 16 MiB), `too_costly` (a call over 30 s of processor time, or over 1 GiB or
 what a small server can give one call), `full` (over 256 MiB of stored uploads, or short of memory),
 `busy` or `internal`. A line that's too long, has no `id`, or can't be parsed for lack of memory gets
-an error with no `id`. That closes the connection, as does a minute's silence with no call open.
+an error with no `id`. That closes the connection, as does a minute's silence with no call open. A
+client that awaits a preview is never closed as idle.
 
 ## Instructions
 | `op` | Fields | What it does |
@@ -118,7 +120,8 @@ that the law itself differs, and not just its markup. Each interference is
 | `reference` | One bill keeps a reference that the other inserts from reaching what it meant |
 | `overlap` | None of those, but both insert at the same place |
 
-The `verdict` is `{order_matters, interfere}`, for the pair as a whole.
+The `verdict` is `{order_matters, interfere}`, for the pair as a whole. If each bill swaps the same two
+labels by `current` numbering, the swaps cancel out, and don't interfere.
 
 ## References
 These forms are read from headings and text, with their words in any case of letters:
@@ -146,7 +149,8 @@ These forms are taken for references to other laws, and aren't checked. No other
   of its list is still checked.
 - A reference followed by "of" or "of the" and then a capital letter, as in "section 5 of the Rivers
   Act".
-- A reference followed by "thereof", "of title", "of that", "of such" or "of said".
+- A reference followed by "thereof", "of title", "of that", "of such" or "of said". These words,
+  and the "of" and "of the" above, have to be in small letters.
 
 Otherwise the reference's whole list is skipped, but a repeated "section" or "§" begins a new
 reference. So in "15 U.S.C. § 7 and § 8", section 8 is this code's.
@@ -176,10 +180,11 @@ cover those, and the right-hand column:
 - Generated pairs of bills are compared with a plain model, and with what each instruction and
   reference reaches when its bill is alone. That includes a reference with one label changed, as by
   a conforming amendment, and the supplied references beside it. Others have both bills change one
-  list of references, or strike from text that repeats itself.
+  list of references, or strike from text that repeats itself, or have one make the other's
+  references another law's.
 - The sections that are previewed are compared with working out every section.
-- Whole words, sentences' endings and gaps, sections' numbers, lists and references to other laws
-  are tested on generated prose.
+- Whole words, sentences' endings and gaps, periods in doubt, sections' numbers, the forms of a
+  reference, lists, their asides and references to other laws are tested on generated prose.
 - src/main.tests runs the server on a simulated network, with clients that upload while others
   preview. src/talk.tests holds previews back for minutes, to see that their client stays connected.
 - test/ runs the built server with 16 MiB requests and 100 clients, and until it reaches its quota

@@ -170,6 +170,16 @@ test "an explicit numbering is obeyed, whatever the other bill has done" {
   expect comparison.order_matters
 }
 
+test "two swaps by current numbering cancel out, and don't interfere" {
+  swap = by_current(renumber("a>b b>a"))
+  comparison = on_fees([swap], [swap])
+  for each in comparison.results {
+    expect each.lines() == ["7(a) Fee is $5.", "7(b) Due in May.", "7(c) Fine is $9."]
+  }
+
+  expect Verdict {}.after([comparison]) == Verdict { order_matters: false, interfere: false }
+}
+
 test "a label that a bill gives two meanings is ambiguous, whether alone or only in this order" {
   expect on_fees([], [shift_down, add_apply, delay_b]).results[0].lines()[4..] == ["B3 ambiguous"]
   expect on_fees([add_dogs], [shift_down, add_apply, delay_b]).results[0].lines()[4..]
