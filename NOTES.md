@@ -1,12 +1,11 @@
 # Notes
 
 ## Open questions
-- **Is "section 7, subsection (b) thereof" this code's 7(b)?** The two are one reference, and
-  "thereof" makes a reference another law's, so neither 7 nor 7(b) is checked.
-- **Can a subdivision be part of a subsection?** "subdivision" is always "subsection", so
-  "subdivision (1) of subsection (b)" makes no sense as a citation, and neither label is checked.
-- **Is a bill's reference to another law still skipped if the other bill makes it this code's,** as
-  by striking "of the Rivers Act"? It's checked as this code's, so it's reported only if it's broken.
+- **If a provision's last subsection is in force but has no text, are the words before it "at the
+  end"?** The provision ends in that subsection, so they're `missing`.
+- **Is a "subdivision" a paragraph before "of this subsection" or "of subdivision" too?** Only "of
+  subsection" makes it one. So "subdivision (1) of this subsection" is checked as subsection (1), and
+  "subdivision (1) of subdivision (b)" isn't checked.
 
 ## Rules that must always hold
 1. An instruction whose target is missing or ambiguous is reported, and changes nothing.
@@ -25,6 +24,10 @@
    it meant.
 10. A count that passes a period in doubt is refused, and changes nothing.
 11. A client that awaits a preview is never closed as idle.
+12. A span strikes everything between its two ends and nothing else, or is refused and changes
+    nothing.
+13. No subsection loses its label to a span while any of its text stays in force.
+14. Words that are asked for at the end are never taken from anywhere else.
 
 ## Other rules
 - A bill's instructions apply in order, each to the text as the earlier ones left it. One that's
@@ -42,6 +45,12 @@
 - A short word that puts a period in doubt is a whole word, as quoted words are, and stands directly
   before the period. So "law—Cal. Harbor" is in doubt, but not "Wal-Mart. Go" or "(the Dock). Go".
 - A strike or an insert with only a citation covers that provision's own text, not its subsections.
+- A sentence ends after its stop and any closing quotes or brackets. A span takes no gap with it,
+  even if it covers a whole sentence.
+- A span through `"end"` takes any space at the end of a text or a heading. One through words leaves
+  the space after them, unless it repeals their subsection.
+- A subsection with no text is repealed by a span that passes it, or that runs through `"end"`.
+- Quoted words that are all space are ambiguous if they fit at the end in more than one place.
 - A renumbering relabels only its target's own subsections. A `from` that's found anywhere else is
   missing.
 - A rewrite repeals the old subsections and adds new ones, even where the labels are the same.
@@ -55,7 +64,8 @@
 - A section's number needs a digit. Only the ends of a range are checked, and "4-6" is one number.
   Lists that are joined by "of" give every combination, but only as far as 100.
 - "7, subsection (b)" is read as "7(b)" wherever it comes in a list of sections, and so is each item
-  of "7, subsections (a) and (b)".
+  of "7, subsections (a) and (b)". If a list ends that way, a "thereof" after it leaves the whole
+  list this code's. The list never goes on past "thereof".
 - A "(relating to" bracket runs to its matching ")", and ends its list if it has none. The references
   inside it come after the list's, and don't share the list's "of".
 - After a singular "section" or "§", a list's later bare numbers count only as far as its last "or",
