@@ -1,5 +1,7 @@
 import json
-import ./helpers { add_b, marked, mooring, pick, renumber, repeal_b, section_of }
+import ./helpers {
+  add_b, marked, mooring, permits, pick, renumber, repeal_b, section_of, strike_of,
+}
 import ./section { top }
 
 fn amended(outline: Str, instructions: [Str]) -> Section {
@@ -303,4 +305,19 @@ test "a sentence isn't counted past a stop that may end one" {
     [`{"op":"strike","target":{"cite":"1","sentence":1}}`],
     `{"label":"1","text":"TEXT"}`.replace("TEXT", text),
   ) fails Refusal { problem: :ambiguous, .. }
+}
+
+// ## Placing words
+
+test "words may be looked for in the lead-in alone, or taken where they last appear" {
+  permit = "'cite':'7(c)','words':'permit'"
+  expect changes([strike_of(permit, "license")], permits) fails Refusal { problem: :ambiguous, .. }
+  expect changes([strike_of("{permit},'lead_in':true", "license")], permits)
+    == ["7(c) A [-permit-][+license+] is void if:"]
+  expect changes([strike_of("{permit},'occurrence':'last'", "license")], permits)
+    == ["7(c)(1) the [-permit-][+license+] is sold; or"]
+  expect changes(
+    [strike_of("{permit},'lead_in':true,'occurrence':'{each("last", "each")}'")],
+    permits,
+  ) == ["7(c) A [-permit-] is void if:"]
 }

@@ -7,7 +7,7 @@ import ./section { Outline }
 pub type Ordinal = nth(Count) | last
 
 // Which of the places where some words appear.
-pub type Occurrence = nth(Count) | each
+pub type Occurrence = nth(Count) | last | each
 
 pub type Count = Int where it >= 1
 pub type Phrase = Text where it.size > 0, "can't be empty"
@@ -25,9 +25,13 @@ pub data Passage is Json {
   numbering: Reading? = none,
   heading: Bool = false,
   sentence: Ordinal? = none,
+  lead_in: Bool = false,  // leaves out the subsections
   words: Phrase? = none,
   occurrence: Occurrence? = none,
-} where occurrence is none or words is not none, "an occurrence needs words"
+}
+  where occurrence is none or words is not none, "an occurrence needs words",
+    not lead_in or words is not none, "lead_in needs words",
+    not lead_in or (not heading and sentence is none), "lead_in can't go with heading or sentence"
 
 pub fn Passage.target(self) -> Target { Target { cite: @cite, numbering: @numbering } }
 
@@ -125,16 +129,24 @@ pub Ordinal is FromText {
 
 pub Occurrence is Shown {
   fn text(self) -> Text {
-    if self is :nth(n) { "{n}" } else { "each" }
+    match self {
+      :nth(n) => "{n}"
+      :last => "last"
+      :each => "each"
+    }
   }
 }
 
 pub Occurrence is FromText {
   is_number = true
-  misfit = "must be a number from 1, or each"
+  misfit = "must be a number from 1, last or each"
 
   fn read(text: Str) -> Occurrence? {
-    if text == "each" { :each } else { :nth(try read_count(text)) }
+    match text {
+      "last" => :last
+      "each" => :each
+      else => :nth(try read_count(text))
+    }
   }
 }
 

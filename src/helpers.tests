@@ -14,6 +14,21 @@ pub const mooring: Str = `
     {"label":"c","text":"Pay Acme Inc. The Board had had had enough. No refunds."}]}
   `
 
+pub const permits: Str = `
+  {"label":"7","subsections":[
+    {"label":"a","text":"A permit needs all of these:","subsections":[
+      {"label":"1","text":"a form;"},
+      {"label":"2","text":"a plan and a map; and"},
+      {"label":"3","text":"a fee of $5.50."}]},
+    {"label":"b",
+      "text":"It lasts a year, unless the Board, after a hearing, ends it. It is renewed in May."},
+    {"label":"c","text":"A permit is void if:","subsections":[
+      {"label":"1","text":"the permit is sold; or"},
+      {"label":"2","heading":"Lapse","text":"it is unused for:","subsections":[
+        {"label":"A","text":"a year; or"},
+        {"label":"B","text":"a season."}]}]}]}
+  `
+
 pub fn section_of(outline: Str) -> Section { Section(json.decode_strict<Outline>(outline)) }
 
 // Writes struck text as [-this-], and inserted text as [+this+].
@@ -63,6 +78,11 @@ pub fn replace_words(cite: Str, words: Str, insert: Str) -> Text {
     .replace("<cite>", cite)
     .replace("<words>", words)
     .replace("<insert>", insert)
+}
+
+// The target's fields are written as for `quoted`.
+pub fn strike_of(target: Str, insert: Str = "") -> Text {
+  quoted("<'op':'strike','target':<{target}>,'insert':'{insert}'>")
 }
 
 pub fn pick(choices: [Text], n: u8) -> Str { choices[Int(n) % choices.size] }

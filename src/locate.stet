@@ -124,6 +124,7 @@ pub spec fn is_in_scope(section: Section, passage: Passage, cited: Id, id: Id) -
       or (passage.words is not none
         and passage.sentence is none
         and not passage.heading
+        and not passage.lead_in
         and section.is_inside(id, cited)))
 }
 
@@ -185,7 +186,7 @@ pub fn places(section: Section, passage: Passage, alone: Alone?) -> List<Place> 
       and cited is :found(id)
       and passage.words is some(phrase)
       and passage.sentence is none
-      and passage.occurrence is not some(:nth(_)) {
+      and passage.occurrence is not some(:nth(_) | :last) {
     every other in 0..section.provisions.size {
       if is_in_scope(section, passage, id, other) {
         field: Field = if passage.heading { :heading } else { :text }
@@ -249,7 +250,7 @@ pub fn places(section: Section, passage: Passage, alone: Alone?) -> List<Place> 
   })
 
   // Words in a subsection are also in the provision that holds it.
-  if passage.sentence is none {
+  if passage.sentence is none and not passage.lead_in {
     prove span.of(text) == text
     for at, inner in inside {
       invariant includes_all(matches, section, id, field, phrase)
@@ -277,6 +278,8 @@ fn choose(matches: [Place], occurrence: Occurrence?) -> List<Place> {
   claim match occurrence {
     none => succeeds == (matches.size == 1) and if succeeds { result == matches }
     some(:nth(n)) => succeeds == (n <= matches.size) and if succeeds { result == [matches[n - 1]] }
+    some(:last) => succeeds == (matches.size > 0)
+      and if succeeds { result == [matches[matches.size - 1]] }
     some(:each) => succeeds == (matches.size > 0 and are_apart(matches))
       and if succeeds { result == matches }
   }
@@ -296,6 +299,7 @@ fn choose(matches: [Place], occurrence: Occurrence?) -> List<Place> {
     some(:nth(n)) => {
       return [matches.get(n - 1) else fail Refusal { problem: :missing, message: appear }]
     }
+    some(:last) => return [matches[matches.size - 1]]
     some(:each) => if has_overlap(matches) {
       fail Refusal { problem: :ambiguous, message: "the places where the words appear overlap" }
     }

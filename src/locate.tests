@@ -36,7 +36,9 @@ test "a missing target is refused" {
     `{"cite":"7(a)","sentence":1,"words":"May"}`,
     `{"cite":"7(a)","words":"fee","occurrence":3}`,
     `{"cite":"7(a)","words":"toll","occurrence":"each"}`,
+    `{"cite":"7(a)","words":"toll","occurrence":"last"}`,
     `{"cite":"7","words":"Mooring"}`,
+    `{"cite":"7(b)","words":"ferries","lead_in":true}`,
   )
 
   expect found(passage) fails Refusal { problem: :missing, .. }
@@ -76,6 +78,10 @@ test "a passage that makes no sense isn't read" {
     `{"cite":"7","sentence":0}`,
     `{"cite":"7","words":""}`,
     `{"cite":"7","occurrence":1}`,
+    `{"cite":"7","occurrence":"last"}`,
+    `{"cite":"7","lead_in":true}`,
+    `{"cite":"7","words":"a","lead_in":true,"heading":true}`,
+    `{"cite":"7","words":"a","lead_in":true,"sentence":1}`,
   )
 
   expect found(passage) fails json.Error { .. }

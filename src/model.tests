@@ -10,7 +10,7 @@ import ./view { SectionView }
 type Letter = a | b | c | d
 type Word = cats | catsup | dogs
 type Nth = Int where 1 <= it <= 3
-type Which = only | each | nth(Nth)
+type Which = only | each | last | nth(Nth)
 
 data Cite { letter: Letter, numbering: Reading? }
 
@@ -98,6 +98,7 @@ fn Model.replace(edit self, only_in: Size?, word: Word, which: Which, by: Word) 
   if places.is_empty() { fail Problem.missing }
   if which is :only and places.size > 1 { fail Problem.ambiguous }
   if which is :nth(n) { places = [places.get(n - 1) else fail Problem.missing] }
+  if which is :last { places = [places[places.size - 1]] }
   for (i, j, k) in places { @subsections[i].sentences[j][k] = by }
 }
 
@@ -172,6 +173,7 @@ fn instruction(step: Step) -> Text {
       occurrence = match which {
         :only => ""
         :each => ",'occurrence':'each'"
+        :last => ",'occurrence':'last'"
         :nth(n) => ",'occurrence':{n}"
       }
 
