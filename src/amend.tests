@@ -1,6 +1,6 @@
 import json
 import ./helpers {
-  add_b, marked, mooring, permits, pick, renumber, repeal_b, section_of, strike_of,
+  add_b, add_bond, marked, mooring, permits, pick, renumber, repeal_b, section_of, strike_of,
 }
 import ./section { top }
 
@@ -320,4 +320,46 @@ test "words may be looked for in the lead-in alone, or taken where they last app
     [strike_of("{permit},'lead_in':true,'occurrence':'{each("last", "each")}'")],
     permits,
   ) == ["7(c) A [-permit-] is void if:"]
+}
+
+test "a list gets a new last item" {
+  expect changes(
+    [
+      strike_of("'cite':'7(a)(2)','words':'and','at_end':true"),
+      strike_of("'cite':'7(a)','words':'.','at_end':true", "; and"),
+      add_bond,
+    ],
+    permits,
+  )
+    == [
+      "7(a)(2) a plan and a map; [-and-]",
+      "7(a)(3) a fee of $5.50[-.-][+; and+]",
+      "7(a)(4) [+a bond.+]",
+    ]
+}
+
+test "words that aren't at the end are missing, wherever else they are" {
+  target = each("'cite':'7(a)(1)','words':'form'", "'cite':'7(a)','words':'and'")
+  expect changes([strike_of("{target},'at_end':true")], permits) fails Refusal {
+    problem: :missing,
+    ..,
+  }
+}
+
+test "text is inserted at the end of a lead-in" {
+  insert = `
+    {"op":"insert","side":"before","text":" ever",
+      "target":{"cite":"7(c)","words":":","lead_in":true,"at_end":true}}
+    `
+  expect changes([insert], permits) == ["7(c) A permit is void if[+ ever+]:"]
+}
+
+test "a provision ends in its last subsection in force, even if that has no text" {
+  strike = strike_of("'cite':'7(a)','words':'and','at_end':true")
+  expect changes([`{"op":"repeal","target":{"cite":"7(a)(3)"}}`, strike], permits)[0]
+    == "7(a)(2) a plan and a map; [-and-]"
+  expect changes([strike_of("'cite':'7(a)(3)'"), strike], permits) fails Refusal {
+    problem: :missing,
+    ..,
+  }
 }

@@ -28,10 +28,13 @@ pub data Passage is Json {
   lead_in: Bool = false,  // leaves out the subsections
   words: Phrase? = none,
   occurrence: Occurrence? = none,
+  at_end: Bool = false,
 }
   where occurrence is none or words is not none, "an occurrence needs words",
     not lead_in or words is not none, "lead_in needs words",
-    not lead_in or (not heading and sentence is none), "lead_in can't go with heading or sentence"
+    not lead_in or (not heading and sentence is none), "lead_in can't go with heading or sentence",
+    not at_end or words is not none, "at_end needs words",
+    not at_end or occurrence is none, "at_end can't go with an occurrence"
 
 pub fn Passage.target(self) -> Target { Target { cite: @cite, numbering: @numbering } }
 

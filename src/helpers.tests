@@ -67,6 +67,11 @@ pub const add_b: Str = `
     "subsection":{"label":"b","text":"Tugs are exempt."}}
   `
 
+pub const add_bond: Str = `
+  {"op":"add","position":"at_end","target":{"cite":"7(a)"},
+    "subsection":{"label":"4","text":"a bond."}}
+  `
+
 // Renumbers section 7's subsections. "b>c c>d" makes (b) into (c), and (c) into (d).
 pub fn renumber(moves: Str) -> Text {
   labels = moves.words().map(move => "\{\"from\":\"{move[..1]}\",\"to\":\"{move[2..]}\"}")

@@ -233,44 +233,79 @@ pub fn places(section: Section, passage: Passage, alone: Alone?) -> List<Place> 
       }
   }
 
+  scope = scope_of(section, passage, alone)
+  phrase = passage.words else return [scope.first]
+  scope.pick(section, phrase, passage.occurrence, passage.at_end)
+}
+
+// Where words are looked for: a part of one heading or text, and then some subsections' text.
+pub data Scope {
+  first: Place,
+  text: Text,      // the whole heading or text that `first` is in
+  rest: List<Id>,  // in reading order
+}
+
+// All that a passage covers, before any words narrow it.
+pub fn scope_of(section: Section, passage: Passage, alone: Alone?) -> Scope {
   id = provision(section, passage.target(), alone)
   field: Field = if passage.heading { :heading } else { :text }
   text = section.provisions[id].markup(field).text()
-  inside = if passage.heading { [] } else { section.descendants_in_force(id) }
+  inside = if passage.heading or passage.lead_in { [] } else { section.descendants_in_force(id) }
   span = match passage.sentence {
     some(which) => sentence(text, which, has_subsections: not inside.is_empty())
     none => Span { from: 0, to: text.size }
   }
 
-  phrase = passage.words else return [Place { id, field, span }]
-  var matches = words.find_all(span.of(text), phrase).map(found => Place {
-    id,
-    field,
-    span: Span { from: span.from + found.from, to: span.from + found.to },
-  })
-
   // Words in a subsection are also in the provision that holds it.
-  if passage.sentence is none and not passage.lead_in {
-    prove span.of(text) == text
-    for at, inner in inside {
-      invariant includes_all(matches, section, id, field, phrase)
-      invariant every done in inside[..at] { includes_all(matches, section, done, field, phrase) }
-      invariant are_in_order(matches)
-      invariant every place in matches { place.id == id or inside[..at].has(place.id) }
-      invariant every place in matches { fits(section, passage, id, place) }
+  rest = if passage.words is not none and passage.sentence is none { inside } else { [] }
+  Scope { first: Place { id, field, span }, text, rest }
+}
 
-      spans = words.find_all(section.provisions[inner].text.text(), phrase)
-      matches.append(spans.map(found => Place { id: inner, field, span: found }))
-    }
+// The places in this scope that some quoted words mean.
+pub fn Scope.pick(
+  self,
+  section: Section,
+  phrase: Phrase,
+  occurrence: Occurrence?,
+  at_end: Bool,
+) -> List<Place> {
+  if not at_end { return choose(@find_all(section, phrase), occurrence) }
+
+  matches = @last_part(section).find_at_end(phrase)
+  if matches.is_empty() {
+    fail Refusal { problem: :missing, message: "the words aren't at the end" }
   }
 
-  prove if matches.size > 1 {
-    matches[0] != matches[1]
-      and fits(section, passage, id, matches[0])
-      and fits(section, passage, id, matches[1])
+  choose(matches, occurrence)
+}
+
+fn Scope.find_all(self, section: Section, phrase: Phrase) -> List<Place> {
+  var matches = @find_in_first(phrase)
+  for id in @rest {
+    spans = words.find_all(section.provisions[id].text.text(), phrase)
+    matches.append(spans.map(span => Place { id, field: :text, span }))
   }
 
-  choose(matches, passage.occurrence)
+  matches
+}
+
+fn Scope.find_in_first(self, phrase: Phrase) -> List<Place> {
+  start = @first.span.from
+  words.find_all(@first.span.of(@text), phrase)
+    .map(found => Place { ..@first, span: Span { from: start + found.from, to: start + found.to } })
+}
+
+// The scope ends in its last subsection, even if that has no text.
+fn Scope.last_part(self, section: Section) -> Scope {
+  id = @rest.last() else return self
+  text = section.provisions[id].text.text()
+  Scope { first: Place { id, field: :text, span: Span { from: 0, to: text.size } }, text, rest: [] }
+}
+
+// The places that have nothing but space between them and the end of `first`.
+fn Scope.find_at_end(self, phrase: Phrase) -> List<Place> {
+  end = words.end_of(@text[..@first.span.to])
+  @find_in_first(phrase).filter(place => place.span.to >= end)
 }
 
 fn choose(matches: [Place], occurrence: Occurrence?) -> List<Place> {

@@ -79,12 +79,52 @@ test "a passage that makes no sense isn't read" {
     `{"cite":"7","words":""}`,
     `{"cite":"7","occurrence":1}`,
     `{"cite":"7","occurrence":"last"}`,
+    `{"cite":"7","at_end":true}`,
+    `{"cite":"7","words":"a","at_end":true,"occurrence":"last"}`,
     `{"cite":"7","lead_in":true}`,
     `{"cite":"7","words":"a","lead_in":true,"heading":true}`,
     `{"cite":"7","words":"a","lead_in":true,"sentence":1}`,
   )
 
   expect found(passage) fails json.Error { .. }
+}
+
+test "a flag that's false counts as left out" {
+  passage = each(
+    `"cite":"7(b)"`,
+    `"cite":"7","heading":true,"words":"fees"`,
+    `"cite":"7(a)","sentence":2,"words":"fee","occurrence":1`,
+  )
+
+  expect found(`{"lead_in":false,"at_end":false,` + passage + "}") == found("\{{passage}}")
+}
+
+test "the end is that of the heading, the sentence or the lead-in that's named" {
+  at_end = `{"cite":"7(b)","at_end":true,`
+  expect found(at_end + `"words":"."}`) == ["7(b)(2) 12 ."]
+  expect found(at_end + `"words":".","sentence":1}`) == ["7(b) 21 ."]
+  expect found(at_end + `"words":"—","lead_in":true}`) == ["7(b) 31 —"]
+  expect found(at_end + `"words":"Exemptions","heading":true}`) == ["7(b) 0 Exemptions"]
+
+  elsewhere = each(
+    `"words":"—"}`,
+    `"words":"boats"}`,
+    `"words":"oats."}`,
+    `"words":"exempt","sentence":1}`,
+    `"words":".","lead_in":true}`,
+    `"words":".","heading":true}`,
+  )
+
+  expect found(at_end + elsewhere) fails Refusal { problem: :missing, .. }
+}
+
+test "only space may follow words at the end" {
+  outline = `{"label":"1","text":"a; or b; or \n\u00a0 "}`
+  at_end = `{"cite":"1","at_end":true,"words":"W"}`
+  expect found(at_end.replace("W", "or"), outline) == ["1 9 or"]
+  expect found(at_end.replace("W", "or "), outline) == ["1 9 or "]
+  expect found(at_end.replace("W", ";"), outline) fails Refusal { problem: :missing, .. }
+  expect found(at_end.replace("W", " "), outline) fails Refusal { problem: :ambiguous, .. }
 }
 
 const openings: List<Text> = ["The fee", "“Él”", "30 days", "$5", "§ 7", "€9", "法", "(1) Tugs"]

@@ -80,6 +80,11 @@ pub fn last_word(text: Str) -> Str {
   text[before.size..]
 }
 
+// Where the space at the end of the text begins.
+pub fn end_of(text: Str) -> Size {
+  unicode.split_suffix_where(text, char => char.is_space()).0.size
+}
+
 // An accent may be a character of its own, which Unicode calls a mark.
 fn is_word_char(char: Char) -> Bool {
   if char is '¼'..='¾' | '⅐'..='⅞' { return true }
