@@ -9,6 +9,7 @@ import ./locate { Alone, Place, Refusal }
 import ./markup { Source, Span }
 import ./section { Edit, Field, Id, Outline, Renumbering, Section, spell_out, top }
 import ./sentences
+import ./stretch
 
 pub fn carry_out(edit section: Section, instruction: Instruction, by: Source, alone: Alone?) {
   claim if fails { identical(section, old section) }
@@ -64,6 +65,11 @@ fn plan(section: Section, instruction: Instruction, alone: Alone?) -> List<Edit>
 fn plan_strike(section: Section, strike: Strike, alone: Alone?) -> List<Edit> {
   claim succeeds == effects.can_apply(section, :strike(strike), alone)
   claim if succeeds { is_plan(result, section, :strike(strike), alone) }
+
+  if strike.target.through is some(through) {
+    found = stretch.find(section, strike.target, through, alone)
+    return repeals(found.repealed) + replacements([found.head], strike.insert)
+  }
 
   var places = locate.places(section, strike.target, alone)
   if places.any(place => place.span.from == place.span.to) {

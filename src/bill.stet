@@ -19,7 +19,7 @@ pub type Reading = original | current
 // A whole provision.
 pub data Target is Json { cite: Citation, numbering: Reading? = none }
 
-// Some text in a provision. Each optional field narrows it further.
+// Some text in a provision. Each optional field but the last narrows it further.
 pub data Passage is Json {
   cite: Citation,
   numbering: Reading? = none,
@@ -29,12 +29,27 @@ pub data Passage is Json {
   words: Phrase? = none,
   occurrence: Occurrence? = none,
   at_end: Bool = false,
+  through: Through? = none,  // makes the words the opening of a span
 }
   where occurrence is none or words is not none, "an occurrence needs words",
     not lead_in or words is not none, "lead_in needs words",
     not lead_in or (not heading and sentence is none), "lead_in can't go with heading or sentence",
     not at_end or words is not none, "at_end needs words",
-    not at_end or occurrence is none, "at_end can't go with an occurrence"
+    not at_end or occurrence is none, "at_end can't go with an occurrence",
+    through is none or words is not none, "through needs words",
+    through is none or not at_end, "at_end can't go with through",
+    through is none or occurrence is not some(:each), "a span can't open at each occurrence"
+
+// Where a span stops.
+pub type Through = end(End) | words(Closing)
+
+pub Through is Json { tag = :untagged }
+
+pub type End = | end
+
+pub data Closing { words: Phrase, occurrence: Occurrence? = none, at_end: Bool = false }
+  where not at_end or occurrence is none, "at_end can't go with an occurrence",
+    occurrence is not some(:each), "a span can't close at each occurrence"
 
 pub fn Passage.target(self) -> Target { Target { cite: @cite, numbering: @numbering } }
 
@@ -42,7 +57,10 @@ pub type Side = before | after
 pub type Position = before | after | at_end
 
 pub data Strike { target: Passage, insert: Text = "" }
+
 pub data Insert { target: Passage, side: Side, text: Phrase }
+  where target.through is none, "an insert can't have through"
+
 pub data Repeal { target: Target }
 
 // Amends a provision "to read as follows". It keeps its label, and its subsections are replaced.

@@ -171,7 +171,7 @@ spec fn includes_all(
   }
 }
 
-// The places that a passage names, in reading order.
+// The places that a passage names, in reading order. For a span, that's just its opening words.
 pub fn places(section: Section, passage: Passage, alone: Alone?) -> List<Place> {
   spec cited = meaning(section, passage.cite.labels, passage.numbering, alone)
   claim if succeeds {
@@ -295,11 +295,22 @@ fn Scope.find_in_first(self, phrase: Phrase) -> List<Place> {
     .map(found => Place { ..@first, span: Span { from: start + found.from, to: start + found.to } })
 }
 
+// What's left of the scope after a place that's in it.
+pub fn Scope.after(take self, section: Section, place: Place) -> Scope {
+  var later = if @rest.find(place.id) is some(at) { whole_of(section, @rest[at..]) } else { self }
+  later.first.span = Span { from: place.span.to, to: later.first.span.to }
+  later
+}
+
 // The scope ends in its last subsection, even if that has no text.
 fn Scope.last_part(self, section: Section) -> Scope {
-  id = @rest.last() else return self
-  text = section.provisions[id].text.text()
-  Scope { first: Place { id, field: :text, span: Span { from: 0, to: text.size } }, text, rest: [] }
+  if @rest.is_empty() { self } else { whole_of(section, @rest.last_items(1)) }
+}
+
+fn whole_of(section: Section, ids: [Id]) -> Scope {
+  text = section.provisions[ids[0]].text.text()
+  first = Place { id: ids[0], field: :text, span: Span { from: 0, to: text.size } }
+  Scope { first, text, rest: copy ids[1..] }
 }
 
 // The places that have nothing but space between them and the end of `first`.

@@ -1,7 +1,7 @@
 // These tests run the real main on a simulated network and clock.
 import tasks
 import server/scenarios { checkpoint, send_sigterm, write_bytes }
-import ./helpers { replace_words }
+import ./helpers { quoted, replace_words, strike_of }
 
 fn with_server(scenario: fn()) {
   scenarios.run(main, settings: ["--listen", "127.0.0.1:8090"], scenario)
@@ -100,6 +100,36 @@ test "a pair's preview has both results, and ends with a verdict" with scenarios
       `{"event":"verdict","id":3,"order_matters":true,"interfere":true}`,
       `{"event":"done","id":3}`,
     ]
+  })
+}
+
+test "a bill with an end or a span that makes no sense is refused" with scenarios {
+  targets = [
+    "'at_end':true",
+    "'through':'end'",
+    "'words':'a','at_end':true,'occurrence':1",
+    "'words':'a','at_end':true,'through':'end'",
+    "'words':'a','lead_in':true,'sentence':1",
+    "'words':'a','occurrence':'each','through':'end'",
+    "'words':'all','through':<'words':'a','occurrence':'each'>",
+    "'words':'all','through':<'words':'a','occurrence':1,'at_end':true>",
+    "'words':'all','through':<'words':'a','lead_in':true>",
+    "'words':'all','through':<'at_end':true>",
+    "'words':'all','through':<'words':''>",
+    "'words':'all','through':'form'",
+    "'words':'all','through':true",
+  ]
+
+  insert =
+    "<'op':'insert','side':'after','text':'x','target':<'cite':'7(a)','words':'a','through':'end'>>"
+  with_server(() => {
+    for instruction in targets.map(target => strike_of("'cite':'7(a)',{target}"))
+        + [quoted(insert)] {
+      replies =
+        send("a", [`{"id":1,"call":"put_bill","name":"A","instructions":[` + instruction + "]}"])
+      expect replies.size == 1
+      expect replies[0].starts_with(`{"event":"error","id":1,"error":"bad_request"`)
+    }
   })
 }
 
