@@ -1,6 +1,6 @@
 import ./bill { Bill }
 import ./helpers {
-  add_b, bill_of, code_citing, code_of, mooring, quoted, renumber, repeal_b, replace_words,
+  add_b, bill_of, code_citing, code_of, mooring, permits, quoted, renumber, repeal_b, replace_words,
 }
 
 // The broken references in section 8, which has this outline and sits beside section 7.
@@ -144,6 +144,18 @@ test "a repeal breaks a reference, whatever it calls the provision" {
 }
 
 expect after_repeal("See paragraph 7(b)(1).") == [("section 7(b)(1)", :repealed, false)]
+
+fn after_repeal_of_permits(text: Str) -> List<(Text, Fault)> {
+  code = code_of([permits, quoted("<'label':'8','text':'{text}'>")])
+  repeal = bill_of("HB1", [`{"op":"repeal","target":{"cite":"7(a)"}}`])
+  in_section(Enactment(code, repeal), "8").map(each => (each.reference, each.problem))
+}
+
+test "a repeal breaks a section's subsection \"thereof\", unless that's another law's section" {
+  expect after_repeal_of_permits("See section 7, subsection (a) thereof.")
+    == [("section 7(a)", :repealed)]
+  expect after_repeal_of_permits("See 15 U.S.C. section 7, subsection (a) thereof.") == []
+}
 
 test "a repeal breaks a reference after \"and/or\" or an aside" {
   text = each(

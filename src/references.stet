@@ -16,6 +16,9 @@ pub data Reference {
   spans: List<Span>,        // the text of each of its own labels, and then of those after "of"
   shared: List<Span> = [],  // the text of each label that it takes from an earlier item in a list
   is_other_law: Bool = false,
+
+  // Its list ends as "section 7, subsection (b)" does, so a "thereof" means that section.
+  has_antecedent: Bool = false,
 } where labels.size >= 1
 
 pub Reference is Shown {
@@ -50,7 +53,8 @@ fn lists_in(strand: Strand, with_other_laws: Bool) -> List<(Size, List<Reference
     if eat_list(edit input) is some(items) {
       is_federal = items[0].level is :section and follows_federal_code(strand.text, start)
       var qualified = eat_qualifiers(edit input, items)
-      is_other_law = is_federal or names_another_law(input)
+      has_antecedent = qualified.first()?.has_antecedent else continue
+      is_other_law = is_federal or names_another_law(input, has_antecedent)
       for edit reference in qualified {
         if is_other_law { reference.is_other_law = true }
         place_in_whole(edit reference.spans, strand)
@@ -118,7 +122,18 @@ fn eat_list(edit input: Scanner) -> List<Reference>? {
   }
 
   items.truncate(kept)
+  if level is :section and ends_with_own_subsection(items) {
+    for edit item in items { item.has_antecedent = true }
+  }
+
   items
+}
+
+// Only ", subsection" can stand between a section's number and its first label.
+fn ends_with_own_subsection(sections: [Reference]) -> Bool {
+  sections.last_where(item => item.shared.is_empty()) is some(last)
+    and last.spans is [number, label, ..]
+    and number.to < label.from
 }
 
 // Also returns whether the word is plural.
@@ -328,6 +343,7 @@ fn Reference.within(self, outer: Reference) -> Reference {
     spans: @spans + outer.spans,
     shared: @shared + outer.shared,
     is_other_law: outer.is_other_law,
+    has_antecedent: outer.has_antecedent,
   }
 }
 
@@ -340,10 +356,11 @@ fn eat_qualifier(edit input: Scanner) -> List<Reference>? {
   outers
 }
 
-// True before "of the Rivers Act", "of title 5", "of that section" or "thereof".
-fn names_another_law(input: Scanner) -> Bool {
+// True before "of the Rivers Act", "of title 5", "of that section" or a "thereof" that has no
+// antecedent.
+fn names_another_law(input: Scanner, has_antecedent: Bool) -> Bool {
   var ahead = input
-  if eat_word(edit ahead, "thereof") { return true }
+  if eat_word(edit ahead, "thereof") { return not has_antecedent }
   if not eat_word(edit ahead, "of") { return false }
   if ["title", "that", "such", "said"].any(word => eat_word(edit ahead, word)) { return true }
   _ = eat_word(edit ahead, "the")

@@ -267,6 +267,30 @@ test "a subsection joins any bare number of a list, and nothing else" {
   expect read("paragraph 7, subsection (b)") == "subsection (b)"
 }
 
+test "\"thereof\" is this code's just after a section's own subsections" (
+  series: Series,
+  print: Print,
+) {
+  for naming in namings {
+    text = print.of(naming.replace("_", series.join(tiers[1].1)))
+    for lead in ["", "clause (i) of "] {
+      expected = if naming.contains("7,") { read(lead + text) } else { "" }
+      expect read("Under {lead}{text} thereof, boats pay.") == expected
+      expect read("Under {lead}{text}, inclusive, thereof, boats pay.") == expected
+    }
+
+    for law in other_laws { expect read("{law} {text} thereof") == "" }
+  }
+}
+
+test "\"thereof\" goes by the last section in its list" {
+  expect read("sections 6 and 7, subsection (b) thereof") == "section 6; section 7(b)"
+  expect read("sections 6, subsection (a), and {each("7", "7(b)", "7(a) or (b)")} thereof") == ""
+  expect find_all(
+    "clauses (i){", (i)".repeat(99)} of sections 6 and 7, subsection (b) thereof"
+  ).size == 100
+}
+
 test "forms that aren't known are read only as far as they are" {
   expect read("section 7 (b)") == "section 7"
   expect read("section 5 or 30 days") == "section 5; section 30"
