@@ -157,6 +157,9 @@ test "a repeal breaks a section's subsection \"thereof\", unless that's another 
   expect after_repeal_of_permits("See 15 U.S.C. section 7, subsection (a) thereof.") == []
 }
 
+expect after_repeal_of_permits("See subdivision (1) of subsection (a) of section 7.")
+  == [("section 7(a)(1)", :repealed)]
+
 test "a repeal breaks a reference after \"and/or\" or an aside" {
   text = each(
     "See section 7(a) and/or (b).",

@@ -88,6 +88,7 @@ fn eat_list(edit input: Scanner) -> List<Reference>? {
   var ahead = input
   (level, is_plural) = try eat_level(edit ahead)
   var items: List<Reference> = [try eat_item(edit ahead, level)]
+  is_subdivision = level is :subsection and is_at_word(input, "subdivision")
   input = ahead
 
   var kept = 1
@@ -124,6 +125,8 @@ fn eat_list(edit input: Scanner) -> List<Reference>? {
   items.truncate(kept)
   if level is :section and ends_with_own_subsection(items) {
     for edit item in items { item.has_antecedent = true }
+  } else if is_subdivision and names_a_subsection(input) {
+    for edit item in items { item.level = :paragraph }
   }
 
   items
@@ -235,7 +238,8 @@ fn eat_bracket(edit input: Scanner) -> Bool {
   true
 }
 
-// Passes the ", subsection " of "section 7, subsection (b)", unless the (b) has a section after it.
+// Passes the ", subsection " of "section 7, subsection (b)", unless the (b) has a section after it,
+// or turns out to be a paragraph.
 fn skip_to_own_subsection(edit input: Scanner) {
   var ahead = input
   skip_asides(edit ahead)
@@ -246,7 +250,8 @@ fn skip_to_own_subsection(edit input: Scanner) {
   if eat_level(edit ahead) is not some((:subsection, _)) { return }
 
   // allow(may-not-terminate): a list of subsections has no section's number, so it doesn't recur.
-  if eat_list(edit after_list) is none or names_a_section(after_list) { return }
+  items = eat_list(edit after_list) else return
+  if items[0].level is :paragraph or names_a_section(after_list) { return }
   skip_space(edit ahead)
   input = ahead
 }
@@ -257,6 +262,18 @@ fn names_a_section(input: Scanner) -> Bool {
   if not eat_in_any_case(edit ahead, "of") { return false }
   _ = eat_in_any_case(edit ahead, "this")
   next_level(ahead) is some(:section)
+}
+
+// True before "of subsection".
+fn names_a_subsection(input: Scanner) -> Bool {
+  var ahead = input
+  eat_in_any_case(edit ahead, "of") and is_at_word(ahead, "subsection")
+}
+
+// The word may be plural, and in any case.
+fn is_at_word(input: Scanner, word: Str) -> Bool {
+  var ahead = input
+  eat_word_if(edit ahead, next => next.lower_ascii().trim_suffix("s") == word)
 }
 
 // A number has a digit in it, which tells it from the next word of "this section applies". One

@@ -291,6 +291,27 @@ test "\"thereof\" goes by the last section in its list" {
   ).size == 100
 }
 
+test "a subdivision of a subsection reads as a paragraph does" (
+  inner: Series,
+  outer: Series,
+  print: Print,
+) {
+  owner = `{of} ` + outer.written(:subsection, tiers[1].1).replace("subsection", `{subsection}`)
+  paragraphs = "{inner.written(:paragraph, tiers[2].1)}ASIDE {owner}"
+  for around in ["_", "_ of § 7", "clause (i) of _", "section 7, _", "_ thereof", "_ of title 5"] {
+    for aside in ["", ", inclusive,", " (relating to fees)"] {
+      text = around.replace("_", paragraphs.replace("ASIDE", aside))
+      expect read(print.of(text.replace("paragraph", `{subdivision}`))) == read(print.of(text))
+    }
+  }
+}
+
+test "any other subdivision is a subsection" {
+  rest = each("", " of this section", " of this subsection", " of subsectional maps")
+  expect read("subdivision (b){rest}") == "subsection (b)"
+  expect read(each("subdivision (1) of subdivision (b)", "subsection (1) of subsection (b)")) == ""
+}
+
 test "forms that aren't known are read only as far as they are" {
   expect read("section 7 (b)") == "section 7"
   expect read("section 5 or 30 days") == "section 5; section 30"
