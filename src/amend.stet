@@ -9,7 +9,7 @@ import ./locate { Alone, Place, Refusal }
 import ./markup { Source, Span }
 import ./section { Edit, Field, Id, Outline, Renumbering, Section, spell_out, top }
 import ./sentences
-import ./stretch
+import ./stretch { Stretch }
 
 pub fn carry_out(edit section: Section, instruction: Instruction, by: Source, alone: Alone?) {
   claim if fails { identical(section, old section) }
@@ -67,8 +67,7 @@ fn plan_strike(section: Section, strike: Strike, alone: Alone?) -> List<Edit> {
   claim if succeeds { is_plan(result, section, :strike(strike), alone) }
 
   if strike.target.through is some(through) {
-    found = stretch.find(section, strike.target, through, alone)
-    return repeals(found.repealed) + replacements([found.head], strike.insert)
+    return strikes_through(stretch.find(section, strike.target, through, alone), strike.insert)
   }
 
   var places = locate.places(section, strike.target, alone)
@@ -82,6 +81,12 @@ fn plan_strike(section: Section, strike: Strike, alone: Alone?) -> List<Edit> {
   }
 
   replacements(places, strike.insert)
+}
+
+fn strikes_through(found: Stretch, insertion: Str) -> List<Edit> {
+  claim cut_out(result, found, insertion)
+
+  repeals(found.repealed) + replacements([found.head], insertion)
 }
 
 // A sentence that's struck takes the space on one side with it. That's the space after it, unless

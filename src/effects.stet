@@ -5,9 +5,12 @@ import ./locate { Alone, Place }
 import ./markup { Source, Span }
 import ./section { Field, Id, Outline, Provision, Renumbering, Section, spell_out, top }
 import ./sentences
+import ./stretch { Stretch }
 
 pub spec fn can_apply(was: Section, instruction: Instruction, alone: Alone?) -> Bool {
   match instruction {
+    :strike(strike) if strike.target.through is not none =>
+      spanned(was, strike.target, alone) is not none
     :strike(strike) => named(was, strike.target, alone) is some(places)
       and places.all(place => place.span.from < place.span.to)
     :insert(insert) => named(was, insert.target, alone) is not none
@@ -28,6 +31,9 @@ pub spec fn is_carried_out(
   alone: Alone?,
 ) -> Bool {
   match instruction {
+    :strike(strike) if strike.target.through is not none => spanned(was, strike.target, alone)
+        is some(found)
+      and is_struck_through(now, was, found, strike.insert.bytes, by)
     :strike(strike) => named(was, strike.target, alone) is some(places)
       and if takes_gap(strike) {
         places is [sentence] and is_struck_with_gap(now, was, sentence)
@@ -55,6 +61,12 @@ pub spec fn cited(section: Section, target: Target, alone: Alone?) -> Id? {
 // The places that a passage names. The claims on `locate.places` say which those are.
 pub spec fn named(section: Section, passage: Passage, alone: Alone?) -> [Place]? {
   if locate.places(section, passage, alone) returns places { places } else { none }
+}
+
+// What a passage with `through` covers. The claims on `stretch.find` say what that is.
+pub spec fn spanned(section: Section, passage: Passage, alone: Alone?) -> Stretch? {
+  through = try passage.through
+  if stretch.find(section, passage, through, alone) returns found { found } else { none }
 }
 
 // ## Striking and inserting
@@ -119,6 +131,40 @@ pub spec fn adds_only_a_gap(text: [u8], wider: Span, sentence: Span) -> Bool {
     and every at in wider.from..wider.to {
       sentence.from <= at < sentence.to or not sentences.is_printed(text, at)
     }
+}
+
+// The head has the insertion in its place, the later subsections are struck, and all else is
+// identical.
+pub spec fn is_struck_through(
+  now: Section,
+  was: Section,
+  found: Stretch,
+  insertion: [u8],
+  by: Source,
+) -> Bool {
+  opaque
+
+  now.provisions.size == was.provisions.size and every id, before in was.provisions {
+    after = now.provisions[id]
+    if id == found.head.id {
+      after == Provision { ..before, heading: after.heading, text: after.text }
+        and every field: Field {
+          text = before.reads(field)
+          after.reads(field)
+            == if field == found.head.field {
+              between(text, 0, found.head.span.from)
+                + insertion
+                + between(text, found.head.span.to, text.size)
+            } else {
+              text
+            }
+        }
+    } else if found.repealed.has(id) {
+      is_struck(after, before, by)
+    } else {
+      after == before
+    }
+  }
 }
 
 // ## Repealing and rewriting

@@ -178,14 +178,20 @@ pub fn places(section: Section, passage: Passage, alone: Alone?) -> List<Place> 
     cited is :found(id) and every place in result { fits(section, passage, id, place) }
   }
 
+  claim if succeeds {
+    every place in result { scope_of(section, passage, alone).covers(place) }
+  }
+
   claim if succeeds { result.size > 0 and are_apart(result) }
   claim if succeeds and passage.occurrence is not some(:each) { result.size == 1 }
 
-  // Unless the passage picks an occurrence or a sentence, no place with its words is passed over.
+  // Unless the passage picks an occurrence, a sentence or the end, no place with its words is
+  // passed over.
   claim if succeeds
       and cited is :found(id)
       and passage.words is some(phrase)
       and passage.sentence is none
+      and not passage.at_end
       and passage.occurrence is not some(:nth(_) | :last) {
     every other in 0..section.provisions.size {
       if is_in_scope(section, passage, id, other) {
@@ -209,12 +215,18 @@ pub fn places(section: Section, passage: Passage, alone: Alone?) -> List<Place> 
     }
   }
 
-  // Words are only refused if they aren't there, or are there twice. Sentences and occurrences
-  // have other reasons too.
+  // Words that are asked for at the end are never taken from anywhere else.
+  claim if succeeds and passage.at_end {
+    scope_of(section, passage, alone).ends_with(section, result[0])
+  }
+
+  // Words are only refused if they aren't there, or are there twice. Sentences, occurrences and
+  // ends have other reasons too.
   claim if fails Refusal(refusal)
       and cited is :found(id)
       and is_in_scope(section, passage, id, id)
       and passage.sentence is none
+      and not passage.at_end
       and passage.occurrence is none {
     field: Field = if passage.heading { :heading } else { :text }
     passage.words is some(phrase)
@@ -235,6 +247,12 @@ pub fn places(section: Section, passage: Passage, alone: Alone?) -> List<Place> 
 
   scope = scope_of(section, passage, alone)
   phrase = passage.words else return [scope.first]
+  prove if scope.find_all(section, phrase) returns matches and matches.size > 1 {
+    matches[0] != matches[1]
+      and fits(section, passage, scope.first.id, matches[0])
+      and fits(section, passage, scope.first.id, matches[1])
+  }
+
   scope.pick(section, phrase, passage.occurrence, passage.at_end)
 }
 
@@ -245,8 +263,83 @@ pub data Scope {
   rest: List<Id>,  // in reading order
 }
 
+pub spec fn Scope.is_of(self, section: Section) -> Bool {
+  @first.id < section.provisions.size
+    and @text.bytes == section.provisions[@first.id].reads(@first.field)
+    and @first.span.to <= @text.size
+    and every id in @rest {
+      id < section.provisions.size and id != @first.id and @rest.count_of(id) == 1
+    }
+}
+
+// Each of the later provisions is followed by all of its subsections that are in force.
+pub spec fn Scope.keeps_subsections(self, section: Section) -> Bool {
+  section.lists_parents_first(@rest) and every id in 1..section.provisions.size {
+    inner = section.provisions[id]
+    if inner.repealed_by is none and @rest.has(inner.parent) { @rest.has(id) }
+  }
+}
+
+spec fn Scope.starts_whole(self) -> Bool { @first.span.from == 0 and @first.span.to == @text.size }
+
+pub spec fn Scope.covers(self, place: Place) -> Bool {
+  if place.id == @first.id {
+    place.field == @first.field and @first.span.covers(place.span)
+  } else {
+    place.field is :text and @rest.has(place.id)
+  }
+}
+
+// Where the scope's part of one of its provisions ends.
+pub spec fn Scope.end_in(self, section: Section, id: Id) -> Int {
+  if id == @first.id { return @first.span.to }
+  if id < section.provisions.size { section.provisions[id].reads(:text).size } else { 0 }
+}
+
+// The scope's provisions that begin after this one does.
+pub spec fn Scope.following(self, id: Id) -> [Id] {
+  if @rest.find(id) is some(at) { @rest[at + 1..] } else { @rest }
+}
+
+pub spec fn Scope.ends_with(self, section: Section, place: Place) -> Bool {
+  place.id == (@rest.last() else @first.id)
+    and section.provisions.get(place.id) is some(last)
+    and words.prints_nothing(last.reads(place.field), place.span.to, @end_in(section, place.id))
+}
+
+pub spec fn Place.holds(self, section: Section, phrase: Phrase) -> Bool {
+  section.provisions.get(@id) is some(found)
+    and words.holds(found.reads(@field), @span, phrase.bytes)
+}
+
 // All that a passage covers, before any words narrow it.
 pub fn scope_of(section: Section, passage: Passage, alone: Alone?) -> Scope {
+  claim if succeeds { result.is_of(section) }
+  claim if succeeds {
+    in_force(section, passage.cite.labels, passage.numbering, alone) == result.first.id
+      and (result.first.field is :heading) == passage.heading
+      and (passage.sentence is not none
+        or result.first.span == Span { from: 0, to: result.text.size })
+  }
+
+  claim if succeeds {
+    every id: Id {
+      (id == result.first.id or result.rest.has(id))
+        == is_in_scope(section, passage, result.first.id, id)
+    }
+  }
+
+  claim if succeeds and passage.sentence is some(which) {
+    if sentences.split(result.text) returns all {
+      all.get(if which is :nth(n) { n - 1 } else { all.size - 1 })?.span == result.first.span
+    }
+  }
+
+  claim if succeeds { result.keeps_subsections(section) }
+  claim if succeeds and result.rest.size > 0 {
+    result.rest == section.descendants_in_force(result.first.id)
+  }
+
   id = provision(section, passage.target(), alone)
   field: Field = if passage.heading { :heading } else { :text }
   text = section.provisions[id].markup(field).text()
@@ -269,6 +362,22 @@ pub fn Scope.pick(
   occurrence: Occurrence?,
   at_end: Bool,
 ) -> List<Place> {
+  proved require @is_of(section)
+  claim if succeeds {
+    result.size > 0 and every place in result {
+      @covers(place) and place.holds(section, phrase) and (not at_end or @ends_with(section, place))
+    }
+  }
+
+  claim if fails Refusal { problem: :missing, .. } and not at_end and occurrence is none {
+    (every id in @rest { includes_all([], section, id, :text, phrase) })
+      and if @starts_whole() { includes_all([], section, @first.id, @first.field, phrase) }
+  }
+
+  claim if fails Refusal(refusal) and refusal.problem is not :missing and not at_end {
+    @find_all(section, phrase).size > 1
+  }
+
   if not at_end { return choose(@find_all(section, phrase), occurrence) }
 
   matches = @last_part(section).find_at_end(phrase)
@@ -280,8 +389,26 @@ pub fn Scope.pick(
 }
 
 fn Scope.find_all(self, section: Section, phrase: Phrase) -> List<Place> {
+  proved require @is_of(section)
+  claim are_in_order(result)
+  claim every place in result { @covers(place) and place.holds(section, phrase) }
+  claim every id in @rest { includes_all(result, section, id, :text, phrase) }
+  claim if @starts_whole() {
+    includes_all(result, section, @first.id, @first.field, phrase)
+  }
+
   var matches = @find_in_first(phrase)
-  for id in @rest {
+  prove if @starts_whole() { @first.span.of(@text) == @text }
+  for at, id in @rest {
+    invariant if @starts_whole() {
+      includes_all(matches, section, @first.id, @first.field, phrase)
+    }
+
+    invariant every done in @rest[..at] { includes_all(matches, section, done, :text, phrase) }
+    invariant are_in_order(matches)
+    invariant every place in matches { place.id == @first.id or @rest[..at].has(place.id) }
+    invariant every place in matches { @covers(place) and place.holds(section, phrase) }
+
     spans = words.find_all(section.provisions[id].text.text(), phrase)
     matches.append(spans.map(span => Place { id, field: :text, span }))
   }
@@ -297,6 +424,12 @@ fn Scope.find_in_first(self, phrase: Phrase) -> List<Place> {
 
 // What's left of the scope after a place that's in it.
 pub fn Scope.after(take self, section: Section, place: Place) -> Scope {
+  proved require @is_of(section) and @covers(place) and place.span.to <= @end_in(section, place.id)
+  claim result.is_of(section) and result.rest == (old self).following(place.id)
+  claim result.first.id == place.id and result.first.field == place.field
+  claim result.first.span.from == place.span.to
+    and result.first.span.to == (old self).end_in(section, place.id)
+
   var later = if @rest.find(place.id) is some(at) { whole_of(section, @rest[at..]) } else { self }
   later.first.span = Span { from: place.span.to, to: later.first.span.to }
   later

@@ -193,15 +193,25 @@ pub proof fn Section.is_all_inside(self, id: Int) {
   if @provisions[id].parent != top { @is_all_inside(@provisions[id].parent) }
 }
 
+pub spec fn Section.lists_parents_first(self, ids: [Id]) -> Bool {
+  every j in 0..ids.size {
+    every i in 0..j {
+      ids[i] < @provisions.size and @provisions[ids[i]].parent != ids[j]
+    }
+  }
+}
+
 // All the provisions inside this one, in reading order.
 pub fn Section.descendants(self, id: Id) -> List<Id> {
   decreases @provisions.size - id
   claim terminates
   claim every other: Id { result.count_of(other) == Int(@is_inside(other, id)) }
+  claim @lists_parents_first(result)
 
   var found = List<Id>()
   subsections = @provisions[id].subsections
   for at, inner in subsections {
+    invariant @lists_parents_first(found)
     invariant every other: Id {
       found.count_of(other)
         == if @branch_to(other, id) is some(branch) {
@@ -230,6 +240,8 @@ pub fn Section.descendants_in_force(self, id: Id) -> List<Id> {
   claim every other: Id {
     result.count_of(other) == Int(@is_inside(other, id) and @provisions[other].repealed_by is none)
   }
+
+  claim @lists_parents_first(result)
 
   @descendants(id).filter(inner => @provisions[inner].is_in_force())
 }

@@ -11,7 +11,64 @@ pub data Stretch {
   repealed: List<Id>,  // the later subsections that it reaches
 }
 
+// The stretch begins with the opening words, and passes over nothing on its way through the scope.
+spec fn Stretch.runs_from(self, section: Section, scope: Scope, opening: Place) -> Bool {
+  @head == Place { ..opening, span: @head.span }
+    and @head.span.from == opening.span.from
+    and opening.span.to <= @head.span.to <= scope.end_in(section, opening.id)
+    and @repealed.is_prefix_of(scope.following(opening.id))
+    and (@repealed.size == 0 or @head.span.to == scope.end_in(section, opening.id))
+}
+
+// The stretch takes in the closing words, and nothing that's printed after them.
+spec fn Stretch.stops_at(self, section: Section, close: Place) -> Bool {
+  last = @repealed.last() else return close.id == @head.id and close.span.to == @head.span.to
+  close.id == last
+    and section.provisions.get(last) is some(provision)
+    and words.prints_nothing(provision.reads(:text), close.span.to, provision.reads(:text).size)
+}
+
+// No subsection stays in force under one that loses its label.
+spec fn Stretch.leaves_no_orphan(self, section: Section) -> Bool {
+  every id in 1..section.provisions.size {
+    provision = section.provisions[id]
+    if provision.repealed_by is none and @repealed.has(provision.parent) { @repealed.has(id) }
+  }
+}
+
+pub spec fn Stretch.is_of(self, section: Section) -> Bool {
+  section.provisions.get(@head.id) is some(first)
+    and @head.span.to <= first.reads(@head.field).size
+    and every id in @repealed {
+      id != @head.id and id < section.provisions.size and section.provisions[id].repealed_by is none
+    }
+}
+
 pub fn find(section: Section, passage: Passage, through: Through, alone: Alone?) -> Stretch {
+  claim if succeeds { result.is_of(section) }
+  claim if succeeds { result.leaves_no_orphan(section) }
+  claim if succeeds {
+    scope = locate.scope_of(section, passage, alone)
+    result.runs_from(section, scope, locate.places(section, passage, alone)[0])
+  }
+
+  claim if through is :end(_) and locate.places(section, passage, alone) returns _ {
+    scope = locate.scope_of(section, passage, alone)
+    succeeds
+      and result.head.span.to == scope.end_in(section, result.head.id)
+      and result.repealed == scope.following(result.head.id)
+  }
+
+  // The closing words are picked from just what follows the opening ones.
+  claim if succeeds and through is :words(closing) {
+    rest = locate.scope_of(section, passage, alone)
+      .after(section, locate.places(section, passage, alone)[0])
+    result.stops_at(
+      section,
+      rest.pick(section, closing.words, closing.occurrence, closing.at_end)[0],
+    )
+  }
+
   opening = locate.places(section, passage, alone)[0]
   later = locate.scope_of(section, passage, alone).after(section, opening)
   match through {
@@ -21,6 +78,9 @@ pub fn find(section: Section, passage: Passage, through: Through, alone: Alone?)
 }
 
 fn through_words(section: Section, opening: Place, later: Scope, closing: Closing) -> Stretch {
+  proved require later.is_of(section)
+  claim if succeeds { result.leaves_no_orphan(section) }
+
   found = later.pick(section, closing.words, closing.occurrence, closing.at_end) catch refusal {
     fail Refusal { ..refusal, message: "the span can't be closed: {refusal.message}" }
   }

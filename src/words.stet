@@ -1,6 +1,7 @@
 // Finds the words that an instruction quotes.
 import unicode
 import ./markup { Span }
+import ./sentences
 
 pub spec fn holds(text: [u8], span: Span, phrase: [u8]) -> Bool {
   span.to <= text.size and text[span.from..span.to] == phrase
@@ -80,8 +81,16 @@ pub fn last_word(text: Str) -> Str {
   text[before.size..]
 }
 
+// No letter, digit or punctuation of ASCII is there. What's true of other characters is only
+// tested.
+pub spec fn prints_nothing(text: [u8], from: Int, to: Int) -> Bool {
+  every at in from..to { not sentences.is_printed(text, at) }
+}
+
 // Where the space at the end of the text begins.
 pub fn end_of(text: Str) -> Size {
+  claim result <= text.size and prints_nothing(text.bytes, result, text.size)
+
   unicode.split_suffix_where(text, char => char.is_space()).0.size
 }
 

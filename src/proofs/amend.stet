@@ -4,6 +4,11 @@ part of amend
 // The edits that each kind of instruction needs.
 spec fn is_plan(edits: [Edit], section: Section, instruction: Instruction, alone: Alone?) -> Bool {
   edits.all(each => each.id < section.provisions.size) and match instruction {
+    :strike(strike) if strike.target.through is not none => effects.spanned(
+      section, strike.target, alone,
+    ) is some(found)
+      and not found.repealed.has(found.head.id)
+      and cut_out(edits, found, strike.insert)
     :strike(strike) => effects.named(section, strike.target, alone) is some(places)
       and if effects.takes_gap(strike) {
         places is [sentence] and strikes_with_gap(edits, section, sentence)
@@ -68,7 +73,9 @@ proof fn striking_strikes(
   require are_applied(now, was, edits, by) and is_plan(edits, was, :strike(strike), alone)
   claim effects.is_carried_out(now, was, :strike(strike), by, alone)
 
-  if effects.named(was, strike.target, alone) is some(places) {
+  if effects.spanned(was, strike.target, alone) is some(found) {
+    cutting_strikes_through(now, was, edits, by, found, strike.insert)
+  } else if effects.named(was, strike.target, alone) is some(places) {
     if effects.takes_gap(strike) {
       striking_takes_gap(now, was, edits, by, places[0])
     } else {
@@ -106,6 +113,26 @@ proof fn striking_takes_gap(
   if edits[0].action is :replace(_, span, _) {
     replacing_rewords(now, was, edits, by, [Place { ..sentence, span }], "")
   }
+}
+
+// The edits repeal the stretch's subsections, and then replace its head.
+spec fn cut_out(edits: [Edit], found: Stretch, insertion: Str) -> Bool {
+  head = found.head
+  edits.last() == Edit { id: head.id, action: :replace(head.field, head.span, insertion) }
+    and are_repeals(edits[..edits.size - 1], found.repealed)
+}
+
+proof fn cutting_strikes_through(
+  now: Section,
+  was: Section,
+  edits: [Edit],
+  by: Source,
+  found: Stretch,
+  insertion: Str,
+) {
+  require are_applied(now, was, edits, by) and cut_out(edits, found, insertion)
+  require not found.repealed.has(found.head.id)
+  claim effects.is_struck_through(now, was, found, insertion.bytes, by)
 }
 
 proof fn emptying_empties(now: Section, was: Section, edits: [Edit], by: Source, id: Id) {
