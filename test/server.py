@@ -65,6 +65,24 @@ def the_deepest_brackets_are_read():
     client.call("remove_code", name="nested")
 
 
+def the_longest_spans_are_struck():
+    count = 150_000
+    client = Client()
+    client.send_largest("put_code", name="wide", sections=[{"label": "7", "subsections": [
+        {"label": str(n), "text": "Late boats pay more, " * 3 + "and so do tugs."} for n in range(count)]}])
+    client.result()
+    client.call("put_bill", name="cut", instructions=[
+        replace("7", ".", "!", at_end=True),
+        replace("7", ",", ".", occurrence=1, through={"words": ".", "occurrence": "last"}),
+        replace("7", "more", "less.", occurrence=1, through="end")])
+    [shown] = client.call("preview_bill", code="wide", bill="cut")
+    assert shown["unapplied"] == []
+    assert "".join(amended(each["text"]) for each in shown["provisions"]) == "Late boats pay less."
+    assert [each["repealed_by"]["instruction"] for each in shown["provisions"][2:]] == (
+        [2] * (count - 2) + [3])
+    client.call("remove_code", name="wide")
+
+
 def many_clients_pass_one_that_stalls():
     stalled = Client()
     stalled.call("put_code", name="old", sections=[section(n) for n in range(SECTIONS)])
@@ -127,8 +145,9 @@ def too_much_is_refused():
 
 with running_server() as server:
     for check in [upload_the_largest, preview_the_largest, the_deepest_brackets_are_read,
-                  many_clients_pass_one_that_stalls, a_client_that_stops_sending_is_answered,
-                  a_client_may_leave_during_a_preview, too_much_is_refused]:
+                  the_longest_spans_are_struck, many_clients_pass_one_that_stalls,
+                  a_client_that_stops_sending_is_answered, a_client_may_leave_during_a_preview,
+                  too_much_is_refused]:
         start = time.monotonic()
         check()
         print(f"{check.__name__}: {time.monotonic() - start:.1f} s")
