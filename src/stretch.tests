@@ -142,3 +142,12 @@ test "a span breaks a reference that the other bill inserts" {
     compared(strike_of(all_of), strike_of("'cite':'7(b)','words':'in May'", "by section 7(a)(1)"))
   expect comparison.interference.map(each => (each.kind, each.bill)) == [(:reference, "B")]
 }
+
+test "a reference that's inserted at the end keeps its meaning when the other bill moves the end" {
+  first = strike_of("'cite':'7(a)','words':'.','at_end':true", " under paragraph (1).")
+  second = add_bond.replace(`"text":"a bond."`, `"subsections":[{"label":"1","text":"a bond."}]`)
+  expect compared(first, add_bond).interference.all(each => each.kind is not :reference)
+  expect compared(first, second).results.map(each => {
+    each.shown.value.broken_references.map(broken => "{broken.cite} {broken.problem}")
+  }) == [[], ["7(a)(4)(1) ambiguous"]]
+}
