@@ -3,6 +3,8 @@
 ## Open questions
 - **If a provision's last subsection is in force but has no text, are the words before it "at the
   end"?** The provision ends in that subsection, so they're `missing`.
+- **Is rule 8 about just the provision that's cited?** It's taken so. If the other bill adds a
+  7(a)(4), a strike at the end of 7(a) moves from (3) to (4), and the bills interfere.
 - **Is a "subdivision" a paragraph before "of this subsection" or "of subdivision" too?** Only "of
   subsection" makes it one. So "subdivision (1) of this subsection" is checked as subsection (1), and
   "subdivision (1) of subdivision (b)" isn't checked.
@@ -49,7 +51,8 @@
   even if it covers a whole sentence.
 - A span through `"end"` takes any space at the end of a text or a heading. One through words leaves
   the space after them, unless it repeals their subsection.
-- A subsection with no text is repealed by a span that passes it, or that runs through `"end"`.
+- A subsection with no text is repealed by a span that passes it, or that runs through `"end"`. If the
+  other bill added it, and it has no heading either, that isn't striking different text.
 - Quoted words that are all space are ambiguous if they fit at the end in more than one place.
 - A renumbering relabels only its target's own subsections. A `from` that's found anywhere else is
   missing.

@@ -67,8 +67,7 @@ client that awaits a preview is never closed as idle.
 A target is `{cite, numbering?}`, where `cite` is like `"7(b)(1)"`. A renumbered subsection is
 followed under any label that it alone has had. If a label has named two, set `numbering` to
 `"original"` or `"current"`. For `strike` and `insert`, a target may narrow the provision's text by
-`heading` (true), `sentence` (a number or `"last"`), `words`, and their `occurrence` (a number or
-`"each"`).
+`heading` (true), `sentence` (a number or `"last"`) and `words`.
 
 In a pair, a citation with no `numbering` means the provision that it names at that step when its
 bill is applied alone. So does a renumbering's `from`. The first of these that fits decides:
@@ -78,8 +77,40 @@ bill is applied alone. So does a renumbering's `from`. The first of these that f
   given too. So a bill can amend what the other adds.
 - It's `missing` if the provision has been repealed or rewritten away, or its addition was refused
   in this order, whatever now has the label.
-- Otherwise the provision is followed to wherever it stands. Words and sentences are found in its
-  text as it then reads.
+- Otherwise the provision is followed to wherever it stands. Words, sentences, ends and spans are
+  found in it as it then reads, so a span takes in what the other bill has put inside it.
+
+### Placing words
+A target with `words` may also have these. A flag that's false counts as left out.
+
+| Field | Meaning | A `bad_request` with |
+|-|-|-|
+| `occurrence` | Which place: a number, `"last"` or `"each"` | |
+| `lead_in` (true) | Look only in the provision's own text, and not in its subsections | `heading` or `sentence` |
+| `at_end` (true) | The words stand at the end, with nothing but space after them, or else they're `missing` | `occurrence` or `through` |
+| `through` | The words open a span, which runs to the `"end"`, or through `{words, occurrence?, at_end?}` | An insert, or `"each"` at either end |
+
+A provision ends where its last subsection in force ends, or with none, where its own text does. With
+`heading`, `sentence` or `lead_in`, the end is that of the heading, the sentence or the own text.
+
+### Spans
+"Strike 'unless' and all that follows through 'hearing'" is:
+
+```json
+{"op":"strike","target":{"cite":"7(b)","words":"unless","through":{"words":"hearing"}}}
+```
+
+Both sets of words are struck, and all that's between them in reading order.
+- The closing words are whole words, and are looked for and counted only after the opening ones. With
+  none, the strike is `missing`. With several, and nothing to pick one, it's `ambiguous`.
+- A span stays inside the cited provision, and inside any heading, sentence or lead-in that's named.
+- Each subsection that begins after the span does, and that the span reaches, is repealed, heading and
+  all. The provision where the span begins stays in force, and any `insert` goes there, directly after
+  what's struck.
+
+Spans have a limit: one can't stop partway through such a subsection. If it would leave any of that
+subsection's text but space, or any of its subsections in force, the strike is `ambiguous`, and changes
+nothing. Where the rest belongs is never guessed, so enter such a change as several instructions.
 
 ### Counting sentences
 A count that passes a period in doubt is `ambiguous`, and changes nothing. Besides those after
@@ -126,12 +157,13 @@ labels by `current` numbering, the swaps cancel out, and don't interfere.
 ## References
 These forms are read from headings and text, with their words in any case of letters:
 - "section 7(b)", "sec. 7(b)" or "§ 7(b)", and "subsection (b)", "paragraph (1)", "subparagraph (A)",
-  "clause (i)" or "subclause (I)". A "subdivision" is a subsection, and is reported as one. Each may
-  be plural.
+  "clause (i)" or "subclause (I)". A "subdivision" is a paragraph if "of subsection" follows it, and
+  otherwise a subsection, and is reported as one. Each may be plural.
 - "subsection" or a lower word, before a section's number with at least one label. So "paragraph
   7(b)(1)" is section 7(b)(1).
 - "section 7, subsection (b)", which is section 7(b). They stay two references if "of section" or "of
-  this section" follows.
+  this section" follows. With "thereof" after it, it's still this code's 7(b), unless it follows
+  U.S.C. or the like.
 - Lists, with commas, "and", "or" or "and/or", and ranges, with "through", "to" or a dash.
 - After an item, "inclusive" and "et seq.", with any commas around them, and a bracket that begins
   "(relating to". These are passed over, and the list goes on. References inside the bracket are read.
@@ -150,7 +182,8 @@ These forms are taken for references to other laws, and aren't checked. No other
 - A reference followed by "of" or "of the" and then a capital letter, as in "section 5 of the Rivers
   Act".
 - A reference followed by "thereof", "of title", "of that", "of such" or "of said". These words,
-  and the "of" and "of the" above, have to be in small letters.
+  and the "of" and "of the" above, have to be in small letters. The "thereof" of "section 7,
+  subsection (b) thereof" is excepted.
 
 Otherwise the reference's whole list is skipped, but a repeated "section" or "§" begins a new
 reference. So in "15 U.S.C. § 7 and § 8", section 8 is this code's.
@@ -163,10 +196,12 @@ reply is written as JSON. src/effects.stet says exactly what each kind of instru
 |-|-|
 | A citation is accepted just when the rules under Instructions give it one provision that's in force. Otherwise it's `ambiguous` or `missing`, as they say. | That the nth provision which an instruction adds is the same one in both orders. |
 | In a pair, each order is that order, and the second bill's citations are judged by that bill alone. | Fetching the code and the bills that the request names. |
-| A passage lies in the cited provision, or for words in a subsection of it, and holds the quoted words. Unless it picks a sentence or an occurrence by number, no place with those words is passed over. With no sentence or occurrence, words are refused only if they're absent or repeated. | The order in which occurrences are counted, and when a passage with a sentence or an occurrence is refused. |
+| A passage lies in the cited provision, or for words without `lead_in` in a subsection of it, and holds the quoted words. Unless it picks a sentence, one occurrence or the end, no place with those words is passed over. With no sentence, occurrence or `at_end`, words are refused only if they're absent or repeated. | The order in which occurrences are counted, and when a passage with a sentence or an occurrence is refused. |
 | Quoted words never begin or end between two ASCII letters or digits. They're always found where they have a space or an end of the text on each side. | The other rules for whole words, which also decide what the row above counts as a place. |
 | A passage with a sentence lies in that sentence, and counting to a numbered one never passes an ending that's in doubt. | Where sentences end, which endings are in doubt, and when the last sentence is. |
-| A strike or an insert changes only its places. A struck sentence may take a gap on one side, with no ASCII letter, digit or punctuation in it. | Which gap it takes, and that nothing but space is in it. |
+| Words that are taken at the end are in the last subsection in force, if any are searched, and otherwise in the heading, sentence or own text. No ASCII letter, digit or punctuation follows them there. | Reading order, which decides the last subsection. That nothing else but space follows, and that words which are at the end aren't refused. |
+| A span runs from its opening words to the end, or through closing words that come after them, and skips nothing between. Its insert takes the place of its first part, the later subsections that it reaches are repealed, and all else is as it was. A subsection that it repeals has no text or subsection left in force, and had no ASCII letter, digit or punctuation after the closing words. A span to the end is applied whenever its opening words are found. | Reading order, and that nothing else but space followed the closing words. Which closing words are picked, and when a span through words is refused. |
+| Any other strike, or an insert, changes only its places. A struck sentence may take a gap on one side, with no ASCII letter, digit or punctuation in it. | Which gap it takes, and that nothing but space is in it. |
 | A repeal, a rewrite, a renumbering or an addition is applied just when its target is in force and its labels fit. It makes the change that it asks for, and leaves every other provision identical. A renumbering or an addition never takes the label of a sibling that's in force. | How new subsections are nested and ordered among themselves, and the problem that's given for a label that doesn't fit. |
 | Each of a bill's instructions is tried once in each order, in the bill's own sequence, and is carried out or refused. A refusal leaves its section identical. The section is among those that are previewed, and its `unapplied` has just the refusals. | Reading the section's number from an instruction, that each begins from what the last one left, and sending every section. |
 | After any bills, leaving out the insertions gives back each supplied provision's words, and each provision that's new in a supplied section is marked as added. A section is shown with every provision, once, and all of its markup. | The provisions' order, their `cite`, `was` and `renumbered_by`, and which instruction a piece of text is credited to. |
@@ -182,6 +217,8 @@ cover those, and the right-hand column:
   a conforming amendment, and the supplied references beside it. Others have both bills change one
   list of references, or strike from text that repeats itself, or have one make the other's
   references another law's.
+- Ends and spans are compared with a second plain model, in generated sections and in both orders of
+  a pair. Those in a sentence are tested by examples.
 - The sections that are previewed are compared with working out every section.
 - Whole words, sentences' endings and gaps, periods in doubt, sections' numbers, the forms of a
   reference, lists, their asides and references to other laws are tested on generated prose.
