@@ -1,13 +1,9 @@
 # Notes
 
 ## Open questions
-- **If a provision's last subsection is in force but has no text, are the words before it "at the
-  end"?** The provision ends in that subsection, so they're `missing`.
-- **Is rule 8 about just the provision that's cited?** It's taken so. If the other bill adds a
-  7(a)(4), a strike at the end of 7(a) moves from (3) to (4), and the bills interfere.
-- **Is a "subdivision" a paragraph before "of this subsection" or "of subdivision" too?** Only "of
-  subsection" makes it one. So "subdivision (1) of this subsection" is checked as subsection (1), and
-  "subdivision (1) of subdivision (b)" isn't checked.
+- **Is a reference that a rewrite repeats, and so leaves unmarked, still that bill's?** It's taken so,
+  since the bill gives the whole text. It goes by the bill's labels, has `written_by`, and is never
+  `already_broken`. Otherwise a rewritten lead-in that cites its own new (a) would be `replaced`.
 
 ## Rules that must always hold
 1. An instruction whose target is missing or ambiguous is reported, and changes nothing.
@@ -20,8 +16,9 @@
 6. A preview changes nothing, and sees one version of the code and the bills, whatever other calls
    do meanwhile.
 7. Quoted words never match part of a word.
-8. Unless it gives a `numbering`, an instruction that applies to one provision when its bill is
-   alone is never applied to a different one because of another bill.
+8. Unless it gives a `numbering`, an instruction that cites one provision when its bill is alone is
+   never taken to cite a different one because of another bill. This is about the provision that's
+   cited: its words or its end may come to lie in a different one of its subsections.
 9. A reference that a bill inserts is reported whenever the other bill keeps it from reaching what
    it meant.
 10. A count that passes a period in doubt is refused, and changes nothing.
@@ -30,6 +27,8 @@
     nothing.
 13. No subsection loses its label to a span while any of its text stays in force.
 14. Words that are asked for at the end are never taken from anywhere else.
+15. A rewritten provision reads, as amended, exactly as the bill gives it.
+16. A rewrite's marks never begin or end inside a word.
 
 ## Other rules
 - A bill's instructions apply in order, each to the text as the earlier ones left it. One that's
@@ -53,10 +52,12 @@
   the space after them, unless it repeals their subsection.
 - A subsection with no text is repealed by a span that passes it, or that runs through `"end"`. If the
   other bill added it, and it has no heading either, that isn't striking different text.
+- If a provision's last subsection in force has no text, the words before it are `missing` at the end.
 - Quoted words that are all space are ambiguous if they fit at the end in more than one place.
 - A renumbering relabels only its target's own subsections. A `from` that's found anywhere else is
   missing.
-- A rewrite repeals the old subsections and adds new ones, even where the labels are the same.
+- A rewrite marks only what lies between the start and the end that the old and the new share. Marks
+  that earlier instructions made in that start and end stay, as rule 3 requires.
 - A label has 1 to 24 letters or digits, with - or . between. An outline or a citation has at most
   16 levels, and a name at most 200 bytes. A request with an unknown field is refused. One that
   repeats a field, or is nested far too deeply, counts as having no `id`.
@@ -81,6 +82,8 @@
   from an earlier item, as the "(b)" of "section 7(a) and (b)" takes the 7, unless it still reads as
   supplied. For each of its writers, it means what it does as it reads with that bill alone. It's
   reported once, for the first writer that it fails.
+- A rewrite writes every reference in its text, marked or not, until another rewrite gives that text
+  again. One that's still marked as the other bill's insertion is that bill's too.
 - A supplied reference goes by the supplied labels. A reference that named no one provision for its
   writer is broken only if it still doesn't, so a bill can refer to what the other adds.
 - A preview that has begun keeps its code and bills, even if they're replaced or removed. One that
