@@ -157,8 +157,8 @@ labels by `current` numbering, the swaps cancel out, and don't interfere.
 ## References
 These forms are read from headings and text, with their words in any case of letters:
 - "section 7(b)", "sec. 7(b)" or "§ 7(b)", and "subsection (b)", "paragraph (1)", "subparagraph (A)",
-  "clause (i)" or "subclause (I)". A "subdivision" is a paragraph if "of subsection" follows it, and
-  otherwise a subsection, and is reported as one. Each may be plural.
+  "clause (i)" or "subclause (I)". A "subdivision" is a paragraph if "of subsection" or "of this
+  subsection" follows it, and otherwise a subsection, and is reported as one. Each may be plural.
 - "subsection" or a lower word, before a section's number with at least one label. So "paragraph
   7(b)(1)" is section 7(b)(1).
 - "section 7, subsection (b)", which is section 7(b). They stay two references if "of section" or "of
@@ -171,7 +171,8 @@ These forms are read from headings and text, with their words in any case of let
 
 Other forms aren't understood. "section 7 (b)" is section 7, and "subsection 7" isn't read. The 30 in
 "section 5 or 30 days" is taken for a section, and "subsection (a) to (i) pay" for a range. Any
-other words, or a comma alone, part a list from its "of".
+other words, or a comma alone, part a list from its "of". "subdivision (1) of subdivision (b)" isn't
+checked.
 
 ### References to other laws
 These forms are taken for references to other laws, and aren't checked. No others are.

@@ -160,6 +160,22 @@ test "a repeal breaks a section's subsection \"thereof\", unless that's another 
 expect after_repeal_of_permits("See subdivision (1) of subsection (a) of section 7.")
   == [("section 7(a)(1)", :repealed)]
 
+test "a subdivision of this subsection is broken only once its paragraph is repealed" {
+  code = code_of([
+    `
+      {"label":"7","subsections":[{"label":"a","subsections":[
+        {"label":"1","text":"A form."},
+        {"label":"2","text":"See subdivision (1) of this subsection."}]}]}
+      `,
+  ])
+
+  expect in_section(Enactment.around(code, none, "7"), "7") == []
+  repeal = bill_of("HB1", [`{"op":"repeal","target":{"cite":"7(a)(1)"}}`])
+  found = in_section(Enactment(code, repeal), "7")
+  expect found.map(each => (each.reference, each.problem, each.already_broken))
+    == [("paragraph (1)", :repealed, false)]
+}
+
 test "a repeal breaks a reference after \"and/or\" or an aside" {
   text = each(
     "See section 7(a) and/or (b).",

@@ -264,10 +264,12 @@ fn names_a_section(input: Scanner) -> Bool {
   next_level(ahead) is some(:section)
 }
 
-// True before "of subsection".
+// True before "of subsection" or "of this subsection".
 fn names_a_subsection(input: Scanner) -> Bool {
   var ahead = input
-  eat_in_any_case(edit ahead, "of") and is_at_word(ahead, "subsection")
+  if not eat_in_any_case(edit ahead, "of") { return false }
+  _ = eat_in_any_case(edit ahead, "this")
+  is_at_word(ahead, "subsection")
 }
 
 // The word may be plural, and in any case.

@@ -306,8 +306,16 @@ test "a subdivision of a subsection reads as a paragraph does" (
   }
 }
 
+test "a subdivision of this subsection is a paragraph" (series: Series, print: Print) {
+  labels = tiers[2].1
+  expected = labels[..series.length].map(label => "paragraph {label}").join("; ")
+  text = print.of(`{subdivisions} ` + series.join(labels) + ` {of this subsection}`)
+  expect read(text) == expected
+  expect read("section 7, {text}") == "section 7; {expected}"
+}
+
 test "any other subdivision is a subsection" {
-  rest = each("", " of this section", " of this subsection", " of subsectional maps")
+  rest = each("", " of this section", " of subsectional maps", " of this subsectional map")
   expect read("subdivision (b){rest}") == "subsection (b)"
   expect read(each("subdivision (1) of subdivision (b)", "subsection (1) of subsection (b)")) == ""
 }
