@@ -1,7 +1,7 @@
 // Generated pairs in which A writes some references, and B strikes them, changes them or makes them
 // another law's. Many read the same, so only its place in the text tells one from another.
 import ./breakage { Fault }
-import ./helpers { bill_of, code_citing, quoted }
+import ./helpers { bill_of, code_citing, quoted, rewrite_of }
 import ./pair { Pair }
 
 // Section 7 has no (z).
@@ -95,6 +95,20 @@ test "a reference is replaced just when it reached a provision, and the other bi
 
   expect comparison.interference.any(each => each.kind is :reference)
     == expected.any(each => each.1 is not :missing)
+}
+
+test "a rewrite's references fare the same, however many of them it only repeats" (
+  slots: Slots,
+  is_repeated: [Bool; 5],
+) {
+  var second = List<Text>()
+  for at, slot in reverse slots { second.append(slot.instructions(at + 1)) }
+
+  supplied =
+    List.filled_by(slots.size, at => slots[at].text(if is_repeated[at] { "7" } else { "6" }))
+  rewrite = rewrite_of("8", slots.map(slot => slot.text("7")).join(" "))
+  expect reports(compared(supplied.join(" "), rewrite, second).results[0])
+    == slots.filter_map(slot => slot.report())
 }
 
 test "a reference is followed into another law, whatever else the other bill writes around it" {

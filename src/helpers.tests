@@ -90,6 +90,10 @@ pub fn strike_of(target: Str, insert: Str = "") -> Text {
   quoted("<'op':'strike','target':<{target}>,'insert':'{insert}'>")
 }
 
+pub fn rewrite_of(cite: Str, text: Str) -> Text {
+  quoted("<'op':'rewrite','target':<'cite':'{cite}'>,'text':'{text}'>")
+}
+
 pub fn pick(choices: [Text], n: u8) -> Str { choices[Int(n) % choices.size] }
 
 // Lets JSON be written as <'cite':'1'>, in a string with interpolations.
