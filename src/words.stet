@@ -1,4 +1,4 @@
-// Finds the words that an instruction quotes.
+// Finds the words that an instruction quotes, and those that a rewrite changes.
 import unicode
 import ./markup { Span }
 import ./sentences
@@ -73,6 +73,25 @@ pub fn splits_word(text: Str, at: Size) -> Bool {
     or is_joining_hyphen(text, before.size)
     or is_joining_hyphen(text, at)
 }
+
+// What lies between two texts' shared start and end, in the old one and in the new.
+pub data Difference { struck: Span, inserted: Span }
+
+// The start is taken first, and the end from what's left. Neither splits a word in either text.
+pub fn difference(was: Str, now: Str) -> Difference {
+  var start = was.bytes.common_prefix(now.bytes).size
+  while not (can_cut(was, start) and can_cut(now, start)) { start -= 1 }
+
+  var end = was.bytes[start..].common_suffix(now.bytes[start..]).size
+  while not (can_cut(was, was.size - end) and can_cut(now, now.size - end)) { end -= 1 }
+
+  Difference {
+    struck: Span { from: start, to: was.size - end },
+    inserted: Span { from: start, to: now.size - end },
+  }
+}
+
+fn can_cut(text: Str, at: Size) -> Bool { text.is_boundary(at) and not splits_word(text, at) }
 
 // If the text doesn't end with a word, this is its last character.
 pub fn last_word(text: Str) -> Str {

@@ -44,7 +44,8 @@ const gaps: List<Text> = [
 type Link = hyphen(u8) | gap(u8)
 type Continuation = List<(Link, u8)> where it.size <= 5
 
-test "any quotation matches just where it cuts no word" (first: u8, rest: Continuation) {
+// Also returns where its words are.
+fn prose(first: u8, rest: [(Link, u8)]) -> (Text, List<Span>) {
   var text = copy pick(parts, first)
   var words: List<Span> = [Span { from: 0, to: text.size }]
   for (link, part) in rest {
@@ -60,6 +61,11 @@ test "any quotation matches just where it cuts no word" (first: u8, rest: Contin
     words[words.size - 1].to = text.size
   }
 
+  (text, words)
+}
+
+test "any quotation matches just where it cuts no word" (first: u8, rest: Continuation) {
+  (text, words) = prose(first, rest)
   cuts = Set.of(List.filled_by(text.size + 1, at => text.first_bytes(at).size)).keys()
   for at, from in cuts {
     for to in cuts[at + 1..] {
@@ -67,4 +73,53 @@ test "any quotation matches just where it cuts no word" (first: u8, rest: Contin
       expect find_all(text, text[from..to]).has(Span { from, to }) == not cuts_a_word
     }
   }
+}
+
+// ## What a rewrite changes
+
+fn changed(was: Str, now: Str) -> (Text, Text) {
+  found = difference(was, now)
+  (found.struck.of(was), found.inserted.of(now))
+}
+
+test "a word that's whole in only one of the texts isn't shared" {
+  (one, other) = each(
+    ("fee", "fees"),
+    ("resident", "non-resident"),
+    ("5", "5,000"),
+    ("2.5", "2.6"),
+    ("1,500", "2,500"),
+    ("cafe", "cafe\u{301}"),
+    ("é", "è"),  // These share their first byte, and the next two their last.
+    ("é", "ĩ"),
+  )
+
+  expect changed("A {one}.", "A {other}.") == (copy one, copy other)
+  expect changed("A {other}.", "A {one}.") == (copy other, copy one)
+}
+
+// The text's words, and each character between them.
+fn tokens(first: u8, rest: [(Link, u8)]) -> List<Text> {
+  (text, words) = prose(first, rest)
+  var all = List<Text>(), end = 0
+  for word in words {
+    for char in text[end..word.from].chars { all.push("{char}") }
+    all.push(word.of(text))
+    end = word.to
+  }
+
+  all
+}
+
+test "two texts differ in what's left once equal words are dropped from each end" (
+  first: u8,
+  start: Continuation,
+  middles: [Continuation; 2],
+  end: Continuation,
+) {
+  var was = tokens(first, start + middles[0] + end), now = tokens(first, start + middles[1] + end)
+  found = changed(was.join(""), now.join(""))
+  while not was.is_empty() and was.first() == now.first() { _ = (was.remove(0), now.remove(0)) }
+  while not was.is_empty() and was.last() == now.last() { _ = (was.pop(), now.pop()) }
+  expect found == (was.join(""), now.join(""))
 }
