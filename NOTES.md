@@ -83,7 +83,8 @@
   supplied. For each of its writers, it means what it does as it reads with that bill alone. It's
   reported once, for the first writer that it fails.
 - A rewrite writes every reference in its text, marked or not, until another rewrite gives that text
-  again. One that's still marked as the other bill's insertion is that bill's too.
+  again. If the other bill inserted one, and the rewrite's bill inserts in none of its labels, it's
+  both bills'.
 - A supplied reference goes by the supplied labels. A reference that named no one provision for its
   writer is broken only if it still doesn't, so a bill can refer to what the other adds.
 - A preview that has begun keeps its code and bills, even if they're replaced or removed. One that

@@ -143,8 +143,11 @@ fn plan_rewrite(section: Section, rewrite: Rewrite, alone: Alone?) -> List<Edit>
 
   id = locate.provision(section, rewrite.target, alone)
   var edits = repeals(section.descendants_in_force(id))
-  if rewrite.heading is some(heading) { edits.push(rewording(section, id, :heading, heading)) }
-  edits.push(rewording(section, id, :text, rewrite.text))
+  if rewrite.heading is some(heading) {
+    edits.push(Edit { id, action: :rewrite(:heading, heading) })
+  }
+
+  edits.push(Edit { id, action: :rewrite(:text, rewrite.text) })
   for at, outline in rewrite.subsections {
     invariant empties(edits, section, id)
     invariant rewrites(edits, section, id, Rewrite {
@@ -157,11 +160,6 @@ fn plan_rewrite(section: Section, rewrite: Rewrite, alone: Alone?) -> List<Edit>
   }
 
   edits
-}
-
-fn rewording(section: Section, id: Id, field: Field, text: Str) -> Edit {
-  whole = Span { from: 0, to: section.provisions[id].markup(field).text().size }
-  Edit { id, action: :replace(field, whole, text) }
 }
 
 fn plan_renumber(section: Section, renumber: Renumber, alone: Alone?) -> List<Edit> {

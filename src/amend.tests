@@ -190,7 +190,7 @@ test "a rewrite replaces a provision's text and subsections" {
       "subsections":[{"label":"1","text":"tugs."}]}
     `
   expect changes([rewrite]) == [
-    "7(b) Exemptions: [-Some boats are exempt. They are—-][+These are exempt—+]",
+    "7(b) Exemptions: [-Some boats are exempt. They are-][+These are exempt+]—",
     "7(b)(1) [-ferries; and-]",
     "7(b)(2) [-rescue boats.-]",
     "7(b)(1) [+tugs.+]",

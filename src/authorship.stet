@@ -33,13 +33,15 @@ pub fn in_section(enactment: Enactment, number: Str, home: Section) -> List<Auth
       displaced = enactment.drafts[number].displaced.get((by, id))
       same = displaced else alone.counterpart(home, id) else continue
       written = groups_alone.get((by, same, field)) else continue
+      here = home.provisions[id].markup(field)
+      there = alone.provisions[same].markup(field)
       paired = if read_the_same(group, written) {
         pair_off(group, written)
+      } else if here.rewritten_by() == by {
+        // How much of its text a rewrite marks depends on what the other bill had left there.
+        pair_by_origins(traced(group, here.since_rewrite()), traced(written, there.since_rewrite()))
       } else {
-        pair_by_origins(
-          traced(group, home.provisions[id].markup(field)),
-          traced(written, alone.provisions[same].markup(field)),
-        )
+        pair_by_origins(traced(group, here), traced(written, there))
       }
 
       for (at, reference) in take paired {
@@ -80,16 +82,25 @@ fn credited(section: Section, supplied: Set<Identity>, with_other_laws: Bool) ->
   section.mentions(with_other_laws).map(mention => {
     reference = mention.reference
     markup = section.provisions[mention.id].markup(mention.field)
-    var writers = Set.of(reference.spans.flat_map(span => markup.inserters(span)))
+    var writers = Set.of(reference.spans.flat_map(span => markup.writers(span)))
 
     // To turn "7(a) and (b)" into "7(z) and (b)" leaves the (b) alone, even if the 7 is retyped.
     is_as_supplied = writers.is_empty() and supplied.has(identity(section, mention))
     if not is_as_supplied {
-      writers.extend(reference.shared.flat_map(span => markup.inserters(span)))
+      writers.extend(reference.shared.flat_map(span => markup.writers(span)))
+      writers.extend(repeated_from(reference, markup))
     }
 
     Authored { mention, is_as_supplied, wordings: writers.map(by => Wording { by, reference }) }
   })
+}
+
+// If a rewrite only repeats a reference that the other bill inserted, it stays marked as that
+// bill's, and so has to satisfy both.
+fn repeated_from(reference: Reference, markup: Markup) -> List<Source> {
+  rewrite = markup.rewritten_by() else return []
+  inserters = (reference.spans + reference.shared).flat_map(span => markup.inserters(span))
+  if inserters.any(by => by.bill == rewrite.bill) { [] } else { inserters }
 }
 
 // A reference, with its position among the section's.

@@ -116,12 +116,15 @@ fn find_displaced(section: Section, alone: Section) -> Map<(Source, Id), Id> {
   displaced
 }
 
-// The provisions that each instruction has inserted text in, apart from those that it added.
+// The provisions that each instruction has inserted text in, apart from those that it added. All of
+// a rewrite's text counts, even if none of it is marked.
 fn inserted_in(section: Section) -> Map<Source, List<Id>> {
   var found = Map<Source, List<Id>>()
   for id, provision in section.provisions {
     for field in Field.all {
-      for run in provision.markup(field).runs {
+      markup = provision.markup(field)
+      if markup.rewritten_by() is some(by) { found[by] = [id] }
+      for run in markup.runs {
         if run.inserted_by == provision.added_by { continue }
         edit ids = found.get_or_insert(run.inserted_by else continue, [])
         if ids.last() != id { ids.push(id) }

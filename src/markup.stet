@@ -1,5 +1,6 @@
 // Text that remembers what was struck from it and inserted in it, and by which instruction.
 import json { Json }
+import ./words
 
 // An instruction of a bill. The first is number 1.
 pub data Source is Json { bill: Text, instruction: Int }
@@ -19,7 +20,15 @@ pub fn Span.of(self, text: Str) -> Str { text[@from..@to] }
 
 pub spec fn Span.covers(self, inner: Span) -> Bool { @from <= inner.from and inner.to <= @to }
 
-pub type Markup { pub readonly runs: List<Run> }
+pub type Markup { pub readonly runs: List<Run>, last_rewrite: Box<Rewriting>? = none }
+
+// A rewrite writes all of a text but marks only what it changes, so the runs can't say that it was
+// there. Each bill is applied whole, so their names are enough to tell which marks came after it.
+data Rewriting { by: Source, later_bills: List<Text> = [] }
+
+fn Rewriting.precedes(self, mark: Source?) -> Bool {
+  mark is some(other) and (@by.precedes(other) or @later_bills.has(other.bill))
+}
 
 // What a reader gets by leaving out the insertions.
 pub spec fn as_supplied(runs: [Run]) -> [u8] {
@@ -52,14 +61,36 @@ pub fn text_of(runs: [Run]) -> Text {
   text
 }
 
-// The instructions that inserted any of this span.
-pub fn Markup.inserters(self, span: Span) -> List<Source> {
+// The instruction that last gave the whole text.
+pub fn Markup.rewritten_by(self) -> Source? { @last_rewrite?.by }
+
+// Takes the last rewrite's text as the one that was supplied, and keeps only the later marks.
+pub fn Markup.since_rewrite(self) -> Markup {
+  rewrite = @last_rewrite else return self
+  runs = @runs.filter_map(run => {
+    if run.struck_by is not none and not rewrite.precedes(run.struck_by) { return none }
+    if rewrite.precedes(run.inserted_by) { copy run } else { Run { ..run, inserted_by: none } }
+  })
+
+  Markup { runs }
+}
+
+// The instructions that are marked as inserting any of this span.
+pub fn Markup.inserters(self, span: Span) -> List<Source> { @credits(span, mark => mark) }
+
+// The instructions that wrote any of this span. A rewrite wrote all that it left in force.
+pub fn Markup.writers(self, span: Span) -> List<Source> {
+  rewrite = @last_rewrite else return @inserters(span)
+  @credits(span, mark => if rewrite.precedes(mark) { mark } else { rewrite.by })
+}
+
+fn Markup.credits(self, span: Span, credit: fn(Source?) -> Source?) -> List<Source> {
   var sources = List<Source>(), end = 0
   for run in @runs {
     if end >= span.to { break }
     if run.struck_by is not none { continue }
     end += run.text.size
-    if span.from < end and run.inserted_by is some(source) { sources.push(source) }
+    if span.from < end and credit(run.inserted_by) is some(source) { sources.push(source) }
   }
 
   sources
@@ -146,6 +177,19 @@ pub fn Markup.replace(edit self, span: Span, insertion: Str, by: Source) {
   @runs.append(target.runs)
   @runs.append(Markup(insertion, by).runs)
   @runs.append(after)
+  if edit @last_rewrite is some(rewrite) and rewrite.by.bill != by.bill {
+    _ = rewrite.later_bills.push_unique(by.bill)
+  }
+}
+
+// Makes the whole text read as given, and marks only the part that differs.
+pub fn Markup.rewrite(edit self, text: Str, by: Source) {
+  claim as_amended(@runs) == text.bytes
+  claim as_supplied(@runs) == as_supplied(old @runs)
+
+  changed = words.difference(@text(), text)
+  @replace(changed.struck, changed.inserted.of(text), by)
+  @last_rewrite = Box.of(Rewriting { by })
 }
 
 pub fn Markup.strike_all(edit self, by: Source) {

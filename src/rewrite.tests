@@ -1,7 +1,10 @@
 // What a client is shown of a provision that's amended "to read as follows".
 import ./code { Code }
 import ./enactment { Enactment }
-import ./helpers { add_b, bill_of, code_citing, code_of, renumber, replace_words, rewrite_of }
+import ./helpers {
+  add_b, bill_of, code_citing, code_of, marked, quoted, renumber, replace_words, rewrite_of,
+}
+import ./markup { Run }
 import ./pair { Comparison, Pair }
 import ./view { SectionView }
 
@@ -13,6 +16,106 @@ fn previewed(code: Frozen<Code>, instructions: [Str]) -> List<SectionView> {
 fn compared(code: Frozen<Code>, number: Str, first: [Str], second: [Str]) -> Comparison {
   Pair(code, [bill_of("A", first), bill_of("B", second)]).compare(number)
     else panic("the bills name the section")
+}
+
+const fee: Str = "The fee is $5,000 a year. It is due in May."
+const raise_fee = rewrite_of("7", "The fee is $5,500 a year. It is due in May.")
+const delay = replace_words("7", "May", "June")
+
+fn harbor(text_of_7: Str = fee) -> Frozen<Code> {
+  code_of([
+    quoted("<'label':'7','heading':'Mooring fees','text':'{text_of_7}'>"),
+    `
+      {"label":"8","text":"A permit needs:","subsections":[
+        {"label":"a","text":"a form; and"},{"label":"b","text":"a fee."}]}
+      `,
+    `{"label":"9","text":"See section 8(a) again."}`,
+  ])
+}
+
+fn heading(shown: SectionView) -> Text { marked(shown.provisions[0].heading) }
+
+fn own_text(shown: SectionView) -> Text { marked(shown.provisions[0].text) }
+
+test "only what lies between the shared start and end is marked" {
+  (text, expected) = each(
+    (
+      "The fee is $5,500 a year. It is due in May.",
+      "The fee is $[-5,000-][+5,500+] a year. It is due in May.",
+    ),
+    (
+      "The fee is $5,000 a year. It is due in early May.",
+      "The fee is $5,000 a year. It is due in [+early +]May.",
+    ),
+    ("The fee is $5,000 a year.", "The fee is $5,000 a year.[- It is due in May.-]"),
+    (
+      "The toll is $5,000 a year. It is due in June.",
+      "The [-fee is $5,000 a year. It is due in May-][+toll is $5,000 a year. It is due in June+].",
+    ),
+  )
+
+  shown = previewed(harbor(), [rewrite_of("7", text)])[0]
+  expect own_text(shown) == expected and heading(shown) == "Mooring fees"
+}
+
+test "the start is taken before the end, by whole words, with their case and spacing" {
+  (was, now, expected) = each(
+    ("A resident pays.", "A non-resident pays.", "A [-resident-][+non-resident+] pays."),
+    ("Pay the fee fee now.", "Pay the fee now.", "Pay the fee [-fee -]now."),
+    ("Pay the “dock” fee.", "Pay the ‘dock’ fee.", "Pay the [-“dock”-][+‘dock’+] fee."),
+    ("Pay the fee.", "Pay the Fee.", "Pay the [-fee-][+Fee+]."),
+    ("Pay  now.", "Pay now.", "Pay [- -]now."),
+  )
+
+  expect previewed(harbor(was), [rewrite_of("7", now)]).map(own_text) == [expected]
+}
+
+test "a heading is compared too, and a rewrite that changes nothing is still applied and sent" {
+  (given, expected) =
+    each(("Mooring fee", "Mooring [-fees-][+fee+]"), ("Mooring fees", "Mooring fees"))
+  rewrite = quoted("<'op':'rewrite','target':<'cite':'7'>,'heading':'{given}','text':'{fee}'>")
+  shown = previewed(harbor(), [rewrite])
+  expect shown.map(each => each.section) == ["7"] and shown[0].unapplied == []
+  expect heading(shown[0]) == expected
+  expect shown[0].provisions[0].text == [Run { text: fee }]
+}
+
+test "subsections are repealed and added whole, even if they read the same" {
+  shown = previewed(harbor(), [
+    `
+      {"op":"rewrite","target":{"cite":"8"},"text":"A license needs:","subsections":[
+        {"label":"a","text":"a form; and"},{"label":"b","text":"a bond."}]}
+      `,
+  ])
+
+  expect shown[0].provisions.map(each => {
+    (each.cite, marked(each.text), each.repealed_by?.instruction, each.added_by?.instruction)
+  })
+    == [
+      ("8", "A [-permit-][+license+] needs:", none, none),
+      ("8(a)", "[-a form; and-]", 1, none),
+      ("8(b)", "[-a fee.-]", 1, none),
+      ("8(a)", "[+a form; and+]", none, 1),
+      ("8(b)", "[+a bond.+]", none, 1),
+    ]
+  expect shown[1].section == "9" and broken(shown[1]) == ["-'s section 8(a) replaced"]
+}
+
+test "a rewrite is compared with the text as it then reads, whose marks stay" {
+  expect previewed(harbor(), [delay, raise_fee.replace("May", "June")]).map(own_text)
+    == ["The fee is $[-5,000-][+5,500+] a year. It is due in [-May-][+June+]."]
+}
+
+test "in a pair, only what a rewrite marks counts as struck" {
+  comparison = compared(harbor(), "7", [raise_fee], [delay])
+  expect comparison.results.map(each => own_text(each.shown.value)) == [
+    "The fee is $[-5,000-][+5,500+] a year. It is due in [-May-][+June+].",
+    "The fee is $[-5,000 a year. It is due in -][-May-][-[+June+]-][+5,500 a year. It is due in May+].",
+  ]
+  expect comparison.results[1].shown.value.provisions[0].text.filter_map(run => run.struck_by?.bill)
+    == ["A", "B", "A"]
+  expect comparison.interference.map(each => (each.kind, each.bill, each.instruction))
+    == [(:order, none, none), (:instruction, "A", 1)]
 }
 
 // ## References that a rewrite repeats
@@ -72,4 +175,24 @@ test "a rewrite's references are told apart, however much of it the other bill w
   shown = comparison.results[0].shown.value
   expect shown.unapplied.map(each => each.problem) == [:ambiguous]
   expect broken(shown) == []
+}
+
+test "a reference that one bill inserts is still its own when the other's rewrite repeats it" {
+  comparison = compared(
+    code_citing("See below."),
+    "8",
+    [replace_words("8", "below", "section 7(b)")],
+    [renumber("b>c"), add_b, rewrite_of("8", "See section 7(b).")],
+  )
+
+  shown = comparison.results[0].shown.value
+  expect own_text(shown) == "See [-below-][+section 7(b)+]."
+  expect broken(shown) == ["A's section 7(b) renumbered"]
+}
+
+test "of a rewrite and a strike, the later one alone writes a reference whose labels it replaces" {
+  text = "See section 7(b)."
+  comparison =
+    compared(code_citing(text), "8", [rewrite_of("8", text)], [replace_words("8", "7(b)", "6(a)")])
+  expect comparison.results.map(each => broken(each.shown.value)) == [[], []]
 }

@@ -435,6 +435,7 @@ pub fn Section.counterpart(self, other: Section, id: Id) -> Id? {
 
 pub type Action =
   | replace(field: Field, span: Span, insertion: Text)
+  | rewrite(field: Field, text: Text)
   | repeal
   | renumber(label: Text)
   | add_subsection(position: Size, outline: Outline)
@@ -479,9 +480,14 @@ pub fn Section.apply(edit self, change: Edit, by: Source) {
       == before[..span.from] + insertion.bytes + before[span.to..]
   }
 
+  claim if change.action is :rewrite(field, text) {
+    @provisions[change.id].reads(field) == text.bytes
+  }
+
   claim every field: Field {
     if change.action is not :repeal
-        and not (change.action is :replace(changed, _, _) and changed == field) {
+        and not (change.action is :replace(changed, _, _) | :rewrite(changed, _)
+          and changed == field) {
       identical(@provisions[change.id].markup(field), was.markup(field))
     }
   }
@@ -490,6 +496,7 @@ pub fn Section.apply(edit self, change: Edit, by: Source) {
     :replace(field, span, insertion) => {
       @provisions[change.id].markup(field).replace(span, insertion, by)
     }
+    :rewrite(field, text) => @provisions[change.id].markup(field).rewrite(text, by)
     :repeal => {
       edit provision = @provisions[change.id]
       provision.heading.strike_all(by)

@@ -205,6 +205,7 @@ spec fn edited(text: [u8], edits: [Edit], id: Id, field: Field) -> [u8] {
     :replace(changed, span, insertion) if changed == field => effects.between(before, 0, span.from)
       + insertion.bytes
       + effects.between(before, span.to, before.size)
+    :rewrite(changed, given) if changed == field => given.bytes
     :repeal => []
     else => before
   }
@@ -217,7 +218,9 @@ spec fn are_applied(now: Section, was: Section, edits: [Edit], by: Source) -> Bo
       after = now.provisions[id]
       (after == before or edits.any(each => each.id == id))
         and ((after.heading == before.heading and after.text == before.text)
-          or edits.any(each => each.id == id and each.action is :replace(_, _, _) | :repeal))
+          or edits.any(
+            each => each.id == id and each.action is :replace(_, _, _) | :rewrite(_, _) | :repeal
+          ))
         and after.parent == before.parent
         and after.first_label == before.first_label
         and after.added_by == before.added_by
@@ -341,7 +344,7 @@ proof fn repealing_strikes(text: [u8], edits: [Edit], id: Id, field: Field) {
 
 spec fn rewrites(edits: [Edit], section: Section, id: Id, rewrite: Rewrite) -> Bool {
   before = section.provisions.get(id) else return false
-  edits.all(each => each.id != id or each.action is :replace(_, _, _) | :add_subsection(_, _))
+  edits.all(each => each.id != id or each.action is :rewrite(_, _) | :add_subsection(_, _))
     and edited(before.reads(:heading), edits, id, :heading)
       == (if rewrite.heading is some(given) { given.bytes } else { before.reads(:heading) })
     and edited(before.reads(:text), edits, id, :text) == rewrite.text.bytes
