@@ -187,6 +187,12 @@ pub fn Markup.rewrite(edit self, text: Str, by: Source) {
   claim as_amended(@runs) == text.bytes
   claim as_supplied(@runs) == as_supplied(old @runs)
 
+  // It strikes whole words of the old text, and inserts whole words of the new.
+  claim before Markup.replace(markup, span, insertion, _) {
+    words.is_whole(markup.text(), span)
+      and words.is_whole(text, Span { from: span.from, to: span.from + insertion.size })
+  }
+
   changed = words.difference(@text(), text)
   @replace(changed.struck, changed.inserted.of(text), by)
   @last_rewrite = Box.of(Rewriting { by })

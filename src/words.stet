@@ -55,7 +55,7 @@ pub fn find_all(text: Str, phrase: Str) -> List<Span> {
   spans
 }
 
-fn is_whole(text: Str, span: Span) -> Bool {
+pub fn is_whole(text: Str, span: Span) -> Bool {
   claim if joins_ascii(text.bytes, span.from) or joins_ascii(text.bytes, span.to) { not result }
   claim if is_plain_break(text.bytes, span.from) and is_plain_break(text.bytes, span.to) { result }
 
@@ -77,8 +77,36 @@ pub fn splits_word(text: Str, at: Size) -> Bool {
 // What lies between two texts' shared start and end, in the old one and in the new.
 pub data Difference { struck: Span, inserted: Span }
 
-// The start is taken first, and the end from what's left. Neither splits a word in either text.
+// True if the texts are the same before the difference, and after it.
+spec fn Difference.is_between(self, was: [u8], now: [u8]) -> Bool {
+  @struck.to <= was.size
+    and @inserted.to <= now.size
+    and was[..@struck.from] == now[..@inserted.from]
+    and was[@struck.to..] == now[@inserted.to..]
+}
+
+spec fn cuts_no_ascii_word(text: [u8], span: Span) -> Bool {
+  not joins_ascii(text, span.from) and not joins_ascii(text, span.to)
+}
+
 pub fn difference(was: Str, now: Str) -> Difference {
+  claim result.is_between(was.bytes, now.bytes)
+  claim is_whole(was, result.struck) and is_whole(now, result.inserted)
+  claim cuts_no_ascii_word(was.bytes, result.struck)
+    and cuts_no_ascii_word(now.bytes, result.inserted)
+
+  // No longer start would do, nor any longer end of what the start leaves.
+  spec shorter = min(was.size, now.size)
+  claim every size in result.struck.from + 1..=shorter {
+    if was.bytes[..size] == now.bytes[..size] { not (can_cut(was, size) and can_cut(now, size)) }
+  }
+
+  claim every size in was.size - result.struck.to + 1..=shorter - result.struck.from {
+    if was.bytes[was.size - size..] == now.bytes[now.size - size..] {
+      not (can_cut(was, was.size - size) and can_cut(now, now.size - size))
+    }
+  }
+
   var start = was.bytes.common_prefix(now.bytes).size
   while not (can_cut(was, start) and can_cut(now, start)) { start -= 1 }
 
