@@ -1,3 +1,5 @@
+import ./helpers { pick }
+
 fn by(instruction: Int) -> Source { Source { bill: "HB1", instruction } }
 
 test "a replacement is shown after what it strikes" {
@@ -38,4 +40,54 @@ test "markup agrees with plain text" (supplied: Text, edits: List<(u8, u8, Text)
   expect markup.runs.filter(run => run.inserted_by is none).map(run => run.text).join("")
     == supplied
   expect markup.runs.all(run => not run.text.is_empty())
+}
+
+// These make words that overlap, and that run from one instruction's text into another's.
+const pieces: List<Text> = ["a", "5", ",", "-", " ", "é", "è"]
+
+type Pieces = List<u8> where it.size <= 6
+
+fn spelled(chosen: [u8]) -> Text { chosen.map(n => pick(pieces, n)).join("") }
+
+// A run for each character.
+fn characters(markup: Markup) -> List<Run> {
+  markup.runs.flat_map(run => run.text.char_list().map(char => Run { ..run, text: "{char}" }))
+}
+
+// True if the runs that pass the test are just those in this span of all of their text.
+fn fill(runs: [Run], span: Span, is_marked: fn(Run) -> Bool) -> Bool {
+  bytes = runs.flat_map(run => List.filled(run.text.size, is_marked(run)))
+  bytes == List.filled_by(bytes.size, at => span.from <= at < span.to)
+}
+
+test "a rewrite marks just the difference, and leaves all other marks alone" (
+  supplied: Pieces,
+  edits: List<(u8, u8, Pieces, Bool)>,
+) {
+  var markup = Markup(spelled(supplied))
+  for at, (start, size, insertion, is_rewrite) in edits {
+    (was, source) = (markup.text(), by(at + 1))
+    from = was.first_bytes(Int(start) % (was.size + 1)).size
+    to = was.first_bytes(from + size % 8).size
+    if not is_rewrite {
+      markup.replace(Span { from, to }, spelled(insertion), source)
+      continue
+    }
+
+    now = "{was[..from]}{spelled(insertion)}{was[to..]}"
+    before = characters(markup)
+    markup.rewrite(now, source)
+    expect markup.text() == now and markup.runs.all(run => not run.text.is_empty())
+
+    earlier = characters(markup).filter(run => run.inserted_by != source)
+    expect before == earlier.map(run => {
+      Run { ..run, struck_by: if run.struck_by == source { none } else { run.struck_by } }
+    })
+
+    changed = words.difference(was, now)
+    old_text = earlier.filter(run => run.struck_by is none or run.struck_by == source)
+    new_text = markup.runs.filter(run => run.struck_by is none)
+    expect fill(old_text, changed.struck, run => run.struck_by == source)
+    expect fill(new_text, changed.inserted, run => run.inserted_by == source)
+  }
 }

@@ -10,6 +10,8 @@ import ./view { SectionView }
 type Letter = a | b | c | d
 type Word = cats | catsup | dogs
 type Nth = Int where 1 <= it <= 3
+type Sentence = List<Word> where 1 <= it.size <= 2
+type Sentences = List<Sentence> where it.size <= 3
 type Which = only | each | last | nth(Nth)
 
 data Cite { letter: Letter, numbering: Reading? }
@@ -18,6 +20,7 @@ type Step =
   | replace(within: Cite?, word: Word, which: Which, by: Word)  // none cites the whole section
   | strike_sentence(Cite, Nth)
   | repeal(Cite)
+  | rewrite(Cite, Sentences)
   | renumber(Cite, to: Letter)
   | add_after(Cite, Letter)
 
@@ -47,9 +50,9 @@ const supplied = Model {
   ],
 }
 
-fn Subsection.text(self) -> Text {
-  @sentences.map(words => "The {words.map(word => word.name).join(" ")} stay.").join(" ")
-}
+fn sentence_of(words: [Word]) -> Text { "The {words.map(word => word.name).join(" ")} stay." }
+
+fn Subsection.text(self) -> Text { @sentences.map(words => sentence_of(words)).join(" ") }
 
 fn Subsection.letter(self) -> Letter { @namings[@namings.size - 1].letter }
 
@@ -117,6 +120,10 @@ fn Model.follow(edit self, step: Step, turn: Turn) {
       at = @find(cite, turn)
       @subsections[at].is_repealed = true
     }
+    :rewrite(cite, sentences) => {
+      at = @find(cite, turn)
+      @subsections[at].sentences = sentences.map(words => copy words[..])
+    }
     :renumber(cite, to) => {
       at = @find(cite, turn)
       if @subsections.find_where(other => other.has_now(to)) is some(holder) and holder != at {
@@ -181,6 +188,10 @@ fn instruction(step: Step) -> Text {
     }
     :strike_sentence(cite, n) => "<'op':'strike','target':<{target(cite)},'sentence':{n}>>"
     :repeal(cite) => "<'op':'repeal','target':<{target(cite)}>>"
+    :rewrite(cite, sentences) => {
+      text = sentences.map(words => sentence_of(words)).join(" ")
+      "<'op':'rewrite','target':<{target(cite)}>,'text':'{text}'>"
+    }
     :renumber(cite, to) => "<'op':'renumber','target':<'cite':'1'{numbering(cite)}>,"
       + "'labels':[<'from':'{cite.letter}','to':'{to}'>]>"
     :add_after(cite, letter) => "<'op':'add','position':'after','target':<{target(cite)}>,"
