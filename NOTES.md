@@ -4,6 +4,8 @@
 - **Is a reference that a rewrite repeats, and so leaves unmarked, still that bill's?** It's taken so,
   since the bill gives the whole text. It goes by the bill's labels, has `written_by`, and is never
   `already_broken`. Otherwise a rewritten lead-in that cites its own new (a) would be `replaced`.
+  That goes for one that the other bill inserted first, too. It keeps that bill's mark, but in that
+  order it's checked only for the rewrite's bill.
 
 ## Rules that must always hold
 1. An instruction whose target is missing or ambiguous is reported, and changes nothing.
@@ -82,9 +84,7 @@
   from an earlier item, as the "(b)" of "section 7(a) and (b)" takes the 7, unless it still reads as
   supplied. For each of its writers, it means what it does as it reads with that bill alone. It's
   reported once, for the first writer that it fails.
-- A rewrite writes every reference in its text, marked or not, until another rewrite gives that text
-  again. If the other bill inserted one, and the rewrite's bill inserts in none of its labels, it's
-  both bills'.
+- A rewrite writes every reference in its text, marked or not, in place of whoever wrote it before.
 - A supplied reference goes by the supplied labels. A reference that named no one provision for its
   writer is broken only if it still doesn't, so a bill can refer to what the other adds.
 - A preview that has begun keeps its code and bills, even if they're replaced or removed. One that

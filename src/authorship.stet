@@ -88,19 +88,10 @@ fn credited(section: Section, supplied: Set<Identity>, with_other_laws: Bool) ->
     is_as_supplied = writers.is_empty() and supplied.has(identity(section, mention))
     if not is_as_supplied {
       writers.extend(reference.shared.flat_map(span => markup.writers(span)))
-      writers.extend(repeated_from(reference, markup))
     }
 
     Authored { mention, is_as_supplied, wordings: writers.map(by => Wording { by, reference }) }
   })
-}
-
-// If a rewrite only repeats a reference that the other bill inserted, it stays marked as that
-// bill's, and so has to satisfy both.
-fn repeated_from(reference: Reference, markup: Markup) -> List<Source> {
-  rewrite = markup.rewritten_by() else return []
-  inserters = (reference.spans + reference.shared).flat_map(span => markup.inserters(span))
-  if inserters.any(by => by.bill == rewrite.bill) { [] } else { inserters }
 }
 
 // A reference, with its position among the section's.

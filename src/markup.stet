@@ -75,22 +75,20 @@ pub fn Markup.since_rewrite(self) -> Markup {
   Markup { runs }
 }
 
-// The instructions that are marked as inserting any of this span.
-pub fn Markup.inserters(self, span: Span) -> List<Source> { @credits(span, mark => mark) }
-
-// The instructions that wrote any of this span. A rewrite wrote all that it left in force.
-pub fn Markup.writers(self, span: Span) -> List<Source> {
-  rewrite = @last_rewrite else return @inserters(span)
-  @credits(span, mark => if rewrite.precedes(mark) { mark } else { rewrite.by })
+// A rewrite wrote all that it left in force, however that's marked.
+fn Markup.writer(self, run: Run) -> Source? {
+  rewrite = @last_rewrite else return run.inserted_by
+  if rewrite.precedes(run.inserted_by) { run.inserted_by } else { rewrite.by }
 }
 
-fn Markup.credits(self, span: Span, credit: fn(Source?) -> Source?) -> List<Source> {
+// The instructions that wrote any of this span.
+pub fn Markup.writers(self, span: Span) -> List<Source> {
   var sources = List<Source>(), end = 0
   for run in @runs {
     if end >= span.to { break }
     if run.struck_by is not none { continue }
     end += run.text.size
-    if span.from < end and credit(run.inserted_by) is some(source) { sources.push(source) }
+    if span.from < end and @writer(run) is some(source) { sources.push(source) }
   }
 
   sources

@@ -177,7 +177,7 @@ test "a rewrite's references are told apart, however much of it the other bill w
   expect broken(shown) == []
 }
 
-test "a reference that one bill inserts is still its own when the other's rewrite repeats it" {
+test "a reference that one bill inserts becomes the other's when its rewrite repeats it" {
   comparison = compared(
     code_citing("See below."),
     "8",
@@ -187,7 +187,19 @@ test "a reference that one bill inserts is still its own when the other's rewrit
 
   shown = comparison.results[0].shown.value
   expect own_text(shown) == "See [-below-][+section 7(b)+]."
-  expect broken(shown) == ["A's section 7(b) renumbered"]
+  expect broken(shown) == []
+  expect comparison.interference.any(each => each.kind is :instruction and each.bill == "A")
+}
+
+test "a shared start and end may join parts of the other bill's references, and that breaks none" {
+  comparison = compared(
+    code_citing(""),
+    "8",
+    [rewrite_of("8", "See section 7(b). See section 7(a).")],
+    [rewrite_of("8", "See section 7(a).")],
+  )
+
+  expect comparison.results.map(each => broken(each.shown.value)) == [[], []]
 }
 
 test "of a rewrite and a strike, the later one alone writes a reference whose labels it replaces" {
