@@ -33,15 +33,13 @@ pub fn in_section(enactment: Enactment, number: Str, home: Section) -> List<Auth
       displaced = enactment.drafts[number].displaced.get((by, id))
       same = displaced else alone.counterpart(home, id) else continue
       written = groups_alone.get((by, same, field)) else continue
-      here = home.provisions[id].markup(field)
-      there = alone.provisions[same].markup(field)
       paired = if read_the_same(group, written) {
         pair_off(group, written)
-      } else if here.rewritten_by() == by {
-        // How much of its text a rewrite marks depends on what the other bill had left there.
-        pair_by_origins(traced(group, here.since_rewrite()), traced(written, there.since_rewrite()))
       } else {
-        pair_by_origins(traced(group, here), traced(written, there))
+        pair_by_origins(
+          traced(group, home.provisions[id].markup(field)),
+          traced(written, alone.provisions[same].markup(field)),
+        )
       }
 
       for (at, reference) in take paired {

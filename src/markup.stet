@@ -64,21 +64,16 @@ pub fn text_of(runs: [Run]) -> Text {
 // The instruction that last gave the whole text.
 pub fn Markup.rewritten_by(self) -> Source? { @last_rewrite?.by }
 
-// Takes the last rewrite's text as the one that was supplied, and keeps only the later marks.
-pub fn Markup.since_rewrite(self) -> Markup {
-  rewrite = @last_rewrite else return self
-  runs = @runs.filter_map(run => {
-    if run.struck_by is not none and not rewrite.precedes(run.struck_by) { return none }
-    if rewrite.precedes(run.inserted_by) { copy run } else { Run { ..run, inserted_by: none } }
-  })
-
-  Markup { runs }
-}
-
 // A rewrite wrote all that it left in force, however that's marked.
 fn Markup.writer(self, run: Run) -> Source? {
   rewrite = @last_rewrite else return run.inserted_by
   if rewrite.precedes(run.inserted_by) { run.inserted_by } else { rewrite.by }
+}
+
+// True if the last rewrite struck this run, or found it struck.
+fn Markup.is_rewritten_away(self, run: Run) -> Bool {
+  rewrite = @last_rewrite else return false
+  run.struck_by is not none and not rewrite.precedes(run.struck_by)
 }
 
 // The instructions that wrote any of this span.
@@ -124,11 +119,18 @@ pub fn Markup.origins(self) -> Origins {
   var starts = List<(Int, Origin)>(), offset = 0, supplied = 0
   var inserted = Map<(Source, Int), Int>()
 
+  // All of a rewrite's text counts as inserted after the supplied text. Its shared start and end
+  // may be halves of different references, so they don't show where a label came from.
+  if @last_rewrite is not none {
+    supplied = @runs.sum(run => if run.inserted_by is none { run.text.size } else { 0 })
+  }
+
   // A replacement counts from what it replaced, though it may be shown after more struck text.
   var replaced = Map<(Source, Int), Int>()
   for run in @runs {
+    if @is_rewritten_away(run) { continue }
     var origin = Origin { supplied_before: supplied }
-    if run.inserted_by is some(by) {
+    if @writer(run) is some(by) {
       edit size = inserted.get_or_insert((by, supplied), 0)
       origin = Origin {
         supplied_before: replaced.get((by, offset)) else supplied,

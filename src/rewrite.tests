@@ -3,6 +3,7 @@ import ./code { Code }
 import ./enactment { Enactment }
 import ./helpers {
   add_b, bill_of, code_citing, code_of, marked, quoted, renumber, replace_words, rewrite_of,
+  strike_of,
 }
 import ./markup { Run }
 import ./pair { Comparison, Pair }
@@ -206,5 +207,16 @@ test "of a rewrite and a strike, the later one alone writes a reference whose la
   text = "See section 7(b)."
   comparison =
     compared(code_citing(text), "8", [rewrite_of("8", text)], [replace_words("8", "7(b)", "6(a)")])
+  expect comparison.results.map(each => broken(each.shown.value)) == [[], []]
+}
+
+test "a label in a shared start isn't traced to the supplied reference that it was part of" {
+  comparison = compared(
+    code_citing("See section 7(a). See section 7(b)."),
+    "8",
+    [rewrite_of("8", "See section 7(b).")],
+    [strike_of("'cite':'8','words':'7','occurrence':'each'", "7")],
+  )
+
   expect comparison.results.map(each => broken(each.shown.value)) == [[], []]
 }
