@@ -15,19 +15,21 @@ pub data Authored {
 }
 
 pub fn in_section(enactment: Enactment, number: Str, home: Section) -> List<Authored> {
-  supplied = enactment.code.sections.get(number).map(identities) else Set<Identity>()
-
   // Unless two bills amend the section, each writer saw it as it stands, and meant any reference
   // to another law to be one.
   is_shared = enactment.alone.count((_, drafts) => drafts.has(number)) > 1
-  var all = credited(home, supplied, with_other_laws: is_shared)
+  mentions = home.mentions(with_other_laws: is_shared)
+  if mentions.is_empty() { return [] }
+
+  supplied = enactment.code.sections.get(number).map(identities) else Set<Identity>()
+  var all = credited(home, mentions, supplied)
   if not is_shared or all.all(each => each.wordings.is_empty()) { return all }
 
   groups = grouped(all)
   var known = Map<(Size, Source), Reference>()
   for _, drafts in enactment.alone {
     alone = drafts[number].section
-    originals = credited(alone, supplied, with_other_laws: true)
+    originals = credited(alone, alone.mentions(with_other_laws: true), supplied)
     groups_alone = grouped(originals)
     for (by, id, field), group in groups {
       displaced = enactment.drafts[number].displaced.get((by, id))
@@ -76,8 +78,8 @@ fn identities(section: Section) -> Set<Identity> {
 }
 
 // The section's references, with each one's writers, as if they had all seen it as it stands.
-fn credited(section: Section, supplied: Set<Identity>, with_other_laws: Bool) -> List<Authored> {
-  section.mentions(with_other_laws).map(mention => {
+fn credited(section: Section, mentions: [Mention], supplied: Set<Identity>) -> List<Authored> {
+  mentions.map(mention => {
     reference = mention.reference
     markup = section.provisions[mention.id].markup(mention.field)
     var writers = Set.of(reference.spans.flat_map(span => markup.writers(span)))
