@@ -83,6 +83,24 @@ def the_longest_spans_are_struck():
     client.call("remove_code", name="wide")
 
 
+def the_longest_texts_are_rewritten():
+    prose, word = "Late boats pay more. " * 390_000, "a" * 8_000_000
+    client = Client()
+    for start, old, new, end in [(prose + "$", "5,000", "5,500", ". " + prose),
+                                 ("A ", word + "b" + word, word + "c" + word, ".")]:
+        client.send_largest("put_code", name="long", sections=[{"label": "7", "text": start + old + end}])
+        client.result()
+        client.send_largest("put_bill", name="long", instructions=[
+            {"op": "rewrite", "target": {"cite": "7"}, "text": start + new + end}])
+        client.result()
+        [shown] = client.call("preview_bill", code="long", bill="long")
+        by = {"bill": "long", "instruction": 1}
+        assert shown["provisions"][0]["text"] == [
+            {"text": start}, {"text": old, "struck_by": by}, {"text": new, "inserted_by": by}, {"text": end}]
+    client.call("remove_code", name="long")
+    client.call("remove_bill", name="long")
+
+
 def many_clients_pass_one_that_stalls():
     stalled = Client()
     stalled.call("put_code", name="old", sections=[section(n) for n in range(SECTIONS)])
@@ -145,9 +163,9 @@ def too_much_is_refused():
 
 with running_server() as server:
     for check in [upload_the_largest, preview_the_largest, the_deepest_brackets_are_read,
-                  the_longest_spans_are_struck, many_clients_pass_one_that_stalls,
-                  a_client_that_stops_sending_is_answered, a_client_may_leave_during_a_preview,
-                  too_much_is_refused]:
+                  the_longest_spans_are_struck, the_longest_texts_are_rewritten,
+                  many_clients_pass_one_that_stalls, a_client_that_stops_sending_is_answered,
+                  a_client_may_leave_during_a_preview, too_much_is_refused]:
         start = time.monotonic()
         check()
         print(f"{check.__name__}: {time.monotonic() - start:.1f} s")
