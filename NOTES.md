@@ -58,8 +58,6 @@
 - Quoted words that are all space are ambiguous if they fit at the end in more than one place.
 - A renumbering relabels only its target's own subsections. A `from` that's found anywhere else is
   missing.
-- A rewrite marks only what lies between the start and the end that the old and the new share. Marks
-  that earlier instructions made in that start and end stay, as rule 3 requires.
 - A label has 1 to 24 letters or digits, with - or . between. An outline or a citation has at most
   16 levels, and a name at most 200 bytes. A request with an unknown field is refused. One that
   repeats a field, or is nested far too deeply, counts as having no `id`.

@@ -112,6 +112,23 @@ Spans have a limit: one can't stop partway through such a subsection. If it woul
 subsection's text but space, or any of its subsections in force, the strike is `ambiguous`, and changes
 nothing. Where the rest belongs is never guessed, so enter such a change as several instructions.
 
+### Rewrites
+A `rewrite` compares its text with the provision's own text as it then reads, and likewise any heading
+that it gives. It takes the longest start that they share, and then the longest end of what's left.
+Case and spacing count, and neither may split a word, in the old or in the new. What lies between them
+in the old is struck, and what lies between them in the new is inserted after it:
+
+    The fee is $[-5,000-]{+5,500+} a year. It is due in May.
+
+The rewrite leaves the shared start and end unmarked, and they don't count as struck when two bills are
+compared. Earlier instructions' marks there stay. Every reference in the new text is the bill's, marked
+or not. A rewrite that changes nothing is still applied, and its section is still sent.
+
+The comparing has two limits:
+- Unchanged words between two changes are still struck and inserted.
+- Subsections aren't compared. The old ones are repealed and the new ones added, even where their labels
+  and words are the same.
+
 ### Counting sentences
 A count that passes a period in doubt is `ambiguous`, and changes nothing. Besides those after
 initials and known abbreviations, as in "Acme Inc. The", a period is in doubt if a capital begins the
@@ -204,6 +221,7 @@ reply is written as JSON. src/effects.stet says exactly what each kind of instru
 | A span runs from its opening words to the end, or through closing words that come after them, and skips nothing between. Its insert takes the place of its first part, the later subsections that it reaches are repealed, and all else is as it was. A subsection that it repeals has no text or subsection left in force, and had no ASCII letter, digit or punctuation after the closing words. A span to the end is applied whenever its opening words are found. | Reading order, and that nothing else but space followed the closing words. Which closing words are picked, and when a span through words is refused. |
 | Any other strike, or an insert, changes only its places. A struck sentence may take a gap on one side, with no ASCII letter, digit or punctuation in it. | Which gap it takes, and that nothing but space is in it. |
 | A repeal, a rewrite, a renumbering or an addition is applied just when its target is in force and its labels fit. It makes the change that it asks for, and leaves every other provision identical. A renumbering or an addition never takes the label of a sibling that's in force. | How new subsections are nested and ordered among themselves, and the problem that's given for a label that doesn't fit. |
+| A rewritten provision reads, as amended, exactly as the bill gives it. The part that's replaced, and what replaces it, never begin or end between two ASCII letters or digits, or anywhere else that quoted words can't. The shared start that's found is the longest such, and so is the end of what's left. | The other rules for whole words, and that the marks go on just what lies between that start and end. |
 | Each of a bill's instructions is tried once in each order, in the bill's own sequence, and is carried out or refused. A refusal leaves its section identical. The section is among those that are previewed, and its `unapplied` has just the refusals. | Reading the section's number from an instruction, that each begins from what the last one left, and sending every section. |
 | After any bills, leaving out the insertions gives back each supplied provision's words, and each provision that's new in a supplied section is marked as added. A section is shown with every provision, once, and all of its markup. | The provisions' order, their `cite`, `was` and `renumbered_by`, and which instruction a piece of text is credited to. |
 | If a section's two results differ, its comparison has both, each with its order. It says that the order matters just when the citations or the words in force differ, and then that the bills interfere. | The other kinds of interference. |
@@ -220,6 +238,8 @@ cover those, and the right-hand column:
   references another law's.
 - Ends and spans are compared with a second plain model, in generated sections and in both orders of
   a pair. Those in a sentence are tested by examples.
+- A rewrite's start and end are compared with dropping equal words from two lists, and its marks are
+  checked on generated text that earlier instructions have marked.
 - The sections that are previewed are compared with working out every section.
 - Whole words, sentences' endings and gaps, periods in doubt, sections' numbers, the forms of a
   reference, lists, their asides and references to other laws are tested on generated prose.
