@@ -46,13 +46,15 @@ fn outline(label: Str, heading: Str) -> Text {
   "<'label':'{label}','heading':'{heading}','subsections':[<'label':'a','heading':'in {heading}'>]>"
 }
 
+// Each rewrite's text has its own name in it, so that it always leaves a mark on its target.
 fn instruction(step: Step, name: Str) -> Text {
   numbering = if step.numbering is some(reading) { ",'numbering':'{reading}'" } else { "" }
   (spot, rest): (Spot, Text) = match step.op {
     :insert(spot) => (spot, "'op':'insert','side':'after','text':'More.'")
     :refer(spot) => (spot, "'op':'insert','side':'after','text':' See {references.join("; ")}.'")
     :repeal(spot) => (spot, "'op':'repeal'")
-    :rewrite(spot) => (spot, "'op':'rewrite','text':'New.','subsections':[{outline("a", name)}]")
+    :rewrite(spot) =>
+      (spot, "'op':'rewrite','text':'New {name}.','subsections':[{outline("a", name)}]")
     :renumber(spot, from, to) => (spot, "'op':'renumber','labels':[<'from':'{from}','to':'{to}'>]")
     :swap(spot) => (spot, "'op':'renumber','labels':[<'from':'a','to':'b'>,<'from':'b','to':'a'>]")
     :add(spot, letter) =>
