@@ -221,7 +221,7 @@ reply is written as JSON. src/effects.stet says exactly what each kind of instru
 | A span runs from its opening words to the end, or through closing words that come after them, and skips nothing between. Its insert takes the place of its first part, the later subsections that it reaches are repealed, and all else is as it was. A subsection that it repeals has no text or subsection left in force, and had no ASCII letter, digit or punctuation after the closing words. A span to the end is applied whenever its opening words are found. | Reading order, and that nothing else but space followed the closing words. Which closing words are picked, and when a span through words is refused. |
 | Any other strike, or an insert, changes only its places. A struck sentence may take a gap on one side, with no ASCII letter, digit or punctuation in it. | Which gap it takes, and that nothing but space is in it. |
 | A repeal, a rewrite, a renumbering or an addition is applied just when its target is in force and its labels fit. It makes the change that it asks for, and leaves every other provision identical. A renumbering or an addition never takes the label of a sibling that's in force. | How new subsections are nested and ordered among themselves, and the problem that's given for a label that doesn't fit. |
-| A rewritten provision reads, as amended, exactly as the bill gives it. The part that's replaced, and what replaces it, never begin or end between two ASCII letters or digits, or anywhere else that quoted words can't. The shared start that's found is the longest such, and so is the end of what's left. | The other rules for whole words, and that the marks go on just what lies between that start and end. |
+| A rewritten provision's own text, and any heading that's given, read as amended exactly as the bill gives them. The part that's replaced, and what replaces it, never begin or end between two ASCII letters or digits, or anywhere else that quoted words can't. The shared start that's found is the longest such, and so is the end of what's left. | The other rules for whole words, and that the marks go on just what lies between that start and end. |
 | Each of a bill's instructions is tried once in each order, in the bill's own sequence, and is carried out or refused. A refusal leaves its section identical. The section is among those that are previewed, and its `unapplied` has just the refusals. | Reading the section's number from an instruction, that each begins from what the last one left, and sending every section. |
 | After any bills, leaving out the insertions gives back each supplied provision's words, and each provision that's new in a supplied section is marked as added. A section is shown with every provision, once, and all of its markup. | The provisions' order, their `cite`, `was` and `renumbered_by`, and which instruction a piece of text is credited to. |
 | If a section's two results differ, its comparison has both, each with its order. It says that the order matters just when the citations or the words in force differ, and then that the bills interfere. | The other kinds of interference. |
