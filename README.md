@@ -210,27 +210,34 @@ reference. So in "15 U.S.C. § 7 and § 8", section 8 is this code's.
 The proofs are about calls that return. They begin once a request has been parsed, and end before a
 reply is written as JSON. src/effects.stet says exactly what each kind of instruction does.
 
+Several rules rest on these, which are only tested:
+- Storing a code or a bill, fetching the ones that a request names, and sending every reply.
+- Reading order. It decides which occurrence is the nth, which subsection is last, what a span passes
+  through, and the order in which provisions are shown.
+- Where the marks go. The proofs say how a text reads as supplied and as amended, but not that only the
+  changed part is marked, or which instruction it's credited to.
+
 | Proved | Where the proof stops, and tests take over |
 |-|-|
 | A citation is accepted just when the rules under Instructions give it one provision that's in force. Otherwise it's `ambiguous` or `missing`, as they say. | That the nth provision which an instruction adds is the same one in both orders. |
-| In a pair, each order is that order, and the second bill's citations are judged by that bill alone. | Fetching the code and the bills that the request names. |
-| A passage lies in the cited provision, or for words without `lead_in` in a subsection of it, and holds the quoted words. Unless it picks a sentence, one occurrence or the end, no place with those words is passed over. With no sentence, occurrence or `at_end`, words are refused only if they're absent or repeated. | The order in which occurrences are counted, and when a passage with a sentence or an occurrence is refused. |
-| Quoted words never begin or end between two ASCII letters or digits. They're always found where they have a space or an end of the text on each side. | The other rules for whole words, which also decide what the row above counts as a place. |
-| A passage with a sentence lies in that sentence, and counting to a numbered one never passes an ending that's in doubt. | Where sentences end, which endings are in doubt, and when the last sentence is. |
-| Words that are taken at the end are in the last subsection in force, if any are searched, and otherwise in the heading, sentence or own text. No ASCII letter, digit or punctuation follows them there. | Reading order, which decides the last subsection. That nothing else but space follows, and that words which are at the end aren't refused. |
-| A span runs from its opening words to the end, or through closing words that come after them, and skips nothing between. Its insert takes the place of its first part, the later subsections that it reaches are repealed, and all else is as it was. A subsection that it repeals has no text or subsection left in force, and had no ASCII letter, digit or punctuation after the closing words. A span to the end is applied whenever its opening words are found. | Reading order, and that nothing else but space followed the closing words. Which closing words are picked, and when a span through words is refused. |
+| A pair is applied in both orders, and in each, the second bill's citations are judged by that bill alone. | |
+| The text that a target names lies in the cited provision, or for words without `lead_in` in a subsection of it, and holds the quoted words. Unless the target picks a sentence, one occurrence or the end, no place with those words is passed over. With no sentence, occurrence or `at_end`, words are refused only if they're absent or repeated. | When a target with a sentence or an occurrence is refused. |
+| The search for quoted words never gives a place that begins or ends between two ASCII letters or digits. It always finds them where they have a space or an end of the text on each side. | The rest of the rule that quoted words match only whole words: hyphens, numbers and other letters, and that an instruction takes only the places which this search gives. |
+| A target with a `sentence` lies in that sentence, and counting to a numbered one never passes an ending that's in doubt. | Where sentences end, which endings are in doubt, and when the last sentence is. |
+| Words that are taken at the end are in the last subsection in force, if any are searched, and otherwise in the heading, sentence or own text. No ASCII letter, digit or punctuation follows them there. | That nothing else but space follows, and that words which are at the end aren't refused. |
+| A span runs from its opening words to the end, or through closing words that come after them, and skips nothing between. Its insert takes the place of its first part, the later subsections that it reaches are repealed, and all else is as it was. A subsection that it repeals has no text or subsection left in force, and had no ASCII letter, digit or punctuation after the closing words. A span to the end is applied whenever its opening words are found. | That nothing else but space followed the closing words. Which closing words are picked, and when a span through words is refused. |
 | Any other strike, or an insert, changes only its places. A struck sentence may take a gap on one side, with no ASCII letter, digit or punctuation in it. | Which gap it takes, and that nothing but space is in it. |
-| A repeal, a rewrite, a renumbering or an addition is applied just when its target is in force and its labels fit. It makes the change that it asks for, and leaves every other provision identical. A renumbering or an addition never takes the label of a sibling that's in force. | How new subsections are nested and ordered among themselves, and the problem that's given for a label that doesn't fit. |
-| A rewritten provision's own text, and any heading that's given, read as amended exactly as the bill gives them. The part that's replaced, and what replaces it, never begin or end between two ASCII letters or digits, or anywhere else that quoted words can't. The shared start that's found is the longest such, and so is the end of what's left. | The other rules for whole words, and that the marks go on just what lies between that start and end. |
-| Each of a bill's instructions is tried once in each order, in the bill's own sequence, and is carried out or refused. A refusal leaves its section identical. The section is among those that are previewed, and its `unapplied` has just the refusals. | Reading the section's number from an instruction, that each begins from what the last one left, and sending every section. |
-| After any bills, leaving out the insertions gives back each supplied provision's words, and each provision that's new in a supplied section is marked as added. A section is shown with every provision, once, and all of its markup. | The provisions' order, their `cite`, `was` and `renumbered_by`, and which instruction a piece of text is credited to. |
+| A repeal, a rewrite, a renumbering or an addition is applied just when its target is in force and its labels are free. It makes the change that it asks for, and leaves every other provision identical. A renumbering or an addition never takes the label of a sibling that's in force. | How new subsections are nested and ordered among themselves, and the problem that's given for a label that's taken. The subsections that one instruction gives may share a label, as supplied ones may. |
+| A rewritten provision's own text, and any heading that's given, read as amended exactly as the bill gives them. The part that's replaced, and what replaces it, never begin or end between two ASCII letters or digits, or anywhere else that quoted words can't. | The other rules for whole words. That the shared start and end are the longest: the proof of that trusts the program to say where a text may be cut. |
+| Each of a bill's instructions is tried once in each order, in the bill's own sequence, and is carried out or refused. A refusal leaves its section identical. The section is among those that are previewed, and its `unapplied` has just the refusals. | Reading the section's number from an instruction, and that each begins from what the last one left. |
+| After any bills, leaving out the insertions gives back each supplied provision's words, and each provision that's new in a supplied section is marked as added. A section is shown with every provision, once, and all of its markup. | Each provision's `cite`, `was` and `renumbered_by`. |
 | If a section's two results differ, its comparison has both, each with its order. It says that the order matters just when the citations or the words in force differ, and then that the bills interfere. | The other kinds of interference. |
-| Every section that either bill names is compared, and the verdict says just what the comparisons do. | Finding the sections that only have a reference broken, and sending the comparisons and the verdict. |
+| Every section that either bill names is compared, and the verdict says just what the comparisons do. | Finding the sections that only have a reference broken. |
 
 The compiler checks that a preview, once begun, can't reach what clients have stored.
 
 Nothing is proved about reading and checking cross-references, or about the protocol. These tests
-cover those, and the right-hand column:
+cover those, the list above and the right-hand column:
 - Generated pairs of bills are compared with a plain model, and with what each instruction and
   reference reaches when its bill is alone. That includes a reference with one label changed, as by
   a conforming amendment, and the supplied references beside it. Others have both bills change one
