@@ -46,11 +46,9 @@ test "a struck sentence takes one gap with it" {
   expect changes([strike], `{"label":"1","text":"A is. B is.\nC is. D is."}`) == [expected]
 }
 
-fn without_sentence(text: Str, which: Str) -> (Text, locate.Problem?) {
+fn without_sentence(text: Str, which: Str, insert: Str = "") -> (Text, locate.Problem?) {
   var section = section_of(`{"label":"1","text":"T"}`.replace("T", text))
-  strike = json.decode_strict<Instruction>(
-    `{"op":"strike","target":{"cite":"1","sentence":N}}`.replace("N", which)
-  )
+  strike = json.decode_strict<Instruction>(strike_of("'cite':'1','sentence':{which}", insert))
 
   carry_out(edit section, strike, Source { bill: "HB1", instruction: 1 }, alone: none) catch e {
     return (section.provisions[1].text.text(), e.problem)
@@ -83,6 +81,30 @@ test "a count goes on past a common word, a long one or a title" {
   )
 
   expect without_sentence("{first} Go home.", "2") == (copy first, none)
+}
+
+// The text after one of its sentences is replaced by "NEW.", and any problem with that.
+fn with_new_sentence(text: Str, which: Str) -> (Text, locate.Problem?) {
+  without_sentence(text.replace("\"", "\\\""), which, insert: "NEW.")
+}
+
+const steps: Str = "An applicant shall: 1. File a form; and 2. Pay the fee."
+
+test "a count past the number of an item in a list is refused, and changes nothing" {
+  (text, which) = each(
+    ("{steps} The Board decides.", "2"),
+    ("An applicant shall: ii. File a form; iii. Pay the fee. The Board decides.", "2"),
+    ("The owner pays. {steps}", `"last"`),
+  )
+
+  expect with_new_sentence(text, which) == (copy text, some(:ambiguous))
+}
+
+expect with_new_sentence("{steps} The Board decides.", `"last"`) == ("{steps} NEW.", none)
+
+test "a count goes on past any other number" {
+  first = each("Pay by July 1, 2027.", "See sections 4, 5, and 6.", "The fee is: $5.")
+  expect with_new_sentence("{first} Go home.", "2") == ("{first} NEW.", none)
 }
 
 test "words are replaced each place that they appear, and not in what replaces them" {
