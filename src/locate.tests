@@ -152,6 +152,17 @@ fn Wording.text(self) -> Text {
     + pick(stops, @stop)
 }
 
+// `written` has the sentences as their writer meant them.
+fn expect_no_miscount(text: Str, written: [Span]) {
+  for at, span in written {
+    found = sentence(text, :nth(at + 1), has_subsections: false) catch _ { continue }
+    expect found == span
+  }
+
+  last = sentence(text, :last, has_subsections: false) catch _ { return }
+  expect last == written.last()
+}
+
 test "a sentence that isn't refused is just the one that its writer wrote" (prose: Prose) {
   var text = "", written = List<Span>()
   for wording in prose {
@@ -165,13 +176,7 @@ test "a sentence that isn't refused is just the one that its writer wrote" (pros
     text.add(wording.text())
   }
 
-  for at, span in written {
-    found = sentence(text, :nth(at + 1), has_subsections: false) catch _ { continue }
-    expect found == span
-  }
-
-  last = sentence(text, :last, has_subsections: false) catch _ { return }
-  expect last == written.last()
+  expect_no_miscount(text, written)
 }
 
 // ## Words that may be abbreviations
@@ -232,3 +237,55 @@ test "an excepted word ends a sentence, as does a longer one that only ends like
   first = "Pay under{each(leads)}{word}."
   expect first_sentence("{first} Go home.") == first
 }
+
+// ## Lists inside a sentence
+
+// Puts the sentence between two plain ones, and then last.
+fn expect_kept_whole(inner: Str) {
+  all: List<Text> = ["The owner pays.", inner, "Go home."]
+  for count in 2..=3 {
+    text = all[..count].join(" ")
+    expect_no_miscount(text, List.filled_by(count, at => {
+      to = all[..at + 1].join(" ").size
+      Span { from: to - all[at].size, to }
+    }))
+  }
+
+  expect first_sentence(all.join(" ")) == all[0]
+}
+
+const item_numbers: List<Text> = ["1", "2", "10", "2027", "i", "ii", "iv", "XIV", "Xviii", "vII"]
+const item_leads: List<Text> = [": ", ":\n  ", ":", ";\u{a0}", "; and ", "; or\n", ";and ", "; OR "]
+
+type Items = List<(u8, u8)> where 1 <= it.size <= 3
+
+test "a sentence is never cut at the number of one of its items" (items: Items) {
+  list = items.map(((lead, number)) => {
+    "{pick(item_leads, lead)}{pick(item_numbers, number)}. File a form"
+  })
+
+  expect_kept_whole("An applicant shall{list.join("")}.")
+}
+
+test "a count is refused just when a period follows an item's number" {
+  others: List<Text> = [
+    " ", ", ", " and ", ": see ", "; and or ", "; for ", "; and, ", ": $", ": (",
+  ]
+  for lead in item_leads + others {
+    for word in ["7", "12", "xiv", "VII", "2.5", "5,000", "5-101", "12A", "2½", "vixen", "LII"] {
+      is_item = item_leads.has(lead) and word is "7" | "12" | "xiv" | "VII"
+      for stop in [".", ".)", "?", "!"] {
+        expect (first_sentence("Pay these{lead}{word}{stop} Go home.") is none)
+          == (is_item and stop[0] == '.')
+      }
+    }
+  }
+}
+
+test "a time or a ratio isn't a list" {
+  first = each("Close at 10:30.", "Mix it 3:1.")
+  expect first_sentence("{first} Go home.") == first
+}
+
+expect first_sentence(each("Obey part 3: 1. Go home.", "Pay $3;2. Go home.", "Pay this: 5."))
+  is none
