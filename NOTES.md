@@ -23,7 +23,7 @@
    cited: its words or its end may come to lie in a different one of its subsections.
 9. A reference that a bill inserts is reported whenever the other bill keeps it from reaching what
    it meant.
-10. A count that passes a period in doubt is refused, and changes nothing.
+10. A count that passes an ending in doubt is refused, and changes nothing.
 11. A client that awaits a preview is never closed as idle.
 12. A span strikes everything between its two ends and nothing else, or is refused and changes
     nothing.
@@ -47,6 +47,9 @@
   capitals and a list of English abbreviations.
 - A short word that puts a period in doubt is a whole word, as quoted words are, and stands directly
   before the period. So "law—Cal. Harbor" is in doubt, but not "Wal-Mart. Go" or "(the Dock). Go".
+- An item's number is a whole word too, so "fees: 2.5. Go" is sure. So is a time or a ratio, with a digit
+  on each side of its colon, as in "at 10:30. Go". A number that ends the text is no exception: "The
+  limit is: 5." is in doubt.
 - A strike or an insert with only a citation covers that provision's own text, not its subsections.
 - A sentence ends after its stop and any closing quotes or brackets. A span takes no gap with it,
   even if it covers a whole sentence.

@@ -130,14 +130,19 @@ The comparing has two limits:
   and words are the same.
 
 ### Counting sentences
-A count that passes a period in doubt is `ambiguous`, and changes nothing. Besides those after
+A count that passes an ending in doubt is `ambiguous`, and changes nothing. Besides those after
 initials and known abbreviations, as in "Acme Inc. The", a period is in doubt if a capital begins the
 next word, and the word before it has two to four letters, a capital and then small ones. That covers
 "Cal. Harbor Code", and "at the Dock. Go" too. Act, City, Code, Fund, Law, May, June and July are
 excepted, and titles such as "Mr." are passed over.
 
-The rule has a limit: "Calif. Harbor Code" and "at par. 5 percent" are still miscounted. Quoting the
-`words` is the sure way.
+These endings are in doubt too:
+- A period after a word made only of digits, or only of i, v and x in either case, if that word follows
+  a colon or a semicolon, with at most an "and" or an "or" between. That covers "shall: 1. File" and
+  "a form; and ii. Pay".
+
+The rules have limits. "Calif. Harbor Code" and "at par. 5 percent" are still miscounted, and other
+lists may be. Quoting the `words` is the sure way.
 
 ## Replies
 A `section` has its number, and these lists:

@@ -2,7 +2,7 @@
 // "Acme Inc. The Board", that's recorded so that nobody counts past it.
 import unicode
 import ./markup { Span }
-import ./words { is_hyphen, last_word }
+import ./words { end_of, is_hyphen, last_word }
 
 // Whether a sentence ends after a word.
 pub type Ending = yes | no | unclear
@@ -71,18 +71,8 @@ pub fn split(text: Str) -> List<Sentence> {
       if first < words.size { words[first].from } else { text.size },
     )
 
-    stem = before_stop(span.of(text))
-    ending: Ending = match (stem, words.get(at + 1)) {
-      (_, next) if may_hide_ending(span.of(text), is_last: next is none) => :unclear
-      (none, _) => :no
-      (some(_), none) => :yes
-      (some(word), some(next)) => {
-        usual = ending_of(stem_of(word, at == first), start_of(next.of(text)))
-        is_period = span.of(text)[word.size] == '.'
-        if usual is :yes and is_period and may_be_abbreviation(word) { :unclear } else { usual }
-      }
-    }
-
+    var ending = ending_after(span.of(text), at == first, words.get(at + 1)?.of(text))
+    if ending is :yes and ends_with_item_number(text[..span.to]) { ending = :unclear }
     if ending is not :no or at == words.size - 1 {
       sentences.push(Sentence { span: Span { from: words[first].from, to: span.to }, ending })
       first = at + 1
@@ -90,6 +80,15 @@ pub fn split(text: Str) -> List<Sentence> {
   }
 
   sentences
+}
+
+// Goes by just this word and the next. `is_first` says that the word begins a sentence.
+fn ending_after(word: Str, is_first: Bool, next: Str?) -> Ending {
+  if may_hide_ending(word, is_last: next is none) { return :unclear }
+  stem = before_stop(word) else return :no
+  usual = ending_of(stem_of(stem, is_first), start_of(next else return :yes))
+  is_period = before_period(word) is not none
+  if usual is :yes and is_period and may_be_abbreviation(stem) { :unclear } else { usual }
 }
 
 fn word_spans(text: Str) -> List<Span> {
@@ -120,6 +119,11 @@ fn before_stop(word: Str) -> Str? {
     if char is '.' | '?' | '!' { return rest }
     if not is_closing_mark(char) { return none }
   }
+}
+
+fn before_period(word: Str) -> Str? {
+  stem = try before_stop(word)
+  if word[stem.size] == '.' { stem } else { none }
 }
 
 fn is_closing_mark(char: Char) -> Bool { char is ')' | ']' | '"' | '\'' | '”' | '’' }
@@ -172,13 +176,37 @@ fn stem_of(word: Str, is_first: Bool) -> Stem {
 }
 
 // No list has every abbreviation. This is true of "Cal" and "Asst", and so of "Dock" too.
-fn may_be_abbreviation(before_period: Str) -> Bool {
-  word = last_word(before_period)
+fn may_be_abbreviation(stem: Str) -> Bool {
+  word = last_word(stem)
   if start_of(word) is not :capital { return false }
   letters = unicode.nfc(word).char_list()
   2 <= letters.size <= 4
     and letters[1..].all(letter => unicode.is_lower(letter))
     and not short_words.has(word)
+}
+
+// True of "shall: 1." and "a form; and ii.".
+fn ends_with_item_number(text: Str) -> Bool {
+  stem = before_period(text) else return false
+  (lead, number) = split_last_word(stem)
+  is_arabic = number.chars.all(char => char.is_digit())
+  is_roman = number.trim_chars(ascii_set("ivxIVX")).is_empty()
+  if number.is_empty() or not (is_arabic or is_roman) { return false }
+
+  // "10:30" is a time, and "3:1" a ratio.
+  if is_arabic and lead.ends_with(":") and lead.get(lead.size - 2) is some('0'..='9') {
+    return false
+  }
+
+  var before = lead[..end_of(lead)]
+  (rest, joint) = split_last_word(before)
+  if joint.lower_ascii() is "and" | "or" { before = rest[..end_of(rest)] }
+  before.next_back() is some(':' | ';')
+}
+
+fn split_last_word(text: Str) -> (Str, Str) {
+  word = last_word(text)
+  (text[..text.size - word.size], word)
 }
 
 // True of "J" and "U.S", and of what's left of an ellipsis.
