@@ -107,6 +107,28 @@ test "a count goes on past any other number" {
   expect with_new_sentence("{first} Go home.", "2") == ("{first} NEW.", none)
 }
 
+test "a count past a stop inside a quotation is refused, and changes nothing" {
+  (text, which) = each(
+    (`A sign reading "Danger! High Voltage" shall be posted. The owner pays for it.`, "2"),
+    (`The question "Shall the fee rise? Yes or No" goes on the ballot. The clerk counts.`, "2"),
+    (`A sign reading “No entry. Keep out” is posted. The owner pays.`, "2"),
+    (`The owner pays. A sign reading "Danger! High Voltage" shall be posted.`, `"last"`),
+  )
+
+  expect with_new_sentence(text, which) == (copy text, some(:ambiguous))
+}
+
+test "a count goes on past a quotation that has no ending inside it" {
+  text = each(
+    `Post "No entry." Go home.`,
+    `Post "Ask Mr. Smith" here. Go home.`,
+    `Use 6" pipe. Go home. Use 8" pipe.`,
+    `The owner pays. Go home. Post "Danger! High Voltage" here.`,
+  )
+
+  expect with_new_sentence(text, "2") == (text.replace("Go home.", "NEW."), none)
+}
+
 test "words are replaced each place that they appear, and not in what replaces them" {
   expect changes([
     `{"op":"strike","target":{"cite":"7(a)","words":"fee","occurrence":"each"},"insert":"fee fee"}`,
