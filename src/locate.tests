@@ -238,7 +238,7 @@ test "an excepted word ends a sentence, as does a longer one that only ends like
   expect first_sentence("{first} Go home.") == first
 }
 
-// ## Lists inside a sentence
+// ## Lists and quotations inside a sentence
 
 // Puts the sentence between two plain ones, and then last.
 fn expect_kept_whole(inner: Str) {
@@ -289,3 +289,56 @@ test "a time or a ratio isn't a list" {
 
 expect first_sentence(each("Obey part 3: 1. Go home.", "Pay $3;2. Go home.", "Pay this: 5."))
   is none
+
+const quote_leads: List<Text> = [" ", "\n", "\u{a0}", " (", " [", "—", "--", ":", ","]
+
+const quote_starts: List<Text> = [
+  "Danger", "Él", "30 days", "$5 fine", "§ 7", "(a) Tugs", "‘No’ means",
+]
+
+const inner_stops: List<Text> = [".", "?", "!", ".)", "!’"]
+
+data Quotation { lead: u8, opens_curly: Bool, start: u8, stops: List<u8>, closes_curly: Bool }
+  where @stops.size <= 2
+
+fn Quotation.text(self, last_stop: Str = "") -> Text {
+  pick(quote_leads, @lead)
+    + (if @opens_curly { "“" } else { `"` })
+    + "{pick(quote_starts, @start)} ahead"
+    + @stops.map(n => "{pick(inner_stops, n)} Keep out").join("")
+    + last_stop
+    + (if @closes_curly { "”" } else { `"` })
+}
+
+type Quotations = List<Quotation> where 1 <= it.size <= 3
+
+test "a sentence is never cut inside one of its quotations" (quotations: Quotations) {
+  expect_kept_whole("Post a sign{quotations.map(each => each.text()).join(" and")} here.")
+}
+
+test "a count is refused just when a quotation has a stop before its end" (
+  quotations: Quotations,
+  last: Quotation,
+  stop: u8,
+) {
+  signs = quotations.map(each => each.text()).join(", and")
+  is_sure = quotations.all(each => each.stops.is_empty()) and last.stops.is_empty()
+  for ending in [last.text(pick(inner_stops, stop)), last.text() + ".", last.text(")") + "."] {
+    first = "Post a 6\" sign{signs} and{ending}"
+    expect first_sentence("{first} Use 8\" pipe.") == if is_sure { some(copy first) } else { none }
+  }
+}
+
+test "a mark that begins no word, or is never closed, makes no quotation" {
+  (first, rest) = each(
+    (`Use 6"x8 pipe.`, `Use 8" pipe.`),
+    (`Use 6 " pipe.`, `Use 8 " pipe.`),
+    (`Post "Danger here.`, `Go home.`),
+    (`Post “Danger here.`, `Post “Stop here.`),
+  )
+
+  expect first_sentence("{first} {rest}") == first
+}
+
+// A mark that closes one quotation may begin the next.
+expect first_sentence(`Use 6 "pipe for the "Danger! High Voltage" sign.`) is none
