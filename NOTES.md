@@ -50,6 +50,9 @@
 - An item's number is a whole word too, so "fees: 2.5. Go" is sure. So is a time or a ratio, with a digit
   on each side of its colon, as in "at 10:30. Go". A number that ends the text is no exception: "The
   limit is: 5." is in doubt.
+- A " begins a word after a space, and after a bracket, a dash or another mark, unless closing
+  punctuation follows it there. One with a space after it never does. It may close one quotation and open
+  the next. A quotation has to close in the same heading or text.
 - A strike or an insert with only a citation covers that provision's own text, not its subsections.
 - A sentence ends after its stop and any closing quotes or brackets. A span takes no gap with it,
   even if it covers a whole sentence.

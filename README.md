@@ -140,9 +140,12 @@ These endings are in doubt too:
 - A period after a word made only of digits, or only of i, v and x in either case, if that word follows
   a colon or a semicolon, with at most an "and" or an "or" between. That covers "shall: 1. File" and
   "a form; and ii. Pay".
+- An ending inside a quotation that doesn't close directly after it, as in `"Danger! High Voltage"`. A
+  quotation runs from a “, or a " that begins a word, to the next ” or ". With neither to close it,
+  there's no quotation.
 
 The rules have limits. "Calif. Harbor Code" and "at par. 5 percent" are still miscounted, and other
-lists may be. Quoting the `words` is the sure way.
+lists, brackets and single quotes may still be. Quoting the `words` is the sure way.
 
 ## Replies
 A `section` has its number, and these lists:

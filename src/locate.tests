@@ -207,12 +207,15 @@ test "a count is refused just when the word before a period is short and has one
   lead: u8,
   follower: u8,
 ) {
+  // This leaves the stop inside a quotation, which is a doubt of its own.
+  is_quoted = pick(leads, lead) == " “" and pick(followers, follower) == " “Harbor”"
   for capitals in 0..=2 {
     word = letters[..capitals].map(each => each.capital).join("")
       + letters[capitals..].map(each => each.small).join("")
     for stop in [".", "?", "!"] {
       text = "Pay under{pick(leads, lead)}{word}{stop}{pick(followers, follower)} rules."
-      expect (first_sentence(text) is none) == (stop == "." and capitals == 1 and letters.size <= 4)
+      expect (first_sentence(text) is none)
+        == (is_quoted or (stop == "." and capitals == 1 and letters.size <= 4))
     }
   }
 }

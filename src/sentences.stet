@@ -2,7 +2,7 @@
 // "Acme Inc. The Board", that's recorded so that nobody counts past it.
 import unicode
 import ./markup { Span }
-import ./words { end_of, is_hyphen, last_word }
+import ./words { end_of, is_hyphen, is_word_char, last_word }
 
 // Whether a sentence ends after a word.
 pub type Ending = yes | no | unclear
@@ -62,6 +62,7 @@ pub fn split(text: Str) -> List<Sentence> {
   claim divide(result.map(sentence => sentence.span), text.bytes, text.size)
 
   words = word_spans(text)
+  quoted = quotations(text)
   var sentences = List<Sentence>(), first = 0
   for at, span in words {
     invariant first <= at and (at < words.size or first == at)
@@ -72,7 +73,10 @@ pub fn split(text: Str) -> List<Sentence> {
     )
 
     var ending = ending_after(span.of(text), at == first, words.get(at + 1)?.of(text))
-    if ending is :yes and ends_with_item_number(text[..span.to]) { ending = :unclear }
+    if ending is :yes and (ends_with_item_number(text[..span.to]) or is_inside(span.to, quoted)) {
+      ending = :unclear
+    }
+
     if ending is not :no or at == words.size - 1 {
       sentences.push(Sentence { span: Span { from: words[first].from, to: span.to }, ending })
       first = at + 1
@@ -207,6 +211,35 @@ fn ends_with_item_number(text: Str) -> Bool {
 fn split_last_word(text: Str) -> (Str, Str) {
   word = last_word(text)
   (text[..text.size - word.size], word)
+}
+
+// Each runs from its opening mark up to its closing one, which may open the next.
+fn quotations(text: Str) -> List<Span> {
+  var spans = List<Span>()
+  var opening: Size? = none
+  for (at, char) in unicode.char_indices(text) {
+    if char is '"' | '”' and opening.take() is some(from) { spans.push(Span { from, to: at }) }
+    if opening is none and (char == '“' or (char == '"' and begins_word(text, at))) { opening = at }
+  }
+
+  spans
+}
+
+// True of the " in `("Stop` and `sign—"Stop`, but not of the one in `6"x8` or `stop.")`.
+fn begins_word(text: Str, at: Size) -> Bool {
+  var before = text[..at], after = text[at + 1..]
+  right = after.next_char() else return false
+  if right.is_space() { return false }
+  left = before.next_back() else return true
+  is_trailing = is_closing_mark(right)
+    or is_hyphen(right)
+    or right is '.' | ',' | ';' | ':' | '?' | '!' | '–' | '—'
+  left.is_space() or not (is_word_char(left) or is_trailing)
+}
+
+// True if a quotation opens before `at`, and its closing mark is still to come.
+fn is_inside(at: Size, quoted: [Span]) -> Bool {
+  quoted.get(quoted.partition_point(span => span.to < at)) is some(next) and next.from < at
 }
 
 // True of "J" and "U.S", and of what's left of an ellipsis.

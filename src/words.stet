@@ -142,7 +142,7 @@ pub fn end_of(text: Str) -> Size {
 }
 
 // An accent may be a character of its own, which Unicode calls a mark.
-fn is_word_char(char: Char) -> Bool {
+pub fn is_word_char(char: Char) -> Bool {
   if char is '¼'..='¾' | '⅐'..='⅞' { return true }
   unicode.is_letter(char) or unicode.is_digit(char) or unicode.category(char).label.starts_with("M")
 }
