@@ -1,6 +1,7 @@
 import json
 import ./helpers {
-  add_b, add_bond, marked, mooring, permits, pick, renumber, repeal_b, section_of, strike_of,
+  add_b, add_bond, marked, mooring, permits, pick, quoted, renumber, repeal_b, section_of,
+  strike_of,
 }
 import ./section { top }
 
@@ -127,6 +128,29 @@ test "a count goes on past a quotation that has no ending inside it" {
   )
 
   expect with_new_sentence(text, "2") == (text.replace("Go home.", "NEW."), none)
+}
+
+fn with_lead_in(text: Str) -> Text {
+  inner = "<'label':'a','text':'without a permit; or'>,<'label':'b','text':'at night.'>"
+  quoted("<'label':'1','text':'{text}','subsections':[{inner}]>")
+}
+
+const new_first_sentence = strike_of("'cite':'1','sentence':1", "NEW.")
+
+test "a lead-in isn't cut at a period that may be an abbreviation's" {
+  outline = with_lead_in("No boat may enter the {each("U.S.", "Dock.")}")
+  expect changes([new_first_sentence], outline) fails Refusal { problem: :ambiguous, .. }
+}
+
+test "a sentence is struck if it surely ends before any subsections in force" {
+  expect changes([new_first_sentence], with_lead_in("No boat may enter the port."))
+    == ["1 [-No boat may enter the port.-][+NEW.+]"]
+  expect changes([new_first_sentence], with_lead_in("Boats pay. No boat may enter the U.S."))
+    == ["1 [-Boats pay.-][+NEW.+] No boat may enter the U.S."]
+
+  (first, second) = (repeal_b.replace("7(b)", "1(a)"), repeal_b.replace("7", "1"))
+  expect changes([first, second, new_first_sentence], with_lead_in("No boat may enter the U.S."))[0]
+    == "1 [-No boat may enter the U.S.-][+NEW.+]"
 }
 
 test "words are replaced each place that they appear, and not in what replaces them" {
