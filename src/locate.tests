@@ -193,14 +193,16 @@ type Spelling = List<Letter> where 2 <= it.size <= 6
 const leads: List<Text> = [" ", "\u{a0}", " (", " “", "—", "--", "/"]
 const followers: List<Text> = [" Harbor", "\nÉl", " “Harbor”", ") Harbor", "” Harbor"]
 
-fn first_sentence(text: Str) -> Text? {
-  span = sentence(text, :nth(1), has_subsections: false) catch refusal {
+fn nth_sentence(text: Str, number: Int, has_subsections: Bool) -> Text? {
+  span = sentence(text, :nth(number), has_subsections) catch refusal {
     expect refusal.problem == :ambiguous
     return none
   }
 
   span.of(text)
 }
+
+fn first_sentence(text: Str) -> Text? { nth_sentence(text, 1, has_subsections: false) }
 
 test "a count is refused just when the word before a period is short and has one capital" (
   letters: Spelling,
@@ -345,3 +347,39 @@ test "a mark that begins no word, or is never closed, makes no quotation" {
 
 // A mark that closes one quotation may begin the next.
 expect first_sentence(`Use 6 "pipe for the "Danger! High Voltage" sign.`) is none
+
+// ## A provision's own text, when subsections follow it
+
+const lead_in_ends: List<Text> = last_words + [
+  "the U.S", "the Dock", "the Fund", "Mr", "Sec", "etc", "9 a.m", "(the Dock)", "these: 1", "due.1",
+]
+
+const starts: List<Text> = ["", "Boats pay ", "The owner pays. ", "The owner pays. Boats pay "]
+
+test "a period before subsections is as sure as it would be before another sentence" (
+  start: u8,
+  end: u8,
+  gap: u8,
+) {
+  for stop in [".", ".”", ".)"] {
+    text = pick(starts, start) + pick(lead_in_ends, end) + stop + pick(["", " ", "\n"], gap)
+    own = sentences.split(text)
+    for at, each in own {
+      in_prose = nth_sentence("{text} Go home.", at + 1, has_subsections: false)
+      is_sure = in_prose == each.span.of(text)
+      expect nth_sentence(text, at + 1, has_subsections: true)
+        == if is_sure { in_prose } else { none }
+    }
+  }
+}
+
+test "a question or an exclamation ends before subsections, as does any text that has none" {
+  (stop, has_subsections) = each(("?", true), ("!", true), (".", false))
+  text = "Boats enter {each("the U.S", "the Dock", "Acme Inc")}{stop}"
+  expect nth_sentence(text, 1, has_subsections) == text
+}
+
+test "a heading's sentence never goes on into the subsections" {
+  outline = `{"label":"1","heading":"In the U.S.","subsections":[{"label":"a"}]}`
+  expect found(`{"cite":"1","heading":true,"sentence":1}`, outline) == ["1 0 In the U.S."]
+}
