@@ -143,6 +143,9 @@ These endings are in doubt too:
 - An ending inside a quotation that doesn't close directly after it, as in `"Danger! High Voltage"`. A
   quotation runs from a “, or a " that begins a word, to the next ” or ". With neither to close it,
   there's no quotation.
+- Where a provision has subsections in force, a period that ends its own text, unless it would surely
+  end a sentence before a capitalized word. That covers "No boat may enter the U.S.", and a sentence of
+  one word, such as "Definitions."
 
 The rules have limits. "Calif. Harbor Code" and "at par. 5 percent" are still miscounted, and other
 lists, brackets and single quotes may still be. Quoting the `words` is the sure way.
@@ -231,7 +234,7 @@ Several rules rest on these, which are only tested:
 | A pair is applied in both orders, and in each, the second bill's citations are judged by that bill alone. | |
 | The text that a target names lies in the cited provision, or for words without `lead_in` in a subsection of it, and holds the quoted words. Unless the target picks a sentence, one occurrence or the end, no place with those words is passed over. With no sentence, occurrence or `at_end`, words are refused only if they're absent or repeated. | When a target with a sentence or an occurrence is refused. |
 | The search for quoted words never gives a place that begins or ends between two ASCII letters or digits. It always finds them where they have a space or an end of the text on each side. | The rest of the rule that quoted words match only whole words: hyphens, numbers and other letters, and that an instruction takes only the places which this search gives. |
-| A target with a `sentence` lies in that sentence, and counting to a numbered one never passes an ending that's in doubt. | Where sentences end, which endings are in doubt, and when the last sentence is. |
+| A target with a `sentence` lies in that sentence, and counting to a numbered one never passes an ending that's in doubt. Where a provision has subsections in force, a sentence of its own text is taken only if its ending was found to be sure. | Where sentences end, which endings are in doubt, and when the last sentence is. |
 | Words that are taken at the end are in the last subsection in force, if any are searched, and otherwise in the heading, sentence or own text. No ASCII letter, digit or punctuation follows them there. | That nothing else but space follows, and that words which are at the end aren't refused. |
 | A span runs from its opening words to the end, or through closing words that come after them, and skips nothing between. Its insert takes the place of its first part, the later subsections that it reaches are repealed, and all else is as it was. A subsection that it repeals has no text or subsection left in force, and had no ASCII letter, digit or punctuation after the closing words. A span to the end is applied whenever its opening words are found. | That nothing else but space followed the closing words. Which closing words are picked, and when a span through words is refused. |
 | Any other strike, or an insert, changes only its places. A struck sentence may take a gap on one side, with no ASCII letter, digit or punctuation in it. | Which gap it takes, and that nothing but space is in it. |

@@ -215,6 +215,15 @@ pub fn places(section: Section, passage: Passage, alone: Alone?) -> List<Place> 
     }
   }
 
+  // Nor is a sentence taken if it may go on into a subsection that's in force.
+  claim if succeeds and cited is :found(id) and passage.sentence is some(which) {
+    if not passage.heading
+        and section.descendants_in_force(id).size > 0
+        and sentences.split(section.provisions[id].text.text()) returns all {
+      which is :nth(n) and all.get(n - 1)?.ending is some(:yes)
+    }
+  }
+
   // Words that are asked for at the end are never taken from anywhere else.
   claim if succeeds and passage.at_end {
     scope_of(section, passage, alone).ends_with(section, result[0])
@@ -509,7 +518,7 @@ fn sentence(text: Str, which: Ordinal, has_subsections: Bool) -> Span {
     fail Refusal { problem: :ambiguous, message: "a sentence may or may not end at “{ending}”" }
   }
 
-  if has_subsections and (which is :last or found.ending is :no) {
+  if has_subsections and (which is :last or found.ending is not :yes) {
     fail Refusal { problem: :ambiguous, message: "that sentence may be in the subsections" }
   }
 

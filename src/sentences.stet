@@ -5,9 +5,14 @@ import ./markup { Span }
 import ./words { end_of, is_hyphen, is_word_char, last_word }
 
 // Whether a sentence ends after a word.
-pub type Ending = yes | no | unclear
+pub type Ending =
+  | yes
+  | no
+  | unclear
+  | unless_continued  // The period is only sure because the text ends there, as in "the U.S."
 
-// A sentence without the space around it. Only the text's last one can have the ending `:no`.
+// A sentence without the space around it. Only the text's last one can have the ending `:no` or
+// `:unless_continued`.
 pub data Sentence { span: Span, ending: Ending }
 
 // What comes before a period. A title is always followed by a name, and a prefix is usually
@@ -73,8 +78,12 @@ pub fn split(text: Str) -> List<Sentence> {
     )
 
     var ending = ending_after(span.of(text), at == first, words.get(at + 1)?.of(text))
-    if ending is :yes and (ends_with_item_number(text[..span.to]) or is_inside(span.to, quoted)) {
-      ending = :unclear
+    if ending is :yes {
+      if ends_with_item_number(text[..span.to]) or is_inside(span.to, quoted) {
+        ending = :unclear
+      } else if at == words.size - 1 and may_be_continued(span.of(text), at == first) {
+        ending = :unless_continued
+      }
     }
 
     if ending is not :no or at == words.size - 1 {
@@ -93,6 +102,11 @@ fn ending_after(word: Str, is_first: Bool, next: Str?) -> Ending {
   usual = ending_of(stem_of(stem, is_first), start_of(next else return :yes))
   is_period = before_period(word) is not none
   if usual is :yes and is_period and may_be_abbreviation(stem) { :unclear } else { usual }
+}
+
+// True if the word has a period that wouldn't surely end a sentence before a capitalized word.
+fn may_be_continued(word: Str, is_first: Bool) -> Bool {
+  before_period(word) is not none and ending_after(word, is_first, "The") is not :yes
 }
 
 fn word_spans(text: Str) -> List<Span> {

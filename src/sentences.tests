@@ -3,7 +3,7 @@ fn marked(text: Str) -> Text {
   split(text)
     .map(
       sentence => sentence.span.of(text) + match sentence.ending {
-        :yes => "|"
+        :yes | :unless_continued => "|"
         :unclear => "¿"
         :no => ""
       }
