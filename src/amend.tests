@@ -1,7 +1,7 @@
 import json
 import ./helpers {
-  add_b, add_bond, marked, mooring, permits, pick, quoted, renumber, repeal_b, section_of,
-  strike_of,
+  add_b, add_bond, marked, mooring, permits, pick, quoted, renumber, repeal_b, repeal_of,
+  section_of, strike_of,
 }
 import ./section { top }
 
@@ -148,7 +148,7 @@ test "a sentence is struck if it surely ends before any subsections in force" {
   expect changes([new_first_sentence], with_lead_in("Boats pay. No boat may enter the U.S."))
     == ["1 [-Boats pay.-][+NEW.+] No boat may enter the U.S."]
 
-  (first, second) = (repeal_b.replace("7(b)", "1(a)"), repeal_b.replace("7", "1"))
+  (first, second) = (repeal_of("1(a)"), repeal_of("1(b)"))
   expect changes([first, second, new_first_sentence], with_lead_in("No boat may enter the U.S."))[0]
     == "1 [-No boat may enter the U.S.-][+NEW.+]"
 }

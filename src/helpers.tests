@@ -56,6 +56,30 @@ pub fn code_citing(text: Str) -> Frozen<Code> {
   code_of([cited.replace("7", "6"), cited, citing])
 }
 
+// Sections 4 to 9, and 30. Section 9 has this text in its (a), and a (b).
+pub fn code_with_9a(text: Str) -> Frozen<Code> {
+  fees = `
+    {"label":"7","subsections":[
+      {"label":"a","text":"Fee is $5."},
+      {"label":"b","text":"Due in May.","subsections":[{"label":"1","text":"Pay by post."}]}]}
+    `
+  rules = `
+    {"label":"8","subsections":[{"label":"a","text":"Old rule."},{"label":"b","text":"Late rule."}]}
+    `
+  citing = quoted(
+    "<'label':'9','subsections':[<'label':'a','text':'{text}'>,<'label':'b','text':'Tugs pay.'>]>"
+  )
+  code_of([
+    `{"label":"4"}`,
+    `{"label":"5"}`,
+    `{"label":"6"}`,
+    fees,
+    rules,
+    citing,
+    `{"label":"30"}`,
+  ])
+}
+
 pub fn bill_of(name: Str, instructions: [Str]) -> Frozen<Bill> {
   Frozen.of(Bill(name, instructions.map(each => json.decode_strict<Instruction>(each))))
 }
@@ -89,6 +113,8 @@ pub fn replace_words(cite: Str, words: Str, insert: Str) -> Text {
 pub fn strike_of(target: Str, insert: Str = "") -> Text {
   quoted("<'op':'strike','target':<{target}>,'insert':'{insert}'>")
 }
+
+pub fn repeal_of(cite: Str) -> Text { quoted("<'op':'repeal','target':<'cite':'{cite}'>>") }
 
 pub fn rewrite_of(cite: Str, text: Str) -> Text {
   quoted("<'op':'rewrite','target':<'cite':'{cite}'>,'text':'{text}'>")

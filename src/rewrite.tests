@@ -2,8 +2,8 @@
 import ./code { Code }
 import ./enactment { Enactment }
 import ./helpers {
-  add_b, bill_of, code_citing, code_of, marked, quoted, renumber, replace_words, rewrite_of,
-  strike_of,
+  add_b, bill_of, code_citing, code_of, code_with_9a, marked, quoted, renumber, repeal_of,
+  replace_words, rewrite_of, strike_of,
 }
 import ./markup { Run }
 import ./pair { Comparison, Pair }
@@ -219,4 +219,53 @@ test "a label in a shared start isn't traced to the supplied reference that it w
   )
 
   expect comparison.results.map(each => broken(each.shown.value)) == [[], []]
+}
+
+// ## Supplied references that a rewrite leaves unmarked
+
+const raise = rewrite_of("9(a)", "Pay $6 under section 8(a).")
+const move_8a = renumber("a>c").replace("7", "8")
+
+const add_8a: Str = `
+  {"op":"add","position":"before","target":{"cite":"8(b)"},
+    "subsection":{"label":"a","text":"New rule."}}
+  `
+
+fn tugs() -> Frozen<Code> { code_with_9a("Pay $5 under section 8(a).") }
+
+test "a rewrite doesn't hide that an unmarked reference now reaches another provision" {
+  shown = previewed(tugs(), [move_8a, add_8a, raise])[1]
+  expect marked(shown.provisions[1].text) == "Pay $[-5-][+6+] under section 8(a)."
+  expect broken(shown) == ["-'s section 8(a) renumbered"]
+  expect shown.broken_references[0].now_at == "8(c)"
+
+  (repeal, move_8b) = (repeal_of("8(a)"), renumber("b>a").replace("7", "8"))
+  expect broken(previewed(tugs(), [repeal, move_8b, raise])[1]) == ["-'s section 8(a) replaced"]
+}
+
+test "what's found of an unmarked reference is no interference" {
+  comparison = compared(tugs(), "9", [move_8a, add_8a, raise], [delay.replace("7", "7(b)")])
+  expect comparison.results.map(each => broken(each.shown.value))
+    == [["-'s section 8(a) renumbered"]]
+  expect comparison.interference == []
+}
+
+test "a reference that a rewrite marks is only the bill's" {
+  rewrite = rewrite_of("9(a)", "Pay $6 under section {each("8(c)", "8(a) now")}.")
+  expect previewed(tugs(), [move_8a, add_8a, rewrite]).map(broken) == [[], []]
+}
+
+test "an unmarked reference is checked for the rewrite's bill first" {
+  comparison = compared(tugs(), "9", [raise], [move_8a])
+  expect comparison.results.map(each => broken(each.shown.value))
+    == [["A's section 8(a) renumbered"]]
+  expect comparison.interference.map(each => (each.kind, each.bill)) == [(:reference, "A")]
+}
+
+test "an unmarked reference may name a subsection that the same rewrite replaces" {
+  inner = "'subsections':[<'label':'a'>,<'label':'b'>]"
+  code = code_of([quoted("<'label':'8','text':'Pay $5 as subsection (a) says.',{inner}>")])
+  rewrite =
+    quoted("<'op':'rewrite','target':<'cite':'8'>,'text':'Pay $6 as subsection (a) says.',{inner}>")
+  expect previewed(code, [rewrite]).map(broken) == [[]]
 }
