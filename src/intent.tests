@@ -287,3 +287,64 @@ test "a bill makes a reference its own by changing a label, and no other beside 
     }
   }
 }
+
+// ## References that a rewrite repeats
+
+const supplied_spots: List<(Spot, Text)> = [
+  (:whole, "old 1"),
+  (:a, "old a"),
+  (:a_a, "in old a"),
+  (:b, "old b"),
+  (:b_a, "in old b"),
+]
+
+test "a reference that's shown unmarked is reported if it misses what it was supplied to mean" (
+  other: Steps,
+  own: Steps,
+  turn: u8,
+  comes_first: Bool,
+) {
+  first = instructions("A", other.filter(step => step.op is not :refer(_)))
+  text = "Pay $5. See {references.join("; ")}."
+  for (spot, name) in supplied_spots {
+    heading = quoted("'heading':'{name}'")
+    section = section_1.replace(heading, heading + quoted(",'text':'{text}'"))
+    var second = instructions("B", own.filter(step => step.op is not :refer(_)))
+    at = Int(turn) % (second.size + 1)
+    rewrite = instruction(Step { op: :rewrite(spot), numbering: :original }, "R")
+    second.insert(at, rewrite.replace("New R.", text.replace("$5", "$6")))
+
+    supplied = previewed(section, [])
+    alone = previewed(section, second)
+    results = compared_on(section, first, second).results
+    for shown in [alone, results[if comes_first { results.size - 1 } else { 0 }].shown.value] {
+      if holder_of_references(alone) is none { continue }
+      holder = holder_of_references(shown) else continue
+      is_unmarked = holder.text.any(run => {
+        run.text.contains("See") and run.inserted_by is none and run.struck_by is none
+      })
+
+      replaced = shown.provisions
+        .filter(each => each.repealed_by == Source { bill: "B", instruction: at + 1 })
+        .map(each => each.heading[0].text)
+      was = holder_of_references(supplied) else panic("the text is supplied")
+      var expected = List<(Text, Text?, Fault, Text?)>()
+      for reference in references {
+        meant = reached(supplied, readings(reference, was))
+        is_excepted = meant is some(each) and replaced.has(each.heading[0].text)
+        if report_for(reference, alone, shown) is [(problem, now_at)] {
+          expected.push((reference, "B", problem, now_at))
+        } else if is_unmarked
+            and not is_excepted
+            and report_for(reference, supplied, shown) is [(problem, now_at)] {
+          expected.push((reference, none, problem, now_at))
+        }
+      }
+
+      expect shown.broken_references.map(
+        each => (each.reference, each.written_by, each.problem, each.now_at)
+      ) == expected
+      expect shown.broken_references.all(each => not each.already_broken)
+    }
+  }
+}

@@ -2,7 +2,7 @@
 import ./code { Code }
 import ./enactment { Enactment }
 import ./helpers {
-  add_b, bill_of, code_citing, code_of, code_with_9a, marked, quoted, renumber, repeal_of,
+  add_b, bill_of, code_citing, code_of, code_with_9a, marked, mooring, quoted, renumber, repeal_of,
   replace_words, rewrite_of, strike_of,
 }
 import ./markup { Run }
@@ -268,4 +268,46 @@ test "an unmarked reference may name a subsection that the same rewrite replaces
   rewrite =
     quoted("<'op':'rewrite','target':<'cite':'8'>,'text':'Pay $6 as subsection (a) says.',{inner}>")
   expect previewed(code, [rewrite]).map(broken) == [[]]
+}
+
+test "a reference is checked as supplied only if it was, and no part of it is marked" {
+  (was, now, is_checked) = each(
+    ("See section 8(a).", "See section 8(a).", true),
+    ("See section 8(a).", "See section 8(a) again.", true),
+    ("See section 8(a).", "Obey section 8(a).", true),
+    ("See section 8(a).", "See sections 7 and 8(a).", true),
+    ("See section 7 or 8(a).", "See section 8(a).", true),
+    ("See sections 7(a) and 8(a).", "Obey sections 7(b) and 8(a).", true),
+    ("See section 8(b) or (a).", "See section 8(c) or (a).", true),
+    ("See section 8(b) or (a).", "Obey section 8(c) or (a).", false),
+    ("See section 7(a).", "See section 8(a).", false),
+    ("See section 8(b).", "See section 8(a).", false),
+    ("See section 8(a)(1).", "See section 8(a).", false),
+    ("See Sec. 8(a).", "See section 8(a).", false),
+    ("See subsection (a) of § 8.", "See subsection (a) of section 8.", false),
+    ("See § 8, subdivision (a).", "See § 8, subsection (a).", false),
+    ("See subsection (a) of section 8.", "See subsection (a) of section 8 too.", true),
+    ("See section 8(a) of title 5.", "See section 8(a).", false),
+  )
+
+  shown = previewed(code_with_9a(was), [move_8a, add_8a, rewrite_of("9(a)", now)])[1]
+  expect broken(shown) == if is_checked { ["-'s section 8(a) renumbered"] } else { [] }
+}
+
+test "a heading that a rewrite repeats is checked as its text is" {
+  rewrite = quoted("<'op':'rewrite','target':<'cite':'8'>,'heading':'On § 7(b)','text':'Pay.'>")
+  code = code_of([mooring, `{"label":"8","heading":"On § 7(b)"}`])
+  expect broken(previewed(code, [renumber("b>x"), add_b, rewrite])[1])
+    == ["-'s section 7(b) renumbered"]
+}
+
+test "a subsection may be replaced by any rewrite that repeats the reference, but by no other" {
+  old_8 = `{"label":"8","text":"Pay $5 under subsection (a).","subsections":[{"label":"a"}]}`
+  code = code_of([old_8, `{"label":"9","text":"Pay $5 under section 8(a)."}`])
+  rewrite = old_8.replace(`"label":"8"`, `"op":"rewrite","target":{"cite":"8"}`)
+  (six, seven) = (rewrite.replace("$5", "$6"), rewrite.replace("$5", "$7"))
+  expect previewed(code, [six, seven, raise.replace("9(a)", "9")]).map(broken)
+    == [[], ["-'s section 8(a) replaced"]]
+  expect compared(code, "8", [six], [seven]).results.map(each => broken(each.shown.value))
+    == [[], []]
 }
