@@ -1,11 +1,7 @@
 # Notes
 
 ## Open questions
-- **Is a reference that a rewrite repeats, and so leaves unmarked, still that bill's?** It's taken so,
-  since the bill gives the whole text. It goes by the bill's labels, has `written_by`, and is never
-  `already_broken`. Otherwise a rewritten lead-in that cites its own new (a) would be `replaced`.
-  That goes for one that the other bill inserted first, too. It keeps that bill's mark, but in that
-  order it's checked only for the rewrite's bill.
+None.
 
 ## Rules that must always hold
 1. An instruction whose target is missing or ambiguous is reported, and changes nothing.
@@ -31,6 +27,7 @@
 14. Words that are asked for at the end are never taken from anywhere else.
 15. A rewritten provision reads, as amended, exactly as the bill gives it.
 16. A rewrite's marks never begin or end inside a word.
+17. An unmarked, supplied reference is reported if its subsection has been renumbered out of its reach.
 
 ## Other rules
 - A bill's instructions apply in order, each to the text as the earlier ones left it. One that's
@@ -89,6 +86,11 @@
   supplied. For each of its writers, it means what it does as it reads with that bill alone. It's
   reported once, for the first writer that it fails.
 - A rewrite writes every reference in its text, marked or not, in place of whoever wrote it before.
+  One that the other bill inserted first keeps that bill's mark, but is checked only for the rewrite's.
+- A reference is wholly unmarked if all of its labels are, including those that it takes from an earlier
+  item, and so is any word such as "section" directly before one of its own.
+- A rewrite replaces the subsections that it repeals, at every level, and not one that was repealed
+  before it. If several rewrites repeat a reference, any of them may have replaced what it named.
 - A supplied reference goes by the supplied labels. A reference that named no one provision for its
   writer is broken only if it still doesn't, so a bill can refer to what the other adds.
 - A preview that has begun keeps its code and bills, even if they're replaced or removed. One that

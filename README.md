@@ -121,13 +121,21 @@ in the old is struck, and what lies between them in the new is inserted after it
     The fee is $[-5,000-]{+5,500+} a year. It is due in May.
 
 The rewrite leaves the shared start and end unmarked, and they don't count as struck when two bills are
-compared. Earlier instructions' marks there stay. Every reference in the new text is the bill's, marked
-or not. A rewrite that changes nothing is still applied, and its section is still sent.
+compared. Earlier instructions' marks there stay. A rewrite that changes nothing is still applied, and its
+section is still sent.
 
 The comparing has two limits:
 - Unchanged words between two changes are still struck and inserted.
 - Subsections aren't compared. The old ones are repealed and the new ones added, even where their labels
   and words are the same.
+
+Every reference in the new text is the bill's, marked or not, and is checked as that bill's. If that
+reports nothing, a supplied reference that's left wholly unmarked is also checked as a supplied one,
+unless it named a subsection which that same rewrite replaces. What this finds has no `written_by`, and
+is no interference. So a bill that moves 8(a) and adds a new one is told that an unmarked "section 8(a)"
+is `renumbered`. That check has two limits:
+- The bill may have meant the new provision.
+- A reference that's marked, as between two changes, is only the bill's.
 
 ### Counting sentences
 A count that passes an ending in doubt is `ambiguous`, and changes nothing. Besides those after

@@ -11,6 +11,7 @@ pub data Wording { by: Source, reference: Reference }
 pub data Authored {
   mention: Mention,
   is_as_supplied: Bool,
+  is_only_repeated: Bool,   // It's as supplied and wholly unmarked, but a rewrite gave it again.
   wordings: List<Wording>,  // empty unless a bill wrote some of its labels
 }
 
@@ -90,8 +91,20 @@ fn credited(section: Section, mentions: [Mention], supplied: Set<Identity>) -> L
       writers.extend(reference.shared.flat_map(span => markup.writers(span)))
     }
 
-    Authored { mention, is_as_supplied, wordings: writers.map(by => Wording { by, reference }) }
+    is_only_repeated = markup.rewritten_by() is not none
+      and is_unmarked(reference, markup)
+      and supplied.has(identity(section, mention))
+    Authored {
+      mention,
+      is_as_supplied,
+      is_only_repeated,
+      wordings: writers.map(by => Wording { by, reference }),
+    }
   })
+}
+
+fn is_unmarked(reference: Reference, markup: Markup) -> Bool {
+  (reference.names + reference.spans + reference.shared).all(span => markup.is_unmarked(span))
 }
 
 // A reference, with its position among the section's.

@@ -34,8 +34,28 @@ pub fn in_section(enactment: Enactment, number: Str) -> List<BrokenReference> {
   authorship.in_section(enactment, number, home).filter_map(authored => {
     if authored.wordings.is_empty() { return check(enactment, number, home, authored, none) }
     broken = authored.wordings.filter_map(each => check(enactment, number, home, authored, each))
+    if broken.is_empty() and keeps_supplied_meaning(enactment, number, home, authored) {
+      return check(enactment, number, home, authored, none)
+    }
+
     broken.first_where(each => each.was_sound) else broken.first()
   })
+}
+
+// A reader takes a reference that a rewrite leaves unmarked to mean what it did, unless that was a
+// subsection which the same rewrite replaces.
+fn keeps_supplied_meaning(
+  enactment: Enactment,
+  number: Str,
+  home: Section,
+  authored: Authored,
+) -> Bool {
+  if not authored.is_only_repeated { return false }
+  mention = authored.mention
+  not (meaning_supplied(enactment, number, mention) is :provision(cited, id)
+    and cited == number
+    and home.provisions[id].repealed_by is some(by)
+    and home.provisions[mention.id].markup(mention.field).has_rewrite(by))
 }
 
 fn check(

@@ -24,7 +24,11 @@ pub type Markup { pub readonly runs: List<Run>, last_rewrite: Box<Rewriting>? = 
 
 // A rewrite writes all of a text but marks only what it changes, so the runs can't say that it was
 // there. Each bill is applied whole, so their names are enough to tell which marks came after it.
-data Rewriting { by: Source, later_bills: List<Text> = [] }
+data Rewriting {
+  by: Source,
+  earlier: List<Source> = [],  // the text's other rewrites
+  later_bills: List<Text> = [],
+}
 
 fn Rewriting.precedes(self, mark: Source?) -> Bool {
   mark is some(other) and (@by.precedes(other) or @later_bills.has(other.bill))
@@ -64,6 +68,11 @@ pub fn text_of(runs: [Run]) -> Text {
 // The instruction that last gave the whole text.
 pub fn Markup.rewritten_by(self) -> Source? { @last_rewrite?.by }
 
+// True if this instruction gave the whole text, whether or not it was the last to.
+pub fn Markup.has_rewrite(self, by: Source) -> Bool {
+  @last_rewrite is some(last) and (last.by == by or last.earlier.has(by))
+}
+
 // A rewrite wrote all that it left in force, however that's marked.
 fn Markup.writer(self, run: Run) -> Source? {
   rewrite = @last_rewrite else return run.inserted_by
@@ -77,13 +86,20 @@ fn Markup.is_rewritten_away(self, run: Run) -> Bool {
 }
 
 // The instructions that wrote any of this span.
-pub fn Markup.writers(self, span: Span) -> List<Source> {
+pub fn Markup.writers(self, span: Span) -> List<Source> { @credits(span, run => @writer(run)) }
+
+// True if none of this span is marked as inserted.
+pub fn Markup.is_unmarked(self, span: Span) -> Bool {
+  @credits(span, run => run.inserted_by).is_empty()
+}
+
+fn Markup.credits(self, span: Span, credit: fn(Run) -> Source?) -> List<Source> {
   var sources = List<Source>(), end = 0
   for run in @runs {
     if end >= span.to { break }
     if run.struck_by is not none { continue }
     end += run.text.size
-    if span.from < end and @writer(run) is some(source) { sources.push(source) }
+    if span.from < end and credit(run) is some(source) { sources.push(source) }
   }
 
   sources
@@ -195,7 +211,12 @@ pub fn Markup.rewrite(edit self, text: Str, by: Source) {
 
   changed = words.difference(@text(), text)
   @replace(changed.struck, changed.inserted.of(text), by)
-  @last_rewrite = Box.of(Rewriting { by })
+  if edit @last_rewrite is some(last) {
+    last.earlier.push(replace(edit last.by, by))
+    last.later_bills.clear()
+  } else {
+    @last_rewrite = Box.of(Rewriting { by })
+  }
 }
 
 pub fn Markup.strike_all(edit self, by: Source) {

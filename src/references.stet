@@ -15,6 +15,7 @@ pub data Reference {
   labels: List<Text>,
   spans: List<Span>,        // the text of each of its own labels, and then of those after "of"
   shared: List<Span> = [],  // the text of each label that it takes from an earlier item in a list
+  names: List<Span> = [],   // each word such as "section" that's directly before one of `spans`
   is_other_law: Bool = false,
 
   // Its list ends as "section 7, subsection (b)" does, so a "thereof" means that section.
@@ -59,6 +60,7 @@ fn lists_in(strand: Strand, with_other_laws: Bool) -> List<(Size, List<Reference
         if is_other_law { reference.is_other_law = true }
         place_in_whole(edit reference.spans, strand)
         place_in_whole(edit reference.shared, strand)
+        place_in_whole(edit reference.names, strand)
       }
 
       qualified.retain(reference => with_other_laws or not reference.is_other_law)
@@ -71,8 +73,8 @@ fn lists_in(strand: Strand, with_other_laws: Bool) -> List<(Size, List<Reference
   lists
 }
 
-fn place_in_whole(edit labels: [Span], strand: Strand) {
-  for edit span in labels {
+fn place_in_whole(edit spans: [Span], strand: Strand) {
+  for edit span in spans {
     from = strand.offset_in_whole(span.from)
     span = Span { from, to: from + span.to - span.from }
   }
@@ -87,7 +89,9 @@ type Ended = nothing | inner_list | whole_list
 fn eat_list(edit input: Scanner) -> List<Reference>? {
   var ahead = input
   (level, is_plural) = try eat_level(edit ahead)
+  name = Span { from: input.offset(), to: ahead.offset() }
   var items: List<Reference> = [try eat_item(edit ahead, level)]
+  items[0].names.push(name)
   is_subdivision = level is :subsection and is_at_word(input, "subdivision")
   input = ahead
 
@@ -185,7 +189,7 @@ fn eat_separator(edit input: Scanner) -> Separator? {
 
 // Reads "12(b)" or "12, subsection (b)" for a section, and "(b)(1)" for anything else.
 fn eat_item(edit input: Scanner, level: Level) -> Reference? {
-  var ahead = input, labels = List<Text>(), spans = List<Span>()
+  var ahead = input, labels = List<Text>(), spans = List<Span>(), names = List<Span>()
   skip_space(edit ahead)
   while labels.size < max_levels {
     from = ahead.offset()
@@ -193,7 +197,7 @@ fn eat_item(edit input: Scanner, level: Level) -> Reference? {
     label = if is_number { eat_section_number(edit ahead) } else { eat_label(edit ahead) }
     labels.push(label else break)
     spans.push(Span { from, to: ahead.offset() })
-    if is_number { skip_to_own_subsection(edit ahead) }
+    if is_number and eat_to_own_subsection(edit ahead) is some(name) { names.push(name) }
   }
 
   if labels.is_empty() { return none }
@@ -202,7 +206,7 @@ fn eat_item(edit input: Scanner, level: Level) -> Reference? {
   // In "section 5 or 15 U.S.C. 78", the 15 belongs to the other law's citation.
   is_other_law = level is :section and labels.size == 1 and is_at_federal_code(ahead)
   skip_asides(edit input)
-  Reference { level, labels, spans, is_other_law }
+  Reference { level, labels, spans, names, is_other_law }
 }
 
 // Passes each "inclusive", "et seq." or "(relating to)" that follows an item.
@@ -239,21 +243,23 @@ fn eat_bracket(edit input: Scanner) -> Bool {
 }
 
 // Passes the ", subsection " of "section 7, subsection (b)", unless the (b) has a section after it,
-// or turns out to be a paragraph.
-fn skip_to_own_subsection(edit input: Scanner) {
+// or turns out to be a paragraph. Returns where the word is.
+fn eat_to_own_subsection(edit input: Scanner) -> Span? {
   var ahead = input
   skip_asides(edit ahead)
-  if not ahead.eat(",") { return }
+  if not ahead.eat(",") { return none }
   skip_space(edit ahead)
 
   var after_list = copy ahead
-  if eat_level(edit ahead) is not some((:subsection, _)) { return }
+  if eat_level(edit ahead) is not some((:subsection, _)) { return none }
+  name = Span { from: after_list.offset(), to: ahead.offset() }
 
   // allow(may-not-terminate): a list of subsections has no section's number, so it doesn't recur.
-  items = eat_list(edit after_list) else return
-  if items[0].level is :paragraph or names_a_section(after_list) { return }
+  items = try eat_list(edit after_list)
+  if items[0].level is :paragraph or names_a_section(after_list) { return none }
   skip_space(edit ahead)
   input = ahead
+  name
 }
 
 // True before "of section" or "of this section".
@@ -361,6 +367,7 @@ fn Reference.within(self, outer: Reference) -> Reference {
     labels: outer.labels + @labels,
     spans: @spans + outer.spans,
     shared: @shared + outer.shared,
+    names: @names + outer.names,
     is_other_law: outer.is_other_law,
     has_antecedent: outer.has_antecedent,
   }

@@ -137,10 +137,10 @@ test "a rewritten lead-in or heading refers to the rewrite's own subsections" {
   expect previewed(code_of([old_8]), [rewrite.replace("$5", each("$5", "$6"))]).map(broken) == [[]]
 }
 
-test "a repeated reference goes by its bill's labels, and isn't already broken" {
+test "a repeated reference goes by the supplied labels too, and isn't already broken" {
   text = "See section 7(b) and (z)."
   shown = previewed(code_citing(text), [renumber("b>c"), add_b, rewrite_of("8", text)])
-  expect shown.map(broken) == [[], ["A's section 7(z) missing"]]
+  expect shown.map(broken) == [[], ["-'s section 7(b) renumbered", "A's section 7(z) missing"]]
 }
 
 test "the other bill interferes with a repeated reference" {
