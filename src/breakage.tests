@@ -1,6 +1,7 @@
 import ./bill { Bill }
 import ./helpers {
-  add_b, bill_of, code_citing, code_of, mooring, permits, quoted, renumber, repeal_b, replace_words,
+  add_b, bill_of, code_citing, code_of, code_with_9a, mooring, permits, quoted, renumber, repeal_b,
+  repeal_of, replace_words,
 }
 
 // The broken references in section 8, which has this outline and sits beside section 7.
@@ -267,4 +268,30 @@ test "an item is reported just when it misses what one of its writers meant" {
       none => expect missed == []
     }
   }
+}
+
+// ## Where one reference ends and the next begins
+
+// What's broken in section 9, whose (a) has this text, once these provisions are repealed.
+fn after_repeals(text: Str, cites: [Str]) -> List<Text> {
+  repeals = cites.map(cite => repeal_of(cite))
+  enactment = Enactment(code_with_9a(text), bill_of("A", repeals.map(each => each[..])))
+  in_section(enactment, "9").map(each => "{each.reference} {each.problem}")
+}
+
+test "a section that has its subsection by \"of\" doesn't take another after a comma" {
+  text = "Notwithstanding subsection (a) of section 7, subsection (b) applies to tugs."
+  expect after_repeals(text, []) == []
+  expect after_repeals(text, ["7(a)"]) == ["section 7(a) repealed"]
+  expect after_repeals(text, ["9(b)"]) == ["subsection (b) repealed"]
+  expect after_repeals(text, ["7(b)"]) == []
+}
+
+test "a paragraph's subsection may come before its section or after it" {
+  text = each(
+    "Notwithstanding paragraph (1) of subsection (b) of section 7, subsection (b) applies.",
+    "See paragraph (1) of section 7, subsection (b).",
+  )
+
+  expect after_repeals(text, ["7(b)(1)"]) == ["section 7(b)(1) repealed"]
 }
