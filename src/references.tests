@@ -258,6 +258,24 @@ test "a subsection that says which section it's in stays apart from the one befo
   }
 }
 
+test "a reference that names a subsection reads the same when another follows its comma" (
+  series: Series,
+  sections: Series,
+  next: Series,
+  print: Print,
+) {
+  owners = sections.written(:section, tiers[0].1)
+  for naming in namings + [`{subsections} _ {of} ` + owners, `{subsection} _ {of} § 7 {et seq.}`] {
+    for lead in ["", "paragraph (1) of ", "clause (i) of paragraphs (1) and (2) of "] {
+      first = print.of(lead + naming.replace("_", series.join(tiers[1].1)))
+      for word in [`{subsection} `, `{subdivisions} `] {
+        second = print.of(word + next.join(tiers[1].1))
+        expect read("Despite {first}, {second} applies.") == "{read(first)}; {read(second)}"
+      }
+    }
+  }
+}
+
 test "a subsection joins any bare number of a list, and nothing else" {
   expect read("sections 6 and 7, subsection (b)(1)") == "section 6; section 7(b)(1)"
   expect read("sections 6, subsection (a), and 7") == "section 6(a); section 7"
