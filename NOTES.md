@@ -70,9 +70,10 @@ None.
   but nobody supplied comes with no provisions.
 - A section's number needs a digit. Only the ends of a range are checked, and "4-6" is one number.
   Lists that are joined by "of" give every combination, but only as far as 100.
-- "7, subsection (b)" is read as "7(b)" wherever it comes in a list of sections, and so is each item
-  of "7, subsections (a) and (b)". If a list ends that way, a "thereof" after it leaves the whole
-  list this code's. The list never goes on past "thereof".
+- "7, subsection (b)" is read as "7(b)" wherever it comes in a list of sections, unless that follows
+  "subsection (a) of" or "subdivision (a) of". So is each item of "7, subsections (a) and (b)". If a list
+  ends that way, a "thereof" after it leaves the whole list this code's. The list never goes on past
+  "thereof".
 - A "(relating to" bracket runs to its matching ")", and ends its list if it has none. The references
   inside it come after the list's, and don't share the list's "of".
 - After a singular "section" or "§", a list's later bare numbers count only as far as its last "or",

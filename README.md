@@ -198,7 +198,8 @@ These forms are read from headings and text, with their words in any case of let
 - "subsection" or a lower word, before a section's number with at least one label. So "paragraph
   7(b)(1)" is section 7(b)(1).
 - "section 7, subsection (b)", which is section 7(b). They stay two references if "of section" or "of
-  this section" follows. With "thereof" after it, it's still this code's 7(b), unless it follows
+  this section" follows, or if the section already has its subsection, as in "subsection (a) of section
+  7, subsection (b) applies". With "thereof" after it, it's still this code's 7(b), unless it follows
   U.S.C. or the like.
 - Lists, with commas, "and", "or" or "and/or", and ranges, with "through", "to" or a dash.
 - After an item, "inclusive" and "et seq.", with any commas around them, and a bracket that begins
@@ -208,7 +209,7 @@ These forms are read from headings and text, with their words in any case of let
 Other forms aren't understood. "section 7 (b)" is section 7, and "subsection 7" isn't read. The 30 in
 "section 5 or 30 days" is taken for a section, and "subsection (a) to (i) pay" for a range. Any
 other words, or a comma alone, part a list from its "of". "subdivision (1) of subdivision (b)" isn't
-checked.
+checked. "Subject to section 6, subsection (b) applies" is read as 6(b).
 
 ### References to other laws
 These forms are taken for references to other laws, and aren't checked. No others are.

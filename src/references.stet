@@ -86,11 +86,12 @@ type Separator = comma | and_word | or_word | through
 // only an inner list.
 type Ended = nothing | inner_list | whole_list
 
-fn eat_list(edit input: Scanner) -> List<Reference>? {
+// `has_subsection` says that the list follows "subsection (a) of", so its sections take no other.
+fn eat_list(edit input: Scanner, has_subsection: Bool = false) -> List<Reference>? {
   var ahead = input
   (level, is_plural) = try eat_level(edit ahead)
   name = Span { from: input.offset(), to: ahead.offset() }
-  var items: List<Reference> = [try eat_item(edit ahead, level)]
+  var items: List<Reference> = [try eat_item(edit ahead, level, has_subsection)]
   items[0].names.push(name)
   is_subdivision = level is :subsection and is_at_word(input, "subdivision")
   input = ahead
@@ -103,7 +104,7 @@ fn eat_list(edit input: Scanner) -> List<Reference>? {
 
     // In "section 5, 30 days later" the 30 isn't a section, but in "section 5, 30, or 31" it is,
     // and in "section 5, 30(b)".
-    if level is :section and eat_item(edit ahead, level) is some(item) {
+    if level is :section and eat_item(edit ahead, level, has_subsection) is some(item) {
       if ended is :whole_list and separator is :comma { break }
       is_certain = (is_certain and is_plural) or separator is :or_word or item.labels.size > 1
       items.push(item)
@@ -188,7 +189,7 @@ fn eat_separator(edit input: Scanner) -> Separator? {
 }
 
 // Reads "12(b)" or "12, subsection (b)" for a section, and "(b)(1)" for anything else.
-fn eat_item(edit input: Scanner, level: Level) -> Reference? {
+fn eat_item(edit input: Scanner, level: Level, has_subsection: Bool = false) -> Reference? {
   var ahead = input, labels = List<Text>(), spans = List<Span>(), names = List<Span>()
   skip_space(edit ahead)
   while labels.size < max_levels {
@@ -197,7 +198,9 @@ fn eat_item(edit input: Scanner, level: Level) -> Reference? {
     label = if is_number { eat_section_number(edit ahead) } else { eat_label(edit ahead) }
     labels.push(label else break)
     spans.push(Span { from, to: ahead.offset() })
-    if is_number and eat_to_own_subsection(edit ahead) is some(name) { names.push(name) }
+    if is_number and not has_subsection and eat_to_own_subsection(edit ahead) is some(name) {
+      names.push(name)
+    }
   }
 
   if labels.is_empty() { return none }
@@ -351,7 +354,8 @@ const max_combinations = 100
 
 // Reads each "of subsection (b)" that follows a list, and puts its labels in front of the items'.
 fn eat_qualifiers(edit input: Scanner, take items: List<Reference>) -> List<Reference> {
-  while items[0].level is not :section and eat_qualifier(edit input) is some(outers) {
+  while items[0].level is not :section
+      and eat_qualifier(edit input, items[0].level) is some(outers) {
     // This makes no sense as a citation.
     if Int(outers[0].level) >= Int(items[0].level) { return [] }
     items = outers.first_items(max(1, max_combinations / items.size))
@@ -373,11 +377,11 @@ fn Reference.within(self, outer: Reference) -> Reference {
   }
 }
 
-fn eat_qualifier(edit input: Scanner) -> List<Reference>? {
+fn eat_qualifier(edit input: Scanner, inner: Level) -> List<Reference>? {
   var ahead = input
   if not eat_in_any_case(edit ahead, "of") { return none }
   skip_space(edit ahead)
-  outers = try eat_list(edit ahead)
+  outers = try eat_list(edit ahead, has_subsection: inner is :subsection)
   input = ahead
   outers
 }
