@@ -3,6 +3,7 @@ import ./helpers {
   add_b, bill_of, code_citing, code_of, code_with_9a, mooring, permits, quoted, renumber, repeal_b,
   repeal_of, replace_words,
 }
+import ./pair { Pair, Verdict }
 
 // The broken references in section 8, which has this outline and sits beside section 7.
 fn broken_in(outline: Str, instructions: [Str]) -> List<Text> {
@@ -294,4 +295,37 @@ test "a paragraph's subsection may come before its section or after it" {
   )
 
   expect after_repeals(text, ["7(b)(1)"]) == ["section 7(b)(1) repealed"]
+}
+
+test "a list of sections goes on past a comma after its \"and\" or \"or\"" {
+  (text, cite) = each(
+    ("See sections 7(a) and 7(b), 8, and 30.", "8"),
+    ("See sections 7(a) and 7(b), 8, and 30.", "30"),
+    ("See sections 4 and 5, 7(b), and 8.", "7(b)"),
+    ("See §§ 4 or 5, 6, or 8 through 30.", "30"),
+  )
+
+  expect after_repeals(text, [cite]) == ["section {cite} repealed"]
+}
+
+test "such a list takes in no quantity after it, and may be another law's" {
+  text = each(
+    "Under sections 4 and 5, 30 days are allowed.",
+    "Under sections 4 and 5, 7(b), 30 days are allowed.",
+    "See sections 7(a) and 7(b), 8, and 30 of the Rivers Act.",
+  )
+
+  expect after_repeals(text, ["7(a)", "30"]) == []
+}
+
+test "a repeal interferes with the last item of a list that the other bill inserts" {
+  insert = `
+    {"op":"insert","side":"after","target":{"cite":"9(b)"},
+      "text":" See sections 7(a) and 7(b), 8, and 30."}
+    `
+  bills = [bill_of("A", [insert]), bill_of("B", [repeal_of("30")])]
+  comparison = Pair(code_with_9a("Pay $5 under section 8(a)."), bills).compare("9")
+    else panic("A names section 9")
+  expect comparison.interference.map(each => (each.kind, each.bill)) == [(:reference, "A")]
+  expect Verdict {}.after([comparison]).interfere
 }
