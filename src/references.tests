@@ -188,6 +188,63 @@ test "each item of a list may have a list of its own" (outer: Series, inner: [Se
   expect read("Under {outer.written(:section, items)}, boats pay.") == expected.join("; ")
 }
 
+// An item that comes after a list's "and" or "or". It may be a range.
+data Later { joint: Joint, has_label: Bool, range: u8? }
+type Joint = comma | word(u8)
+type Tail = List<Later> where it.size <= 4
+
+const conjunctions: List<Text> = [" and ", ", and ", " or ", ", OR ", " and/or "]
+const plurals: List<Text> = ["sections ", "Secs. ", "§§"]
+
+fn Later.cites(self, nth: Int) -> List<Text> {
+  first = "{nth}1{if @has_label { "(b)" } else { "" }}"
+  if @range is none { [first] } else { [first, "{nth}9"] }
+}
+
+fn Later.text(self, nth: Int) -> Text {
+  joint = if @joint is :word(n) { pick(conjunctions, n) } else { ", " }
+  joint + @cites(nth).join(pick([" through ", " to ", "–"], @range else 0))
+}
+
+test "a plural list is read as far as its last item that has a label or a conjunction" (
+  plural: u8,
+  conjunction: u8,
+  second: Later,
+  tail: Tail,
+) {
+  items = [Later { ..second, joint: :word(conjunction) }] + tail
+  text =
+    pick(plurals, plural) + "4" + List.filled_by(items.size, at => items[at].text(at + 1)).join("")
+  last = items.find_last_where(item => item.has_label or item.joint is :word(_))
+    else panic("the second item has a conjunction")
+  cites = ["4"] + List.filled_by(last + 1, at => items[at].cites(at + 1)).flat_map(each => each)
+  for rest in [" apply.", ", 30 days are allowed.", ", 30 to 60 days are allowed."] {
+    expect read("Under {text}{rest}") == cites.map(cite => "section {cite}").join("; ")
+  }
+
+  if last == items.size - 1 {
+    expect read("Under {text} of the Rivers Act") == ""
+    expect read("subsection (a) of {text}") == cites.map(cite => "section {cite}(a)").join("; ")
+  }
+}
+
+test "each form of item counts after the comma, but only in a plural list" {
+  start = "section 4; section 5"
+  expect read("sections 4 and 5, 7(a), (b), 30 days") == "{start}; section 7(a); section 7(b)"
+  expect read("sections 4 and 5, 7(a) and (b), 30 to 60 days")
+    == "{start}; section 7(a); section 7(b)"
+  expect read("sections 4 and 5, 6, 7, subsection (b)") == "{start}; section 6; section 7(b)"
+  expect read("sections 4 and 5, 6 through 7(b)") == "{start}; section 6; section 7(b)"
+  expect read("sections 4 and 5, 6, and 15 U.S.C. 78") == "{start}; section 6"
+  expect read("sections 4 and 5, 30 or 60 days") == "{start}; section 30; section 60"
+  expect read("subsections 7(a) and 7(b), 8(a)") == "section 7(a); section 7(b); section 8(a)"
+  expect read("section 4 or 5, 7(b), or 8") == start
+}
+
+// An item's own "and" isn't the list's.
+expect read("sections 4(a) and (b), 5 through 8")
+  == "section 4(a); section 4(b); section 5; section 8"
+
 test "lists multiply to at most 100 references, but the first is always read whole" {
   (inner, outer, count) = each((10, 10, 100), (10, 11, 100), (150, 2, 150))
   text = "paragraphs (1){", (1)".repeat(inner - 1)} of sections 7{", 7".repeat(outer - 1)}"
