@@ -79,6 +79,8 @@ None.
 - After a singular "section" or "§", a list's later bare numbers count only as far as its last "or",
   or its last item with a label. So "section 5 and 10 others" has one reference, and so does
   "section 4 and 5".
+- "subsections 7(a) and 7(b), 8(a)" goes on past its comma as a plural "sections" does. The "and" of
+  "sections 4(a) and (b)" is only that item's, and not the list's.
 - A "paragraph (1)" or lower that names no section or subsection means the nearest one around it.
   One that a bill inserts is read from where it would stand with that bill alone. If the other
   bill moves all of an instruction's insertions to other provisions, those are paired off in order.

@@ -201,14 +201,17 @@ These forms are read from headings and text, with their words in any case of let
   this section" follows, or if the section already has its subsection, as in "subsection (a) of section
   7, subsection (b) applies". With "thereof" after it, it's still this code's 7(b), unless it follows
   U.S.C. or the like.
-- Lists, with commas, "and", "or" or "and/or", and ranges, with "through", "to" or a dash.
+- Lists, with commas, "and", "or" or "and/or", and ranges, with "through", "to" or a dash. After a plural
+  "sections", "secs." or "§§", a list goes on past a comma that comes after its "and" or "or". It goes as
+  far as its last item that has a label or follows an "and" or "or", with any range that this item
+  begins. So "sections 4 and 5, 7(b), and 8" has four, and "sections 4 and 5, 30 days" has two.
 - After an item, "inclusive" and "et seq.", with any commas around them, and a bracket that begins
   "(relating to". These are passed over, and the list goes on. References inside the bracket are read.
 - Any of those joined by "of", as in "paragraphs (1) and (3) of section 7(b)".
 
 Other forms aren't understood. "section 7 (b)" is section 7, and "subsection 7" isn't read. The 30 in
-"section 5 or 30 days" is taken for a section, and "subsection (a) to (i) pay" for a range. Any
-other words, or a comma alone, part a list from its "of". "subdivision (1) of subdivision (b)" isn't
+"section 5 or 30 days" is taken for a section, and "subsection (a) to (i) pay" for a range. Likewise,
+"sections 4 and 5, 30 or 60 days" has a section 30 and a section 60. Any other words, or a comma alone, part a list from its "of". "subdivision (1) of subdivision (b)" isn't
 checked. "Subject to section 6, subsection (b) applies" is read as 6(b).
 
 ### References to other laws

@@ -101,11 +101,12 @@ fn eat_list(edit input: Scanner, has_subsection: Bool = false) -> List<Reference
   while eat_separator(edit ahead) is some(separator) {
     if next_level(ahead) is not none { break }  // "sec.7" would otherwise pass for a number.
     var is_certain = ended is :nothing or separator is not :comma, is_inner = false
+    extends_range = separator is :through and kept == items.size
 
     // In "section 5, 30 days later" the 30 isn't a section, but in "section 5, 30, or 31" it is,
     // and in "section 5, 30(b)".
     if level is :section and eat_item(edit ahead, level, has_subsection) is some(item) {
-      if ended is :whole_list and separator is :comma { break }
+      if ended is :whole_list and separator is :comma and not is_plural { break }
       is_certain = (is_certain and is_plural) or separator is :or_word or item.labels.size > 1
       items.push(item)
     } else {
@@ -115,10 +116,16 @@ fn eat_list(edit input: Scanner, has_subsection: Bool = false) -> List<Reference
       items.push(sibling)
     }
 
-    match separator {
-      :and_word | :or_word => ended = if is_inner { :inner_list } else { :whole_list }
-      :through => ended = :nothing
-      :comma => {}
+    // "sections 4 and 5" may go on with ", 7(b)" or ", 6, and 8", but not with ", 30 to 60 days".
+    if level is :section and is_plural and ended is :whole_list {
+      has_label = items[items.size - 1].labels.size > 1
+      is_certain = has_label or separator is :and_word | :or_word or extends_range
+    } else {
+      match separator {
+        :and_word | :or_word => ended = if is_inner { :inner_list } else { :whole_list }
+        :through => ended = :nothing
+        :comma => {}
+      }
     }
 
     if is_certain {
