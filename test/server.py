@@ -101,6 +101,41 @@ def the_longest_texts_are_rewritten():
     client.call("remove_bill", name="long")
 
 
+def the_longest_prose_is_counted():
+    count = 220_000
+    doubtful = 'Boats shall: 1. Post "Danger! Keep out"; and ii. Stay in the U.S. waters. '
+    client = Client()
+    client.send_largest("put_code", name="prose", sections=[
+        {"label": "7", "text": doubtful * count + "They pay. Go home."}])
+    client.result()
+    client.call("put_bill", name="count", instructions=[
+        {"op": "strike", "target": {"cite": "7", "sentence": which}} for which in [2, "last"]])
+    [shown] = client.call("preview_bill", code="prose", bill="count")
+    assert [(each["instruction"], each["problem"]) for each in shown["unapplied"]] == [(1, "ambiguous")]
+    assert amended(shown["provisions"][0]["text"]) == doubtful * count + "They pay."
+    client.call("remove_code", name="prose")
+
+
+def the_longest_list_is_repeated():
+    count = 200_000
+    text = " under sections 4 and 4," + (" " * 80 + "4,") * count + " or 8(a), 30 days later."
+    client = Client()
+    client.send_largest("put_code", name="list", sections=[
+        {"label": "4"}, {"label": "8", "subsections": [{"label": "a"}, {"label": "b"}]},
+        {"label": "9", "text": "Pay $5" + text}])
+    client.result()
+    client.send_largest("put_bill", name="list", instructions=[
+        {"op": "renumber", "target": {"cite": "8"},
+         "labels": [{"from": "a", "to": "b"}, {"from": "b", "to": "a"}]},
+        {"op": "rewrite", "target": {"cite": "9"}, "text": "Pay $6" + text}])
+    client.result()
+    _, shown = client.call("preview_bill", code="list", bill="list")
+    assert shown["broken_references"] == [{"cite": "9", "reference": "section 8(a)", "problem": "renumbered",
+                                           "now_at": "8(b)", "already_broken": False}]
+    client.call("remove_code", name="list")
+    client.call("remove_bill", name="list")
+
+
 def many_clients_pass_one_that_stalls():
     stalled = Client()
     stalled.call("put_code", name="old", sections=[section(n) for n in range(SECTIONS)])
@@ -164,6 +199,7 @@ def too_much_is_refused():
 with running_server() as server:
     for check in [upload_the_largest, preview_the_largest, the_deepest_brackets_are_read,
                   the_longest_spans_are_struck, the_longest_texts_are_rewritten,
+                  the_longest_prose_is_counted, the_longest_list_is_repeated,
                   many_clients_pass_one_that_stalls, a_client_that_stops_sending_is_answered,
                   a_client_may_leave_during_a_preview, too_much_is_refused]:
         start = time.monotonic()
