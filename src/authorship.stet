@@ -79,8 +79,14 @@ fn identities(section: Section) -> Set<Identity> {
 }
 
 // The section's references, with each one's writers, as if they had all seen it as it stands.
-fn credited(section: Section, mentions: [Mention], supplied: Set<Identity>) -> List<Authored> {
-  mentions.map(mention => {
+fn credited(
+  section: Section,
+  take mentions: List<Mention>,
+  supplied: Set<Identity>,
+) -> List<Authored> {
+  var all = List<Authored>()
+  all.reserve(mentions.size)
+  for mention in take mentions {
     reference = mention.reference
     markup = section.provisions[mention.id].markup(mention.field)
     var writers = Set.of(reference.spans.flat_map(span => markup.writers(span)))
@@ -94,13 +100,11 @@ fn credited(section: Section, mentions: [Mention], supplied: Set<Identity>) -> L
     is_only_repeated = markup.rewritten_by() is not none
       and is_unmarked(reference, markup)
       and supplied.has(identity(section, mention))
-    Authored {
-      mention,
-      is_as_supplied,
-      is_only_repeated,
-      wordings: writers.map(by => Wording { by, reference }),
-    }
-  })
+    wordings = writers.map(by => Wording { by, reference })
+    all.push(Authored { mention, is_as_supplied, is_only_repeated, wordings })
+  }
+
+  all
 }
 
 fn is_unmarked(reference: Reference, markup: Markup) -> Bool {
