@@ -1,7 +1,10 @@
 # Notes
 
 ## Open questions
-None.
+- **Is "The limit is: 5." in doubt where nothing follows it?** It's taken so, since the rule on an item's
+  number makes no exception for the end of a text. Striking that sentence is `ambiguous`.
+- **Should "sections 1 and 2 through 4, 6" have a section 6?** It's taken not to, since the list goes
+  only as far as the item after "and", with its range. That also keeps out a ", 30 days" there.
 
 ## Rules that must always hold
 1. An instruction whose target is missing or ambiguous is reported, and changes nothing.
@@ -45,8 +48,7 @@ None.
 - A short word that puts a period in doubt is a whole word, as quoted words are, and stands directly
   before the period. So "law—Cal. Harbor" is in doubt, but not "Wal-Mart. Go" or "(the Dock). Go".
 - An item's number is a whole word too, so "fees: 2.5. Go" is sure. So is a time or a ratio, with a digit
-  on each side of its colon, as in "at 10:30. Go". A number that ends the text is no exception: "The
-  limit is: 5." is in doubt.
+  on each side of its colon, as in "at 10:30. Go".
 - A " begins a word after a space, and after a bracket, a dash or another mark, unless closing
   punctuation follows it there. One with a space after it never does. It may close one quotation and open
   the next. A quotation has to close in the same heading or text.

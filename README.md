@@ -211,8 +211,9 @@ These forms are read from headings and text, with their words in any case of let
 
 Other forms aren't understood. "section 7 (b)" is section 7, and "subsection 7" isn't read. The 30 in
 "section 5 or 30 days" is taken for a section, and "subsection (a) to (i) pay" for a range. Likewise,
-"sections 4 and 5, 30 or 60 days" has a section 30 and a section 60. Any other words, or a comma alone, part a list from its "of". "subdivision (1) of subdivision (b)" isn't
-checked. "Subject to section 6, subsection (b) applies" is read as 6(b).
+"sections 4 and 5, 30 or 60 days" has a section 30 and a section 60. Any other words, or a comma alone,
+part a list from its "of". "subdivision (1) of subdivision (b)" isn't checked.
+"Subject to section 6, subsection (b) applies" is read as 6(b).
 
 ### References to other laws
 These forms are taken for references to other laws, and aren't checked. No others are.
@@ -269,10 +270,12 @@ cover those, the list above and the right-hand column:
 - Ends and spans are compared with a second plain model, in generated sections and in both orders of
   a pair. Those in a sentence are tested by examples.
 - A rewrite's start and end are compared with dropping equal words from two lists, and its marks are
-  checked on generated text that earlier instructions have marked.
+  checked on generated text that earlier instructions have marked. The references that it repeats are
+  compared with what they reach as supplied and with its bill alone, among generated instructions.
 - The sections that are previewed are compared with working out every section.
-- Whole words, sentences' endings and gaps, periods in doubt, sections' numbers, the forms of a
-  reference, lists, their asides and references to other laws are tested on generated prose.
+- Whole words, sentences' endings and gaps, endings in doubt, sections' numbers, the forms of a
+  reference, lists, their asides and references to other laws are tested on generated prose. That has
+  numbered items, quotations and lead-ins.
 - src/main.tests runs the server on a simulated network, with clients that upload while others
   preview. src/talk.tests holds previews back for minutes, to see that their client stays connected.
 - test/ runs the built server with 16 MiB requests and 100 clients, and until it reaches its quota
