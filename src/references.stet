@@ -80,11 +80,69 @@ fn place_in_whole(edit spans: [Span], strand: Strand) {
   }
 }
 
+// ## Where a list stops
+
 type Separator = comma | and_word | or_word | through
 
-// What an "and" or an "or" may have ended. In "sections 4(a) and (b), 5, and 6", the first ends
-// only an inner list.
-type Ended = nothing | inner_list | whole_list
+// How an item of a list is written.
+type Form =
+  | number    // "30", which may be a quantity
+  | citation  // "7(b)"
+  | labels    // "(b)", which takes the rest from the item before it
+
+// What a list's latest "and" or "or" stood before. In "sections 4(a) and (b), 5, and 6", the first
+// stands before labels, so it's only that item's.
+type Conjunction = absent | before_labels | before_section
+
+// Whether an item belongs to its list. The list stops after the last one that's `:inside`.
+type Standing =
+  | inside
+  | undecided    // It's inside if a later item is.
+  | as_previous  // It ends a range, and stands as the item that begins the range does.
+  | outside      // So is all that follows it.
+
+table standing_of(
+  is_plural: Bool,
+  after: Conjunction,
+  separator: Separator,
+  form: Form,
+) -> Standing {
+  // "sections 4 and 5" may go on with ", 7(b)" or ", 6, and 8", but not with ", 30 to 60 days".
+  true  | :before_section | :comma   | :number              => :undecided
+  true  | :before_section | :through | :number              => :as_previous
+  true  | :before_section | _        | _                    => :inside
+
+  // In "section 5, 30 days later" the 30 isn't a section, but in "section 5, 30, or 31" it is.
+  false | :before_section | :comma   | :number or :citation => :outside
+  false | _               | :or_word | :number              => :inside
+  false | _               | _        | :number              => :undecided
+
+  // An "and" or an "or" usually comes before the last item, so a comma after it is in doubt.
+  _     | :absent         | _        | _                    => :inside
+  _     | _               | :comma   | :number or :labels   => :undecided
+  _     | _               | _        | _                    => :inside
+}
+
+// A range starts a list afresh, unless that's a plural one which has had its own "and" or "or".
+table conjunction_after(
+  is_plural: Bool,
+  earlier: Conjunction,
+  separator: Separator,
+  form: Form,
+) -> Conjunction {
+  true | :before_section | _        | _       => :before_section
+  _    | _               | :comma   | _       => earlier
+  _    | _               | :through | _       => :absent
+  _    | _               | _        | :labels => :before_labels
+  _    | _               | _        | _       => :before_section
+}
+
+fn Reference.form(self) -> Form {
+  if @level is not :section or not @shared.is_empty() { return :labels }
+  if @labels.size == 1 { :number } else { :citation }
+}
+
+// ## Reading a list
 
 // `has_subsection` says that the list follows "subsection (a) of", so its sections take no other.
 fn eat_list(edit input: Scanner, has_subsection: Bool = false) -> List<Reference>? {
@@ -96,45 +154,7 @@ fn eat_list(edit input: Scanner, has_subsection: Bool = false) -> List<Reference
   is_subdivision = level is :subsection and is_at_word(input, "subdivision")
   input = ahead
 
-  var kept = 1
-  var ended: Ended = :nothing
-  while eat_separator(edit ahead) is some(separator) {
-    if next_level(ahead) is not none { break }  // "sec.7" would otherwise pass for a number.
-    var is_certain = ended is :nothing or separator is not :comma, is_inner = false
-    extends_range = separator is :through and kept == items.size
-
-    // In "section 5, 30 days later" the 30 isn't a section, but in "section 5, 30, or 31" it is,
-    // and in "section 5, 30(b)".
-    if level is :section and eat_item(edit ahead, level, has_subsection) is some(item) {
-      if ended is :whole_list and separator is :comma and not is_plural { break }
-      is_certain = (is_certain and is_plural) or separator is :or_word or item.labels.size > 1
-      items.push(item)
-    } else {
-      previous = items[items.size - 1]
-      sibling = eat_sibling(edit ahead, previous) else break
-      is_inner = sibling.labels[0] == previous.labels[0]
-      items.push(sibling)
-    }
-
-    // "sections 4 and 5" may go on with ", 7(b)" or ", 6, and 8", but not with ", 30 to 60 days".
-    if level is :section and is_plural and ended is :whole_list {
-      has_label = items[items.size - 1].labels.size > 1
-      is_certain = has_label or separator is :and_word | :or_word or extends_range
-    } else {
-      match separator {
-        :and_word | :or_word => ended = if is_inner { :inner_list } else { :whole_list }
-        :through => ended = :nothing
-        :comma => {}
-      }
-    }
-
-    if is_certain {
-      kept = items.size
-      input = ahead
-    }
-  }
-
-  items.truncate(kept)
+  eat_later_items(edit input, edit items, is_plural, has_subsection)
   if level is :section and ends_with_own_subsection(items) {
     for edit item in items { item.has_antecedent = true }
   } else if is_subdivision and names_a_subsection(input) {
@@ -142,6 +162,42 @@ fn eat_list(edit input: Scanner, has_subsection: Bool = false) -> List<Reference
   }
 
   items
+}
+
+// Reads ahead as far as there are items, and keeps those that `standing_of` puts inside the list.
+fn eat_later_items(
+  edit input: Scanner,
+  edit items: List<Reference>,
+  is_plural: Bool,
+  has_subsection: Bool,
+) {
+  var ahead = input, inside = items.size
+  var conjunction: Conjunction = :absent
+  while eat_separator(edit ahead) is some(separator)
+      and eat_next_item(edit ahead, items[items.size - 1], has_subsection) is some(item) {
+    form = item.form()
+    is_inside = match standing_of(is_plural, conjunction, separator, form) {
+      :inside => true
+      :undecided => false
+      :as_previous => inside == items.size
+      :outside => break
+    }
+
+    conjunction = conjunction_after(is_plural, conjunction, separator, form)
+    items.push(item)
+    if is_inside { (inside, input) = (items.size, ahead) }
+  }
+
+  items.truncate(inside)
+}
+
+fn eat_next_item(edit input: Scanner, previous: Reference, has_subsection: Bool) -> Reference? {
+  if next_level(input) is not none { return none }  // "sec.7" would otherwise pass for a number.
+  if previous.level is :section and eat_item(edit input, :section, has_subsection) is some(item) {
+    return item
+  }
+
+  eat_sibling(edit input, previous)
 }
 
 // Only ", subsection" can stand between a section's number and its first label.
