@@ -17,9 +17,6 @@ pub data Reference {
   shared: List<Span> = [],  // the text of each label that it takes from an earlier item in a list
   names: List<Span> = [],   // each word such as "section" that's directly before one of `spans`
   is_other_law: Bool = false,
-
-  // Its list ends as "section 7, subsection (b)" does, so a "thereof" means that section.
-  has_antecedent: Bool = false,
 } where labels.size >= 1
 
 pub Reference is Shown {
@@ -51,20 +48,21 @@ fn lists_in(strand: Strand, with_other_laws: Bool) -> List<(Size, List<Reference
   var lists = List<(Size, List<Reference>)>(), input = scan.new(strand.text)
   while not input.is_at_end() {
     start = input.offset()
-    if eat_list(edit input) is some(items) {
-      is_federal = items[0].level is :section and follows_federal_code(strand.text, start)
-      var qualified = eat_qualifiers(edit input, items)
-      has_antecedent = qualified.first()?.has_antecedent else continue
-      is_other_law = is_federal or names_another_law(input, has_antecedent)
-      for edit reference in qualified {
+    if eat_list(edit input) is some(first) {
+      is_federal = first.level() is :section and follows_federal_code(strand.text, start)
+      var listing = eat_qualifiers(edit input, first) else continue
+      is_other_law = is_federal or names_another_law(input, listing.subsection)
+      for edit reference in listing.items {
         if is_other_law { reference.is_other_law = true }
         place_in_whole(edit reference.spans, strand)
         place_in_whole(edit reference.shared, strand)
         place_in_whole(edit reference.names, strand)
       }
 
-      qualified.retain(reference => with_other_laws or not reference.is_other_law)
-      if not qualified.is_empty() { lists.push((strand.offset_in_whole(start), qualified)) }
+      listing.items.retain(reference => with_other_laws or not reference.is_other_law)
+      if not listing.items.is_empty() {
+        lists.push((strand.offset_in_whole(start), take listing.items))
+      }
     } else if input.eat_while(letters).is_empty() {
       _ = input.next()
     }
@@ -144,67 +142,74 @@ fn Reference.form(self) -> Form {
 
 // ## Reading a list
 
-// `has_subsection` says that the list follows "subsection (a) of", so its sections take no other.
-fn eat_list(edit input: Scanner, has_subsection: Bool = false) -> List<Reference>? {
+// Where the word "subsection" stands to a section's number. A section has room for only one, so
+// "subsection (a) of section 7, subsection (b)" is two references.
+type SubsectionWord =
+  | absent  // "section 7" or "section 7(b)"
+  | before  // "subsection (b) of section 7"
+  | after   // "section 7, subsection (b)", after which a "thereof" means section 7
+
+data Item { reference: Reference, subsection: SubsectionWord }
+
+// A list of references. Its `subsection` is that of the last section that it has.
+data Listing { items: List<Reference>, subsection: SubsectionWord }
+
+fn Listing.level(self) -> Level { @items[0].level }
+
+fn eat_list(edit input: Scanner, subsection: SubsectionWord = :absent) -> Listing? {
   var ahead = input
   (level, is_plural) = try eat_level(edit ahead)
   name = Span { from: input.offset(), to: ahead.offset() }
-  var items: List<Reference> = [try eat_item(edit ahead, level, has_subsection)]
-  items[0].names.push(name)
+  var first = try eat_item(edit ahead, level, subsection)
+  first.reference.names.push(name)
   is_subdivision = level is :subsection and is_at_word(input, "subdivision")
   input = ahead
 
-  eat_later_items(edit input, edit items, is_plural, has_subsection)
-  if level is :section and ends_with_own_subsection(items) {
-    for edit item in items { item.has_antecedent = true }
-  } else if is_subdivision and names_a_subsection(input) {
-    for edit item in items { item.level = :paragraph }
+  var listing = Listing { items: [take first.reference], subsection: first.subsection }
+  listing.eat_later_items(edit input, is_plural, subsection)
+  if is_subdivision and names_a_subsection(input) {
+    for edit item in listing.items { item.level = :paragraph }
   }
 
-  items
+  listing
 }
 
 // Reads ahead as far as there are items, and keeps those that `standing_of` puts inside the list.
-fn eat_later_items(
+fn Listing.eat_later_items(
+  edit self,
   edit input: Scanner,
-  edit items: List<Reference>,
   is_plural: Bool,
-  has_subsection: Bool,
+  subsection: SubsectionWord,
 ) {
-  var ahead = input, inside = items.size
+  var ahead = input, inside = @items.size
   var conjunction: Conjunction = :absent
-  while eat_separator(edit ahead) is some(separator)
-      and eat_next_item(edit ahead, items[items.size - 1], has_subsection) is some(item) {
-    form = item.form()
+  while eat_separator(edit ahead) is some(separator) {
+    item = @eat_next_item(edit ahead, subsection) else break
+    form = item.reference.form()
     is_inside = match standing_of(is_plural, conjunction, separator, form) {
       :inside => true
       :undecided => false
-      :as_previous => inside == items.size
+      :as_previous => inside == @items.size
       :outside => break
     }
 
     conjunction = conjunction_after(is_plural, conjunction, separator, form)
-    items.push(item)
-    if is_inside { (inside, input) = (items.size, ahead) }
+    @items.push(take item.reference)
+    if is_inside {
+      (inside, input, @subsection) = (@items.size, ahead, item.subsection)
+    }
   }
 
-  items.truncate(inside)
+  @items.truncate(inside)
 }
 
-fn eat_next_item(edit input: Scanner, previous: Reference, has_subsection: Bool) -> Reference? {
+fn Listing.eat_next_item(self, edit input: Scanner, subsection: SubsectionWord) -> Item? {
   if next_level(input) is not none { return none }  // "sec.7" would otherwise pass for a number.
-  if previous.level is :section and eat_item(edit input, :section, has_subsection) is some(item) {
+  if @level() is :section and eat_item(edit input, :section, subsection) is some(item) {
     return item
   }
 
-  eat_sibling(edit input, previous)
-}
-
-// Only ", subsection" can stand between a section's number and its first label.
-fn ends_with_own_subsection(sections: [Reference]) -> Bool {
-  sections.last_where(item => item.shared.is_empty()) is some(last)
-    and last.spans is [number, label, ..]
-    and number.to < label.from
+  Item { reference: try eat_sibling(edit input, @items[@items.size - 1]), subsection: @subsection }
 }
 
 // Also returns whether the word is plural.
@@ -252,7 +257,7 @@ fn eat_separator(edit input: Scanner) -> Separator? {
 }
 
 // Reads "12(b)" or "12, subsection (b)" for a section, and "(b)(1)" for anything else.
-fn eat_item(edit input: Scanner, level: Level, has_subsection: Bool = false) -> Reference? {
+fn eat_item(edit input: Scanner, level: Level, take subsection: SubsectionWord = :absent) -> Item? {
   var ahead = input, labels = List<Text>(), spans = List<Span>(), names = List<Span>()
   skip_space(edit ahead)
   while labels.size < max_levels {
@@ -261,8 +266,9 @@ fn eat_item(edit input: Scanner, level: Level, has_subsection: Bool = false) -> 
     label = if is_number { eat_section_number(edit ahead) } else { eat_label(edit ahead) }
     labels.push(label else break)
     spans.push(Span { from, to: ahead.offset() })
-    if is_number and not has_subsection and eat_to_own_subsection(edit ahead) is some(name) {
+    if is_number and subsection is :absent and eat_to_own_subsection(edit ahead) is some(name) {
       names.push(name)
+      subsection = :after
     }
   }
 
@@ -272,7 +278,7 @@ fn eat_item(edit input: Scanner, level: Level, has_subsection: Bool = false) -> 
   // In "section 5 or 15 U.S.C. 78", the 15 belongs to the other law's citation.
   is_other_law = level is :section and labels.size == 1 and is_at_federal_code(ahead)
   skip_asides(edit input)
-  Reference { level, labels, spans, names, is_other_law }
+  Item { reference: Reference { level, labels, spans, names, is_other_law }, subsection }
 }
 
 // Passes each "inclusive", "et seq." or "(relating to)" that follows an item.
@@ -321,8 +327,8 @@ fn eat_to_own_subsection(edit input: Scanner) -> Span? {
   name = Span { from: after_list.offset(), to: ahead.offset() }
 
   // allow(may-not-terminate): a list of subsections has no section's number, so it doesn't recur.
-  items = try eat_list(edit after_list)
-  if items[0].level is :paragraph or names_a_section(after_list) { return none }
+  listing = try eat_list(edit after_list)
+  if listing.level() is :paragraph or names_a_section(after_list) { return none }
   skip_space(edit ahead)
   input = ahead
   name
@@ -384,7 +390,7 @@ fn eat_label(edit input: Scanner) -> Text? {
 // label that's written in the same style.
 fn eat_sibling(edit input: Scanner, previous: Reference) -> Reference? {
   var ahead = input
-  item = try eat_item(edit ahead, :subsection)
+  item = (try eat_item(edit ahead, :subsection)).reference
   style = style_of(item.labels[0])
   at = try (previous.labels.find_last_where(label => style_of(label) == style)
     else previous.labels.find_last_where(label => style_of(label).case == style.case))
@@ -416,16 +422,17 @@ fn style_of(label: Str) -> Style {
 const max_combinations = 100
 
 // Reads each "of subsection (b)" that follows a list, and puts its labels in front of the items'.
-fn eat_qualifiers(edit input: Scanner, take items: List<Reference>) -> List<Reference> {
-  while items[0].level is not :section
-      and eat_qualifier(edit input, items[0].level) is some(outers) {
-    // This makes no sense as a citation.
-    if Int(outers[0].level) >= Int(items[0].level) { return [] }
-    items = outers.first_items(max(1, max_combinations / items.size))
-      .flat_map(outer => items.map(item => item.within(outer)))
+// Returns none, with the input past it, at a senseless one, as in "paragraph (1) of clause (i)".
+fn eat_qualifiers(edit input: Scanner, take listing: Listing) -> Listing? {
+  while listing.level() is not :section
+      and eat_qualifier(edit input, listing.level()) is some(outers) {
+    if Int(outers.level()) >= Int(listing.level()) { return none }
+    items = outers.items.first_items(max(1, max_combinations / listing.items.size))
+      .flat_map(outer => listing.items.map(item => item.within(outer)))
+    listing = Listing { items, subsection: outers.subsection }
   }
 
-  items
+  listing
 }
 
 fn Reference.within(self, outer: Reference) -> Reference {
@@ -436,24 +443,23 @@ fn Reference.within(self, outer: Reference) -> Reference {
     shared: @shared + outer.shared,
     names: @names + outer.names,
     is_other_law: outer.is_other_law,
-    has_antecedent: outer.has_antecedent,
   }
 }
 
-fn eat_qualifier(edit input: Scanner, inner: Level) -> List<Reference>? {
+fn eat_qualifier(edit input: Scanner, inner: Level) -> Listing? {
   var ahead = input
   if not eat_in_any_case(edit ahead, "of") { return none }
   skip_space(edit ahead)
-  outers = try eat_list(edit ahead, has_subsection: inner is :subsection)
+  outers = try eat_list(edit ahead, if inner is :subsection { :before } else { :absent })
   input = ahead
   outers
 }
 
-// True before "of the Rivers Act", "of title 5", "of that section" or a "thereof" that has no
-// antecedent.
-fn names_another_law(input: Scanner, has_antecedent: Bool) -> Bool {
+// True before "of the Rivers Act", "of title 5", "of that section" or a "thereof" that doesn't
+// mean the list's own section.
+fn names_another_law(input: Scanner, subsection: SubsectionWord) -> Bool {
   var ahead = input
-  if eat_word(edit ahead, "thereof") { return not has_antecedent }
+  if eat_word(edit ahead, "thereof") { return subsection is not :after }
   if not eat_word(edit ahead, "of") { return false }
   if ["title", "that", "such", "said"].any(word => eat_word(edit ahead, word)) { return true }
   _ = eat_word(edit ahead, "the")
