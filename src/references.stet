@@ -29,8 +29,6 @@ pub Reference is Shown {
 
 const letters = ascii_set_where(c => c.is_letter())
 
-const federal_codes: List<Text> = ["U.S.C.", "U.S.C.A.", "C.F.R.", "USC", "USCA", "CFR"]
-
 // References to other laws, such as "section 5 of the Rivers Act" or "15 U.S.C. § 7", are left out
 // unless they're asked for.
 pub fn find_all(text: Str, with_other_laws: Bool = false) -> List<Reference> {
@@ -76,6 +74,67 @@ fn place_in_whole(edit spans: [Span], strand: Strand) {
     from = strand.offset_in_whole(span.from)
     span = Span { from, to: from + span.to - span.from }
   }
+}
+
+// ## The word that begins a reference
+
+table Word     | level: Level {
+  section      | :section
+  subsection   | :subsection
+  subdivision  | :subsection
+  paragraph    | :paragraph
+  subparagraph | :subparagraph
+  clause       | :clause
+  subclause    | :subclause
+}
+
+// A word as it's used. "paragraph 7(b)(1)" begins with a section's number, so its level is a
+// section's.
+data Term { word: Word, level: Level, is_plural: Bool, span: Span }
+
+fn eat_term(edit input: Scanner) -> Term? {
+  from = input.offset()
+  (word, is_plural) = try eat_term_word(edit input)
+  level: Level = if word is :section or is_at_citation(input) { :section } else { word.level }
+  Term { word, level, is_plural, span: Span { from, to: input.offset() } }
+}
+
+// Also returns whether the word is plural.
+fn eat_term_word(edit input: Scanner) -> (Word, Bool)? {
+  if input.eat("§") { return (:section, input.eat("§")) }
+
+  var ahead = input
+  written = ahead.eat_while(letters).lower_ascii()
+  singular = written.trim_suffix("s")
+  word: Word = if singular == "sec" and ahead.eat(".") {
+    :section
+  } else {
+    try Word.from_name(singular)
+  }
+
+  input = ahead
+  (word, written.ends_with("s"))
+}
+
+fn next_term(input: Scanner) -> Term? {
+  var ahead = input
+  skip_space(edit ahead)
+  eat_term(edit ahead)
+}
+
+// The "section" of a following "of section" or "of this section".
+fn term_after_of(input: Scanner) -> Term? {
+  var ahead = input
+  if not eat_in_any_case(edit ahead, "of") { return none }
+  _ = eat_in_any_case(edit ahead, "this")
+  next_term(ahead)
+}
+
+// True before a section's number with at least one label.
+fn is_at_citation(input: Scanner) -> Bool {
+  var ahead = input
+  skip_space(edit ahead)
+  eat_section_number(edit ahead) is not none and eat_label(edit ahead) is not none
 }
 
 // ## Where a list stops
@@ -158,16 +217,16 @@ fn Listing.level(self) -> Level { @items[0].level }
 
 fn eat_list(edit input: Scanner, subsection: SubsectionWord = :absent) -> Listing? {
   var ahead = input
-  (level, is_plural) = try eat_level(edit ahead)
-  name = Span { from: input.offset(), to: ahead.offset() }
-  var first = try eat_item(edit ahead, level, subsection)
-  first.reference.names.push(name)
-  is_subdivision = level is :subsection and is_at_word(input, "subdivision")
+  term = try eat_term(edit ahead)
+  var first = try eat_item(edit ahead, term.level, subsection)
+  first.reference.names.push(term.span)
   input = ahead
 
   var listing = Listing { items: [take first.reference], subsection: first.subsection }
-  listing.eat_later_items(edit input, is_plural, subsection)
-  if is_subdivision and names_a_subsection(input) {
+  listing.eat_later_items(edit input, term.is_plural, subsection)
+  if term.word is :subdivision
+      and term.level is :subsection
+      and term_after_of(input)?.word is some(:subsection) {
     for edit item in listing.items { item.level = :paragraph }
   }
 
@@ -204,45 +263,12 @@ fn Listing.eat_later_items(
 }
 
 fn Listing.eat_next_item(self, edit input: Scanner, subsection: SubsectionWord) -> Item? {
-  if next_level(input) is not none { return none }  // "sec.7" would otherwise pass for a number.
+  if next_term(input) is not none { return none }  // "sec.7" would otherwise pass for a number.
   if @level() is :section and eat_item(edit input, :section, subsection) is some(item) {
     return item
   }
 
   Item { reference: try eat_sibling(edit input, @items[@items.size - 1]), subsection: @subsection }
-}
-
-// Also returns whether the word is plural.
-fn eat_level(edit input: Scanner) -> (Level, Bool)? {
-  if input.eat("§") { return (:section, input.eat("§")) }
-
-  var ahead = input
-  word = ahead.eat_while(letters).lower_ascii()
-  name = word.trim_suffix("s")
-  level: Level = match name {
-    "sec" => if ahead.eat(".") { :section } else { return none }
-    "subdivision" => :subsection
-    else => try Level.from_name(name)
-  }
-
-  input = ahead
-
-  // "paragraph 7(b)(1)" begins with a section's number, whatever it calls the provision.
-  is_section = level is :section or is_at_citation(ahead)
-  (if is_section { :section } else { level }, word.ends_with("s"))
-}
-
-fn next_level(input: Scanner) -> Level? {
-  var ahead = input
-  skip_space(edit ahead)
-  (try eat_level(edit ahead)).0
-}
-
-// True before a section's number with at least one label.
-fn is_at_citation(input: Scanner) -> Bool {
-  var ahead = input
-  skip_space(edit ahead)
-  eat_section_number(edit ahead) is not none and eat_label(edit ahead) is not none
 }
 
 fn eat_separator(edit input: Scanner) -> Separator? {
@@ -255,6 +281,8 @@ fn eat_separator(edit input: Scanner) -> Separator? {
   if not has_comma and eat_in_any_case(edit input, "to") { return :through }
   if has_comma { :comma } else { none }
 }
+
+// ## Reading an item
 
 // Reads "12(b)" or "12, subsection (b)" for a section, and "(b)(1)" for anything else.
 fn eat_item(edit input: Scanner, level: Level, take subsection: SubsectionWord = :absent) -> Item? {
@@ -323,37 +351,18 @@ fn eat_to_own_subsection(edit input: Scanner) -> Span? {
   skip_space(edit ahead)
 
   var after_list = copy ahead
-  if eat_level(edit ahead) is not some((:subsection, _)) { return none }
-  name = Span { from: after_list.offset(), to: ahead.offset() }
+  term = try eat_term(edit ahead)
+  if term.level is not :subsection { return none }
 
   // allow(may-not-terminate): a list of subsections has no section's number, so it doesn't recur.
   listing = try eat_list(edit after_list)
-  if listing.level() is :paragraph or names_a_section(after_list) { return none }
+  if listing.level() is :paragraph or term_after_of(after_list)?.level is some(:section) {
+    return none
+  }
+
   skip_space(edit ahead)
   input = ahead
-  name
-}
-
-// True before "of section" or "of this section".
-fn names_a_section(input: Scanner) -> Bool {
-  var ahead = input
-  if not eat_in_any_case(edit ahead, "of") { return false }
-  _ = eat_in_any_case(edit ahead, "this")
-  next_level(ahead) is some(:section)
-}
-
-// True before "of subsection" or "of this subsection".
-fn names_a_subsection(input: Scanner) -> Bool {
-  var ahead = input
-  if not eat_in_any_case(edit ahead, "of") { return false }
-  _ = eat_in_any_case(edit ahead, "this")
-  is_at_word(ahead, "subsection")
-}
-
-// The word may be plural, and in any case.
-fn is_at_word(input: Scanner, word: Str) -> Bool {
-  var ahead = input
-  eat_word_if(edit ahead, next => next.lower_ascii().trim_suffix("s") == word)
+  term.span
 }
 
 // A number has a digit in it, which tells it from the next word of "this section applies". One
@@ -418,6 +427,8 @@ fn style_of(label: Str) -> Style {
   }
 }
 
+// ## Lists that are joined by "of"
+
 // Lists that are joined by "of" multiply, so a short text could otherwise give billions.
 const max_combinations = 100
 
@@ -455,6 +466,10 @@ fn eat_qualifier(edit input: Scanner, inner: Level) -> Listing? {
   outers
 }
 
+// ## Other laws
+
+const federal_codes: List<Text> = ["U.S.C.", "U.S.C.A.", "C.F.R.", "USC", "USCA", "CFR"]
+
 // True before "of the Rivers Act", "of title 5", "of that section" or a "thereof" that doesn't
 // mean the list's own section.
 fn names_another_law(input: Scanner, subsection: SubsectionWord) -> Bool {
@@ -484,6 +499,8 @@ fn is_at_federal_code(input: Scanner) -> Bool {
     name => ahead.rest.starts_with(name) and not words.splits_word(ahead.rest, name.size)
   )
 }
+
+// ## Plain words
 
 fn eat_word(edit input: Scanner, word: Str) -> Bool {
   eat_word_if(edit input, next => next == word)
