@@ -8,12 +8,15 @@ import ./section { Field, Id, Mention, Section }
 // A reference as it reads when the bill of the instruction `by` is alone.
 pub data Wording { by: Source, reference: Reference }
 
-pub data Authored {
-  mention: Mention,
-  is_as_supplied: Bool,
-  is_only_repeated: Bool,   // It's as supplied and wholly unmarked, but a rewrite gave it again.
-  wordings: List<Wording>,  // empty unless a bill wrote some of its labels
-}
+// How a reference came to read as it does.
+pub type Provenance =
+  | supplied  // The code has it, and no bill wrote any of its own labels.
+  | reshaped  // No bill wrote its labels, but one changed what's around them, and so how they read.
+  | written   // A bill wrote some of its labels.
+  | repeated  // The code has it, and a rewrite wrote it again but left it wholly unmarked.
+
+// It has a wording for each instruction that wrote or repeated some of its labels.
+pub data Authored { mention: Mention, provenance: Provenance, wordings: List<Wording> }
 
 pub fn in_section(enactment: Enactment, number: Str, home: Section) -> List<Authored> {
   // Unless two bills amend the section, each writer saw it as it stands, and meant any reference
@@ -86,25 +89,30 @@ fn credited(
 ) -> List<Authored> {
   var all = List<Authored>()
   all.reserve(mentions.size)
-  for mention in take mentions {
-    reference = mention.reference
-    markup = section.provisions[mention.id].markup(mention.field)
-    var writers = Set.of(reference.spans.flat_map(span => markup.writers(span)))
+  for mention in take mentions { all.push(credit(section, mention, supplied)) }
+  all
+}
 
-    // To turn "7(a) and (b)" into "7(z) and (b)" leaves the (b) alone, even if the 7 is retyped.
-    is_as_supplied = writers.is_empty() and supplied.has(identity(section, mention))
-    if not is_as_supplied {
-      writers.extend(reference.shared.flat_map(span => markup.writers(span)))
-    }
+fn credit(section: Section, take mention: Mention, supplied: Set<Identity>) -> Authored {
+  reference = mention.reference
+  markup = section.provisions[mention.id].markup(mention.field)
+  var writers = Set.of(reference.spans.flat_map(span => markup.writers(span)))
 
-    is_only_repeated = markup.rewritten_by() is not none
-      and is_unmarked(reference, markup)
-      and supplied.has(identity(section, mention))
-    wordings = writers.map(by => Wording { by, reference })
-    all.push(Authored { mention, is_as_supplied, is_only_repeated, wordings })
+  // To turn "7(a) and (b)" into "7(z) and (b)" leaves the (b) alone, even if the 7 is retyped.
+  if writers.is_empty() and supplied.has(identity(section, mention)) {
+    return Authored { mention, provenance: :supplied, wordings: [] }
   }
 
-  all
+  writers.extend(reference.shared.flat_map(span => markup.writers(span)))
+  if writers.is_empty() {
+    return Authored { mention, provenance: :reshaped, wordings: [] }
+  }
+
+  is_repeated = markup.rewritten_by() is not none
+    and is_unmarked(reference, markup)
+    and supplied.has(identity(section, mention))
+  wordings = writers.map(by => Wording { by, reference })
+  Authored { mention, provenance: if is_repeated { :repeated } else { :written }, wordings }
 }
 
 fn is_unmarked(reference: Reference, markup: Markup) -> Bool {

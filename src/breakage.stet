@@ -2,6 +2,7 @@
 import json { Json }
 import ./authorship { Authored, Wording }
 import ./enactment { Enactment }
+import ./markup { Source }
 import ./references { Reference }
 import ./section { Id, Lookup, Mention, Numbering, Section, top }
 
@@ -27,58 +28,76 @@ pub BrokenReference is Json { skip was_sound }
 // What a reference named for its writer, as a provision of a section that's shown.
 type Meaning = provision(number: Text, id: Id) | never_added | nothing
 
-// A reference means what it named for its writer: in the supplied code, or if a bill inserted any
-// of its labels, in the code as that bill alone would leave it. It has to satisfy each writer.
+// A reference is checked in two ways, and the first that finds it broken reports it.
+// 1. As written: it has to reach what it named for each bill that wrote any of its labels, in the
+//    code as that bill alone would leave it. A rewrite writes all of its text, marked or not.
+// 2. As supplied: if no bill wrote it, or a rewrite only repeated it, it has to reach what it names
+//    in the supplied code. That's waived for a subsection which the same rewrite replaces.
 pub fn in_section(enactment: Enactment, number: Str) -> List<BrokenReference> {
   home = enactment.section(number) else return []
   authorship.in_section(enactment, number, home).filter_map(authored => {
-    if authored.wordings.is_empty() { return check(enactment, number, home, authored, none) }
-    broken = authored.wordings.filter_map(each => check(enactment, number, home, authored, each))
-    if broken.is_empty() and keeps_supplied_meaning(enactment, number, home, authored) {
-      return check(enactment, number, home, authored, none)
-    }
-
-    broken.first_where(each => each.was_sound) else broken.first()
+    check_as_written(enactment, number, home, authored)
+      else check_as_supplied(enactment, number, home, authored)
   })
 }
 
-// A reader takes a reference that a rewrite leaves unmarked to mean what it did, unless that was a
-// subsection which the same rewrite replaces.
-fn keeps_supplied_meaning(
+// If it fails several writers, one for whom it named a provision comes first.
+fn check_as_written(
   enactment: Enactment,
   number: Str,
   home: Section,
   authored: Authored,
-) -> Bool {
-  if not authored.is_only_repeated { return false }
-  mention = authored.mention
-  not (meaning_supplied(enactment, number, mention) is :provision(cited, id)
-    and cited == number
-    and home.provisions[id].repealed_by is some(by)
-    and home.provisions[mention.id].markup(mention.field).has_rewrite(by))
+) -> BrokenReference? {
+  broken = authored.wordings.filter_map(wording => {
+    meant = meaning_alone(enactment, number, authored.mention.id, wording)
+    check(enactment, number, home, authored, meant, wording.by)
+  })
+
+  broken.first_where(each => each.was_sound) else broken.first()
 }
 
+fn check_as_supplied(
+  enactment: Enactment,
+  number: Str,
+  home: Section,
+  authored: Authored,
+) -> BrokenReference? {
+  if authored.provenance is :written { return none }
+  meant = meaning_supplied(enactment, number, authored.mention)
+  if authored.provenance is :repeated
+      and meant is :provision(cited, id)
+      and cited == number
+      and is_replaced_by_rewrite(home, id, authored.mention) {
+    return none
+  }
+
+  check(enactment, number, home, authored, meant, writer: none)
+}
+
+// True if the provision was repealed by a rewrite of the text that has the mention.
+fn is_replaced_by_rewrite(home: Section, id: Id, mention: Mention) -> Bool {
+  home.provisions[id].repealed_by is some(by)
+    and home.provisions[mention.id].markup(mention.field).has_rewrite(by)
+}
+
+// Returns none if the reference still reaches what was meant.
 fn check(
   enactment: Enactment,
   number: Str,
   home: Section,
   authored: Authored,
-  wording: read Wording?,
+  meant: Meaning,
+  writer: read Source?,
 ) -> BrokenReference? {
   mention = authored.mention
-  meant = match wording {
-    some(written) => meaning_alone(enactment, number, mention.id, written)
-    none => meaning_supplied(enactment, number, mention)
-  }
-
   (problem, now_at) = try fault(enactment, cited_number(mention.reference, number), mention, meant)
   BrokenReference {
     cite: "{home.citation(mention.id)}",
     reference: "{mention.reference}",
     problem,
     now_at,
-    written_by: wording?.by.bill,
-    already_broken: authored.is_as_supplied and meant is :nothing,
+    written_by: writer?.bill,
+    already_broken: authored.provenance is :supplied and meant is :nothing,
     was_sound: meant is not :nothing,
   }
 }
