@@ -27,46 +27,14 @@ pub fn in_section(enactment: Enactment, number: Str, home: Section) -> List<Auth
 
   supplied = enactment.code.sections.get(number).map(identities) else Set<Identity>()
   var all = credited(home, mentions, supplied)
-  if not is_shared or all.all(each => each.wordings.is_empty()) { return all }
-
-  groups = grouped(all)
-  var known = Map<(Size, Source), Reference>()
-  for _, drafts in enactment.alone {
-    alone = drafts[number].section
-    originals = credited(alone, alone.mentions(with_other_laws: true), supplied)
-    groups_alone = grouped(originals)
-    for (by, id, field), group in groups {
-      displaced = enactment.drafts[number].displaced.get((by, id))
-      same = displaced else alone.counterpart(home, id) else continue
-      written = groups_alone.get((by, same, field)) else continue
-      paired = if read_the_same(group, written) {
-        pair_off(group, written)
-      } else {
-        pair_by_origins(
-          traced(group, home.provisions[id].markup(field)),
-          traced(written, alone.provisions[same].markup(field)),
-        )
-      }
-
-      for (at, reference) in take paired {
-        // One that has become this code's is taken as it stands.
-        if reference.is_other_law and not all[at].mention.reference.is_other_law { continue }
-        known[(at, by)] = reference
-      }
-    }
-  }
-
-  // A reference that neither bill has in this place when it's alone is taken as it stands.
-  for at, edit each in all {
-    found = each.wordings.filter_map(wording => {
-      Wording { by: wording.by, reference: try known.get((at, wording.by)) }
-    })
-
-    if not found.is_empty() { each.wordings = found }
+  if is_shared and all.any(each => not each.wordings.is_empty()) {
+    reword(edit all, wordings_alone(enactment, number, all, supplied))
   }
 
   all
 }
+
+// ## Who wrote each reference
 
 // What stays the same about a supplied reference when the text around it changes.
 type Identity = (Id, Field, Int, Text)
@@ -119,6 +87,52 @@ fn is_unmarked(reference: Reference, markup: Markup) -> Bool {
   (reference.names + reference.spans + reference.shared).all(span => markup.is_unmarked(span))
 }
 
+// ## How each read to its writers
+
+// How a reference read for an instruction, by the reference's position among the section's.
+type Known = Map<(Size, Source), Reference>
+
+// Finds the section's references again in each bill's own draft.
+fn wordings_alone(
+  enactment: Enactment,
+  number: Str,
+  all: [Authored],
+  supplied: Set<Identity>,
+) -> Known {
+  draft = enactment.drafts[number]
+  groups = grouped(all)
+  var known = Known()
+  for _, drafts in enactment.alone {
+    alone = drafts[number].section
+    originals = credited(alone, alone.mentions(with_other_laws: true), supplied)
+    groups_alone = grouped(originals)
+    for (by, id, field), group in groups {
+      same = draft.displaced.get((by, id)) else alone.counterpart(draft.section, id) else continue
+      written = groups_alone.get((by, same, field)) else continue
+      markup = draft.section.provisions[id].markup(field)
+      paired = pair_up(group, markup, written, alone.provisions[same].markup(field))
+      for (at, reference) in take paired {
+        // One that has become this code's is taken as it stands.
+        if reference.is_other_law and not all[at].mention.reference.is_other_law { continue }
+        known[(at, by)] = reference
+      }
+    }
+  }
+
+  known
+}
+
+// A reference that neither bill has in this place when it's alone is taken as it stands.
+fn reword(edit all: [Authored], known: Known) {
+  for at, edit each in all {
+    found = each.wordings.filter_map(wording => {
+      Wording { by: wording.by, reference: try known.get((at, wording.by)) }
+    })
+
+    if not found.is_empty() { each.wordings = found }
+  }
+}
+
 // A reference, with its position among the section's.
 data Placed { at: Size, reference: read Reference }
 
@@ -135,6 +149,14 @@ fn grouped(all: [Authored]) -> Map<(Source, Id, Field), Group> {
   }
 
   groups
+}
+
+// ## Pairing an instruction's references with those that it writes alone
+
+// Gives each position in `group` the reference that it was in `written`.
+fn pair_up(group: Group, markup: Markup, written: Group, alone: Markup) -> List<(Size, Reference)> {
+  if read_the_same(group, written) { return pair_off(group, written) }
+  pair_by_origins(traced(group, markup), traced(written, alone))
 }
 
 fn read_the_same(group: Group, written: Group) -> Bool {
@@ -155,9 +177,9 @@ fn traced(group: Group, markup: Markup) -> List<Traced> {
   })
 }
 
-// Gives each position in `group` the reference that it was in `written`. Many may read the same, so
-// each is known by those of its labels that the other bill has left. Those that have none left, as
-// when the instruction inserted them somewhere else, are paired off among themselves.
+// Many references may read the same, so each is known by those of its labels that the other bill
+// has left. Those that have none left, as when the instruction inserted them somewhere else, are
+// paired off among themselves.
 fn pair_by_origins(group: [Traced], written: [Traced]) -> List<(Size, Reference)> {
   parts = by_labels_in(written, group)
   sources = by_labels_in(group, written)
