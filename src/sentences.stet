@@ -15,7 +15,7 @@ pub type Ending =
 // `:unless_continued`.
 pub data Sentence { span: Span, ending: Ending }
 
-// What comes before a period. A title is always followed by a name, and a prefix is usually
+// What comes before a stop. A title is always followed by a name, and a prefix is usually
 // followed by a number.
 type Stem = word | title | prefix | abbreviation
 
@@ -40,13 +40,12 @@ const short_words = word_set("Act City Code Fund Law May June July")
 
 fn word_set(words: Str) -> Set<Text> { Set.of(words.words().map(word => copy word)) }
 
-table ending_of(stem: Stem, next: Start) -> Ending {
-  :word   | :capital      => :yes
-  :word   | _             => :unclear
-  :title  | _             => :no
-  :prefix | :number       => :no
-  _       | :continuation => :no
-  _       | _             => :unclear
+// True where a stop plainly ends no sentence, as in "Mr. Lee", "Sec. 5" and "Acme Inc. shall".
+table goes_on(stem: Stem, next: Start) -> Bool {
+  :title                   | _             => true
+  :prefix                  | :number       => true
+  :prefix or :abbreviation | :continuation => true
+  _                        | _             => false
 }
 
 // Letters, digits and punctuation of ASCII. What's true of other characters is only tested.
@@ -77,15 +76,7 @@ pub fn split(text: Str) -> List<Sentence> {
       if first < words.size { words[first].from } else { text.size },
     )
 
-    var ending = ending_after(span.of(text), at == first, words.get(at + 1)?.of(text))
-    if ending is :yes {
-      if ends_with_item_number(text[..span.to]) or is_inside(span.to, quoted) {
-        ending = :unclear
-      } else if at == words.size - 1 and may_be_continued(span.of(text), at == first) {
-        ending = :unless_continued
-      }
-    }
-
+    ending = ending_after(text, span, at == first, words.get(at + 1)?.of(text), quoted)
     if ending is not :no or at == words.size - 1 {
       sentences.push(Sentence { span: Span { from: words[first].from, to: span.to }, ending })
       first = at + 1
@@ -95,18 +86,35 @@ pub fn split(text: Str) -> List<Sentence> {
   sentences
 }
 
-// Goes by just this word and the next. `is_first` says that the word begins a sentence.
-fn ending_after(word: Str, is_first: Bool, next: Str?) -> Ending {
+// The whole rule for whether a sentence ends after the word at `span`. The first answer that fits
+// decides. `is_first` says that the word begins a sentence.
+fn ending_after(text: Str, span: Span, is_first: Bool, next: Str?, quoted: [Span]) -> Ending {
+  word = span.of(text)
   if may_hide_ending(word, is_last: next is none) { return :unclear }
-  stem = before_stop(word) else return :no
-  usual = ending_of(stem_of(stem, is_first), start_of(next else return :yes))
-  is_period = before_period(word) is not none
-  if usual is :yes and is_period and may_be_abbreviation(stem) { :unclear } else { usual }
+  stop = stop_of(word, is_first) else return :no
+  match next.map(start_of) {
+    some(start) if goes_on(stop.stem, start) => :no
+    some(:number | :continuation | :other) => :unclear
+    some(:capital) if stop.may_abbreviate() => :unclear
+    _ if ends_with_item_number(text[..span.to]) or is_inside(span.to, quoted) => :unclear
+
+    // These doubts would count if a capitalized word came next.
+    none if stop.is_period and (stop.may_abbreviate() or may_hide_ending(word, is_last: false)) =>
+      :unless_continued
+    else => :yes
+  }
 }
 
-// True if the word has a period that wouldn't surely end a sentence before a capitalized word.
-fn may_be_continued(word: Str, is_first: Bool) -> Bool {
-  before_period(word) is not none and ending_after(word, is_first, "The") is not :yes
+// The . ? or ! that ends a word, and what comes before it there.
+data Stop { is_period: Bool, before: Str, stem: Stem }
+
+fn stop_of(word: Str, is_first: Bool) -> Stop? {
+  before = try before_stop(word)
+  Stop { is_period: word[before.size] == '.', before, stem: stem_of(before, is_first) }
+}
+
+fn Stop.may_abbreviate(self) -> Bool {
+  @stem is not :word or (@is_period and ends_with_short_word(@before))
 }
 
 fn word_spans(text: Str) -> List<Span> {
@@ -194,7 +202,7 @@ fn stem_of(word: Str, is_first: Bool) -> Stem {
 }
 
 // No list has every abbreviation. This is true of "Cal" and "Asst", and so of "Dock" too.
-fn may_be_abbreviation(stem: Str) -> Bool {
+fn ends_with_short_word(stem: Str) -> Bool {
   word = last_word(stem)
   if start_of(word) is not :capital { return false }
   letters = unicode.nfc(word).char_list()
