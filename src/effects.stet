@@ -4,8 +4,8 @@ import ./bill { Add, Instruction, Passage, Renumber, Rewrite, Side, Strike, Targ
 import ./locate { Alone, Place }
 import ./markup { Source, Span }
 import ./section { Field, Id, Outline, Provision, Renumbering, Section, spell_out, top }
-import ./sentences
 import ./stretch { Stretch }
+import ./words
 
 pub spec fn can_apply(was: Section, instruction: Instruction, alone: Alone?) -> Bool {
   match instruction {
@@ -129,7 +129,7 @@ pub spec fn adds_only_a_gap(text: [u8], wider: Span, sentence: Span) -> Bool {
     and wider.to <= text.size
     and (wider.from == sentence.from or wider.to == sentence.to)
     and every at in wider.from..wider.to {
-      sentence.from <= at < sentence.to or not sentences.is_printed(text, at)
+      sentence.from <= at < sentence.to or not words.is_printed(text, at)
     }
 }
 

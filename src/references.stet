@@ -423,7 +423,7 @@ fn style_of(label: Str) -> Style {
       'A'..='Z' => :upper
       else => :digit
     },
-    may_be_roman: label.trim_chars(ascii_set("ivxIVX")).is_empty(),
+    may_be_roman: words.may_be_roman(label),
   }
 }
 

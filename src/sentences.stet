@@ -2,7 +2,7 @@
 // "Acme Inc. The Board", that's recorded so that nobody counts past it.
 import unicode
 import ./markup { Span }
-import ./words { end_of, is_hyphen, is_word_char, last_word }
+import ./words { end_of, is_hyphen, is_printed, is_word_char, last_word, may_be_roman }
 
 // Whether a sentence ends after a word.
 pub type Ending =
@@ -47,9 +47,6 @@ table goes_on(stem: Stem, next: Start) -> Bool {
   :prefix or :abbreviation | :continuation => true
   _                        | _             => false
 }
-
-// Letters, digits and punctuation of ASCII. What's true of other characters is only tested.
-pub spec fn is_printed(text: [u8], at: Int) -> Bool { text.get(at) is some('!'..='~') }
 
 // The spans are in order and apart, and leave out nothing that's printed before `end`.
 pub spec fn divide(spans: [Span], text: [u8], end: Int) -> Bool {
@@ -216,8 +213,7 @@ fn ends_with_item_number(text: Str) -> Bool {
   stem = before_period(text) else return false
   (lead, number) = split_last_word(stem)
   is_arabic = number.chars.all(char => char.is_digit())
-  is_roman = number.trim_chars(ascii_set("ivxIVX")).is_empty()
-  if number.is_empty() or not (is_arabic or is_roman) { return false }
+  if number.is_empty() or not (is_arabic or may_be_roman(number)) { return false }
 
   // "10:30" is a time, and "3:1" a ratio.
   if is_arabic and lead.ends_with(":") and lead.get(lead.size - 2) is some('0'..='9') {

@@ -1,7 +1,6 @@
-// Finds the words that an instruction quotes, and those that a rewrite changes.
+// What a word is, and how to find those that an instruction quotes or a rewrite changes.
 import unicode
 import ./markup { Span }
-import ./sentences
 
 pub spec fn holds(text: [u8], span: Span, phrase: [u8]) -> Bool {
   span.to <= text.size and text[span.from..span.to] == phrase
@@ -128,10 +127,11 @@ pub fn last_word(text: Str) -> Str {
   text[before.size..]
 }
 
-// No letter, digit or punctuation of ASCII is there. What's true of other characters is only
-// tested.
+// Letters, digits and punctuation of ASCII. What's true of other characters is only tested.
+pub spec fn is_printed(text: [u8], at: Int) -> Bool { text.get(at) is some('!'..='~') }
+
 pub spec fn prints_nothing(text: [u8], from: Int, to: Int) -> Bool {
-  every at in from..to { not sentences.is_printed(text, at) }
+  every at in from..to { not is_printed(text, at) }
 }
 
 // Where the space at the end of the text begins.
@@ -146,6 +146,9 @@ pub fn is_word_char(char: Char) -> Bool {
   if char is '¼'..='¾' | '⅐'..='⅞' { return true }
   unicode.is_letter(char) or unicode.is_digit(char) or unicode.category(char).label.starts_with("M")
 }
+
+// Lists and labels rarely count past xxxix, so "l" and "c" are taken for letters.
+pub fn may_be_roman(word: Str) -> Bool { word.trim_chars(ascii_set("ivxIVX")).is_empty() }
 
 fn is_number_separator(text: Str, at: Int) -> Bool {
   text.get(at) is some('.' | ',')
