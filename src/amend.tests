@@ -5,7 +5,7 @@ import ./helpers {
 }
 import ./section { top }
 
-fn amended(outline: Str, instructions: [Str]) -> Section {
+fn amended(outline: Str, instructions: [Text]) -> Section {
   var section = section_of(outline)
   for at, instruction in instructions {
     by = Source { bill: "HB1", instruction: at + 1 }
@@ -25,7 +25,7 @@ fn marked_lines(section: Section) -> List<Text> {
 }
 
 // Returns the provisions that aren't shown as they were supplied.
-fn changes(instructions: [Str], outline: Str = mooring) -> List<Text> {
+fn changes(instructions: [Text], outline: Str = mooring) -> List<Text> {
   supplied = marked_lines(section_of(outline))
   marked_lines(amended(outline, instructions)).filter(line => not supplied.has(line))
 }
@@ -189,7 +189,7 @@ test "an instruction reads the text as earlier ones left it" {
 
 expect changes([`{"op":"strike","target":{"cite":"7"}}`]) fails Refusal { problem: :missing, .. }
 
-fn in_force(instructions: [Str], outline: Str = mooring) -> Text {
+fn in_force(instructions: [Text], outline: Str = mooring) -> Text {
   section = amended(outline, instructions)
   section.descendants_in_force(top).map(id => "{section.citation(id)}").join(" ")
 }

@@ -60,7 +60,7 @@ fn Slot.report(self) -> (Text, Fault, Text?)? {
 
 fn compared(text: Str, first: Str, second: [Text]) -> pair.Comparison {
   instructions = second.map(each => quoted(each))
-  bills = [bill_of("A", [quoted(first)]), bill_of("B", instructions.map(each => each[..]))]
+  bills = [bill_of("A", [quoted(first)]), bill_of("B", instructions)]
   Pair(code_citing(text), bills).compare("8") else panic("the bills name section 8")
 }
 

@@ -6,7 +6,7 @@ import ./helpers {
 import ./pair { Pair, Verdict }
 
 // The broken references in section 8, which has this outline and sits beside section 7.
-fn broken_in(outline: Str, instructions: [Str]) -> List<Text> {
+fn broken_in(outline: Str, instructions: [Text]) -> List<Text> {
   enactment = Enactment.around(code_of([mooring, outline]), bill_of("HB1", instructions), "8")
   in_section(enactment, "8").map(broken => {
     moved = if broken.now_at is some(cite) { " to {cite}" } else { "" }
@@ -15,7 +15,7 @@ fn broken_in(outline: Str, instructions: [Str]) -> List<Text> {
   })
 }
 
-fn broken(text: Str, instructions: [Str]) -> List<Text> {
+fn broken(text: Str, instructions: [Text]) -> List<Text> {
   broken_in(`{"label":"8","text":"TEXT"}`.replace("TEXT", text), instructions)
 }
 
@@ -240,7 +240,7 @@ fn Changes.writes(self, item: Part) -> Bool {
 fn Changes.bill(self, name: Str) -> Frozen<Bill> {
   instructions = @parts.map(each => replace_words("8", each.words, each.becomes))
     + @swapped.map(number => renumber("b>c c>b").replace("7", number))
-  bill_of(name, instructions.map(each => each[..]))
+  bill_of(name, instructions)
 }
 
 test "an item is reported just when it misses what one of its writers meant" {
@@ -274,9 +274,9 @@ test "an item is reported just when it misses what one of its writers meant" {
 // ## Where one reference ends and the next begins
 
 // What's broken in section 9, whose (a) has this text, once these provisions are repealed.
-fn after_repeals(text: Str, cites: [Str]) -> List<Text> {
+fn after_repeals(text: Str, cites: [Text]) -> List<Text> {
   repeals = cites.map(cite => repeal_of(cite))
-  enactment = Enactment(code_with_9a(text), bill_of("A", repeals.map(each => each[..])))
+  enactment = Enactment(code_with_9a(text), bill_of("A", repeals))
   in_section(enactment, "9").map(each => "{each.reference} {each.problem}")
 }
 

@@ -2,8 +2,11 @@
 import json
 import ./bill { Bill, Instruction }
 import ./code { Code }
+import ./enactment { Enactment }
 import ./markup { Run }
+import ./pair { Comparison, Pair }
 import ./section { Outline, Section }
+import ./view { SectionView }
 
 pub const mooring: Str = `
   {"label":"7","heading":"Mooring fees","subsections":[
@@ -41,7 +44,7 @@ pub fn marked(runs: [Run]) -> Text {
     .join("")
 }
 
-pub fn code_of(outlines: [Str]) -> Frozen<Code> {
+pub fn code_of(outlines: [Text]) -> Frozen<Code> {
   Frozen.of(Code(outlines.map(outline => json.decode_strict<Outline>(outline))))
 }
 
@@ -80,8 +83,43 @@ pub fn code_with_9a(text: Str) -> Frozen<Code> {
   ])
 }
 
-pub fn bill_of(name: Str, instructions: [Str]) -> Frozen<Bill> {
+pub fn bill_of(name: Str, instructions: [Text]) -> Frozen<Bill> {
   Frozen.of(Bill(name, instructions.map(each => json.decode_strict<Instruction>(each))))
+}
+
+// What `preview_bill` sends for a bill named A.
+pub fn previewed(code: Frozen<Code>, instructions: [Text]) -> List<SectionView> {
+  enactment = Enactment(code, bill_of("A", instructions))
+  enactment.sections_in_reach().filter_map(number => view.if_affected(enactment, number))
+}
+
+// What `preview_section` sends for a bill named A.
+pub fn previewed_section(code: Frozen<Code>, number: Str, instructions: [Text]) -> SectionView {
+  view.of_section(Enactment.around(code, bill_of("A", instructions), number), number)
+    else panic("the code or the bill has the section")
+}
+
+// What `preview_pair` sends for bills named A and B. The first result of each has A first.
+pub fn comparisons(code: Frozen<Code>, first: [Text], second: [Text]) -> List<Comparison> {
+  both = Pair(code, [bill_of("A", first), bill_of("B", second)])
+  both.sections_in_reach().filter_map(number => both.compare(number))
+}
+
+pub fn compared(code: Frozen<Code>, number: Str, first: [Text], second: [Text]) -> Comparison {
+  comparisons(code, first, second).first_where(each => each.section == number)
+    else panic("the bills affect the section")
+}
+
+// A line for each unapplied instruction, as in "B2 missing", and then for each broken reference, as
+// in "8(a): B's section 7(b) renumbered to 7(c)".
+pub fn problems(shown: SectionView) -> List<Text> {
+  shown.unapplied.map(each => "{each.bill}{each.instruction} {each.problem}")
+    + shown.broken_references.map(each => {
+      writer = if each.written_by is some(bill) { "{bill}'s " } else { "" }
+      moved = if each.now_at is some(cite) { " to {cite}" } else { "" }
+      age = if each.already_broken { " already" } else { "" }
+      "{each.cite}: {writer}{each.reference} {each.problem}{moved}{age}"
+    })
 }
 
 pub const repeal_b: Str = `{"op":"repeal","target":{"cite":"7(b)"}}`

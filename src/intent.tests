@@ -78,7 +78,7 @@ const subsections = "{outline("a", "old a")},{outline("b", "old b")}"
 const section_1 = quoted("<'label':'1','heading':'old 1','subsections':[{subsections}]>")
 
 fn compared_on(section: Str, first: [Text], second: [Text]) -> pair.Comparison {
-  bills = [bill_of("A", first.map(each => each[..])), bill_of("B", second.map(each => each[..]))]
+  bills = [bill_of("A", first), bill_of("B", second)]
   Pair(code_of([section]), bills).compare("1") else panic("the bills name section 1")
 }
 
@@ -228,7 +228,7 @@ fn Conforming.instructions(self, form: Str) -> List<Text> {
 }
 
 fn previewed(section: Str, bill: [Text]) -> SectionView {
-  view.of_section(Enactment(code_of([section]), bill_of("B", bill.map(each => each[..]))), "1")
+  view.of_section(Enactment(code_of([section]), bill_of("B", bill)), "1")
     else panic("the code has section 1")
 }
 

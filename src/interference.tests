@@ -23,7 +23,7 @@ fn compared(gap: Str, first: [Step], second: [Step]) -> pair.Comparison {
   text = "Do not moor.{gap}Do not moor.{gap}Do not moor."
   subsections = "<'label':'a','text':'{text}'>,<'label':'b','text':'{text}'>"
   (ones, others) = (first.map(instruction), second.map(instruction))
-  bills = [bill_of("A", ones.map(each => each[..])), bill_of("B", others.map(each => each[..]))]
+  bills = [bill_of("A", ones), bill_of("B", others)]
   Pair(code_of([quoted("<'label':'1','subsections':[{subsections}]>")]), bills).compare("1")
     else panic("the bills name section 1")
 }

@@ -8,7 +8,7 @@ fn with_server(scenario: fn()) {
 }
 
 // Sends requests on the named connection, which stays open, and returns the lines that come back.
-fn send(connection: Str, requests: [Str]) -> List<Text> {
+fn send(connection: Str, requests: [Text]) -> List<Text> {
   lines = requests.map(request => request.replace("\n", "") + "\n").join("")
   write_bytes(connection, lines, 1s).bytes().utf8_lossy().lines().map(line => copy line)
 }
@@ -241,7 +241,7 @@ test "calls beyond those that may be open wait their turn" with scenarios {
   with_server(() => {
     _ = send("a", [put_long_code(1, "old")])
     requests = List.filled_by(50, preview_first)
-    replies = send("a", requests.map(request => request[..]))
+    replies = send("a", requests)
     expect replies.size == 100
     for id in 0..50 { expect replies.has(done(id)) }
   })
@@ -252,7 +252,7 @@ test "16 previews run at once, and a request after them waits for one to end" wi
     // A request is read between batches, so each preview needs more than 17 of those.
     _ = send("a", [put_long_code(640, "old"), put_long_bill(640)])
     previews = List.filled_by(16, n => preview_long.replace("3", "{100 + n}"))
-    replies = send("a", (previews + [put_harbor]).map(request => request[..]))
+    replies = send("a", (previews + [put_harbor]))
     expect replies.size == 16 * 641 + 1
     early = replies[..replies.find_where(line => line.contains("done")) else panic("none ended")]
     for n in 0..16 { expect early.any(line => line.contains("\"id\":{100 + n},")) }

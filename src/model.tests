@@ -201,7 +201,7 @@ fn instruction(step: Step) -> Text {
 
 fn real_bill(name: Str, steps: [Step]) -> Frozen<Bill> {
   instructions = steps.map(instruction)
-  bill_of(name, instructions.map(each => each[..]))
+  bill_of(name, instructions)
 }
 
 fn real_pair(first: [Step], second: [Step]) -> Pair {

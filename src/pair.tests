@@ -2,7 +2,7 @@ import ./helpers {
   add_b, bill_of, code_citing, code_of, marked, mooring, renumber, repeal_b, replace_words,
 }
 
-fn compared(first: [Str], second: [Str]) -> List<Comparison> {
+fn compared(first: [Text], second: [Text]) -> List<Comparison> {
   code = code_of([mooring, `{"label":"8","text":"See section 7(b)."}`])
   pair = Pair(code, [bill_of("HB1", first), bill_of("SB2", second)])
   pair.sections_in_reach().filter_map(number => pair.compare(number))
@@ -53,7 +53,7 @@ test "a section that neither bill names has both results if its references fare 
     == [:replaced, :repealed]
 }
 
-fn interference_of(first: [Str], second: [Str]) -> List<Text> {
+fn interference_of(first: [Text], second: [Text]) -> List<Text> {
   compared(first, second).flat_map(comparison => comparison.interference.map(each => {
     "{comparison.section} {each.kind} {each.bill else "-"}: {each.message}"
   }))
@@ -108,7 +108,7 @@ const fees: Str = `
     {"label":"c","text":"Fine is $9."}]}
   `
 
-fn on_fees(first: [Str], second: [Str]) -> Comparison {
+fn on_fees(first: [Text], second: [Text]) -> Comparison {
   Pair(code_of([fees]), [bill_of("A", first), bill_of("B", second)]).compare("7")
     else panic("the bills name section 7")
 }
@@ -371,7 +371,7 @@ test "bills that strike different sentences don't interfere, whatever space is b
 
 // ## References that are written in parts
 
-fn on_citer(text: Str, first: [Str], second: [Str]) -> Comparison {
+fn on_citer(text: Str, first: [Text], second: [Text]) -> Comparison {
   inner = `"subsections":[{"label":"1"},{"label":"2"}]`
   cited = fees.replace(`"text"`, inner + `,"text"`)
   code = code_of([cited, cited.replace("7", "9"), `{"label":"8","text":"T"}`.replace("T", text)])
@@ -393,7 +393,7 @@ test "a reference is reported when the other bill changes the rest of it" {
 }
 
 test "a conforming amendment mends every item that shares its label" {
-  conformed = [shift_down[..], replace_words("8", "(b)", "(c)")[..]]
+  conformed = [copy shift_down, replace_words("8", "(b)", "(c)")]
   expect on_citer("See section 7(b)(1) and (2).", conformed, []).results[0].lines() == []
 
   comparison = on_citer("See section 7(b)(1).", conformed, [insert_after("(1)", " or (2)")])
@@ -409,7 +409,7 @@ test "retyping a shared label doesn't mend the items after it" {
 test "a conformed item isn't taken for a supplied one that used to read the same" {
   first = [copy shift_down, replace_words("8", "(c)", "(d)"), replace_words("8", "(b)", "(c)")]
   text = "See section 7(b)(1) and (2), and section 7(c)(1) and (2)."
-  expect on_citer(text, first.map(each => each[..]), []).results[0].lines() == []
+  expect on_citer(text, first, []).results[0].lines() == []
 }
 
 test "a reference is reported when the other bill strikes what it's a part of" {
@@ -437,7 +437,7 @@ const cite_rivers: Str = `
   {"op":"insert","side":"before","target":{"cite":"8","words":"now"},"text":"of the Rivers Act "}
   `
 
-fn on_text(text: Str, first: [Str], second: [Str]) -> Comparison {
+fn on_text(text: Str, first: [Text], second: [Text]) -> Comparison {
   Pair(code_citing(text), [bill_of("A", first), bill_of("B", second)]).compare("8")
     else panic("the bills name section 8")
 }

@@ -36,7 +36,7 @@ fn code_with(citations: Citations) -> Frozen<Code> {
     quoted("<'label':'{numbers[at]}','heading':'On {one.reference()}','subsections':[{inner}]>")
   })
 
-  code_of(outlines.map(each => each[..]))
+  code_of(outlines)
 }
 
 fn instruction(step: Step) -> Text {
@@ -56,7 +56,7 @@ fn instruction(step: Step) -> Text {
 
 fn real_bill(name: Str, steps: [Step]) -> Frozen<Bill> {
   instructions = steps.map(instruction)
-  bill_of(name, instructions.map(each => each[..]))
+  bill_of(name, instructions)
 }
 
 fn names(steps: [Step], section: Str) -> Bool {

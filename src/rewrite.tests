@@ -9,12 +9,12 @@ import ./markup { Run }
 import ./pair { Comparison, Pair }
 import ./view { SectionView }
 
-fn previewed(code: Frozen<Code>, instructions: [Str]) -> List<SectionView> {
+fn previewed(code: Frozen<Code>, instructions: [Text]) -> List<SectionView> {
   enactment = Enactment(code, bill_of("A", instructions))
   enactment.sections_in_reach().filter_map(number => view.if_affected(enactment, number))
 }
 
-fn compared(code: Frozen<Code>, number: Str, first: [Str], second: [Str]) -> Comparison {
+fn compared(code: Frozen<Code>, number: Str, first: [Text], second: [Text]) -> Comparison {
   Pair(code, [bill_of("A", first), bill_of("B", second)]).compare(number)
     else panic("the bills name the section")
 }

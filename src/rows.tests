@@ -175,7 +175,7 @@ fn real_bill(supplied: [Row], name: Str, steps: [Step]) -> Frozen<bill.Bill> {
     instruction(steps[at].cited(supplied).cite(), steps[at].change, "{name}{at}")
   })
 
-  bill_of(name, instructions.map(each => each[..]))
+  bill_of(name, instructions)
 }
 
 fn outline(rows: [Row], row: Row) -> Outline {

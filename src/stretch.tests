@@ -18,7 +18,7 @@ fn lines(shown: SectionView) -> List<Text> {
 }
 
 // The lines of a bill's preview that the code doesn't have without it.
-fn changes(instructions: [Str]) -> List<Text> {
+fn changes(instructions: [Text]) -> List<Text> {
   code = code_of([permits, citing])
   unamended = Enactment(code, bill_of("A", []))
   supplied = ["7", "8"].filter_map(number => view.of_section(unamended, number)).flat_map(lines)
