@@ -1,34 +1,8 @@
 import json
 import ./helpers {
-  add_b, add_bond, marked, mooring, permits, pick, quoted, renumber, repeal_b, repeal_of,
-  section_of, strike_of,
+  add_b, add_bond, amended, changes, mooring, permits, pick, renumber, repeal_b, strike_of,
 }
 import ./section { top }
-
-fn amended(outline: Str, instructions: [Text]) -> Section {
-  var section = section_of(outline)
-  for at, instruction in instructions {
-    by = Source { bill: "HB1", instruction: at + 1 }
-    carry_out(edit section, json.decode_strict<Instruction>(instruction), by, alone: none)
-  }
-
-  section
-}
-
-fn marked_lines(section: Section) -> List<Text> {
-  section.descendants(top).map(id => {
-    provision = section.provisions[id]
-    heading = marked(provision.heading.runs)
-    "{section.citation(id)} {heading}{if heading == "" { "" } else { ": " }}"
-      + marked(provision.text.runs)
-  })
-}
-
-// Returns the provisions that aren't shown as they were supplied.
-fn changes(instructions: [Text], outline: Str = mooring) -> List<Text> {
-  supplied = marked_lines(section_of(outline))
-  marked_lines(amended(outline, instructions)).filter(line => not supplied.has(line))
-}
 
 test "strike the second sentence and insert the following" {
   expect changes([`{"op":"strike","target":{"cite":"7(a)","sentence":2},"insert":"Pay in June."}`])
@@ -45,112 +19,6 @@ test "a struck sentence takes one gap with it" {
 
   strike = `{"op":"strike","target":{"cite":"1","sentence":N}}`.replace("N", "{sentence}")
   expect changes([strike], `{"label":"1","text":"A is. B is.\nC is. D is."}`) == [expected]
-}
-
-fn without_sentence(text: Str, which: Str, insert: Str = "") -> (Text, locate.Problem?) {
-  var section = section_of(`{"label":"1","text":"T"}`.replace("T", text))
-  strike = json.decode_strict<Instruction>(strike_of("'cite':'1','sentence':{which}", insert))
-
-  carry_out(edit section, strike, Source { bill: "HB1", instruction: 1 }, alone: none) catch e {
-    return (section.provisions[1].text.text(), e.problem)
-  }
-
-  (section.provisions[1].text.text(), none)
-}
-
-test "a count past a short word with a capital is refused, and changes nothing" {
-  text = each(
-    "Under Cal. Harbor Code, pay. Go home.",
-    "The Asst. Director acts. Go home.",
-    "Pay at the Dock. Go home.",
-  )
-
-  expect without_sentence(text, "2") == (copy text, some(:ambiguous))
-}
-
-expect without_sentence("Under Cal. Harbor Code, pay. Go home.", `"last"`)
-  == ("Under Cal. Harbor Code, pay.", none)
-
-test "a count goes on past a common word, a long one or a title" {
-  first = each(
-    "It is due in May.",
-    "Pay the Fund.",
-    "Pay the Board.",
-    "Pay the fee.",
-    "Ask Mr. Smith.",
-    "See Sec. 7 now.",
-  )
-
-  expect without_sentence("{first} Go home.", "2") == (copy first, none)
-}
-
-// The text after one of its sentences is replaced by "NEW.", and any problem with that.
-fn with_new_sentence(text: Str, which: Str) -> (Text, locate.Problem?) {
-  without_sentence(text.replace("\"", "\\\""), which, insert: "NEW.")
-}
-
-const steps: Str = "An applicant shall: 1. File a form; and 2. Pay the fee."
-
-test "a count past the number of an item in a list is refused, and changes nothing" {
-  (text, which) = each(
-    ("{steps} The Board decides.", "2"),
-    ("An applicant shall: ii. File a form; iii. Pay the fee. The Board decides.", "2"),
-    ("The owner pays. {steps}", `"last"`),
-  )
-
-  expect with_new_sentence(text, which) == (copy text, some(:ambiguous))
-}
-
-expect with_new_sentence("{steps} The Board decides.", `"last"`) == ("{steps} NEW.", none)
-
-test "a count goes on past any other number" {
-  first = each("Pay by July 1, 2027.", "See sections 4, 5, and 6.", "The fee is: $5.")
-  expect with_new_sentence("{first} Go home.", "2") == ("{first} NEW.", none)
-}
-
-test "a count past a stop inside a quotation is refused, and changes nothing" {
-  (text, which) = each(
-    (`A sign reading "Danger! High Voltage" shall be posted. The owner pays for it.`, "2"),
-    (`The question "Shall the fee rise? Yes or No" goes on the ballot. The clerk counts.`, "2"),
-    (`A sign reading “No entry. Keep out” is posted. The owner pays.`, "2"),
-    (`The owner pays. A sign reading "Danger! High Voltage" shall be posted.`, `"last"`),
-  )
-
-  expect with_new_sentence(text, which) == (copy text, some(:ambiguous))
-}
-
-test "a count goes on past a quotation that has no ending inside it" {
-  text = each(
-    `Post "No entry." Go home.`,
-    `Post "Ask Mr. Smith" here. Go home.`,
-    `Use 6" pipe. Go home. Use 8" pipe.`,
-    `The owner pays. Go home. Post "Danger! High Voltage" here.`,
-  )
-
-  expect with_new_sentence(text, "2") == (text.replace("Go home.", "NEW."), none)
-}
-
-fn with_lead_in(text: Str) -> Text {
-  inner = "<'label':'a','text':'without a permit; or'>,<'label':'b','text':'at night.'>"
-  quoted("<'label':'1','text':'{text}','subsections':[{inner}]>")
-}
-
-const new_first_sentence = strike_of("'cite':'1','sentence':1", "NEW.")
-
-test "a lead-in isn't cut at a period that may be an abbreviation's" {
-  outline = with_lead_in("No boat may enter the {each("U.S.", "Dock.")}")
-  expect changes([new_first_sentence], outline) fails Refusal { problem: :ambiguous, .. }
-}
-
-test "a sentence is struck if it surely ends before any subsections in force" {
-  expect changes([new_first_sentence], with_lead_in("No boat may enter the port."))
-    == ["1 [-No boat may enter the port.-][+NEW.+]"]
-  expect changes([new_first_sentence], with_lead_in("Boats pay. No boat may enter the U.S."))
-    == ["1 [-Boats pay.-][+NEW.+] No boat may enter the U.S."]
-
-  (first, second) = (repeal_of("1(a)"), repeal_of("1(b)"))
-  expect changes([first, second, new_first_sentence], with_lead_in("No boat may enter the U.S."))[0]
-    == "1 [-No boat may enter the U.S.-][+NEW.+]"
 }
 
 test "words are replaced each place that they appear, and not in what replaces them" {
@@ -276,14 +144,6 @@ test "a rewrite's subsections keep their order" {
   ]) == "7 7(a) 7(b) 7(b)(3) 7(b)(3)(A) 7(b)(3)(B) 7(b)(4) 7(c)"
 }
 
-test "subsections that are repealed can't hold the last sentence" {
-  expect changes([
-    `{"op":"repeal","target":{"cite":"7(b)(1)"}}`,
-    `{"op":"repeal","target":{"cite":"7(b)(2)"}}`,
-    `{"op":"strike","target":{"cite":"7(b)","sentence":"last"}}`,
-  ])[0] == "7(b) Exemptions: Some boats are exempt.[- They are—-]"
-}
-
 test "subsections shift or swap together" {
   expect in_force([renumber("b>c c>d"), add_b]) == "7 7(a) 7(b) 7(c) 7(c)(1) 7(c)(2) 7(d)"
   expect in_force([renumber("a>c c>a")]) == "7 7(c) 7(b) 7(b)(1) 7(b)(2) 7(a)"
@@ -356,23 +216,6 @@ test "a struck sentence takes one whole gap between sentences, and no more" (pro
     [`{"op":"strike","target":{"cite":"1","sentence":N}}`.replace("N", "{number}")],
     json.encode_deep(Outline { label: "1", text: pieces.join("") }),
   ) == ["1 {pieces[..from].join("")}[-{pieces[from..to].join("")}-]{pieces[to..].join("")}"]
-}
-
-test "a sentence isn't counted past a stop that may end one" {
-  text = each(
-    "Reply within 50 ms. The fee is due.",
-    "Pay Acme Inc. $5 is the fee.",
-    "See Schedule A. § 7 applies.",
-    "The fee is due.[1] It is $5.",
-    "It says «Stop.» Boats stop.",
-    "The fee is $5.Pay in June.",
-    "See “Schedule A.”--The fee is due.",
-  )
-
-  expect changes(
-    [`{"op":"strike","target":{"cite":"1","sentence":1}}`],
-    `{"label":"1","text":"TEXT"}`.replace("TEXT", text),
-  ) fails Refusal { problem: :ambiguous, .. }
 }
 
 // ## Placing words

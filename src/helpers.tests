@@ -1,11 +1,12 @@
 // Samples and helpers that several modules' tests share.
 import json
+import ./amend
 import ./bill { Bill, Instruction }
 import ./code { Code }
 import ./enactment { Enactment }
-import ./markup { Run }
+import ./markup { Run, Source }
 import ./pair { Comparison, Pair }
-import ./section { Outline, Section }
+import ./section { Outline, Section, top }
 import ./view { SectionView }
 
 pub const mooring: Str = `
@@ -85,6 +86,32 @@ pub fn code_with_9a(text: Str) -> Frozen<Code> {
 
 pub fn bill_of(name: Str, instructions: [Text]) -> Frozen<Bill> {
   Frozen.of(Bill(name, instructions.map(each => json.decode_strict<Instruction>(each))))
+}
+
+// Fails at the first instruction that's refused.
+pub fn amended(outline: Str, instructions: [Text]) -> Section {
+  var section = section_of(outline)
+  for at, instruction in instructions {
+    by = Source { bill: "A", instruction: at + 1 }
+    amend.carry_out(edit section, json.decode_strict<Instruction>(instruction), by, alone: none)
+  }
+
+  section
+}
+
+fn marked_lines(section: Section) -> List<Text> {
+  section.descendants(top).map(id => {
+    provision = section.provisions[id]
+    heading = marked(provision.heading.runs)
+    "{section.citation(id)} {heading}{if heading == "" { "" } else { ": " }}"
+      + marked(provision.text.runs)
+  })
+}
+
+// Returns the provisions that aren't shown as they were supplied.
+pub fn changes(instructions: [Text], outline: Str = mooring) -> List<Text> {
+  supplied = marked_lines(section_of(outline))
+  marked_lines(amended(outline, instructions)).filter(line => not supplied.has(line))
 }
 
 // What `preview_bill` sends for a bill named A.
