@@ -1,11 +1,15 @@
 import json
-import ./helpers {
-  add_b, add_bond, amended, changes, mooring, permits, pick, renumber, repeal_b, strike_of,
-}
+import ./helpers { add_b, amended, changes, mooring, pick, repeal_b }
 import ./section { top }
+import ./writing {
+  add, add_section, append, insert, outline, passage, renumber, repeal, replace_words, rewrite,
+  strike,
+}
+
+// ## Striking and inserting
 
 test "strike the second sentence and insert the following" {
-  expect changes([`{"op":"strike","target":{"cite":"7(a)","sentence":2},"insert":"Pay in June."}`])
+  expect changes([strike(passage("7(a)", sentence: :nth(2)), "Pay in June.")])
     == ["7(a) The fee is $5. [-The fee is due in May.-][+Pay in June.+] Late boats pay double."]
 }
 
@@ -17,24 +21,21 @@ test "a struck sentence takes one gap with it" {
     (4, "1 A is. B is.\nC is.[- D is.-]"),
   )
 
-  strike = `{"op":"strike","target":{"cite":"1","sentence":N}}`.replace("N", "{sentence}")
-  expect changes([strike], `{"label":"1","text":"A is. B is.\nC is. D is."}`) == [expected]
+  section = outline("1", "A is. B is.\nC is. D is.")
+  expect changes([strike(passage("1", sentence: :nth(sentence)))], section) == [expected]
 }
 
 test "words are replaced each place that they appear, and not in what replaces them" {
-  expect changes([
-    `{"op":"strike","target":{"cite":"7(a)","words":"fee","occurrence":"each"},"insert":"fee fee"}`,
-  ])
-    == [
-      "7(a) The [-fee-][+fee fee+] is $5. The [-fee-][+fee fee+] is due in May. Late boats pay double.",
-    ]
+  expect changes([strike(passage("7(a)", "fee", :each), "fee fee")]) == [
+    "7(a) The [-fee-][+fee fee+] is $5. The [-fee-][+fee fee+] is due in May. Late boats pay double.",
+  ]
 }
 
 test "text is inserted before or after its target" {
   expect changes([
-    `{"op":"insert","side":"before","target":{"cite":"7(b)","words":"ferries"},"text":"public "}`,
-    `{"op":"insert","side":"after","target":{"cite":"7(b)(2)"},"text":" So are tugs."}`,
-    `{"op":"insert","side":"after","target":{"cite":"7","heading":true},"text":" and fines"}`,
+    insert("before", passage("7(b)", "ferries"), "public "),
+    append("7(b)(2)", " So are tugs."),
+    insert("after", passage("7", heading: true), " and fines"),
   ])
     == [
       "7 Mooring fees[+ and fines+]: ",
@@ -45,9 +46,9 @@ test "text is inserted before or after its target" {
 
 test "an instruction reads the text as earlier ones left it" {
   expect changes([
-    `{"op":"strike","target":{"cite":"7(a)","sentence":1}}`,
-    `{"op":"strike","target":{"cite":"7(a)","words":"fee"},"insert":"boat toll"}`,
-    `{"op":"strike","target":{"cite":"7(a)","sentence":1,"words":"toll is"},"insert":"tax falls"}`,
+    strike(passage("7(a)", sentence: :nth(1))),
+    replace_words("7(a)", "fee", "boat toll"),
+    strike(passage("7(a)", "toll is", sentence: :nth(1)), "tax falls"),
   ])
     == [
       "7(a) [-The fee is $5. -]The [-fee-][+boat +][-[+toll+]-][- is-][+tax falls+] due in May. "
@@ -55,121 +56,7 @@ test "an instruction reads the text as earlier ones left it" {
     ]
 }
 
-expect changes([`{"op":"strike","target":{"cite":"7"}}`]) fails Refusal { problem: :missing, .. }
-
-fn in_force(instructions: [Text], outline: Str = mooring) -> Text {
-  section = amended(outline, instructions)
-  section.descendants_in_force(top).map(id => "{section.citation(id)}").join(" ")
-}
-
-test "a repeal strikes a provision with all that's inside it" {
-  expect in_force([repeal_b]) == "7 7(a) 7(c)"
-  expect changes([repeal_b]) == [
-    "7(b) [-Exemptions-]: [-Some boats are exempt. They are—-]",
-    "7(b)(1) [-ferries; and-]",
-    "7(b)(2) [-rescue boats.-]",
-  ]
-}
-
-test "what has been repealed is missing" {
-  later = each(
-    copy repeal_b,
-    `{"op":"insert","side":"after","target":{"cite":"7(b)(1)"},"text":"x"}`,
-    `{"op":"strike","target":{"cite":"7","words":"ferries"}}`,
-    `{"op":"add","position":"at_end","target":{"cite":"7(b)"},"subsection":{"label":"3"}}`,
-  )
-
-  expect changes([repeal_b, later]) fails Refusal { problem: :missing, .. }
-}
-
-test "a subsection is added before, after or at the end of its target" {
-  expect in_force([
-    `{"op":"add","position":"before","target":{"cite":"7(b)(1)"},"subsection":{"label":"0"}}`,
-    `{"op":"add","position":"after","target":{"cite":"7(b)"},"subsection":{"label":"b-1"}}`,
-    `
-      {"op":"add","position":"at_end","target":{"cite":"7"},
-        "subsection":{"label":"d","subsections":[{"label":"1"}]}}
-      `,
-  ]) == "7 7(a) 7(b) 7(b)(0) 7(b)(1) 7(b)(2) 7(b-1) 7(c) 7(d) 7(d)(1)"
-}
-
-test "a label is free only once its provision is repealed" {
-  add_7 = `{"op":"add_section","section":{"label":"7"}}`
-  expect in_force([each(copy add_b, add_7)]) fails Refusal { problem: :label_taken, .. }
-  expect in_force([repeal_b, add_b]) == "7 7(a) 7(b) 7(c)"
-  expect in_force([`{"op":"repeal","target":{"cite":"7"}}`, add_7]) == "7"
-}
-
-test "a label that was used again is ambiguous, unless the instruction gives its numbering" {
-  strike = `{"op":"strike","target":{"cite":"7(b)","words":"exempt"HOW}}`
-  expect changes([repeal_b, add_b, strike.replace("HOW", "")]) fails Refusal {
-    problem: :ambiguous,
-    ..,
-  }
-
-  expect changes([
-    repeal_b,
-    add_b,
-    strike.replace("HOW", `,"numbering":"original"`),
-  ]) fails Refusal { problem: :missing, .. }
-  expect changes([repeal_b, add_b, strike.replace("HOW", `,"numbering":"current"`)])[0]
-    == "7(b) [+Tugs are +][-[+exempt+]-][+.+]"
-}
-
-expect changes([
-  `{"op":"add","position":"after","target":{"cite":"7"},"subsection":{"label":"8"}}`,
-]) fails json.Error { .. }
-
-test "a rewrite replaces a provision's text and subsections" {
-  rewrite = `
-    {"op":"rewrite","target":{"cite":"7(b)"},"text":"These are exempt—",
-      "subsections":[{"label":"1","text":"tugs."}]}
-    `
-  expect changes([rewrite]) == [
-    "7(b) Exemptions: [-Some boats are exempt. They are-][+These are exempt+]—",
-    "7(b)(1) [-ferries; and-]",
-    "7(b)(2) [-rescue boats.-]",
-    "7(b)(1) [+tugs.+]",
-  ]
-  expect changes([`{"op":"rewrite","target":{"cite":"7(b)(2)"},"heading":"Tugs","text":""}`])
-    == ["7(b)(2) [+Tugs+]: [-rescue boats.-]"]
-}
-
-test "a rewrite's subsections keep their order" {
-  expect in_force([
-    `
-      {"op":"rewrite","target":{"cite":"7(b)"},"text":"",
-        "subsections":[{"label":"3","subsections":[{"label":"A"},{"label":"B"}]},{"label":"4"}]}
-      `,
-  ]) == "7 7(a) 7(b) 7(b)(3) 7(b)(3)(A) 7(b)(3)(B) 7(b)(4) 7(c)"
-}
-
-test "subsections shift or swap together" {
-  expect in_force([renumber("b>c c>d"), add_b]) == "7 7(a) 7(b) 7(c) 7(c)(1) 7(c)(2) 7(d)"
-  expect in_force([renumber("a>c c>a")]) == "7 7(c) 7(b) 7(b)(1) 7(b)(2) 7(a)"
-  expect in_force([repeal_b, renumber("c>b")]) == "7 7(a) 7(b)"
-}
-
-test "a renumbering that doesn't fit is refused" {
-  expect in_force([renumber(each("b>c", "a>x b>x"))]) fails Refusal { problem: :label_taken, .. }
-  expect in_force([renumber("a>x z>y")]) fails Refusal { problem: :missing, .. }
-  expect in_force([renumber("a>x a>y")]) fails Refusal { problem: :ambiguous, .. }
-}
-
-test "a renumbered subsection is followed under any label that it alone has had" {
-  strike = `{"op":"strike","target":{"cite":"7(L)(1)","words":"; and"}}`
-  expect changes([renumber("b>x"), renumber("x>y"), strike.replace("L", each("b", "x", "y"))])
-    .has("7(y)(1) ferries[-; and-]")
-}
-
-test "a label that has named two subsections needs a numbering" {
-  repeal = `{"op":"repeal","target":{"cite":"7(c)"HOW}}`
-  shift = renumber("b>c c>d")
-  expect in_force([shift, repeal.replace("HOW", "")]) fails Refusal { problem: :ambiguous, .. }
-  expect in_force([shift, repeal.replace("HOW", `,"numbering":"original"`)])
-    == "7 7(a) 7(c) 7(c)(1) 7(c)(2)"
-  expect in_force([shift, repeal.replace("HOW", `,"numbering":"current"`)]) == "7 7(a) 7(d)"
-}
+expect changes([strike(passage("7"))]) fails Refusal { problem: :missing, .. }
 
 test "in any text, a strike takes just the words that it quotes" (text: Text, from: u8, size: u8) {
   rest = text[text.first_bytes(from % 32).size..]
@@ -212,65 +99,111 @@ test "a struck sentence takes one whole gap between sentences, and no more" (pro
   takes_before = number > 1 and (number == prose.size or pieces[at + 1].has('\n'))
   from = if takes_before { at - 1 } else { at }
   to = if takes_before or prose.size == 1 { at + 1 } else { at + 2 }
-  expect changes(
-    [`{"op":"strike","target":{"cite":"1","sentence":N}}`.replace("N", "{number}")],
-    json.encode_deep(Outline { label: "1", text: pieces.join("") }),
-  ) == ["1 {pieces[..from].join("")}[-{pieces[from..to].join("")}-]{pieces[to..].join("")}"]
+  section = outline("1", pieces.join(""))
+  expect changes([strike(passage("1", sentence: :nth(number)))], section)
+    == ["1 {pieces[..from].join("")}[-{pieces[from..to].join("")}-]{pieces[to..].join("")}"]
 }
 
-// ## Placing words
+// ## Repealing and adding
 
-test "words may be looked for in the lead-in alone, or taken where they last appear" {
-  permit = "'cite':'7(c)','words':'permit'"
-  expect changes([strike_of(permit, "license")], permits) fails Refusal { problem: :ambiguous, .. }
-  expect changes([strike_of("{permit},'lead_in':true", "license")], permits)
-    == ["7(c) A [-permit-][+license+] is void if:"]
-  expect changes([strike_of("{permit},'occurrence':'last'", "license")], permits)
-    == ["7(c)(1) the [-permit-][+license+] is sold; or"]
-  expect changes(
-    [strike_of("{permit},'lead_in':true,'occurrence':'{each("last", "each")}'")],
-    permits,
-  ) == ["7(c) A [-permit-] is void if:"]
+fn in_force(instructions: [Text]) -> Text {
+  section = amended(mooring, instructions)
+  section.descendants_in_force(top).map(id => "{section.citation(id)}").join(" ")
 }
 
-test "a list gets a new last item" {
-  expect changes(
-    [
-      strike_of("'cite':'7(a)(2)','words':'and','at_end':true"),
-      strike_of("'cite':'7(a)','words':'.','at_end':true", "; and"),
-      add_bond,
-    ],
-    permits,
+test "a repeal strikes a provision with all that's inside it" {
+  expect in_force([repeal_b]) == "7 7(a) 7(c)"
+  expect changes([repeal_b]) == [
+    "7(b) [-Exemptions-]: [-Some boats are exempt. They are—-]",
+    "7(b)(1) [-ferries; and-]",
+    "7(b)(2) [-rescue boats.-]",
+  ]
+}
+
+test "what has been repealed is missing" {
+  later = each(
+    copy repeal_b,
+    append("7(b)(1)", "x"),
+    strike(passage("7", "ferries")),
+    add("at_end", "7(b)", outline("3")),
   )
-    == [
-      "7(a)(2) a plan and a map; [-and-]",
-      "7(a)(3) a fee of $5.50[-.-][+; and+]",
-      "7(a)(4) [+a bond.+]",
-    ]
+
+  expect changes([repeal_b, later]) fails Refusal { problem: :missing, .. }
 }
 
-test "words that aren't at the end are missing, wherever else they are" {
-  target = each("'cite':'7(a)(1)','words':'form'", "'cite':'7(a)','words':'and'")
-  expect changes([strike_of("{target},'at_end':true")], permits) fails Refusal {
-    problem: :missing,
+test "a subsection is added before, after or at the end of its target" {
+  expect in_force([
+    add("before", "7(b)(1)", outline("0")),
+    add("after", "7(b)", outline("b-1")),
+    add("at_end", "7", outline("d", subsections: [outline("1")])),
+  ]) == "7 7(a) 7(b) 7(b)(0) 7(b)(1) 7(b)(2) 7(b-1) 7(c) 7(d) 7(d)(1)"
+}
+
+test "a label is free only once its provision is repealed" {
+  add_7 = add_section(outline("7"))
+  expect in_force([each(copy add_b, add_7)]) fails Refusal { problem: :label_taken, .. }
+  expect in_force([repeal_b, add_b]) == "7 7(a) 7(b) 7(c)"
+  expect in_force([repeal("7"), add_7]) == "7"
+}
+
+test "a label that was used again is ambiguous, unless the instruction gives its numbering" {
+  plain = strike(passage("7(b)", "exempt"))
+  original = strike(passage("7(b)", "exempt", numbering: "original"))
+  current = strike(passage("7(b)", "exempt", numbering: "current"))
+  expect changes([repeal_b, add_b, plain]) fails Refusal { problem: :ambiguous, .. }
+  expect changes([repeal_b, add_b, original]) fails Refusal { problem: :missing, .. }
+  expect changes([repeal_b, add_b, current])[0] == "7(b) [+Tugs are +][-[+exempt+]-][+.+]"
+}
+
+expect changes([add("after", "7", outline("8"))]) fails json.Error { .. }
+
+// ## Rewriting
+
+// rewrite.tests has the rules for a rewrite's marks.
+test "a rewrite replaces a provision's text and subsections" {
+  expect changes([rewrite("7(b)", "These are exempt—", [outline("1", "tugs.")])]) == [
+    "7(b) Exemptions: [-Some boats are exempt. They are-][+These are exempt+]—",
+    "7(b)(1) [-ferries; and-]",
+    "7(b)(2) [-rescue boats.-]",
+    "7(b)(1) [+tugs.+]",
+  ]
+  expect changes([rewrite("7(b)(2)", "", heading: "Tugs")])
+    == ["7(b)(2) [+Tugs+]: [-rescue boats.-]"]
+}
+
+test "a rewrite's subsections keep their order" {
+  nest = outline("3", subsections: [outline("A"), outline("B")])
+  expect in_force([rewrite("7(b)", "", [nest, outline("4")])])
+    == "7 7(a) 7(b) 7(b)(3) 7(b)(3)(A) 7(b)(3)(B) 7(b)(4) 7(c)"
+}
+
+// ## Renumbering
+
+test "subsections shift or swap together" {
+  expect in_force([renumber("7", "b>c c>d"), add_b]) == "7 7(a) 7(b) 7(c) 7(c)(1) 7(c)(2) 7(d)"
+  expect in_force([renumber("7", "a>c c>a")]) == "7 7(c) 7(b) 7(b)(1) 7(b)(2) 7(a)"
+  expect in_force([repeal_b, renumber("7", "c>b")]) == "7 7(a) 7(b)"
+}
+
+test "a renumbering that doesn't fit is refused" {
+  expect in_force([renumber("7", each("b>c", "a>x b>x"))]) fails Refusal {
+    problem: :label_taken,
     ..,
   }
+
+  expect in_force([renumber("7", "a>x z>y")]) fails Refusal { problem: :missing, .. }
+  expect in_force([renumber("7", "a>x a>y")]) fails Refusal { problem: :ambiguous, .. }
 }
 
-test "text is inserted at the end of a lead-in" {
-  insert = `
-    {"op":"insert","side":"before","text":" ever",
-      "target":{"cite":"7(c)","words":":","lead_in":true,"at_end":true}}
-    `
-  expect changes([insert], permits) == ["7(c) A permit is void if[+ ever+]:"]
+test "a renumbered subsection is followed under any label that it alone has had" {
+  later = strike(passage("7({each("b", "x", "y")})(1)", "; and"))
+  expect changes([renumber("7", "b>x"), renumber("7", "x>y"), later])
+    .has("7(y)(1) ferries[-; and-]")
 }
 
-test "a provision ends in its last subsection in force, even if that has no text" {
-  strike = strike_of("'cite':'7(a)','words':'and','at_end':true")
-  expect changes([`{"op":"repeal","target":{"cite":"7(a)(3)"}}`, strike], permits)[0]
-    == "7(a)(2) a plan and a map; [-and-]"
-  expect changes([strike_of("'cite':'7(a)(3)'"), strike], permits) fails Refusal {
-    problem: :missing,
-    ..,
-  }
+test "a label that has named two subsections needs a numbering" {
+  shift = renumber("7", "b>c c>d")
+  expect in_force([shift, repeal("7(c)")]) fails Refusal { problem: :ambiguous, .. }
+  expect in_force([shift, repeal("7(c)", numbering: "original")]) == "7 7(a) 7(c) 7(c)(1) 7(c)(2)"
+  expect in_force([shift, repeal("7(c)", numbering: "current")]) == "7 7(a) 7(d)"
 }

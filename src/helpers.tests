@@ -109,9 +109,9 @@ fn marked_lines(section: Section) -> List<Text> {
 }
 
 // Returns the provisions that aren't shown as they were supplied.
-pub fn changes(instructions: [Text], outline: Str = mooring) -> List<Text> {
-  supplied = marked_lines(section_of(outline))
-  marked_lines(amended(outline, instructions)).filter(line => not supplied.has(line))
+pub fn changes(instructions: [Text], section: Str = mooring) -> List<Text> {
+  supplied = marked_lines(section_of(section))
+  marked_lines(amended(section, instructions)).filter(line => not supplied.has(line))
 }
 
 // What `preview_bill` sends for a bill named A.

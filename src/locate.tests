@@ -1,71 +1,71 @@
-import ./helpers { mooring, section_of }
+import ./helpers { add_bond, changes, mooring, permits, section_of }
+import ./writing { insert, outline, passage, repeal, strike }
 
 // Returns each place's citation, offset and text.
-fn found(passage: Str, outline: Str = mooring) -> List<Text> {
-  section = section_of(outline)
-  places(section, json.decode_strict<Passage>(passage), alone: none).map(place => {
+fn found(target: Str, supplied: Str = mooring) -> List<Text> {
+  section = section_of(supplied)
+  places(section, json.decode_strict<Passage>(target), alone: none).map(place => {
     text = section.provisions[place.id].markup(place.field).text()
     "{section.citation(place.id)} {place.span.from} {place.span.of(text)}"
   })
 }
 
 test "a passage is a provision's own text, its heading, a sentence or some words" {
-  expect found(`{"cite":"7(b)"}`) == ["7(b) 0 Some boats are exempt. They are—"]
-  expect found(`{"cite":"7","heading":true,"words":"fees"}`) == ["7 8 fees"]
-  expect found(`{"cite":"7(a)","sentence":2}`) == ["7(a) 15 The fee is due in May."]
-  expect found(`{"cite":"7(a)","sentence":"last"}`) == ["7(a) 38 Late boats pay double."]
-  expect found(`{"cite":"7(b)","sentence":1,"words":"boats"}`) == ["7(b) 5 boats"]
-  expect found(`{"cite":"7(a)","sentence":2,"words":"fee"}`) == ["7(a) 19 fee"]
+  expect found(passage("7(b)")) == ["7(b) 0 Some boats are exempt. They are—"]
+  expect found(passage("7", "fees", heading: true)) == ["7 8 fees"]
+  expect found(passage("7(a)", sentence: :nth(2))) == ["7(a) 15 The fee is due in May."]
+  expect found(passage("7(a)", sentence: :last)) == ["7(a) 38 Late boats pay double."]
+  expect found(passage("7(b)", "boats", sentence: :nth(1))) == ["7(b) 5 boats"]
+  expect found(passage("7(a)", "fee", sentence: :nth(2))) == ["7(a) 19 fee"]
 }
 
 test "words are found in subsections too" {
-  expect found(`{"cite":"7","words":"ferries"}`) == ["7(b)(1) 0 ferries"]
-  expect found(`{"cite":"7","words":"boats","occurrence":2}`) == ["7(b) 5 boats"]
-  expect found(`{"cite":"7","words":"boats","occurrence":"each"}`)
-    == ["7(a) 43 boats", "7(b) 5 boats", "7(b)(2) 7 boats"]
+  expect found(passage("7", "ferries")) == ["7(b)(1) 0 ferries"]
+  expect found(passage("7", "boats", :nth(2))) == ["7(b) 5 boats"]
+  expect found(passage("7", "boats", :each)) == ["7(a) 43 boats", "7(b) 5 boats", "7(b)(2) 7 boats"]
 }
 
 test "a missing target is refused" {
-  passage = each(
-    `{"cite":"8"}`,
-    `{"cite":"7(d)"}`,
-    `{"cite":"7(1)"}`,
-    `{"cite":"7(a)","sentence":4}`,
-    `{"cite":"7(a)","words":"ferries"}`,
-    `{"cite":"7(a)","words":"the fee"}`,
-    `{"cite":"7(a)","sentence":1,"words":"May"}`,
-    `{"cite":"7(a)","words":"fee","occurrence":3}`,
-    `{"cite":"7(a)","words":"toll","occurrence":"each"}`,
-    `{"cite":"7(a)","words":"toll","occurrence":"last"}`,
-    `{"cite":"7","words":"Mooring"}`,
-    `{"cite":"7(b)","words":"ferries","lead_in":true}`,
+  target = each(
+    passage("8"),
+    passage("7(d)"),
+    passage("7(1)"),
+    passage("7(a)", sentence: :nth(4)),
+    passage("7(a)", "ferries"),
+    passage("7(a)", "the fee"),
+    passage("7(a)", "May", sentence: :nth(1)),
+    passage("7(a)", "fee", :nth(3)),
+    passage("7(a)", "toll", :each),
+    passage("7(a)", "toll", :last),
+    passage("7", "Mooring"),
+    passage("7(b)", "ferries", lead_in: true),
   )
 
-  expect found(passage) fails Refusal { problem: :missing, .. }
+  expect found(target) fails Refusal { problem: :missing, .. }
 }
 
 test "an ambiguous target is refused" {
-  passage = each(
-    `{"cite":"7(a)","words":"fee"}`,
-    `{"cite":"7(b)","words":"boats"}`,
-    `{"cite":"7(b)","sentence":2}`,
-    `{"cite":"7(b)","sentence":"last"}`,
-    `{"cite":"7(c)","sentence":1}`,
-    `{"cite":"7(c)","sentence":3}`,
-    `{"cite":"7(c)","words":"had had"}`,
-    `{"cite":"7(c)","words":"had had","occurrence":"each"}`,
+  target = each(
+    passage("7(a)", "fee"),
+    passage("7(b)", "boats"),
+    passage("7(b)", sentence: :nth(2)),
+    passage("7(b)", sentence: :last),
+    passage("7(c)", sentence: :nth(1)),
+    passage("7(c)", sentence: :nth(3)),
+    passage("7(c)", "had had"),
+    passage("7(c)", "had had", :each),
   )
 
-  expect found(passage) fails Refusal { problem: :ambiguous, .. }
+  expect found(target) fails Refusal { problem: :ambiguous, .. }
 }
 
 test "a label that two subsections share is ambiguous" {
-  twins = `{"label":"1","subsections":[{"label":"a","text":"x"},{"label":"a","text":"y"}]}`
-  expect found(`{"cite":"1(a)","words":"x"}`, twins) fails Refusal { problem: :ambiguous, .. }
+  twins = outline("1", subsections: [outline("a", "x"), outline("a", "y")])
+  expect found(passage("1(a)", "x"), twins) fails Refusal { problem: :ambiguous, .. }
 }
 
 test "a passage that makes no sense isn't read" {
-  passage = each(
+  target = each(
     `{"cite":"7("}`,
     `{"cite":"7","sentence":0}`,
     `{"cite":"7","words":""}`,
@@ -78,43 +78,83 @@ test "a passage that makes no sense isn't read" {
     `{"cite":"7","words":"a","lead_in":true,"sentence":1}`,
   )
 
-  expect found(passage) fails json.Error { .. }
+  expect found(target) fails json.Error { .. }
 }
 
 test "a flag that's false counts as left out" {
-  passage = each(
+  fields = each(
     `"cite":"7(b)"`,
     `"cite":"7","heading":true,"words":"fees"`,
     `"cite":"7(a)","sentence":2,"words":"fee","occurrence":1`,
   )
 
-  expect found(`{"lead_in":false,"at_end":false,` + passage + "}") == found("\{{passage}}")
+  expect found(`{"lead_in":false,"at_end":false,` + fields + "}") == found("\{{fields}}")
+}
+
+// ## Placing words
+
+test "words may be looked for in the lead-in alone, or taken where they last appear" {
+  anywhere = passage("7(c)", "permit")
+  expect changes([strike(anywhere, "license")], permits) fails Refusal { problem: :ambiguous, .. }
+  expect changes([strike(passage("7(c)", "permit", lead_in: true), "license")], permits)
+    == ["7(c) A [-permit-][+license+] is void if:"]
+  expect changes([strike(passage("7(c)", "permit", :last), "license")], permits)
+    == ["7(c)(1) the [-permit-][+license+] is sold; or"]
+  which = each(Occurrence.last, Occurrence.each)
+  expect changes([strike(passage("7(c)", "permit", which, lead_in: true))], permits)
+    == ["7(c) A [-permit-] is void if:"]
+}
+
+test "a list gets a new last item" {
+  drop_and = strike(passage("7(a)(2)", "and", at_end: true))
+  go_on = strike(passage("7(a)", ".", at_end: true), "; and")
+  expect changes([drop_and, go_on, add_bond], permits) == [
+    "7(a)(2) a plan and a map; [-and-]",
+    "7(a)(3) a fee of $5.50[-.-][+; and+]",
+    "7(a)(4) [+a bond.+]",
+  ]
+}
+
+test "words that aren't at the end are missing, wherever else they are" {
+  target = each(passage("7(a)(1)", "form", at_end: true), passage("7(a)", "and", at_end: true))
+  expect changes([strike(target)], permits) fails Refusal { problem: :missing, .. }
+}
+
+test "text is inserted at the end of a lead-in" {
+  colon = passage("7(c)", ":", lead_in: true, at_end: true)
+  expect changes([insert("before", colon, " ever")], permits)
+    == ["7(c) A permit is void if[+ ever+]:"]
+}
+
+test "a provision ends in its last subsection in force, even if that has no text" {
+  drop_and = strike(passage("7(a)", "and", at_end: true))
+  blank = strike(passage("7(a)(3)"))
+  expect changes([repeal("7(a)(3)"), drop_and], permits)[0] == "7(a)(2) a plan and a map; [-and-]"
+  expect changes([blank, drop_and], permits) fails Refusal { problem: :missing, .. }
 }
 
 test "the end is that of the heading, the sentence or the lead-in that's named" {
-  at_end = `{"cite":"7(b)","at_end":true,`
-  expect found(at_end + `"words":"."}`) == ["7(b)(2) 12 ."]
-  expect found(at_end + `"words":".","sentence":1}`) == ["7(b) 21 ."]
-  expect found(at_end + `"words":"—","lead_in":true}`) == ["7(b) 31 —"]
-  expect found(at_end + `"words":"Exemptions","heading":true}`) == ["7(b) 0 Exemptions"]
+  expect found(passage("7(b)", ".", at_end: true)) == ["7(b)(2) 12 ."]
+  expect found(passage("7(b)", ".", sentence: :nth(1), at_end: true)) == ["7(b) 21 ."]
+  expect found(passage("7(b)", "—", lead_in: true, at_end: true)) == ["7(b) 31 —"]
+  expect found(passage("7(b)", "Exemptions", heading: true, at_end: true)) == ["7(b) 0 Exemptions"]
 
   elsewhere = each(
-    `"words":"—"}`,
-    `"words":"boats"}`,
-    `"words":"oats."}`,
-    `"words":"exempt","sentence":1}`,
-    `"words":".","lead_in":true}`,
-    `"words":".","heading":true}`,
+    passage("7(b)", "—", at_end: true),
+    passage("7(b)", "boats", at_end: true),
+    passage("7(b)", "oats.", at_end: true),
+    passage("7(b)", "exempt", sentence: :nth(1), at_end: true),
+    passage("7(b)", ".", lead_in: true, at_end: true),
+    passage("7(b)", ".", heading: true, at_end: true),
   )
 
-  expect found(at_end + elsewhere) fails Refusal { problem: :missing, .. }
+  expect found(elsewhere) fails Refusal { problem: :missing, .. }
 }
 
 test "only space may follow words at the end" {
-  outline = `{"label":"1","text":"a; or b; or \n\u00a0 "}`
-  at_end = `{"cite":"1","at_end":true,"words":"W"}`
-  expect found(at_end.replace("W", "or"), outline) == ["1 9 or"]
-  expect found(at_end.replace("W", "or "), outline) == ["1 9 or "]
-  expect found(at_end.replace("W", ";"), outline) fails Refusal { problem: :missing, .. }
-  expect found(at_end.replace("W", " "), outline) fails Refusal { problem: :ambiguous, .. }
+  section = outline("1", "a; or b; or \n\u{a0} ")
+  expect found(passage("1", "or", at_end: true), section) == ["1 9 or"]
+  expect found(passage("1", "or ", at_end: true), section) == ["1 9 or "]
+  expect found(passage("1", ";", at_end: true), section) fails Refusal { problem: :missing, .. }
+  expect found(passage("1", " ", at_end: true), section) fails Refusal { problem: :ambiguous, .. }
 }
