@@ -1,11 +1,12 @@
 // Generated bills, compared with a plain model of one section. The model keeps each subsection as
 // sentences of words, so it needs no offsets, no markup and no parsing.
-import ./bill { Bill, Reading }
-import ./helpers { bill_of, code_of, quoted }
+import ./bill { Occurrence, Reading }
+import ./helpers { code_of, comparisons }
 import ./locate { Problem }
 import ./markup { Source }
-import ./pair { Pair }
+import ./pair { Comparison }
 import ./view { SectionView }
+import ./writing { add, outline, passage, renumber, repeal, rewrite, strike }
 
 type Letter = a | b | c | d
 type Word = cats | catsup | dogs
@@ -165,49 +166,39 @@ fn expected(bills: [(Str, [Step])]) -> Outcome {
 
 // ## The same steps, for the real code
 
-fn target(cite: Cite?) -> Text {
-  given = cite else return "'cite':'1'"
-  "'cite':'1({given.letter})'{numbering(given)}"
-}
+fn Cite.text(self) -> Text { "1({@letter})" }
 
-fn numbering(cite: Cite) -> Text {
-  if cite.numbering is some(reading) { ",'numbering':'{reading}'" } else { "" }
+table occurrence_of(which: Which) -> Occurrence? {
+  :only   => none
+  :each   => :each
+  :last   => :last
+  :nth(n) => :nth(n)
 }
 
 fn instruction(step: Step) -> Text {
-  quoted(match step {
+  match step {
     :replace(within, word, which, by) => {
-      occurrence = match which {
-        :only => ""
-        :each => ",'occurrence':'each'"
-        :last => ",'occurrence':'last'"
-        :nth(n) => ",'occurrence':{n}"
-      }
-
-      "<'op':'strike','target':<{target(within)},'words':'{word}'{occurrence}>,'insert':'{by}'>"
+      (cite, numbering) = (within?.text() else "1", within?.numbering?.name)
+      strike(passage(cite, word.name, occurrence_of(which), numbering: numbering), by.name)
     }
-    :strike_sentence(cite, n) => "<'op':'strike','target':<{target(cite)},'sentence':{n}>>"
-    :repeal(cite) => "<'op':'repeal','target':<{target(cite)}>>"
+    :strike_sentence(cite, n) =>
+      strike(passage(cite.text(), sentence: :nth(n), numbering: cite.numbering?.name))
+    :repeal(cite) => repeal(cite.text(), cite.numbering?.name)
     :rewrite(cite, sentences) => {
       text = sentences.map(words => sentence_of(words)).join(" ")
-      "<'op':'rewrite','target':<{target(cite)}>,'text':'{text}'>"
+      rewrite(cite.text(), text, numbering: cite.numbering?.name)
     }
-    :renumber(cite, to) => "<'op':'renumber','target':<'cite':'1'{numbering(cite)}>,"
-      + "'labels':[<'from':'{cite.letter}','to':'{to}'>]>"
-    :add_after(cite, letter) => "<'op':'add','position':'after','target':<{target(cite)}>,"
-      + "'subsection':<'label':'{letter}','text':'The cats stay.'>>"
-  })
+    :renumber(cite, to) => renumber("1", "{cite.letter}>{to}", cite.numbering?.name)
+    :add_after(cite, letter) =>
+      add("after", cite.text(), outline(letter.name, "The cats stay."), cite.numbering?.name)
+  }
 }
 
-fn real_bill(name: Str, steps: [Step]) -> Frozen<Bill> {
-  instructions = steps.map(instruction)
-  bill_of(name, instructions)
-}
-
-fn real_pair(first: [Step], second: [Step]) -> Pair {
-  outlines = supplied.subsections.map(each => "<'label':'{each.letter()}','text':'{each.text()}'>")
-  code = code_of([quoted("<'label':'1','subsections':[{outlines.join(",")}]>")])
-  Pair(code, [real_bill("HB1", first), real_bill("SB2", second)])
+// Returns none if neither bill has a step.
+fn real_comparison(first: [Step], second: [Step]) -> Comparison? {
+  subsections = supplied.subsections.map(each => outline(each.letter().name, each.text()))
+  code = code_of([outline("1", subsections: subsections)])
+  comparisons(code, first.map(instruction), second.map(instruction)).first()
 }
 
 fn outcome_of(shown: SectionView) -> Outcome {
@@ -226,13 +217,13 @@ fn without_additions(shown: SectionView) -> List<Text> {
 }
 
 test "each order of two bills agrees with the model" (first: Steps, second: Steps) {
-  comparison = real_pair(first, second).compare("1") else {
+  comparison = real_comparison(first, second) else {
     expect first.is_empty() and second.is_empty()
     return
   }
 
-  forward = expected([("HB1", first), ("SB2", second)])
-  backward = expected([("SB2", second), ("HB1", first)])
+  forward = expected([("A", first), ("B", second)])
+  backward = expected([("B", second), ("A", first)])
   shown = comparison.results.map(each => each.shown.value)
   expect outcome_of(shown[0]) == forward
   expect outcome_of(shown[shown.size - 1]) == backward
@@ -240,13 +231,13 @@ test "each order of two bills agrees with the model" (first: Steps, second: Step
   for each in shown { expect without_additions(each) == expected([]).law }
 
   // An instruction that one bill costs the other is never passed over.
-  alone = expected([("HB1", first)]).refused.union(expected([("SB2", second)]).refused)
+  alone = expected([("A", first)]).refused.union(expected([("B", second)]).refused)
   if forward.refused.size != alone.size or backward.refused.size != alone.size {
     expect not comparison.interference.is_empty()
   }
 }
 
 test "no bill interferes with an empty one" (steps: Steps) {
-  comparison = real_pair(steps, []).compare("1") else return
+  comparison = real_comparison(steps, []) else return
   expect comparison.interference == [] and comparison.results.size == 1
 }

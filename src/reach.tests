@@ -1,11 +1,11 @@
 // Generated bills on a code whose sections cite one another. A preview only works out the sections
 // that it thinks are in reach, so these tests work out all of them, and see that none was missed.
-import ./bill { Bill }
 import ./code { Code }
 import ./enactment { Enactment, in_both_orders }
-import ./helpers { bill_of, code_of, quoted }
+import ./helpers { bill_of, code_of, comparisons, previewed }
 import ./pair { Pair }
-import ./view { SectionView }
+import ./view
+import ./writing { add, add_section, append, outline, renumber, repeal }
 
 // The code has sections 3, 1 and 2, in that order, and no section 4.
 type Number = Int where 1 <= it <= 4
@@ -27,36 +27,25 @@ type Steps = List<Step> where it.size <= 4
 // Each supplied section has a reference in its heading, and one in a subsection.
 type Citations = [(Cite, Cite); 3]
 
-fn Cite.reference(self) -> Text { "section {@number}({@letter})" }
+fn Cite.text(self) -> Text { "{@number}({@letter})" }
 
 fn code_with(citations: Citations) -> Frozen<Code> {
-  outlines = List.filled_by(3, at => {
+  code_of(List.filled_by(3, at => {
     (one, other) = citations[at]
-    inner = "<'label':'a'>,<'label':'b','text':'See {other.reference()}.'>"
-    quoted("<'label':'{numbers[at]}','heading':'On {one.reference()}','subsections':[{inner}]>")
-  })
-
-  code_of(outlines)
+    inner = [outline("a"), outline("b", "See section {other.text()}.")]
+    outline(numbers[at], subsections: inner, heading: "On section {one.text()}")
+  }))
 }
 
 fn instruction(step: Step) -> Text {
-  quoted(match step {
-    :repeal(cite) => "<'op':'repeal','target':<'cite':'{cite.number}({cite.letter})'>>"
-    :renumber(cite, to) => "<'op':'renumber','target':<'cite':'{cite.number}'>,"
-      + "'labels':[<'from':'{cite.letter}','to':'{to}'>]>"
-    :add(cite) => "<'op':'add','position':'at_end','target':<'cite':'{cite.number}'>,"
-      + "'subsection':<'label':'{cite.letter}'>>"
-    :refer(within, to) =>
-      "<'op':'insert','side':'after','target':<'cite':'{within}'>,'text':' See {to.reference()}.'>"
-    :repeal_section(number) => "<'op':'repeal','target':<'cite':'{number}'>>"
-    :add_section(number) =>
-      "<'op':'add_section','section':<'label':'{number}','subsections':[<'label':'a'>]>>"
-  })
-}
-
-fn real_bill(name: Str, steps: [Step]) -> Frozen<Bill> {
-  instructions = steps.map(instruction)
-  bill_of(name, instructions)
+  match step {
+    :repeal(cite) => repeal(cite.text())
+    :renumber(cite, to) => renumber("{cite.number}", "{cite.letter}>{to}")
+    :add(cite) => add("at_end", "{cite.number}", outline(cite.letter.name))
+    :refer(within, to) => append("{within}", " See section {to.text()}.")
+    :repeal_section(number) => repeal("{number}")
+    :add_section(number) => add_section(outline("{number}", subsections: [outline("a")]))
+  }
 }
 
 fn names(steps: [Step], section: Str) -> Bool {
@@ -73,7 +62,7 @@ fn names(steps: [Step], section: Str) -> Bool {
 
 // True if the section has a broken reference that it doesn't have with no bill.
 fn is_newly_broken(code: Frozen<Code>, enactment: Enactment, number: Str) -> Bool {
-  supplied = view.of_section(Enactment(code, real_bill("none", [])), number) else return false
+  supplied = view.of_section(Enactment(code, bill_of("none", [])), number) else return false
   shown = view.of_section(enactment, number) else panic("the code has this section")
   shown.broken_references.any(each => not supplied.broken_references.has(each))
 }
@@ -83,10 +72,9 @@ test "a bill's preview has just the sections that it names or breaks, each as it
   steps: Steps,
 ) {
   code = code_with(citations)
-  bill = real_bill("A", steps)
+  bill = bill_of("A", steps.map(instruction))
   enactment = Enactment(code, bill)
-  shown = enactment.sections_in_reach().filter_map(number => view.if_affected(enactment, number))
-  expect shown.map(each => each.section)
+  expect previewed(code, steps.map(instruction)).map(each => each.section)
     == numbers.filter(number => names(steps, number) or is_newly_broken(code, enactment, number))
   for number in numbers {
     expect view.of_section(Enactment.around(code, bill, number), number)
@@ -100,11 +88,10 @@ test "a pair's preview has each section that the bills name or break, or that di
   second: Steps,
 ) {
   code = code_with(citations)
-  bills = [real_bill("A", first), real_bill("B", second)]
+  bills = [bill_of("A", first.map(instruction)), bill_of("B", second.map(instruction))]
   (forward, backward) = in_both_orders(code, bills[0], bills[1])
-  pair = Pair(code, bills)
-  compared = pair.sections_in_reach().filter_map(number => pair.compare(number))
-  expect compared.map(each => each.section) == numbers.filter(number => {
+  all = comparisons(code, first.map(instruction), second.map(instruction))
+  expect all.map(each => each.section) == numbers.filter(number => {
     names(first + second, number)
       or is_newly_broken(code, forward, number)
       or view.of_section(forward, number) != view.of_section(backward, number)
@@ -112,7 +99,7 @@ test "a pair's preview has each section that the bills name or break, or that di
 
   // Naming the bills the other way round changes only which result comes first.
   swapped = Pair(code, [bills[1], bills[0]])
-  for each in compared {
+  for each in all {
     other = swapped.compare(each.section) else panic("it's compared either way")
     expect other.results == each.results.reversed() and other.order_matters == each.order_matters
     expect Set.of(other.interference) == Set.of(each.interference)

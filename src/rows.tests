@@ -1,12 +1,11 @@
 // Ends and spans in generated sections, compared with a plain model. The model is a list of
 // indented rows of tokens, so it has no tree, no offsets and no search for words.
-import json
-import ./helpers { bill_of, code_of, quoted, strike_of }
+import ./bill { Occurrence }
+import ./helpers { code_of, compared }
 import ./locate { Problem }
-import ./pair { Pair }
-import ./section { Outline }
+import ./pair
 import ./view
-import ./bill
+import ./writing
 
 table Token | written: Str {
   cats      | "cats"
@@ -70,14 +69,14 @@ fn chosen(rows: [Row], scope: [Size], part: Part, which: Which, after: Position?
 }
 
 // Words at the end can't open a span.
-fn Cut.extent(self) -> Reach {
+fn Cut.allowed_reach(self) -> Reach {
   if @opening is :at_end { :no_further } else { @reach }
 }
 
 fn strike(edit rows: List<Row>, inside: [Size], cut: Cut) {
   scope = if cut.part is :whole { inside } else { inside[..1] }
   start = chosen(rows, scope, cut.part, cut.opening, after: none)
-  stop: Position = match cut.extent() {
+  stop: Position = match cut.allowed_reach() {
     :no_further => start
     :end => (scope[scope.size - 1], rows[scope[scope.size - 1]].tokens(cut.part).size)
     :words(which) => chosen(rows, scope, cut.part, which, after: start)
@@ -141,51 +140,46 @@ fn expected(supplied: [Row], bills: [(Str, [Step])]) -> Outcome {
 
 // ## The same, for the real code
 
-table placing(which: Which) -> Str {
-  :first  => "'words':'cats','occurrence':1"
-  :second => "'words':'cats','occurrence':2"
-  :last   => "'words':'cats','occurrence':'last'"
-  :only   => "'words':'cats'"
-  :at_end => "'words':'cats','at_end':true"
+table occurrence_of(which: Which) -> Occurrence? {
+  :first           => :nth(1)
+  :second          => :nth(2)
+  :last            => :last
+  :only or :at_end => none
 }
 
-fn instruction(cite: Str, change: Change, new_label: Str) -> Text {
-  match change {
-    :cut(cut) => {
-      part = "'heading':{cut.part is :heading},'lead_in':{cut.part is :lead_in}"
-      through = match cut.extent() {
-        :no_further => ""
-        :end => ",'through':'end'"
-        :words(which) => ",'through':<{placing(which)}>"
-      }
+fn Cut.passage(self, cite: Str) -> Text {
+  through: Text? = match @allowed_reach() {
+    :no_further => none
+    :end => writing.to_end
+    :words(which) => writing.to_words("cats", occurrence_of(which), at_end: which is :at_end)
+  }
 
-      insert = if cut.inserts { "cats" } else { "" }
-      strike_of("'cite':'{cite}',{part},{placing(cut.opening)}{through}", insert)
+  writing.passage(
+    cite,
+    "cats",
+    occurrence_of(@opening),
+    heading: @part is :heading,
+    lead_in: @part is :lead_in,
+    at_end: @opening is :at_end,
+    through: through,
+  )
+}
+
+fn instructions(supplied: [Row], name: Str, steps: [Step]) -> List<Text> {
+  List.filled_by(steps.size, at => {
+    cite = steps[at].cited(supplied).cite()
+    match steps[at].change {
+      :cut(cut) => writing.strike(cut.passage(cite), if cut.inserts { "cats" } else { "" })
+      :repeal => writing.repeal(cite)
+      :add => writing.add("at_end", cite, writing.outline("{name}{at}", "cats"))
     }
-    :repeal => quoted("<'op':'repeal','target':<'cite':'{cite}'>>")
-    :add => quoted(
-      "<'op':'add','position':'at_end','target':<'cite':'{cite}'>,"
-        + "'subsection':<'label':'{new_label}','text':'cats'>>"
-    )
-  }
-}
-
-fn real_bill(supplied: [Row], name: Str, steps: [Step]) -> Frozen<bill.Bill> {
-  instructions = List.filled_by(steps.size, at => {
-    instruction(steps[at].cited(supplied).cite(), steps[at].change, "{name}{at}")
   })
-
-  bill_of(name, instructions)
 }
 
-fn outline(rows: [Row], row: Row) -> Outline {
+fn outline_of(rows: [Row], row: Row) -> Text {
   own = rows.filter(inner => inner.path.size == row.path.size + 1 and inner.is_in(row))
-  Outline {
-    label: row.path.last() else "1",
-    heading: written(row.heading),
-    text: written(row.text),
-    subsections: own.map(inner => outline(rows, inner)),
-  }
+  subsections = own.map(inner => outline_of(rows, inner))
+  writing.outline(row.path.last() else "1", written(row.text), subsections, written(row.heading))
 }
 
 fn outcome_of(result: pair.Result) -> Outcome {
@@ -226,9 +220,8 @@ fn rows_of(lines: [Line]) -> List<Row> {
 }
 
 fn expect_agreement(rows: [Row], first: [Step], second: [Step]) {
-  code = code_of([json.encode_deep(outline(rows, rows[0]))])
-  both = Pair(code, [real_bill(rows, "A", first), real_bill(rows, "B", second)]).compare("1")
-    else panic("the bills name section 1")
+  code = code_of([outline_of(rows, rows[0])])
+  both = compared(code, "1", instructions(rows, "A", first), instructions(rows, "B", second))
   expect outcome_of(both.results[0]) == expected(rows, [("A", first), ("B", second)])
   expect outcome_of(both.results[both.results.size - 1])
     == expected(rows, [("B", second), ("A", first)])

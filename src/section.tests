@@ -1,18 +1,16 @@
-fn outline(text: Str) -> Outline { json.decode<Outline>(text.replace("'", "\"")) }
+import ./helpers { section_of }
+import ./writing { outline }
 
 test "provisions are cited in reading order" {
-  section = Section(
-    outline(
-      "\{'label':'7','subsections':[\{'label':'a','subsections':[\{'label':'1'}]},\{'label':'b'}]}"
-    )
-  )
+  inner = [outline("a", subsections: [outline("1")]), outline("b")]
+  section = section_of(outline("7", subsections: inner))
   expect section.descendants(top).map(id => "{section.citation(id)}")
     == ["7", "7(a)", "7(a)(1)", "7(b)"]
 }
 
 fn nested(levels: Int) -> Text {
-  `{'label':'a','subsections':[`.repeat(levels) + "]}".repeat(levels)
+  outline("a", subsections: if levels > 1 { [nested(levels - 1)] } else { [] })
 }
 
-expect Section(outline(nested(16))).descendants(top).size == 16
-expect outline(nested(17)) fails json.Error { .. }
+expect section_of(nested(16)).descendants(top).size == 16
+expect section_of(nested(17)) fails json.Error { .. }
