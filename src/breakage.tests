@@ -1,22 +1,14 @@
-import ./bill { Bill }
 import ./helpers {
-  add_b, bill_of, code_citing, code_of, code_with_9a, mooring, permits, quoted, renumber, repeal_b,
-  repeal_of, replace_words,
+  add_b, broken, code_citing, code_of, compared, mooring, previewed_section, problems, repeal_b,
 }
-import ./pair { Pair, Verdict }
-
-// The broken references in section 8, which has this outline and sits beside section 7.
-fn broken_in(outline: Str, instructions: [Text]) -> List<Text> {
-  enactment = Enactment.around(code_of([mooring, outline]), bill_of("HB1", instructions), "8")
-  in_section(enactment, "8").map(broken => {
-    moved = if broken.now_at is some(cite) { " to {cite}" } else { "" }
-    age = if broken.already_broken { " already" } else { "" }
-    "{broken.cite}: {broken.reference} {broken.problem}{moved}{age}"
-  })
+import ./pair { Verdict }
+import ./writing {
+  add, add_section, append, insert, outline, passage, renumber, repeal, replace_words, rewrite,
 }
 
-fn broken(text: Str, instructions: [Text]) -> List<Text> {
-  broken_in(`{"label":"8","text":"TEXT"}`.replace("TEXT", text), instructions)
+// The problems that a bill leaves in this section 8, which sits beside section 7.
+fn broken_in(section: Str, instructions: [Text]) -> List<Text> {
+  problems(previewed_section(code_of([mooring, section]), "8", instructions))
 }
 
 test "a reference to a renumbered provision says where it went, even if its label is reused" {
@@ -26,86 +18,78 @@ test "a reference to a renumbered provision says where it went, even if its labe
     "8: section 7(b) renumbered to 7(c)",
   ]
   expect broken(text, []) == []
-  expect broken(text, [renumber("b>c c>d")]) == expected
-  expect broken(text, [renumber("b>c c>d"), add_b]) == expected
-  expect broken(text, [renumber("b>x"), renumber("x>b")]) == []
+  expect broken(text, [renumber("7", "b>c c>d")]) == expected
+  expect broken(text, [renumber("7", "b>c c>d"), add_b]) == expected
+  expect broken(text, [renumber("7", "b>x"), renumber("7", "x>b")]) == []
 }
 
 test "a reference to a repealed provision is broken, even if its label is reused" {
   expect broken("See section 7(b)(2).", [repeal_b]) == ["8: section 7(b)(2) repealed"]
   expect broken("See section 7(b).", [repeal_b, add_b]) == ["8: section 7(b) replaced"]
-  expect broken("See section 7(b).", [`{"op":"rewrite","target":{"cite":"7(b)"},"text":"No."}`])
-    == []
+  expect broken("See section 7(b).", [rewrite("7(b)", "No.")]) == []
 }
 
 test "a conforming amendment mends only the reference that it touches" {
-  conform = `{"op":"strike","target":{"cite":"8","words":"(c)"},"insert":"(d)"}`
-  expect broken("See subsections (b) and (c) of section 7.", [renumber("b>c c>d"), conform])
+  conform = replace_words("8", "(c)", "(d)")
+  expect broken("See subsections (b) and (c) of section 7.", [renumber("7", "b>c c>d"), conform])
     == ["8: section 7(b) renumbered to 7(c)"]
 }
 
 test "a reference that a bill inserts goes by that bill's numbering" {
-  insert = `{"op":"insert","side":"after","target":{"cite":"8"},"text":"See section 7(b) or (e)."}`
-  expect broken("", [insert, renumber("b>c c>d"), add_b]) == ["8: section 7(e) missing"]
+  refer = append("8", "See section 7(b) or (e).")
+  expect broken("", [refer, renumber("7", "b>c c>d"), add_b]) == ["8: A's section 7(e) missing"]
 }
 
 test "a reference that was supplied broken is marked so, until a bill strikes or satisfies it" {
   expect broken("See section 9.", []) == ["8: section 9 missing already"]
-  expect broken("See section 9.", [`{"op":"add_section","section":{"label":"9"}}`]) == []
-  expect broken("See section 9.", [`{"op":"repeal","target":{"cite":"8"}}`]) == []
-  expect broken_in(
-    `{"label":"8","text":"subsection (a)","subsections":[{"label":"a"},{"label":"a"}]}`,
-    [],
-  ) == ["8: subsection (a) ambiguous already"]
+  expect broken("See section 9.", [add_section(outline("9"))]) == []
+  expect broken("See section 9.", [repeal("8")]) == []
+  expect broken_in(outline("8", "subsection (a)", [outline("a"), outline("a")]), [])
+    == ["8: subsection (a) ambiguous already"]
 }
 
 test "a reference within a section is looked up from where it stands" {
-  outline = `
-    {"label":"8","subsections":[
-      {"label":"a","subsections":[{"label":"1"},{"label":"2","text":"See paragraph (1)."}]},
-      {"label":"b","subsections":[{"label":"1","text":"See subsection (a)(1), paragraph (2)."}]}]}
-    `
+  section = outline("8", subsections: [
+    outline("a", subsections: [outline("1"), outline("2", "See paragraph (1).")]),
+    outline("b", subsections: [outline("1", "See subsection (a)(1), paragraph (2).")]),
+  ])
+
   stray = "8(b)(1): paragraph (2) missing already"
-  expect broken_in(outline, [
-    `{"op":"renumber","target":{"cite":"8"},"labels":[{"from":"a","to":"z"}]}`,
-  ]) == ["8(b)(1): subsection (a)(1) renumbered to 8(z)(1)", stray]
-  expect broken_in(outline, [`{"op":"repeal","target":{"cite":"8(a)(1)"}}`])
+  expect broken_in(section, [renumber("8", "a>z")])
+    == ["8(b)(1): subsection (a)(1) renumbered to 8(z)(1)", stray]
+  expect broken_in(section, [repeal("8(a)(1)")])
     == ["8(a)(2): paragraph (1) repealed", "8(b)(1): subsection (a)(1) repealed", stray]
 }
 
 test "a reference that a strike leaves behind wasn't already broken" {
-  strike = `{"op":"strike","target":{"cite":"8","words":"W"}}`
-  expect broken("See section 7(b)(1).", [strike.replace("W", "(b)")]) == ["8: section 7(1) missing"]
-  expect broken("See section 5 of the Rivers Act.", [strike.replace("W", " of the Rivers Act")])
-    == ["8: section 5 missing"]
+  expect broken("See section 7(b)(1).", [replace_words("8", "(b)", "")])
+    == ["8: section 7(1) missing"]
+  expect broken("See section 9 of the Rivers Act.", [replace_words("8", " of the Rivers Act", "")])
+    == ["8: section 9 missing"]
 }
 
 test "a reference is ambiguous once a nearer provision has its label too" {
-  outline = `{"label":"8","subsections":[{"label":"1"},{"label":"2","text":"See paragraph (1)."}]}`
-  add = `{"op":"add","position":"at_end","target":{"cite":"8(2)"},"subsection":{"label":"1"}}`
-  expect broken_in(outline, [add]) == ["8(2): paragraph (1) ambiguous"]
+  section = outline("8", subsections: [outline("1"), outline("2", "See paragraph (1).")])
+  expect broken_in(section, [add("at_end", "8(2)", outline("1"))])
+    == ["8(2): paragraph (1) ambiguous"]
 }
 
 test "text that's inserted beside a reference doesn't make it the bill's" {
-  insert = each(
-    `{"op":"insert","side":"after","target":{"cite":"8","words":"7(b)"},"text":" as amended"}`,
-    `{"op":"insert","side":"before","target":{"cite":"8","words":"7(b)"},"text":" "}`,
-  )
-
-  expect broken("See section 7(b).", [renumber("b>c c>b"), insert])
+  (side, text) = each(("after", " as amended"), ("before", " "))
+  beside = insert(side, passage("8", "7(b)"), text)
+  expect broken("See section 7(b).", [renumber("7", "b>c c>b"), beside])
     == ["8: section 7(b) renumbered to 7(c)"]
 }
 
 test "a reference is already broken only where it was supplied, and only if no bill wrote it" {
-  expect broken("See section 9.", [replace_words("8", "9", "9")]) == ["8: section 9 missing"]
-  expect broken_in(
-    `{"label":"8","text":"See section 9.","subsections":[{"label":"a","text":"See section 9 of title 5."}]}`,
-    [replace_words("8(a)", " of title 5", "")],
-  ) == ["8: section 9 missing already", "8(a): section 9 missing"]
+  expect broken("See section 9.", [replace_words("8", "9", "9")]) == ["8: A's section 9 missing"]
+  section = outline("8", "See section 9.", [outline("a", "See section 9 of title 5.")])
+  expect broken_in(section, [replace_words("8(a)", " of title 5", "")])
+    == ["8: section 9 missing already", "8(a): section 9 missing"]
 }
 
 test "a reference in a heading is checked" {
-  expect broken_in(`{"label":"8","heading":"Fees under section 7(b)"}`, [repeal_b])
+  expect broken_in(outline("8", heading: "Fees under section 7(b)"), [repeal_b])
     == ["8: section 7(b) repealed"]
 }
 
@@ -118,21 +102,16 @@ test "a repeal breaks a reference wherever it comes in a list" {
     "PARAGRAPHS (1) AND (2) OF SECTION 7(b)",
   )
 
-  expect broken(text, [repeal_b.replace("(b)", "(b)(2)")]) == ["8: section 7(b)(2) repealed"]
+  expect broken(text, [repeal("7(b)(2)")]) == ["8: section 7(b)(2) repealed"]
 }
 
 test "a list may follow \"of\"" {
-  expect broken("See paragraph (1) of subsection (b) or (c) of section 7.", [repeal_b])
-    == ["8: section 7(b)(1) repealed", "8: section 7(c)(1) missing already"]
+  expect broken("See paragraph (1) of subsection (b) or (d) of section 7.", [repeal_b])
+    == ["8: section 7(b)(1) repealed", "8: section 7(d)(1) missing already"]
   expect broken("See subsection (b) of sections 7 and 9 of the Rivers Act.", [repeal_b]) == []
 }
 
 // ## Forms of reference
-
-fn after_repeal(text: Str) -> List<(Text, Fault, Bool)> {
-  enactment = Enactment.around(code_citing(text), bill_of("HB1", [repeal_b]), "8")
-  in_section(enactment, "8").map(each => (each.reference, each.problem, each.already_broken))
-}
 
 test "a repeal breaks a reference, whatever it calls the provision" {
   text = each(
@@ -142,40 +121,26 @@ test "a repeal breaks a reference, whatever it calls the provision" {
     "See section 7, subsection (b).",
   )
 
-  expect after_repeal(text) == [("section 7(b)", :repealed, false)]
+  expect broken(text, [repeal_b]) == ["8: section 7(b) repealed"]
 }
 
-expect after_repeal("See paragraph 7(b)(1).") == [("section 7(b)(1)", :repealed, false)]
-
-fn after_repeal_of_permits(text: Str) -> List<(Text, Fault)> {
-  code = code_of([permits, quoted("<'label':'8','text':'{text}'>")])
-  repeal = bill_of("HB1", [`{"op":"repeal","target":{"cite":"7(a)"}}`])
-  in_section(Enactment(code, repeal), "8").map(each => (each.reference, each.problem))
-}
+expect broken("See paragraph 7(b)(1).", [repeal_b]) == ["8: section 7(b)(1) repealed"]
 
 test "a repeal breaks a section's subsection \"thereof\", unless that's another law's section" {
-  expect after_repeal_of_permits("See section 7, subsection (a) thereof.")
-    == [("section 7(a)", :repealed)]
-  expect after_repeal_of_permits("See 15 U.S.C. section 7, subsection (a) thereof.") == []
+  expect broken("See section 7, subsection (a) thereof.", [repeal("7(a)")])
+    == ["8: section 7(a) repealed"]
+  expect broken("See 15 U.S.C. section 7, subsection (a) thereof.", [repeal("7(a)")]) == []
 }
 
-expect after_repeal_of_permits("See subdivision (1) of subsection (a) of section 7.")
-  == [("section 7(a)(1)", :repealed)]
+expect broken("See subdivision (1) of subsection (a) of section 7.", [repeal("7(a)")])
+  == ["8: section 7(a)(1) repealed"]
 
 test "a subdivision of this subsection is broken only once its paragraph is repealed" {
-  code = code_of([
-    `
-      {"label":"7","subsections":[{"label":"a","subsections":[
-        {"label":"1","text":"A form."},
-        {"label":"2","text":"See subdivision (1) of this subsection."}]}]}
-      `,
-  ])
-
-  expect in_section(Enactment.around(code, none, "7"), "7") == []
-  repeal = bill_of("HB1", [`{"op":"repeal","target":{"cite":"7(a)(1)"}}`])
-  found = in_section(Enactment(code, repeal), "7")
-  expect found.map(each => (each.reference, each.problem, each.already_broken))
-    == [("paragraph (1)", :repealed, false)]
+  inner = [outline("1", "A form."), outline("2", "See subdivision (1) of this subsection.")]
+  code = code_of([outline("7", subsections: [outline("a", subsections: inner)])])
+  expect problems(previewed_section(code, "7", [])) == []
+  expect problems(previewed_section(code, "7", [repeal("7(a)(1)")]))
+    == ["7(a)(2): paragraph (1) repealed"]
 }
 
 test "a repeal breaks a reference after \"and/or\" or an aside" {
@@ -186,7 +151,7 @@ test "a repeal breaks a reference after \"and/or\" or an aside" {
     "See section 7(a) (relating to fees under section 7(b)).",
   )
 
-  expect after_repeal(text) == [("section 7(b)", :repealed, false)]
+  expect broken(text, [repeal_b]) == ["8: section 7(b) repealed"]
 }
 
 test "a repeal doesn't break a reference to another law or another section" {
@@ -201,7 +166,7 @@ test "a repeal doesn't break a reference to another law or another section" {
     "See section 7, subsection (b) of section 6.",
   )
 
-  expect after_repeal(text) == []
+  expect broken(text, [repeal_b]) == []
 }
 
 // ## Two bills that change different parts of one list
@@ -237,10 +202,9 @@ fn Changes.writes(self, item: Part) -> Bool {
   @parts.any(each => each == item or (item is not :extra and each is :section | :subsection))
 }
 
-fn Changes.bill(self, name: Str) -> Frozen<Bill> {
-  instructions = @parts.map(each => replace_words("8", each.words, each.becomes))
-    + @swapped.map(number => renumber("b>c c>b").replace("7", number))
-  bill_of(name, instructions)
+fn Changes.instructions(self) -> List<Text> {
+  @parts.map(each => replace_words("8", each.words, each.becomes))
+    + @swapped.map(number => renumber(number, "b>c c>b"))
 }
 
 test "an item is reported just when it misses what one of its writers meant" {
@@ -254,10 +218,15 @@ test "an item is reported just when it misses what one of its writers meant" {
     "See paragraphs (1) and (2) of subsection (b) of section 7.",
   )
 
-  inner = "'subsections':[{List.filled_by(5, n => "<'label':'{n + 1}'>").join(",")}]"
-  cited = quoted("<'label':'7','subsections':[<'label':'b',{inner}>,<'label':'c',{inner}>]>")
-  code = code_of([cited, cited.replace("7", "9"), quoted("<'label':'8','text':'{text}'>")])
-  reported = in_section(enactment.in_both_orders(code, a.bill("A"), b.bill("B")).0, "8")
+  paragraphs = List.filled_by(5, n => outline("{n + 1}"))
+  inner = ["b", "c"].map(label => outline(label, subsections: paragraphs))
+  code = code_of([
+    outline("7", subsections: inner),
+    outline("9", subsections: inner),
+    outline("8", text),
+  ])
+  comparison = compared(code, "8", a.instructions(), b.instructions())
+  reported = comparison.results[0].shown.value.broken_references
   for item in [Part.first, Part.second, Part.extra] {
     if item is :extra and not both.parts.has(item) { continue }
     writers: List<(Text?, Changes)> = [("A", a), ("B", b)]
@@ -273,19 +242,12 @@ test "an item is reported just when it misses what one of its writers meant" {
 
 // ## Where one reference ends and the next begins
 
-// What's broken in section 9, whose (a) has this text, once these provisions are repealed.
-fn after_repeals(text: Str, cites: [Text]) -> List<Text> {
-  repeals = cites.map(cite => repeal_of(cite))
-  enactment = Enactment(code_with_9a(text), bill_of("A", repeals))
-  in_section(enactment, "9").map(each => "{each.reference} {each.problem}")
-}
-
 test "a section that has its subsection by \"of\" doesn't take another after a comma" {
   text = "Notwithstanding subsection (a) of section 7, subsection (b) applies to tugs."
-  expect after_repeals(text, []) == []
-  expect after_repeals(text, ["7(a)"]) == ["section 7(a) repealed"]
-  expect after_repeals(text, ["9(b)"]) == ["subsection (b) repealed"]
-  expect after_repeals(text, ["7(b)"]) == []
+  expect broken(text, []) == []
+  expect broken(text, [repeal("7(a)")]) == ["8: section 7(a) repealed"]
+  expect broken(text, [repeal("8(b)")]) == ["8: subsection (b) repealed"]
+  expect broken(text, [repeal("7(b)")]) == []
 }
 
 test "a paragraph's subsection may come before its section or after it" {
@@ -294,38 +256,33 @@ test "a paragraph's subsection may come before its section or after it" {
     "See paragraph (1) of section 7, subsection (b).",
   )
 
-  expect after_repeals(text, ["7(b)(1)"]) == ["section 7(b)(1) repealed"]
+  expect broken(text, [repeal("7(b)(1)")]) == ["8: section 7(b)(1) repealed"]
 }
 
 test "a list of sections goes on past a comma after its \"and\" or \"or\"" {
   (text, cite) = each(
-    ("See sections 7(a) and 7(b), 8, and 30.", "8"),
-    ("See sections 7(a) and 7(b), 8, and 30.", "30"),
+    ("See sections 7(a) and 7(b), 6, and 30.", "6"),
+    ("See sections 7(a) and 7(b), 6, and 30.", "30"),
     ("See sections 4 and 5, 7(b), and 8.", "7(b)"),
     ("See §§ 4 or 5, 6, or 8 through 30.", "30"),
   )
 
-  expect after_repeals(text, [cite]) == ["section {cite} repealed"]
+  expect broken(text, [repeal(cite)]) == ["8: section {cite} repealed"]
 }
 
 test "such a list takes in no quantity after it, and may be another law's" {
   text = each(
     "Under sections 4 and 5, 30 days are allowed.",
     "Under sections 4 and 5, 7(b), 30 days are allowed.",
-    "See sections 7(a) and 7(b), 8, and 30 of the Rivers Act.",
+    "See sections 7(a) and 7(b), 6, and 30 of the Rivers Act.",
   )
 
-  expect after_repeals(text, ["7(a)", "30"]) == []
+  expect broken(text, [repeal("7(a)"), repeal("30")]) == []
 }
 
 test "a repeal interferes with the last item of a list that the other bill inserts" {
-  insert = `
-    {"op":"insert","side":"after","target":{"cite":"9(b)"},
-      "text":" See sections 7(a) and 7(b), 8, and 30."}
-    `
-  bills = [bill_of("A", [insert]), bill_of("B", [repeal_of("30")])]
-  comparison = Pair(code_with_9a("Pay $5 under section 8(a)."), bills).compare("9")
-    else panic("A names section 9")
+  refer = append("8(b)", " See sections 7(a) and 7(b), 6, and 30.")
+  comparison = compared(code_citing("Pay $5 under section 6(a)."), "8", [refer], [repeal("30")])
   expect comparison.interference.map(each => (each.kind, each.bill)) == [(:reference, "A")]
   expect Verdict {}.after([comparison]).interfere
 }

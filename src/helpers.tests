@@ -8,6 +8,7 @@ import ./markup { Run, Source }
 import ./pair { Comparison, Pair }
 import ./section { Outline, Section, top }
 import ./view { SectionView }
+import ./writing { outline }
 
 pub const mooring: Str = `
   {"label":"7","heading":"Mooring fees","subsections":[
@@ -33,7 +34,7 @@ pub const permits: Str = `
         {"label":"B","text":"a season."}]}]}]}
   `
 
-pub fn section_of(outline: Str) -> Section { Section(json.decode_strict<Outline>(outline)) }
+pub fn section_of(supplied: Str) -> Section { Section(json.decode_strict<Outline>(supplied)) }
 
 // Writes struck text as [-this-], and inserted text as [+this+].
 pub fn marked(runs: [Run]) -> Text {
@@ -46,18 +47,21 @@ pub fn marked(runs: [Run]) -> Text {
 }
 
 pub fn code_of(outlines: [Text]) -> Frozen<Code> {
-  Frozen.of(Code(outlines.map(outline => json.decode_strict<Outline>(outline))))
+  Frozen.of(Code(outlines.map(each => json.decode_strict<Outline>(each))))
 }
 
-// Sections 6 and 7 are alike. Section 8 has this text, and a (b) of its own.
+// Section 8 has this text, and a (b) of its own. Sections 6 and 7 have (a) to (c), each with a (1)
+// and a (2), and sections 4, 5 and 30 are empty.
 pub fn code_citing(text: Str) -> Frozen<Code> {
-  cited = `
-    {"label":"7","subsections":[
-      {"label":"a","text":"Fee is $5."},
-      {"label":"b","text":"Due in May.","subsections":[{"label":"1","text":"Pay by post."}]}]}
-    `
-  citing = quoted("<'label':'8','text':'{text}','subsections':[<'label':'b'>]>")
-  code_of([cited.replace("7", "6"), cited, citing])
+  inner = ["a", "b", "c"].map(label => outline(label, subsections: [outline("1"), outline("2")]))
+  code_of([
+    outline("4"),
+    outline("5"),
+    outline("6", subsections: inner),
+    outline("7", subsections: inner),
+    outline("8", text, [outline("b")]),
+    outline("30"),
+  ])
 }
 
 // Sections 4 to 9, and 30. Section 9 has this text in its (a), and a (b).
@@ -89,8 +93,8 @@ pub fn bill_of(name: Str, instructions: [Text]) -> Frozen<Bill> {
 }
 
 // Fails at the first instruction that's refused.
-pub fn amended(outline: Str, instructions: [Text]) -> Section {
-  var section = section_of(outline)
+pub fn amended(supplied: Str, instructions: [Text]) -> Section {
+  var section = section_of(supplied)
   for at, instruction in instructions {
     by = Source { bill: "A", instruction: at + 1 }
     amend.carry_out(edit section, json.decode_strict<Instruction>(instruction), by, alone: none)
@@ -147,6 +151,11 @@ pub fn problems(shown: SectionView) -> List<Text> {
       age = if each.already_broken { " already" } else { "" }
       "{each.cite}: {writer}{each.reference} {each.problem}{moved}{age}"
     })
+}
+
+// The problems that a bill leaves in section 8 of `code_citing`.
+pub fn broken(text: Str, instructions: [Text]) -> List<Text> {
+  problems(previewed_section(code_citing(text), "8", instructions))
 }
 
 pub const repeal_b: Str = `{"op":"repeal","target":{"cite":"7(b)"}}`

@@ -139,13 +139,13 @@ test "a rewritten lead-in or heading refers to the rewrite's own subsections" {
 
 test "a repeated reference goes by the supplied labels too, and isn't already broken" {
   text = "See section 7(b) and (z)."
-  shown = previewed(code_citing(text), [renumber("b>c"), add_b, rewrite_of("8", text)])
+  shown = previewed(code_citing(text), [renumber("b>x"), add_b, rewrite_of("8", text)])
   expect shown.map(broken) == [[], ["-'s section 7(b) renumbered", "A's section 7(z) missing"]]
 }
 
 test "the other bill interferes with a repeated reference" {
   rewrite = rewrite_of("8", "{each("See", "Read")} section 7(b).")
-  comparison = compared(code_citing("See section 7(b)."), "8", [rewrite], [renumber("b>c")])
+  comparison = compared(code_citing("See section 7(b)."), "8", [rewrite], [renumber("b>x")])
   expect comparison.results.map(each => broken(each.shown.value))
     == [["A's section 7(b) renumbered"]]
   expect comparison.interference.map(each => each.kind) == [:reference]
@@ -183,7 +183,7 @@ test "a reference that one bill inserts becomes the other's when its rewrite rep
     code_citing("See below."),
     "8",
     [replace_words("8", "below", "section 7(b)")],
-    [renumber("b>c"), add_b, rewrite_of("8", "See section 7(b).")],
+    [renumber("b>x"), add_b, rewrite_of("8", "See section 7(b).")],
   )
 
   shown = comparison.results[0].shown.value
