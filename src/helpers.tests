@@ -64,30 +64,6 @@ pub fn code_citing(text: Str) -> Frozen<Code> {
   ])
 }
 
-// Sections 4 to 9, and 30. Section 9 has this text in its (a), and a (b).
-pub fn code_with_9a(text: Str) -> Frozen<Code> {
-  fees = `
-    {"label":"7","subsections":[
-      {"label":"a","text":"Fee is $5."},
-      {"label":"b","text":"Due in May.","subsections":[{"label":"1","text":"Pay by post."}]}]}
-    `
-  rules = `
-    {"label":"8","subsections":[{"label":"a","text":"Old rule."},{"label":"b","text":"Late rule."}]}
-    `
-  citing = quoted(
-    "<'label':'9','subsections':[<'label':'a','text':'{text}'>,<'label':'b','text':'Tugs pay.'>]>"
-  )
-  code_of([
-    `{"label":"4"}`,
-    `{"label":"5"}`,
-    `{"label":"6"}`,
-    fees,
-    rules,
-    citing,
-    `{"label":"30"}`,
-  ])
-}
-
 pub fn bill_of(name: Str, instructions: [Text]) -> Frozen<Bill> {
   Frozen.of(Bill(name, instructions.map(each => json.decode_strict<Instruction>(each))))
 }
@@ -151,6 +127,11 @@ pub fn problems(shown: SectionView) -> List<Text> {
       age = if each.already_broken { " already" } else { "" }
       "{each.cite}: {writer}{each.reference} {each.problem}{moved}{age}"
     })
+}
+
+// There's one list if both orders look the same.
+pub fn problems_by_order(comparison: Comparison) -> List<List<Text>> {
+  comparison.results.map(each => problems(each.shown.value))
 }
 
 // The problems that a bill leaves in section 8 of `code_citing`.

@@ -1,36 +1,22 @@
 // What a client is shown of a provision that's amended "to read as follows".
 import ./code { Code }
-import ./enactment { Enactment }
 import ./helpers {
-  add_b, bill_of, code_citing, code_of, code_with_9a, marked, mooring, quoted, renumber, repeal_of,
-  replace_words, rewrite_of, strike_of,
+  add_b, broken, code_citing, code_of, compared, marked, mooring, previewed, problems,
+  problems_by_order,
 }
 import ./markup { Run }
-import ./pair { Comparison, Pair }
 import ./view { SectionView }
-
-fn previewed(code: Frozen<Code>, instructions: [Text]) -> List<SectionView> {
-  enactment = Enactment(code, bill_of("A", instructions))
-  enactment.sections_in_reach().filter_map(number => view.if_affected(enactment, number))
-}
-
-fn compared(code: Frozen<Code>, number: Str, first: [Text], second: [Text]) -> Comparison {
-  Pair(code, [bill_of("A", first), bill_of("B", second)]).compare(number)
-    else panic("the bills name the section")
-}
+import ./writing { add, append, outline, passage, renumber, repeal, replace_words, rewrite, strike }
 
 const fee: Str = "The fee is $5,000 a year. It is due in May."
-const raise_fee = rewrite_of("7", "The fee is $5,500 a year. It is due in May.")
+const raise_fee = rewrite("7", "The fee is $5,500 a year. It is due in May.")
 const delay = replace_words("7", "May", "June")
 
 fn harbor(text_of_7: Str = fee) -> Frozen<Code> {
   code_of([
-    quoted("<'label':'7','heading':'Mooring fees','text':'{text_of_7}'>"),
-    `
-      {"label":"8","text":"A permit needs:","subsections":[
-        {"label":"a","text":"a form; and"},{"label":"b","text":"a fee."}]}
-      `,
-    `{"label":"9","text":"See section 8(a) again."}`,
+    outline("7", text_of_7, heading: "Mooring fees"),
+    outline("8", "A permit needs:", [outline("a", "a form; and"), outline("b", "a fee.")]),
+    outline("9", "See section 8(a) again."),
   ])
 }
 
@@ -55,7 +41,7 @@ test "only what lies between the shared start and end is marked" {
     ),
   )
 
-  shown = previewed(harbor(), [rewrite_of("7", text)])[0]
+  shown = previewed(harbor(), [rewrite("7", text)])[0]
   expect own_text(shown) == expected and heading(shown) == "Mooring fees"
 }
 
@@ -68,27 +54,21 @@ test "the start is taken before the end, by whole words, with their case and spa
     ("Pay  now.", "Pay now.", "Pay [- -]now."),
   )
 
-  expect previewed(harbor(was), [rewrite_of("7", now)]).map(own_text) == [expected]
+  expect previewed(harbor(was), [rewrite("7", now)]).map(own_text) == [expected]
 }
 
 test "a heading is compared too, and a rewrite that changes nothing is still applied and sent" {
   (given, expected) =
     each(("Mooring fee", "Mooring [-fees-][+fee+]"), ("Mooring fees", "Mooring fees"))
-  rewrite = quoted("<'op':'rewrite','target':<'cite':'7'>,'heading':'{given}','text':'{fee}'>")
-  shown = previewed(harbor(), [rewrite])
+  shown = previewed(harbor(), [rewrite("7", fee, heading: given)])
   expect shown.map(each => each.section) == ["7"] and shown[0].unapplied == []
   expect heading(shown[0]) == expected
   expect shown[0].provisions[0].text == [Run { text: fee }]
 }
 
 test "subsections are repealed and added whole, even if they read the same" {
-  shown = previewed(harbor(), [
-    `
-      {"op":"rewrite","target":{"cite":"8"},"text":"A license needs:","subsections":[
-        {"label":"a","text":"a form; and"},{"label":"b","text":"a bond."}]}
-      `,
-  ])
-
+  inner = [outline("a", "a form; and"), outline("b", "a bond.")]
+  shown = previewed(harbor(), [rewrite("8", "A license needs:", inner)])
   expect shown[0].provisions.map(each => {
     (each.cite, marked(each.text), each.repealed_by?.instruction, each.added_by?.instruction)
   })
@@ -99,11 +79,12 @@ test "subsections are repealed and added whole, even if they read the same" {
       ("8(a)", "[+a form; and+]", none, 1),
       ("8(b)", "[+a bond.+]", none, 1),
     ]
-  expect shown[1].section == "9" and broken(shown[1]) == ["-'s section 8(a) replaced"]
+  expect problems(shown[1]) == ["9: section 8(a) replaced"]
 }
 
 test "a rewrite is compared with the text as it then reads, whose marks stay" {
-  expect previewed(harbor(), [delay, raise_fee.replace("May", "June")]).map(own_text)
+  later = rewrite("7", "The fee is $5,500 a year. It is due in June.")
+  expect previewed(harbor(), [delay, later]).map(own_text)
     == ["The fee is $[-5,000-][+5,500+] a year. It is due in [-May-][+June+]."]
 }
 
@@ -121,61 +102,45 @@ test "in a pair, only what a rewrite marks counts as struck" {
 
 // ## References that a rewrite repeats
 
-fn broken(shown: SectionView) -> List<Text> {
-  shown.broken_references.map(each => {
-    age = if each.already_broken { " already" } else { "" }
-    "{each.written_by else "-"}'s {each.reference} {each.problem}{age}"
-  })
-}
-
 test "a rewritten lead-in or heading refers to the rewrite's own subsections" {
-  old_8 = `
-    {"label":"8","heading":"On subsection (a)","text":"Under subsection (a), pay $5.",
-      "subsections":[{"label":"a"}]}
-    `
-  rewrite = old_8.replace(`"label":"8"`, `"op":"rewrite","target":{"cite":"8"}`)
-  expect previewed(code_of([old_8]), [rewrite.replace("$5", each("$5", "$6"))]).map(broken) == [[]]
+  (title, inner) = ("On subsection (a)", [outline("a")])
+  code = code_of([outline("8", "Under subsection (a), pay $5.", inner, title)])
+  again = rewrite("8", "Under subsection (a), pay {each("$5", "$6")}.", inner, title)
+  expect previewed(code, [again]).map(problems) == [[]]
 }
 
 test "a repeated reference goes by the supplied labels too, and isn't already broken" {
   text = "See section 7(b) and (z)."
-  shown = previewed(code_citing(text), [renumber("b>x"), add_b, rewrite_of("8", text)])
-  expect shown.map(broken) == [[], ["-'s section 7(b) renumbered", "A's section 7(z) missing"]]
+  shown = previewed(code_citing(text), [renumber("7", "b>x"), add_b, rewrite("8", text)])
+  expect shown.map(problems)
+    == [[], ["8: section 7(b) renumbered to 7(x)", "8: A's section 7(z) missing"]]
 }
 
 test "the other bill interferes with a repeated reference" {
-  rewrite = rewrite_of("8", "{each("See", "Read")} section 7(b).")
-  comparison = compared(code_citing("See section 7(b)."), "8", [rewrite], [renumber("b>x")])
-  expect comparison.results.map(each => broken(each.shown.value))
-    == [["A's section 7(b) renumbered"]]
+  again = rewrite("8", "{each("See", "Read")} section 7(b).")
+  comparison = compared(code_citing("See section 7(b)."), "8", [again], [renumber("7", "b>x")])
+  expect problems_by_order(comparison) == [["8: A's section 7(b) renumbered to 7(x)"]]
   expect comparison.interference.map(each => each.kind) == [:reference]
 }
 
 test "a repeated reference keeps its meaning when the other bill changes the rewrite's target" {
-  twins = `
-    {"label":"7","subsections":[
-      {"label":"a","subsections":[{"label":"1","text":"See paragraph (2)."},{"label":"2"}]},
-      {"label":"b","subsections":[{"label":"1","text":"See paragraph (2)."},{"label":"2"}]}]}
-    `
-  rewrite = `
-    {"op":"rewrite","target":{"cite":"7(a)(1)","numbering":"current"},"text":"See paragraph (2)."}
-    `
-  comparison = compared(code_of([twins]), "7", [renumber("a>b b>a")], [rewrite])
-  expect broken(comparison.results[0].shown.value) == ["B's paragraph (2) renumbered"]
+  inner = [outline("1", "See paragraph (2)."), outline("2")]
+  twins = outline("7", subsections: ["a", "b"].map(label => outline(label, subsections: inner)))
+  again = rewrite("7(a)(1)", "See paragraph (2).", numbering: "current")
+  comparison = compared(code_of([twins]), "7", [renumber("7", "a>b b>a")], [again])
+  expect problems_by_order(comparison)[0] == ["7(a)(1): B's paragraph (2) renumbered to 7(b)(2)"]
 }
 
 test "a rewrite's references are told apart, however much of it the other bill wrote first" {
-  holder = `{"label":"8","subsections":[{"label":"a","text":"See § 6. Go"},{"label":"b"}]}`
+  holder = outline("8", subsections: [outline("a", "See § 6. Go"), outline("b")])
   comparison = compared(
-    code_of([`{"label":"6"}`, `{"label":"7"}`, holder]),
+    code_of([outline("6"), outline("7"), holder]),
     "8",
-    [replace_words("8", "6. Go", "7. See § 9"), rewrite_of("8(b)", "now")],
-    [rewrite_of("8(a)", "See § 7. See § 6. See § 7 now"), replace_words("8", "now", "of title 5")],
+    [replace_words("8", "6. Go", "7. See § 9"), rewrite("8(b)", "now")],
+    [rewrite("8(a)", "See § 7. See § 6. See § 7 now"), replace_words("8", "now", "of title 5")],
   )
 
-  shown = comparison.results[0].shown.value
-  expect shown.unapplied.map(each => each.problem) == [:ambiguous]
-  expect broken(shown) == []
+  expect problems_by_order(comparison)[0] == ["B2 ambiguous"]
 }
 
 test "a reference that one bill inserts becomes the other's when its rewrite repeats it" {
@@ -183,12 +148,11 @@ test "a reference that one bill inserts becomes the other's when its rewrite rep
     code_citing("See below."),
     "8",
     [replace_words("8", "below", "section 7(b)")],
-    [renumber("b>x"), add_b, rewrite_of("8", "See section 7(b).")],
+    [renumber("7", "b>x"), add_b, rewrite("8", "See section 7(b).")],
   )
 
-  shown = comparison.results[0].shown.value
-  expect own_text(shown) == "See [-below-][+section 7(b)+]."
-  expect broken(shown) == []
+  expect own_text(comparison.results[0].shown.value) == "See [-below-][+section 7(b)+]."
+  expect problems_by_order(comparison)[0] == []
   expect comparison.interference.any(each => each.kind is :instruction and each.bill == "A")
 }
 
@@ -196,118 +160,107 @@ test "a shared start and end may join parts of the other bill's references, and 
   comparison = compared(
     code_citing(""),
     "8",
-    [rewrite_of("8", "See section 7(b). See section 7(a).")],
-    [rewrite_of("8", "See section 7(a).")],
+    [rewrite("8", "See section 7(b). See section 7(a).")],
+    [rewrite("8", "See section 7(a).")],
   )
 
-  expect comparison.results.map(each => broken(each.shown.value)) == [[], []]
+  expect problems_by_order(comparison) == [[], []]
 }
 
 test "of a rewrite and a strike, the later one alone writes a reference whose labels it replaces" {
   text = "See section 7(b)."
   comparison =
-    compared(code_citing(text), "8", [rewrite_of("8", text)], [replace_words("8", "7(b)", "6(a)")])
-  expect comparison.results.map(each => broken(each.shown.value)) == [[], []]
+    compared(code_citing(text), "8", [rewrite("8", text)], [replace_words("8", "7(b)", "6(a)")])
+  expect problems_by_order(comparison) == [[], []]
 }
 
 test "a label in a shared start isn't traced to the supplied reference that it was part of" {
   comparison = compared(
     code_citing("See section 7(a). See section 7(b)."),
     "8",
-    [rewrite_of("8", "See section 7(b).")],
-    [strike_of("'cite':'8','words':'7','occurrence':'each'", "7")],
+    [rewrite("8", "See section 7(b).")],
+    [strike(passage("8", "7", :each), "7")],
   )
 
-  expect comparison.results.map(each => broken(each.shown.value)) == [[], []]
+  expect problems_by_order(comparison) == [[], []]
 }
 
 // ## Supplied references that a rewrite leaves unmarked
+// intent.tests tries these rules among generated instructions.
 
-const raise = rewrite_of("9(a)", "Pay $6 under section 8(a).")
-const move_8a = renumber("a>c").replace("7", "8")
-
-const add_8a: Str = `
-  {"op":"add","position":"before","target":{"cite":"8(b)"},
-    "subsection":{"label":"a","text":"New rule."}}
-  `
-
-fn tugs() -> Frozen<Code> { code_with_9a("Pay $5 under section 8(a).") }
+const toll: Str = "Pay $5 under section 7(a)."
+const raise = rewrite("8", "Pay $6 under section 7(a).")
+const move_a = renumber("7", "a>x")
+const add_a = add("before", "7(b)", outline("a", "New rule."))
+const moved: Str = "8: section 7(a) renumbered to 7(x)"
 
 test "a rewrite doesn't hide that an unmarked reference now reaches another provision" {
-  shown = previewed(tugs(), [move_8a, add_8a, raise])[1]
-  expect marked(shown.provisions[1].text) == "Pay $[-5-][+6+] under section 8(a)."
-  expect broken(shown) == ["-'s section 8(a) renumbered"]
-  expect shown.broken_references[0].now_at == "8(c)"
-
-  (repeal, move_8b) = (repeal_of("8(a)"), renumber("b>a").replace("7", "8"))
-  expect broken(previewed(tugs(), [repeal, move_8b, raise])[1]) == ["-'s section 8(a) replaced"]
+  shown = previewed(code_citing(toll), [move_a, add_a, raise])[1]
+  expect own_text(shown) == "Pay $[-5-][+6+] under section 7(a)."
+  expect problems(shown) == [moved]
+  expect broken(toll, [repeal("7(a)"), renumber("7", "b>a"), raise]) == ["8: section 7(a) replaced"]
 }
 
 test "what's found of an unmarked reference is no interference" {
-  comparison = compared(tugs(), "9", [move_8a, add_8a, raise], [delay.replace("7", "7(b)")])
-  expect comparison.results.map(each => broken(each.shown.value))
-    == [["-'s section 8(a) renumbered"]]
+  comparison =
+    compared(code_citing(toll), "8", [move_a, add_a, raise], [append("6(b)", "In June.")])
+  expect problems_by_order(comparison) == [[moved]]
   expect comparison.interference == []
 }
 
 test "a reference that a rewrite marks is only the bill's" {
-  rewrite = rewrite_of("9(a)", "Pay $6 under section {each("8(c)", "8(a) now")}.")
-  expect previewed(tugs(), [move_8a, add_8a, rewrite]).map(broken) == [[], []]
+  marking = rewrite("8", "Pay $6 under section {each("7(x)", "7(a) now")}.")
+  expect previewed(code_citing(toll), [move_a, add_a, marking]).map(problems) == [[], []]
 }
 
 test "an unmarked reference is checked for the rewrite's bill first" {
-  comparison = compared(tugs(), "9", [raise], [move_8a])
-  expect comparison.results.map(each => broken(each.shown.value))
-    == [["A's section 8(a) renumbered"]]
+  comparison = compared(code_citing(toll), "8", [raise], [move_a])
+  expect problems_by_order(comparison) == [["8: A's section 7(a) renumbered to 7(x)"]]
   expect comparison.interference.map(each => (each.kind, each.bill)) == [(:reference, "A")]
 }
 
 test "an unmarked reference may name a subsection that the same rewrite replaces" {
-  inner = "'subsections':[<'label':'a'>,<'label':'b'>]"
-  code = code_of([quoted("<'label':'8','text':'Pay $5 as subsection (a) says.',{inner}>")])
-  rewrite =
-    quoted("<'op':'rewrite','target':<'cite':'8'>,'text':'Pay $6 as subsection (a) says.',{inner}>")
-  expect previewed(code, [rewrite]).map(broken) == [[]]
+  inner = [outline("a"), outline("b")]
+  code = code_of([outline("8", "Pay $5 as subsection (a) says.", inner)])
+  expect previewed(code, [rewrite("8", "Pay $6 as subsection (a) says.", inner)]).map(problems)
+    == [[]]
 }
 
 test "a reference is checked as supplied only if it was, and no part of it is marked" {
   (was, now, is_checked) = each(
-    ("See section 8(a).", "See section 8(a).", true),
-    ("See section 8(a).", "See section 8(a) again.", true),
-    ("See section 8(a).", "Obey section 8(a).", true),
-    ("See section 8(a).", "See sections 7 and 8(a).", true),
-    ("See section 7 or 8(a).", "See section 8(a).", true),
-    ("See sections 7(a) and 8(a).", "Obey sections 7(b) and 8(a).", true),
-    ("See section 8(b) or (a).", "See section 8(c) or (a).", true),
-    ("See section 8(b) or (a).", "Obey section 8(c) or (a).", false),
-    ("See section 7(a).", "See section 8(a).", false),
-    ("See section 8(b).", "See section 8(a).", false),
-    ("See section 8(a)(1).", "See section 8(a).", false),
-    ("See Sec. 8(a).", "See section 8(a).", false),
-    ("See subsection (a) of § 8.", "See subsection (a) of section 8.", false),
-    ("See § 8, subdivision (a).", "See § 8, subsection (a).", false),
-    ("See subsection (a) of section 8.", "See subsection (a) of section 8 too.", true),
-    ("See section 8(a) of title 5.", "See section 8(a).", false),
+    ("See section 7(a).", "See section 7(a).", true),
+    ("See section 7(a).", "See section 7(a) again.", true),
+    ("See section 7(a).", "Obey section 7(a).", true),
+    ("See section 7(a).", "See sections 6 and 7(a).", true),
+    ("See section 6 or 7(a).", "See section 7(a).", true),
+    ("See sections 6(a) and 7(a).", "Obey sections 6(b) and 7(a).", true),
+    ("See section 7(b) or (a).", "See section 7(x) or (a).", true),
+    ("See section 7(b) or (a).", "Obey section 7(x) or (a).", false),
+    ("See section 6(a).", "See section 7(a).", false),
+    ("See section 7(b).", "See section 7(a).", false),
+    ("See section 7(a)(1).", "See section 7(a).", false),
+    ("See Sec. 7(a).", "See section 7(a).", false),
+    ("See subsection (a) of § 7.", "See subsection (a) of section 7.", false),
+    ("See § 7, subdivision (a).", "See § 7, subsection (a).", false),
+    ("See subsection (a) of section 7.", "See subsection (a) of section 7 too.", true),
+    ("See section 7(a) of title 5.", "See section 7(a).", false),
   )
 
-  shown = previewed(code_with_9a(was), [move_8a, add_8a, rewrite_of("9(a)", now)])[1]
-  expect broken(shown) == if is_checked { ["-'s section 8(a) renumbered"] } else { [] }
+  expect broken(was, [move_a, add_a, rewrite("8", now)]) == if is_checked { [moved] } else { [] }
 }
 
 test "a heading that a rewrite repeats is checked as its text is" {
-  rewrite = quoted("<'op':'rewrite','target':<'cite':'8'>,'heading':'On § 7(b)','text':'Pay.'>")
-  code = code_of([mooring, `{"label":"8","heading":"On § 7(b)"}`])
-  expect broken(previewed(code, [renumber("b>x"), add_b, rewrite])[1])
-    == ["-'s section 7(b) renumbered"]
+  code = code_of([mooring, outline("8", heading: "On § 7(b)")])
+  again = rewrite("8", "Pay.", heading: "On § 7(b)")
+  expect problems(previewed(code, [renumber("7", "b>x"), add_b, again])[1])
+    == ["8: section 7(b) renumbered to 7(x)"]
 }
 
 test "a subsection may be replaced by any rewrite that repeats the reference, but by no other" {
-  old_8 = `{"label":"8","text":"Pay $5 under subsection (a).","subsections":[{"label":"a"}]}`
-  code = code_of([old_8, `{"label":"9","text":"Pay $5 under section 8(a)."}`])
-  rewrite = old_8.replace(`"label":"8"`, `"op":"rewrite","target":{"cite":"8"}`)
-  (six, seven) = (rewrite.replace("$5", "$6"), rewrite.replace("$5", "$7"))
-  expect previewed(code, [six, seven, raise.replace("9(a)", "9")]).map(broken)
-    == [[], ["-'s section 8(a) replaced"]]
-  expect compared(code, "8", [six], [seven]).results.map(each => broken(each.shown.value))
-    == [[], []]
+  inner = [outline("a")]
+  code = code_of([outline("7", "Pay $5 under subsection (a).", inner), outline("8", toll)])
+  six = rewrite("7", "Pay $6 under subsection (a).", inner)
+  seven = rewrite("7", "Pay $7 under subsection (a).", inner)
+  expect previewed(code, [six, seven, raise]).map(problems) == [[], ["8: section 7(a) replaced"]]
+  expect problems_by_order(compared(code, "7", [six], [seven])) == [[], []]
 }
