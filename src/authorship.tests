@@ -1,8 +1,10 @@
 // Generated pairs in which A writes some references, and B strikes them, changes them or makes them
 // another law's. Many read the same, so only its place in the text tells one from another.
 import ./breakage { Fault }
-import ./helpers { bill_of, code_citing, quoted, rewrite_of }
-import ./pair { Pair }
+import ./helpers { on_citer }
+import ./pair
+import ./writing { append, insert, passage, replace_words, rewrite, strike }
+import ./bill
 
 // Section 7 has no (z).
 table Label | written: Str | changed: Str {
@@ -29,19 +31,17 @@ fn Slot.text(self, number: Str) -> Text {
   if @was_other_law { plain.replace(@law.words, @law.inserted + @law.words) } else { plain }
 }
 
-fn Slot.instructions(self, sentence: Int) -> List<Text> {
-  target = "'cite':'8','sentence':{sentence}"
-  if @fate is :struck { return ["<'op':'strike','target':<{target}>>"] }
+fn Slot.instructions(self, number: bill.Count) -> List<Text> {
+  sentence: bill.Ordinal = :nth(number)
+  if @fate is :struck { return [strike(passage("8", sentence: sentence))] }
 
   var all = List<Text>()
   if @is_relabeled {
-    words = "{target},'words':'{@label.written}'"
-    all.push("<'op':'strike','target':<{words}>,'insert':'{@label.changed}'>")
+    all.push(strike(passage("8", @label.written, sentence: sentence), @label.changed))
   }
 
   if @fate is :sent_away and not @was_other_law {
-    words = "{target},'words':'{@law.words}'"
-    all.push("<'op':'insert','side':'before','target':<{words}>,'text':'{@law.inserted}'>")
+    all.push(insert("before", passage("8", @law.words, sentence: sentence), @law.inserted))
   }
 
   all
@@ -58,20 +58,14 @@ fn Slot.report(self) -> (Text, Fault, Text?)? {
   }
 }
 
-fn compared(text: Str, first: Str, second: [Text]) -> pair.Comparison {
-  instructions = second.map(each => quoted(each))
-  bills = [bill_of("A", [quoted(first)]), bill_of("B", instructions)]
-  Pair(code_citing(text), bills).compare("8") else panic("the bills name section 8")
-}
-
 fn reports(result: pair.Result) -> List<(Text, Fault, Text?)> {
   broken = result.shown.value.broken_references
   expect broken.all(each => each.written_by == "A" and not each.already_broken)
   broken.map(each => (each.reference, each.problem, each.now_at))
 }
 
-const each_6_to_7: Str =
-  "<'op':'strike','target':<'cite':'8','words':'6','occurrence':'each'>,'insert':'7'>"
+const each_6_to_7 = strike(passage("8", "6", :each), "7")
+const strike_first = strike(passage("8", sentence: :nth(1)))
 
 test "a reference is replaced just when it reached a provision, and the other bill sent it away" (
   slots: Slots,
@@ -82,9 +76,9 @@ test "a reference is replaced just when it reached a provision, and the other bi
 
   text = slots.map(slot => slot.text(if writes_all { "7" } else { "6" })).join(" ")
   comparison = if writes_all {
-    compared("", "<'op':'insert','side':'after','target':<'cite':'8'>,'text':'{text}'>", second)
+    on_citer("", [append("8", text)], second)
   } else {
-    compared(text, each_6_to_7, second)
+    on_citer(text, [each_6_to_7], second)
   }
 
   // If A writes all of the text, B can only amend it by coming second.
@@ -106,13 +100,13 @@ test "a rewrite's references fare the same, however many of them it only repeats
 
   supplied =
     List.filled_by(slots.size, at => slots[at].text(if is_repeated[at] { "7" } else { "6" }))
-  rewrite = rewrite_of("8", slots.map(slot => slot.text("7")).join(" "))
-  expect reports(compared(supplied.join(" "), rewrite, second).results[0])
+  first = rewrite("8", slots.map(slot => slot.text("7")).join(" "))
+  expect reports(on_citer(supplied.join(" "), [first], second).results[0])
     == slots.filter_map(slot => slot.report())
 }
 
 test "a reference is followed into another law, whatever else the other bill writes around it" {
-  (text, words, insert, reference) = each(
+  (text, words, insertion, reference) = each(
     ("See section 6 now.", "now", "U.S.C. 78", "section 7"),
     ("See section 6(b) now.", "section", "15 U.S.C. §", "section 7(b)"),
     ("See section 6(b) now.", "now", "or (a) of title 5", "section 7(b)"),
@@ -121,83 +115,64 @@ test "a reference is followed into another law, whatever else the other bill wri
     ("See subsection (b) of section 6 now.", "now", "of title 5", "section 7(b)"),
   )
 
-  strike = "<'op':'strike','target':<'cite':'8','words':'{words}'>,'insert':'{insert}'>"
-  for result in compared(text, each_6_to_7, [strike]).results {
+  second = replace_words("8", words, insertion)
+  for result in on_citer(text, [each_6_to_7], [second]).results {
     expect reports(result) == [(copy reference, :replaced, none)]
   }
 }
 
 test "a reference is told from a struck one, even if the other bill strikes right beside it" {
   text = "See section 6(b) thereof. See section 6(b) now."
-  (first, words, insert, reference) = each(
-    (each_6_to_7, "(b) now", "(a) of title 5", "section 7(a)"),
-    (
-      "<'op':'insert','side':'after','target':<'cite':'8','words':'(b)','occurrence':'each'>,'text':' or § 7'>",
-      " now",
-      " of title 5",
-      "section 7",
-    ),
+  (first, words, insertion, reference) = each(
+    (copy each_6_to_7, "(b) now", "(a) of title 5", "section 7(a)"),
+    (insert("after", passage("8", "(b)", :each), " or § 7"), " now", " of title 5", "section 7"),
   )
 
-  second: List<Text> = [
-    "<'op':'strike','target':<'cite':'8','sentence':1>>",
-    "<'op':'strike','target':<'cite':'8','words':'{words}'>,'insert':'{insert}'>",
-  ]
-
-  for result in compared(text, first, second).results {
+  second: List<Text> = [strike_first, replace_words("8", words, insertion)]
+  for result in on_citer(text, [first], second).results {
     expect reports(result) == [(copy reference, :replaced, none)]
   }
 }
 
 test "a reference is replaced when the other bill moves its insertion into another law's citation" {
-  first = "<'op':'strike','target':<'cite':'8','words':'6','occurrence':1>,'insert':'7'>"
-  second: List<Text> = [
-    "<'op':'strike','target':<'cite':'8'>>",
-    "<'op':'insert','side':'after','target':<'cite':'{each("8", "8(b)")}'>,'text':'15 USC § 6(b)'>",
-  ]
-
-  expect reports(compared("See section 6(b) now.", first, second).results[1])
+  first = strike(passage("8", "6", :nth(1)), "7")
+  second: List<Text> = [strike(passage("8")), append(each("8", "8(b)"), "15 USC § 6(b)")]
+  expect reports(on_citer("See section 6(b) now.", [first], second).results[1])
     == [("section 7(b)", :replaced, none)]
 }
 
 test "a reference isn't replaced by another law's that only reads the same" {
   side = each("before", "after")
-  second = "<'op':'insert','side':'{side}','target':<'cite':'8'>,'text':' See 15 USC § 6(b). '>"
-  for result in compared("See section 6(b) now.", each_6_to_7, [second]).results {
+  second = insert(side, passage("8"), " See 15 USC § 6(b). ")
+  for result in on_citer("See section 6(b) now.", [each_6_to_7], [second]).results {
     expect reports(result) == []
   }
 }
 
 test "a reference that the other bill changes isn't taken for one that it strikes" {
-  first = "<'op':'insert','side':'after','target':<'cite':'8'>,'text':'See § 7(z). See § 7(b).'>"
-  second: List<Text> = [
-    "<'op':'strike','target':<'cite':'8','sentence':1>>",
-    "<'op':'strike','target':<'cite':'8','words':'(b)'>,'insert':'(a)'>",
-  ]
-
-  expect reports(compared("", first, second).results[0]) == [("section 7(a)", :renumbered, "7(b)")]
+  first = append("8", "See § 7(z). See § 7(b).")
+  second: List<Text> = [strike_first, replace_words("8", "(b)", "(a)")]
+  expect reports(on_citer("", [first], second).results[0])
+    == [("section 7(a)", :renumbered, "7(b)")]
 }
 
 test "an item that's added to another law's list isn't taken for a reference that's struck" {
-  second: List<Text> = [
-    "<'op':'strike','target':<'cite':'8','sentence':1>>",
-    "<'op':'insert','side':'after','target':<'cite':'8','words':'(a)'>,'text':' or (b)'>",
-  ]
-
-  for result in compared("See § 6(b). See § 6(a) of title 5.", each_6_to_7, second).results {
+  second: List<Text> = [strike_first, insert("after", passage("8", "(a)"), " or (b)")]
+  for result in on_citer("See § 6(b). See § 6(a) of title 5.", [each_6_to_7], second).results {
     expect reports(result) == []
   }
 }
 
 test "a reference is followed when the other bill cuts it in two" {
-  first = "<'op':'insert','side':'after','target':<'cite':'8'>,'text':'subsection (b) of § 7'>"
-  second = "<'op':'strike','target':<'cite':'8','words':'of'>,'insert':'of title 5, and'>"
-  expect reports(compared("", first, [second]).results[0]) == [("subsection (b)", :replaced, none)]
+  first = append("8", "subsection (b) of § 7")
+  second = replace_words("8", "of", "of title 5, and")
+  expect reports(on_citer("", [first], [second]).results[0])
+    == [("subsection (b)", :replaced, none)]
 }
 
 test "another law's reference is checked once the other bill makes it this code's" {
-  second = "<'op':'strike','target':<'cite':'8','words':' of title 5'>>"
-  for result in compared("See section 6(b) or (z) of title 5.", each_6_to_7, [second]).results {
+  second = strike(passage("8", " of title 5"))
+  for result in on_citer("See section 6(b) or (z) of title 5.", [each_6_to_7], [second]).results {
     expect reports(result) == [("section 7(z)", :missing, none)]
   }
 }

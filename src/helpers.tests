@@ -100,9 +100,14 @@ pub fn previewed(code: Frozen<Code>, instructions: [Text]) -> List<SectionView> 
   enactment.sections_in_reach().filter_map(number => view.if_affected(enactment, number))
 }
 
-// What `preview_section` sends for a bill named A.
-pub fn previewed_section(code: Frozen<Code>, number: Str, instructions: [Text]) -> SectionView {
-  view.of_section(Enactment.around(code, bill_of("A", instructions), number), number)
+// What `preview_section` sends for a bill.
+pub fn previewed_section(
+  code: Frozen<Code>,
+  number: Str,
+  instructions: [Text],
+  name: Str = "A",
+) -> SectionView {
+  view.of_section(Enactment.around(code, bill_of(name, instructions), number), number)
     else panic("the code or the bill has the section")
 }
 
@@ -134,7 +139,12 @@ pub fn problems_by_order(comparison: Comparison) -> List<List<Text>> {
   comparison.results.map(each => problems(each.shown.value))
 }
 
-// The problems that a bill leaves in section 8 of `code_citing`.
+// Compares two bills in section 8 of `code_citing`.
+pub fn on_citer(text: Str, first: [Text], second: [Text]) -> Comparison {
+  compared(code_citing(text), "8", first, second)
+}
+
+// The problems that one bill leaves there.
 pub fn broken(text: Str, instructions: [Text]) -> List<Text> {
   problems(previewed_section(code_citing(text), "8", instructions))
 }

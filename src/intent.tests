@@ -1,13 +1,15 @@
 // Generated pairs of bills on a nested section, to see that neither bill turns the other against
 // what its drafter meant. Every provision has a heading of its own, which no step changes. So the
 // replies alone show which is which, and these tests need no rule for looking up a citation.
-import ./bill { Reading }
+import ./bill { Occurrence, Reading }
 import ./breakage { Fault }
-import ./enactment { Enactment }
-import ./helpers { bill_of, code_of, pick, quoted }
+import ./code { Code }
+import ./helpers { code_of, compared, pick, previewed_section }
 import ./markup { Source }
-import ./pair { Pair }
 import ./view { ProvisionView, SectionView }
+import ./writing {
+  add, add_section, append, insert, outline, passage, renumber, repeal, rewrite, strike,
+}
 
 type Letter = a | b | c
 
@@ -42,27 +44,23 @@ const references: List<Text> = Spot.all.map(spot => "section {spot.cite}")
   + Letter.all.map(letter => "paragraph ({letter})")
 
 // A provision with one subsection, (a).
-fn outline(label: Str, heading: Str) -> Text {
-  "<'label':'{label}','heading':'{heading}','subsections':[<'label':'a','heading':'in {heading}'>]>"
+fn headed(label: Str, heading: Str) -> Text {
+  outline(label, subsections: [outline("a", heading: "in {heading}")], heading: heading)
 }
 
 // Each rewrite's text has its own name in it, so that it always leaves a mark on its target.
 fn instruction(step: Step, name: Str) -> Text {
-  numbering = if step.numbering is some(reading) { ",'numbering':'{reading}'" } else { "" }
-  (spot, rest): (Spot, Text) = match step.op {
-    :insert(spot) => (spot, "'op':'insert','side':'after','text':'More.'")
-    :refer(spot) => (spot, "'op':'insert','side':'after','text':' See {references.join("; ")}.'")
-    :repeal(spot) => (spot, "'op':'repeal'")
-    :rewrite(spot) =>
-      (spot, "'op':'rewrite','text':'New {name}.','subsections':[{outline("a", name)}]")
-    :renumber(spot, from, to) => (spot, "'op':'renumber','labels':[<'from':'{from}','to':'{to}'>]")
-    :swap(spot) => (spot, "'op':'renumber','labels':[<'from':'a','to':'b'>,<'from':'b','to':'a'>]")
-    :add(spot, letter) =>
-      (spot, "'op':'add','position':'at_end','subsection':{outline(letter.name, name)}")
-    :add_section => return quoted("<'op':'add_section','section':{outline("1", name)}>")
+  numbering = step.numbering?.name
+  match step.op {
+    :insert(spot) => append(spot.cite, "More.", numbering)
+    :refer(spot) => append(spot.cite, " See {references.join("; ")}.", numbering)
+    :repeal(spot) => repeal(spot.cite, numbering)
+    :rewrite(spot) => rewrite(spot.cite, "New {name}.", [headed("a", name)], numbering: numbering)
+    :renumber(spot, from, to) => renumber(spot.cite, "{from}>{to}", numbering)
+    :swap(spot) => renumber(spot.cite, "a>b b>a", numbering)
+    :add(spot, letter) => add("at_end", spot.cite, headed(letter.name, name), numbering)
+    :add_section => add_section(headed("1", name))
   }
-
-  quoted("<{rest},'target':<'cite':'{spot.cite}'{numbering}>>")
 }
 
 // Each bill ends by inserting at every spot, which shows what each citation has come to mean.
@@ -74,21 +72,23 @@ fn instructions(name: Str, steps: [Step]) -> List<Text> {
   List.filled_by(steps.size, at => instruction(steps[at], "{name}{at + 1}"))
 }
 
-const subsections = "{outline("a", "old a")},{outline("b", "old b")}"
-const section_1 = quoted("<'label':'1','heading':'old 1','subsections':[{subsections}]>")
+// Only the provision whose heading is `holder` has any text.
+fn supplied_code(holder: Str = "", text: Str = "") -> Frozen<Code> {
+  inner = ["a", "b"].map(label => {
+    held(label, "old {label}", [held("a", "in old {label}", [], holder, text)], holder, text)
+  })
 
-fn compared_on(section: Str, first: [Text], second: [Text]) -> pair.Comparison {
-  bills = [bill_of("A", first), bill_of("B", second)]
-  Pair(code_of([section]), bills).compare("1") else panic("the bills name section 1")
+  code_of([held("1", "old 1", inner, holder, text)])
 }
 
-fn compared(first: [Step], second: [Step]) -> pair.Comparison {
-  compared_on(section_1, instructions("A", first), instructions("B", second))
+fn held(label: Str, heading: Str, subsections: [Text], holder: Str, text: Str) -> Text {
+  outline(label, if heading == holder { text } else { "" }, subsections, heading)
 }
 
 // The section after A and then B.
 fn after(first: [Step], second: [Step]) -> SectionView {
-  compared(first, second).results[0].shown.value
+  comparison = compared(supplied_code(), "1", instructions("A", first), instructions("B", second))
+  comparison.results[0].shown.value
 }
 
 // The headings of the provisions that are marked as an instruction's targets.
@@ -163,7 +163,7 @@ test "a reference is reported just when the other bill keeps it from what it mea
     var second = own.filter(step => step.op is not :refer(_))
     second.insert(Int(turn) % (second.size + 1), Step { op: :refer(spot), numbering })
     alone = after([], second)
-    comparison = compared(first, second)
+    comparison = compared(supplied_code(), "1", instructions("A", first), instructions("B", second))
     paired =
       comparison.results[if comes_first { comparison.results.size - 1 } else { 0 }].shown.value
     holder_alone = holder_of_references(alone) else continue
@@ -205,31 +205,19 @@ type Way = with_parentheses | letter_only | in_two_steps
 
 data Conforming { holder: u8, was: Letter, now: Letter, way: Way }
 
-fn Conforming.section(self, form: Str) -> Text {
-  heading = quoted("'heading':'{pick(holders, @holder)}'")
+fn Conforming.code(self, form: Str) -> Frozen<Code> {
   text = "See {form.replace("_", @was.name)}. Compare {references.join("; ")}."
-  section_1.replace(heading, heading + quoted(",'text':'{text}'"))
+  supplied_code(pick(holders, @holder), text)
 }
 
 fn Conforming.instructions(self, form: Str) -> List<Text> {
-  occurrence = form.cut('_').0.count("({@was})") + 1
-  label = "<'cite':'1','words':'({@was})','occurrence':{occurrence}>"
-  letter = "<'cite':'1','words':'{@was}','occurrence':{occurrence}>"
-  written: List<Text> = match @way {
-    :with_parentheses => ["<'op':'strike','target':{label},'insert':'({@now})'>"]
-    :letter_only => ["<'op':'strike','target':{letter},'insert':'{@now}'>"]
-    :in_two_steps => [
-      "<'op':'insert','side':'after','target':{label},'text':'({@now})'>",
-      "<'op':'strike','target':{label}>",
-    ]
+  occurrence: Occurrence = :nth(form.cut('_').0.count("({@was})") + 1)
+  label = passage("1", "({@was})", occurrence)
+  match @way {
+    :with_parentheses => [strike(label, "({@now})")]
+    :letter_only => [strike(passage("1", @was.name, occurrence), @now.name)]
+    :in_two_steps => [insert("after", label, "({@now})"), strike(label)]
   }
-
-  written.map(each => quoted(each))
-}
-
-fn previewed(section: Str, bill: [Text]) -> SectionView {
-  view.of_section(Enactment(code_of([section]), bill_of("B", bill)), "1")
-    else panic("the code has section 1")
 }
 
 // What should be said of a reference in `shown`, if its writer had `known` before them.
@@ -250,11 +238,11 @@ test "a bill makes a reference its own by changing a label, and no other beside 
   first = instructions("A", other.filter(step => step.op is not :refer(_)))
   rest = instructions("B", own.filter(step => step.op is not :refer(_)))
   for (form, items) in forms {
-    section = change.section(form)
+    code = change.code(form)
     second = change.instructions(form) + rest
-    supplied = previewed(section, [])
-    alone = previewed(section, second)
-    comparison = compared_on(section, first, second)
+    supplied = previewed_section(code, "1", [])
+    alone = previewed_section(code, "1", second, name: "B")
+    comparison = compared(code, "1", first, second)
     paired =
       comparison.results[if comes_first { comparison.results.size - 1 } else { 0 }].shown.value
 
@@ -307,16 +295,15 @@ test "a reference that's shown unmarked is reported if it misses what it was sup
   first = instructions("A", other.filter(step => step.op is not :refer(_)))
   text = "Pay $5. See {references.join("; ")}."
   for (spot, name) in supplied_spots {
-    heading = quoted("'heading':'{name}'")
-    section = section_1.replace(heading, heading + quoted(",'text':'{text}'"))
+    code = supplied_code(name, text)
     var second = instructions("B", own.filter(step => step.op is not :refer(_)))
     at = Int(turn) % (second.size + 1)
-    rewrite = instruction(Step { op: :rewrite(spot), numbering: :original }, "R")
-    second.insert(at, rewrite.replace("New R.", text.replace("$5", "$6")))
+    raised = text.replace("$5", "$6")
+    second.insert(at, rewrite(spot.cite, raised, [headed("a", "R")], numbering: "original"))
 
-    supplied = previewed(section, [])
-    alone = previewed(section, second)
-    results = compared_on(section, first, second).results
+    supplied = previewed_section(code, "1", [])
+    alone = previewed_section(code, "1", second, name: "B")
+    results = compared(code, "1", first, second).results
     for shown in [alone, results[if comes_first { results.size - 1 } else { 0 }].shown.value] {
       if holder_of_references(alone) is none { continue }
       holder = holder_of_references(shown) else continue

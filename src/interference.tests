@@ -1,31 +1,21 @@
 // Generated strikes on text that repeats itself, so only a word's position tells it from another.
-import ./helpers { bill_of, code_of, pick, quoted }
-import ./pair { Pair }
+import ./helpers { code_of, compared, pick }
+import ./pair
+import ./writing { outline, passage, strike }
 
 type Nth = Int where 1 <= it <= 3
 type Letter = a | b
 type Step = word(Nth) | sentence(Letter, Nth) | last(Letter)
 type Steps = List<Step> where 1 <= it.size <= 3
 
-const gaps: List<Text> = [" ", "\\n", "\u{a0}", "\u{2003} "]
+const gaps: List<Text> = [" ", "\n", "\u{a0}", "\u{2003} "]
 
 fn instruction(step: Step) -> Text {
-  target = match step {
-    :word(n) => "'cite':'1','words':'not ','occurrence':{n}"
-    :sentence(letter, n) => "'cite':'1({letter})','sentence':{n}"
-    :last(letter) => "'cite':'1({letter})','sentence':'last'"
-  }
-
-  quoted("<'op':'strike','target':<{target}>>")
-}
-
-fn compared(gap: Str, first: [Step], second: [Step]) -> pair.Comparison {
-  text = "Do not moor.{gap}Do not moor.{gap}Do not moor."
-  subsections = "<'label':'a','text':'{text}'>,<'label':'b','text':'{text}'>"
-  (ones, others) = (first.map(instruction), second.map(instruction))
-  bills = [bill_of("A", ones), bill_of("B", others)]
-  Pair(code_of([quoted("<'label':'1','subsections':[{subsections}]>")]), bills).compare("1")
-    else panic("the bills name section 1")
+  strike(match step {
+    :word(n) => passage("1", "not ", :nth(n))
+    :sentence(letter, n) => passage("1({letter})", sentence: :nth(n))
+    :last(letter) => passage("1({letter})", sentence: :last)
+  })
 }
 
 // For each letter of the supplied section, whether the instruction strikes it in the first result.
@@ -42,8 +32,10 @@ test "a strike is named just when the other bill changes which letters it strike
   second: Steps,
   gap: u8,
 ) {
-  alone = compared(pick(gaps, gap), [], second)
-  paired = compared(pick(gaps, gap), first, second)
+  text = ["Do not moor."; 3].join(pick(gaps, gap))
+  code = code_of([outline("1", subsections: [outline("a", text), outline("b", text)])])
+  alone = compared(code, "1", [], second.map(instruction))
+  paired = compared(code, "1", first.map(instruction), second.map(instruction))
   for number in 1..=second.size {
     by = Source { bill: "B", instruction: number }
     expect paired.interference.any(each => each.bill == "B" and each.instruction == number)
