@@ -8,7 +8,7 @@ import ./markup { Run, Source }
 import ./pair { Comparison, Pair }
 import ./section { Outline, Section, top }
 import ./view { SectionView }
-import ./writing { outline }
+import ./writing { add, outline, repeal, replace_words }
 
 pub const mooring: Str = `
   {"label":"7","heading":"Mooring fees","subsections":[
@@ -49,6 +49,9 @@ pub fn marked(runs: [Run]) -> Text {
 pub fn code_of(outlines: [Text]) -> Frozen<Code> {
   Frozen.of(Code(outlines.map(each => json.decode_strict<Outline>(each))))
 }
+
+// Section 8 cites 7(b).
+pub fn mooring_code() -> Frozen<Code> { code_of([mooring, outline("8", "See section 7(b).")]) }
 
 // Section 8 has this text, and a (b) of its own. Sections 6 and 7 have (a) to (c), each with a (1)
 // and a (2), and sections 4, 5 and 30 are empty.
@@ -139,6 +142,26 @@ pub fn problems_by_order(comparison: Comparison) -> List<List<Text>> {
   comparison.results.map(each => problems(each.shown.value))
 }
 
+// The subsections in force, and then the problems.
+pub fn summary(result: pair.Result) -> List<Text> {
+  shown = result.shown.value
+  shown.law()[1..].map(each => "{each.cite} {each.text}") + problems(shown)
+}
+
+// Each interference, as in "order" or "instruction B2".
+pub fn blamed(comparison: Comparison) -> List<Text> {
+  comparison.interference.map(each => {
+    number = if each.instruction is some(n) { "{n}" } else { "" }
+    copy "{each.kind} {each.bill else ""}{number}".trim()
+  })
+}
+
+// Compares two bills in a section 7 that has three short subsections.
+pub fn on_fees(first: [Text], second: [Text]) -> Comparison {
+  inner = [outline("a", "Fee is $5."), outline("b", "Due in May."), outline("c", "Fine is $9.")]
+  compared(code_of([outline("7", subsections: inner)]), "7", first, second)
+}
+
 // Compares two bills in section 8 of `code_citing`.
 pub fn on_citer(text: Str, first: [Text], second: [Text]) -> Comparison {
   compared(code_citing(text), "8", first, second)
@@ -149,43 +172,11 @@ pub fn broken(text: Str, instructions: [Text]) -> List<Text> {
   problems(previewed_section(code_citing(text), "8", instructions))
 }
 
-pub const repeal_b: Str = `{"op":"repeal","target":{"cite":"7(b)"}}`
-
-pub const add_b: Str = `
-  {"op":"add","position":"after","target":{"cite":"7(a)"},
-    "subsection":{"label":"b","text":"Tugs are exempt."}}
-  `
-
-pub const add_bond: Str = `
-  {"op":"add","position":"at_end","target":{"cite":"7(a)"},
-    "subsection":{"label":"4","text":"a bond."}}
-  `
-
-// Renumbers section 7's subsections. "b>c c>d" makes (b) into (c), and (c) into (d).
-pub fn renumber(moves: Str) -> Text {
-  labels = moves.words().map(move => "\{\"from\":\"{move[..1]}\",\"to\":\"{move[2..]}\"}")
-  `{"op":"renumber","target":{"cite":"7"},"labels":[` + labels.join(",") + "]}"
-}
-
-pub fn replace_words(cite: Str, words: Str, insert: Str) -> Text {
-  `{"op":"strike","target":{"cite":"<cite>","words":"<words>"},"insert":"<insert>"}`
-    .replace("<cite>", cite)
-    .replace("<words>", words)
-    .replace("<insert>", insert)
-}
-
-// The target's fields are written as for `quoted`.
-pub fn strike_of(target: Str, insert: Str = "") -> Text {
-  quoted("<'op':'strike','target':<{target}>,'insert':'{insert}'>")
-}
-
-pub fn repeal_of(cite: Str) -> Text { quoted("<'op':'repeal','target':<'cite':'{cite}'>>") }
-
-pub fn rewrite_of(cite: Str, text: Str) -> Text {
-  quoted("<'op':'rewrite','target':<'cite':'{cite}'>,'text':'{text}'>")
-}
+pub const repeal_b = repeal("7(b)")
+pub const add_b = add("after", "7(a)", outline("b", "Tugs are exempt."))
+pub const add_bond = add("at_end", "7(a)", outline("4", "a bond."))
+pub const add_dogs = add("at_end", "7", outline("d", "Dogs pay $1."))
+pub const add_cats = add("at_end", "7", outline("d", "Cats pay $1."))
+pub const raise_d = replace_words("7(d)", "$1", "$2")
 
 pub fn pick(choices: [Text], n: u8) -> Str { choices[Int(n) % choices.size] }
-
-// Lets JSON be written as <'cite':'1'>, in a string with interpolations.
-pub fn quoted(text: Str) -> Text { text.replace("'", "\"").replace("<", "\{").replace(">", "}") }

@@ -1,7 +1,9 @@
 // These tests run the real main on a simulated network and clock.
 import tasks
 import server/scenarios { checkpoint, send_sigterm, write_bytes }
-import ./helpers { quoted, replace_words, strike_of }
+import ./writing {
+  array, insert, member, nested, object, outline, passage, repeal, replace_words, strike, to_end,
+}
 
 fn with_server(scenario: fn()) {
   scenarios.run(main, settings: ["--listen", "127.0.0.1:8090"], scenario)
@@ -11,6 +13,18 @@ fn with_server(scenario: fn()) {
 fn send(connection: Str, requests: [Text]) -> List<Text> {
   lines = requests.map(request => request.replace("\n", "") + "\n").join("")
   write_bytes(connection, lines, 1s).bytes().utf8_lossy().lines().map(line => copy line)
+}
+
+fn request_of(id: Int, call: Str, fields: [Text?]) -> Text {
+  object([nested("id", "{id}"), member("call", call)] + fields)
+}
+
+fn put_code(name: Str, sections: [Text]) -> Text {
+  request_of(1, "put_code", [member("name", name), nested("sections", array(sections))])
+}
+
+fn put_bill(name: Str, instructions: [Text]) -> Text {
+  request_of(2, "put_bill", [member("name", name), nested("instructions", array(instructions))])
 }
 
 const put_harbor: Str = `
@@ -39,17 +53,18 @@ test "another client previews a section of the code" with scenarios {
   })
 }
 
-const put_fees: Str = `
-  {"id":2,"call":"put_bill","name":"HB1","instructions":[
-    {"op":"strike","target":{"cite":"2","words":"barge"}},
-    {"op":"strike","target":{"cite":"1(a)","words":"$5"},"insert":"$8"},
-    {"op":"strike","target":{"cite":"2","words":"flag"},"insert":"pennant"}]}
-  `
+fn put_fees(name: Str = "HB1", fee: Str = "$8") -> Text {
+  put_bill(name, [
+    strike(passage("2", "barge")),
+    replace_words("1(a)", "$5", fee),
+    replace_words("2", "flag", "pennant"),
+  ])
+}
 
 test "a section comes back marked up, with the instructions that failed" with scenarios {
   with_server(() => {
     plain = `{"id":4,"call":"preview_section","code":"harbor","section":"2"}`
-    before = send("a", [put_harbor, put_fees, plain])[2..]
+    before = send("a", [put_harbor, put_fees(), plain])[2..]
     expect send("a", [
       `{"id":3,"call":"preview_section","code":"harbor","section":"2","bill":"HB1"}`,
     ])
@@ -68,11 +83,7 @@ test "a section comes back marked up, with the instructions that failed" with sc
 
 test "a bill's preview has each section that it affects" with scenarios {
   with_server(() => {
-    _ = send("a", [
-      put_harbor,
-      `{"id":2,"call":"put_bill","name":"HB2","instructions":[{"op":"repeal","target":{"cite":"1(b)"}}]}`,
-    ])
-
+    _ = send("a", [put_harbor, put_bill("HB2", [repeal("1(b)")])])
     replies = send("a", [`{"id":3,"call":"preview_bill","code":"harbor","bill":"HB2"}`])
     expect replies.size == 3
     expect replies[0].starts_with(`{"event":"section","id":3,"section":"1"`)
@@ -86,7 +97,7 @@ test "a bill's preview has each section that it affects" with scenarios {
 
 test "a pair's preview has both results, and ends with a verdict" with scenarios {
   with_server(() => {
-    _ = send("a", [put_harbor, put_fees, put_fees.replace("HB1", "SB2").replace("$8", "$9")])
+    _ = send("a", [put_harbor, put_fees(), put_fees("SB2", "$9")])
     replies = send("a", [`{"id":3,"call":"preview_pair","code":"harbor","bills":["HB1","SB2"]}`])
     expect replies[0].starts_with(
       `{"event":"comparison","id":3,"section":"1","order_matters":true,`
@@ -104,31 +115,28 @@ test "a pair's preview has both results, and ends with a verdict" with scenarios
 }
 
 test "a bill with an end or a span that makes no sense is refused" with scenarios {
-  targets = [
-    "'at_end':true",
-    "'through':'end'",
-    "'words':'a','at_end':true,'occurrence':1",
-    "'words':'a','at_end':true,'through':'end'",
-    "'words':'a','lead_in':true,'sentence':1",
-    "'words':'a','occurrence':'each','through':'end'",
-    "'words':'all','through':<'words':'a','occurrence':'each'>",
-    "'words':'all','through':<'words':'a','occurrence':1,'at_end':true>",
-    "'words':'all','through':<'words':'a','lead_in':true>",
-    "'words':'all','through':<'at_end':true>",
-    "'words':'all','through':<'words':''>",
-    "'words':'all','through':'form'",
-    "'words':'all','through':true",
+  fields = [
+    `"at_end":true`,
+    `"through":"end"`,
+    `"words":"a","at_end":true,"occurrence":1`,
+    `"words":"a","at_end":true,"through":"end"`,
+    `"words":"a","lead_in":true,"sentence":1`,
+    `"words":"a","occurrence":"each","through":"end"`,
+    `"words":"all","through":{"words":"a","occurrence":"each"}`,
+    `"words":"all","through":{"words":"a","occurrence":1,"at_end":true}`,
+    `"words":"all","through":{"words":"a","lead_in":true}`,
+    `"words":"all","through":{"at_end":true}`,
+    `"words":"all","through":{"words":""}`,
+    `"words":"all","through":"form"`,
+    `"words":"all","through":true`,
   ]
 
-  insert =
-    "<'op':'insert','side':'after','text':'x','target':<'cite':'7(a)','words':'a','through':'end'>>"
+  strikes = fields.map(each => strike(`{"cite":"7(a)",` + each + "}"))
   with_server(() => {
-    for instruction in targets.map(target => strike_of("'cite':'7(a)',{target}"))
-        + [quoted(insert)] {
-      replies =
-        send("a", [`{"id":1,"call":"put_bill","name":"A","instructions":[` + instruction + "]}"])
+    for instruction in strikes + [insert("after", passage("7(a)", "a", through: to_end), "x")] {
+      replies = send("a", [put_bill("A", [instruction])])
       expect replies.size == 1
-      expect replies[0].starts_with(`{"event":"error","id":1,"error":"bad_request"`)
+      expect replies[0].starts_with(`{"event":"error","id":2,"error":"bad_request"`)
     }
   })
 }
@@ -156,7 +164,7 @@ test "what has been removed can't be previewed" with scenarios {
 
   with_server(() => {
     preview = `{"id":4,"call":"preview_bill","code":"harbor","bill":"HB1"}`
-    replies = send("a", [put_harbor, put_fees, remove, preview])
+    replies = send("a", [put_harbor, put_fees(), remove, preview])
     expect replies[2] == done(3)
     expect replies[3].starts_with(`{"event":"error","id":4,"error":"not_found"`)
   })
@@ -182,7 +190,7 @@ test "a bad request says what is wrong, and the connection carries on" with scen
 test "a name has 1 to 200 bytes" with scenarios {
   size = each(0, 1, 200, 201)
   with_server(() => {
-    replies = send("a", [put_harbor.replace("harbor", "n".repeat(size))])
+    replies = send("a", [put_code("n".repeat(size), [outline("1")])])
     expect replies.size == 1
     expect replies[0].contains(if 1 <= size <= 200 { "done" } else { "bad_request" })
   })
@@ -210,20 +218,21 @@ test "a line that isn't a request closes the connection" with scenarios {
 
 // A code whose every section has the same text, and a bill that repeals them all.
 fn put_long_code(sections: Int, text: Str) -> Text {
-  outlines = List.filled_by(sections, n => "\{\"label\":\"{n}\",\"text\":\"{text}\"}")
-  `{"id":1,"call":"put_code","name":"long","sections":[` + outlines.join(",") + "]}"
+  put_code("long", List.filled_by(sections, n => outline("{n}", text)))
 }
 
 fn put_long_bill(sections: Int) -> Text {
-  repeals =
-    List.filled_by(sections, n => `{"op":"repeal","target":{"cite":"N"}}`.replace("N", "{n}"))
-  `{"id":2,"call":"put_bill","name":"HB1","instructions":[` + repeals.join(",") + "]}"
+  put_bill("HB1", List.filled_by(sections, n => repeal("{n}")))
 }
 
-const preview_long: Str = `{"id":3,"call":"preview_bill","code":"long","bill":"HB1"}`
+fn preview_all(id: Int) -> Text {
+  request_of(id, "preview_bill", [member("code", "long"), member("bill", "HB1")])
+}
+
+const preview_long = preview_all(3)
 
 fn preview_first(id: Int) -> Text {
-  `{"id":N,"call":"preview_section","code":"long","section":"0"}`.replace("N", "{id}")
+  request_of(id, "preview_section", [member("code", "long"), member("section", "0")])
 }
 
 fn done(id: Int) -> Text { "\{\"event\":\"done\",\"id\":{id}}" }
@@ -251,7 +260,7 @@ test "16 previews run at once, and a request after them waits for one to end" wi
   with_server(() => {
     // A request is read between batches, so each preview needs more than 17 of those.
     _ = send("a", [put_long_code(640, "old"), put_long_bill(640)])
-    previews = List.filled_by(16, n => preview_long.replace("3", "{100 + n}"))
+    previews = List.filled_by(16, n => preview_all(100 + n))
     replies = send("a", (previews + [put_harbor]))
     expect replies.size == 16 * 641 + 1
     early = replies[..replies.find_where(line => line.contains("done")) else panic("none ended")]
@@ -315,9 +324,7 @@ test "a shutdown doesn't wait for an idle client" with scenarios {
 fn put_strikes(name: Str, sections: Int, at: Int, odd: Str) -> Text {
   strikes =
     List.filled_by(sections, n => replace_words("{n}", if n == at { odd } else { name }, "x"))
-  `{"id":2,"call":"put_bill","name":"<name>","instructions":[`.replace("<name>", name)
-    + strikes.join(",")
-    + "]}"
+  put_bill(name, strikes)
 }
 
 test "each section is sent once, in order, and a refusal is sent in any batch" with scenarios {
@@ -327,9 +334,9 @@ test "each section is sent once, in order, and a refusal is sent in any batch" w
     replies = send("a", [preview_long])
     expect replies.size == sections + 1 and replies[sections] == done(3)
     for n, line in replies[..sections] {
-      expect line.contains(`"section":"N"`.replace("N", "{n}"))
-      refusal = `"unapplied":[{"bill":"HB1","instruction":N,"problem":"missing"`
-      expect line.contains(if n == at { refusal.replace("N", "{n + 1}") } else { `"unapplied":[]` })
+      expect line.contains("\"section\":\"{n}\"")
+      refusal = `"unapplied":[{"bill":"HB1","instruction":` + "{n + 1}" + `,"problem":"missing"`
+      expect line.contains(if n == at { refusal[..] } else { `"unapplied":[]` })
     }
   })
 }
@@ -352,7 +359,7 @@ test "one section in any batch decides a pair's verdict" with scenarios {
     replies = send("a", [`{"id":3,"call":"preview_pair","code":"long","bills":["HB1","SB2"]}`])
     expect replies.size == 67
     for n, line in replies[..65] {
-      expect line.starts_with(`{"event":"comparison","id":3,"section":"N"`.replace("N", "{n}"))
+      expect line.starts_with(`{"event":"comparison","id":3,` + "\"section\":\"{n}\"")
       expect line.contains(`"interference":[]`) == (n != at or odd == "SB2")
     }
 
