@@ -1,5 +1,6 @@
 import json
-import ./helpers { add_b, amended, changes, mooring, pick, repeal_b }
+import ./helpers { amended, changes, pick }
+import ./samples { add_b, mooring, repeal_b }
 import ./section { top }
 import ./writing {
   add, add_section, append, insert, outline, passage, renumber, repeal, replace_words, rewrite,
@@ -9,7 +10,7 @@ import ./writing {
 // ## Striking and inserting
 
 test "strike the second sentence and insert the following" {
-  expect changes([strike(passage("7(a)", sentence: :nth(2)), "Pay in June.")])
+  expect changes(mooring, [strike(passage("7(a)", sentence: :nth(2)), "Pay in June.")])
     == ["7(a) The fee is $5. [-The fee is due in May.-][+Pay in June.+] Late boats pay double."]
 }
 
@@ -22,17 +23,17 @@ test "a struck sentence takes one gap with it" {
   )
 
   section = outline("1", "A is. B is.\nC is. D is.")
-  expect changes([strike(passage("1", sentence: :nth(sentence)))], section) == [expected]
+  expect changes(section, [strike(passage("1", sentence: :nth(sentence)))]) == [expected]
 }
 
 test "words are replaced each place that they appear, and not in what replaces them" {
-  expect changes([strike(passage("7(a)", "fee", :each), "fee fee")]) == [
+  expect changes(mooring, [strike(passage("7(a)", "fee", :each), "fee fee")]) == [
     "7(a) The [-fee-][+fee fee+] is $5. The [-fee-][+fee fee+] is due in May. Late boats pay double.",
   ]
 }
 
 test "text is inserted before or after its target" {
-  expect changes([
+  expect changes(mooring, [
     insert("before", passage("7(b)", "ferries"), "public "),
     append("7(b)(2)", " So are tugs."),
     insert("after", passage("7", heading: true), " and fines"),
@@ -45,7 +46,7 @@ test "text is inserted before or after its target" {
 }
 
 test "an instruction reads the text as earlier ones left it" {
-  expect changes([
+  expect changes(mooring, [
     strike(passage("7(a)", sentence: :nth(1))),
     replace_words("7(a)", "fee", "boat toll"),
     strike(passage("7(a)", "toll is", sentence: :nth(1)), "tax falls"),
@@ -56,7 +57,7 @@ test "an instruction reads the text as earlier ones left it" {
     ]
 }
 
-expect changes([strike(passage("7"))]) fails Refusal { problem: :missing, .. }
+expect changes(mooring, [strike(passage("7"))]) fails Refusal { problem: :missing, .. }
 
 test "in any text, a strike takes just the words that it quotes" (text: Text, from: u8, size: u8) {
   rest = text[text.first_bytes(from % 32).size..]
@@ -100,7 +101,7 @@ test "a struck sentence takes one whole gap between sentences, and no more" (pro
   from = if takes_before { at - 1 } else { at }
   to = if takes_before or prose.size == 1 { at + 1 } else { at + 2 }
   section = outline("1", pieces.join(""))
-  expect changes([strike(passage("1", sentence: :nth(number)))], section)
+  expect changes(section, [strike(passage("1", sentence: :nth(number)))])
     == ["1 {pieces[..from].join("")}[-{pieces[from..to].join("")}-]{pieces[to..].join("")}"]
 }
 
@@ -113,7 +114,7 @@ fn in_force(instructions: [Text]) -> Text {
 
 test "a repeal strikes a provision with all that's inside it" {
   expect in_force([repeal_b]) == "7 7(a) 7(c)"
-  expect changes([repeal_b]) == [
+  expect changes(mooring, [repeal_b]) == [
     "7(b) [-Exemptions-]: [-Some boats are exempt. They are—-]",
     "7(b)(1) [-ferries; and-]",
     "7(b)(2) [-rescue boats.-]",
@@ -128,7 +129,7 @@ test "what has been repealed is missing" {
     add("at_end", "7(b)", outline("3")),
   )
 
-  expect changes([repeal_b, later]) fails Refusal { problem: :missing, .. }
+  expect changes(mooring, [repeal_b, later]) fails Refusal { problem: :missing, .. }
 }
 
 test "a subsection is added before, after or at the end of its target" {
@@ -150,24 +151,24 @@ test "a label that was used again is ambiguous, unless the instruction gives its
   plain = strike(passage("7(b)", "exempt"))
   original = strike(passage("7(b)", "exempt", numbering: "original"))
   current = strike(passage("7(b)", "exempt", numbering: "current"))
-  expect changes([repeal_b, add_b, plain]) fails Refusal { problem: :ambiguous, .. }
-  expect changes([repeal_b, add_b, original]) fails Refusal { problem: :missing, .. }
-  expect changes([repeal_b, add_b, current])[0] == "7(b) [+Tugs are +][-[+exempt+]-][+.+]"
+  expect changes(mooring, [repeal_b, add_b, plain]) fails Refusal { problem: :ambiguous, .. }
+  expect changes(mooring, [repeal_b, add_b, original]) fails Refusal { problem: :missing, .. }
+  expect changes(mooring, [repeal_b, add_b, current])[0] == "7(b) [+Tugs are +][-[+exempt+]-][+.+]"
 }
 
-expect changes([add("after", "7", outline("8"))]) fails json.Error { .. }
+expect changes(mooring, [add("after", "7", outline("8"))]) fails json.Error { .. }
 
 // ## Rewriting
 
 // rewrite.tests has the rules for a rewrite's marks.
 test "a rewrite replaces a provision's text and subsections" {
-  expect changes([rewrite("7(b)", "These are exempt—", [outline("1", "tugs.")])]) == [
+  expect changes(mooring, [rewrite("7(b)", "These are exempt—", [outline("1", "tugs.")])]) == [
     "7(b) Exemptions: [-Some boats are exempt. They are-][+These are exempt+]—",
     "7(b)(1) [-ferries; and-]",
     "7(b)(2) [-rescue boats.-]",
     "7(b)(1) [+tugs.+]",
   ]
-  expect changes([rewrite("7(b)(2)", "", heading: "Tugs")])
+  expect changes(mooring, [rewrite("7(b)(2)", "", heading: "Tugs")])
     == ["7(b)(2) [+Tugs+]: [-rescue boats.-]"]
 }
 
@@ -197,7 +198,7 @@ test "a renumbering that doesn't fit is refused" {
 
 test "a renumbered subsection is followed under any label that it alone has had" {
   later = strike(passage("7({each("b", "x", "y")})(1)", "; and"))
-  expect changes([renumber("7", "b>x"), renumber("7", "x>y"), later])
+  expect changes(mooring, [renumber("7", "b>x"), renumber("7", "x>y"), later])
     .has("7(y)(1) ferries[-; and-]")
 }
 

@@ -1,10 +1,10 @@
 // Generated pairs in which A writes some references, and B strikes them, changes them or makes them
 // another law's. Many read the same, so only its place in the text tells one from another.
-import ./breakage { Fault }
-import ./helpers { on_citer }
-import ./pair
-import ./writing { append, insert, passage, replace_words, rewrite, strike }
 import ./bill
+import ./breakage { Fault }
+import ./pair
+import ./samples { on_citer }
+import ./writing { append, insert, passage, replace_words, rewrite, strike }
 
 // Section 7 has no (z).
 table Label | written: Str | changed: Str {

@@ -1,7 +1,6 @@
-import ./helpers {
-  add_b, broken, code_citing, code_of, compared, mooring, previewed_section, problems, repeal_b,
-}
+import ./helpers { code_of, compared, previewed_section, problems }
 import ./pair { Verdict }
+import ./samples { add_b, broken, code_citing, mooring, repeal_b }
 import ./writing {
   add, add_section, append, insert, outline, passage, renumber, repeal, replace_words, rewrite,
 }

@@ -1,4 +1,5 @@
-import ./helpers { add_bond, changes, mooring, permits, section_of }
+import ./helpers { changes, section_of }
+import ./samples { add_bond, mooring, permits }
 import ./writing { insert, outline, passage, repeal, strike }
 
 // Returns each place's citation, offset and text.
@@ -95,20 +96,20 @@ test "a flag that's false counts as left out" {
 
 test "words may be looked for in the lead-in alone, or taken where they last appear" {
   anywhere = passage("7(c)", "permit")
-  expect changes([strike(anywhere, "license")], permits) fails Refusal { problem: :ambiguous, .. }
-  expect changes([strike(passage("7(c)", "permit", lead_in: true), "license")], permits)
+  expect changes(permits, [strike(anywhere, "license")]) fails Refusal { problem: :ambiguous, .. }
+  expect changes(permits, [strike(passage("7(c)", "permit", lead_in: true), "license")])
     == ["7(c) A [-permit-][+license+] is void if:"]
-  expect changes([strike(passage("7(c)", "permit", :last), "license")], permits)
+  expect changes(permits, [strike(passage("7(c)", "permit", :last), "license")])
     == ["7(c)(1) the [-permit-][+license+] is sold; or"]
   which = each(Occurrence.last, Occurrence.each)
-  expect changes([strike(passage("7(c)", "permit", which, lead_in: true))], permits)
+  expect changes(permits, [strike(passage("7(c)", "permit", which, lead_in: true))])
     == ["7(c) A [-permit-] is void if:"]
 }
 
 test "a list gets a new last item" {
   drop_and = strike(passage("7(a)(2)", "and", at_end: true))
   go_on = strike(passage("7(a)", ".", at_end: true), "; and")
-  expect changes([drop_and, go_on, add_bond], permits) == [
+  expect changes(permits, [drop_and, go_on, add_bond]) == [
     "7(a)(2) a plan and a map; [-and-]",
     "7(a)(3) a fee of $5.50[-.-][+; and+]",
     "7(a)(4) [+a bond.+]",
@@ -117,20 +118,20 @@ test "a list gets a new last item" {
 
 test "words that aren't at the end are missing, wherever else they are" {
   target = each(passage("7(a)(1)", "form", at_end: true), passage("7(a)", "and", at_end: true))
-  expect changes([strike(target)], permits) fails Refusal { problem: :missing, .. }
+  expect changes(permits, [strike(target)]) fails Refusal { problem: :missing, .. }
 }
 
 test "text is inserted at the end of a lead-in" {
   colon = passage("7(c)", ":", lead_in: true, at_end: true)
-  expect changes([insert("before", colon, " ever")], permits)
+  expect changes(permits, [insert("before", colon, " ever")])
     == ["7(c) A permit is void if[+ ever+]:"]
 }
 
 test "a provision ends in its last subsection in force, even if that has no text" {
   drop_and = strike(passage("7(a)", "and", at_end: true))
   blank = strike(passage("7(a)(3)"))
-  expect changes([repeal("7(a)(3)"), drop_and], permits)[0] == "7(a)(2) a plan and a map; [-and-]"
-  expect changes([blank, drop_and], permits) fails Refusal { problem: :missing, .. }
+  expect changes(permits, [repeal("7(a)(3)"), drop_and])[0] == "7(a)(2) a plan and a map; [-and-]"
+  expect changes(permits, [blank, drop_and]) fails Refusal { problem: :missing, .. }
 }
 
 test "the end is that of the heading, the sentence or the lead-in that's named" {

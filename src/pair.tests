@@ -1,10 +1,9 @@
-import ./helpers {
-  add_b, add_cats, add_dogs, blamed, broken, code_of, compared, comparisons, marked, mooring_code,
-  on_citer, on_fees, problems_by_order, raise_d, repeal_b, summary,
+import ./helpers { blamed, code_of, compared, comparisons, marked, problems_by_order, summary }
+import ./samples {
+  add_b, add_cats, add_dogs, broken, mooring_code, on_citer, on_fees, raise_d, repeal_b,
 }
 import ./writing {
-  add, add_section, append, insert, outline, passage, renumber, repeal, replace_words, rewrite,
-  strike,
+  add, add_section, append, insert, outline, passage, renumber, replace_words, rewrite, strike,
 }
 
 // Each result's order, and its marked-up 7(a).

@@ -1,10 +1,8 @@
 // What a client is shown of a provision that's amended "to read as follows".
 import ./code { Code }
-import ./helpers {
-  add_b, broken, code_citing, code_of, compared, marked, mooring, previewed, problems,
-  problems_by_order,
-}
+import ./helpers { code_of, compared, marked, previewed, problems, problems_by_order }
 import ./markup { Run }
+import ./samples { add_b, broken, code_citing, mooring }
 import ./view { SectionView }
 import ./writing { add, append, outline, passage, renumber, repeal, replace_words, rewrite, strike }
 

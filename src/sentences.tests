@@ -1,8 +1,9 @@
 // Where sentences end, and how an instruction counts them.
 import json
 import ./bill { Ordinal, Passage }
-import ./helpers { changes, code_of, mooring, pick, previewed, section_of }
+import ./helpers { changes, code_of, pick, previewed, section_of }
 import ./locate { Problem, Refusal }
+import ./samples { mooring }
 import ./writing { outline, passage, repeal, strike }
 
 // Puts | after each sentence that surely ends, and ¿ after each that may.
@@ -398,23 +399,23 @@ const new_first_sentence = strike(passage("1", sentence: :nth(1)), "NEW.")
 
 test "a lead-in isn't cut at a period that may be an abbreviation's" {
   section = with_lead_in("No boat may enter the {each("U.S.", "Dock.")}")
-  expect changes([new_first_sentence], section) fails Refusal { problem: :ambiguous, .. }
+  expect changes(section, [new_first_sentence]) fails Refusal { problem: :ambiguous, .. }
 }
 
 test "a sentence is struck if it surely ends before any subsections in force" {
-  expect changes([new_first_sentence], with_lead_in("No boat may enter the port."))
+  expect changes(with_lead_in("No boat may enter the port."), [new_first_sentence])
     == ["1 [-No boat may enter the port.-][+NEW.+]"]
-  expect changes([new_first_sentence], with_lead_in("Boats pay. No boat may enter the U.S."))
+  expect changes(with_lead_in("Boats pay. No boat may enter the U.S."), [new_first_sentence])
     == ["1 [-Boats pay.-][+NEW.+] No boat may enter the U.S."]
 }
 
 test "subsections that are repealed can't hold the end of a sentence, or the last one" {
   section = with_lead_in("No boat may enter the U.S.")
-  expect changes([repeal("1(a)"), repeal("1(b)"), new_first_sentence], section)[0]
+  expect changes(section, [repeal("1(a)"), repeal("1(b)"), new_first_sentence])[0]
     == "1 [-No boat may enter the U.S.-][+NEW.+]"
 
   last = strike(passage("7(b)", sentence: :last))
-  expect changes([repeal("7(b)(1)"), repeal("7(b)(2)"), last], mooring)[0]
+  expect changes(mooring, [repeal("7(b)(1)"), repeal("7(b)(2)"), last])[0]
     == "7(b) Exemptions: Some boats are exempt.[- They are—-]"
 }
 

@@ -1,8 +1,7 @@
 import ./code { Code }
-import ./helpers {
-  add_bond, code_of, compared, marked, permits, previewed, previewed_section, problems,
-}
+import ./helpers { code_of, compared, marked, previewed, previewed_section, problems }
 import ./markup { Source }
+import ./samples { add_bond, permits }
 import ./view { SectionView }
 import ./writing {
   add, outline, passage, renumber, repeal, replace_words, strike, to_end, to_words,

@@ -1,5 +1,6 @@
 import ./code { Code }
-import ./helpers { add_b, code_of, mooring, previewed, previewed_section, problems, repeal_b }
+import ./helpers { code_of, previewed, previewed_section, problems }
+import ./samples { add_b, mooring, repeal_b }
 import ./writing { add_section, outline, passage, renumber, repeal, replace_words, strike }
 
 fn harbor() -> Frozen<Code> {
