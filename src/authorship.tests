@@ -1,10 +1,184 @@
-// Generated pairs in which A writes some references, and B strikes them, changes them or makes them
-// another law's. Many read the same, so only its place in the text tells one from another.
+// Whose a reference is, and how it read to each of its writers. rewrite.tests has the references
+// that a rewrite repeats.
 import ./bill
 import ./breakage { Fault }
-import ./pair
-import ./samples { on_citer }
-import ./writing { append, insert, passage, replace_words, rewrite, strike }
+import ./helpers { blamed, code_of, compared, comparisons, problems_by_order, summary }
+import ./pair { Verdict }
+import ./samples { broken, mooring_code, on_citer, shift_down }
+import ./writing { add, append, insert, outline, passage, renumber, replace_words, rewrite, strike }
+
+test "a conforming amendment mends only the reference that it touches" {
+  conform = replace_words("8", "(c)", "(d)")
+  expect broken("See subsections (b) and (c) of section 7.", [renumber("7", "b>c c>d"), conform])
+    == ["8: section 7(b) renumbered to 7(c)"]
+}
+
+test "text that's inserted beside a reference doesn't make it the bill's" {
+  (side, text) = each(("after", " as amended"), ("before", " "))
+  beside = insert(side, passage("8", "7(b)"), text)
+  expect broken("See section 7(b).", [renumber("7", "b>c c>b"), beside])
+    == ["8: section 7(b) renumbered to 7(c)"]
+}
+
+// ## References that are written in parts
+
+test "a reference that fails both of its writers is reported for the one that wrote its first label" {
+  all = comparisons(
+    mooring_code(),
+    [replace_words("8", "(b)", "(z)")],
+    [replace_words("8", "7", "8")],
+  )
+  for each in all[0].results { expect summary(each) == ["8: B's section 8(z) missing"] }
+}
+
+test "changing a list's section makes all of its items the bill's" {
+  (first, second) = (replace_words("8", "9", "7"), renumber("7", "a>x b>y"))
+  expect problems_by_order(on_citer("See section 9(a) and (b).", [first], [second]))[0]
+    == ["8: A's section 7(a) renumbered to 7(x)", "8: A's section 7(b) renumbered to 7(y)"]
+}
+
+test "a reference is reported when the other bill changes the rest of it" {
+  second = each(insert("after", passage("8", "(b)"), " or (c)"), replace_words("8", "(b)", "(c)"))
+  comparison = on_citer("See section 7(b).", [replace_words("8", "7", "6")], [second])
+  expect comparison.interference.map(each => each.kind) == [:reference]
+  for each in comparison.results {
+    expect each.shown.value.broken_references.map(broken => broken.reference) == ["section 6(c)"]
+  }
+}
+
+test "a conforming amendment mends every item that shares its label" {
+  conformed = [copy shift_down, replace_words("8", "(b)", "(c)")]
+  expect problems_by_order(on_citer("See section 7(b)(1) and (2).", conformed, []))[0] == []
+
+  comparison =
+    on_citer("See section 7(b)(1).", conformed, [insert("after", passage("8", "(1)"), " or (2)")])
+  expect problems_by_order(comparison)[0] == [] and blamed(comparison) == []
+}
+
+test "retyping a shared label doesn't mend the items after it" {
+  first = [renumber("7", "a>z b>c c>b"), replace_words("8", "7(a)", "7(z)")]
+  expect problems_by_order(on_citer("See section 7(a) and (b).", first, []))[0]
+    == ["8: section 7(b) renumbered to 7(c)"]
+}
+
+test "a conformed item isn't taken for a supplied one that used to read the same" {
+  first = [copy shift_down, replace_words("8", "(c)", "(d)"), replace_words("8", "(b)", "(c)")]
+  text = "See section 7(b)(1) and (2), and section 7(c)(1) and (2)."
+  expect problems_by_order(on_citer(text, first, []))[0] == []
+}
+
+test "a reference is reported when the other bill strikes what it's a part of" {
+  comparison = on_citer(
+    "See subsection (a) of section 7.",
+    [
+      replace_words("8", " of section 7", ""),
+      add("at_end", "8", outline("a")),
+      add("at_end", "8", outline("c")),
+    ],
+    [insert("after", passage("8", "(a)"), " or (c)")],
+  )
+
+  for found in problems_by_order(comparison) {
+    expect found == ["8: B's subsection (c) renumbered to 7(c)"]
+  }
+
+  expect blamed(comparison) == ["reference B"]
+}
+
+// ## Two bills that change different parts of one list
+
+// Sections 7 and 9 have subsections (b) and (c), and each of those has paragraphs (1) to (5).
+table Part   | words: Str | becomes: Str {
+  section    | "7"        | "9"
+  subsection | "(b)"      | "(c)"
+  first      | "(1)"      | "(3)"
+  second     | "(2)"      | "(4)"
+  extra      | " and"     | ", (5) and"
+  prose      | "See"      | "Read"
+}
+
+// Some changes to the list, and the sections whose (b) and (c) trade places.
+data Changes { parts: List<Part> = [], swapped: List<Text> = [] }
+
+fn Changes.label(self, which: Part) -> Str {
+  if @parts.has(which) { which.becomes } else { which.words }
+}
+
+fn Changes.paragraph(self, item: Part) -> Str {
+  if item is :extra { "(5)" } else { @label(item) }
+}
+
+// The supplied citation of the provision that an item of the list leads to.
+fn Changes.reaches(self, item: Part) -> Text {
+  was_c = @parts.has(:subsection) != @swapped.has(@label(:section))
+  "{@label(:section)}{if was_c { "(c)" } else { "(b)" }}{@paragraph(item)}"
+}
+
+fn Changes.writes(self, item: Part) -> Bool {
+  @parts.any(each => each == item or (item is not :extra and each is :section | :subsection))
+}
+
+fn Changes.instructions(self) -> List<Text> {
+  @parts.map(each => replace_words("8", each.words, each.becomes))
+    + @swapped.map(number => renumber(number, "b>c c>b"))
+}
+
+test "an item is reported just when it misses what one of its writers meant" {
+  (one, other) = (each(Part.all), each(Part.all))
+  if one == other { return }
+  a = Changes { parts: [one], swapped: if each(true, false) { ["7"] } else { [] } }
+  b = Changes { parts: [other], swapped: if each(true, false) { ["9"] } else { [] } }
+  both = Changes { parts: [one, other], swapped: a.swapped + b.swapped }
+  text = each(
+    "See section 7(b)(1) and (2).",
+    "See paragraphs (1) and (2) of subsection (b) of section 7.",
+  )
+
+  paragraphs = List.filled_by(5, n => outline("{n + 1}"))
+  inner = ["b", "c"].map(label => outline(label, subsections: paragraphs))
+  code = code_of([
+    outline("7", subsections: inner),
+    outline("9", subsections: inner),
+    outline("8", text),
+  ])
+  comparison = compared(code, "8", a.instructions(), b.instructions())
+  reported = comparison.results[0].shown.value.broken_references
+  for item in [Part.first, Part.second, Part.extra] {
+    if item is :extra and not both.parts.has(item) { continue }
+    writers: List<(Text?, Changes)> = [("A", a), ("B", b)]
+    var meanings = writers.filter(each => each.1.writes(item))
+    if meanings.is_empty() { meanings.push((none, Changes {})) }
+    missed = meanings.filter(each => each.1.reaches(item) != both.reaches(item)).map(each => each.0)
+    match reported.first_where(each => each.reference.ends_with(both.paragraph(item))) {
+      some(found) => expect found.was_sound and missed.has(found.written_by)
+      none => expect missed == []
+    }
+  }
+}
+
+// ## References that become another law's
+
+const cite_7 = replace_words("8", "6", "7")
+const cite_rivers = insert("before", passage("8", "now"), "of the Rivers Act ")
+
+test "a reference is replaced when the other bill makes it another law's" {
+  comparison = on_citer("See section 6(b) now.", [cite_7], [cite_rivers])
+  expect comparison.results.size == 1
+  shown = comparison.results[0].shown.value
+  expect shown.law()[0].text == "See section 7(b) of the Rivers Act now."
+  expect problems_by_order(comparison)[0] == ["8: A's section 7(b) replaced"]
+  expect not shown.broken_references[0].already_broken
+  expect blamed(comparison) == ["reference A"]
+  expect Verdict {}.after([comparison]) == Verdict { order_matters: false, interfere: true }
+}
+
+test "one bill may make its own reference or a supplied one another law's" {
+  expect broken("See section 6(b) now.", [cite_rivers]) == []
+  expect broken("See section 6(b) now.", [cite_7, cite_rivers]) == []
+}
+
+// In these generated pairs, A writes some references, and B strikes them, changes them or makes
+// them another law's. Many read the same, so only its place in the text tells one from another.
 
 // Section 7 has no (z).
 table Label | written: Str | changed: Str {

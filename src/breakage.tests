@@ -1,6 +1,9 @@
-import ./helpers { code_of, compared, previewed_section, problems }
+// Whether a reference still reaches what it meant. intent.tests tries this on generated bills.
+import ./helpers { blamed, code_of, compared, comparisons, previewed_section, problems, summary }
 import ./pair { Verdict }
-import ./samples { add_b, broken, code_citing, mooring, repeal_b }
+import ./samples {
+  add_b, add_cats, add_dogs, broken, code_citing, mooring, mooring_code, on_fees, raise_d, repeal_b,
+}
 import ./writing {
   add, add_section, append, insert, outline, passage, renumber, repeal, replace_words, rewrite,
 }
@@ -26,12 +29,6 @@ test "a reference to a repealed provision is broken, even if its label is reused
   expect broken("See section 7(b)(2).", [repeal_b]) == ["8: section 7(b)(2) repealed"]
   expect broken("See section 7(b).", [repeal_b, add_b]) == ["8: section 7(b) replaced"]
   expect broken("See section 7(b).", [rewrite("7(b)", "No.")]) == []
-}
-
-test "a conforming amendment mends only the reference that it touches" {
-  conform = replace_words("8", "(c)", "(d)")
-  expect broken("See subsections (b) and (c) of section 7.", [renumber("7", "b>c c>d"), conform])
-    == ["8: section 7(b) renumbered to 7(c)"]
 }
 
 test "a reference that a bill inserts goes by that bill's numbering" {
@@ -71,13 +68,6 @@ test "a reference is ambiguous once a nearer provision has its label too" {
   section = outline("8", subsections: [outline("1"), outline("2", "See paragraph (1).")])
   expect broken_in(section, [add("at_end", "8(2)", outline("1"))])
     == ["8(2): paragraph (1) ambiguous"]
-}
-
-test "text that's inserted beside a reference doesn't make it the bill's" {
-  (side, text) = each(("after", " as amended"), ("before", " "))
-  beside = insert(side, passage("8", "7(b)"), text)
-  expect broken("See section 7(b).", [renumber("7", "b>c c>b"), beside])
-    == ["8: section 7(b) renumbered to 7(c)"]
 }
 
 test "a reference is already broken only where it was supplied, and only if no bill wrote it" {
@@ -168,77 +158,6 @@ test "a repeal doesn't break a reference to another law or another section" {
   expect broken(text, [repeal_b]) == []
 }
 
-// ## Two bills that change different parts of one list
-
-// Sections 7 and 9 have subsections (b) and (c), and each of those has paragraphs (1) to (5).
-table Part   | words: Str | becomes: Str {
-  section    | "7"        | "9"
-  subsection | "(b)"      | "(c)"
-  first      | "(1)"      | "(3)"
-  second     | "(2)"      | "(4)"
-  extra      | " and"     | ", (5) and"
-  prose      | "See"      | "Read"
-}
-
-// Some changes to the list, and the sections whose (b) and (c) trade places.
-data Changes { parts: List<Part> = [], swapped: List<Text> = [] }
-
-fn Changes.label(self, which: Part) -> Str {
-  if @parts.has(which) { which.becomes } else { which.words }
-}
-
-fn Changes.paragraph(self, item: Part) -> Str {
-  if item is :extra { "(5)" } else { @label(item) }
-}
-
-// The supplied citation of the provision that an item of the list leads to.
-fn Changes.reaches(self, item: Part) -> Text {
-  was_c = @parts.has(:subsection) != @swapped.has(@label(:section))
-  "{@label(:section)}{if was_c { "(c)" } else { "(b)" }}{@paragraph(item)}"
-}
-
-fn Changes.writes(self, item: Part) -> Bool {
-  @parts.any(each => each == item or (item is not :extra and each is :section | :subsection))
-}
-
-fn Changes.instructions(self) -> List<Text> {
-  @parts.map(each => replace_words("8", each.words, each.becomes))
-    + @swapped.map(number => renumber(number, "b>c c>b"))
-}
-
-test "an item is reported just when it misses what one of its writers meant" {
-  (one, other) = (each(Part.all), each(Part.all))
-  if one == other { return }
-  a = Changes { parts: [one], swapped: if each(true, false) { ["7"] } else { [] } }
-  b = Changes { parts: [other], swapped: if each(true, false) { ["9"] } else { [] } }
-  both = Changes { parts: [one, other], swapped: a.swapped + b.swapped }
-  text = each(
-    "See section 7(b)(1) and (2).",
-    "See paragraphs (1) and (2) of subsection (b) of section 7.",
-  )
-
-  paragraphs = List.filled_by(5, n => outline("{n + 1}"))
-  inner = ["b", "c"].map(label => outline(label, subsections: paragraphs))
-  code = code_of([
-    outline("7", subsections: inner),
-    outline("9", subsections: inner),
-    outline("8", text),
-  ])
-  comparison = compared(code, "8", a.instructions(), b.instructions())
-  reported = comparison.results[0].shown.value.broken_references
-  for item in [Part.first, Part.second, Part.extra] {
-    if item is :extra and not both.parts.has(item) { continue }
-    writers: List<(Text?, Changes)> = [("A", a), ("B", b)]
-    var meanings = writers.filter(each => each.1.writes(item))
-    if meanings.is_empty() { meanings.push((none, Changes {})) }
-    missed = meanings.filter(each => each.1.reaches(item) != both.reaches(item)).map(each => each.0)
-    match reported.first_where(each => each.reference.ends_with(both.paragraph(item))) {
-      some(found) => expect found.was_sound and missed.has(found.written_by)
-      none => expect missed == []
-    }
-  }
-}
-
 // ## Where one reference ends and the next begins
 
 test "a section that has its subsection by \"of\" doesn't take another after a comma" {
@@ -284,4 +203,100 @@ test "a repeal interferes with the last item of a list that the other bill inser
   comparison = compared(code_citing("Pay $5 under section 6(a)."), "8", [refer], [repeal("30")])
   expect comparison.interference.map(each => (each.kind, each.bill)) == [(:reference, "A")]
   expect Verdict {}.after([comparison]).interfere
+}
+
+// ## What each bill's references meant, in a pair
+
+const see_d = append("7(a)", " See subsection (d).")
+
+test "a reference to an addition that was refused isn't satisfied by the other bill's" {
+  comparison = on_fees([add_dogs], [add_cats, raise_d, see_d])
+  expect summary(comparison.results[0])[3..]
+    == ["7(d) Dogs pay $1.", "B1 label_taken", "B2 missing", "7(a): B's subsection (d) replaced"]
+  expect not comparison.results[0].shown.value.broken_references[0].already_broken
+  expect summary(comparison.results[1])[3..] == ["7(d) Cats pay $2.", "A1 label_taken"]
+  expect blamed(comparison)
+    == ["order", "instruction A1", "instruction B1", "instruction B2", "reference B"]
+}
+
+test "a reference to an addition that the other bill prevents is missing, and the bills interfere" {
+  comparison = on_fees([repeal_b], [add("after", "7(b)", outline("d", "Cats pay $1.")), see_d])
+  expect summary(comparison.results[0])[2..] == ["B1 missing", "7(a): B's subsection (d) missing"]
+  expect blamed(comparison) == ["order", "instruction B1", "reference B"]
+}
+
+test "a reference says where its provision stands when the other bill prevents a renumbering" {
+  expect summary(on_fees([add_dogs], [renumber("7", "c>d"), see_d]).results[0])[4..]
+    == ["B1 label_taken", "7(a): B's subsection (d) renumbered to 7(c)"]
+}
+
+test "a reference to a section that both bills add means its own bill's" {
+  add_9 = add_section(outline("9"))
+  all = comparisons(mooring_code(), [add_9], [add_9, append("8", " See section 9.")])
+  expect all[0].section == "8" and blamed(all[0]) == ["reference B"]
+  expect all[0].results.map(each => summary(each)) == [["8: B's section 9 replaced"], []]
+}
+
+test "a bill interferes with a reference by putting a nearer provision in its way" {
+  comparison = on_fees(
+    [add("at_end", "7(a)", outline("1", "Dogs pay $1."))],
+    [add("at_end", "7", outline("1", "Cats pay $1.")), append("7(a)", " See paragraph (1).")],
+  )
+
+  expect summary(comparison.results[0]).last() == "7(a): B's paragraph (1) ambiguous"
+  expect blamed(comparison) == ["reference B"]
+}
+
+test "a reference keeps its meaning when the other bill changes where it's inserted" {
+  comparison = compared(
+    mooring_code(),
+    "7",
+    [
+      renumber("7", "b>x"),
+      add_b,
+      add("at_end", "7(b)", outline("1", "Barges too."), numbering: "current"),
+    ],
+    [append("7(b)", " See paragraph (1).", numbering: "current")],
+  )
+
+  expect summary(comparison.results[0]).last() == "7(b): B's paragraph (1) renumbered to 7(x)(1)"
+}
+
+test "a reference that's inserted in several places keeps its meaning when they change" {
+  new_b = outline("b", "Tugs are boats, as are barges.", [outline("1", "Old boats."), outline("2")])
+  (words, second_holder) = each(("boats", "7(b)(1)"), ("are", "7(b)"))
+  refer =
+    insert("after", passage("7(b)", words, :each, numbering: "current"), " under paragraph (2)")
+  comparison =
+    compared(mooring_code(), "7", [renumber("7", "b>x"), add("after", "7(a)", new_b)], [refer])
+  expect summary(comparison.results[0]).filter(line => line.contains("B's")) == [
+    "7(b): B's paragraph (2) renumbered to 7(x)(2)",
+    "{second_holder}: B's paragraph (2) renumbered to 7(x)(2)",
+  ]
+  expect blamed(comparison).has("reference B")
+}
+
+test "a reference in a rewrite with subsections keeps its meaning when the target changes" {
+  inner = [outline("4", "See paragraph (4).")]
+  anew = rewrite("7(b)", "See paragraph (3).", inner, numbering: "current")
+  add_3 = add("at_end", "7(b)", outline("3", "Tugs."))
+  comparison = compared(mooring_code(), "7", [renumber("7", "b>x"), add_b], [anew, add_3])
+  expect summary(comparison.results[0]).filter(line => line.contains("B's"))
+    == ["7(b): B's paragraph (3) renumbered to 7(x)(3)"]
+  expect blamed(comparison).has("reference B")
+}
+
+test "a bill can refer to what only the other adds" {
+  comparison = on_fees([add_dogs], [see_d])
+  expect comparison.results.map(each => each.shown.value.broken_references.size) == [0]
+  expect blamed(comparison) == []
+}
+
+test "a conforming amendment's reference is reported when the other bill moves its provision" {
+  conformed = [renumber("7", "b>x"), replace_words("8", "(b)", "(x)")]
+  expect comparisons(mooring_code(), conformed, []).flat_map(blamed) == []
+  all = comparisons(mooring_code(), conformed, [renumber("7", "b>y")])
+  expect all[1].results.map(each => summary(each))
+    == [["8: A's section 7(x) renumbered to 7(y)"], []]
+  expect blamed(all[1]) == ["reference A"]
 }

@@ -2,7 +2,7 @@
 import ./code { Code }
 import ./helpers { code_of, compared, previewed_section, problems }
 import ./pair { Comparison }
-import ./writing { add, outline, repeal, replace_words }
+import ./writing { add, outline, renumber, repeal, replace_words }
 
 // ## Sections and codes
 
@@ -52,6 +52,7 @@ pub fn code_citing(text: Str) -> Frozen<Code> {
 pub const repeal_b = repeal("7(b)")
 pub const add_b = add("after", "7(a)", outline("b", "Tugs are exempt."))
 pub const add_bond = add("at_end", "7(a)", outline("4", "a bond."))
+pub const shift_down = renumber("7", "b>c c>d")
 pub const add_dogs = add("at_end", "7", outline("d", "Dogs pay $1."))
 pub const add_cats = add("at_end", "7", outline("d", "Cats pay $1."))
 pub const raise_d = replace_words("7(d)", "$1", "$2")
