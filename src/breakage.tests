@@ -1,8 +1,7 @@
 // Whether a reference still reaches what it meant. intent.tests tries this on generated bills.
 import ./helpers { blamed, code_of, compared, comparisons, previewed_section, problems, summary }
-import ./pair { Verdict }
 import ./samples {
-  add_b, add_cats, add_dogs, broken, code_citing, mooring, mooring_code, on_fees, raise_d, repeal_b,
+  add_b, add_cats, add_dogs, broken, mooring, mooring_code, on_fees, raise_d, repeal_b,
 }
 import ./writing {
   add, add_section, append, insert, outline, passage, renumber, repeal, replace_words, rewrite,
@@ -80,129 +79,6 @@ test "a reference is already broken only where it was supplied, and only if no b
 test "a reference in a heading is checked" {
   expect broken_in(outline("8", heading: "Fees under section 7(b)"), [repeal_b])
     == ["8: section 7(b) repealed"]
-}
-
-test "a repeal breaks a reference wherever it comes in a list" {
-  text = each(
-    "See section 7(a), 7(b)(2), and 7(c).",
-    "See sections 7(a) and (c), 8, and 7(b)(2).",
-    "See paragraphs (1) to (2) of section 7(b).",
-    "See paragraphs (1)–(2) of section 7(b).",
-    "PARAGRAPHS (1) AND (2) OF SECTION 7(b)",
-  )
-
-  expect broken(text, [repeal("7(b)(2)")]) == ["8: section 7(b)(2) repealed"]
-}
-
-test "a list may follow \"of\"" {
-  expect broken("See paragraph (1) of subsection (b) or (d) of section 7.", [repeal_b])
-    == ["8: section 7(b)(1) repealed", "8: section 7(d)(1) missing already"]
-  expect broken("See subsection (b) of sections 7 and 9 of the Rivers Act.", [repeal_b]) == []
-}
-
-// ## Forms of reference
-
-test "a repeal breaks a reference, whatever it calls the provision" {
-  text = each(
-    "See subsection 7(b).",
-    "See Sec. 7(b).",
-    "See subdivision (b) of Section 7.",
-    "See section 7, subsection (b).",
-  )
-
-  expect broken(text, [repeal_b]) == ["8: section 7(b) repealed"]
-}
-
-expect broken("See paragraph 7(b)(1).", [repeal_b]) == ["8: section 7(b)(1) repealed"]
-
-test "a repeal breaks a section's subsection \"thereof\", unless that's another law's section" {
-  expect broken("See section 7, subsection (a) thereof.", [repeal("7(a)")])
-    == ["8: section 7(a) repealed"]
-  expect broken("See 15 U.S.C. section 7, subsection (a) thereof.", [repeal("7(a)")]) == []
-}
-
-expect broken("See subdivision (1) of subsection (a) of section 7.", [repeal("7(a)")])
-  == ["8: section 7(a)(1) repealed"]
-
-test "a subdivision of this subsection is broken only once its paragraph is repealed" {
-  inner = [outline("1", "A form."), outline("2", "See subdivision (1) of this subsection.")]
-  code = code_of([outline("7", subsections: [outline("a", subsections: inner)])])
-  expect problems(previewed_section(code, "7", [])) == []
-  expect problems(previewed_section(code, "7", [repeal("7(a)(1)")]))
-    == ["7(a)(2): paragraph (1) repealed"]
-}
-
-test "a repeal breaks a reference after \"and/or\" or an aside" {
-  text = each(
-    "See section 7(a) and/or (b).",
-    "See subsections (a) through (b), inclusive, of section 7.",
-    "See sections 7(a) (relating to fees) and 7(b) (relating to dates).",
-    "See section 7(a) (relating to fees under section 7(b)).",
-  )
-
-  expect broken(text, [repeal_b]) == ["8: section 7(b) repealed"]
-}
-
-test "a repeal doesn't break a reference to another law or another section" {
-  text = each(
-    "See section 7(b) et seq. of the Rivers Act.",
-    "See sections 7(a) to 7(b), inclusive, of the Rivers Act.",
-    "See subsection 7(b) of the Rivers Act.",
-    "See section 7, subsection (b) of the Rivers Act.",
-    "See 15 U.S.C. sec. 7(b).",
-    "See section 7 or 15 U.S.C. 78.",
-    "See section 7, subsection (b) of this section.",
-    "See section 7, subsection (b) of section 6.",
-  )
-
-  expect broken(text, [repeal_b]) == []
-}
-
-// ## Where one reference ends and the next begins
-
-test "a section that has its subsection by \"of\" doesn't take another after a comma" {
-  text = "Notwithstanding subsection (a) of section 7, subsection (b) applies to tugs."
-  expect broken(text, []) == []
-  expect broken(text, [repeal("7(a)")]) == ["8: section 7(a) repealed"]
-  expect broken(text, [repeal("8(b)")]) == ["8: subsection (b) repealed"]
-  expect broken(text, [repeal("7(b)")]) == []
-}
-
-test "a paragraph's subsection may come before its section or after it" {
-  text = each(
-    "Notwithstanding paragraph (1) of subsection (b) of section 7, subsection (b) applies.",
-    "See paragraph (1) of section 7, subsection (b).",
-  )
-
-  expect broken(text, [repeal("7(b)(1)")]) == ["8: section 7(b)(1) repealed"]
-}
-
-test "a list of sections goes on past a comma after its \"and\" or \"or\"" {
-  (text, cite) = each(
-    ("See sections 7(a) and 7(b), 6, and 30.", "6"),
-    ("See sections 7(a) and 7(b), 6, and 30.", "30"),
-    ("See sections 4 and 5, 7(b), and 8.", "7(b)"),
-    ("See §§ 4 or 5, 6, or 8 through 30.", "30"),
-  )
-
-  expect broken(text, [repeal(cite)]) == ["8: section {cite} repealed"]
-}
-
-test "such a list takes in no quantity after it, and may be another law's" {
-  text = each(
-    "Under sections 4 and 5, 30 days are allowed.",
-    "Under sections 4 and 5, 7(b), 30 days are allowed.",
-    "See sections 7(a) and 7(b), 6, and 30 of the Rivers Act.",
-  )
-
-  expect broken(text, [repeal("7(a)"), repeal("30")]) == []
-}
-
-test "a repeal interferes with the last item of a list that the other bill inserts" {
-  refer = append("8(b)", " See sections 7(a) and 7(b), 6, and 30.")
-  comparison = compared(code_citing("Pay $5 under section 6(a)."), "8", [refer], [repeal("30")])
-  expect comparison.interference.map(each => (each.kind, each.bill)) == [(:reference, "A")]
-  expect Verdict {}.after([comparison]).interfere
 }
 
 // ## What each bill's references meant, in a pair

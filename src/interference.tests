@@ -1,10 +1,10 @@
 // The ways in which two bills interfere. breakage.tests and authorship.tests say which references
 // one bill breaks for the other.
+import ./bill
 import ./helpers { blamed, code_of, compared, comparisons, pick }
 import ./pair
 import ./samples { add_b, mooring_code, repeal_b }
 import ./writing { insert, outline, passage, renumber, replace_words, strike }
-import ./bill
 
 fn interference_of(first: [Text], second: [Text]) -> List<Text> {
   comparisons(mooring_code(), first, second)

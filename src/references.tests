@@ -1,4 +1,8 @@
-import ./helpers { pick }
+// How references are read. Each form is tested on its own, and then by repealing what it names.
+import ./helpers { code_of, compared, pick, previewed, previewed_section, problems }
+import ./pair { Verdict }
+import ./samples { broken, code_citing, mooring, repeal_b }
+import ./writing { append, outline, repeal }
 
 fn read(text: Str) -> Text { find_all(text).map(reference => "{reference}").join("; ") }
 
@@ -7,6 +11,59 @@ test "a reference names a section or a part of one" {
   expect read("Under subsection\u{a0}(b)(1) or clause (ii)") == "subsection (b)(1); clause (ii)"
   expect read("§7 and §§ 8, 9") == "section 7; section 8; section 9"
 }
+
+test "a reference may say what it's a part of" {
+  expect read("paragraphs (1) and (3) of section 12(b)") == "section 12(b)(1); section 12(b)(3)"
+  expect read("clause (i) of subparagraph (A) of paragraph (2)") == "paragraph (2)(A)(i)"
+  expect read("subsection (a) of this section") == "subsection (a)"
+  expect read("waiver under section 5 of the fee") == "section 5"
+}
+
+const scraps: List<Text> = [
+  "section ", "paragraphs ", "§", "5", "(a)", "(1)", "(", ".", ", ", " or ", " of ", "é",
+  "section 5", "(relating to ", ")", " et seq.", ", subsection (b)",
+]
+
+test "every label comes from the text" (picks: List<u8>) {
+  text = picks.map(n => pick(scraps, n)).join("")
+  for reference in find_all(text) {
+    sources = (reference.spans + reference.shared).map(
+      span => copy span.of(text).trim_chars(ascii_set("()"))
+    )
+    expect sources.sorted() == reference.labels.sorted()
+  }
+}
+
+// ## A section's number
+
+const number_parts: List<Text> = ["5", "101", "12A", "300gg"]
+const links: List<Text> = [".", "-", "\u{2010}", "\u{2011}"]
+const breaks: List<Text> = [" ", ". ", "--", "—", "...", ".--", "- ", "'", "\u{2011}\u{2011}"]
+
+type Continuation = List<(u8, u8)> where it.size <= 3
+
+test "a section's number is read whole, and without the next word" (
+  first: u8,
+  rest: Continuation,
+  after: u8,
+) {
+  number = pick(number_parts, first)
+    + rest.map(((link, part)) => pick(links, link) + pick(number_parts, part)).join("")
+  expect read("section {number}{pick(breaks, after)}s")
+    == "section " + number.replace("\u{2010}", "-").replace("\u{2011}", "-")
+}
+
+expect read("§" + "1".repeat(24)) == "section " + "1".repeat(24)
+expect read("§" + "1".repeat(25)) == ""
+
+test "a repeal breaks a reference whatever hyphen is in its number, or dash after it" {
+  text = each("See section 5\u{2011}101.", "Under section 5-101--as amended--boats pay.")
+  code = code_of([outline("1", text), outline("5"), outline("5-101")])
+  expect previewed(code, [repeal("5-101")]).map(each => each.section) == ["1", "5-101"]
+  expect previewed(code, [repeal("5")]).map(each => each.section) == ["5"]
+}
+
+// ## Lists
 
 test "a list gives each of its items" {
   expect read("sections 4, 5(a), and 6") == "section 4; section 5(a); section 6"
@@ -30,113 +87,25 @@ test "what follows a reference isn't taken for more of it" {
   expect read("(1) obey section 5, and (2) pay") == "section 5"
 }
 
-test "a reference may say what it's a part of" {
-  expect read("paragraphs (1) and (3) of section 12(b)") == "section 12(b)(1); section 12(b)(3)"
-  expect read("clause (i) of subparagraph (A) of paragraph (2)") == "paragraph (2)(A)(i)"
-  expect read("subsection (a) of this section") == "subsection (a)"
-  expect read("waiver under section 5 of the fee") == "section 5"
+test "a repeal breaks a reference wherever it comes in a list" {
+  text = each(
+    "See section 7(a), 7(b)(2), and 7(c).",
+    "See sections 7(a) and (c), 8, and 7(b)(2).",
+    "See paragraphs (1) to (2) of section 7(b).",
+    "See paragraphs (1)–(2) of section 7(b).",
+    "PARAGRAPHS (1) AND (2) OF SECTION 7(b)",
+  )
+
+  expect broken(text, [repeal("7(b)(2)")]) == ["8: section 7(b)(2) repealed"]
 }
 
-test "other laws and other words are passed over" {
-  expect read(
-    each(
-      "section 5 of the Rivers Act",
-      "paragraph (1) of section 552 of title 5",
-      "subsection (a) of that section",
-      "section 5 of such title",
-      "section 5 of said chapter",
-      "subsection (a) of paragraph (1)",
-      "subsection (a) thereof",
-      "this section applies at intersection 5",
-      "subsection (a b)",
-      "§",
-    )
-  ) == ""
+test "a list may follow \"of\"" {
+  expect broken("See paragraph (1) of subsection (b) or (d) of section 7.", [repeal_b])
+    == ["8: section 7(b)(1) repealed", "8: section 7(d)(1) missing already"]
+  expect broken("See subsection (b) of sections 7 and 9 of the Rivers Act.", [repeal_b]) == []
 }
 
-const scraps: List<Text> = [
-  "section ", "paragraphs ", "§", "5", "(a)", "(1)", "(", ".", ", ", " or ", " of ", "é",
-  "section 5", "(relating to ", ")", " et seq.", ", subsection (b)",
-]
-
-test "every label comes from the text" (picks: List<u8>) {
-  text = picks.map(n => pick(scraps, n)).join("")
-  for reference in find_all(text) {
-    sources = (reference.spans + reference.shared).map(
-      span => copy span.of(text).trim_chars(ascii_set("()"))
-    )
-    expect sources.sorted() == reference.labels.sorted()
-  }
-}
-
-const other_laws: List<Text> = ["15 U.S.C.", "15 U.S.C.A.", "40 C.F.R.", "15 USC", "(USCA", "CFR"]
-
-// None of these puts another law's name directly before what follows.
-const lookalikes: List<Text> = [
-  "", "under", "MUSC", "ÉCFR", "non-USC", "USCIS", "usc", "U.S.", "U.S.C", "the CFR.",
-  "in 15 U.S.C.,", "in 15 U.S.C. and",
-]
-
-const spaces: List<Text> = [" ", "\u{a0}", " \n "]
-const signs: List<Text> = ["§", "§ ", "§§ ", "section ", "sections ", "Section ", "sec. ", "SECS. "]
-const joints: List<Text> = [", ", " and ", ", or ", "; "]
-
-table Items | written: Str         | cited: Str {
-  one       | "7(b)"               | "7(b)"
-  numbers   | "60.1, 60.2, or 5-1" | "60.1 60.2 5-1"
-  siblings  | "8(a) and (b)"       | "8(a) 8(b)"
-}
-
-data Phrase { is_other_law: Bool, lead: u8, space: u8, sign: u8, items: Items, joint: u8 }
-
-test "in any mix of laws, just this code's references are read" (phrases: List<Phrase>) {
-  var text = "", expected = List<Text>()
-  for phrase in phrases {
-    text.add(pick(if phrase.is_other_law { other_laws } else { lookalikes }, phrase.lead))
-    text.add(pick(spaces, phrase.space) + pick(signs, phrase.sign) + phrase.items.written)
-    text.add(pick(joints, phrase.joint))
-    if not phrase.is_other_law {
-      expected.append(phrase.items.cited.words().map(cite => "section {cite}"))
-    }
-  }
-
-  expect read(text) == expected.join("; ")
-}
-
-expect read("15 U.S.C.§7 and §8") == "section 8"
-
-test "another law's title isn't taken for the end of a list" {
-  expect read("section 7(b), or 15 U.S.C. § 60.1") == "section 7(b)"
-  expect read("section 4, 5, or 15 U.S.C.A. § 7") == "section 4; section 5"
-  expect read("sections 4 and 5 and 40 CFR section 60.1") == "section 4; section 5"
-  expect read("under sections 4 and 5 USC students pay") == "section 4"
-}
-
-// A form that isn't taken for another law is read like any other prose.
-expect read("§§ 7(b), 15 U.S.C., § 60.1") == "section 7(b); section 60.1"
-
-const number_parts: List<Text> = ["5", "101", "12A", "300gg"]
-const links: List<Text> = [".", "-", "\u{2010}", "\u{2011}"]
-const breaks: List<Text> = [" ", ". ", "--", "—", "...", ".--", "- ", "'", "\u{2011}\u{2011}"]
-
-type Continuation = List<(u8, u8)> where it.size <= 3
-
-test "a section's number is read whole, and without the next word" (
-  first: u8,
-  rest: Continuation,
-  after: u8,
-) {
-  number = pick(number_parts, first)
-    + rest.map(((link, part)) => pick(links, link) + pick(number_parts, part)).join("")
-  expect read("section {number}{pick(breaks, after)}s")
-    == "section " + number.replace("\u{2010}", "-").replace("\u{2011}", "-")
-}
-
-expect read("§" + "1".repeat(24)) == "section " + "1".repeat(24)
-expect read("§" + "1".repeat(25)) == ""
-
-// ## Lists, written out from the provisions that they mean
-
+// These lists are written out from the provisions that they mean.
 type Length = Int where 1 <= it <= 3
 data Series { length: Length, joint: u8, is_singular: Bool }
 
@@ -186,6 +155,34 @@ test "each item of a list may have a list of its own" (outer: Series, inner: [Se
   })
 
   expect read("Under {outer.written(:section, items)}, boats pay.") == expected.join("; ")
+}
+
+test "a list of sections goes on past a comma after its \"and\" or \"or\"" {
+  (text, cite) = each(
+    ("See sections 7(a) and 7(b), 6, and 30.", "6"),
+    ("See sections 7(a) and 7(b), 6, and 30.", "30"),
+    ("See sections 4 and 5, 7(b), and 8.", "7(b)"),
+    ("See §§ 4 or 5, 6, or 8 through 30.", "30"),
+  )
+
+  expect broken(text, [repeal(cite)]) == ["8: section {cite} repealed"]
+}
+
+test "such a list takes in no quantity after it, and may be another law's" {
+  text = each(
+    "Under sections 4 and 5, 30 days are allowed.",
+    "Under sections 4 and 5, 7(b), 30 days are allowed.",
+    "See sections 7(a) and 7(b), 6, and 30 of the Rivers Act.",
+  )
+
+  expect broken(text, [repeal("7(a)"), repeal("30")]) == []
+}
+
+test "a repeal interferes with the last item of a list that the other bill inserts" {
+  refer = append("8(b)", " See sections 7(a) and 7(b), 6, and 30.")
+  comparison = compared(code_citing("Pay $5 under section 6(a)."), "8", [refer], [repeal("30")])
+  expect comparison.interference.map(each => (each.kind, each.bill)) == [(:reference, "A")]
+  expect Verdict {}.after([comparison]).interfere
 }
 
 // An item that comes after a list's "and" or "or". It may be a range.
@@ -253,6 +250,19 @@ test "lists multiply to at most 100 references, but the first is always read who
 
 // ## Each way to name the same provisions
 
+test "a repeal breaks a reference, whatever it calls the provision" {
+  text = each(
+    "See subsection 7(b).",
+    "See Sec. 7(b).",
+    "See subdivision (b) of Section 7.",
+    "See section 7, subsection (b).",
+  )
+
+  expect broken(text, [repeal_b]) == ["8: section 7(b) repealed"]
+}
+
+expect broken("See paragraph 7(b)(1).", [repeal_b]) == ["8: section 7(b)(1) repealed"]
+
 // The words are in {braces}, and may be in any case. Each _ is a list of labels.
 const namings: List<Text> = [
   `{section} 7_`,
@@ -272,6 +282,8 @@ const namings: List<Text> = [
   `{sec.} 7, {subdivisions} _`,
   `§7,{subsections}_`,
 ]
+
+const spaces: List<Text> = [" ", "\u{a0}", " \n "]
 
 type Casing = small | capitals | first_capital
 data Print { casing: Casing, space: u8 }
@@ -304,6 +316,31 @@ test "each way to name some provisions reads as just those" (series: Series, pri
 }
 
 expect read("sections 6, sec.7(a)") == "section 6; section 7(a)"
+
+test "forms that aren't known are read only as far as they are" {
+  expect read("section 7 (b)") == "section 7"
+  expect read("section 5 or 30 days") == "section 5; section 30"
+  expect read(each("subsection 7", "paragraph 7 (b)", "sec 7", "subsec. 7(b)", "parsec. 7")) == ""
+}
+
+// ## "section 7, subsection (b)"
+
+test "a section that has its subsection by \"of\" doesn't take another after a comma" {
+  text = "Notwithstanding subsection (a) of section 7, subsection (b) applies to tugs."
+  expect broken(text, []) == []
+  expect broken(text, [repeal("7(a)")]) == ["8: section 7(a) repealed"]
+  expect broken(text, [repeal("8(b)")]) == ["8: subsection (b) repealed"]
+  expect broken(text, [repeal("7(b)")]) == []
+}
+
+test "a paragraph's subsection may come before its section or after it" {
+  text = each(
+    "Notwithstanding paragraph (1) of subsection (b) of section 7, subsection (b) applies.",
+    "See paragraph (1) of section 7, subsection (b).",
+  )
+
+  expect broken(text, [repeal("7(b)(1)")]) == ["8: section 7(b)(1) repealed"]
+}
 
 test "a subsection that says which section it's in stays apart from the one before it" (
   series: Series,
@@ -366,6 +403,25 @@ test "\"thereof\" goes by the last section in its list" {
   ).size == 100
 }
 
+test "a repeal breaks a section's subsection \"thereof\", unless that's another law's section" {
+  expect broken("See section 7, subsection (a) thereof.", [repeal("7(a)")])
+    == ["8: section 7(a) repealed"]
+  expect broken("See 15 U.S.C. section 7, subsection (a) thereof.", [repeal("7(a)")]) == []
+}
+
+// ## Subdivisions
+
+expect broken("See subdivision (1) of subsection (a) of section 7.", [repeal("7(a)")])
+  == ["8: section 7(a)(1) repealed"]
+
+test "a subdivision of this subsection is broken only once its paragraph is repealed" {
+  inner = [outline("1", "A form."), outline("2", "See subdivision (1) of this subsection.")]
+  code = code_of([outline("7", subsections: [outline("a", subsections: inner)])])
+  expect problems(previewed_section(code, "7", [])) == []
+  expect problems(previewed_section(code, "7", [repeal("7(a)(1)")]))
+    == ["7(a)(2): paragraph (1) repealed"]
+}
+
 test "a subdivision of a subsection reads as a paragraph does" (
   inner: Series,
   outer: Series,
@@ -395,11 +451,69 @@ test "any other subdivision is a subsection" {
   expect read(each("subdivision (1) of subdivision (b)", "subsection (1) of subsection (b)")) == ""
 }
 
-test "forms that aren't known are read only as far as they are" {
-  expect read("section 7 (b)") == "section 7"
-  expect read("section 5 or 30 days") == "section 5; section 30"
-  expect read(each("subsection 7", "paragraph 7 (b)", "sec 7", "subsec. 7(b)", "parsec. 7")) == ""
+// ## Other laws
+
+test "other laws and other words are passed over" {
+  expect read(
+    each(
+      "section 5 of the Rivers Act",
+      "paragraph (1) of section 552 of title 5",
+      "subsection (a) of that section",
+      "section 5 of such title",
+      "section 5 of said chapter",
+      "subsection (a) of paragraph (1)",
+      "subsection (a) thereof",
+      "this section applies at intersection 5",
+      "subsection (a b)",
+      "§",
+    )
+  ) == ""
 }
+
+const other_laws: List<Text> = ["15 U.S.C.", "15 U.S.C.A.", "40 C.F.R.", "15 USC", "(USCA", "CFR"]
+
+// None of these puts another law's name directly before what follows.
+const lookalikes: List<Text> = [
+  "", "under", "MUSC", "ÉCFR", "non-USC", "USCIS", "usc", "U.S.", "U.S.C", "the CFR.",
+  "in 15 U.S.C.,", "in 15 U.S.C. and",
+]
+
+const signs: List<Text> = ["§", "§ ", "§§ ", "section ", "sections ", "Section ", "sec. ", "SECS. "]
+const joints: List<Text> = [", ", " and ", ", or ", "; "]
+
+table Items | written: Str         | cited: Str {
+  one       | "7(b)"               | "7(b)"
+  numbers   | "60.1, 60.2, or 5-1" | "60.1 60.2 5-1"
+  siblings  | "8(a) and (b)"       | "8(a) 8(b)"
+}
+
+data Phrase { is_other_law: Bool, lead: u8, space: u8, sign: u8, items: Items, joint: u8 }
+
+test "in any mix of laws, just this code's references are read" (phrases: List<Phrase>) {
+  var text = "", expected = List<Text>()
+  for phrase in phrases {
+    text.add(pick(if phrase.is_other_law { other_laws } else { lookalikes }, phrase.lead))
+    text.add(pick(spaces, phrase.space) + pick(signs, phrase.sign) + phrase.items.written)
+    text.add(pick(joints, phrase.joint))
+    if not phrase.is_other_law {
+      expected.append(phrase.items.cited.words().map(cite => "section {cite}"))
+    }
+  }
+
+  expect read(text) == expected.join("; ")
+}
+
+expect read("15 U.S.C.§7 and §8") == "section 8"
+
+test "another law's title isn't taken for the end of a list" {
+  expect read("section 7(b), or 15 U.S.C. § 60.1") == "section 7(b)"
+  expect read("section 4, 5, or 15 U.S.C.A. § 7") == "section 4; section 5"
+  expect read("sections 4 and 5 and 40 CFR section 60.1") == "section 4; section 5"
+  expect read("under sections 4 and 5 USC students pay") == "section 4"
+}
+
+// A form that isn't taken for another law is read like any other prose.
+expect read("§§ 7(b), 15 U.S.C., § 60.1") == "section 7(b); section 60.1"
 
 test "a number before a federal code's name is never a section" (series: Series, space: u8) {
   numbers = tiers[0].1
@@ -416,9 +530,47 @@ test "a number before a federal code's name is never a section" (series: Series,
 
 expect read("subsection (b) of section 15 U.S.C. 78") == ""
 
+test "a reference to a federal law isn't reported as broken" {
+  code = code_of([
+    mooring,
+    outline("8", "See 15 U.S.C. § 7(b), 40 CFR §§ 60.1 and 60.2, and section 7(b)."),
+    outline("9", "See 15 U.S.C. section 7(b)."),
+  ])
+
+  shown = previewed(code, [repeal_b])
+  expect shown.map(each => each.section) == ["7", "8"]
+  expect problems(shown[1]) == ["8: section 7(b) repealed"]
+}
+
+test "a repeal doesn't break a reference to another law or another section" {
+  text = each(
+    "See section 7(b) et seq. of the Rivers Act.",
+    "See sections 7(a) to 7(b), inclusive, of the Rivers Act.",
+    "See subsection 7(b) of the Rivers Act.",
+    "See section 7, subsection (b) of the Rivers Act.",
+    "See 15 U.S.C. sec. 7(b).",
+    "See section 7 or 15 U.S.C. 78.",
+    "See section 7, subsection (b) of this section.",
+    "See section 7, subsection (b) of section 6.",
+  )
+
+  expect broken(text, [repeal_b]) == []
+}
+
 // ## Asides after an item
 
 expect read("section 5 and/or 6") == "section 5; section 6"
+
+test "a repeal breaks a reference after \"and/or\" or an aside" {
+  text = each(
+    "See section 7(a) and/or (b).",
+    "See subsections (a) through (b), inclusive, of section 7.",
+    "See sections 7(a) (relating to fees) and 7(b) (relating to dates).",
+    "See section 7(a) (relating to fees under section 7(b)).",
+  )
+
+  expect broken(text, [repeal_b]) == ["8: section 7(b) repealed"]
+}
 
 // Each with the references that are inside it.
 const asides: List<(Text, List<Text>)> = [

@@ -1,7 +1,8 @@
+// Which sections a bill's preview has, and how it cites their provisions.
 import ./code { Code }
-import ./helpers { code_of, previewed, previewed_section, problems }
+import ./helpers { code_of, previewed, previewed_section }
 import ./samples { add_b, mooring, repeal_b }
-import ./writing { add_section, outline, passage, renumber, repeal, replace_words, strike }
+import ./writing { add_section, outline, renumber, repeal, replace_words }
 
 fn harbor() -> Frozen<Code> {
   code_of([
@@ -35,38 +36,6 @@ test "a section looks the same by itself as in its bill's preview" {
   }
 }
 
-test "replacing a section's number leaves a hyphenated one alone" {
-  citer = outline("1", "See section 5 and section 5-101.")
-  code = code_of([citer, outline("5"), outline("6"), outline("5-101")])
-  shown = previewed(code, [strike(passage("1", "section 5", :each), "section 6")])
-  expect shown.map(each => each.law()[0].text) == ["See section 6 and section 5-101."]
-  expect problems(shown[0]) == []
-}
-
-test "a hyphen joins two words, and a dash or an apostrophe doesn't" {
-  shown = previewed(code_of([outline("1", "A non-resident pays the owner's fee--now.")]), [
-    replace_words("1", "resident", "citizen"),
-    replace_words("1", "owner", "holder"),
-    replace_words("1", "fee", "toll"),
-    replace_words("1", "non-resident", "visitor"),
-  ])
-
-  expect shown[0].law()[0].text == "A visitor pays the holder's toll--now."
-  expect problems(shown[0]) == ["A1 missing"]
-}
-
-test "a reference to a federal law isn't reported as broken" {
-  code = code_of([
-    mooring,
-    outline("8", "See 15 U.S.C. § 7(b), 40 CFR §§ 60.1 and 60.2, and section 7(b)."),
-    outline("9", "See 15 U.S.C. section 7(b)."),
-  ])
-
-  shown = previewed(code, [repeal_b])
-  expect shown.map(each => each.section) == ["7", "8"]
-  expect problems(shown[1]) == ["8: section 7(b) repealed"]
-}
-
 test "a provision says how the code cited it, and which instruction last renumbered it" {
   shown = previewed(code_of([mooring]), [
     renumber("7", "b>x"),
@@ -85,11 +54,4 @@ test "a provision says how the code cited it, and which instruction last renumbe
       ("7(y)(2)", "7(b)(2)", none),
       ("7(c)", none, none),
     ]
-}
-
-test "a repeal breaks a reference whatever hyphen is in its number, or dash after it" {
-  text = each("See section 5\u{2011}101.", "Under section 5-101--as amended--boats pay.")
-  code = code_of([outline("1", text), outline("5"), outline("5-101")])
-  expect previewed(code, [repeal("5-101")]).map(each => each.section) == ["1", "5-101"]
-  expect previewed(code, [repeal("5")]).map(each => each.section) == ["5"]
 }

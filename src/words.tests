@@ -1,4 +1,6 @@
-import ./helpers { pick }
+// What a whole word is, for quoted words and for a rewrite's marks.
+import ./helpers { code_of, pick, previewed, problems }
+import ./writing { outline, passage, replace_words, strike }
 
 fn starts(text: Str, phrase: Str) -> List<Int> {
   find_all(text, phrase).map(span => Int(span.from))
@@ -19,6 +21,26 @@ test "part of a word or a number isn't a match" {
   expect starts("2½ percent", "2") == []
   expect starts("café", "caf") == []
   expect starts("cafe\u{301}", "cafe") == []
+}
+
+test "a hyphen joins two words, and a dash or an apostrophe doesn't" {
+  shown = previewed(code_of([outline("1", "A non-resident pays the owner's fee--now.")]), [
+    replace_words("1", "resident", "citizen"),
+    replace_words("1", "owner", "holder"),
+    replace_words("1", "fee", "toll"),
+    replace_words("1", "non-resident", "visitor"),
+  ])
+
+  expect shown[0].law()[0].text == "A visitor pays the holder's toll--now."
+  expect problems(shown[0]) == ["A1 missing"]
+}
+
+test "replacing a section's number leaves a hyphenated one alone" {
+  citer = outline("1", "See section 5 and section 5-101.")
+  code = code_of([citer, outline("5"), outline("6"), outline("5-101")])
+  shown = previewed(code, [strike(passage("1", "section 5", :each), "section 6")])
+  expect shown.map(each => each.law()[0].text) == ["See section 6 and section 5-101."]
+  expect problems(shown[0]) == []
 }
 
 test "overlapping matches all count" { expect starts("had had had", "had had") == [0, 4] }
