@@ -1,6 +1,6 @@
 import json
-import ./helpers { amended, changes, pick }
-import ./samples { add_b, mooring, repeal_b }
+import ./helpers { amended, changes, code_of, marked, pick, previewed }
+import ./samples { add_b, boat_laws, boats, mooring, repeal_b }
 import ./section { top }
 import ./writing {
   add, add_section, append, insert, outline, passage, renumber, repeal, replace_words, rewrite,
@@ -43,6 +43,28 @@ test "text is inserted before or after its target" {
       "7(b)(1) [+public +]ferries; and",
       "7(b)(2) rescue boats.[+ So are tugs.+]",
     ]
+}
+
+test "text is inserted beside a sentence, with no space added" {
+  expect changes(boats, [insert("after", passage("7", sentence: :nth(1)), " Barges pay.")])
+    == ["7 Fees: Boats pay.[+ Barges pay.+] Tugs pay. Ferries pay."]
+  expect changes(boats, [insert("before", passage("7", sentence: :last), "Barges pay. ")])
+    == ["7 Fees: Boats pay. Tugs pay. [+Barges pay. +]Ferries pay."]
+}
+
+test "a strike with only a citation covers the provision's own text" {
+  [shown] = previewed(code_of(boat_laws()), [strike(passage("8"), "A license needs:")])
+    else panic("only one section is sent")
+  expect shown.provisions.map(each => (each.cite, marked(each.text))) == [
+    ("8", "[-A permit needs:-][+A license needs:+]"),
+    ("8(a)", "a form; and"),
+    ("8(b)", "a fee."),
+  ]
+}
+
+test "sentences are counted afresh after one is struck" {
+  strikes = [1, 2].map(n => strike(passage("7", sentence: :nth(n))))
+  expect changes(boats, strikes) == ["7 Fees: [-Boats pay. -]Tugs pay.[- Ferries pay.-]"]
 }
 
 test "an instruction reads the text as earlier ones left it" {

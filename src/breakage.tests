@@ -1,7 +1,9 @@
 // Whether a reference still reaches what it meant. intent.tests tries this on generated bills.
-import ./helpers { blamed, code_of, compared, comparisons, previewed_section, problems, summary }
+import ./helpers {
+  blamed, code_of, compared, comparisons, previewed, previewed_section, problems, summary,
+}
 import ./samples {
-  add_b, add_cats, add_dogs, broken, mooring, mooring_code, on_fees, raise_d, repeal_b,
+  add_b, add_cats, add_dogs, boat_laws, broken, mooring, mooring_code, on_fees, raise_d, repeal_b,
 }
 import ./writing {
   add, add_section, append, insert, outline, passage, renumber, repeal, replace_words, rewrite,
@@ -28,6 +30,18 @@ test "a reference to a repealed provision is broken, even if its label is reused
   expect broken("See section 7(b)(2).", [repeal_b]) == ["8: section 7(b)(2) repealed"]
   expect broken("See section 7(b).", [repeal_b, add_b]) == ["8: section 7(b) replaced"]
   expect broken("See section 7(b).", [rewrite("7(b)", "No.")]) == []
+}
+
+// Each section that's sent, with its problems.
+fn sent(instructions: [Text]) -> List<(Text, List<Text>)> {
+  previewed(code_of(boat_laws()), instructions).map(shown => (shown.section, problems(shown)))
+}
+
+test "only the ends of a range are checked" {
+  expect sent([repeal("5")]) == [("5", [])]
+  expect sent([repeal("6")]) == [("6", []), ("9", ["9: section 6 repealed"])]
+  expect sent([repeal("6"), add_section(outline("6"))])
+    == [("6", []), ("9", ["9: section 6 replaced"])]
 }
 
 test "a reference that a bill inserts goes by that bill's numbering" {

@@ -1,8 +1,10 @@
 // These tests run the real main on a simulated network and clock.
 import tasks
 import server/scenarios { checkpoint, send_sigterm, write_bytes }
+import ./samples { boat_laws }
 import ./writing {
-  array, insert, member, nested, object, outline, passage, repeal, replace_words, strike, to_end,
+  add_section, array, insert, member, nested, object, outline, passage, repeal, replace_words,
+  strike, to_end,
 }
 
 fn with_server(scenario: fn()) {
@@ -111,6 +113,33 @@ test "a pair's preview has both results, and ends with a verdict" with scenarios
       `{"event":"verdict","id":3,"order_matters":true,"interfere":true}`,
       `{"event":"done","id":3}`,
     ]
+  })
+}
+
+test "a pair of empty bills gives only a verdict" with scenarios {
+  with_server(() => {
+    _ = send("a", [put_code("boats", boat_laws()), put_bill("A", []), put_bill("B", [])])
+    expect send("a", [`{"id":3,"call":"preview_pair","code":"boats","bills":["A","B"]}`])
+      == [`{"event":"verdict","id":3,"order_matters":false,"interfere":false}`, done(3)]
+  })
+}
+
+test "a section that a bill adds can be previewed, but only with that bill" with scenarios {
+  with_server(() => {
+    dogs = put_bill("A", [add_section(outline("10", "Dogs pay."))])
+    _ = send("a", [put_code("boats", boat_laws()), dogs])
+    expect send("a", [`{"id":3,"call":"preview_section","code":"boats","section":"10","bill":"A"}`])
+      == [
+        `{"event":"section","id":3,"section":"10","provisions":[{"cite":"10",`
+          + `"added_by":{"bill":"A","instruction":1},"heading":[],`
+          + `"text":[{"text":"Dogs pay.","inserted_by":{"bill":"A","instruction":1}}]}],`
+          + `"unapplied":[],"broken_references":[]}`,
+        done(3),
+      ]
+
+    replies = send("a", [`{"id":4,"call":"preview_section","code":"boats","section":"10"}`])
+    expect replies.size == 1
+    expect replies[0].starts_with(`{"event":"error","id":4,"error":"not_found"`)
   })
 }
 

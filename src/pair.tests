@@ -1,7 +1,9 @@
 // The results of two bills in each order, and what their citations mean there.
-import ./helpers { comparisons, marked, summary }
-import ./samples { add_b, add_cats, add_dogs, mooring_code, on_fees, raise_d, repeal_b, shift_down }
-import ./writing { add, append, outline, passage, renumber, replace_words, rewrite, strike }
+import ./helpers { blamed, code_of, comparisons, marked, problems_by_order, summary }
+import ./samples {
+  add_b, add_cats, add_dogs, boat_laws, mooring_code, on_fees, raise_d, repeal_b, shift_down,
+}
+import ./writing { add, append, outline, passage, renumber, repeal, replace_words, rewrite, strike }
 
 // Each result's order, and its marked-up 7(a).
 fn versions(comparison: Comparison) -> List<Text> {
@@ -20,6 +22,14 @@ test "bills that keep apart give one result" {
   expect not all[0].order_matters
   expect versions(all[0])
     == [": The fee is [-$5-][+$8+]. The fee is due in [-May-][+June+]. Late boats pay double."]
+}
+
+test "a supplied reference that one bill breaks is compared, and is no interference" {
+  all = comparisons(code_of(boat_laws()), [repeal("8(b)")], [replace_words("7", "Tugs", "Barges")])
+  expect all.map(each => (each.section, problems_by_order(each)))
+    == [("7", [[]]), ("8", [[]]), ("9", [["9: section 8(b) repealed"]])]
+  expect all.flat_map(blamed) == []
+  expect Verdict {}.after(all) == Verdict { order_matters: false, interfere: false }
 }
 
 test "when the order matters, both results are shown" {

@@ -1,7 +1,7 @@
 // How references are read. Each form is tested on its own, and then by repealing what it names.
 import ./helpers { code_of, compared, pick, previewed, previewed_section, problems }
 import ./pair { Verdict }
-import ./samples { broken, code_citing, mooring, repeal_b }
+import ./samples { boat_laws, boats, broken, code_citing, mooring, repeal_b }
 import ./writing { append, outline, repeal }
 
 fn read(text: Str) -> Text { find_all(text).map(reference => "{reference}").join("; ") }
@@ -176,6 +176,15 @@ test "such a list takes in no quantity after it, and may be another law's" {
   )
 
   expect broken(text, [repeal("7(a)"), repeal("30")]) == []
+}
+
+test "a bare number after such a list's range counts only if it follows an \"and\"" {
+  expect broken("See sections 4 and 5 through 6, 7.", [repeal("7")]) == []
+  expect broken("See sections 4 and 5 through 6, and 7.", [repeal("7")])
+    == ["8: section 7 repealed"]
+
+  code = code_of(boat_laws("See sections 4 and 5 through 6, 7."))
+  expect previewed(code, [repeal("7")]).map(each => each.section) == ["7"]
 }
 
 test "a repeal interferes with the last item of a list that the other bill inserts" {

@@ -2,7 +2,7 @@
 import ./code { Code }
 import ./helpers { code_of, compared, marked, previewed, problems, problems_by_order }
 import ./markup { Run }
-import ./samples { add_b, broken, code_citing, mooring }
+import ./samples { add_b, boat_laws, broken, code_citing, mooring }
 import ./view { SectionView }
 import ./writing { add, append, outline, passage, renumber, repeal, replace_words, rewrite, strike }
 
@@ -62,6 +62,12 @@ test "a heading is compared too, and a rewrite that changes nothing is still app
   expect shown.map(each => each.section) == ["7"] and shown[0].unapplied == []
   expect heading(shown[0]) == expected
   expect shown[0].provisions[0].text == [Run { text: fee }]
+}
+
+test "an empty heading strikes the old one" {
+  text = "Boats pay. Tugs pay. Ferries pay."
+  shown = previewed(code_of(boat_laws()), [rewrite("7", text, heading: "")])[0]
+  expect heading(shown) == "[-Fees-]" and own_text(shown) == text
 }
 
 test "subsections are repealed and added whole, even if they read the same" {

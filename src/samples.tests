@@ -30,6 +30,13 @@ pub const permits: Str = `
         {"label":"B","text":"a season."}]}]}]}
   `
 
+pub const boats = outline("7", "Boats pay. Tugs pay. Ferries pay.", heading: "Fees")
+
+pub fn boat_laws(text_of_9: Str = "See sections 4 through 6 and section 8(b).") -> List<Text> {
+  permit = outline("8", "A permit needs:", [outline("a", "a form; and"), outline("b", "a fee.")])
+  [outline("4"), outline("5"), outline("6"), boats, permit, outline("9", text_of_9)]
+}
+
 // Section 8 cites 7(b).
 pub fn mooring_code() -> Frozen<Code> { code_of([mooring, outline("8", "See section 7(b).")]) }
 

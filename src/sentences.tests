@@ -281,6 +281,9 @@ test "a count goes on past any other number, such as a time or a ratio" {
   expect after_strike("{first} Go home.", :nth(2), "NEW.") == ("{first} NEW.", none)
 }
 
+// The doubt stands even where nothing follows the number.
+expect after_strike("The limit is: 5.", :nth(1)) == ("The limit is: 5.", some(:ambiguous))
+
 const item_numbers: List<Text> = ["1", "2", "10", "2027", "i", "ii", "iv", "XIV", "Xviii", "vII"]
 const item_leads: List<Text> = [": ", ":\n  ", ":", ";\u{a0}", "; and ", "; or\n", ";and ", "; OR "]
 
