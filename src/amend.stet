@@ -6,7 +6,7 @@ import ./bill { Add, Insert, Instruction, Renumber, Repeal, Rewrite, Strike, Tar
 import ./citation { Citation }
 import ./effects
 import ./locate { Alone, Place, Refusal }
-import ./markup { Source, Span }
+import ./markup { Extent, Source }
 import ./section { Edit, Field, Id, Outline, Renumbering, Section, spell_out, top }
 import ./sentences
 import ./stretch { Stretch }
@@ -71,13 +71,13 @@ fn plan_strike(section: Section, strike: Strike, alone: Alone?) -> List<Edit> {
   }
 
   var places = locate.places(section, strike.target, alone)
-  if places.any(place => place.span.from == place.span.to) {
+  if places.any(place => place.extent.from == place.extent.to) {
     fail Refusal { problem: :missing, message: "there's no text to strike" }
   }
 
   if strike.target.sentence is not none and strike.target.words is none and strike.insert == "" {
     edit place = places[0]
-    place.span = with_gap(section.provisions[place.id].markup(place.field).text(), place.span)
+    place.extent = with_gap(section.provisions[place.id].markup(place.field).text(), place.extent)
   }
 
   replacements(places, strike.insert)
@@ -91,25 +91,25 @@ fn strikes_through(found: Stretch, insertion: Str) -> List<Edit> {
 
 // A sentence that's struck takes the space on one side with it. That's the space after it, unless
 // it ends a line or the text.
-fn with_gap(text: Str, sentence: Span) -> Span {
-  claim if sentences.split(text) returns all and all.any(each => each.span == sentence) {
+fn with_gap(text: Str, sentence: Extent) -> Extent {
+  claim if sentences.split(text) returns all and all.any(each => each.extent == sentence) {
     effects.adds_only_a_gap(text.bytes, result, sentence)
   }
 
-  spans = sentences.split(text).map(each => each.span)
-  from = spans.last_where(span => span.to <= sentence.from)?.to else sentence.from
-  to = spans.first_where(span => span.from >= sentence.to)?.from else sentence.to
+  extents = sentences.split(text).map(each => each.extent)
+  from = extents.last_where(extent => extent.to <= sentence.from)?.to else sentence.from
+  to = extents.first_where(extent => extent.from >= sentence.to)?.from else sentence.to
   if to == sentence.to or (from < sentence.from and text[sentence.to..to].has('\n')) {
-    Span { from, to: sentence.to }
+    Extent { from, to: sentence.to }
   } else {
-    Span { from: sentence.from, to }
+    Extent { from: sentence.from, to }
   }
 }
 
 fn plan_insert(section: Section, insert: Insert, alone: Alone?) -> List<Edit> {
   points = locate.places(section, insert.target, alone).map(place => {
-    at = if insert.side is :before { place.span.from } else { place.span.to }
-    Place { ..place, span: Span { from: at, to: at } }
+    at = if insert.side is :before { place.extent.from } else { place.extent.to }
+    Place { ..place, extent: Extent { from: at, to: at } }
   })
 
   replacements(points, insert.text)
@@ -120,7 +120,7 @@ fn replacements(places: [Place], insertion: Str) -> List<Edit> {
   claim are_replacements(result, places, insertion)
 
   places.reversed()
-    .map(place => Edit { id: place.id, action: :replace(place.field, place.span, insertion) })
+    .map(place => Edit { id: place.id, action: :replace(place.field, place.extent, insertion) })
 }
 
 fn plan_repeal(section: Section, repeal: Repeal, alone: Alone?) -> List<Edit> {

@@ -41,7 +41,7 @@ type Identity = (Id, Field, Int, Text)
 
 fn identity(section: Section, mention: Mention) -> Identity {
   markup = section.provisions[mention.id].markup(mention.field)
-  offset = markup.supplied_before(mention.reference.spans[0].from)
+  offset = markup.supplied_before(mention.reference.extents[0].from)
   (mention.id, mention.field, offset, "{mention.reference}")
 }
 
@@ -64,14 +64,14 @@ fn credited(
 fn credit(section: Section, take mention: Mention, supplied: Set<Identity>) -> Authored {
   reference = mention.reference
   markup = section.provisions[mention.id].markup(mention.field)
-  var writers = Set.of(reference.spans.flat_map(span => markup.writers(span)))
+  var writers = Set.of(reference.extents.flat_map(extent => markup.writers(extent)))
 
   // To turn "7(a) and (b)" into "7(z) and (b)" leaves the (b) alone, even if the 7 is retyped.
   if writers.is_empty() and supplied.has(identity(section, mention)) {
     return Authored { mention, provenance: :supplied, wordings: [] }
   }
 
-  writers.extend(reference.shared.flat_map(span => markup.writers(span)))
+  writers.extend(reference.shared.flat_map(extent => markup.writers(extent)))
   if writers.is_empty() {
     return Authored { mention, provenance: :reshaped, wordings: [] }
   }
@@ -84,7 +84,7 @@ fn credit(section: Section, take mention: Mention, supplied: Set<Identity>) -> A
 }
 
 fn is_unmarked(reference: Reference, markup: Markup) -> Bool {
-  (reference.names + reference.spans + reference.shared).all(span => markup.is_unmarked(span))
+  (reference.names + reference.extents + reference.shared).all(extent => markup.is_unmarked(extent))
 }
 
 // ## How each read to its writers
@@ -172,8 +172,8 @@ data Traced { placed: Placed, origins: List<Origin> }
 fn traced(group: Group, markup: Markup) -> List<Traced> {
   origins = markup.origins()
   group.map(placed => {
-    labels = placed.reference.shared + placed.reference.spans
-    Traced { placed, origins: labels.map(span => origins.at(span.from)) }
+    labels = placed.reference.shared + placed.reference.extents
+    Traced { placed, origins: labels.map(extent => origins.at(extent.from)) }
   })
 }
 

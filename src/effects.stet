@@ -2,7 +2,7 @@
 // this runs, and it knows nothing of edits.
 import ./bill { Add, Instruction, Passage, Renumber, Rewrite, Side, Strike, Target }
 import ./locate { Alone, Place }
-import ./markup { Source, Span }
+import ./markup { Extent, Source }
 import ./section { Field, Id, Outline, Provision, Renumbering, Section, spell_out, top }
 import ./stretch { Stretch }
 import ./words
@@ -12,7 +12,7 @@ pub spec fn can_apply(was: Section, instruction: Instruction, alone: Alone?) -> 
     :strike(strike) if strike.target.through is not none =>
       spanned(was, strike.target, alone) is not none
     :strike(strike) => named(was, strike.target, alone) is some(places)
-      and places.all(place => place.span.from < place.span.to)
+      and places.all(place => place.extent.from < place.extent.to)
     :insert(insert) => named(was, insert.target, alone) is not none
     :repeal(repeal) => cited(was, repeal.target, alone) is not none
     :rewrite(rewrite) => cited(was, rewrite.target, alone) is not none
@@ -76,9 +76,9 @@ pub spec fn spliced(text: [u8], from: Int, places: [Place], insertion: [u8]) -> 
   decreases places.size
 
   first = places.first() else return between(text, from, text.size)
-  between(text, from, first.span.from)
+  between(text, from, first.extent.from)
     + insertion
-    + spliced(text, first.span.to, places[1..], insertion)
+    + spliced(text, first.extent.to, places[1..], insertion)
 }
 
 pub spec fn between(text: [u8], from: Int, to: Int) -> [u8] {
@@ -107,8 +107,8 @@ pub spec fn within(places: [Place], id: Int, field: Field) -> [Place] {
 // The empty places just before or after these.
 pub spec fn beside(places: [Place], side: Side) -> [Place] {
   places.map(place => {
-    at = if side is :before { place.span.from } else { place.span.to }
-    Place { ..place, span: Span { from: at, to: at } }
+    at = if side is :before { place.extent.from } else { place.extent.to }
+    Place { ..place, extent: Extent { from: at, to: at } }
   })
 }
 
@@ -117,14 +117,14 @@ pub spec fn takes_gap(strike: Strike) -> Bool {
 }
 
 pub spec fn is_struck_with_gap(now: Section, was: Section, sentence: Place) -> Bool {
-  was.provisions.get(sentence.id) is some(before) and any span: Span {
-    adds_only_a_gap(before.reads(sentence.field), span, sentence.span)
-      and is_reworded(now, was, [Place { ..sentence, span }], [])
+  was.provisions.get(sentence.id) is some(before) and any extent: Extent {
+    adds_only_a_gap(before.reads(sentence.field), extent, sentence.extent)
+      and is_reworded(now, was, [Place { ..sentence, extent }], [])
   }
 }
 
 // True if `wider` is the sentence, with at most some space on one side.
-pub spec fn adds_only_a_gap(text: [u8], wider: Span, sentence: Span) -> Bool {
+pub spec fn adds_only_a_gap(text: [u8], wider: Extent, sentence: Extent) -> Bool {
   wider.covers(sentence)
     and wider.to <= text.size
     and (wider.from == sentence.from or wider.to == sentence.to)
@@ -152,9 +152,9 @@ pub spec fn is_struck_through(
           text = before.reads(field)
           after.reads(field)
             == if field == found.head.field {
-              between(text, 0, found.head.span.from)
+              between(text, 0, found.head.extent.from)
                 + insertion
-                + between(text, found.head.span.to, text.size)
+                + between(text, found.head.extent.to, text.size)
             } else {
               text
             }

@@ -2,7 +2,7 @@
 import json { Json }
 import ./bill { Occurrence, Ordinal, Passage, Phrase, Reading, Target }
 import ./citation { Citation }
-import ./markup { Source, Span, as_amended }
+import ./markup { Extent, Source, as_amended }
 import ./section { Field, Id, Lookup, Numbering, Section, top }
 import ./sentences
 import ./words
@@ -12,7 +12,7 @@ pub type Problem = missing | ambiguous | label_taken
 // Why an instruction can't be applied.
 pub data Refusal is Json { problem: Problem, message: Text }
 
-pub data Place { id: Id, field: Field, span: Span }
+pub data Place { id: Id, field: Field, extent: Extent }
 
 // For an instruction that comes after another bill: which one it is, and the section as its own
 // bill would leave it.
@@ -133,16 +133,16 @@ pub spec fn fits(section: Section, passage: Passage, cited: Id, place: Place) ->
   if not is_in_scope(section, passage, cited, place.id) { return false }
   if (place.field is :heading) != passage.heading { return false }
   text = section.provisions[place.id].reads(place.field)
-  if passage.words is some(phrase) { return words.holds(text, place.span, phrase.bytes) }
-  if passage.sentence is not none { return place.span.to <= text.size }
-  place.span.from == 0 and place.span.to == text.size
+  if passage.words is some(phrase) { return words.holds(text, place.extent, phrase.bytes) }
+  if passage.sentence is not none { return place.extent.to <= text.size }
+  place.extent.from == 0 and place.extent.to == text.size
 }
 
 // Of two places in one provision, the earlier ends before the later begins.
 pub spec fn are_apart(places: [Place]) -> Bool {
   every j in 0..places.size {
     every i in 0..j {
-      places[i].id != places[j].id or places[i].span.to <= places[j].span.from
+      places[i].id != places[j].id or places[i].extent.to <= places[j].extent.from
     }
   }
 }
@@ -152,7 +152,7 @@ spec fn are_in_order(places: [Place]) -> Bool {
   every j in 0..places.size {
     every i in 0..j {
       if places[i].id == places[j].id {
-        places[i + 1].id == places[i].id and places[i].span.from < places[j].span.from
+        places[i + 1].id == places[i].id and places[i].extent.from < places[j].extent.from
       }
     }
   }
@@ -166,8 +166,8 @@ spec fn includes_all(
   phrase: Phrase,
 ) -> Bool {
   if id < section.provisions.size
-      and words.find_all(section.provisions[id].markup(field).text(), phrase) returns spans {
-    every span in spans { places.has(Place { id, field, span }) }
+      and words.find_all(section.provisions[id].markup(field).text(), phrase) returns extents {
+    every extent in extents { places.has(Place { id, field, extent }) }
   }
 }
 
@@ -209,8 +209,8 @@ pub fn places(section: Section, passage: Passage, alone: Alone?) -> List<Place> 
       1 <= number <= all.size
         and (which is :last or every counted in all[..number] { counted.ending is not :unclear })
         and every place in result {
-          whole = all[number - 1].span
-          if passage.words is none { place.span == whole } else { whole.covers(place.span) }
+          whole = all[number - 1].extent
+          if passage.words is none { place.extent == whole } else { whole.covers(place.extent) }
         }
     }
   }
@@ -275,7 +275,7 @@ pub data Scope {
 pub spec fn Scope.is_of(self, section: Section) -> Bool {
   @first.id < section.provisions.size
     and @text.bytes == section.provisions[@first.id].reads(@first.field)
-    and @first.span.to <= @text.size
+    and @first.extent.to <= @text.size
     and every id in @rest {
       id < section.provisions.size and id != @first.id and @rest.count_of(id) == 1
     }
@@ -289,11 +289,13 @@ pub spec fn Scope.keeps_subsections(self, section: Section) -> Bool {
   }
 }
 
-spec fn Scope.starts_whole(self) -> Bool { @first.span.from == 0 and @first.span.to == @text.size }
+spec fn Scope.starts_whole(self) -> Bool {
+  @first.extent.from == 0 and @first.extent.to == @text.size
+}
 
 pub spec fn Scope.covers(self, place: Place) -> Bool {
   if place.id == @first.id {
-    place.field == @first.field and @first.span.covers(place.span)
+    place.field == @first.field and @first.extent.covers(place.extent)
   } else {
     place.field is :text and @rest.has(place.id)
   }
@@ -301,7 +303,7 @@ pub spec fn Scope.covers(self, place: Place) -> Bool {
 
 // Where the scope's part of one of its provisions ends.
 pub spec fn Scope.end_in(self, section: Section, id: Id) -> Int {
-  if id == @first.id { return @first.span.to }
+  if id == @first.id { return @first.extent.to }
   if id < section.provisions.size { section.provisions[id].reads(:text).size } else { 0 }
 }
 
@@ -313,12 +315,12 @@ pub spec fn Scope.following(self, id: Id) -> [Id] {
 pub spec fn Scope.ends_with(self, section: Section, place: Place) -> Bool {
   place.id == (@rest.last() else @first.id)
     and section.provisions.get(place.id) is some(last)
-    and words.prints_nothing(last.reads(place.field), place.span.to, @end_in(section, place.id))
+    and words.prints_nothing(last.reads(place.field), place.extent.to, @end_in(section, place.id))
 }
 
 pub spec fn Place.holds(self, section: Section, phrase: Phrase) -> Bool {
   section.provisions.get(@id) is some(found)
-    and words.holds(found.reads(@field), @span, phrase.bytes)
+    and words.holds(found.reads(@field), @extent, phrase.bytes)
 }
 
 // All that a passage covers, before any words narrow it.
@@ -328,7 +330,7 @@ pub fn scope_of(section: Section, passage: Passage, alone: Alone?) -> Scope {
     in_force(section, passage.cite.labels, passage.numbering, alone) == result.first.id
       and (result.first.field is :heading) == passage.heading
       and (passage.sentence is not none
-        or result.first.span == Span { from: 0, to: result.text.size })
+        or result.first.extent == Extent { from: 0, to: result.text.size })
   }
 
   claim if succeeds {
@@ -340,7 +342,7 @@ pub fn scope_of(section: Section, passage: Passage, alone: Alone?) -> Scope {
 
   claim if succeeds and passage.sentence is some(which) {
     if sentences.split(result.text) returns all {
-      all.get(if which is :nth(n) { n - 1 } else { all.size - 1 })?.span == result.first.span
+      all.get(if which is :nth(n) { n - 1 } else { all.size - 1 })?.extent == result.first.extent
     }
   }
 
@@ -353,14 +355,14 @@ pub fn scope_of(section: Section, passage: Passage, alone: Alone?) -> Scope {
   field: Field = if passage.heading { :heading } else { :text }
   text = section.provisions[id].markup(field).text()
   inside = if passage.heading or passage.lead_in { [] } else { section.descendants_in_force(id) }
-  span = match passage.sentence {
+  extent = match passage.sentence {
     some(which) => sentence(text, which, has_subsections: not inside.is_empty())
-    none => Span { from: 0, to: text.size }
+    none => Extent { from: 0, to: text.size }
   }
 
   // Words in a subsection are also in the provision that holds it.
   rest = if passage.words is not none and passage.sentence is none { inside } else { [] }
-  Scope { first: Place { id, field, span }, text, rest }
+  Scope { first: Place { id, field, extent }, text, rest }
 }
 
 // The places in this scope that some quoted words mean.
@@ -407,7 +409,7 @@ fn Scope.find_all(self, section: Section, phrase: Phrase) -> List<Place> {
   }
 
   var matches = @find_in_first(phrase)
-  prove if @starts_whole() { @first.span.of(@text) == @text }
+  prove if @starts_whole() { @first.extent.of(@text) == @text }
   for at, id in @rest {
     invariant if @starts_whole() {
       includes_all(matches, section, @first.id, @first.field, phrase)
@@ -418,29 +420,33 @@ fn Scope.find_all(self, section: Section, phrase: Phrase) -> List<Place> {
     invariant every place in matches { place.id == @first.id or @rest[..at].has(place.id) }
     invariant every place in matches { @covers(place) and place.holds(section, phrase) }
 
-    spans = words.find_all(section.provisions[id].text.text(), phrase)
-    matches.append(spans.map(span => Place { id, field: :text, span }))
+    extents = words.find_all(section.provisions[id].text.text(), phrase)
+    matches.append(extents.map(extent => Place { id, field: :text, extent }))
   }
 
   matches
 }
 
 fn Scope.find_in_first(self, phrase: Phrase) -> List<Place> {
-  start = @first.span.from
-  words.find_all(@first.span.of(@text), phrase)
-    .map(found => Place { ..@first, span: Span { from: start + found.from, to: start + found.to } })
+  start = @first.extent.from
+  words.find_all(@first.extent.of(@text), phrase).map(found => Place {
+    ..@first,
+    extent: Extent { from: start + found.from, to: start + found.to },
+  })
 }
 
 // What's left of the scope after a place that's in it.
 pub fn Scope.after(take self, section: Section, place: Place) -> Scope {
-  proved require @is_of(section) and @covers(place) and place.span.to <= @end_in(section, place.id)
+  proved require @is_of(section)
+    and @covers(place)
+    and place.extent.to <= @end_in(section, place.id)
   claim result.is_of(section) and result.rest == (old self).following(place.id)
   claim result.first.id == place.id and result.first.field == place.field
-  claim result.first.span.from == place.span.to
-    and result.first.span.to == (old self).end_in(section, place.id)
+  claim result.first.extent.from == place.extent.to
+    and result.first.extent.to == (old self).end_in(section, place.id)
 
   var later = if @rest.find(place.id) is some(at) { whole_of(section, @rest[at..]) } else { self }
-  later.first.span = Span { from: place.span.to, to: later.first.span.to }
+  later.first.extent = Extent { from: place.extent.to, to: later.first.extent.to }
   later
 }
 
@@ -451,14 +457,14 @@ fn Scope.last_part(self, section: Section) -> Scope {
 
 fn whole_of(section: Section, ids: [Id]) -> Scope {
   text = section.provisions[ids[0]].text.text()
-  first = Place { id: ids[0], field: :text, span: Span { from: 0, to: text.size } }
+  first = Place { id: ids[0], field: :text, extent: Extent { from: 0, to: text.size } }
   Scope { first, text, rest: copy ids[1..] }
 }
 
 // The places that have nothing but space between them and the end of `first`.
 fn Scope.find_at_end(self, phrase: Phrase) -> List<Place> {
-  end = words.end_of(@text[..@first.span.to])
-  @find_in_first(phrase).filter(place => place.span.to >= end)
+  end = words.end_of(@text[..@first.extent.to])
+  @find_in_first(phrase).filter(place => place.extent.to >= end)
 }
 
 fn choose(matches: [Place], occurrence: Occurrence?) -> List<Place> {
@@ -498,13 +504,13 @@ fn choose(matches: [Place], occurrence: Occurrence?) -> List<Place> {
 
 fn has_overlap(matches: [Place]) -> Bool {
   any i in 1..matches.size {
-    matches[i - 1].id == matches[i].id and matches[i - 1].span.to > matches[i].span.from
+    matches[i - 1].id == matches[i].id and matches[i - 1].extent.to > matches[i].extent.from
   }
 }
 
 // Only a provision's own text is counted, so its subsections may hold the end of a sentence that
 // begins there, or the last sentence.
-fn sentence(text: Str, which: Ordinal, has_subsections: Bool) -> Span {
+fn sentence(text: Str, which: Ordinal, has_subsections: Bool) -> Extent {
   all = sentences.split(text)
   number = if which is :nth(n) { Int(n) } else { all.size }
   found = all.get(number - 1) else fail Refusal {
@@ -514,7 +520,7 @@ fn sentence(text: Str, which: Ordinal, has_subsections: Bool) -> Span {
 
   counted = if which is :last { all.last_items(2) } else { all[..number] }
   if counted.first_where(each => each.ending is :unclear) is some(unclear) {
-    ending = unclear.span.of(text).last_bytes(30)
+    ending = unclear.extent.of(text).last_bytes(30)
     fail Refusal { problem: :ambiguous, message: "a sentence may or may not end at “{ending}”" }
   }
 
@@ -522,5 +528,5 @@ fn sentence(text: Str, which: Ordinal, has_subsections: Bool) -> Span {
     fail Refusal { problem: :ambiguous, message: "that sentence may be in the subsections" }
   }
 
-  found.span
+  found.extent
 }

@@ -7,7 +7,7 @@ fn found(target: Str, supplied: Str = mooring) -> List<Text> {
   section = section_of(supplied)
   places(section, json.decode_strict<Passage>(target), alone: none).map(place => {
     text = section.provisions[place.id].markup(place.field).text()
-    "{section.citation(place.id)} {place.span.from} {place.span.of(text)}"
+    "{section.citation(place.id)} {place.extent.from} {place.extent.of(text)}"
   })
 }
 

@@ -13,12 +13,12 @@ pub fn Source.precedes(self, other: Source) -> Bool {
 // Text that one instruction inserted and a later one struck has both marks.
 pub data Run is Json { text: Text, inserted_by: Source? = none, struck_by: Source? = none }
 
-// Byte offsets in the text as it now reads. An empty span is a place to insert at.
-pub data Span { from: Size, to: Size } where from <= to
+// Byte offsets in the text as it now reads. An empty extent is a place to insert at.
+pub data Extent { from: Size, to: Size } where from <= to
 
-pub fn Span.of(self, text: Str) -> Str { text[@from..@to] }
+pub fn Extent.of(self, text: Str) -> Str { text[@from..@to] }
 
-pub spec fn Span.covers(self, inner: Span) -> Bool { @from <= inner.from and inner.to <= @to }
+pub spec fn Extent.covers(self, inner: Extent) -> Bool { @from <= inner.from and inner.to <= @to }
 
 pub type Markup { pub readonly runs: List<Run>, last_rewrite: Box<Rewriting>? = none }
 
@@ -85,21 +85,23 @@ fn Markup.is_rewritten_away(self, run: Run) -> Bool {
   run.struck_by is not none and not rewrite.precedes(run.struck_by)
 }
 
-// The instructions that wrote any of this span.
-pub fn Markup.writers(self, span: Span) -> List<Source> { @credits(span, run => @writer(run)) }
-
-// True if none of this span is marked as inserted.
-pub fn Markup.is_unmarked(self, span: Span) -> Bool {
-  @credits(span, run => run.inserted_by).is_empty()
+// The instructions that wrote any of this extent.
+pub fn Markup.writers(self, extent: Extent) -> List<Source> {
+  @credits(extent, run => @writer(run))
 }
 
-fn Markup.credits(self, span: Span, credit: fn(Run) -> Source?) -> List<Source> {
+// True if none of this extent is marked as inserted.
+pub fn Markup.is_unmarked(self, extent: Extent) -> Bool {
+  @credits(extent, run => run.inserted_by).is_empty()
+}
+
+fn Markup.credits(self, extent: Extent, credit: fn(Run) -> Source?) -> List<Source> {
   var sources = List<Source>(), end = 0
   for run in @runs {
-    if end >= span.to { break }
+    if end >= extent.to { break }
     if run.struck_by is not none { continue }
     end += run.text.size
-    if span.from < end and credit(run) is some(source) { sources.push(source) }
+    if extent.from < end and credit(run) is some(source) { sources.push(source) }
   }
 
   sources
@@ -180,15 +182,15 @@ pub fn Origins.at(self, offset: Size) -> Origin {
   }
 }
 
-// Strikes the span, and inserts `insertion` after it.
-pub fn Markup.replace(edit self, span: Span, insertion: Str, by: Source) {
-  claim span.to <= as_amended(old @runs).size
+// Strikes the extent, and inserts `insertion` after it.
+pub fn Markup.replace(edit self, extent: Extent, insertion: Str, by: Source) {
+  claim extent.to <= as_amended(old @runs).size
   claim as_amended(@runs)
-    == as_amended(old @runs)[..span.from] + insertion.bytes + as_amended(old @runs)[span.to..]
+    == as_amended(old @runs)[..extent.from] + insertion.bytes + as_amended(old @runs)[extent.to..]
   claim as_supplied(@runs) == as_supplied(old @runs)
 
-  after = split_off(edit @runs, span.to)
-  var target = Markup { runs: split_off(edit @runs, span.from) }
+  after = split_off(edit @runs, extent.to)
+  var target = Markup { runs: split_off(edit @runs, extent.from) }
   target.strike_all(by)
   @runs.append(target.runs)
   @runs.append(Markup(insertion, by).runs)
@@ -204,9 +206,9 @@ pub fn Markup.rewrite(edit self, text: Str, by: Source) {
   claim as_supplied(@runs) == as_supplied(old @runs)
 
   // It strikes whole words of the old text, and inserts whole words of the new.
-  claim before Markup.replace(markup, span, insertion, _) {
-    words.is_whole(markup.text(), span)
-      and words.is_whole(text, Span { from: span.from, to: span.from + insertion.size })
+  claim before Markup.replace(markup, extent, insertion, _) {
+    words.is_whole(markup.text(), extent)
+      and words.is_whole(text, Extent { from: extent.from, to: extent.from + insertion.size })
   }
 
   changed = words.difference(@text(), text)
@@ -245,7 +247,7 @@ fn split_off(edit runs: List<Run>, offset: Size) -> List<Run> {
     start += size
   }
 
-  if offset != start { panic("a span is inside its text") }
+  if offset != start { panic("an extent is inside its text") }
   []
 }
 

@@ -4,7 +4,7 @@ fn by(instruction: Int) -> Source { Source { bill: "HB1", instruction } }
 
 test "a replacement is shown after what it strikes" {
   var markup = Markup("The fee is $5.")
-  markup.replace(Span { from: 11, to: 13 }, "$10", by(1))
+  markup.replace(Extent { from: 11, to: 13 }, "$10", by(1))
   expect markup.text() == "The fee is $10."
   expect markup.runs == [
     Run { text: "The fee is " },
@@ -16,8 +16,8 @@ test "a replacement is shown after what it strikes" {
 
 test "text that is inserted and then struck keeps both marks, and is struck only once" {
   var markup = Markup("ab")
-  markup.replace(Span { from: 0, to: 1 }, "xy", by(1))
-  markup.replace(Span { from: 1, to: 3 }, "", by(2))
+  markup.replace(Extent { from: 0, to: 1 }, "xy", by(1))
+  markup.replace(Extent { from: 1, to: 3 }, "", by(2))
   markup.strike_all(by(3))
   expect markup.runs == [
     Run { text: "a", struck_by: by(1) },
@@ -32,7 +32,7 @@ test "markup agrees with plain text" (supplied: Text, edits: List<(u8, u8, Text)
   for (a, b, insertion) in edits {
     from = plain.first_bytes(min(a, b)).size
     to = plain.first_bytes(max(a, b)).size
-    markup.replace(Span { from, to }, insertion, by(1))
+    markup.replace(Extent { from, to }, insertion, by(1))
     plain = "{plain[..from]}{insertion}{plain[to..]}"
     expect markup.text() == plain
   }
@@ -54,10 +54,10 @@ fn characters(markup: Markup) -> List<Run> {
   markup.runs.flat_map(run => run.text.char_list().map(char => Run { ..run, text: "{char}" }))
 }
 
-// True if the runs that pass the test are just those in this span of all of their text.
-fn fill(runs: [Run], span: Span, is_marked: fn(Run) -> Bool) -> Bool {
+// True if the runs that pass the test are just those in this extent of all of their text.
+fn fill(runs: [Run], extent: Extent, is_marked: fn(Run) -> Bool) -> Bool {
   bytes = runs.flat_map(run => List.filled(run.text.size, is_marked(run)))
-  bytes == List.filled_by(bytes.size, at => span.from <= at < span.to)
+  bytes == List.filled_by(bytes.size, at => extent.from <= at < extent.to)
 }
 
 test "a rewrite marks just the difference, and leaves all other marks alone" (
@@ -70,7 +70,7 @@ test "a rewrite marks just the difference, and leaves all other marks alone" (
     from = was.first_bytes(Int(start) % (was.size + 1)).size
     to = was.first_bytes(from + size % 8).size
     if not is_rewrite {
-      markup.replace(Span { from, to }, spelled(insertion), source)
+      markup.replace(Extent { from, to }, spelled(insertion), source)
       continue
     }
 

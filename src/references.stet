@@ -3,7 +3,7 @@
 import scan { Scanner }
 import unicode
 import ./citation { is_label, label_bytes, max_label_size, max_levels }
-import ./markup { Span }
+import ./markup { Extent }
 import ./strands { Strand }
 import ./words
 
@@ -13,9 +13,9 @@ pub type Level = section | subsection | paragraph | subparagraph | clause | subc
 pub data Reference {
   level: Level,  // that of the first label
   labels: List<Text>,
-  spans: List<Span>,        // the text of each of its own labels, and then of those after "of"
-  shared: List<Span> = [],  // the text of each label that it takes from an earlier item in a list
-  names: List<Span> = [],   // each word such as "section" that's directly before one of `spans`
+  extents: List<Extent>,      // the text of each of its own labels, and then of those after "of"
+  shared: List<Extent> = [],  // the text of each label that it takes from an earlier item in a list
+  names: List<Extent> = [],   // each word such as "section" that's directly before one of `extents`
   is_other_law: Bool = false,
 } where labels.size >= 1
 
@@ -52,7 +52,7 @@ fn lists_in(strand: Strand, with_other_laws: Bool) -> List<(Size, List<Reference
       is_other_law = is_federal or names_another_law(input, listing.subsection)
       for edit reference in listing.items {
         if is_other_law { reference.is_other_law = true }
-        place_in_whole(edit reference.spans, strand)
+        place_in_whole(edit reference.extents, strand)
         place_in_whole(edit reference.shared, strand)
         place_in_whole(edit reference.names, strand)
       }
@@ -69,10 +69,10 @@ fn lists_in(strand: Strand, with_other_laws: Bool) -> List<(Size, List<Reference
   lists
 }
 
-fn place_in_whole(edit spans: [Span], strand: Strand) {
-  for edit span in spans {
-    from = strand.offset_in_whole(span.from)
-    span = Span { from, to: from + span.to - span.from }
+fn place_in_whole(edit extents: [Extent], strand: Strand) {
+  for edit extent in extents {
+    from = strand.offset_in_whole(extent.from)
+    extent = Extent { from, to: from + extent.to - extent.from }
   }
 }
 
@@ -90,13 +90,13 @@ table Word     | level: Level {
 
 // A word as it's used. "paragraph 7(b)(1)" begins with a section's number, so its level is a
 // section's.
-data Term { word: Word, level: Level, is_plural: Bool, span: Span }
+data Term { word: Word, level: Level, is_plural: Bool, extent: Extent }
 
 fn eat_term(edit input: Scanner) -> Term? {
   from = input.offset()
   (word, is_plural) = try eat_term_word(edit input)
   level: Level = if word is :section or is_at_citation(input) { :section } else { word.level }
-  Term { word, level, is_plural, span: Span { from, to: input.offset() } }
+  Term { word, level, is_plural, extent: Extent { from, to: input.offset() } }
 }
 
 // Also returns whether the word is plural.
@@ -219,7 +219,7 @@ fn eat_list(edit input: Scanner, subsection: SubsectionWord = :absent) -> Listin
   var ahead = input
   term = try eat_term(edit ahead)
   var first = try eat_item(edit ahead, term.level, subsection)
-  first.reference.names.push(term.span)
+  first.reference.names.push(term.extent)
   input = ahead
 
   var listing = Listing { items: [take first.reference], subsection: first.subsection }
@@ -286,14 +286,14 @@ fn eat_separator(edit input: Scanner) -> Separator? {
 
 // Reads "12(b)" or "12, subsection (b)" for a section, and "(b)(1)" for anything else.
 fn eat_item(edit input: Scanner, level: Level, take subsection: SubsectionWord = :absent) -> Item? {
-  var ahead = input, labels = List<Text>(), spans = List<Span>(), names = List<Span>()
+  var ahead = input, labels = List<Text>(), extents = List<Extent>(), names = List<Extent>()
   skip_space(edit ahead)
   while labels.size < max_levels {
     from = ahead.offset()
     is_number = level is :section and labels.is_empty()
     label = if is_number { eat_section_number(edit ahead) } else { eat_label(edit ahead) }
     labels.push(label else break)
-    spans.push(Span { from, to: ahead.offset() })
+    extents.push(Extent { from, to: ahead.offset() })
     if is_number and subsection is :absent and eat_to_own_subsection(edit ahead) is some(name) {
       names.push(name)
       subsection = :after
@@ -306,7 +306,7 @@ fn eat_item(edit input: Scanner, level: Level, take subsection: SubsectionWord =
   // In "section 5 or 15 U.S.C. 78", the 15 belongs to the other law's citation.
   is_other_law = level is :section and labels.size == 1 and is_at_federal_code(ahead)
   skip_asides(edit input)
-  Item { reference: Reference { level, labels, spans, names, is_other_law }, subsection }
+  Item { reference: Reference { level, labels, extents, names, is_other_law }, subsection }
 }
 
 // Passes each "inclusive", "et seq." or "(relating to)" that follows an item.
@@ -344,7 +344,7 @@ fn eat_bracket(edit input: Scanner) -> Bool {
 
 // Passes the ", subsection " of "section 7, subsection (b)", unless the (b) has a section after it,
 // or turns out to be a paragraph. Returns where the word is.
-fn eat_to_own_subsection(edit input: Scanner) -> Span? {
+fn eat_to_own_subsection(edit input: Scanner) -> Extent? {
   var ahead = input
   skip_asides(edit ahead)
   if not ahead.eat(",") { return none }
@@ -362,7 +362,7 @@ fn eat_to_own_subsection(edit input: Scanner) -> Span? {
 
   skip_space(edit ahead)
   input = ahead
-  term.span
+  term.extent
 }
 
 // A number has a digit in it, which tells it from the next word of "this section applies". One
@@ -408,8 +408,8 @@ fn eat_sibling(edit input: Scanner, previous: Reference) -> Reference? {
   Reference {
     level: previous.level,
     labels: previous.labels[..at] + item.labels,
-    spans: item.spans,
-    shared: copy (previous.shared + previous.spans)[..at],
+    extents: item.extents,
+    shared: copy (previous.shared + previous.extents)[..at],
   }
 }
 
@@ -450,7 +450,7 @@ fn Reference.within(self, outer: Reference) -> Reference {
   Reference {
     level: outer.level,
     labels: outer.labels + @labels,
-    spans: @spans + outer.spans,
+    extents: @extents + outer.extents,
     shared: @shared + outer.shared,
     names: @names + outer.names,
     is_other_law: outer.is_other_law,

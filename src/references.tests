@@ -27,8 +27,8 @@ const scraps: List<Text> = [
 test "every label comes from the text" (picks: List<u8>) {
   text = picks.map(n => pick(scraps, n)).join("")
   for reference in find_all(text) {
-    sources = (reference.spans + reference.shared).map(
-      span => copy span.of(text).trim_chars(ascii_set("()"))
+    sources = (reference.extents + reference.shared).map(
+      extent => copy extent.of(text).trim_chars(ascii_set("()"))
     )
     expect sources.sorted() == reference.labels.sorted()
   }

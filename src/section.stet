@@ -1,7 +1,7 @@
 // One section of the code, with its subsections at every level. Each of those is a provision.
 import json { Json }
 import ./citation { Citation, Label, max_levels }
-import ./markup { Markup, Source, Span, as_amended, as_supplied }
+import ./markup { Extent, Markup, Source, as_amended, as_supplied }
 import ./references { Reference }
 
 // A provision as a client writes it. Its subsections follow its own text. Two of them may have the
@@ -434,7 +434,7 @@ pub fn Section.counterpart(self, other: Section, id: Id) -> Id? {
 // ## Changing a provision
 
 pub type Action =
-  | replace(field: Field, span: Span, insertion: Text)
+  | replace(field: Field, extent: Extent, insertion: Text)
   | rewrite(field: Field, text: Text)
   | repeal
   | renumber(label: Text)
@@ -472,12 +472,12 @@ pub fn Section.apply(edit self, change: Edit, by: Source) {
     if other != change.id { identical(@provisions[other], (old @provisions)[other]) }
   }
 
-  // Within the provision, only the span changes.
+  // Within the provision, only the extent changes.
   spec was = (old @provisions)[change.id]
-  claim if change.action is :replace(field, span, insertion) {
+  claim if change.action is :replace(field, extent, insertion) {
     before = as_amended(was.markup(field).runs)
     as_amended(@provisions[change.id].markup(field).runs)
-      == before[..span.from] + insertion.bytes + before[span.to..]
+      == before[..extent.from] + insertion.bytes + before[extent.to..]
   }
 
   claim if change.action is :rewrite(field, text) {
@@ -493,8 +493,8 @@ pub fn Section.apply(edit self, change: Edit, by: Source) {
   }
 
   match change.action {
-    :replace(field, span, insertion) => {
-      @provisions[change.id].markup(field).replace(span, insertion, by)
+    :replace(field, extent, insertion) => {
+      @provisions[change.id].markup(field).replace(extent, insertion, by)
     }
     :rewrite(field, text) => @provisions[change.id].markup(field).rewrite(text, by)
     :repeal => {

@@ -1,7 +1,7 @@
 // Divides text into sentences. A period doesn't always end one, and where it's unclear, as in
 // "Acme Inc. The Board", that's recorded so that nobody counts past it.
 import unicode
-import ./markup { Span }
+import ./markup { Extent }
 import ./words { end_of, is_hyphen, is_printed, is_word_char, last_word, may_be_roman }
 
 // Whether a sentence ends after a word.
@@ -13,7 +13,7 @@ pub type Ending =
 
 // A sentence without the space around it. Only the text's last one can have the ending `:no` or
 // `:unless_continued`.
-pub data Sentence { span: Span, ending: Ending }
+pub data Sentence { extent: Extent, ending: Ending }
 
 // What comes before a stop. A title is always followed by a name, and a prefix is usually
 // followed by a number.
@@ -48,34 +48,34 @@ table goes_on(stem: Stem, next: Start) -> Bool {
   _                        | _             => false
 }
 
-// The spans are in order and apart, and leave out nothing that's printed before `end`.
-pub spec fn divide(spans: [Span], text: [u8], end: Int) -> Bool {
-  (every span in spans { span.from < span.to <= end })
-    and (every j in 0..spans.size {
-      every i in 0..j { spans[i].to <= spans[j].from }
+// The extents are in order and apart, and leave out nothing that's printed before `end`.
+pub spec fn divide(extents: [Extent], text: [u8], end: Int) -> Bool {
+  (every extent in extents { extent.from < extent.to <= end })
+    and (every j in 0..extents.size {
+      every i in 0..j { extents[i].to <= extents[j].from }
     })
     and every at in 0..end {
-      if is_printed(text, at) { spans.any(span => span.from <= at < span.to) }
+      if is_printed(text, at) { extents.any(extent => extent.from <= at < extent.to) }
     }
 }
 
 pub fn split(text: Str) -> List<Sentence> {
-  claim divide(result.map(sentence => sentence.span), text.bytes, text.size)
+  claim divide(result.map(sentence => sentence.extent), text.bytes, text.size)
 
-  words = word_spans(text)
+  words = word_extents(text)
   quoted = quotations(text)
   var sentences = List<Sentence>(), first = 0
-  for at, span in words {
+  for at, extent in words {
     invariant first <= at and (at < words.size or first == at)
     invariant divide(
-      sentences.map(each => each.span),
+      sentences.map(each => each.extent),
       text.bytes,
       if first < words.size { words[first].from } else { text.size },
     )
 
-    ending = ending_after(text, span, at == first, words.get(at + 1)?.of(text), quoted)
+    ending = ending_after(text, extent, at == first, words.get(at + 1)?.of(text), quoted)
     if ending is not :no or at == words.size - 1 {
-      sentences.push(Sentence { span: Span { from: words[first].from, to: span.to }, ending })
+      sentences.push(Sentence { extent: Extent { from: words[first].from, to: extent.to }, ending })
       first = at + 1
     }
   }
@@ -83,17 +83,17 @@ pub fn split(text: Str) -> List<Sentence> {
   sentences
 }
 
-// The whole rule for whether a sentence ends after the word at `span`. The first answer that fits
+// The whole rule for whether a sentence ends after the word at `extent`. The first answer that fits
 // decides. `is_first` says that the word begins a sentence.
-fn ending_after(text: Str, span: Span, is_first: Bool, next: Str?, quoted: [Span]) -> Ending {
-  word = span.of(text)
+fn ending_after(text: Str, extent: Extent, is_first: Bool, next: Str?, quoted: [Extent]) -> Ending {
+  word = extent.of(text)
   if may_hide_ending(word, is_last: next is none) { return :unclear }
   stop = stop_of(word, is_first) else return :no
   match next.map(start_of) {
     some(start) if goes_on(stop.stem, start) => :no
     some(:number | :continuation | :other) => :unclear
     some(:capital) if stop.may_abbreviate() => :unclear
-    _ if ends_with_item_number(text[..span.to]) or is_inside(span.to, quoted) => :unclear
+    _ if ends_with_item_number(text[..extent.to]) or is_inside(extent.to, quoted) => :unclear
 
     // These doubts would count if a capitalized word came next.
     none if stop.is_period and (stop.may_abbreviate() or may_hide_ending(word, is_last: false)) =>
@@ -114,24 +114,24 @@ fn Stop.may_abbreviate(self) -> Bool {
   @stem is not :word or (@is_period and ends_with_short_word(@before))
 }
 
-fn word_spans(text: Str) -> List<Span> {
+fn word_extents(text: Str) -> List<Extent> {
   claim divide(result, text.bytes, text.size)
 
-  var spans = List<Span>(), from = 0, at = 0
+  var extents = List<Extent>(), from = 0, at = 0
   for char in text.chars {
     invariant from <= at <= text.size and _rest.bytes == text.bytes[at..]
-    invariant divide(spans, text.bytes, from)
+    invariant divide(extents, text.bytes, from)
 
     if char.is_space() {
-      if from < at { spans.push(Span { from, to: at }) }
+      if from < at { extents.push(Extent { from, to: at }) }
       from = at + char.utf8_size()
     }
 
     at += char.utf8_size()
   }
 
-  if from < at { spans.push(Span { from, to: at }) }
-  spans
+  if from < at { extents.push(Extent { from, to: at }) }
+  extents
 }
 
 // Returns none unless the word ends with . ? or !, perhaps inside quotes or brackets.
@@ -232,15 +232,15 @@ fn split_last_word(text: Str) -> (Str, Str) {
 }
 
 // Each runs from its opening mark up to its closing one, which may open the next.
-fn quotations(text: Str) -> List<Span> {
-  var spans = List<Span>()
+fn quotations(text: Str) -> List<Extent> {
+  var extents = List<Extent>()
   var opening: Size? = none
   for (at, char) in unicode.char_indices(text) {
-    if char is '"' | '”' and opening.take() is some(from) { spans.push(Span { from, to: at }) }
+    if char is '"' | '”' and opening.take() is some(from) { extents.push(Extent { from, to: at }) }
     if opening is none and (char == '“' or (char == '"' and begins_word(text, at))) { opening = at }
   }
 
-  spans
+  extents
 }
 
 // True of the " in `("Stop` and `sign—"Stop`, but not of the one in `6"x8` or `stop.")`.
@@ -256,8 +256,8 @@ fn begins_word(text: Str, at: Size) -> Bool {
 }
 
 // True if a quotation opens before `at`, and its closing mark is still to come.
-fn is_inside(at: Size, quoted: [Span]) -> Bool {
-  quoted.get(quoted.partition_point(span => span.to < at)) is some(next) and next.from < at
+fn is_inside(at: Size, quoted: [Extent]) -> Bool {
+  quoted.get(quoted.partition_point(extent => extent.to < at)) is some(next) and next.from < at
 }
 
 // True of "J" and "U.S", and of what's left of an ellipsis.

@@ -10,7 +10,7 @@ import ./writing { outline, passage, repeal, strike }
 fn divided(text: Str) -> Text {
   split(text)
     .map(
-      sentence => sentence.span.of(text) + match sentence.ending {
+      sentence => sentence.extent.of(text) + match sentence.ending {
         :yes | :unless_continued => "|"
         :unclear => "¿"
         :no => ""
@@ -20,23 +20,23 @@ fn divided(text: Str) -> Text {
 }
 
 // The part of a section's own text, or its heading, that a passage names.
-fn located(section: Str, target: Str) -> Span {
-  locate.places(section_of(section), json.decode_strict<Passage>(target), alone: none)[0].span
+fn located(section: Str, target: Str) -> Extent {
+  locate.places(section_of(section), json.decode_strict<Passage>(target), alone: none)[0].extent
 }
 
-fn counted(text: Str, which: Ordinal, has_subsections: Bool = false) -> Span {
+fn counted(text: Str, which: Ordinal, has_subsections: Bool = false) -> Extent {
   subsections: List<Text> = if has_subsections { [outline("a")] } else { [] }
   located(outline("1", text, subsections), passage("1", sentence: which))
 }
 
 // Returns none if the count is ambiguous.
 fn nth_sentence(text: Str, number: Int, has_subsections: Bool) -> Text? {
-  span = counted(text, :nth(number), has_subsections) catch refusal {
+  extent = counted(text, :nth(number), has_subsections) catch refusal {
     expect refusal is Refusal { problem: :ambiguous, .. }
     return none
   }
 
-  span.of(text)
+  extent.of(text)
 }
 
 fn first_sentence(text: Str) -> Text? { nth_sentence(text, 1, has_subsections: false) }
@@ -91,8 +91,8 @@ expect divided("It is due.Repealed.") == "It is due.Repealed.¿"
 test "sentences are in order, with only space around them" (text: Text) {
   var done = 0
   for sentence in split(text) {
-    expect text[done..sentence.span.from].chars.all(char => char.is_space())
-    done = sentence.span.to
+    expect text[done..sentence.extent.from].chars.all(char => char.is_space())
+    done = sentence.extent.to
   }
 
   expect text[done..].chars.all(char => char.is_space())
@@ -119,7 +119,7 @@ test "the last sentence needs only its own start to be clear" {
     == ("Under Cal. Harbor Code, pay.", none)
   expect after_strike("{steps} The Board decides.", :last, "NEW.") == ("{steps} NEW.", none)
   expect counted("Pay Acme Inc. The Board had had had enough. No refunds.", :last)
-    == Span { from: 44, to: 55 }
+    == Extent { from: 44, to: 55 }
   expect counted("Ask the U.S. Army.", :last) fails Refusal { problem: :ambiguous, .. }
 }
 
@@ -149,10 +149,10 @@ fn Wording.text(self) -> Text {
 }
 
 // `written` has the sentences as their writer meant them.
-fn expect_no_miscount(text: Str, written: [Span]) {
-  for at, span in written {
+fn expect_no_miscount(text: Str, written: [Extent]) {
+  for at, extent in written {
     found = counted(text, :nth(at + 1)) catch _ { continue }
-    expect found == span
+    expect found == extent
   }
 
   last = counted(text, :last) catch _ { return }
@@ -166,7 +166,7 @@ fn expect_kept_whole(inner: Str) {
     text = all[..count].join(" ")
     expect_no_miscount(text, List.filled_by(count, at => {
       to = all[..at + 1].join(" ").size
-      Span { from: to - all[at].size, to }
+      Extent { from: to - all[at].size, to }
     }))
   }
 
@@ -174,7 +174,7 @@ fn expect_kept_whole(inner: Str) {
 }
 
 test "a sentence that isn't refused is just the one that its writer wrote" (prose: Prose) {
-  var text = "", written = List<Span>()
+  var text = "", written = List<Extent>()
   for wording in prose {
     // With no gap, "$5." and "30 days" would be a number to any reader.
     gap = if wording.gap is some(n) { pick(gaps, n) } else { "" }
@@ -182,7 +182,7 @@ test "a sentence that isn't refused is just the one that its writer wrote" (pros
       text.add(if gap == "" and wording.text()[0].is_digit() { " " } else { gap })
     }
 
-    written.push(Span { from: text.size, to: text.size + wording.text().size })
+    written.push(Extent { from: text.size, to: text.size + wording.text().size })
     text.add(wording.text())
   }
 
@@ -438,7 +438,7 @@ test "a period before subsections is as sure as it would be before another sente
     own = split(text)
     for at, each in own {
       in_prose = nth_sentence("{text} Go home.", at + 1, has_subsections: false)
-      is_sure = in_prose == each.span.of(text)
+      is_sure = in_prose == each.extent.of(text)
       expect nth_sentence(text, at + 1, has_subsections: true)
         == if is_sure { in_prose } else { none }
     }
@@ -454,5 +454,5 @@ test "a question or an exclamation ends before subsections, as does any text tha
 test "a heading's sentence never goes on into the subsections" {
   section = outline("1", subsections: [outline("a")], heading: "In the U.S.")
   expect located(section, passage("1", sentence: :nth(1), heading: true))
-    == Span { from: 0, to: 11 }
+    == Extent { from: 0, to: 11 }
 }

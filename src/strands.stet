@@ -1,7 +1,7 @@
 // Takes the contents out of each "(relating to ...)" bracket, so that they and the text around them
 // can be read separately. That takes one pass, however deeply the brackets are nested.
 import scan { Scanner }
-import ./markup { Span }
+import ./markup { Extent }
 
 // A text or a bracket's contents, in which each such bracket is cut down to "(relating to)".
 pub type Strand { pub readonly text: Text = "", pieces: List<Piece> = [] }
@@ -18,7 +18,7 @@ pub fn split(text: Str) -> List<Strand> {
     _ = input.eat_until_one_of(ascii_set("()"))
     at = input.offset()
     if eat_opening(edit input) {
-      strands[current].add(text, Span { from, to: input.offset() })
+      strands[current].add(text, Extent { from, to: input.offset() })
       around.push((current, depth))
       (from, current, depth) = (input.offset(), strands.size, 0)
       strands.push(Strand {})
@@ -28,20 +28,20 @@ pub fn split(text: Str) -> List<Strand> {
       if depth > 0 {
         depth -= 1
       } else if around.pop() is some(outer) {
-        strands[current].add(text, Span { from, to: at })
+        strands[current].add(text, Extent { from, to: at })
         from = at
         (current, depth) = outer
       }
     }
   }
 
-  strands[current].add(text, Span { from, to: text.size })
+  strands[current].add(text, Extent { from, to: text.size })
   strands
 }
 
-fn Strand.add(edit self, whole: Str, span: Span) {
-  @pieces.push(Piece { in_strand: @text.size, in_whole: span.from })
-  @text.add(span.of(whole))
+fn Strand.add(edit self, whole: Str, extent: Extent) {
+  @pieces.push(Piece { in_strand: @text.size, in_whole: extent.from })
+  @text.add(extent.of(whole))
 }
 
 // Where a byte of the strand is in the whole text.

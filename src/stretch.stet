@@ -1,8 +1,8 @@
-// What a strike with `through` covers. README.md calls it a span, but unlike a `Span` it may run
+// What a strike with `through` covers. README.md calls it a span, but unlike an `Extent` it may run
 // through several provisions.
 import ./bill { Closing, Passage, Through }
 import ./locate { Alone, Place, Refusal, Scope }
-import ./markup { Span }
+import ./markup { Extent }
 import ./section { Id, Section }
 import ./words
 
@@ -13,19 +13,19 @@ pub data Stretch {
 
 // The stretch begins with the opening words, and passes over nothing on its way through the scope.
 spec fn Stretch.runs_from(self, section: Section, scope: Scope, opening: Place) -> Bool {
-  @head == Place { ..opening, span: @head.span }
-    and @head.span.from == opening.span.from
-    and opening.span.to <= @head.span.to <= scope.end_in(section, opening.id)
+  @head == Place { ..opening, extent: @head.extent }
+    and @head.extent.from == opening.extent.from
+    and opening.extent.to <= @head.extent.to <= scope.end_in(section, opening.id)
     and @repealed.is_prefix_of(scope.following(opening.id))
-    and (@repealed.size == 0 or @head.span.to == scope.end_in(section, opening.id))
+    and (@repealed.size == 0 or @head.extent.to == scope.end_in(section, opening.id))
 }
 
 // The stretch takes in the closing words, and nothing that's printed after them.
 spec fn Stretch.stops_at(self, section: Section, close: Place) -> Bool {
-  last = @repealed.last() else return close.id == @head.id and close.span.to == @head.span.to
+  last = @repealed.last() else return close.id == @head.id and close.extent.to == @head.extent.to
   close.id == last
     and section.provisions.get(last) is some(provision)
-    and words.prints_nothing(provision.reads(:text), close.span.to, provision.reads(:text).size)
+    and words.prints_nothing(provision.reads(:text), close.extent.to, provision.reads(:text).size)
 }
 
 // No subsection stays in force under one that loses its label.
@@ -38,7 +38,7 @@ spec fn Stretch.leaves_no_orphan(self, section: Section) -> Bool {
 
 pub spec fn Stretch.is_of(self, section: Section) -> Bool {
   section.provisions.get(@head.id) is some(first)
-    and @head.span.to <= first.reads(@head.field).size
+    and @head.extent.to <= first.reads(@head.field).size
     and every id in @repealed {
       id != @head.id and id < section.provisions.size and section.provisions[id].repealed_by is none
     }
@@ -55,7 +55,7 @@ pub fn find(section: Section, passage: Passage, through: Through, alone: Alone?)
   claim if through is :end(_) and locate.places(section, passage, alone) returns _ {
     scope = locate.scope_of(section, passage, alone)
     succeeds
-      and result.head.span.to == scope.end_in(section, result.head.id)
+      and result.head.extent.to == scope.end_in(section, result.head.id)
       and result.repealed == scope.following(result.head.id)
   }
 
@@ -72,7 +72,7 @@ pub fn find(section: Section, passage: Passage, through: Through, alone: Alone?)
   opening = locate.places(section, passage, alone)[0]
   later = locate.scope_of(section, passage, alone).after(section, opening)
   match through {
-    :end(_) => Stretch { head: extended(opening, later.first.span.to), repealed: later.rest }
+    :end(_) => Stretch { head: extended(opening, later.first.extent.to), repealed: later.rest }
     :words(closing) => through_words(section, opening, later, closing)
   }
 }
@@ -87,12 +87,12 @@ fn through_words(section: Section, opening: Place, later: Scope, closing: Closin
 
   close = found[0]
   if close.id == opening.id {
-    return Stretch { head: extended(opening, close.span.to), repealed: [] }
+    return Stretch { head: extended(opening, close.extent.to), repealed: [] }
   }
 
   last = later.rest.find(close.id) else panic("a place is in its scope")
   reached = later.rest[..last + 1]
-  if close.span.to < words.end_of(section.provisions[close.id].text.text())
+  if close.extent.to < words.end_of(section.provisions[close.id].text.text())
       or leaves_a_subsection(section, reached) {
     fail Refusal {
       problem: :ambiguous,
@@ -100,11 +100,11 @@ fn through_words(section: Section, opening: Place, later: Scope, closing: Closin
     }
   }
 
-  Stretch { head: extended(opening, later.first.span.to), repealed: copy reached }
+  Stretch { head: extended(opening, later.first.extent.to), repealed: copy reached }
 }
 
 fn extended(place: Place, to: Size) -> Place {
-  Place { ..place, span: Span { from: place.span.from, to } }
+  Place { ..place, extent: Extent { from: place.extent.from, to } }
 }
 
 // True if one of these provisions has a subsection in force that isn't among them.

@@ -1,9 +1,9 @@
 // What a word is, and how to find those that an instruction quotes or a rewrite changes.
 import unicode
-import ./markup { Span }
+import ./markup { Extent }
 
-pub spec fn holds(text: [u8], span: Span, phrase: [u8]) -> Bool {
-  span.to <= text.size and text[span.from..span.to] == phrase
+pub spec fn holds(text: [u8], extent: Extent, phrase: [u8]) -> Bool {
+  extent.to <= text.size and text[extent.from..extent.to] == phrase
 }
 
 // True between two of ASCII's letters and digits, which are one word by any rule.
@@ -17,11 +17,11 @@ spec fn is_plain_break(text: [u8], at: Int) -> Bool {
 }
 
 // Every place where the phrase stands as whole words, in order. Places may overlap.
-pub fn find_all(text: Str, phrase: Str) -> List<Span> {
+pub fn find_all(text: Str, phrase: Str) -> List<Extent> {
   require phrase.size > 0
-  claim every span in result { holds(text.bytes, span, phrase.bytes) }
-  claim every span in result {
-    not joins_ascii(text.bytes, span.from) and not joins_ascii(text.bytes, span.to)
+  claim every extent in result { holds(text.bytes, extent, phrase.bytes) }
+  claim every extent in result {
+    not joins_ascii(text.bytes, extent.from) and not joins_ascii(text.bytes, extent.to)
   }
 
   claim every j in 0..result.size {
@@ -31,34 +31,36 @@ pub fn find_all(text: Str, phrase: Str) -> List<Span> {
   // To miss a place would be to guess at words that are ambiguous.
   claim every from in 0..=text.size - phrase.size {
     if appears_at(text.bytes, phrase.bytes, from)
-        and is_whole(text, Span { from, to: from + phrase.size }) returns whole {
-      result.any(span => span.from == from) == whole
+        and is_whole(text, Extent { from, to: from + phrase.size }) returns whole {
+      result.any(extent => extent.from == from) == whole
     }
   }
 
-  var spans = List<Span>(), start = 0
+  var extents = List<Extent>(), start = 0
   while text.bytes[start..].find_bytes(phrase.bytes) is some(skipped) {
     invariant every earlier in 0..start {
       if appears_at(text.bytes, phrase.bytes, earlier)
-          and is_whole(text, Span { from: earlier, to: earlier + phrase.size }) returns whole {
-        spans.any(each => each.from == earlier) == whole
+          and is_whole(text, Extent { from: earlier, to: earlier + phrase.size }) returns whole {
+        extents.any(each => each.from == earlier) == whole
       }
     }
 
     from = start + skipped
-    span = Span { from, to: from + phrase.size }
-    if is_whole(text, span) { spans.push(span) }
+    extent = Extent { from, to: from + phrase.size }
+    if is_whole(text, extent) { extents.push(extent) }
     start = from + 1
   }
 
-  spans
+  extents
 }
 
-pub fn is_whole(text: Str, span: Span) -> Bool {
-  claim if joins_ascii(text.bytes, span.from) or joins_ascii(text.bytes, span.to) { not result }
-  claim if is_plain_break(text.bytes, span.from) and is_plain_break(text.bytes, span.to) { result }
+pub fn is_whole(text: Str, extent: Extent) -> Bool {
+  claim if joins_ascii(text.bytes, extent.from) or joins_ascii(text.bytes, extent.to) { not result }
+  claim if is_plain_break(text.bytes, extent.from) and is_plain_break(text.bytes, extent.to) {
+    result
+  }
 
-  not splits_word(text, span.from) and not splits_word(text, span.to)
+  not splits_word(text, extent.from) and not splits_word(text, extent.to)
 }
 
 // A number such as 5,000, 2.5 or 2½ is one word, and so are non-resident and 5-101.
@@ -74,7 +76,7 @@ pub fn splits_word(text: Str, at: Size) -> Bool {
 }
 
 // What lies between two texts' shared start and end, in the old one and in the new.
-pub data Difference { struck: Span, inserted: Span }
+pub data Difference { struck: Extent, inserted: Extent }
 
 // True if the texts are the same before the difference, and after it.
 spec fn Difference.is_between(self, was: [u8], now: [u8]) -> Bool {
@@ -84,8 +86,8 @@ spec fn Difference.is_between(self, was: [u8], now: [u8]) -> Bool {
     and was[@struck.to..] == now[@inserted.to..]
 }
 
-spec fn cuts_no_ascii_word(text: [u8], span: Span) -> Bool {
-  not joins_ascii(text, span.from) and not joins_ascii(text, span.to)
+spec fn cuts_no_ascii_word(text: [u8], extent: Extent) -> Bool {
+  not joins_ascii(text, extent.from) and not joins_ascii(text, extent.to)
 }
 
 pub fn difference(was: Str, now: Str) -> Difference {
@@ -113,8 +115,8 @@ pub fn difference(was: Str, now: Str) -> Difference {
   while not (can_cut(was, was.size - end) and can_cut(now, now.size - end)) { end -= 1 }
 
   Difference {
-    struck: Span { from: start, to: was.size - end },
-    inserted: Span { from: start, to: now.size - end },
+    struck: Extent { from: start, to: was.size - end },
+    inserted: Extent { from: start, to: now.size - end },
   }
 }
 

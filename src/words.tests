@@ -3,10 +3,10 @@ import ./helpers { code_of, pick, previewed, problems }
 import ./writing { outline, passage, replace_words, strike }
 
 fn starts(text: Str, phrase: Str) -> List<Int> {
-  find_all(text, phrase).map(span => Int(span.from))
+  find_all(text, phrase).map(extent => Int(extent.from))
 }
 
-expect find_all("a fee, a fee", "fee") == [Span { from: 2, to: 5 }, Span { from: 9, to: 12 }]
+expect find_all("a fee, a fee", "fee") == [Extent { from: 2, to: 5 }, Extent { from: 9, to: 12 }]
 expect starts("a 30-day term", "30-day") == [2]
 expect starts("the fee-", "fee") == [4]
 expect starts("boats; and", "; and") == [5]
@@ -67,15 +67,15 @@ type Link = hyphen(u8) | gap(u8)
 type Continuation = List<(Link, u8)> where it.size <= 5
 
 // Also returns where its words are.
-fn prose(first: u8, rest: [(Link, u8)]) -> (Text, List<Span>) {
+fn prose(first: u8, rest: [(Link, u8)]) -> (Text, List<Extent>) {
   var text = copy pick(parts, first)
-  var words: List<Span> = [Span { from: 0, to: text.size }]
+  var words: List<Extent> = [Extent { from: 0, to: text.size }]
   for (link, part) in rest {
     match link {
       :hyphen(n) => text.add(pick(hyphens, n))
       :gap(n) => {
         text.add(pick(gaps, n))
-        words.push(Span { from: text.size, to: text.size })
+        words.push(Extent { from: text.size, to: text.size })
       }
     }
 
@@ -92,7 +92,7 @@ test "any quotation matches just where it cuts no word" (first: u8, rest: Contin
   for at, from in cuts {
     for to in cuts[at + 1..] {
       cuts_a_word = words.any(word => word.from < from < word.to or word.from < to < word.to)
-      expect find_all(text, text[from..to]).has(Span { from, to }) == not cuts_a_word
+      expect find_all(text, text[from..to]).has(Extent { from, to }) == not cuts_a_word
     }
   }
 }

@@ -110,15 +110,15 @@ proof fn striking_takes_gap(
   require are_applied(now, was, edits, by) and strikes_with_gap(edits, was, sentence)
   claim effects.is_struck_with_gap(now, was, sentence)
 
-  if edits[0].action is :replace(_, span, _) {
-    replacing_rewords(now, was, edits, by, [Place { ..sentence, span }], "")
+  if edits[0].action is :replace(_, extent, _) {
+    replacing_rewords(now, was, edits, by, [Place { ..sentence, extent }], "")
   }
 }
 
 // The edits repeal the stretch's subsections, and then replace its head.
 spec fn cut_out(edits: [Edit], found: Stretch, insertion: Str) -> Bool {
   head = found.head
-  edits.last() == Edit { id: head.id, action: :replace(head.field, head.span, insertion) }
+  edits.last() == Edit { id: head.id, action: :replace(head.field, head.extent, insertion) }
     and are_repeals(edits[..edits.size - 1], found.repealed)
 }
 
@@ -180,11 +180,11 @@ proof fn relabeling_renumbers(
 spec fn strikes_with_gap(edits: [Edit], section: Section, sentence: Place) -> Bool {
   edits is [only]
     and only.id == sentence.id
-    and only.action is :replace(field, span, insertion)
+    and only.action is :replace(field, extent, insertion)
     and field == sentence.field
     and insertion == ""
     and section.provisions.get(sentence.id) is some(provision)
-    and effects.adds_only_a_gap(provision.reads(field), span, sentence.span)
+    and effects.adds_only_a_gap(provision.reads(field), extent, sentence.extent)
 }
 
 spec fn adds(edits: [Edit], section: Section, at: effects.Opening, outline: Outline) -> Bool {
@@ -202,9 +202,13 @@ spec fn edited(text: [u8], edits: [Edit], id: Id, field: Field) -> [u8] {
   before = edited(text, edits[..edits.size - 1], id, field)
   if last.id != id { return before }
   match last.action {
-    :replace(changed, span, insertion) if changed == field => effects.between(before, 0, span.from)
+    :replace(changed, extent, insertion) if changed == field => effects.between(
+      before,
+      0,
+      extent.from,
+    )
       + insertion.bytes
-      + effects.between(before, span.to, before.size)
+      + effects.between(before, extent.to, before.size)
     :rewrite(changed, given) if changed == field => given.bytes
     :repeal => []
     else => before
@@ -250,7 +254,7 @@ spec fn renumberings(edits: [Edit], id: Id, by: Source) -> [Renumbering] {
 spec fn are_replacements(edits: [Edit], places: [Place], insertion: Str) -> Bool {
   edits.size == places.size and every at, each in edits {
     place = places[places.size - 1 - at]
-    each == Edit { id: place.id, action: :replace(place.field, place.span, insertion) }
+    each == Edit { id: place.id, action: :replace(place.field, place.extent, insertion) }
   }
 }
 
@@ -259,7 +263,7 @@ spec fn rewords(edits: [Edit], section: Section, places: [Place], insertion: Str
     and locate.are_apart(places)
     and every place in places {
       section.provisions.get(place.id) is some(provision)
-        and place.span.to <= provision.reads(place.field).size
+        and place.extent.to <= provision.reads(place.field).size
     }
 }
 
@@ -276,7 +280,7 @@ proof fn replacing_splices(
   require 0 <= from <= text.size
   require every place in places {
     if place.id == id and place.field == field {
-      from <= place.span.from and place.span.to <= text.size
+      from <= place.extent.from and place.extent.to <= text.size
     }
   }
 
@@ -286,7 +290,7 @@ proof fn replacing_splices(
       + effects.spliced(text, from, effects.within(places, id, field), insertion.bytes)
 
   if places.first() is some(first) {
-    next = if first.id == id and first.field == field { first.span.to } else { from }
+    next = if first.id == id and first.field == field { first.extent.to } else { from }
     replacing_splices(text, next, edits[..edits.size - 1], places[1..], insertion, id, field)
   }
 }
