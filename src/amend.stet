@@ -9,7 +9,7 @@ import ./locate { Alone, Place, Refusal }
 import ./markup { Extent, Source }
 import ./section { Edit, Field, Id, Outline, Renumbering, Section, spell_out, top }
 import ./sentences
-import ./stretch { Stretch }
+import ./span { Span }
 
 pub fn carry_out(edit section: Section, instruction: Instruction, by: Source, alone: Alone?) {
   claim if fails { identical(section, old section) }
@@ -67,7 +67,7 @@ fn plan_strike(section: Section, strike: Strike, alone: Alone?) -> List<Edit> {
   claim if succeeds { is_plan(result, section, :strike(strike), alone) }
 
   if strike.target.through is some(through) {
-    return strikes_through(stretch.find(section, strike.target, through, alone), strike.insert)
+    return strikes_through(span.find(section, strike.target, through, alone), strike.insert)
   }
 
   var places = locate.places(section, strike.target, alone)
@@ -83,7 +83,7 @@ fn plan_strike(section: Section, strike: Strike, alone: Alone?) -> List<Edit> {
   replacements(places, strike.insert)
 }
 
-fn strikes_through(found: Stretch, insertion: Str) -> List<Edit> {
+fn strikes_through(found: Span, insertion: Str) -> List<Edit> {
   claim cut_out(result, found, insertion)
 
   repeals(found.repealed) + replacements([found.head], insertion)

@@ -4,7 +4,7 @@ import ./bill { Add, Instruction, Passage, Renumber, Rewrite, Side, Strike, Targ
 import ./locate { Alone, Place }
 import ./markup { Extent, Source }
 import ./section { Field, Id, Outline, Provision, Renumbering, Section, spell_out, top }
-import ./stretch { Stretch }
+import ./span { Span }
 import ./words
 
 pub spec fn can_apply(was: Section, instruction: Instruction, alone: Alone?) -> Bool {
@@ -63,10 +63,10 @@ pub spec fn named(section: Section, passage: Passage, alone: Alone?) -> [Place]?
   if locate.places(section, passage, alone) returns places { places } else { none }
 }
 
-// What a passage with `through` covers. The claims on `stretch.find` say what that is.
-pub spec fn spanned(section: Section, passage: Passage, alone: Alone?) -> Stretch? {
+// What a passage with `through` covers. The claims on `span.find` say what that is.
+pub spec fn spanned(section: Section, passage: Passage, alone: Alone?) -> Span? {
   through = try passage.through
-  if stretch.find(section, passage, through, alone) returns found { found } else { none }
+  if span.find(section, passage, through, alone) returns found { found } else { none }
 }
 
 // ## Striking and inserting
@@ -138,7 +138,7 @@ pub spec fn adds_only_a_gap(text: [u8], wider: Extent, sentence: Extent) -> Bool
 pub spec fn is_struck_through(
   now: Section,
   was: Section,
-  found: Stretch,
+  found: Span,
   insertion: [u8],
   by: Source,
 ) -> Bool {

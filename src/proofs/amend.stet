@@ -115,8 +115,8 @@ proof fn striking_takes_gap(
   }
 }
 
-// The edits repeal the stretch's subsections, and then replace its head.
-spec fn cut_out(edits: [Edit], found: Stretch, insertion: Str) -> Bool {
+// The edits repeal the span's subsections, and then replace its head.
+spec fn cut_out(edits: [Edit], found: Span, insertion: Str) -> Bool {
   head = found.head
   edits.last() == Edit { id: head.id, action: :replace(head.field, head.extent, insertion) }
     and are_repeals(edits[..edits.size - 1], found.repealed)
@@ -127,7 +127,7 @@ proof fn cutting_strikes_through(
   was: Section,
   edits: [Edit],
   by: Source,
-  found: Stretch,
+  found: Span,
   insertion: Str,
 ) {
   require are_applied(now, was, edits, by) and cut_out(edits, found, insertion)

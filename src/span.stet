@@ -1,18 +1,17 @@
-// What a strike with `through` covers. README.md calls it a span, but unlike an `Extent` it may run
-// through several provisions.
+// A span is what a strike with `through` covers. It may run through several provisions.
 import ./bill { Closing, Passage, Through }
 import ./locate { Alone, Place, Refusal, Scope }
 import ./markup { Extent }
 import ./section { Id, Section }
 import ./words
 
-pub data Stretch {
+pub data Span {
   head: Place,         // what's struck in the provision where it begins
   repealed: List<Id>,  // the later subsections that it reaches
 }
 
-// The stretch begins with the opening words, and passes over nothing on its way through the scope.
-spec fn Stretch.runs_from(self, section: Section, scope: Scope, opening: Place) -> Bool {
+// The span begins with the opening words, and passes over nothing on its way through the scope.
+spec fn Span.runs_from(self, section: Section, scope: Scope, opening: Place) -> Bool {
   @head == Place { ..opening, extent: @head.extent }
     and @head.extent.from == opening.extent.from
     and opening.extent.to <= @head.extent.to <= scope.end_in(section, opening.id)
@@ -20,8 +19,8 @@ spec fn Stretch.runs_from(self, section: Section, scope: Scope, opening: Place) 
     and (@repealed.size == 0 or @head.extent.to == scope.end_in(section, opening.id))
 }
 
-// The stretch takes in the closing words, and nothing that's printed after them.
-spec fn Stretch.stops_at(self, section: Section, close: Place) -> Bool {
+// The span takes in the closing words, and nothing that's printed after them.
+spec fn Span.stops_at(self, section: Section, close: Place) -> Bool {
   last = @repealed.last() else return close.id == @head.id and close.extent.to == @head.extent.to
   close.id == last
     and section.provisions.get(last) is some(provision)
@@ -29,14 +28,14 @@ spec fn Stretch.stops_at(self, section: Section, close: Place) -> Bool {
 }
 
 // No subsection stays in force under one that loses its label.
-spec fn Stretch.leaves_no_orphan(self, section: Section) -> Bool {
+spec fn Span.leaves_no_orphan(self, section: Section) -> Bool {
   every id in 1..section.provisions.size {
     provision = section.provisions[id]
     if provision.repealed_by is none and @repealed.has(provision.parent) { @repealed.has(id) }
   }
 }
 
-pub spec fn Stretch.is_of(self, section: Section) -> Bool {
+pub spec fn Span.is_of(self, section: Section) -> Bool {
   section.provisions.get(@head.id) is some(first)
     and @head.extent.to <= first.reads(@head.field).size
     and every id in @repealed {
@@ -44,7 +43,7 @@ pub spec fn Stretch.is_of(self, section: Section) -> Bool {
     }
 }
 
-pub fn find(section: Section, passage: Passage, through: Through, alone: Alone?) -> Stretch {
+pub fn find(section: Section, passage: Passage, through: Through, alone: Alone?) -> Span {
   claim if succeeds { result.is_of(section) }
   claim if succeeds { result.leaves_no_orphan(section) }
   claim if succeeds {
@@ -72,12 +71,12 @@ pub fn find(section: Section, passage: Passage, through: Through, alone: Alone?)
   opening = locate.places(section, passage, alone)[0]
   later = locate.scope_of(section, passage, alone).after(section, opening)
   match through {
-    :end(_) => Stretch { head: extended(opening, later.first.extent.to), repealed: later.rest }
+    :end(_) => Span { head: extended(opening, later.first.extent.to), repealed: later.rest }
     :words(closing) => through_words(section, opening, later, closing)
   }
 }
 
-fn through_words(section: Section, opening: Place, later: Scope, closing: Closing) -> Stretch {
+fn through_words(section: Section, opening: Place, later: Scope, closing: Closing) -> Span {
   proved require later.is_of(section)
   claim if succeeds { result.leaves_no_orphan(section) }
 
@@ -87,7 +86,7 @@ fn through_words(section: Section, opening: Place, later: Scope, closing: Closin
 
   close = found[0]
   if close.id == opening.id {
-    return Stretch { head: extended(opening, close.extent.to), repealed: [] }
+    return Span { head: extended(opening, close.extent.to), repealed: [] }
   }
 
   last = later.rest.find(close.id) else panic("a place is in its scope")
@@ -100,7 +99,7 @@ fn through_words(section: Section, opening: Place, later: Scope, closing: Closin
     }
   }
 
-  Stretch { head: extended(opening, later.first.extent.to), repealed: copy reached }
+  Span { head: extended(opening, later.first.extent.to), repealed: copy reached }
 }
 
 fn extended(place: Place, to: Size) -> Place {
