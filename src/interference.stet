@@ -19,10 +19,10 @@ pub data Interference is Json {
   message: Text,
 }
 
-type Effect = refused | applied(struck: List<Piece>)
+type Effect = refused | applied(struck: List<StruckText>)
 
 // Some words, which are told from others that are spelled the same by where they came from.
-data Piece {
+data StruckText {
   provision: Id?,  // as it's known when the striking bill is alone
   field: Field,
   inserted_by: Source?,
@@ -51,18 +51,18 @@ fn describe(alone: Effect, later: Effect) -> Str? {
 }
 
 fn effects(draft: Draft, alone: Section) -> Map<Source, Effect> {
-  struck = struck_pieces(draft.section, alone)
+  struck = struck_texts(draft.section, alone)
   Map.of(draft.attempts, attempt => (attempt.source, effect_of(attempt, struck)))
 }
 
-fn effect_of(attempt: Attempt, struck: Map<Source, List<Piece>>) -> Effect {
+fn effect_of(attempt: Attempt, struck: Map<Source, List<StruckText>>) -> Effect {
   if attempt.outcome is :refused(_) { return :refused }
   :applied(struck.get(attempt.source) else [])
 }
 
 // All that each instruction struck.
-fn struck_pieces(section: Section, alone: Section) -> Map<Source, List<Piece>> {
-  var struck = Map<Source, List<Piece>>()
+fn struck_texts(section: Section, alone: Section) -> Map<Source, List<StruckText>> {
+  var struck = Map<Source, List<StruckText>>()
   for id, provision in section.provisions {
     for field in Field.all {
       var offsets = Map<Source?, Int>()
@@ -74,7 +74,7 @@ fn struck_pieces(section: Section, alone: Section) -> Map<Source, List<Piece>> {
         // Which gap a struck sentence takes depends on its neighbors, and doesn't matter here.
         (gap, rest) = unicode.split_prefix_where(run.text, char => char.is_space())
         if rest.is_empty() { continue }
-        struck.get_or_insert(by, []).push(Piece {
+        struck.get_or_insert(by, []).push(StruckText {
           provision: alone.counterpart(section, id),
           field,
           inserted_by: run.inserted_by,

@@ -8,15 +8,16 @@ import ./work
 
 const batch_size = 32
 
-pub type Scope = section(number: Text) | bill | pair
+// What a client has asked to see.
+pub type Subject = section(number: Text) | bill | pair
 
-pub data Preview { id: Int, papers: Papers, scope: Scope }
+pub data Preview { id: Int, papers: Papers, subject: Subject }
 
 pub fn Preview.stream(self, send: fn(Str) fails CallError) {
   // It can't change the library, or see a later version of it.
   claim never uses library.Shared
 
-  match @scope {
+  match @subject {
     :section(number) => send(work.compute(() => @section_line(number)))
     :bill => @stream_bill(send)
     :pair => @stream_pair(send)

@@ -9,7 +9,7 @@ import ./bill { Bill }
 import ./calls { Calls, max_open }
 import ./code { Code }
 import ./library { Library, Shared }
-import ./preview { Preview, Scope }
+import ./preview { Preview, Subject }
 import ./protocol { CallError, Name, max_request_size, reply_line }
 import ./work
 
@@ -118,9 +118,9 @@ fn change(id: Int, f: pure fn(edit Library) fails CallError) {
   Calls.add_output(reply_line(id, :done))
 }
 
-fn start_preview(id: Int, code: Str, bills: [Name], take scope: Scope) {
+fn start_preview(id: Int, code: Str, bills: [Name], take subject: Subject) {
   papers = shared_state.read(Shared, library => library.fetch(code, bills))
-  Calls.start(Preview { id, papers, scope })
+  Calls.start(Preview { id, papers, subject })
 }
 
 // The listener calls this whenever a connection ends, unless handle_connection returned normally.
