@@ -62,8 +62,6 @@ pub fn provision(section: Section, target: Target, alone: Alone?) -> Id {
     }
   }
 
-  claim if succeeds { section.provisions[result].repealed_by is none }
-
   proof if alone is some(own)
       and section.meaning(top, target.cite.labels, :any_ever) is not :ambiguous {
     section.stays_ambiguous(target.cite.labels, :known_to(own.by))

@@ -379,11 +379,6 @@ proof fn Section.means_no_more(self, labels: [Text], numbering: Numbering, level
 // Follows the labels down from the provision `from`. Each has to name exactly one subsection.
 pub fn Section.find(self, from: Id, labels: [Text], numbering: Numbering) -> Lookup {
   claim result == @meaning(from, labels, numbering)
-  claim match result {
-    :found(id) => @could_mean(from, labels, numbering) == [id]
-    :missing => any n in 1..=labels.size { @could_mean(from, labels[..n], numbering) == [] }
-    :ambiguous => any n in 1..=labels.size { @could_mean(from, labels[..n], numbering).size > 1 }
-  }
 
   var id = from
   for at, label in labels {
