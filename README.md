@@ -1,13 +1,22 @@
 # What the Bill Changes
 
-A TCP server that applies bills' amending instructions to a supplied code of laws. It streams back
-marked-up sections, with their broken cross-references and the instructions that couldn't be
-applied, and says when two bills interfere.
+A bill seldom shows the law that it would make. It's a list of instructions, such as "strike the second
+sentence and insert the following". This server is for legislative librarians, whose tools send it a code
+of laws and some bills over TCP. It sends back each affected section with the changes marked, along with
+the cross-references that a bill breaks and the instructions that can't be applied. It never guesses at a
+target that's missing or ambiguous. Given two bills, it tries both orders, and says whether they interfere.
+
+This page shows how to [run it](#running-it), and says [what's proved](#whats-proved-and-whats-only-tested).
+Then it gives [the protocol](#the-protocol) and [the limits](#limits). NOTES.md has the finer rules.
+
+## Running it
+Build the server and start it:
 
     stet build
     tmp/main --listen 127.0.0.1:7700
 
-Then, in bash:
+In another terminal, use bash to upload a code with one section, and a bill that replaces that section's
+second sentence. The third request previews the bill.
 
 ```bash
 exec 3<>/dev/tcp/127.0.0.1/7700
@@ -18,6 +27,9 @@ cat >&3 <<'END'
 END
 head -n 4 <&3
 ```
+
+The section comes back in pieces, and each changed piece says which instruction struck or inserted it.
+
 ```json
 {"event":"done","id":1}
 {"event":"done","id":2}
@@ -25,7 +37,52 @@ head -n 4 <&3
 {"event":"done","id":3}
 ```
 
-## Calls
+Now add a second bill, which strikes the first sentence, and preview the two as a pair. The server keeps
+what you've uploaded, but closes a connection after a minute's silence, so this opens a new one.
+
+```bash
+exec 3<>/dev/tcp/127.0.0.1/7700
+cat >&3 <<'END'
+{"id":4,"call":"put_bill","name":"SB2","instructions":[{"op":"strike","target":{"cite":"7","sentence":1}}]}
+{"id":5,"call":"preview_pair","code":"harbor","bills":["HB1","SB2"]}
+END
+head -n 4 <&3
+```
+
+These bills interfere. If HB1 passes first, the section ends up as "Pay in June." If SB2 does, there's no
+second sentence left for HB1 to strike, and it ends up as "It is due in May." The comparison has both
+results, and the verdict sums up the pair.
+
+```json
+{"event":"done","id":4}
+{"event":"comparison","id":5,"section":"7","order_matters":true,"interference":[{"kind":"order","message":"the law depends on the bills' order"},{"kind":"instruction","bill":"HB1","instruction":1,"message":"it can't be applied after SB2"}],"results":[{"order":["HB1","SB2"],"section":"7","provisions":[{"cite":"7","heading":[],"text":[{"text":"The fee is $5. ","struck_by":{"bill":"SB2","instruction":1}},{"text":"It is due in May.","struck_by":{"bill":"HB1","instruction":1}},{"text":"Pay in June.","inserted_by":{"bill":"HB1","instruction":1}}]}],"unapplied":[],"broken_references":[]},{"order":["SB2","HB1"],"section":"7","provisions":[{"cite":"7","heading":[],"text":[{"text":"The fee is $5. ","struck_by":{"bill":"SB2","instruction":1}},{"text":"It is due in May."}]}],"unapplied":[{"bill":"HB1","instruction":1,"problem":"missing","message":"the provision's own text has 1 sentence at most"}],"broken_references":[]}]}
+{"event":"verdict","id":5,"order_matters":true,"interfere":true}
+{"event":"done","id":5}
+```
+
+## What's proved, and what's only tested
+These things are proved, for every code and bill, of the calls that return:
+- A citation is accepted just when it means one provision that's in force. Otherwise the instruction is
+  reported as missing or ambiguous.
+- Every instruction is either carried out or reported, and one that's reported changes nothing.
+- An instruction changes only what it targets, though a struck sentence may take a gap beside it.
+- Leaving out what's marked as inserted gives back the words that you supplied.
+- A pair is applied in both orders. If a section's two results differ, its comparison has both, and if
+  the law in them differs, the bills are said to interfere.
+
+The compiler also checks that a preview, once begun, can't reach what clients have stored.
+
+The rest is only tested. That includes everything about cross-references, where a sentence ends, most of
+the rule on whole words, where the marks go, and the other kinds of interference. It also includes reading
+requests, storing uploads and sending replies, which all of the proofs rest on.
+[The last part of this page](#where-the-proofs-stop) says exactly where each proof stops. To check it all, run:
+
+    stet prove --thorough
+    stet test --thorough --scripts
+
+## The protocol
+
+### Calls
 Each message is one line of JSON. A request has a whole number `id` and a `call`. Each reply has
 that `id` and an `event`, and a call's last reply is `done` or `error`. Send requests without
 waiting, and keep reading: up to 16 previews run at once on a connection, and their replies are
@@ -53,7 +110,7 @@ what a small server can give one call), `full` (over 256 MiB of stored uploads, 
 an error with no `id`. That closes the connection, as does a minute's silence with no call open. A
 client that awaits a preview is never closed as idle.
 
-## Instructions
+### Instructions
 | `op` | Fields | What it does |
 |-|-|-|
 | `strike` | `target`, `insert?` | Strikes a passage, and may insert text in its place |
@@ -80,7 +137,7 @@ bill is applied alone. So does a renumbering's `from`. The first of these that f
 - Otherwise the provision is followed to wherever it stands. Words, sentences, ends and spans are
   found in it as it then reads, so a span takes in what the other bill has put inside it.
 
-### Placing words
+#### Placing words
 A target with `words` may also have these. A flag that's false counts as left out.
 
 | Field | Meaning | A `bad_request` with |
@@ -93,7 +150,7 @@ A target with `words` may also have these. A flag that's false counts as left ou
 A provision ends where its last subsection in force ends, or with none, where its own text does. With
 `heading`, `sentence` or `lead_in`, the end is that of the heading, the sentence or the own text.
 
-### Spans
+#### Spans
 "Strike 'unless' and all that follows through 'hearing'" is:
 
 ```json
@@ -112,7 +169,7 @@ Spans have a limit: one can't stop partway through such a subsection. If it woul
 subsection's text but space, or any of its subsections in force, the strike is `ambiguous`, and changes
 nothing. Where the rest belongs is never guessed, so enter such a change as several instructions.
 
-### Rewrites
+#### Rewrites
 A `rewrite` compares its text with the provision's own text as it then reads, and likewise any heading
 that it gives. It takes the longest start that they share, and then the longest end of what's left.
 Case and spacing count, and neither may split a word, in the old or in the new. What lies between them
@@ -137,7 +194,7 @@ is `renumbered`. That check has two limits:
 - The bill may have meant the new provision.
 - A reference that's marked, as between two changes, is only the bill's.
 
-### Counting sentences
+#### Counting sentences
 A count that passes an ending in doubt is `ambiguous`, and changes nothing. Besides those after
 initials and known abbreviations, as in "Acme Inc. The", a period is in doubt if a capital begins the
 next word, and the word before it has two to four letters, a capital and then small ones. That covers
@@ -158,7 +215,7 @@ These endings are in doubt too:
 The rules have limits. "Calif. Harbor Code" and "at par. 5 percent" are still miscounted, and other
 lists, brackets and single quotes may still be. Quoting the `words` is the sure way.
 
-## Replies
+### Replies
 A `section` has its number, and these lists:
 - `provisions`, in reading order: `{cite, was?, renumbered_by?, added_by?, repealed_by?, heading, text}`.
   The last two are lists of `{text, inserted_by?, struck_by?}`. Each `_by` is `{bill, instruction}`,
@@ -190,7 +247,7 @@ that the law itself differs, and not just its markup. Each interference is
 The `verdict` is `{order_matters, interfere}`, for the pair as a whole. If each bill swaps the same two
 labels by `current` numbering, the swaps cancel out, and don't interfere.
 
-## References
+### References
 These forms are read from headings and text, with their words in any case of letters:
 - "section 7(b)", "sec. 7(b)" or "§ 7(b)", and "subsection (b)", "paragraph (1)", "subparagraph (A)",
   "clause (i)" or "subclause (I)". A "subdivision" is a paragraph if "of subsection" or "of this
@@ -215,7 +272,7 @@ Other forms aren't understood. "section 7 (b)" is section 7, and "subsection 7" 
 part a list from its "of". "subdivision (1) of subdivision (b)" isn't checked.
 "Subject to section 6, subsection (b) applies" is read as 6(b).
 
-### References to other laws
+#### References to other laws
 These forms are taken for references to other laws, and aren't checked. No others are.
 - A section, in any of those forms, directly after the word U.S.C., U.S.C.A., C.F.R., USC, USCA or
   CFR, as in "40 CFR §§ 60.1 and 60.2". That word is in capitals, and only space may come between.
@@ -230,7 +287,7 @@ These forms are taken for references to other laws, and aren't checked. No other
 Otherwise the reference's whole list is skipped, but a repeated "section" or "§" begins a new
 reference. So in "15 U.S.C. § 7 and § 8", section 8 is this code's.
 
-## What's proved, and what's tested
+## Where the proofs stop
 The proofs are about calls that return. They begin once a request has been parsed, and end before a
 reply is written as JSON. src/effects.stet says exactly what each kind of instruction does.
 
@@ -257,8 +314,6 @@ Several rules rest on these, which are only tested:
 | After any bills, leaving out the insertions gives back each supplied provision's words, and each provision that's new in a supplied section is marked as added. A section is shown with every provision, once, and all of its markup. | Each provision's `cite`, `was` and `renumbered_by`. |
 | If a section's two results differ, its comparison has both, each with its order. It says that the order matters just when the citations or the words in force differ, and then that the bills interfere. | The other kinds of interference. |
 | Every section that either bill names is compared, and the verdict says just what the comparisons do. | Finding the sections that only have a reference broken. |
-
-The compiler checks that a preview, once begun, can't reach what clients have stored.
 
 Nothing is proved about reading and checking cross-references, or about the protocol. These tests
 cover those, the list above and the right-hand column:
