@@ -18,7 +18,8 @@
    never taken to cite a different one because of another bill. This is about the provision that's
    cited: its words or its end may come to lie in a different one of its subsections.
 9. A reference that a bill inserts is reported whenever the other bill keeps it from reaching what
-   it meant. Its limit is a reference that the other bill makes unreadable, which goes unreported.
+   it meant. Its limit is a reference that the other bill makes unreadable, which goes unreported, as
+   README.md says under [Limits](README.md#checking-references-and-pairs).
 10. No subsection loses its label to a span while any of its text stays in force.
 11. Words that are asked for at the end are never taken from anywhere else.
 12. A rewritten provision reads, as amended, exactly as the bill gives it.
@@ -28,8 +29,6 @@
 These are the ones that neither SPEC.md nor README.md gives.
 
 ### Requests and replies
-- A label has 1 to 24 letters or digits, with - or . between. An outline or a citation has at most
-  16 levels, and a name at most 200 bytes.
 - A request with an unknown field is refused. One that repeats a field, or is nested far too deeply,
   counts as having no `id`.
 - Section numbers are unique, and can't be renumbered. Subsections may be supplied with the same
@@ -51,7 +50,7 @@ These are the ones that neither SPEC.md nor README.md gives.
 - Quoted words match exactly, with their case and spacing. They're looked for in the provision's
   subsections too, but in a heading only if asked.
 - "5,000", "2.5" and "2½" are each one word. A hyphen (-, U+2010, U+2011 or a soft one) with a letter
-  or digit on each side joins them into one word. Dashes, "--" and apostrophes don't.
+  or digit on each side joins them into one word. Dashes and "--" don't.
 - If a provision's last subsection in force has no text, the words before it are `missing` at the end.
 - Quoted words that are all space are ambiguous if they fit at the end in more than one place.
 - A span through `"end"` takes any space at the end of a text or a heading. One through words leaves
@@ -73,8 +72,7 @@ These are the ones that neither SPEC.md nor README.md gives.
   the next. A quotation has to close in the same heading or text.
 
 ### Reading references
-- A section's number needs a digit, and "4-6" is one number. Only the ends of a range are checked.
-- Lists that are joined by "of" give every combination, but only as far as 100.
+- A section's number needs a digit.
 - After a singular "section" or "§", a list's later bare numbers count only as far as its last "or",
   or its last item with a label. So "section 5 and 10 others" has one reference, and so does
   "section 4 and 5".
@@ -94,9 +92,9 @@ These are the ones that neither SPEC.md nor README.md gives.
   though one for whom it named a provision comes before one for whom it didn't.
 - A reference that named no one provision for its writer is broken only if it still doesn't, so a bill
   can refer to what the other adds.
-- A "paragraph (1)" or lower that names no section or subsection means the nearest one around it.
-  One that a bill inserts is read from where it would stand with that bill alone. If the other
-  bill moves all of an instruction's insertions to other provisions, those are paired off in order.
+- A "paragraph (1)" or lower that a bill inserts is read from where it would stand with that bill alone.
+  If the other bill moves all of an instruction's insertions to other provisions, those are paired off
+  in order.
 - A rewrite takes the place of whoever wrote a reference before it. One that the other bill inserted
   first keeps that bill's mark, but is checked only for the rewrite's.
 - A reference is wholly unmarked if all of its labels are, including those that it takes from an earlier

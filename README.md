@@ -99,16 +99,22 @@ Below, `?` marks a field that may be left out.
 | `preview_pair` | `code`, `bills` (two names) | A `comparison` for each such section, then a `verdict` |
 
 A section or a subsection is `{label, heading?, text?, subsections?}`, and either is a *provision*.
-Putting a name again replaces what it named. Nothing is saved, and there are no accounts, so listen
-only where every client is trusted. One client's large calls may keep another's waiting, and a request
-that doesn't fit in memory may have its connection reset.
+Putting a name again replaces what it named.
 
-An `error` event has a `message`, and one of these as its `error`: `bad_request`, `not_found`,
-`too_long` (a line over 16 MiB), `too_costly` (a call over 30 s of processor time, or over 1 GiB or
-what a small server can give one call), `full` (over 256 MiB of stored uploads, or short of memory),
-`busy` or `internal`. A line that's too long, has no `id`, or can't be parsed for lack of memory gets
-an error with no `id`. That closes the connection, as does a minute's silence with no call open. A
-client that awaits a preview is never closed as idle.
+An `error` event has a `message`, and one of these as its `error`:
+
+| `error` | Meaning |
+|-|-|
+| `bad_request` | The request doesn't have the shape that's given here |
+| `not_found` | There's no such code, bill or section |
+| `too_long` | The line is over the [limit](#sizes-and-time) |
+| `too_costly` | The call took too much processor time or memory |
+| `full` | The stored uploads are at their limit, or the server is short of memory |
+| `busy` | The server has no room for another connection, or the call was canceled |
+| `internal` | The call hit a bug |
+
+A line that's too long, has no `id`, or can't be parsed for lack of memory gets an error with no `id`,
+and that closes the connection. A client that awaits a preview is never closed as idle.
 
 ### Instructions
 | `op` | Fields | What it does |
@@ -164,10 +170,8 @@ Both sets of words are struck, and all that's between them in reading order.
 - Each subsection that begins after the span does, and that the span reaches, is repealed, heading and
   all. The provision where the span begins stays in force, and any `insert` goes there, directly after
   what's struck.
-
-Spans have a limit: one can't stop partway through such a subsection. If it would leave any of that
-subsection's text but space, or any of its subsections in force, the strike is `ambiguous`, and changes
-nothing. Where the rest belongs is never guessed, so enter such a change as several instructions.
+- A span that would stop partway through such a subsection is `ambiguous`, as
+  [the limits](#words-sentences-spans-and-rewrites) explain.
 
 #### Rewrites
 A `rewrite` compares its text with the provision's own text as it then reads, and likewise any heading
@@ -181,39 +185,29 @@ The rewrite leaves the shared start and end unmarked, and they don't count as st
 compared. Earlier instructions' marks there stay. A rewrite that changes nothing is still applied, and its
 section is still sent.
 
-The comparing has two limits:
-- Unchanged words between two changes are still struck and inserted.
-- Subsections aren't compared. The old ones are repealed and the new ones added, even where their labels
-  and words are the same.
-
 Every reference in the new text is the bill's, marked or not, and is checked as that bill's. If that
 reports nothing, a supplied reference that's left wholly unmarked is also checked as a supplied one,
 unless it named a subsection which that same rewrite replaces. What this finds has no `written_by`, and
 is no interference. So a bill that moves 8(a) and adds a new one is told that an unmarked "section 8(a)"
-is `renumbered`. That check has two limits:
-- The bill may have meant the new provision.
-- A reference that's marked, as between two changes, is only the bill's.
+is `renumbered`.
 
 #### Counting sentences
-A count that passes an ending in doubt is `ambiguous`, and changes nothing. Besides those after
-initials and known abbreviations, as in "Acme Inc. The", a period is in doubt if a capital begins the
-next word, and the word before it has two to four letters, a capital and then small ones. That covers
-"Cal. Harbor Code", and "at the Dock. Go" too. Act, City, Code, Fund, Law, May, June and July are
-excepted, and titles such as "Mr." are passed over.
-
-These endings are in doubt too:
+A count that passes an ending in doubt is `ambiguous`, and changes nothing. These endings are in doubt:
+- A period after initials or a known abbreviation, as in "Acme Inc. The", unless the sentence plainly goes
+  on, as in "Acme Inc. shall" or "Sec. 5". Titles such as "Mr." are passed over.
+- A stop after any other word, if the next doesn't begin with a capital, as in "It is due. 30 days may pass".
+- A period between a short word and a capital, as in "Cal. Harbor Code" or "at the Dock. Go". Such a word
+  has two to four letters, a capital and then small ones. Act, City, Code, Fund, Law, May, June and July
+  are excepted.
 - A period after a word made only of digits, or only of i, v and x in either case, if that word follows
   a colon or a semicolon, with at most an "and" or an "or" between. That covers "shall: 1. File" and
-  "a form; and ii. Pay".
+  "a form; and ii. Pay", and "The limit is: 5." even where nothing follows it.
 - An ending inside a quotation that doesn't close directly after it, as in `"Danger! High Voltage"`. A
   quotation runs from a “, or a " that begins a word, to the next ” or ". With neither to close it,
   there's no quotation.
 - Where a provision has subsections in force, a period that ends its own text, unless it would surely
   end a sentence before a capitalized word. That covers "No boat may enter the U.S.", and a sentence of
   one word, such as "Definitions."
-
-The rules have limits. "Calif. Harbor Code" and "at par. 5 percent" are still miscounted, and other
-lists, brackets and single quotes may still be. Quoting the `words` is the sure way.
 
 ### Replies
 A `section` has its number, and these lists:
@@ -230,7 +224,8 @@ A reference that a bill inserts means what it would with that bill alone, even w
 makes an addition or a renumbering fail. If its provision was never added, it's `replaced` if
 another has the citation, and `missing` if none has. If its provision stands elsewhere, it's
 `renumbered`. If it reaches a provision with its bill alone, and the other bill makes it another
-law's, it's `replaced`. Any other reference to another law is skipped.
+law's, it's `replaced`. Any other reference to another law is skipped. Only a reference that can still be
+read is checked, which is one of the [limits](#checking-references-and-pairs).
 
 A `comparison` has `section`, `order_matters`, `interference` and `results`. There's one result if
 both orders look the same, and otherwise two, each a section with its `order`. `order_matters` says
@@ -240,15 +235,15 @@ that the law itself differs, and not just its markup. Each interference is
 | `kind` | Meaning |
 |-|-|
 | `order` | The law depends on which bill comes first |
-| `instruction` | After the other bill, an instruction fails, starts to apply, or strikes different text, even if it's spelled the same |
-| `reference` | One bill keeps a reference that the other inserts from reaching what it meant |
+| `instruction` | After the other bill, an instruction fails, starts to apply, or strikes different text, even if it's spelled the same or has only been divided |
+| `reference` | A reference that one bill inserts is sound with that bill alone, and is reported as broken with both |
 | `overlap` | None of those, but both insert at the same place |
 
 The `verdict` is `{order_matters, interfere}`, for the pair as a whole. If each bill swaps the same two
 labels by `current` numbering, the swaps cancel out, and don't interfere.
 
 ### References
-These forms are read from headings and text, with their words in any case of letters:
+The server reads these forms from headings and text, with their words in any case of letters:
 - "section 7(b)", "sec. 7(b)" or "§ 7(b)", and "subsection (b)", "paragraph (1)", "subparagraph (A)",
   "clause (i)" or "subclause (I)". A "subdivision" is a paragraph if "of subsection" or "of this
   subsection" follows it, and otherwise a subsection, and is reported as one. Each may be plural.
@@ -258,19 +253,18 @@ These forms are read from headings and text, with their words in any case of let
   this section" follows, or if the section already has its subsection, as in "subsection (a) of section
   7, subsection (b) applies". With "thereof" after it, it's still this code's 7(b), unless it follows
   U.S.C. or the like.
-- Lists, with commas, "and", "or" or "and/or", and ranges, with "through", "to" or a dash. After a plural
-  "sections", "secs." or "§§", a list goes on past a comma that comes after its "and" or "or". It goes as
-  far as its last item that has a label or follows an "and" or "or", with any range that this item
-  begins. So "sections 4 and 5, 7(b), and 8" has four, and "sections 4 and 5, 30 days" has two.
+- Lists, with commas, "and", "or" or "and/or". After a plural "sections", "secs." or "§§", a list goes on
+  past a comma that comes after its "and" or "or". It goes as far as its last item that has a label or
+  follows an "and" or "or", with any range that this item begins. So "sections 4 and 5, 7(b), and 8" has
+  four, "sections 4 and 5, 30 days" has two, and "sections 4 and 5 through 6, 7" has no section 7.
+- Ranges, with "through" or "to", or with an en dash directly after the first item, as in "sections 4–6".
+  A hyphen does too in "subsections (a)-(c)", but "4-6" is one number.
 - After an item, "inclusive" and "et seq.", with any commas around them, and a bracket that begins
   "(relating to". These are passed over, and the list goes on. References inside the bracket are read.
-- Any of those joined by "of", as in "paragraphs (1) and (3) of section 7(b)".
+- Any of those joined by "of", as in "paragraphs (1) and (3) of section 7(b)", so long as each is at a
+  lower level than the next.
 
-Other forms aren't understood. "section 7 (b)" is section 7, and "subsection 7" isn't read. The 30 in
-"section 5 or 30 days" is taken for a section, and "subsection (a) to (i) pay" for a range. Likewise,
-"sections 4 and 5, 30 or 60 days" has a section 30 and a section 60. Any other words, or a comma alone,
-part a list from its "of". "subdivision (1) of subdivision (b)" isn't checked.
-"Subject to section 6, subsection (b) applies" is read as 6(b).
+Other forms are missed or misread, and [the limits](#reading-references) list the known ones.
 
 #### References to other laws
 These forms are taken for references to other laws, and aren't checked. No others are.
@@ -284,8 +278,75 @@ These forms are taken for references to other laws, and aren't checked. No other
   and the "of" and "of the" above, have to be in small letters. The "thereof" of "section 7,
   subsection (b) thereof" is excepted.
 
-Otherwise the reference's whole list is skipped, but a repeated "section" or "§" begins a new
-reference. So in "15 U.S.C. § 7 and § 8", section 8 is this code's.
+In every form but the second, the whole list is skipped. A repeated "section" or "§" begins a new
+list, so in "15 U.S.C. § 7 and § 8", section 8 is this code's.
+
+## Limits
+
+### Sizes and time
+- Nothing is saved, and there are no accounts, so listen only where every client is trusted.
+- A request may have 16 MiB, and the server stores 256 MiB of uploads. A name has 1 to 200 bytes. A label
+  has 1 to 24 letters or digits, with - or . between, and an outline or a citation has at most 16 levels.
+- A call may use 30 s of processor time, and 1 GiB of memory or what a small server can give it. A request
+  that doesn't fit in memory may have its connection reset.
+- One client's large calls may keep another's waiting. Up to 16 previews run at once on a connection.
+- A connection is closed after a minute's silence with no call open, and reset if its client reads nothing
+  for a minute while replies are waiting.
+- One very large section is slow. Replacing a word that one provision has 10,000 times takes seconds, and
+  40,000 times is `too_costly`. So is a pair that renumbers and rewrites 30,000 subsections of one section.
+
+### Words, sentences, spans and rewrites
+- An apostrophe, a slash, a colon or a leading period parts words. So "can" is found in "can't" and "50"
+  in "$.50", and a rewrite may mark half of "1/2" or "10:30".
+- Sentences are told apart by capitals and a list of English abbreviations. "Calif. Harbor Code" and "at
+  par. 5 percent" are miscounted, and so may be other kinds of list, brackets and single quotes. Quoting
+  the `words` is the surer way.
+- Sentences aren't followed as subsections are. A bill that strikes sentence 1 and then sentence 2 strikes
+  the first and the third, with no warning.
+- A span can't stop partway through a later subsection. If it would leave any of that subsection's text but
+  space, or any of its subsections in force, the strike is `ambiguous`. Enter it as several instructions.
+- A rewrite strikes and inserts the unchanged words between two changes. It doesn't compare subsections,
+  so the old ones are repealed and the new ones added, even where they read the same.
+
+### Reading references
+Only the forms under [References](#references) are understood. These are missed, in whole or in part, so
+a repeal of what they name may go unreported:
+
+| Text | How it's read |
+|-|-|
+| "sections 4 through 6" | Only the ends of a range are checked, so it has no section 5. |
+| "sections 4—6", "sections 4 – 6", "subsections (a)—(c) of section 7" | An em dash or a spaced dash ends the list, which also loses its "of". |
+| "section 4 and 6", "section 4 through 6", "§ 4–6" | After a singular word, the 6 is taken for a quantity. |
+| "sections 4 (Fees) and 6 (Dates)" | Any other bracket or word ends a list. Those, or a comma alone, also part it from its "of". |
+| "section 7 (b)", "section 5–101" | These are section 7 and section 5. |
+| "section IV", "subsection 7" | They aren't read. |
+| "subdivision (1) of subdivision (b)", "paragraph (A) of subdivision (1) of this subsection" | They aren't checked, since each has two parts at the same level. |
+| "section 6 of the Board's decision", "section 6 of This Act" | These are taken for another law's. |
+| "subsection (a) or subsection (b) of section 7", "section 7, subsection (a), paragraph (1)" | The first's (a) and the second's (1) are looked for in the section that has the text. |
+| "section 7(i)(1)(A)(ii) and (j)" | The (j) takes the place of the (ii), and not of the (i). |
+| "Subject to section 6, subsection (b) applies" | It's section 6(b). |
+
+Lists that are joined by "of" give every combination, but only as far as 100.
+
+Some prose is taken for a reference. There's a section 30 in "section 5 or 30 days", "sections 4 and 5, 30
+or 60 days", "sections 4 through 6, 30 days" and "this section 30 days after notice". There's a section 6
+in "a cross-section 6 inches wide", and a range in "subsection (a) to (i) pay".
+
+### Checking references and pairs
+- A bill's reference goes unreported if the other bill makes it unreadable, as by turning "section 8" into
+  "chapter 8", or "sections 4 and 8" into "sections 4 (on tugs) and 8". The bills aren't said to interfere.
+- A reference that a bill makes without writing a label, as by turning "chapter 6" into "section 6", isn't
+  that bill's. If the other bill breaks it, that's reported, but is no interference.
+- A "paragraph (1)" or lower that names no section or subsection means the nearest provision around it with
+  that label, at whatever level, even if "of this subsection" follows. So a repeal of the one that was meant
+  may go unreported.
+- Nothing is reported when a reference to nothing comes to reach something, as by a renumbering.
+- `already_broken` may be false for a reference that was broken before, if a bill strikes the item before
+  it. That happens when "(a) or " is struck from "section 7(a) or (z)".
+- A reference that a rewrite leaves unmarked may be reported though the bill meant the new provision. One
+  that it marks, as between two changes, is never checked as a supplied one.
+- An instruction may be said to strike different text when the other bill has only divided that text. That
+  happens to A's repeal if A rewrites a section unchanged and then repeals it, and B inserts a word in it.
 
 ## Where the proofs stop
 The proofs are about calls that return. They begin once a request has been parsed, and end before a
@@ -334,7 +395,7 @@ cover those, the list above and the right-hand column:
 - src/main.tests runs the server on a simulated network, with clients that upload while others
   preview. src/talk.tests holds previews back for minutes, to see that their client stays connected.
 - test/ runs the built server with 16 MiB requests and 100 clients, and until it reaches its quota
-  and its limits on memory and processor time.
+  and its limits on memory and processor time. It also runs this page's example.
 
 Checked at run time: the shape of each request, indexes and arithmetic. A failed check or an
 exceeded limit ends its call or connection, and not the server. The exceptions are the few that run
